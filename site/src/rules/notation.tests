@@ -1,0 +1,12 @@
+// A short way to write pieces in tests. "3 0-2 5'" is strip 3, then strips 0 to 2 taped together,
+// and then strip 5 upside down.
+import ./piece { Piece }
+
+pub fn pieces(text: Str) -> List<Piece> {
+  text.words().list().map(word => {
+    (first, last) = (word.strip_suffix("'") else word).cut('-')
+    Piece { first: number(first), last: number(last else first), is_upside_down: word.has('\'') }
+  })
+}
+
+fn number(text: Str) -> Int { text.to_int() else panic("not a strip's number") }
