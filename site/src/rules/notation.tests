@@ -1,6 +1,7 @@
 // A short way to write pieces in tests. "3 0-2 5'" is strip 3, then strips 0 to 2 taped together,
 // and then strip 5 upside down.
 import ./piece { Piece }
+import ./row { Row }
 
 pub fn pieces(text: Str) -> List<Piece> {
   text.words().list().map(word => {
@@ -8,5 +9,7 @@ pub fn pieces(text: Str) -> List<Piece> {
     Piece { first: number(first), last: number(last else first), is_upside_down: word.has('\'') }
   })
 }
+
+pub fn row(text: Str) -> Row { Row.of(pieces(text)) else panic("not a row") }
 
 fn number(text: Str) -> Int { text.to_int() else panic("not a strip's number") }

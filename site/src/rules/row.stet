@@ -1,0 +1,83 @@
+// The row of pieces on the desk, and the taping that follows each move.
+import ./moves { Move, rearranged }
+import ./piece { Piece, copies_of, strips_of, tapes_over }
+
+pub type Row { pub readonly strip_count: Int, pub readonly pieces: List<Piece> }
+  claim @strip_count >= 1
+  // Every strip of the letter appears exactly once, and there are no others.
+  claim every strip: Int {
+    copies_of(strip, @pieces) == if 0 <= strip < @strip_count { 1 } else { 0 }
+  }
+  // True neighbors never lie side by side without tape.
+  claim is_settled(@pieces)
+
+// Gives none unless these pieces make up one letter, and have no taping left to do.
+pub fn Row.of(pieces: [Piece]) -> Row? {
+  claim if result is some(row) { row.pieces == pieces }
+
+  strip_count = pieces.sum(piece => piece.width())
+  if strip_count < 1 or pieces.any(piece => piece.last >= strip_count) { return none }
+  if any strip in 0..strip_count { copies_of(strip, pieces) != 1 } { return none }
+  if not is_settled(pieces) { return none }
+  Row { strip_count, pieces }
+}
+
+pub fn Row.is_whole(self) -> Bool {
+  claim if result {
+    @pieces[0].first == 0 and @pieces[0].last == @strip_count - 1
+  }
+
+  if @pieces.size != 1 { return false }
+
+  // The one piece holds both ends of the letter, and nothing past them.
+  prove copies_of(0, @pieces) == 1 and copies_of(@strip_count - 1, @pieces) == 1
+  prove copies_of(@strip_count, @pieces) == 0
+  true
+}
+
+pub fn Row.is_taped(self, seam: Int) -> Bool { tapes_over(seam, @pieces) > 0 }
+
+pub fn Row.allows(self, move: Move) -> Bool { move.is_legal(@pieces.size) }
+
+pub fn Row.after(self, move: Move) -> Row {
+  require @allows(move)
+  claim result.strip_count == @strip_count
+
+  // Taped strips never separate.
+  claim every seam: Int {
+    if @is_taped(seam) { result.is_taped(seam) }
+  }
+
+  // Each strip stays where the move left it. A piece can only hold strips in their original order,
+  // so no tape joins two that weren't neighbors, or that lie the wrong way around.
+  claim strips_of(result.pieces) == strips_of(rearranged(@pieces, move))
+
+  Row { ..self, pieces: taped(rearranged(@pieces, move)) }
+}
+
+fn is_settled(pieces: [Piece]) -> Bool {
+  every i in 1..pieces.size { not pieces[i - 1].fits(pieces[i]) }
+}
+
+fn taped(loose: [Piece]) -> List<Piece> {
+  claim is_settled(result)
+  claim strips_of(result) == strips_of(loose)
+  claim every strip: Int { copies_of(strip, result) == copies_of(strip, loose) }
+  claim every seam: Int { tapes_over(seam, result) >= tapes_over(seam, loose) }
+
+  var laid = List<Piece>()
+  for i, piece in loose {
+    invariant is_settled(laid)
+    invariant strips_of(laid) == strips_of(loose[..i])
+    invariant every strip: Int { copies_of(strip, laid) == copies_of(strip, loose[..i]) }
+    invariant every seam: Int { tapes_over(seam, laid) >= tapes_over(seam, loose[..i]) }
+
+    if laid.last() is some(previous) and previous.fits(piece) {
+      laid[laid.size - 1] = previous.taped_to(piece)
+    } else {
+      laid.push(piece)
+    }
+  }
+
+  laid
+}
