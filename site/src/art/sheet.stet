@@ -1,0 +1,64 @@
+// Draws the whole letter once, off the screen. Every strip is then cut from that picture.
+import browser
+import random
+import /site/src/letters/letter { Letter }
+import ./airmail
+import ./brush { Pen, sheet_height, sheet_width }
+import ./typesetting { line_spacing }
+
+// The picture has this many pixels to a unit, which keeps it sharp on a dense screen.
+pub const sheet_resolution = 1.5
+
+const typeface =
+  `"Iowan Old Style", Palatino, "Palatino Linotype", Georgia, "Liberation Serif", serif`
+
+// The decorations leave this part of the sheet clear for the writing.
+const writing_top = 150.0
+const writing_height = 410.0
+const writing_width = 1080.0
+
+const signature_size = 50.0
+
+pub fn draw_sheet(letter: Letter) -> OffscreenCanvas {
+  sheet = OffscreenCanvas(sheet_width * sheet_resolution, sheet_height * sheet_resolution)
+  pen = sheet.get_context("2d") else panic("a new canvas has a 2D context")
+  pen.scale(sheet_resolution, sheet_resolution)
+  var rng = random.new(letter.seed)
+  airmail.decorate(pen, edit rng)
+  pen.fill_style = "#22305c"
+  write(pen, letter)
+  sheet
+}
+
+fn write(pen: Pen, letter: Letter) {
+  signature_height = if letter.sender.is_empty() { 0.0 } else { signature_size * line_spacing }
+  room = writing_height - signature_height
+  pen.font = font(100.0)
+  block =
+    typesetting.fit(letter.note, writing_width, room, text => pen.measure_text(text).width / 100.0)
+
+  pen.font = font(block.size)
+  pen.text_align = :center
+  pen.text_baseline = :middle
+  top = writing_top + (room - block.height()) / 2.0
+  for i, line in block.lines {
+    pen.fill_text(
+      line,
+      sheet_width / 2.0,
+      top + (F64(i) + 0.5) * block.size * line_spacing,
+      writing_width,
+    )
+  }
+
+  if not letter.sender.is_empty() {
+    sign(pen, letter.sender, top + block.height() + signature_height / 2.0)
+  }
+}
+
+fn sign(pen: Pen, sender: Str, y: F64) {
+  pen.font = font(signature_size)
+  pen.text_align = :right
+  pen.fill_text("— {sender}", sheet_width - 150.0, y, writing_width - 100.0)
+}
+
+fn font(size: F64) -> Text { "italic 500 {size}px {typeface}" }

@@ -1,0 +1,32 @@
+import /site/src/letters/letter { Note }
+
+fn width_of(text: Str) -> F64 { F64(text.char_count()) * 0.5 }
+
+fn fitted(note: Str) -> Block { fit(note, 1000.0, 400.0, text => width_of(text)) }
+
+test "a short note is written large" {
+  expect fitted("Marry me?") == Block { size: 132.0, lines: ["Marry me?"] }
+}
+
+test "the writer's own line breaks are kept" {
+  expect fitted("Dear Ann,\n\nYes.").lines == ["Dear Ann,", "", "Yes."]
+}
+
+test "the writing shrinks before a word is broken" {
+  expect fitted("Supercalifragilistic!") == Block { size: 92.0, lines: ["Supercalifragilistic!"] }
+}
+
+test "a note with no spaces still fits" {
+  block = fitted("好".repeat(240))
+  expect block.lines.join("") == "好".repeat(240)
+  expect block.size == 48.0 and block.lines.size == 6
+}
+
+fn without_spaces(text: Str) -> Text { unicode.words(text).join("") }
+
+test "every note fits its box, and loses no letters" (note: Note) {
+  block = fitted(note)
+  expect block.height() <= 400.0
+  expect block.lines.all(line => width_of(line) * block.size <= 1000.001)
+  expect without_spaces(block.lines.join("")) == without_spaces(note)
+}
