@@ -1,6 +1,6 @@
 import browser
 import ./art/sheet { draw_sheet }
-import ./letters/letter { Letter }
+import ./letters/letter { Letter, Paper }
 
 fn show(canvas: HTMLCanvasElement) {
   pen = canvas.get_context("2d") else return
@@ -12,7 +12,9 @@ fn show(canvas: HTMLCanvasElement) {
     seed: 1,
   }
 
-  pen.draw_image(draw_sheet(letter), 0, 0, 1200, 720)
+  for i, paper in Paper.all {
+    pen.draw_image(draw_sheet(Letter { ..letter, paper }), i % 2 * 600, i / 2 * 360, 600, 360)
+  }
 }
 
 view Page() {

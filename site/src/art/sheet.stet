@@ -1,9 +1,12 @@
 // Draws the whole letter once, off the screen. Every strip is then cut from that picture.
 import browser
 import random
-import /site/src/letters/letter { Letter }
+import /site/src/letters/letter { Letter, Paper }
 import ./airmail
 import ./brush { Pen, sheet_height, sheet_width }
+import ./garden
+import ./night
+import ./seaside
 import ./typesetting { line_spacing }
 
 // The picture has this many pixels to a unit, which keeps it sharp on a dense screen.
@@ -23,11 +26,27 @@ pub fn draw_sheet(letter: Letter) -> OffscreenCanvas {
   sheet = OffscreenCanvas(sheet_width * sheet_resolution, sheet_height * sheet_resolution)
   pen = sheet.get_context("2d") else panic("a new canvas has a 2D context")
   pen.scale(sheet_resolution, sheet_resolution)
-  var rng = random.new(letter.seed)
-  airmail.decorate(pen, edit rng)
-  pen.fill_style = "#22305c"
+  decorate(pen, letter)
+  pen.fill_style = ink(letter.paper)
   write(pen, letter)
   sheet
+}
+
+fn decorate(pen: Pen, letter: Letter) {
+  var rng = random.new(letter.seed)
+  match letter.paper {
+    :airmail => airmail.decorate(pen, edit rng)
+    :garden => garden.decorate(pen, edit rng)
+    :seaside => seaside.decorate(pen, edit rng)
+    :night => night.decorate(pen, edit rng)
+  }
+}
+
+table ink(paper: Paper) -> Str {
+  :airmail => "#22305c"
+  :garden  => "#55284a"
+  :seaside => "#17405c"
+  :night   => "#fdf0c8"
 }
 
 fn write(pen: Pen, letter: Letter) {
