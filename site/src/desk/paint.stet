@@ -1,0 +1,143 @@
+// Paints a scene, with the pen's origin in the middle of the desk.
+import browser
+import math { pi, tau }
+import /site/src/art/brush { sheet_height }
+import /site/src/art/sheet { sheet_resolution }
+import ./layout { Placed, Side, piece_width, spacing, strip_width }
+import ./scene { Scene }
+
+type Pen = CanvasRenderingContext2D
+
+const top = -sheet_height / 2.0
+const scissors_color = "#fff6df"
+
+// style.css has these two as well, for the words that name the parts.
+table side_color(side: Side) -> Str {
+  :left  => "#ffb454"
+  :right => "#7cc9ff"
+}
+
+pub fn paint(pen: Pen, sheet: OffscreenCanvas, scene: Scene) {
+  for place in scene.placed {
+    pen.save()
+    pen.translate(place.x, place.y)
+    pen.rotate(place.angle)
+    pen.scale(place.scale, place.scale)
+    if place.side is some(side) { underline(pen, place, side, scene.strip_count) }
+    paint_piece(pen, sheet, place, scene)
+    pen.restore()
+  }
+
+  if scene.scissors_x is some(x) { scissors(pen, x) }
+}
+
+fn underline(pen: Pen, place: Placed, side: Side, strip_count: Int) {
+  width = piece_width(place.piece, strip_count)
+  pen.fill_style = side_color(side)
+  pen.begin_path()
+  pen.round_rect(-width / 2.0, 20.0 - top, width, 18, 9)
+  pen.fill()
+}
+
+fn paint_piece(pen: Pen, sheet: OffscreenCanvas, place: Placed, scene: Scene) {
+  piece = place.piece
+  strip = strip_width(scene.strip_count)
+  width = piece_width(piece, scene.strip_count)
+  left = -width / 2.0
+  shadow(pen, width)
+
+  pen.save()
+  if piece.is_upside_down { pen.rotate(pi) }
+  source_x = F64(piece.first) * strip * sheet_resolution
+  pen.draw_image(
+    sheet,
+    source_x,
+    0,
+    width * sheet_resolution,
+    sheet.height,
+    left,
+    top,
+    width,
+    sheet_height,
+  )
+  for seam in piece.first..piece.last {
+    x = left + F64(seam - piece.first + 1) * strip
+    pen.fill_style = "rgb(0 0 0 / 0.13)"
+    pen.fill_rect(x - 0.75, top, 1.5, sheet_height)
+    tape_seam(pen, seam, x, strip)
+  }
+
+  pen.restore()
+}
+
+// A few faint rectangles are much quicker to paint than a blur.
+fn shadow(pen: Pen, width: F64) {
+  pen.fill_style = "rgb(0 14 10 / 0.16)"
+  for spread in [1.0, 3.0, 5.0] {
+    pen.fill_rect(
+      -width / 2.0 - spread,
+      top + 4.0,
+      width + 2.0 * spread,
+      sheet_height + 2.0 * spread,
+    )
+  }
+}
+
+// Each seam gets tape near its top and its bottom, a little askew, as if it were stuck on by hand.
+fn tape_seam(pen: Pen, seam: Int, x: F64, strip: F64) {
+  for end in [-1.0, 1.0] {
+    wobble = (F64(seam) * 12.9 + end * 4.1).sin()
+    pen.save()
+    pen.translate(x, end * (282.0 + 26.0 * wobble))
+    pen.rotate(0.22 * (wobble * 7.0).sin())
+    tape(pen, min(strip * 0.45, 44.0))
+    pen.restore()
+  }
+}
+
+fn tape(pen: Pen, half_length: F64) {
+  pen.begin_path()
+  for end in [1.0, -1.0] {
+    for tooth in 0..=6 {
+      pen.line_to(end * (half_length - F64(tooth % 2) * 4.0), end * (F64(tooth) * 6.0 - 18.0))
+    }
+  }
+
+  pen.close_path()
+  pen.fill_style = "rgb(255 226 130 / 0.62)"
+  pen.fill()
+  pen.stroke_style = "rgb(140 100 20 / 0.45)"
+  pen.line_width = 1.5
+  pen.stroke()
+}
+
+fn scissors(pen: Pen, x: F64) {
+  pen.save()
+  pen.translate(x, top - 34.0)
+  pen.stroke_style = scissors_color
+  pen.fill_style = scissors_color
+  pen.line_width = 4
+  pen.set_line_dash([16, 13])
+  pen.begin_path()
+  pen.move_to(0, 44)
+  pen.line_to(0, sheet_height + 74.0)
+  pen.stroke()
+  pen.set_line_dash(List<F64>())
+  for mirror in [1.0, -1.0] {
+    pen.scale(mirror, 1)
+    blade(pen)
+  }
+
+  pen.restore()
+}
+
+// Half of the scissors, around their pivot.
+fn blade(pen: Pen) {
+  pen.line_width = 6
+  pen.begin_path()
+  pen.arc(-17, -34, 12, 0, tau)
+  pen.stroke()
+  pen.begin_path()
+  for (x, y) in [(-15, -22), (-8, -26), (10, 4), (19, 44), (-2, 8)] { pen.line_to(x, y) }
+  pen.fill()
+}
