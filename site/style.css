@@ -6,6 +6,12 @@
   color-scheme: dark;
   --mat: #17453b;
   --rule: rgb(255 255 255 / 0.045);
+  --cream: #fff6df;
+  --faded: #b9d2c8;
+  --gold: #f2c14e;
+  --panel: rgb(4 28 23 / 0.6);
+  --edge: rgb(255 246 223 / 0.16);
+  --serif: "Iowan Old Style", Palatino, "Palatino Linotype", Georgia, "Liberation Serif", serif;
 }
 
 /* The page is a cutting mat. */
@@ -18,9 +24,51 @@ body {
     var(--mat);
 }
 
-/* This is the shape of the desk in layout.stet. */
-.board {
-  display: block;
-  width: 100%;
-  aspect-ratio: 1420 / 900;
+.app {
+  --top-bar: 3.75rem;
+  --muted-foreground: var(--faded);
+  --popover: #0f332b;
+  --card: #0f332b;
+  --border: var(--edge);
+  max-width: 110rem;
+  margin-inline: auto;
+  padding-inline: clamp(0.6rem, 2.2vw, 2rem);
+  background: none;
+  color: var(--cream);
 }
+
+h1, h2 {
+  margin: 0;
+  font: italic 500 clamp(1.25rem, 2.6vw, 2rem) / 1.15 var(--serif);
+  letter-spacing: 0;
+}
+
+:is(button, .button):not(.primary, .plain, .ghost) {
+  border-color: var(--edge);
+  background: var(--panel);
+  color: var(--cream);
+
+  &:hover:not(:disabled) { border-color: var(--cream) }
+}
+
+.top-bar {
+  display: flex;
+  align-items: center;
+  gap: 0.4rem;
+  height: var(--top-bar);
+}
+
+.wordmark {
+  margin-inline-end: auto;
+  color: var(--gold);
+  font: italic 700 1.6rem var(--serif);
+  text-decoration: none;
+  white-space: nowrap;
+
+  span { color: var(--faded); font-size: 1.1rem; font-weight: 400 }
+}
+
+canvas { display: block; width: 100% }
+
+/* This is the shape of the desk in layout.stet. */
+.board { aspect-ratio: 1420 / 900 }

@@ -1,21 +1,11 @@
-import browser
-import ./art/sheet { draw_sheet }
-import ./desk/desk { Desk, desk_x }
-import ./desk/layout
-import ./desk/scene
 import ./letters/mailbag { mailbag }
+import ./play/play { Play }
 
 view Page() {
-  var sheet = draw_sheet(mailbag[0])
-  var row = mailbag[0].shred().start()
-  var gap = 4
-
-  <Desk
-    class="board"
-    role="img"
-    aria-label="The letter"
-    sheet={@sheet}
-    scene={scene.choosing(@row, F64(@gap))}
-    on.pointerdown={@gap = layout.nearest_gap(@row, desk_x(event)) else @gap}
-  />
+  <div class="app dark">
+    <header class="top-bar">
+      <a class="wordmark" href="#">"Riffle " <span>"the Shredded Letter"</span></a>
+    </header>
+    <Play letter={mailbag[0]}/>
+  </div>
 }

@@ -1,0 +1,53 @@
+import test_tabs { open_tab }
+import /site/src/steps { board, gap, message, par_moves, play, play_all, score }
+
+with test_tabs
+
+test "each move is counted, and says what it taped" {
+  tab = open_tab("/")
+  expect score(tab) == "Pieces 8 Moves 0 Par 3"
+
+  // This gives 1 3 0 6 2 7 4-5.
+  play(tab, "Cut", 1)
+  expect message(tab) == "Taped 1 seam! 7 pieces are left."
+  play(tab, "Reverse left", 2)
+  expect message(tab) == "No neighbors met that time."
+  expect score(tab) == "Pieces 7 Moves 2 Par 3"
+}
+
+test "the par solution mends the letter" {
+  tab = open_tab("/")
+  play_all(tab, par_moves)
+  expect message(tab) == "The letter is whole again."
+  expect score(tab) == "Pieces 1 Moves 3 Par 3"
+}
+
+test "the scissors stop at the ends of the row, where a riffle may have nothing to move" {
+  tab = open_tab("/")
+  for _ in 0..5 { tab.click("Scissors right") }
+  expect gap(tab) == 7 and tab.is_enabled("Riffle")
+  for _ in 0..8 { tab.click("Scissors left") }
+  expect gap(tab) == 1 and tab.is_disabled("Riffle") and tab.is_enabled("Cut")
+}
+
+test "the scissors follow a drag, and stay put once it's over" {
+  tab = open_tab("/")
+  width = tab.bounding_box(board()).width
+  tab.point_at(board(), width * 0.26, 200.0)
+  expect gap(tab) == 4
+  tab.pointer_down()
+  expect gap(tab) == 2
+  tab.point_at(board(), width * 0.74, 200.0)
+  tab.pointer_up()
+  tab.point_at(board(), width * 0.1, 200.0)
+  expect gap(tab) == 6
+}
+
+test "an interrupted touch lets go of the scissors" {
+  tab = open_tab("/")
+  width = tab.bounding_box(board()).width
+  tab.finger_down(board(), width * 0.26, 200.0)
+  tab.cancel_touch()
+  tab.point_at(board(), width * 0.74, 200.0)
+  expect gap(tab) == 2
+}

@@ -1,0 +1,29 @@
+// Steps that the page tests share.
+import test_tabs { BrowserTab, css, wait }
+
+// The first letter in the mailbag starts as 5 1 3 0 6 2 7 4, with every strip upright.
+pub const par_moves: List<(Text, Int)> = [("Riffle", 4), ("Cut", 3), ("Riffle", 2)]
+
+pub fn board() -> Text { css(".board") }
+
+pub fn gap(tab: BrowserTab) -> Int {
+  tab.attribute(board(), "aria-valuenow")?.to_int() else panic("there are no scissors")
+}
+
+pub fn play(tab: BrowserTab, label: Str, at: Int) {
+  steps = at - gap(tab)
+  for _ in 0..steps.abs() {
+    tab.click(if steps > 0 { "Scissors right" } else { "Scissors left" })
+  }
+
+  tab.click(label)
+  wait(3s)
+}
+
+pub fn play_all(tab: BrowserTab, moves: [(Text, Int)]) {
+  for (label, at) in moves { play(tab, label, at) }
+}
+
+pub fn score(tab: BrowserTab) -> Text { tab.texts(css(".score dt, .score dd")).join(" ") }
+
+pub fn message(tab: BrowserTab) -> Text { tab.texts(css(".message")).join("") }
