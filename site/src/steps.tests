@@ -1,8 +1,16 @@
 // Steps that the page tests share.
-import test_tabs { BrowserTab, css, wait }
+import test_tabs { BrowserTab, css, open_blank_tab, wait }
 
 // The first letter in the mailbag starts as 5 1 3 0 6 2 7 4, with every strip upright.
 pub const par_moves: List<(Text, Int)> = [("Riffle", 4), ("Cut", 3), ("Riffle", 2)]
+
+// Painting takes most of a test's time, so this tab has few frames.
+pub fn open_page(address: Str = "/", browser: Str = "tab") -> BrowserTab {
+  tab = open_blank_tab(browser: browser)
+  tab.set_frame_rate(3)
+  tab.visit(address)
+  tab
+}
 
 pub fn board() -> Text { css(".board") }
 
@@ -17,7 +25,7 @@ pub fn play(tab: BrowserTab, label: Str, at: Int) {
   }
 
   tab.click(label)
-  wait(3s)
+  wait(5s)
 }
 
 pub fn play_all(tab: BrowserTab, moves: [(Text, Int)]) {

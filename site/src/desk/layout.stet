@@ -56,6 +56,9 @@ pub fn parted(row: Row, gap: F64) -> List<Placed> {
   placed
 }
 
+// The scissors stay as near to `gap` as the row has room for.
+pub fn gap_within(row: Row, gap: Int) -> Int { max(1, min(gap, row.pieces.size - 1)) }
+
 // The middle of each gap, starting with the one after the first piece.
 fn gap_xs(row: Row) -> List<F64> {
   lay_out(row.pieces, row.strip_count)[..row.pieces.size - 1].map(place => {

@@ -4,7 +4,7 @@ import math { pi, tau }
 import /site/src/art/brush { sheet_height }
 import /site/src/art/sheet { sheet_resolution }
 import ./layout { Placed, Side, piece_width, spacing, strip_width }
-import ./scene { Scene }
+import ./scene { Scene, Scrap }
 
 type Pen = CanvasRenderingContext2D
 
@@ -29,6 +29,7 @@ pub fn paint(pen: Pen, sheet: OffscreenCanvas, scene: Scene) {
   }
 
   if scene.scissors_x is some(x) { scissors(pen, x) }
+  for scrap in scene.confetti { paint_scrap(pen, scrap) }
 }
 
 fn underline(pen: Pen, place: Placed, side: Side, strip_count: Int) {
@@ -64,7 +65,9 @@ fn paint_piece(pen: Pen, sheet: OffscreenCanvas, place: Placed, scene: Scene) {
     x = left + F64(seam - piece.first + 1) * strip
     pen.fill_style = "rgb(0 0 0 / 0.13)"
     pen.fill_rect(x - 0.75, top, 1.5, sheet_height)
-    tape_seam(pen, seam, x, strip)
+    progress = scene.fresh_tape.get(seam) else 1.0
+    if progress < 1.0 { glow(pen, x, progress) }
+    tape_seam(pen, seam, x, strip, progress)
   }
 
   pen.restore()
@@ -83,13 +86,21 @@ fn shadow(pen: Pen, width: F64) {
   }
 }
 
+fn glow(pen: Pen, x: F64, progress: F64) {
+  pen.fill_style = "rgb(255 205 70 / {0.3 * (progress * pi).sin()})"
+  for reach in [3.0, 8.0, 16.0, 28.0] { pen.fill_rect(x - reach, top, 2.0 * reach, sheet_height) }
+}
+
 // Each seam gets tape near its top and its bottom, a little askew, as if it were stuck on by hand.
-fn tape_seam(pen: Pen, seam: Int, x: F64, strip: F64) {
+fn tape_seam(pen: Pen, seam: Int, x: F64, strip: F64, progress: F64) {
   for end in [-1.0, 1.0] {
     wobble = (F64(seam) * 12.9 + end * 4.1).sin()
     pen.save()
     pen.translate(x, end * (282.0 + 26.0 * wobble))
     pen.rotate(0.22 * (wobble * 7.0).sin())
+    height = (1.0 - progress * 2.0).clamp(0.0, 1.0)
+    pen.global_alpha = 1.0 - height
+    pen.scale(1.0 + 2.0 * height, 1.0 + 2.0 * height)
     tape(pen, min(strip * 0.45, 44.0))
     pen.restore()
   }
@@ -140,4 +151,13 @@ fn blade(pen: Pen) {
   pen.begin_path()
   for (x, y) in [(-15, -22), (-8, -26), (10, 4), (19, 44), (-2, 8)] { pen.line_to(x, y) }
   pen.fill()
+}
+
+fn paint_scrap(pen: Pen, scrap: Scrap) {
+  pen.save()
+  pen.translate(scrap.x, scrap.y)
+  pen.rotate(scrap.angle)
+  pen.fill_style = "hsl({scrap.hue} 85% 66%)"
+  pen.fill_rect(-4, -20, 8, 40)
+  pen.restore()
 }

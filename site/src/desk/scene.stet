@@ -1,4 +1,5 @@
 // All that a canvas shows at one moment. Scenes are plain values, so tests can read them.
+import math { pi }
 import /site/src/rules/moves { Move, rearranged }
 import /site/src/rules/row { Row }
 import ./layout { Placed, Side }
@@ -8,19 +9,31 @@ pub data Scene {
   // Later pieces lie over earlier ones.
   placed: List<Placed>,
   scissors_x: F64? = none,
+  // The seams that are being taped, each with how far along it is, from 0 to 1.
+  fresh_tape: Map<Int, F64> = Map(),
+  confetti: List<Scrap> = [],
 }
+
+pub data Scrap { x: F64, y: F64, angle: F64, hue: Int }
 
 pub fn resting(row: Row) -> Scene {
   Scene { strip_count: row.strip_count, placed: layout.lay_out(row.pieces, row.strip_count) }
 }
 
 pub fn choosing(row: Row, gap: F64) -> Scene {
-  if row.is_whole() { return resting(row) }
+  if row.is_whole() { return mended(row) }
   Scene {
     strip_count: row.strip_count,
     placed: layout.parted(row, gap),
     scissors_x: layout.scissors_x(row, gap),
   }
+}
+
+// A letter that came together upside down is still mended, and is turned around for reading.
+fn mended(row: Row) -> Scene {
+  piece = row.pieces[0]
+  angle = if piece.is_upside_down { pi } else { 0.0 }
+  Scene { strip_count: row.strip_count, placed: [Placed { piece, x: 0.0, angle, scale: 1.14 }] }
 }
 
 // How the pieces would fall. It shows no new tape, since spotting a match is the solver's job.

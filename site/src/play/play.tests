@@ -1,10 +1,10 @@
-import test_tabs { open_tab }
-import /site/src/steps { board, gap, message, par_moves, play, play_all, score }
+import test_tabs { wait }
+import /site/src/steps { board, gap, message, open_page, par_moves, play, play_all, score }
 
 with test_tabs
 
 test "each move is counted, and says what it taped" {
-  tab = open_tab("/")
+  tab = open_page()
   expect score(tab) == "Pieces 8 Moves 0 Par 3"
 
   // This gives 1 3 0 6 2 7 4-5.
@@ -16,14 +16,14 @@ test "each move is counted, and says what it taped" {
 }
 
 test "the par solution mends the letter" {
-  tab = open_tab("/")
+  tab = open_page()
   play_all(tab, par_moves)
   expect message(tab) == "The letter is whole again."
   expect score(tab) == "Pieces 1 Moves 3 Par 3"
 }
 
 test "the scissors stop at the ends of the row, where a riffle may have nothing to move" {
-  tab = open_tab("/")
+  tab = open_page()
   for _ in 0..5 { tab.click("Scissors right") }
   expect gap(tab) == 7 and tab.is_enabled("Riffle")
   for _ in 0..8 { tab.click("Scissors left") }
@@ -31,7 +31,7 @@ test "the scissors stop at the ends of the row, where a riffle may have nothing 
 }
 
 test "the scissors follow a drag, and stay put once it's over" {
-  tab = open_tab("/")
+  tab = open_page()
   width = tab.bounding_box(board()).width
   tab.point_at(board(), width * 0.26, 200.0)
   expect gap(tab) == 4
@@ -44,10 +44,27 @@ test "the scissors follow a drag, and stay put once it's over" {
 }
 
 test "an interrupted touch lets go of the scissors" {
-  tab = open_tab("/")
+  tab = open_page()
   width = tab.bounding_box(board()).width
   tab.finger_down(board(), width * 0.26, 200.0)
   tab.cancel_touch()
   tab.point_at(board(), width * 0.74, 200.0)
   expect gap(tab) == 2
+}
+
+test "while pieces are in the air, other presses do nothing" {
+  tab = open_page()
+  tab.double_click("Riffle")
+  tab.click("Scissors left")
+  tab.click("Cut")
+  expect score(tab) == "Pieces 8 Moves 0 Par 3"
+  wait(4s)
+  expect score(tab) == "Pieces 5 Moves 1 Par 3" and gap(tab) == 4
+}
+
+test "for someone who prefers less motion, a move lands at once" {
+  tab = open_page()
+  tab.set_reduced_motion(true)
+  tab.click("Riffle")
+  expect score(tab) == "Pieces 5 Moves 1 Par 3"
 }

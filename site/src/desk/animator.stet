@@ -1,0 +1,52 @@
+import ./motion { Motion }
+import ./scene { Scene }
+
+// Plays motions on the screen's clock. Its picture is none while nothing moves.
+pub helper animator() {
+  var current: Motion? = none
+  var progress = 0.0
+
+  pub live picture: Scene? = @current.map(motion => motion.scene_at(@progress))
+
+  pub action start(motions: List<Motion>) {
+    restart if running
+
+    @current = none
+    if prefers_stillness() { return }
+    for motion in motions {
+      @current = motion
+      @progress = 0.0
+      began = await Window.next_frame()
+      while @progress < 1.0 {
+        now = await Window.next_frame()
+        @progress = min((now - began) / motion.milliseconds(), 1.0)
+      }
+    }
+
+    @current = none
+  }
+
+  pub fn stop() { start([]) }
+
+  pub fn finished() { await until @current is none }
+}
+
+// A number that follows `target` smoothly.
+pub helper glide(target: F64) {
+  pub var value = target
+
+  task follow {
+    restart on target
+
+    var last_frame = await Window.next_frame()
+    while (target - @value).abs() > 0.01 and not prefers_stillness() {
+      now = await Window.next_frame()
+      @value += (target - @value) * min((now - last_frame) / 55.0, 1.0)
+      last_frame = now
+    }
+
+    @value = target
+  }
+}
+
+fn prefers_stillness() -> Bool { Window.matches_media("(prefers-reduced-motion: reduce)") }
