@@ -1,3 +1,4 @@
+import widgets/dialog
 import ./letters/mailbag { mailbag }
 import ./play/play { Play }
 
@@ -7,5 +8,6 @@ view Page() {
       <a class="wordmark" href="#">"Riffle " <span>"the Shredded Letter"</span></a>
     </header>
     <Play letter={mailbag[0]}/>
+    <dialog.ConfirmDialog/>
   </div>
 }

@@ -17,6 +17,7 @@
   cursor: pointer;
   transition: border-color 0.15s, background-color 0.15s;
 
+  &.hinted { border-color: var(--gold); box-shadow: 0 0 0 2px var(--gold), 0 0 1.4rem -0.2rem var(--gold) }
   &:disabled { cursor: not-allowed; opacity: 0.55 }
 }
 

@@ -19,6 +19,7 @@ view MoveCard(game: session, shuffle: Shuffle) {
 
   <button
     class="plain move"
+    class.hinted={game.hint == @move}
     aria-label={shuffle.label}
     disabled={not @is_allowed}
     on.click={game.play(shuffle)}

@@ -1,8 +1,9 @@
 // The screen on which a letter is mended.
 import /site/src/letters/letter { Letter }
-import ./board { Board, ScissorsButtons }
+import ./board { Board }
 import ./cards { MoveCards }
 import ./session { session }
+import ./tools { Tools }
 
 pub view Play(letter: Letter) {
   live game = session(letter)
@@ -20,7 +21,7 @@ pub view Play(letter: Letter) {
     </div>
     if not @game.row.is_whole() {
       <div class="side"><MoveCards game={@game}/></div>
-      <div class="tools"><ScissorsButtons game={@game}/></div>
+      <div class="tools"><Tools game={@game}/></div>
     }
   </main>
 }

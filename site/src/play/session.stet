@@ -1,5 +1,6 @@
 // The state of one letter that's being mended.
 import browser
+import widgets/dialog
 import /site/src/art/sheet { draw_sheet }
 import /site/src/desk/animator { animator, glide }
 import /site/src/desk/layout
@@ -9,6 +10,7 @@ import /site/src/letters/letter { Letter }
 import /site/src/rules/attempt { Attempt }
 import /site/src/rules/moves { Move, Shuffle }
 import ./words
+import /site/src/rules/guide { Guide }
 
 pub helper session(letter: Letter) {
   pub var sheet = draw_sheet(letter)
@@ -16,6 +18,9 @@ pub helper session(letter: Letter) {
   pub var attempt = Attempt(@puzzle.start())
   pub var gap = @attempt.row.pieces.size / 2
   pub var message = words.opening
+  pub var hint: Move? = none
+  pub var hint_count = 0
+  var guide = Guide(@puzzle)
 
   live animation = animator()
   live scissors = glide(F64(@gap))
@@ -42,9 +47,51 @@ pub helper session(letter: Letter) {
     @animation.start([:shuffle(turn)])
     await @animation.finished()
 
-    @attempt = next
-    @gap = layout.gap_within(@row, @gap)
-    @message = words.outcome(turn)
+    go_to(next, @gap, words.outcome(turn))
     @animation.start(motion.flourishes(turn))
+  }
+
+  pub fn undo() {
+    if play.running or @attempt.turns.is_empty() { return }
+    var earlier = @attempt
+    if not earlier.undo() {
+      @message = words.tape_is_for_good
+      return
+    }
+
+    @animation.stop()
+    go_to(earlier, @attempt.turns[earlier.turns.size].move.gap, words.undone)
+  }
+
+  // Asking again for the same hint costs nothing.
+  pub fn ask_for_hint() {
+    if play.running { return }
+    move = @guide.next_move(@row) else return
+    if @hint is none { @hint_count += 1 }
+    @hint = move
+    @message = words.hint(move)
+    move_scissors(move.gap)
+  }
+
+  pub action ask_to_start_over() {
+    skip if running
+
+    if await dialog.confirm("Start over?", detail: words.starting_over, accept: "Start over") {
+      start_over()
+    }
+  }
+
+  pub fn start_over() {
+    play.stop()
+    go_to(Attempt(@puzzle.start()), @row.strip_count / 2, words.opening)
+    @hint_count = 0
+    @animation.start([:deal(@row, @gap)])
+  }
+
+  fn go_to(take next: Attempt, near_gap: Int, said: Str) {
+    @gap = layout.gap_within(next.row, near_gap)
+    @attempt = next
+    @hint = none
+    @message = said
   }
 }

@@ -1,0 +1,47 @@
+import test_tabs { css, wait }
+import /site/src/steps { gap, message, open_page, play, score }
+
+with test_tabs
+
+test "a move that taped nothing can be undone, and one that taped something can't" {
+  tab = open_page()
+  expect tab.is_disabled("Undo")
+  play(tab, "Cut", 1)
+  expect tab.is_disabled("Undo")
+  play(tab, "Reverse left", 2)
+  tab.click("Scissors right")
+  tab.click("Undo")
+  expect score(tab) == "Pieces 7 Moves 1 Par 3" and gap(tab) == 2
+  expect tab.is_disabled("Undo")
+}
+
+test "a hint moves the scissors and marks a card, until a move is played" {
+  tab = open_page()
+  play(tab, "Riffle", 4)
+  tab.click("Hint")
+  expect message(tab) == "Hint: try “Cut” after piece 3." and gap(tab) == 3
+  expect tab.texts(css(".hinted strong")) == ["Cut"]
+  play(tab, "Cut", 3)
+  expect tab.count(css(".hinted")) == 0
+}
+
+test "starting over asks first" {
+  tab = open_page()
+  play(tab, "Cut", 1)
+  tab.click("Start over")
+  tab.click("Cancel")
+  expect score(tab) == "Pieces 7 Moves 1 Par 3"
+  tab.click("Start over")
+  tab.click(css("dialog button", text: "Start over"))
+  expect score(tab) == "Pieces 8 Moves 0 Par 3" and gap(tab) == 4
+}
+
+test "starting over drops a move that's still in the air" {
+  tab = open_page()
+  play(tab, "Cut", 1)
+  tab.click("Cut")
+  tab.click("Start over")
+  tab.click(css("dialog button", text: "Start over"))
+  wait(4s)
+  expect score(tab) == "Pieces 8 Moves 0 Par 3"
+}

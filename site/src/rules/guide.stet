@@ -1,0 +1,22 @@
+// Gives hints. It remembers each solution that it has started someone on, so that following its
+// hints always reaches the end, and reaches it in par from the start.
+import ./attempt { Turn }
+import ./moves { Move }
+import ./puzzle { Puzzle }
+import ./row { Row }
+import ./solver
+
+pub type Guide { known_turns: List<Turn> }
+
+pub fn Guide.new(puzzle: Puzzle) -> Guide { Guide { known_turns: puzzle.solution.turns } }
+
+pub fn Guide.next_move(edit self, row: Row) -> Move? {
+  if @known_move(row) is some(move) { return move }
+  detour = try Puzzle.checked(row, try solver.solve(row))
+  @known_turns.extend(detour.solution.turns)
+  @known_move(row)
+}
+
+fn Guide.known_move(self, row: Row) -> Move? {
+  @known_turns.first_where(turn => turn.before == row)?.move
+}
