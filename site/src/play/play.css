@@ -27,7 +27,7 @@
 }
 
 .stage { grid-area: stage; align-self: center }
-.side { grid-area: side; min-height: 0 }
+.side { grid-area: side; display: flex; flex-direction: column; justify-content: center; min-height: 0 }
 
 /* There's room for two lines on a phone, so that a longer message doesn't move the cards. */
 .message { min-height: 3em; margin: 0; text-align: center; line-height: 1.4 }

@@ -2,11 +2,20 @@
 import /site/src/letters/letter { Letter }
 import ./board { Board }
 import ./cards { MoveCards }
+import /site/src/desk/desk { Desk }
+import ./replay { replay }
+import ./result { Result, ResultTools }
+import ./words
 import ./session { session }
 import ./tools { Tools }
 
 pub view Play(letter: Letter) {
   live game = session(letter)
+  live par_replay = replay(@game.puzzle.solution)
+  live message = match @par_replay.position {
+    some(position) => words.replaying(@game.puzzle.solution, position)
+    none => @game.message
+  }
 
   <main class="play">
     <div class="heading">
@@ -16,10 +25,23 @@ pub view Play(letter: Letter) {
       <Score game={@game}/>
     </div>
     <div class="stage">
-      <Board game={@game}/>
-      <p class="message" role="status">{@game.message}</p>
+      if @game.row.is_whole() {
+        <Desk
+          class="board"
+          role="img"
+          aria-label="The letter says: {letter.note}"
+          sheet={@game.sheet}
+          scene={@par_replay.picture else @game.picture}
+        />
+      } else {
+        <Board game={@game}/>
+      }
+      <p class="message" role="status">{@message}</p>
     </div>
-    if not @game.row.is_whole() {
+    if @game.row.is_whole() {
+      <div class="side"><Result game={@game} par_replay={@par_replay}/></div>
+      <div class="tools"><ResultTools game={@game} par_replay={@par_replay}/></div>
+    } else {
       <div class="side"><MoveCards game={@game}/></div>
       <div class="tools"><Tools game={@game}/></div>
     }

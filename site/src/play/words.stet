@@ -1,5 +1,5 @@
 // What the page says about the game.
-import /site/src/rules/attempt { Turn }
+import /site/src/rules/attempt { Attempt, Turn }
 import /site/src/rules/moves { Move, Shuffle }
 
 pub const opening =
@@ -23,3 +23,21 @@ pub fn outcome(turn: Turn) -> Text {
 }
 
 pub fn hint(move: Move) -> Text { "Hint: try “{move.shuffle.label}” after piece {move.gap}." }
+
+pub fn verdict(move_count: Int, par: Int) -> Text {
+  if move_count < par { return "{par - move_count} under par!" }
+  if move_count == par { "Right on par!" } else { "{move_count - par} over par" }
+}
+
+pub fn summary(move_count: Int, par: Int, hint_count: Int) -> Text {
+  help = if hint_count == 0 { "" } else { ", with {hint_count.with_noun("hint", "hints")}" }
+  "Mended in {move_count.with_noun("move", "moves")}{help}. Par is {par}."
+}
+
+pub fn replaying(solution: Attempt, position: Int) -> Text {
+  move = solution.turns[position].move
+  "Par move {position + 1} of {solution.turns.size}: {move.shuffle.label} after piece {move.gap}."
+}
+
+expect verdict(3, 5) == "2 under par!"
+expect summary(1, 2, 2) == "Mended in 1 move, with 2 hints. Par is 2."

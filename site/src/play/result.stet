@@ -1,0 +1,55 @@
+// Once the letter is whole, this sets the solver's moves beside the par solution.
+import icons { Icon }
+import /site/src/rules/attempt { Attempt }
+import ./replay { replay }
+import ./session { session }
+import ./words
+
+pub view Result(game: session, par_replay: replay) {
+  live move_count = game.attempt.turns.size
+
+  <section class="result" aria-label="Result">
+    <div class="verdict">
+      <h2 tabindex="-1" autofocus>{words.verdict(@move_count, game.puzzle.par())}</h2>
+      <p>{words.summary(@move_count, game.puzzle.par(), game.hint_count)}</p>
+    </div>
+    <div class="comparison">
+      <Turns title="Your moves" attempt={game.attempt}/>
+      <Turns title="Par solution" attempt={game.puzzle.solution} current={par_replay.position}/>
+    </div>
+  </section>
+}
+
+pub view ResultTools(game: session, par_replay: replay) {
+  <button
+    on.click={if par_replay.position is none { par_replay.start() } else { par_replay.stop() }}
+  >
+    if par_replay.position is none {
+      <Icon name={icons.play}/>"Watch the par solution"
+    } else {
+      <Icon name={icons.square}/>"Stop watching"
+    }
+  </button>
+  <button
+    on.click={
+      par_replay.stop()
+      game.start_over()
+    }
+  >
+    <Icon name={icons.rotate_ccw}/>"Try again"
+  </button>
+}
+
+view Turns(title: Str, attempt: Attempt, current: Int? = none) {
+  <div>
+    <h3>{title}</h3>
+    <ol aria-label={title}>
+      for i, turn in attempt.turns key i {
+        <li aria-current={if current == i { "step" }}>
+          <span>"{turn.move.shuffle.label} " <small>"after piece {turn.move.gap}"</small></span>
+          if turn.join_count() > 0 { <span class="tape">"{turn.join_count()} taped"</span> }
+        </li>
+      }
+    </ol>
+  </div>
+}

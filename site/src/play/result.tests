@@ -1,0 +1,51 @@
+import test_tabs { BrowserTab, css, role, wait }
+import /site/src/steps { board, message, open_page, par_moves, play, play_all, score }
+
+with test_tabs
+
+fn verdict(tab: BrowserTab) -> List<Text> { tab.texts(css(".verdict > *")) }
+
+fn listed(tab: BrowserTab, title: Str) -> List<Text> {
+  tab.texts(css("ol[aria-label='{title}'] li"))
+}
+
+test "a longer way round is compared with par, move by move" {
+  tab = open_page()
+  play_all(tab, [("Reverse left", 1), ("Reverse left", 1)])
+  tab.click("Hint")
+  tab.click("Hint")
+  play_all(tab, par_moves)
+  expect verdict(tab) == ["2 over par", "Mended in 5 moves, with 1 hint. Par is 3."]
+
+  par: List<Text> = [
+    "Riffle after piece 4 3 taped",
+    "Cut after piece 3 1 taped",
+    "Riffle after piece 2 3 taped",
+  ]
+  expect listed(tab, "Par solution") == par
+  expect listed(tab, "Your moves")
+    == ["Reverse left after piece 1", "Reverse left after piece 1"] + par
+  expect tab.name_of(board()).starts_with("The letter says: The spare key is under")
+}
+
+test "the par solution can be watched, stopped, and left for another try" {
+  tab = open_page()
+  play_all(tab, par_moves)
+  expect verdict(tab) == ["Right on par!", "Mended in 3 moves. Par is 3."]
+  tab.click("Watch the par solution")
+  expect message(tab) == "Par move 1 of 3: Riffle after piece 4."
+  wait(5s)
+  expect message(tab) == "Par move 2 of 3: Cut after piece 3."
+  expect tab.texts(css("li[aria-current]")) == ["Cut after piece 3 1 taped"]
+  wait(10s)
+  expect message(tab) == "The letter is whole again."
+
+  tab.click("Watch the par solution")
+  tab.click("Stop watching")
+  expect message(tab) == "The letter is whole again."
+
+  tab.click("Watch the par solution")
+  tab.click("Try again")
+  wait(5s)
+  expect score(tab) == "Pieces 8 Moves 0 Par 3" and message(tab).starts_with("Slide the scissors")
+}
