@@ -72,3 +72,12 @@ canvas { display: block; width: 100% }
 
 /* This is the shape of the desk in layout.stet. */
 .board { aspect-ratio: 1420 / 900 }
+
+.notice {
+  display: grid;
+  justify-items: center;
+  gap: 1rem;
+  max-width: 32rem;
+  margin: 18vh auto 0;
+  text-align: center;
+}

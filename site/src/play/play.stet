@@ -6,6 +6,7 @@ import /site/src/desk/desk { Desk }
 import ./replay { replay }
 import ./result { Result, ResultTools }
 import ./words
+import /site/src/frame { Frame }
 import ./session { session }
 import ./tools { Tools }
 
@@ -17,35 +18,37 @@ pub view Play(letter: Letter) {
     none => @game.message
   }
 
-  <main class="play">
-    <div class="heading">
-      <h1>
-        if letter.sender.is_empty() { "A letter for you" } else { "A letter from {letter.sender}" }
-      </h1>
-      <Score game={@game}/>
-    </div>
-    <div class="stage">
+  <Frame>
+    <main class="play">
+      <div class="heading">
+        <h1>
+          if letter.sender.is_empty() { "A letter for you" } else { "A letter from {letter.sender}" }
+        </h1>
+        <Score game={@game}/>
+      </div>
+      <div class="stage">
+        if @game.row.is_whole() {
+          <Desk
+            class="board"
+            role="img"
+            aria-label="The letter says: {letter.note}"
+            sheet={@game.sheet}
+            scene={@par_replay.picture else @game.picture}
+          />
+        } else {
+          <Board game={@game}/>
+        }
+        <p class="message" role="status">{@message}</p>
+      </div>
       if @game.row.is_whole() {
-        <Desk
-          class="board"
-          role="img"
-          aria-label="The letter says: {letter.note}"
-          sheet={@game.sheet}
-          scene={@par_replay.picture else @game.picture}
-        />
+        <div class="side"><Result game={@game} par_replay={@par_replay}/></div>
+        <div class="tools"><ResultTools game={@game} par_replay={@par_replay}/></div>
       } else {
-        <Board game={@game}/>
+        <div class="side"><MoveCards game={@game}/></div>
+        <div class="tools"><Tools game={@game}/></div>
       }
-      <p class="message" role="status">{@message}</p>
-    </div>
-    if @game.row.is_whole() {
-      <div class="side"><Result game={@game} par_replay={@par_replay}/></div>
-      <div class="tools"><ResultTools game={@game} par_replay={@par_replay}/></div>
-    } else {
-      <div class="side"><MoveCards game={@game}/></div>
-      <div class="tools"><Tools game={@game}/></div>
-    }
-  </main>
+    </main>
+  </Frame>
 }
 
 view Score(game: session) {
