@@ -44,7 +44,7 @@ h1, h2 {
 }
 
 :is(button, .button):not(.primary, .plain, .ghost) {
-  border-color: var(--edge);
+  border: 1px solid var(--edge);
   background: var(--panel);
   color: var(--cream);
 

@@ -3,6 +3,7 @@ import site
 import ./frame { Frame }
 import ./places
 import ./play/play { Play }
+import ./write/write { Write }
 
 // The page can be hosted in any folder.
 const config = site.Config { base: "./" }
@@ -12,6 +13,7 @@ live place = places.place_at(router.fragment())
 view Page() {
   match @place {
     :reading(letter) => <Play key={letter} letter={letter}/>
+    :writing => <Write/>
     :damaged_link => <DamagedLink/>
   }
 }

@@ -35,3 +35,13 @@ pub fn play_all(tab: BrowserTab, moves: [(Text, Int)]) {
 pub fn score(tab: BrowserTab) -> Text { tab.texts(css(".score dt, .score dd")).join(" ") }
 
 pub fn message(tab: BrowserTab) -> Text { tab.texts(css(".message")).join("") }
+
+pub fn follow_hints(tab: BrowserTab) {
+  while tab.count(css(".result")) == 0 {
+    tab.click("Hint")
+    tab.click(css(".hinted"))
+    wait(3s)
+  }
+
+  wait(5s)
+}

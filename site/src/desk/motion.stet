@@ -1,4 +1,5 @@
 // Each animation, as a function from its progress to a scene.
+import math { pi }
 import random
 import /site/src/rules/attempt { Turn }
 import /site/src/rules/row { Row }
@@ -7,7 +8,12 @@ import ./layout { desk_height, desk_width }
 import ./scene { Scene, Scrap }
 import ./shuffling
 
-pub type Motion = deal(row: Row, gap: Int) | shuffle(Turn) | tape(Turn) | celebrate(Row)
+pub type Motion =
+  | shred(Row)
+  | deal(row: Row, gap: Int)
+  | shuffle(Turn)
+  | tape(Turn)
+  | celebrate(Row)
 
 // What follows a move once its pieces have landed.
 pub fn flourishes(turn: Turn) -> List<Motion> {
@@ -17,6 +23,7 @@ pub fn flourishes(turn: Turn) -> List<Motion> {
 
 pub fn Motion.milliseconds(self) -> F64 {
   match self {
+    :shred(_) => 2200.0
     :deal(_, _) => 800.0
     :shuffle(turn) => if turn.move.shuffle == :riffle { 1250.0 } else { 850.0 }
     :tape(turn) => 450.0 + 90.0 * F64(turn.join_count())
@@ -26,6 +33,7 @@ pub fn Motion.milliseconds(self) -> F64 {
 
 pub fn Motion.scene_at(self, progress: F64) -> Scene {
   match self {
+    :shred(row) => shredding(row, progress)
     :deal(row, gap) => dealing(scene.choosing(row, F64(gap)), progress)
     :shuffle(turn) => Scene {
       strip_count: turn.before.strip_count,
@@ -39,6 +47,24 @@ pub fn Motion.scene_at(self, progress: F64) -> Scene {
 fn landed(turn: Turn) -> Scene {
   if turn.after.is_whole() { return scene.resting(turn.after) }
   scene.choosing(turn.after, F64(layout.gap_within(turn.after, turn.move.gap)))
+}
+
+// The sheet falls into strips, which then scatter to their places in the row.
+fn shredding(row: Row, progress: F64) -> Scene {
+  count = row.strip_count
+  var picture = scene.resting(row)
+  for edit place in picture.placed {
+    strip = place.piece.first
+    slit = layout.spacing(count) * eased(stage(progress, 0.0, 0.2))
+    home_x = (F64(strip) - F64(count - 1) / 2.0) * (layout.strip_width(count) + slit)
+    flight = eased(staggered(stage(progress, 0.3, 1.0), strip, count, 0.6))
+    place.x = mix(home_x, place.x, flight)
+    place.y = 170.0 * hump(flight) * (F64(strip) * 2.4).sin()
+    place.scale = 1.0 - 0.45 * hump(flight)
+    if place.piece.is_upside_down { place.angle = pi * (flight - 1.0) }
+  }
+
+  picture
 }
 
 fn dealing(dealt: Scene, progress: F64) -> Scene {

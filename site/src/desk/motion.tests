@@ -1,4 +1,3 @@
-import math { pi }
 import /site/src/rules/moves { Move, Shuffle }
 import /site/src/rules/shredder
 
@@ -39,4 +38,11 @@ test "no strip jumps at the start or the end of a move" (seed: u8, choices: List
     expect strip_positions(shown) == strip_positions(at_rest)
     before = turn.after
   }
+}
+
+test "shredding starts from the letter as it was written, and ends at the puzzle's row" {
+  row = shredder.shred(12, 1).start()
+  uncut = List.filled_by(12, strip => (strip * 100 - 550, 0, true))
+  expect strip_positions(Motion.shred(row).scene_at(0.0)) == uncut
+  expect strip_positions(Motion.shred(row).scene_at(1.0)) == strip_positions(scene.resting(row))
 }

@@ -1,6 +1,7 @@
 // All that a canvas shows at one moment. Scenes are plain values, so tests can read them.
 import math { pi }
 import /site/src/rules/moves { Move, rearranged }
+import /site/src/rules/piece { Piece }
 import /site/src/rules/row { Row }
 import ./layout { Placed, Side }
 
@@ -15,6 +16,10 @@ pub data Scene {
 }
 
 pub data Scrap { x: F64, y: F64, angle: F64, hue: Int }
+
+pub fn uncut() -> Scene {
+  Scene { strip_count: 1, placed: [Placed { piece: Piece { first: 0, last: 0 }, x: 0.0 }] }
+}
 
 pub fn resting(row: Row) -> Scene {
   Scene { strip_count: row.strip_count, placed: layout.lay_out(row.pieces, row.strip_count) }

@@ -32,7 +32,7 @@ pub fn note_problem(text: Str) -> Text? {
   extra_chars = text.char_count() - max_note_chars
   if unicode.trim(text).is_empty() { return "Write a few words first." }
   if extra_chars > 0 {
-    return "That's {extra_chars.with_noun("character", "characters")} too long."
+    return "That’s {extra_chars.with_noun("character", "characters")} too long."
   }
 
   if text.lines().size > max_note_lines {
@@ -46,6 +46,6 @@ pub fn Letter.shred(self) -> Puzzle { shredder.shred(@level.strip_count, @seed) 
 
 expect note_problem(" \n\u{a0}") == "Write a few words first."
 expect note_problem("é".repeat(240)) is none
-expect note_problem("é".repeat(241)) == "That's 1 character too long."
+expect note_problem("é".repeat(241)) == "That’s 1 character too long."
 expect note_problem("a\n".repeat(9) + "a") is none
 expect note_problem("a\n".repeat(10) + "a") == "The paper only has room for 10 lines."

@@ -1,0 +1,115 @@
+// The screen on which a note is written, shredded and sent.
+import browser
+import icons { Icon }
+import /site/src/art/sheet { draw_sheet }
+import /site/src/desk/animator { animator }
+import /site/src/desk/desk { Desk }
+import /site/src/desk/scene
+import /site/src/frame { Frame }
+import /site/src/letters/draft { Draft }
+import /site/src/letters/letter { Letter }
+import /site/src/places
+import /site/src/rules/puzzle { Puzzle }
+import ./form { DraftForm }
+
+data Shredded { letter: Letter, puzzle: Puzzle }
+
+// This is outside the view, so that a look at another screen doesn't lose it.
+var unsent = blank_draft()
+
+fn blank_draft() -> Draft { Draft { seed: u32(Random.below(1 << 32)) } }
+
+pub view Write() {
+  var shredded: Shredded? = none
+  var sheet = draw_sheet(@unsent.preview())
+
+  live animation = animator()
+  live shown = @shredded?.letter else @unsent.preview()
+  live at_rest = @shredded.map(it => scene.resting(it.puzzle.start())) else scene.uncut()
+
+  task redraw {
+    restart on @shown
+
+    // A burst of typing is drawn once.
+    await sleep(40ms)
+    @sheet = draw_sheet(@shown)
+  }
+
+  fn shred(letter: Letter) {
+    puzzle = letter.shred()
+    @animation.start([:shred(puzzle.start())])
+    @shredded = Shredded { letter, puzzle }
+
+    // Whoever is handed the device next mustn't find the note in the form.
+    @unsent = blank_draft()
+  }
+
+  fn open_form(take draft: Draft) {
+    @animation.stop()
+    @unsent = draft
+    @shredded = none
+  }
+
+  <Frame>
+    <main class="write">
+      <Desk
+        class="board"
+        role="img"
+        aria-label={if @shredded is none { "Your letter" } else { "Your letter, in strips" }}
+        sheet={@sheet}
+        scene={@animation.picture else @at_rest}
+      />
+      <div class="panel">
+        if @shredded is some(shredded) {
+          <Send
+            shredded={shredded}
+            on.edit={open_form(Draft.of(shredded.letter))}
+            on.restart={open_form(@unsent)}
+          />
+        } else {
+          <h1>"Write a letter"</h1>
+          <DraftForm draft={edit @unsent} on.finish={shred(value)}/>
+        }
+      </div>
+    </main>
+  </Frame>
+}
+
+view Send(shredded: Shredded, on.edit, on.restart) {
+  var notice = ""
+  var this_page: Text = window.location.href.cut('#').0
+
+  live address = places.address_of(shredded.letter)
+  live link = "{@this_page}{@address}"
+
+  action copy_link() {
+    skip if running
+
+    is_copied = await Clipboard.write(@link)
+    @notice = if is_copied {
+      "Copied. Now paste it to your friend."
+    } else {
+      "This browser wouldn’t copy it, so select the link and copy it yourself."
+    }
+  }
+
+  <h1>"Shredded!"</h1>
+  <p>
+    "It’s in {shredded.letter.level.strip_count} strips, and par is {shredded.puzzle.par()}. "
+    "Send your friend the link, or hand them this device."
+  </p>
+  <label>
+    "Link"
+    <input readonly value={@link}/>
+    <small>"The letter is inside the link, so anyone who has the link can read it."</small>
+  </label>
+  <button class="primary" autofocus on.click={copy_link()}>
+    <Icon name={icons.link}/>"Copy the link"
+  </button>
+  <div class="others">
+    <a class="button" href={@address}>"Mend it here"</a>
+    <button on.click={on.edit()}>"Edit the note"</button>
+    <button on.click={on.restart()}>"Write another"</button>
+  </div>
+  <p class="copied" role="status">{@notice}</p>
+}

@@ -1,0 +1,69 @@
+import test_tabs { BrowserTab, css, role }
+import /site/src/steps { board, follow_hints, open_page, score }
+
+with test_tabs
+
+fn alerts(tab: BrowserTab) -> List<Text> { tab.texts(css("form [role=alert]")) }
+
+test "a friend in another browser mends the note that was written" {
+  set_time_limit(120s)
+  writer = open_page("/#write")
+  writer.type("Your note", "  Tea at four? ☕ <b>Bring cake.</b> ")
+  writer.type("Signed (optional)", "Zoë")
+  writer.click("Night")
+  writer.click("12 Tricky")
+  writer.click("Shred it")
+  writer.click("Copy the link")
+  expect writer.is_visible("Copied. Now paste it to your friend.")
+  link = writer.copied() else panic("nothing was copied")
+  expect link.starts_with("http") and link == writer.value(css("input[readonly]"))
+
+  friend = open_page("/#{link.cut('#').1 else ""}", browser: "friend")
+  expect friend.texts(css("h1")) == ["A letter from Zoë"]
+  par = friend.texts(css(".score dd"))[2]
+  expect writer.has_text(css(".panel"), "It’s in 12 strips, and par is {par}.")
+  follow_hints(friend)
+  expect score(friend) == "Pieces 1 Moves {par} Par {par}"
+  expect friend.name_of(board()) == "The letter says: Tea at four? ☕ <b>Bring cake.</b>"
+}
+
+test "a note that's blank or too long isn't shredded, and isn't lost" {
+  tab = open_page("/#write")
+  expect alerts(tab) == [] and tab.is_visible("240 characters left")
+  tab.click("Shred it")
+  expect alerts(tab) == ["Write a few words first."] and tab.is_focused("Your note")
+  tab.paste("Your note", "é".repeat(243))
+  tab.click("Shred it")
+  expect alerts(tab) == ["That’s 3 characters too long."]
+  expect tab.value("Your note") == "é".repeat(243)
+}
+
+test "a half-written note outlasts a look at another screen" {
+  tab = open_page("/#write")
+  tab.type("Your note", "Dear Sam")
+  tab.click("Riffle the Shredded Letter")
+  tab.click("Write a letter")
+  expect tab.value("Your note") == "Dear Sam" and tab.is_visible("232 characters left")
+}
+
+test "a shredded note can be edited, but whoever is handed the device can't go back to it" {
+  tab = open_page("/#write")
+  tab.type("Your note", "Boo")
+  tab.click("16 Tangled")
+  tab.click("Shred it")
+  tab.click("Edit the note")
+  expect tab.value("Your note") == "Boo" and tab.is_checked("16 Tangled")
+  tab.click("Shred it")
+  tab.click("Mend it here")
+  expect tab.texts(css("h1")) == ["A letter for you"] and score(tab).starts_with("Pieces 16 ")
+  tab.back()
+  expect tab.value("Your note") == ""
+}
+
+test "another letter starts from a blank page" {
+  tab = open_page("/#write")
+  tab.type("Your note", "Boo")
+  tab.click("Shred it")
+  tab.click("Write another")
+  expect tab.value("Your note") == "" and alerts(tab) == []
+}
