@@ -22,7 +22,11 @@ pub view Play(letter: Letter) {
     <main class="play">
       <div class="heading">
         <h1>
-          if letter.sender.is_empty() { "A letter for you" } else { "A letter from {letter.sender}" }
+          if letter.sender.is_empty() {
+            "A letter for you"
+          } else {
+            "A letter from {letter.sender}"
+          }
         </h1>
         <Score game={@game}/>
       </div>

@@ -9,17 +9,18 @@ import /site/src/desk/scene
 import /site/src/letters/letter { Letter }
 import /site/src/rules/attempt { Attempt }
 import /site/src/rules/moves { Move, Shuffle }
+import /site/src/saving/saved
 import ./words
 import /site/src/rules/guide { Guide }
 
 pub helper session(letter: Letter) {
   pub var sheet = draw_sheet(letter)
   pub var puzzle = letter.shred()
-  pub var attempt = Attempt(@puzzle.start())
+  pub var attempt = saved.journal.entry(letter).attempt(@puzzle)
   pub var gap = @attempt.row.pieces.size / 2
-  pub var message = words.opening
+  pub var message = words.greeting(@attempt)
   pub var hint: Move? = none
-  pub var hint_count = 0
+  pub var hint_count = saved.journal.entry(letter).hint_count
   var guide = Guide(@puzzle)
 
   live animation = animator()
@@ -29,7 +30,10 @@ pub helper session(letter: Letter) {
   pub live last_gap = @row.pieces.size - 1
   pub live picture = @animation.picture else scene.choosing(@row, @scissors.value)
 
-  task deal { @animation.start([:deal(@row, @gap)]) }
+  task arrive {
+    @animation.start([:deal(@row, @gap)])
+    save()
+  }
 
   pub fn move_scissors(to: Int) {
     if play.running or @row.is_whole() { return }
@@ -71,6 +75,7 @@ pub helper session(letter: Letter) {
     @hint = move
     @message = words.hint(move)
     move_scissors(move.gap)
+    save()
   }
 
   pub action ask_to_start_over() {
@@ -83,8 +88,8 @@ pub helper session(letter: Letter) {
 
   pub fn start_over() {
     play.stop()
-    go_to(Attempt(@puzzle.start()), @row.strip_count / 2, words.opening)
     @hint_count = 0
+    go_to(Attempt(@puzzle.start()), @row.strip_count / 2, words.opening)
     @animation.start([:deal(@row, @gap)])
   }
 
@@ -93,5 +98,8 @@ pub helper session(letter: Letter) {
     @attempt = next
     @hint = none
     @message = said
+    save()
   }
+
+  fn save() { saved.record(letter, @attempt, @hint_count) }
 }

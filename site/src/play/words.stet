@@ -16,6 +16,11 @@ pub table explanation(shuffle: Shuffle) -> Str {
   :reverse_right => "Spin the right part around"
 }
 
+pub fn greeting(attempt: Attempt) -> Text {
+  if attempt.row.is_whole() { return "You’ve already mended this one." }
+  if attempt.turns.is_empty() { opening } else { "Everything is where you left it." }
+}
+
 pub fn outcome(turn: Turn) -> Text {
   if turn.after.is_whole() { return "The letter is whole again." }
   if turn.join_count() == 0 { return "No neighbors met that time." }

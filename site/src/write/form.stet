@@ -15,7 +15,14 @@ pub view DraftForm(edit draft: Draft, on.finish: Letter) {
   <form on.submit={submit()}>
     <label>
       "Your note"
-      <textarea id="note" rows="4" autofocus placeholder="Something worth piecing together…" aria-describedby="note-help" value={edit @draft.note}></textarea>
+      <textarea
+        id="note"
+        rows="4"
+        autofocus
+        placeholder="Something worth piecing together…"
+        aria-describedby="note-help"
+        value={edit @draft.note}
+      ></textarea>
     </label>
     <small id="note-help">
       if @problem is some(problem) {
@@ -32,7 +39,12 @@ pub view DraftForm(edit draft: Draft, on.finish: Letter) {
       <legend>"Paper"</legend>
       for paper in Paper.all {
         <label class="choice">
-          <input type="radio" name="paper" checked={@draft.paper == paper} on.change={@draft.paper = paper}/>
+          <input
+            type="radio"
+            name="paper"
+            checked={@draft.paper == paper}
+            on.change={@draft.paper = paper}
+          />
           <span class="swatch swatch-{paper.name}"></span>
           {paper.label}
         </label>
@@ -42,7 +54,12 @@ pub view DraftForm(edit draft: Draft, on.finish: Letter) {
       <legend>"Strips"</legend>
       for level in Level.all {
         <label class="choice">
-          <input type="radio" name="level" checked={@draft.level == level} on.change={@draft.level = level}/>
+          <input
+            type="radio"
+            name="level"
+            checked={@draft.level == level}
+            on.change={@draft.level = level}
+          />
           <strong>"{level.strip_count} "</strong>
           {level.label}
         </label>

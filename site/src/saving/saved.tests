@@ -1,0 +1,41 @@
+import test_tabs { css }
+import /site/src/letters/mailbag { mailbag }
+import /site/src/places
+import /site/src/steps { message, open_page, par_moves, play, play_all, score }
+
+with test_tabs
+
+test "a reload keeps the moves, the tape and the hints" {
+  set_time_limit(120s)
+  tab = open_page()
+  play(tab, "Riffle", 4)
+  tab.click("Hint")
+  tab.reload()
+  expect score(tab) == "Pieces 5 Moves 1 Par 3"
+    and message(tab) == "Everything is where you left it."
+  play_all(tab, par_moves[1..])
+  tab.reload()
+  expect tab.texts(css(".verdict p")) == ["Mended in 3 moves, with 1 hint. Par is 3."]
+  tab.click("Try again")
+  tab.reload()
+  expect score(tab) == "Pieces 8 Moves 0 Par 3"
+}
+
+test "two tabs that play different letters at once both keep their games" {
+  first = open_page()
+  second = open_page("/{places.address_of(mailbag[2])}")
+  first.click("Riffle")
+  play(second, "Reverse left", 1)
+  first.reload()
+  second.reload()
+  expect score(first) == "Pieces 5 Moves 1 Par 3" and score(second).contains("Moves 1 ")
+}
+
+test "the game goes on when storage is damaged or full" {
+  tab = open_page()
+  tab.store(:local, "riffle.journal", "\{nonsense")
+  tab.reload()
+  tab.set_storage_full(true)
+  play(tab, "Riffle", 4)
+  expect score(tab) == "Pieces 5 Moves 1 Par 3"
+}
