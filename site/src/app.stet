@@ -3,6 +3,7 @@ import site
 import ./frame { Frame }
 import ./places
 import ./play/play { Play }
+import ./shelf/shelf { Shelf }
 import ./write/write { Write }
 
 // The page can be hosted in any folder.
@@ -13,6 +14,7 @@ live place = places.place_at(router.fragment())
 view Page() {
   match @place {
     :reading(letter) => <Play key={letter} letter={letter}/>
+    :browsing => <Shelf/>
     :writing => <Write/>
     :damaged_link => <DamagedLink/>
   }

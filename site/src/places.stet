@@ -3,10 +3,11 @@ import ./letters/letter { Letter }
 import ./letters/link
 import ./letters/mailbag { mailbag }
 
-pub type Place = reading(Letter) | writing | damaged_link
+pub type Place = reading(Letter) | browsing | writing | damaged_link
 
 pub fn place_at(fragment: Str) -> Place {
   if fragment.is_empty() { return :reading(mailbag[0]) }
+  if fragment == "mailbag" { return :browsing }
   if fragment == "write" { return :writing }
   code = fragment.strip_prefix("letter=") else return :damaged_link
   :reading(link.decode(code) else return :damaged_link)

@@ -9,9 +9,6 @@ import ./night
 import ./seaside
 import ./typesetting { line_spacing }
 
-// The picture has this many pixels to a unit, which keeps it sharp on a dense screen.
-pub const sheet_resolution = 1.5
-
 const typeface =
   `"Iowan Old Style", Palatino, "Palatino Linotype", Georgia, "Liberation Serif", serif`
 
@@ -22,10 +19,11 @@ const writing_width = 1080.0
 
 const signature_size = 50.0
 
-pub fn draw_sheet(letter: Letter) -> OffscreenCanvas {
-  sheet = OffscreenCanvas(sheet_width * sheet_resolution, sheet_height * sheet_resolution)
+// The resolution is in pixels to a unit. The default keeps it sharp on a dense screen.
+pub fn draw_sheet(letter: Letter, resolution: F64 = 1.6) -> OffscreenCanvas {
+  sheet = OffscreenCanvas(sheet_width * resolution, sheet_height * resolution)
   pen = sheet.get_context("2d") else panic("a new canvas has a 2D context")
-  pen.scale(sheet_resolution, sheet_resolution)
+  pen.scale(resolution, resolution)
   decorate(pen, letter)
   pen.fill_style = ink(letter.paper)
   write(pen, letter)

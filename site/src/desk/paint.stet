@@ -1,8 +1,7 @@
 // Paints a scene, with the pen's origin in the middle of the desk.
 import browser
 import math { pi, tau }
-import /site/src/art/brush { sheet_height }
-import /site/src/art/sheet { sheet_resolution }
+import /site/src/art/brush { sheet_height, sheet_width }
 import ./layout { Placed, Side, piece_width, spacing, strip_width }
 import ./scene { Scene, Scrap }
 
@@ -46,15 +45,17 @@ fn paint_piece(pen: Pen, sheet: OffscreenCanvas, place: Placed, scene: Scene) {
   width = piece_width(piece, scene.strip_count)
   left = -width / 2.0
   shadow(pen, width)
+  rim(pen, width)
 
   pen.save()
   if piece.is_upside_down { pen.rotate(pi) }
-  source_x = F64(piece.first) * strip * sheet_resolution
+  resolution = F64(sheet.width) / sheet_width
+  source_x = F64(piece.first) * strip * resolution
   pen.draw_image(
     sheet,
     source_x,
     0,
-    width * sheet_resolution,
+    width * resolution,
     sheet.height,
     left,
     top,
@@ -84,6 +85,12 @@ fn shadow(pen: Pen, width: F64) {
       sheet_height + 2.0 * spread,
     )
   }
+}
+
+// The paper's pale core shows along its edges, which sets dark paper off from the desk.
+fn rim(pen: Pen, width: F64) {
+  pen.fill_style = "rgb(255 246 223 / 0.5)"
+  pen.fill_rect(-width / 2.0 - 1.0, top - 2.0, width + 2.0, sheet_height + 4.0)
 }
 
 fn glow(pen: Pen, x: F64, progress: F64) {

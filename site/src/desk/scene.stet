@@ -34,6 +34,8 @@ pub fn choosing(row: Row, gap: F64) -> Scene {
   }
 }
 
+pub fn left_alone(row: Row) -> Scene { if row.is_whole() { mended(row) } else { resting(row) } }
+
 // A letter that came together upside down is still mended, and is turned around for reading.
 fn mended(row: Row) -> Scene {
   piece = row.pieces[0]

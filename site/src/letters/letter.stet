@@ -42,6 +42,10 @@ pub fn note_problem(text: Str) -> Text? {
   none
 }
 
+pub fn Letter.title(self) -> Text {
+  if @sender.is_empty() { "A letter for you" } else { "A letter from {@sender}" }
+}
+
 pub fn Letter.shred(self) -> Puzzle { shredder.shred(@level.strip_count, @seed) }
 
 expect note_problem(" \n\u{a0}") == "Write a few words first."

@@ -21,13 +21,7 @@ pub view Play(letter: Letter) {
   <Frame>
     <main class="play">
       <div class="heading">
-        <h1>
-          if letter.sender.is_empty() {
-            "A letter for you"
-          } else {
-            "A letter from {letter.sender}"
-          }
-        </h1>
+        <h1>{letter.title()}</h1>
         <Score game={@game}/>
       </div>
       <div class="stage">
@@ -45,7 +39,7 @@ pub view Play(letter: Letter) {
         <p class="message" role="status">{@message}</p>
       </div>
       if @game.row.is_whole() {
-        <div class="side"><Result game={@game} par_replay={@par_replay}/></div>
+        <div class="side"><Result letter={letter} game={@game} par_replay={@par_replay}/></div>
         <div class="tools"><ResultTools game={@game} par_replay={@par_replay}/></div>
       } else {
         <div class="side"><MoveCards game={@game}/></div>

@@ -1,11 +1,14 @@
 // Once the letter is whole, this sets the solver's moves beside the par solution.
 import icons { Icon }
 import /site/src/rules/attempt { Attempt }
+import /site/src/letters/letter { Letter }
+import /site/src/letters/mailbag { mailbag }
+import /site/src/places
 import ./replay { replay }
 import ./session { session }
 import ./words
 
-pub view Result(game: session, par_replay: replay) {
+pub view Result(letter: Letter, game: session, par_replay: replay) {
   live move_count = game.attempt.turns.size
 
   <section class="result" aria-label="Result">
@@ -17,7 +20,16 @@ pub view Result(game: session, par_replay: replay) {
       <Turns title="Your moves" attempt={game.attempt}/>
       <Turns title="Par solution" attempt={game.puzzle.solution} current={par_replay.position}/>
     </div>
+    <Onward letter={letter}/>
   </section>
+}
+
+view Onward(letter: Letter) {
+  match mailbag.find(letter) {
+    some(i) if i + 1 < mailbag.size => <a class="button primary" href={places.address_of(mailbag[i + 1])}>"Next letter"</a>
+    some(_) => <a class="button primary" href="#write">"Write your own"</a>
+    none => <a class="button primary" href="#write">"Write back"</a>
+  }
 }
 
 pub view ResultTools(game: session, par_replay: replay) {

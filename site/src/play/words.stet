@@ -44,5 +44,10 @@ pub fn replaying(solution: Attempt, position: Int) -> Text {
   "Par move {position + 1} of {solution.turns.size}: {move.shuffle.label} after piece {move.gap}."
 }
 
+pub fn standing(attempt: Attempt, fewest_moves: Int?) -> Text {
+  if fewest_moves is some(count) { return "Your best: {count.with_noun("move", "moves")}" }
+  if attempt.turns.is_empty() { "Not started" } else { "Under way, in {attempt.row.pieces.size} pieces" }
+}
+
 expect verdict(3, 5) == "2 under par!"
 expect summary(1, 2, 2) == "Mended in 1 move, with 2 hints. Par is 2."

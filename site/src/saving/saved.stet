@@ -11,3 +11,5 @@ pub live journal = @journal_slot.value
 pub fn record(letter: Letter, attempt: Attempt, hint_count: Int) {
   @journal_slot.change(it => it.record(letter, attempt, hint_count))
 }
+
+pub fn forget(letter: Letter) { @journal_slot.change(it => it.forget(letter)) }
