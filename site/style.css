@@ -43,12 +43,15 @@ h1, h2 {
   letter-spacing: 0;
 }
 
+dialog h2 { margin-bottom: 0.9rem }
+
 :is(button, .button):not(.primary, .plain, .ghost) {
   border: 1px solid var(--edge);
   background: var(--panel);
   color: var(--cream);
 
   &:hover:not(:disabled) { border-color: var(--cream) }
+  &[aria-pressed="true"] { border-color: var(--gold); color: var(--gold) }
 }
 
 .top-bar {
@@ -66,6 +69,10 @@ h1, h2 {
   white-space: nowrap;
 
   span { color: var(--faded); font-size: 1.1rem; font-weight: 400 }
+}
+
+@media (max-width: 30rem) {
+  .wordmark span { display: none }
 }
 
 canvas { display: block; width: 100% }

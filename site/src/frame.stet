@@ -2,8 +2,11 @@
 import icons { Icon }
 import router
 import widgets/dialog
+import ./help { Help }
 
 pub view Frame(children: view(), ...div) {
+  var shows_help = false
+
   <div class="app dark" ...>
     <header class="top-bar">
       <a class="wordmark" href="#">"Riffle " <span>"the Shredded Letter"</span></a>
@@ -17,8 +20,10 @@ pub view Frame(children: view(), ...div) {
           <Icon name={icons.pen_line}/><span class="wide-only">"Write a letter"</span>
         </a>
       }
+      <button class="icon" aria-label="How to play" on.click={@shows_help = true}><Icon name={icons.circle_help}/></button>
     </header>
     children()
+    if @shows_help { <Help on.close={@shows_help = false}/> }
     <dialog.ConfirmDialog/>
   </div>
 }

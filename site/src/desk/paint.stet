@@ -2,15 +2,16 @@
 import browser
 import math { pi, tau }
 import /site/src/art/brush { sheet_height, sheet_width }
+import /site/src/rules/piece { Piece }
 import ./layout { Placed, Side, piece_width, spacing, strip_width }
 import ./scene { Scene, Scrap }
 
 type Pen = CanvasRenderingContext2D
 
 const top = -sheet_height / 2.0
-const scissors_color = "#fff6df"
+const cream = "#fff6df"
+const label_ink = "#8c2438"
 
-// style.css has these two as well, for the words that name the parts.
 table side_color(side: Side) -> Str {
   :left  => "#ffb454"
   :right => "#7cc9ff"
@@ -24,6 +25,7 @@ pub fn paint(pen: Pen, sheet: OffscreenCanvas, scene: Scene) {
     pen.scale(place.scale, place.scale)
     if place.side is some(side) { underline(pen, place, side, scene.strip_count) }
     paint_piece(pen, sheet, place, scene)
+    if scene.shows_numbers { number_ends(pen, place.piece, scene.strip_count) }
     pen.restore()
   }
 
@@ -72,6 +74,28 @@ fn paint_piece(pen: Pen, sheet: OffscreenCanvas, place: Placed, scene: Scene) {
   }
 
   pen.restore()
+}
+
+// Only a piece's two ends can still be joined. The labels are written upright so that they can be
+// read, and are dark and at the bottom if the piece is upside down.
+fn number_ends(pen: Pen, piece: Piece, strip_count: Int) {
+  strip = strip_width(strip_count)
+  radius = min(strip / 2.0, 46.0)
+  direction = if piece.is_upside_down { -1.0 } else { 1.0 }
+  (paper, ink) = if piece.is_upside_down { (label_ink, cream) } else { (cream, label_ink) }
+  pen.font = "bold {radius * 1.25}px system-ui, sans-serif"
+  pen.text_align = :center
+  pen.text_baseline = :middle
+  for number in [piece.first, piece.last] {
+    x = direction * strip * (F64(number) - F64(piece.first + piece.last) / 2.0)
+    y = direction * (top + radius - 14.0)
+    pen.fill_style = paper
+    pen.begin_path()
+    pen.arc(x, y, radius, 0, tau)
+    pen.fill()
+    pen.fill_style = ink
+    pen.fill_text("{number + 1}", x, y + radius * 0.08)
+  }
 }
 
 // A few faint rectangles are much quicker to paint than a blur.
@@ -132,8 +156,8 @@ fn tape(pen: Pen, half_length: F64) {
 fn scissors(pen: Pen, x: F64) {
   pen.save()
   pen.translate(x, top - 34.0)
-  pen.stroke_style = scissors_color
-  pen.fill_style = scissors_color
+  pen.stroke_style = cream
+  pen.fill_style = cream
   pen.line_width = 4
   pen.set_line_dash([16, 13])
   pen.begin_path()

@@ -12,10 +12,13 @@ pub data Scene {
   scissors_x: F64? = none,
   // The seams that are being taped, each with how far along it is, from 0 to 1.
   fresh_tape: Map<Int, F64> = Map(),
+  shows_numbers: Bool = false,
   confetti: List<Scrap> = [],
 }
 
 pub data Scrap { x: F64, y: F64, angle: F64, hue: Int }
+
+pub fn Scene.numbered(self, shows_numbers: Bool) -> Scene { Scene { ..self, shows_numbers } }
 
 pub fn uncut() -> Scene {
   Scene { strip_count: 1, placed: [Placed { piece: Piece { first: 0, last: 0 }, x: 0.0 }] }

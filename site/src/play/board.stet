@@ -2,7 +2,9 @@
 import icons { Icon }
 import /site/src/desk/desk { Desk, desk_x }
 import /site/src/desk/layout
+import /site/src/saving/saved
 import ./session { session }
+import ./words
 
 pub view Board(game: session) {
   var is_dragging = false
@@ -25,9 +27,9 @@ pub view Board(game: session) {
     aria-valuemin="1"
     aria-valuemax={game.last_gap}
     aria-valuenow={game.gap}
-    aria-valuetext="After piece {game.gap} of {game.row.pieces.size}"
+    aria-valuetext={words.scissors_place(game.row, game.gap, saved.shows_numbers)}
     sheet={game.sheet}
-    scene={game.picture}
+    scene={game.picture.numbered(saved.shows_numbers)}
     on.pointerdown={grab(event)}
     on.pointermove={if @is_dragging { follow(event) }}
     on.pointerup={@is_dragging = false}

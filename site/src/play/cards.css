@@ -5,6 +5,7 @@
 }
 
 .move {
+  position: relative;
   display: grid;
   gap: 0.2rem;
   align-content: start;
@@ -24,6 +25,8 @@
 @media (hover: hover) {
   .move:hover:not(:disabled) { border-color: var(--cream); background: rgb(255 246 223 / 0.08) }
 }
+
+.key { display: none; position: absolute; top: 0.4rem; right: 0.5rem }
 
 .preview { aspect-ratio: 1420 / 810 }
 
@@ -47,5 +50,6 @@
     text-align: start;
   }
 
+  .key { display: block }
   .preview { flex: none; width: min(64%, (var(--height) / 4 - 1.8rem) * 1420 / 810) }
 }

@@ -2,14 +2,15 @@
 import /site/src/desk/desk { Desk }
 import /site/src/desk/scene
 import /site/src/rules/moves { Move, Shuffle }
+import widgets/shortcuts
+import /site/src/saving/saved
+import ./keys
 import ./session { session }
 import ./words
 
-const order: List<Shuffle> = [:riffle, :cut, :reverse_left, :reverse_right]
-
 pub view MoveCards(game: session) {
   <div class="cards" role="group" aria-label="Moves">
-    for shuffle in order { <MoveCard game={game} shuffle={shuffle}/> }
+    for shuffle in keys.card_order { <MoveCard game={game} shuffle={shuffle}/> }
   </div>
 }
 
@@ -28,7 +29,7 @@ view MoveCard(game: session, shuffle: Shuffle) {
       class="preview"
       aria-hidden="true"
       sheet={game.sheet}
-      scene={scene.preview(game.row, @move)}
+      scene={scene.preview(game.row, @move).numbered(saved.shows_numbers)}
     />
     <span class="caption">
       <strong>{shuffle.label}</strong>
@@ -36,5 +37,6 @@ view MoveCard(game: session, shuffle: Shuffle) {
         if @is_allowed { {words.explanation(shuffle)} } else { "Needs two pieces on the left" }
       </small>
     </span>
+    <span class="key"><shortcuts.KeyCaps keys={keys.key_for(shuffle)}/></span>
   </button>
 }

@@ -1,6 +1,6 @@
 .play {
   display: grid;
-  grid-template-areas: "heading" "stage" "side" "tools";
+  grid-template-areas: "heading" "stage" "tools" "side";
   grid-template-columns: minmax(0, 1fr);
   gap: 0.6rem 2rem;
   padding-bottom: 1rem;
@@ -30,7 +30,7 @@
 .side { grid-area: side; display: flex; flex-direction: column; justify-content: center; min-height: 0 }
 
 /* There's room for two lines on a phone, so that a longer message doesn't move the cards. */
-.message { min-height: 3em; margin: 0; text-align: center; line-height: 1.4 }
+.message { min-height: 2.8em; margin: 0; text-align: center; line-height: 1.4 }
 
 .tools {
   grid-area: tools;

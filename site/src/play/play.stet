@@ -3,6 +3,8 @@ import /site/src/letters/letter { Letter }
 import ./board { Board }
 import ./cards { MoveCards }
 import /site/src/desk/desk { Desk }
+import widgets/shortcuts
+import ./keys
 import ./replay { replay }
 import ./result { Result, ResultTools }
 import ./words
@@ -11,6 +13,8 @@ import ./session { session }
 import ./tools { Tools }
 
 pub view Play(letter: Letter) {
+  var listener = shortcuts.Listener()
+
   live game = session(letter)
   live par_replay = replay(@game.puzzle.solution)
   live message = match @par_replay.position {
@@ -18,7 +22,15 @@ pub view Play(letter: Letter) {
     none => @game.message
   }
 
-  <Frame>
+  fn press(event: KeyEvent) {
+    if @game.row.is_whole() { return }
+    order = @listener.press(event, keys.commands()) else return
+
+    // Holding a key slides the scissors along, but mustn't run up the moves.
+    if not event.repeat or order is :slide(_) { keys.obey(order, @game) }
+  }
+
+  <Frame on.keydown={press(event)}>
     <main class="play">
       <div class="heading">
         <h1>{letter.title()}</h1>

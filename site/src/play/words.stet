@@ -1,6 +1,8 @@
 // What the page says about the game.
 import /site/src/rules/attempt { Attempt, Turn }
 import /site/src/rules/moves { Move, Shuffle }
+import /site/src/rules/piece { Piece }
+import /site/src/rules/row { Row }
 
 pub const opening =
   "Slide the scissors to a gap, then choose a move that brings neighbors together."
@@ -25,6 +27,21 @@ pub fn outcome(turn: Turn) -> Text {
   if turn.after.is_whole() { return "The letter is whole again." }
   if turn.join_count() == 0 { return "No neighbors met that time." }
   "Taped {turn.join_count().with_noun("seam", "seams")}! {turn.after.pieces.size} pieces are left."
+}
+
+// For a screen reader. With the numbers on, it says enough to solve the letter by.
+pub fn scissors_place(row: Row, gap: Int, shows_numbers: Bool) -> Text {
+  place = "After piece {gap} of {row.pieces.size}"
+  if not shows_numbers { return place }
+  "{place}. Left: {numbers(row.pieces[..gap])}. Right: {numbers(row.pieces[gap..])}."
+}
+
+fn numbers(pieces: [Piece]) -> Text { pieces.map(piece => piece_name(piece)).join(", ") }
+
+fn piece_name(piece: Piece) -> Text {
+  (first, last) = (piece.first + 1, piece.last + 1)
+  if first == last { return if piece.is_upside_down { "{first} upside down" } else { "{first}" } }
+  if piece.is_upside_down { "{last} to {first} upside down" } else { "{first} to {last}" }
 }
 
 pub fn hint(move: Move) -> Text { "Hint: try “{move.shuffle.label}” after piece {move.gap}." }
