@@ -3,6 +3,7 @@ import icons { Icon }
 import router
 import widgets/dialog
 import ./help { Help }
+import ./saving/saved
 
 pub view Frame(children: view(), ...div) {
   var shows_help = false
@@ -20,6 +21,9 @@ pub view Frame(children: view(), ...div) {
           <Icon name={icons.pen_line}/><span class="wide-only">"Write a letter"</span>
         </a>
       }
+      <button class="icon" aria-label="Sound" aria-pressed={saved.plays_sound} on.click={saved.toggle_sound()}>
+        <Icon name={if saved.plays_sound { icons.volume_2 } else { icons.volume_x }}/>
+      </button>
       <button class="icon" aria-label="How to play" on.click={@shows_help = true}><Icon name={icons.circle_help}/></button>
     </header>
     children()

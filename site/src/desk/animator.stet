@@ -1,3 +1,4 @@
+import /site/src/sound
 import ./motion { Motion }
 import ./scene { Scene }
 
@@ -12,8 +13,9 @@ pub helper animator() {
     restart if running
 
     @current = none
-    if prefers_stillness() { return }
     for motion in motions {
+      sound.accompany(motion)
+      if prefers_stillness() { continue }
       @current = motion
       @progress = 0.0
       began = await Window.next_frame()

@@ -6,11 +6,15 @@ import ./journal { Journal }
 
 live journal_slot = storage.slot("riffle.journal", Journal {})
 live numbers_slot = storage.slot("riffle.numbers", false)
+live sound_slot = storage.slot("riffle.sound", false)
 
 pub live journal = @journal_slot.value
 pub live shows_numbers = @numbers_slot.value
+pub live plays_sound = @sound_slot.value
 
 pub fn toggle_numbers() { @numbers_slot.set(not @shows_numbers) }
+
+pub fn toggle_sound() { @sound_slot.set(not @plays_sound) }
 
 pub fn record(letter: Letter, attempt: Attempt, hint_count: Int) {
   @journal_slot.change(it => it.record(letter, attempt, hint_count))
