@@ -1,6 +1,7 @@
 import test_tabs { css }
+import ./letters/letter { Letter }
 import ./letters/mailbag { mailbag }
-import ./steps { open_page, play, score }
+import ./steps { open_page, par_moves, play, play_all, score }
 
 with test_tabs
 
@@ -24,4 +25,23 @@ test "going to another letter leaves this one's game behind" {
   play(tab, "Cut", 6)
   tab.click("Riffle the Shredded Letter")
   expect score(tab) == "Pieces 8 Moves 0 Par 3"
+}
+
+test "every screen fits a small phone, even with the longest name" {
+  set_time_limit(120s)
+  tab = open_page("/{places.address_of(Letter { ..mailbag[0], sender: "W".repeat(30) })}")
+  tab.resize(320, 640)
+  expect not tab.overflows_horizontally(css("html"))
+  play_all(tab, par_moves)
+  for next in ["Mailbag", "Write a letter", "How to play"] {
+    expect not tab.overflows_horizontally(css("html"))
+    tab.click(next)
+  }
+
+  expect not tab.overflows_horizontally(css("dialog"))
+}
+
+test "random presses never break the page" {
+  set_time_limit(120s)
+  open_page(each("/", "/#write")).run_random_steps(60)
 }

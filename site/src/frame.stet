@@ -10,7 +10,9 @@ pub view Frame(children: view(), ...div) {
 
   <div class="app dark" ...>
     <header class="top-bar">
-      <a class="wordmark" href="#">"Riffle " <span>"the Shredded Letter"</span></a>
+      <a class="wordmark" href="#" aria-label="Riffle the Shredded Letter">
+        "Riffle " <span>"the Shredded Letter"</span>
+      </a>
       if router.fragment() != "mailbag" {
         <a class="button" href="#mailbag" aria-label="Mailbag">
           <Icon name={icons.mails}/><span class="wide-only">"Mailbag"</span>
@@ -21,10 +23,17 @@ pub view Frame(children: view(), ...div) {
           <Icon name={icons.pen_line}/><span class="wide-only">"Write a letter"</span>
         </a>
       }
-      <button class="icon" aria-label="Sound" aria-pressed={saved.plays_sound} on.click={saved.toggle_sound()}>
+      <button
+        class="icon"
+        aria-label="Sound"
+        aria-pressed={saved.plays_sound}
+        on.click={saved.toggle_sound()}
+      >
         <Icon name={if saved.plays_sound { icons.volume_2 } else { icons.volume_x }}/>
       </button>
-      <button class="icon" aria-label="How to play" on.click={@shows_help = true}><Icon name={icons.circle_help}/></button>
+      <button class="icon" aria-label="How to play" on.click={@shows_help = true}>
+        <Icon name={icons.circle_help}/>
+      </button>
     </header>
     children()
     if @shows_help { <Help on.close={@shows_help = false}/> }

@@ -10,7 +10,10 @@ pub view Help(on.close) {
       "then move both parts at once. Each card shows how the row would fall."
     </p>
     <ul>
-      <li><b>"Riffle"</b>" takes a piece from the left part, then one from the right, and so on. Any that are left over follow."</li>
+      <li>
+        <b>"Riffle"</b>
+        " takes a piece from the left part, then one from the right, and so on. Any that are left over follow."
+      </li>
       <li><b>"Cut"</b>" swaps the two parts."</li>
       <li><b>"Reverse"</b>" spins one part around, so it ends up backward and upside down."</li>
     </ul>
@@ -20,7 +23,8 @@ pub view Help(on.close) {
       "You can only undo a move that taped nothing."
     </p>
     <p>
-      <b>"Par"</b>" is the length of a solution that the page has played through. It can sometimes be beaten. "
+      <b>"Par"</b>
+      " is the length of a solution that the page has played through. It can sometimes be beaten. "
       "If you’d rather plan than squint, "<b>"Numbers"</b>" marks where each strip belongs."
     </p>
     <div class="wide-only"><shortcuts.Sheet class="keys" commands={keys.commands()}/></div>

@@ -37,7 +37,9 @@ pub fn choosing(row: Row, gap: F64) -> Scene {
   }
 }
 
-pub fn left_alone(row: Row) -> Scene { if row.is_whole() { mended(row) } else { resting(row) } }
+pub fn left_alone(row: Row) -> Scene {
+  if row.is_whole() { mended(row) } else { resting(row) }
+}
 
 // A letter that came together upside down is still mended, and is turned around for reading.
 fn mended(row: Row) -> Scene {

@@ -1,8 +1,8 @@
 // A card for each move, with a small picture of how the row would fall.
+import widgets/shortcuts
 import /site/src/desk/desk { Desk }
 import /site/src/desk/scene
 import /site/src/rules/moves { Move, Shuffle }
-import widgets/shortcuts
 import /site/src/saving/saved
 import ./keys
 import ./session { session }

@@ -1,9 +1,9 @@
 // The screen on which a letter is mended.
+import widgets/shortcuts
 import /site/src/letters/letter { Letter }
 import ./board { Board }
 import ./cards { MoveCards }
 import /site/src/desk/desk { Desk }
-import widgets/shortcuts
 import ./keys
 import ./replay { replay }
 import ./result { Result, ResultTools }

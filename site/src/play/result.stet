@@ -26,7 +26,12 @@ pub view Result(letter: Letter, game: session, par_replay: replay) {
 
 view Onward(letter: Letter) {
   match mailbag.find(letter) {
-    some(i) if i + 1 < mailbag.size => <a class="button primary" href={places.address_of(mailbag[i + 1])}>"Next letter"</a>
+    some(i) if i + 1 < mailbag.size => <a
+      class="button primary"
+      href={places.address_of(mailbag[i + 1])}
+    >
+      "Next letter"
+    </a>
     some(_) => <a class="button primary" href="#write">"Write your own"</a>
     none => <a class="button primary" href="#write">"Write back"</a>
   }

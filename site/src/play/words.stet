@@ -40,7 +40,10 @@ fn numbers(pieces: [Piece]) -> Text { pieces.map(piece => piece_name(piece)).joi
 
 fn piece_name(piece: Piece) -> Text {
   (first, last) = (piece.first + 1, piece.last + 1)
-  if first == last { return if piece.is_upside_down { "{first} upside down" } else { "{first}" } }
+  if first == last {
+    return if piece.is_upside_down { "{first} upside down" } else { "{first}" }
+  }
+
   if piece.is_upside_down { "{last} to {first} upside down" } else { "{first} to {last}" }
 }
 
@@ -63,7 +66,11 @@ pub fn replaying(solution: Attempt, position: Int) -> Text {
 
 pub fn standing(attempt: Attempt, fewest_moves: Int?) -> Text {
   if fewest_moves is some(count) { return "Your best: {count.with_noun("move", "moves")}" }
-  if attempt.turns.is_empty() { "Not started" } else { "Under way, in {attempt.row.pieces.size} pieces" }
+  if attempt.turns.is_empty() {
+    "Not started"
+  } else {
+    "Under way, in {attempt.row.pieces.size} pieces"
+  }
 }
 
 expect verdict(3, 5) == "2 under par!"

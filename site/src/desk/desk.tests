@@ -1,0 +1,84 @@
+// These read the row back from a canvas's pixels. Night paper gets less red from left to right,
+// which tells which strip is which, and a strip's top is the end that matches its sky.
+import test_tabs { BrowserTab, TestColor, css, wait }
+import /site/src/letters/letter { Letter }
+import /site/src/letters/mailbag { mailbag }
+import /site/src/places
+import /site/src/steps { board, open_page, play, play_all }
+
+with test_tabs
+
+const red_of_strips = [85, 73, 61, 49, 40, 35, 29, 24]
+
+// This starts as 5 1 3 0 6 2 7 4, like the letter that it's made from.
+fn open_night_letter() -> BrowserTab {
+  tab = open_page(
+    "/{places.address_of(Letter { ..mailbag[0], note: ".", sender: "", paper: :night })}"
+  )
+  wait(3s)
+  tab
+}
+
+// `x` and `y` are in the desk's units, from its middle.
+fn color(tab: BrowserTab, canvas: Str, x: F64, y: F64) -> TestColor {
+  box = tab.bounding_box(canvas)
+  tab.color_at(canvas, box.width * (0.5 + x / 1420.0), box.height / 2.0 + y * box.width / 1420.0)
+}
+
+fn strips_at(tab: BrowserTab, canvas: Str, xs: [F64], scale: F64 = 1.0) -> Text {
+  names = xs.map(x => {
+    [top, middle, bottom] = [-348.0, 0.0, 348.0].map(y => color(tab, canvas, x * scale, y * scale))
+      else panic("there are three colors")
+    strip = red_of_strips.find_where(red => (red - middle.r).abs() <= 2) else -1
+    if difference(top, middle) > difference(bottom, middle) { "{strip}'" } else { "{strip}" }
+  })
+
+  names.join(" ")
+}
+
+// Gold stars can reach the top of a strip, but they have about as much blue in them as the sky has.
+fn difference(a: TestColor, b: TestColor) -> Int { (a.b - b.b).abs() }
+
+fn has_tape(tab: BrowserTab, x: F64) -> Bool {
+  [260.0, 282.0, 304.0].map(y => color(tab, board(), x, y)).any(seen => seen.r > seen.b + 20)
+}
+
+// Strips are 150 wide and 20 apart, and each part is moved 22 away from the scissors.
+test "the board shows the row, before and after tape and a reversal" {
+  set_time_limit(120s)
+  tab = open_night_letter()
+  expect strips_at(tab, board(), [-617.0, -447.0, -277.0, -107.0, 107.0, 277.0, 447.0, 617.0])
+    == "5 1 3 0 6 2 7 4"
+
+  play_all(tab, [("Riffle", 4), ("Reverse left", 1)])
+  expect strips_at(tab, board(), [-587.0, -437.0, -223.0, -73.0, 77.0, 247.0, 417.0, 587.0])
+    == "6' 5' 1 2 3 7 0 4"
+
+  // The first two are seams inside a piece, and the others are the edges of loose strips.
+  expect [-138.0, 12.0, 182.0, 352.0].map(x => has_tape(tab, x)) == [true, true, false, false]
+}
+
+test "each card shows how its move would fall" {
+  set_time_limit(120s)
+  tab = open_night_letter()
+  tab.click("Scissors left")
+  xs = List.filled_by(8, i => F64(i) * 170.0 - 595.0)
+  for (label, expected) in [
+    ("Riffle", "5 0 1 6 3 2 7 4"),
+    ("Cut", "0 6 2 7 4 5 1 3"),
+    ("Reverse left", "3' 1' 5' 0 6 2 7 4"),
+    ("Reverse right", "5 1 3 4' 7' 2' 6' 0'"),
+  ] {
+    expect strips_at(tab, css("[aria-label='{label}'] canvas"), xs) == expected
+  }
+}
+
+test "a letter that comes together upside down is turned around for reading" {
+  set_time_limit(120s)
+  tab = open_night_letter()
+  play_all(tab, [("Riffle", 4), ("Cut", 3), ("Reverse left", 3), ("Reverse right", 3)])
+  play_all(tab, [("Riffle", 2), ("Cut", 2), ("Riffle", 2)])
+  wait(3s)
+  xs = List.filled_by(8, i => F64(i) * 150.0 - 525.0)
+  expect strips_at(tab, board(), xs, scale: 1.14) == "0 1 2 3 4 5 6 7"
+}
