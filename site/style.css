@@ -51,6 +51,7 @@ dialog h2 { margin-bottom: 0.9rem }
   color: var(--cream);
 
   &:hover:not(:disabled) { border-color: var(--cream) }
+  &[aria-disabled="true"] { opacity: 0.5 }
   &[aria-pressed="true"] { border-color: var(--gold); color: var(--gold) }
 }
 

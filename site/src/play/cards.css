@@ -19,11 +19,11 @@
   transition: border-color 0.15s, background-color 0.15s;
 
   &.hinted { border-color: var(--gold); box-shadow: 0 0 0 2px var(--gold), 0 0 1.4rem -0.2rem var(--gold) }
-  &:disabled { cursor: not-allowed; opacity: 0.55 }
+  &[aria-disabled="true"] { cursor: not-allowed; opacity: 0.55 }
 }
 
 @media (hover: hover) {
-  .move:hover:not(:disabled) { border-color: var(--cream); background: rgb(255 246 223 / 0.08) }
+  .move:hover:not([aria-disabled="true"]) { border-color: var(--cream); background: rgb(255 246 223 / 0.08) }
 }
 
 .key { display: none; position: absolute; top: 0.4rem; right: 0.5rem }
@@ -39,7 +39,7 @@
   small { color: var(--faded); font-size: 0.78rem; line-height: 1.25 }
 }
 
-@media (min-width: 56rem) {
+@media (min-width: 56rem), (min-width: 44rem) and (orientation: landscape) {
   .cards { grid-template: repeat(4, minmax(0, 1fr)) / minmax(0, 1fr); height: 100% }
 
   .move {

@@ -22,7 +22,7 @@ view MoveCard(game: session, shuffle: Shuffle) {
     class="plain move"
     class.hinted={game.hint == @move}
     aria-label={shuffle.label}
-    disabled={not @is_allowed}
+    aria-disabled={not @is_allowed}
     on.click={game.play(shuffle)}
   >
     <Desk

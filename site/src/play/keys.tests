@@ -54,3 +54,13 @@ test "with numbers on, the row is spelled out for a screen reader" {
   expect tab.attribute(board(), "aria-valuetext")
     == "After piece 2 of 5. Left: 7 to 6 upside down, 2 to 4. Right: 8, 1, 5."
 }
+
+test "keys still work when the card that has the focus can't be played" {
+  tab = open_page()
+  play(tab, "Riffle", 4)
+  for _ in 0..3 { tab.press("left") }
+  tab.press("1")
+  wait(3s)
+  tab.press("right")
+  expect gap(tab) == 2 and tab.is_focused("Riffle") and score(tab) == "Pieces 5 Moves 1 Par 3"
+}

@@ -40,17 +40,17 @@
   gap: 0.5rem;
 }
 
-@media (min-width: 56rem) {
+@media (min-width: 56rem), (min-width: 44rem) and (orientation: landscape) {
   .play {
-    --height: max(100dvh - var(--top-bar), 31rem);
+    --height: max(100dvh - var(--top-bar), 24rem);
     grid-template:
       "heading side" auto
       "stage   side" minmax(0, 1fr)
-      "tools   side" auto / minmax(0, 1fr) clamp(20rem, 30%, 30rem);
+      "tools   side" auto / minmax(0, 1fr) clamp(17rem, 30%, 30rem);
     height: var(--height);
   }
 
   /* The board takes what height the heading, the message and the tools leave. */
   .stage { width: min(100%, (var(--height) - 10.5rem) * 1420 / 900); justify-self: center }
-  .message { min-height: 0; height: 1.4em }
+  .message { min-height: 1.4em }
 }

@@ -4,9 +4,10 @@ import /site/src/saving/saved
 import ./board { ScissorsButtons }
 import ./session { session }
 
+// Undo can still be pressed when it's refused, so that it can say why.
 pub view Tools(game: session) {
   <ScissorsButtons game={game}/>
-  <Tool label="Undo" disabled={not game.attempt.can_undo()} on.click={game.undo()}>
+  <Tool label="Undo" aria-disabled={not game.attempt.can_undo()} on.click={game.undo()}>
     <Icon name={icons.undo_2}/>
   </Tool>
   <Tool label="Hint" on.click={game.ask_for_hint()}><Icon name={icons.lightbulb}/></Tool>

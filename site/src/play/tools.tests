@@ -45,3 +45,15 @@ test "starting over drops a move that's still in the air" {
   wait(4s)
   expect score(tab) == "Pieces 8 Moves 0 Par 3"
 }
+
+test "going back while the page asks about starting over leaves the game as it was" {
+  tab = open_page("/#write")
+  tab.click("Riffle the Shredded Letter")
+  play(tab, "Cut", 1)
+  tab.click("Start over")
+  expect tab.count(css("dialog")) == 1
+  tab.back()
+  expect tab.count(css("dialog")) == 0
+  tab.forward()
+  expect score(tab) == "Pieces 7 Moves 1 Par 3"
+}
