@@ -82,3 +82,35 @@ test "a letter that comes together upside down is turned around for reading" {
   xs = List.filled_by(8, i => F64(i) * 150.0 - 525.0)
   expect strips_at(tab, board(), xs, scale: 1.14) == "0 1 2 3 4 5 6 7"
 }
+
+test "the two parts are underlined in their own colors, and numbers show only when asked for" {
+  tab = open_night_letter()
+  expect color(tab, board(), -107.0, 389.0) == TestColor { r: 255, g: 180, b: 84, a: 255 }
+  expect color(tab, board(), 107.0, 389.0) == TestColor { r: 124, g: 201, b: 255, a: 255 }
+  expect color(tab, board(), 107.0, -367.0).a == 0
+  tab.click("Numbers")
+  expect color(tab, board(), 107.0, -367.0).a == 255
+}
+
+test "the mailbag shows a letter as it was left, and the par solution starts from the first row" {
+  set_time_limit(120s)
+  tab = open_night_letter()
+  play_all(tab, [("Riffle", 4)])
+  tab.click("Mailbag")
+  xs = [-565.0, -415.0, -245.0, -95.0, 55.0, 225.0, 395.0, 565.0]
+  expect strips_at(tab, css("[aria-label='From your friends'] canvas"), xs) == "5 6 1 2 3 7 0 4"
+
+  tab.back()
+  play_all(tab, [("Cut", 3), ("Riffle", 2)])
+  tab.click("Watch the par solution")
+  expect strips_at(tab, board(), [-617.0, -447.0, 447.0, 617.0]) == "5 1 7 4"
+}
+
+test "the paper and the words of a draft are drawn as they're chosen" {
+  tab = open_page("/#write")
+  tab.click("Night")
+  tab.type("Your note", "█")
+  wait(1s)
+  expect color(tab, board(), 0.0, 0.0) == TestColor { r: 253, g: 240, b: 200, a: 255 }
+  expect color(tab, board(), -225.0, 0.0).r < 100
+}

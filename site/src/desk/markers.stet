@@ -27,8 +27,7 @@ pub fn underline(pen: Pen, place: Placed, side: Side, strip_count: Int) {
 // Only a piece's two ends can still be joined. The labels are written upright so that they can be
 // read, and are dark and at the bottom if the piece is upside down.
 pub fn number_ends(pen: Pen, piece: Piece, strip_count: Int) {
-  strip = strip_width(strip_count)
-  radius = min(strip / 2.0, 46.0)
+  radius = min(strip_width(strip_count) / 2.0, 46.0)
   direction = if piece.is_upside_down { -1.0 } else { 1.0 }
   (paper, ink) = if piece.is_upside_down { (label_ink, cream) } else { (cream, label_ink) }
   pen.font = "bold {radius * 1.25}px system-ui, sans-serif"
@@ -36,18 +35,29 @@ pub fn number_ends(pen: Pen, piece: Piece, strip_count: Int) {
   pen.line_width = 2.5
   pen.text_align = :center
   pen.text_baseline = :middle
-  for number in [piece.first, piece.last] {
-    x = direction * strip * (F64(number) - F64(piece.first + piece.last) / 2.0)
-    y = direction * (top + radius - 14.0)
+  y = direction * (top + radius - 14.0)
+  for (label, x) in end_labels(piece, strip_count) {
     pen.fill_style = paper
     pen.begin_path()
     pen.arc(x, y, radius, 0, tau)
     pen.fill()
     pen.stroke()
     pen.fill_style = ink
-    pen.fill_text("{number + 1}", x, y + radius * 0.08)
+    pen.fill_text(label, x, y + radius * 0.08)
   }
 }
+
+// Each label, with how far it is from the middle of the piece. People count from 1.
+fn end_labels(piece: Piece, strip_count: Int) -> List<(Text, F64)> {
+  reach = F64(piece.width() - 1) / 2.0 * strip_width(strip_count)
+  first_x = if piece.is_upside_down { reach } else { -reach }
+  [("{piece.first + 1}", first_x), ("{piece.last + 1}", -first_x)]
+}
+
+expect end_labels(Piece { first: 1, last: 3 }, 8) == [("2", -150.0), ("4", 150.0)]
+
+expect end_labels(Piece { first: 5, last: 6, is_upside_down: true }, 8)
+  == [("6", 75.0), ("7", -75.0)]
 
 pub fn scissors(pen: Pen, x: F64) {
   pen.save()

@@ -49,3 +49,13 @@ test "the par solution can be watched, stopped, and left for another try" {
   wait(5s)
   expect score(tab) == "Pieces 8 Moves 0 Par 3" and message(tab).starts_with("Slide the scissors")
 }
+
+test "hints from before starting over aren't counted" {
+  tab = open_page()
+  tab.click("Hint")
+  play(tab, "Cut", 1)
+  tab.click("Start over")
+  tab.click(css("dialog button", text: "Start over"))
+  play_all(tab, par_moves)
+  expect verdict(tab) == ["Right on par!", "Mended in 3 moves. Par is 3."]
+}

@@ -57,3 +57,13 @@ test "going back while the page asks about starting over leaves the game as it w
   tab.forward()
   expect score(tab) == "Pieces 7 Moves 1 Par 3"
 }
+
+test "undo does nothing while a move is in the air" {
+  tab = open_page()
+  play(tab, "Reverse left", 1)
+  tab.click("Reverse left")
+  tab.click("Undo")
+  expect score(tab) == "Pieces 8 Moves 1 Par 3"
+  wait(3s)
+  expect score(tab) == "Pieces 8 Moves 2 Par 3"
+}
