@@ -1,16 +1,16 @@
 // The screen on which a letter is mended.
 import widgets/shortcuts
+import /site/src/desk/desk { Desk }
+import /site/src/frame { Frame }
 import /site/src/letters/letter { Letter }
 import ./board { Board }
 import ./cards { MoveCards }
-import /site/src/desk/desk { Desk }
 import ./keys
 import ./replay { replay }
 import ./result { Result, ResultTools }
-import ./words
-import /site/src/frame { Frame }
 import ./session { session }
 import ./tools { Tools }
+import ./words
 
 pub view Play(letter: Letter) {
   var listener = shortcuts.Listener()

@@ -1,9 +1,9 @@
 // Once the letter is whole, this sets the solver's moves beside the par solution.
 import icons { Icon }
-import /site/src/rules/attempt { Attempt }
 import /site/src/letters/letter { Letter }
 import /site/src/letters/mailbag { mailbag }
 import /site/src/places
+import /site/src/rules/attempt { Attempt }
 import ./replay { replay }
 import ./session { session }
 import ./words

@@ -8,10 +8,10 @@ import /site/src/desk/motion
 import /site/src/desk/scene
 import /site/src/letters/letter { Letter }
 import /site/src/rules/attempt { Attempt }
+import /site/src/rules/guide { Guide }
 import /site/src/rules/moves { Move, Shuffle }
 import /site/src/saving/saved
 import ./words
-import /site/src/rules/guide { Guide }
 
 pub helper session(letter: Letter) {
   pub var sheet = draw_sheet(letter)
