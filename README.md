@@ -37,7 +37,7 @@ These are proved, for every row and every move, in site/src/rules.
 - **Strips join only if they were neighbors in the original,** and lie the right way around. Taping moves no strip. The rules know a strip by its number and never see its picture, so looking alike counts for nothing.
 - **Neighbors that meet the right way around are always taped.**
 - **Par comes from a solution that was played through with taping in effect.** A puzzle can't exist without a chain of legal moves from its first row to the whole letter. That's checked as each puzzle is made, and it's proved that nothing gets past the check.
-- A legal move is always accepted and counted once, and any other changes nothing.
+- A legal move is always accepted and counted once, and any other changes nothing. Which moves are legal is only tested.
 
 These are only tested.
 
