@@ -1,7 +1,7 @@
 import test_tabs { css }
 import ./letters/letter { Letter }
 import ./letters/mailbag { mailbag }
-import ./steps { open_page, par_moves, play, play_all, score }
+import ./steps { board, open_page, par_moves, play, play_all, score }
 
 with test_tabs
 
@@ -10,6 +10,19 @@ test "a link opens its own letter, shredded, without giving the note away" {
   expect tab.texts(css("h1")) == ["A letter from the lighthouse keeper"]
   expect score(tab) == "Pieces 12 Moves 0 Par 5"
   expect not tab.screen().contains("Tuesday")
+}
+
+// The page runs as JavaScript, and the other tests of sent links run as native code.
+test "a link that has been sent deals the same row in the browser" {
+  tab = open_page("/#letter=_____1ROhE6LPUX038OA")
+  tab.click("Numbers")
+  expect tab.attribute(board(), "aria-valuetext")
+    == "After piece 6 of 12. Left: 4, 6, 9, 1, 3 upside down, 10 upside down. "
+      + "Right: 8 upside down, 5, 2, 12, 7, 11 upside down."
+}
+
+test "an address that the page doesn't know is taken for a damaged link" {
+  expect open_page("/#lett").texts(css("h1")) == ["This letter was damaged in the post"]
 }
 
 test "a link that was cut short says so, and offers a way on" {

@@ -13,3 +13,12 @@ pub fn pieces(text: Str) -> List<Piece> {
 pub fn row(text: Str) -> Row { Row.of(pieces(text)) else panic("not a row") }
 
 fn number(text: Str) -> Int { text.to_int() else panic("not a strip's number") }
+
+pub fn written(row: Row) -> Text {
+  words = row.pieces.map(piece => {
+    strips = if piece.first == piece.last { "{piece.first}" } else { "{piece.first}-{piece.last}" }
+    if piece.is_upside_down { "{strips}'" } else { strips }
+  })
+
+  words.join(" ")
+}
