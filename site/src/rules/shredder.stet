@@ -15,7 +15,8 @@ const plain_shuffles: List<Shuffle> = [:reverse_left, :cut, :reverse_right]
 // Playing `move` on `row` leads to the row that this step was taken from.
 type Step { row: Row, move: Move }
 
-// The same seed always gives the same puzzle, which is how a link can describe one.
+// The same seed always gives the same puzzle, which is how a link can describe one. So this file
+// draws only by `below`, `float` and `sample`, which Stet keeps the same from release to release.
 pub fn shred(strip_count: Int, seed: Int) -> Puzzle {
   require strip_count >= 4
 
@@ -31,9 +32,9 @@ fn plant(strip_count: Int, edit rng: Rng) -> Puzzle? {
   var moves = List<Move>()
 
   // Riffles are the heart of the game, so every other move is one.
-  var is_riffle = rng.chance(0.5)
+  var is_riffle = rng.float() < 0.5
   while row.pieces.size < strip_count {
-    shuffle = if is_riffle { Shuffle.riffle } else { try rng.choice(plain_shuffles) }
+    shuffle = if is_riffle { Shuffle.riffle } else { plain_shuffle(edit rng) }
     step = try step_back(row, shuffle, edit rng)
     moves.insert(0, step.move)
     row = step.row
@@ -43,13 +44,15 @@ fn plant(strip_count: Int, edit rng: Rng) -> Puzzle? {
   Puzzle.checked(row, moves)
 }
 
+fn plain_shuffle(edit rng: Rng) -> Shuffle { plain_shuffles[rng.below(plain_shuffles.size)] }
+
 fn step_back(row: Row, shuffle: Shuffle, edit rng: Rng) -> Step? {
   taped_seams = List.filled_by(row.strip_count - 1, seam => seam).filter(seam => row.is_taped(seam))
   for _ in 0..tries_for_a_step {
     // Any other move brings just one new pair of edges together.
-    tear_count = if shuffle == :riffle { rng.between(2, 3 + row.pieces.size / 3) } else { 1 }
+    tear_count = if shuffle == :riffle { 2 + rng.below(2 + row.pieces.size / 3) } else { 1 }
     pieces = torn(row.pieces, rng.sample(taped_seams, tear_count))
-    move = Move { shuffle, gap: rng.between(1, pieces.size - 1) }
+    move = Move { shuffle, gap: 1 + rng.below(pieces.size - 1) }
     if not move.is_legal(pieces.size) { continue }
 
     // This is refused if the torn edges would still be side by side before the move.
