@@ -19,6 +19,7 @@ pub fn Move.is_legal(self, piece_count: Int) -> Bool {
 
 pub fn rearranged(pieces: [Piece], move: Move) -> List<Piece> {
   require move.is_legal(pieces.size)
+  claim is_outcome(result, move.shuffle, pieces[..move.gap], pieces[move.gap..])
   claim result.size == pieces.size
   claim every strip: Int { copies_of(strip, result) == copies_of(strip, pieces) }
   claim every seam: Int { tapes_over(seam, result) == tapes_over(seam, pieces) }
@@ -34,8 +35,7 @@ pub fn rearranged(pieces: [Piece], move: Move) -> List<Piece> {
 
 // The part is turned as a whole, so its pieces end up upside down as well as in reverse order.
 fn reversed(part: [Piece]) -> List<Piece> {
-  claim result.size == part.size
-  claim every i in 0..part.size { result[i] == part[part.size - 1 - i].turned() }
+  claim is_spun(result, part)
   claim every strip: Int { copies_of(strip, result) == copies_of(strip, part) }
   claim every seam: Int { tapes_over(seam, result) == tapes_over(seam, part) }
 
@@ -44,10 +44,7 @@ fn reversed(part: [Piece]) -> List<Piece> {
 
 // Pieces fall from the left and the right by turns, and the rest of the longer part follows.
 fn riffled(left: [Piece], right: [Piece]) -> List<Piece> {
-  spec pair_count = min(left.size, right.size)
-  claim result.size == left.size + right.size
-  claim every i in 0..pair_count { result[2 * i] == left[i] and result[2 * i + 1] == right[i] }
-  claim result[2 * pair_count..] == left[pair_count..] + right[pair_count..]
+  claim is_riffled(result, left, right)
   claim every strip: Int {
     copies_of(strip, result) == copies_of(strip, left) + copies_of(strip, right)
   }
@@ -71,5 +68,29 @@ fn riffled(left: [Piece], right: [Piece]) -> List<Piece> {
     fallen.push(right[i])
   }
 
+  prove left == left[..pairs] + left[pairs..] and right == right[..pairs] + right[pairs..]
   fallen + left[pairs..] + right[pairs..]
+}
+
+// What follows says what each move does, for the claims.
+
+spec fn is_outcome(row: [Piece], shuffle: Shuffle, left: [Piece], right: [Piece]) -> Bool {
+  if row.size != left.size + right.size { return false }
+  match shuffle {
+    :cut => row[..right.size] == right and row[right.size..] == left
+    :riffle => is_riffled(row, left, right)
+    :reverse_left => is_spun(row[..left.size], left) and row[left.size..] == right
+    :reverse_right => row[..left.size] == left and is_spun(row[left.size..], right)
+  }
+}
+
+spec fn is_spun(spun: [Piece], part: [Piece]) -> Bool {
+  spun.size == part.size and every i in 0..part.size { spun[i] == part[part.size - 1 - i].turned() }
+}
+
+spec fn is_riffled(row: [Piece], left: [Piece], right: [Piece]) -> Bool {
+  pairs = min(left.size, right.size)
+  row.size == left.size + right.size
+    and (every i in 0..pairs { row[2 * i] == left[i] and row[2 * i + 1] == right[i] })
+    and row[2 * pairs..] == left[pairs..] + right[pairs..]
 }

@@ -12,7 +12,11 @@ pub fn Piece.holds(self, strip: Int) -> Bool { @first <= strip <= @last }
 pub fn Piece.tapes(self, seam: Int) -> Bool { @first <= seam < @last }
 
 // The same piece after half a turn on the desk.
-pub fn Piece.turned(self) -> Piece { Piece { ..self, is_upside_down: not @is_upside_down } }
+pub fn Piece.turned(self) -> Piece {
+  claim result.strips() == @strips().reversed().map(strip => strip.turned())
+
+  Piece { ..self, is_upside_down: not @is_upside_down }
+}
 
 // Whether two edges of one cut would touch if `right` were laid just to the right of this piece.
 pub fn Piece.fits(self, right: Piece) -> Bool {
@@ -32,6 +36,8 @@ pub fn Piece.taped_to(self, right: Piece) -> Piece {
 // What follows describes the desk a strip at a time, for the claims.
 
 pub spec data Strip { number: Int, is_upside_down: Bool }
+
+spec fn Strip.turned(self) -> Strip { Strip { ..self, is_upside_down: not @is_upside_down } }
 
 pub spec fn are_neighbors(left: Strip, right: Strip) -> Bool {
   step = if left.is_upside_down { -1 } else { 1 }
@@ -53,3 +59,12 @@ pub spec fn strips_of(pieces: [Piece]) -> [Strip] { pieces.flat_map(piece => pie
 pub fn copies_of(strip: Int, pieces: [Piece]) -> Int { pieces.count(piece => piece.holds(strip)) }
 
 pub fn tapes_over(seam: Int, pieces: [Piece]) -> Int { pieces.count(piece => piece.tapes(seam)) }
+
+// The rules count strips by `holds` and tape by `tapes`, so this ties those to what's on the desk.
+pub proof fn holds_and_tapes_what_it_shows(piece: Piece, strip: Int) {
+  claim piece.holds(strip) == any shown in piece.strips() { shown.number == strip }
+  claim piece.tapes(strip) == (piece.holds(strip) and strip < piece.last)
+
+  offset = if piece.is_upside_down { piece.last - strip } else { strip - piece.first }
+  prove if piece.holds(strip) { piece.strips()[offset].number == strip }
+}

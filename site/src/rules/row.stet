@@ -23,6 +23,7 @@ pub fn Row.of(pieces: [Piece]) -> Row? {
 }
 
 pub fn Row.is_whole(self) -> Bool {
+  claim result == (@pieces.size == 1)
   claim if result {
     @pieces[0].first == 0 and @pieces[0].last == @strip_count - 1
   }
@@ -35,13 +36,25 @@ pub fn Row.is_whole(self) -> Bool {
   true
 }
 
-pub fn Row.is_taped(self, seam: Int) -> Bool { tapes_over(seam, @pieces) > 0 }
+pub fn Row.is_taped(self, seam: Int) -> Bool {
+  claim result == any piece in @pieces { piece.first <= seam < piece.last }
 
-pub fn Row.allows(self, move: Move) -> Bool { move.is_legal(@pieces.size) }
+  tapes_over(seam, @pieces) > 0
+}
+
+pub fn Row.allows(self, move: Move) -> Bool {
+  spec has_two_parts = move.gap >= 1 and @pieces.size - move.gap >= 1
+  claim result == (has_two_parts and not (move.shuffle == :riffle and move.gap == 1))
+
+  move.is_legal(@pieces.size)
+}
 
 pub fn Row.after(self, move: Move) -> Row {
   require @allows(move)
   claim result.strip_count == @strip_count
+
+  // Nobody is charged for a move that moves nothing.
+  claim result != self
 
   // Taped strips never separate.
   claim every seam: Int {
@@ -52,7 +65,29 @@ pub fn Row.after(self, move: Move) -> Row {
   // so no tape joins two that weren't neighbors, or that lie the wrong way around.
   claim strips_of(result.pieces) == strips_of(rearranged(@pieces, move))
 
+  proof moves_something(self, move)
   Row { ..self, pieces: taped(rearranged(@pieces, move)) }
+}
+
+proof fn moves_something(row: Row, move: Move) {
+  require row.allows(move)
+  claim rearranged(row.pieces, move) != row.pieces
+
+  // A place that gets another piece, or its own piece upside down, and where that piece comes from.
+  (to, from) = match move.shuffle {
+    :cut => (0, move.gap)
+    :riffle => (1, move.gap)
+    :reverse_left => (0, move.gap - 1)
+    :reverse_right => (move.gap, row.pieces.size - 1)
+  }
+
+  prove rearranged(row.pieces, move)[to].first == row.pieces[from].first
+  if to < from {
+    strip = row.pieces[from].first
+    prove copies_of(strip, row.pieces[from..]) >= 1
+    prove copies_of(strip, row.pieces[..from]) == 0
+    prove not row.pieces[..from][to].holds(strip)
+  }
 }
 
 fn is_settled(pieces: [Piece]) -> Bool {
@@ -61,6 +96,7 @@ fn is_settled(pieces: [Piece]) -> Bool {
 
 fn taped(loose: [Piece]) -> List<Piece> {
   claim is_settled(result)
+  claim result.size < loose.size or result == loose
   claim strips_of(result) == strips_of(loose)
   claim every strip: Int { copies_of(strip, result) == copies_of(strip, loose) }
   claim every seam: Int { tapes_over(seam, result) >= tapes_over(seam, loose) }
@@ -68,6 +104,7 @@ fn taped(loose: [Piece]) -> List<Piece> {
   var laid = List<Piece>()
   for i, piece in loose {
     invariant is_settled(laid)
+    invariant laid.size < i or laid == loose[..i]
     invariant strips_of(laid) == strips_of(loose[..i])
     invariant every strip: Int { copies_of(strip, laid) == copies_of(strip, loose[..i]) }
     invariant every seam: Int { tapes_over(seam, laid) >= tapes_over(seam, loose[..i]) }
