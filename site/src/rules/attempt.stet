@@ -23,29 +23,58 @@ pub type Attempt { pub readonly start: Row, pub readonly turns: List<Turn>, pub 
     turn.before == if i == 0 { @start } else { @turns[i - 1].after }
   }
   claim @row == if @turns.is_empty() { @start } else { @turns[@turns.size - 1].after }
+  // It's the same letter from first to last.
+  claim @row.strip_count == @start.strip_count
+  claim every turn in @turns { turn.before.strip_count == @start.strip_count }
+  // Taped strips never separate, by any method that's here or is added later.
+  claim every method { @start == old @start and @row.has_tape_of(old @row) }
 
-pub fn Attempt.new(start: Row) -> Attempt { Attempt { start, turns: [], row: start } }
+pub fn Attempt.new(start: Row) -> Attempt {
+  claim result.start == start and result.turns.is_empty()
+
+  Attempt { start, turns: [], row: start }
+}
 
 // Gives none if one of the moves isn't legal when its turn comes.
 pub fn Attempt.replay(start: Row, moves: [Move]) -> Attempt? {
+  claim if result is some(attempt) { attempt.is_run_of(start, moves) }
+
+  // Moves that were once played can always be played again, and come out the same.
+  claim every played: Attempt {
+    if played.is_run_of(start, moves) { result == played }
+  }
+
   var attempt = Attempt(start)
-  for move in moves {
+  for i, move in moves {
+    invariant attempt.is_run_of(start, moves[..i])
+    invariant every played: Attempt {
+      if played.is_run_of(start, moves) { attempt.turns == played.turns[..i] }
+    }
+
     if not attempt.play(move) { return none }
   }
 
   attempt
 }
 
-pub fn Attempt.moves(self) -> List<Move> { @turns.map(turn => turn.move) }
+// Whether this began at `start`, and has played these moves and no others.
+pub spec fn Attempt.is_run_of(self, start: Row, moves: [Move]) -> Bool {
+  @start == start
+    and @turns.size == moves.size
+    and every i, turn in @turns { turn.move == moves[i] }
+}
+
+pub fn Attempt.moves(self) -> List<Move> {
+  claim @is_run_of(@start, result)
+
+  @turns.map(turn => turn.move)
+}
 
 // Returns false, and counts no move, if this one isn't legal.
 pub fn Attempt.play(edit self, move: Move) -> Bool {
   claim result == (old @row).allows(move)
   claim if result { @moves() == old @moves() + [move] } else { identical(self, old self) }
-  claim @start == old @start
-  claim every seam: Int {
-    if (old @row).is_taped(seam) { @row.is_taped(seam) }
-  }
+  claim if result { @row == (old @row).after(move) }
 
   if not @row.allows(move) { return false }
   after = @row.after(move)
@@ -56,16 +85,14 @@ pub fn Attempt.play(edit self, move: Move) -> Bool {
 
 // Tape is for good, so a move can only be taken back if it taped nothing.
 pub fn Attempt.can_undo(self) -> Bool {
+  claim result == (@turns.last() is some(turn) and turn.before.has_tape_of(turn.after))
+
   @turns.last() is some(turn) and turn.new_seams().is_empty()
 }
 
 pub fn Attempt.undo(edit self) -> Bool {
   claim result == old @can_undo()
   claim if result { @turns == old @turns[..@turns.size - 1] } else { identical(self, old self) }
-  claim @start == old @start
-  claim every seam in 0..old @row.strip_count - 1 {
-    if (old @row).is_taped(seam) { @row.is_taped(seam) }
-  }
 
   if not @can_undo() { return false }
   turn = @turns.pop() else panic("there's a turn to undo")

@@ -12,6 +12,12 @@ test "moves that leave the letter in pieces set no par" {
   expect Puzzle.checked(row("0 2 1"), [cut(1)]) is none
 }
 
+test "a solution with an illegal move in it is refused, though the rest would mend the letter" {
+  riffle = Move { shuffle: :riffle, gap: 2 }
+  expect Puzzle.checked(row("0 2 1"), [cut(3), riffle]) is none
+  expect Puzzle.checked(row("0 2 1"), [riffle, cut(1)]) is none
+}
+
 test "a solution that would only work without tape is refused" {
   // Loose strips would go to 2 3 0 1 and then to 0 1 2 3, but the riffle leaves only two pieces.
   riffle = Move { shuffle: :riffle, gap: 2 }

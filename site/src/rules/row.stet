@@ -38,8 +38,16 @@ pub fn Row.is_whole(self) -> Bool {
 
 pub fn Row.is_taped(self, seam: Int) -> Bool {
   claim result == any piece in @pieces { piece.first <= seam < piece.last }
+  claim if result { 0 <= seam < @strip_count - 1 }
 
+  prove every piece in @pieces { copies_of(piece.last, @pieces) >= 1 }
   tapes_over(seam, @pieces) > 0
+}
+
+pub spec fn Row.has_tape_of(self, other: Row) -> Bool {
+  every seam: Int {
+    if other.is_taped(seam) { @is_taped(seam) }
+  }
 }
 
 pub fn Row.allows(self, move: Move) -> Bool {
@@ -57,9 +65,7 @@ pub fn Row.after(self, move: Move) -> Row {
   claim result != self
 
   // Taped strips never separate.
-  claim every seam: Int {
-    if @is_taped(seam) { result.is_taped(seam) }
-  }
+  claim result.has_tape_of(self)
 
   // Each strip stays where the move left it. A piece can only hold strips in their original order,
   // so no tape joins two that weren't neighbors, or that lie the wrong way around.
