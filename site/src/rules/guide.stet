@@ -7,10 +7,14 @@ import ./row { Row }
 import ./solver
 
 pub type Guide { known_turns: List<Turn> }
+  claim every turn in @known_turns { turn.before.allows(turn.move) }
 
 pub fn Guide.new(puzzle: Puzzle) -> Guide { Guide { known_turns: puzzle.solution.turns } }
 
 pub fn Guide.next_move(edit self, row: Row) -> Move? {
+  // A hint can always be played.
+  claim if result is some(move) { row.allows(move) }
+
   if @known_move(row) is some(move) { return move }
   detour = try Puzzle.checked(row, try solver.solve(row))
   @known_turns.extend(detour.solution.turns)

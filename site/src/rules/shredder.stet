@@ -20,6 +20,9 @@ type Step { row: Row, move: Move }
 pub fn shred(strip_count: Int, seed: Int) -> Puzzle {
   require strip_count >= 4
 
+  // No letter arrives already mended.
+  claim result.start().pieces.size >= strip_count and result.par() >= 1
+
   var rng = random.new(seed)
   loop {
     planted = plant(strip_count, edit rng) else continue
@@ -92,6 +95,8 @@ fn before(move: Move, pieces: [Piece]) -> List<Piece> {
 
 // The shuffle may have left a shortcut, and par should take it.
 fn shortened(take planted: Puzzle) -> Puzzle {
+  claim result.start() == (old planted).start() and result.par() <= (old planted).par()
+
   moves = solver.solve(planted.start()) else return planted
   if moves.size >= planted.par() { return planted }
   Puzzle.checked(planted.start(), moves) else planted
