@@ -7,20 +7,23 @@ import /site/src/desk/layout
 import /site/src/desk/motion
 import /site/src/desk/scene
 import /site/src/letters/letter { Letter }
-import /site/src/rules/attempt { Attempt }
+import /site/src/rules/attempt { Turn }
 import /site/src/rules/guide { Guide }
 import /site/src/rules/moves { Move, Shuffle }
-import /site/src/saving/saved
+import ./keeper { keeper }
 import ./words
 
 pub helper session(letter: Letter) {
+  live kept = keeper(letter)
+
+  pub live puzzle = @kept.game.puzzle
+  pub live attempt = @kept.game.attempt
+  pub live hint_count = @kept.game.hint_count
+
   pub var sheet = draw_sheet(letter)
-  pub var puzzle = letter.shred()
-  pub var attempt = saved.journal.entry(letter).attempt(@puzzle)
   pub var gap = @attempt.row.pieces.size / 2
   pub var message = words.greeting(@attempt)
   pub var hint: Move? = none
-  pub var hint_count = saved.journal.entry(letter).hint_count
   var guide = Guide(@puzzle)
 
   live animation = animator()
@@ -30,10 +33,7 @@ pub helper session(letter: Letter) {
   pub live last_gap = @row.pieces.size - 1
   pub live picture = @animation.picture else scene.choosing(@row, @scissors.value)
 
-  task arrive {
-    @animation.start([:deal(@row, @gap)])
-    save()
-  }
+  task arrive { @animation.start([:deal(@row, @gap)]) }
 
   pub fn move_scissors(to: Int) {
     if play.running or @row.is_whole() { return }
@@ -45,37 +45,37 @@ pub helper session(letter: Letter) {
   pub action play(shuffle: Shuffle) {
     skip if running
 
-    var next = @attempt
-    if not next.play(Move { shuffle, gap: @gap }) { return }
-    turn = next.turns[next.turns.size - 1]
+    move = Move { shuffle, gap: @gap }
+    if not @row.allows(move) { return }
+    turn = Turn { before: @row, move, after: @row.after(move) }
     @animation.start([:shuffle(turn)])
     await @animation.finished()
 
-    go_to(next, @gap, words.outcome(turn))
+    @kept.play(move)
+    settle(@gap, words.outcome(turn))
     @animation.start(motion.flourishes(turn))
   }
 
   pub fn undo() {
-    if play.running or @attempt.turns.is_empty() { return }
-    var earlier = @attempt
-    if not earlier.undo() {
+    if play.running { return }
+    last_gap_used = @attempt.turns.last()?.move.gap else return
+    if not @kept.undo() {
       @message = words.tape_is_for_good
       return
     }
 
     @animation.stop()
-    go_to(earlier, @attempt.turns[earlier.turns.size].move.gap, words.undone)
+    settle(last_gap_used, words.undone)
   }
 
   // Asking again for the same hint costs nothing.
   pub fn ask_for_hint() {
     if play.running { return }
     move = @guide.next_move(@row) else return
-    if @hint is none { @hint_count += 1 }
+    if @hint is none { @kept.count_hint() }
     @hint = move
     @message = words.hint(move)
     move_scissors(move.gap)
-    save()
   }
 
   pub action ask_to_start_over() {
@@ -88,18 +88,15 @@ pub helper session(letter: Letter) {
 
   pub fn start_over() {
     play.stop()
-    @hint_count = 0
-    go_to(Attempt(@puzzle.start()), @row.strip_count / 2, words.opening)
+    @kept.start_over()
+    settle(@row.strip_count / 2, words.opening)
     @animation.start([:deal(@row, @gap)])
   }
 
-  fn go_to(take next: Attempt, near_gap: Int, said: Str) {
-    @gap = layout.gap_within(next.row, near_gap)
-    @attempt = next
+  // This follows each change to the row.
+  fn settle(near_gap: Int, said: Str) {
+    @gap = layout.gap_within(@row, near_gap)
     @hint = none
     @message = said
-    save()
   }
-
-  fn save() { saved.record(letter, @attempt, @hint_count) }
 }

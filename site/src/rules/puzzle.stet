@@ -33,3 +33,13 @@ pub fn Puzzle.par(self) -> Int {
 
   @solution.turns.size
 }
+
+// Moves that can't all be played give a fresh start.
+pub fn Puzzle.resumed(self, moves: [Move]) -> Attempt {
+  claim result.is_run_of(@start(), moves) or result == Attempt(@start())
+  claim every played: Attempt {
+    if played.is_run_of(@start(), moves) { result == played }
+  }
+
+  Attempt.replay(@start(), moves) else Attempt(@start())
+}

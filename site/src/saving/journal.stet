@@ -4,9 +4,8 @@ import json { Json }
 import /site/src/letters/letter { Letter }
 import /site/src/letters/link
 import /site/src/letters/mailbag { mailbag }
-import /site/src/rules/attempt { Attempt }
+import /site/src/play/game { Game }
 import /site/src/rules/moves { Move }
-import /site/src/rules/puzzle { Puzzle }
 
 pub const max_friends_letters = 12
 
@@ -26,12 +25,14 @@ pub fn Journal.entry(self, letter: Letter) -> Entry {
   @entries.first_where(entry => entry.code == code) else Entry { code }
 }
 
-pub fn Entry.attempt(self, puzzle: Puzzle) -> Attempt {
-  Attempt.replay(puzzle.start(), @moves) else Attempt(puzzle.start())
+pub fn Journal.game(self, letter: Letter) -> Game {
+  entry = @entry(letter)
+  Game.resumed(letter, entry.moves, entry.hint_count)
 }
 
-pub fn Journal.record(edit self, letter: Letter, attempt: Attempt, hint_count: Int) {
-  var entry = Entry { ..@entry(letter), moves: attempt.moves(), hint_count }
+pub fn Journal.record(edit self, game: Game) {
+  (letter, attempt) = (game.letter, game.attempt)
+  var entry = Entry { ..@entry(letter), moves: attempt.moves(), hint_count: game.hint_count }
   if attempt.row.is_whole() {
     entry.fewest_moves = min(attempt.turns.size, entry.fewest_moves else attempt.turns.size)
   }

@@ -1,7 +1,7 @@
 // The page's data in the browser's storage.
 import storage
 import /site/src/letters/letter { Letter }
-import /site/src/rules/attempt { Attempt }
+import /site/src/play/game { Game }
 import ./journal { Journal }
 
 live journal_slot = storage.slot("riffle.journal", Journal {})
@@ -16,8 +16,6 @@ pub fn toggle_numbers() { @numbers_slot.set(not @shows_numbers) }
 
 pub fn toggle_sound() { @sound_slot.set(not @plays_sound) }
 
-pub fn record(letter: Letter, attempt: Attempt, hint_count: Int) {
-  @journal_slot.change(it => it.record(letter, attempt, hint_count))
-}
+pub fn record(game: Game) { @journal_slot.change(it => it.record(game)) }
 
 pub fn forget(letter: Letter) { @journal_slot.change(it => it.forget(letter)) }

@@ -21,6 +21,28 @@ test "a reload keeps the moves, the tape and the hints" {
   expect score(tab) == "Pieces 8 Moves 0 Par 3"
 }
 
+test "an undo and a fresh start are saved at once, and a reload can't peel off tape" {
+  set_time_limit(120s)
+  tab = open_page()
+  play_all(tab, [("Cut", 1), ("Reverse left", 2)])
+  tab.reload()
+  tab.click("Undo")
+  tab.reload()
+  expect score(tab) == "Pieces 7 Moves 1 Par 3" and tab.is_disabled("Undo")
+  tab.click("Start over")
+  tab.click(css("dialog button", text: "Start over"))
+  tab.reload()
+  expect score(tab) == "Pieces 8 Moves 0 Par 3"
+}
+
+test "a reload drops a move that's still in the air, and keeps the ones before it" {
+  tab = open_page()
+  play(tab, "Cut", 1)
+  tab.click("Reverse left")
+  tab.reload()
+  expect score(tab) == "Pieces 7 Moves 1 Par 3"
+}
+
 test "two tabs that play different letters at once both keep their games" {
   first = open_page()
   second = open_page("/{places.address_of(mailbag[2])}")

@@ -61,7 +61,7 @@ view Envelope(letter: Letter) {
   var puzzle = letter.shred()
 
   live entry = saved.journal.entry(letter)
-  live attempt = @entry.attempt(@puzzle)
+  live attempt = @puzzle.resumed(@entry.moves)
 
   <a href={places.address_of(letter)}>
     <Desk

@@ -1,0 +1,64 @@
+// One letter's game, as the page holds it and saves it.
+import /site/src/letters/letter { Letter }
+import /site/src/rules/attempt { Attempt }
+import /site/src/rules/moves { Move }
+import /site/src/rules/puzzle { Puzzle }
+
+pub type Game {
+  pub readonly letter: Letter,
+  pub readonly puzzle: Puzzle,
+  pub readonly attempt: Attempt,
+  pub readonly hint_count: Int,
+}
+  // The solver and par both start from the row that this letter is shredded into.
+  claim @puzzle == @letter.shred()
+  claim @attempt.start == @puzzle.start()
+  claim every method { @letter == old @letter }
+  // Taped strips never separate. Starting over deals a fresh copy of the letter.
+  claim every method except [start_over] { @attempt.row.has_tape_of(old @attempt.row) }
+
+// Moves that can't all be played give a fresh start.
+pub fn Game.resumed(letter: Letter, moves: [Move], hint_count: Int) -> Game {
+  claim result.letter == letter and result.hint_count == hint_count
+  claim result.attempt.moves() == moves or result.attempt.turns.is_empty()
+  claim every played: Attempt {
+    if played.is_run_of(result.puzzle.start(), moves) { result.attempt == played }
+  }
+
+  puzzle = letter.shred()
+  Game { letter, puzzle, attempt: puzzle.resumed(moves), hint_count }
+}
+
+pub fn Game.play(edit self, move: Move) -> Bool {
+  claim result == old @attempt.row.allows(move)
+  claim if result { @attempt.moves() == old @attempt.moves() + [move] } else { self == old self }
+  claim @hint_count == old @hint_count
+
+  @attempt.play(move)
+}
+
+pub fn Game.undo(edit self) -> Bool {
+  claim result == old @attempt.can_undo()
+  claim if result {
+    @attempt.turns == old @attempt.turns[..@attempt.turns.size - 1]
+  } else {
+    self == old self
+  }
+
+  claim @hint_count == old @hint_count
+
+  @attempt.undo()
+}
+
+pub fn Game.count_hint(edit self) {
+  claim @attempt == old @attempt and @hint_count == old @hint_count + 1
+
+  @hint_count += 1
+}
+
+pub fn Game.start_over(edit self) {
+  claim @attempt.turns.is_empty() and @hint_count == 0
+
+  @attempt = Attempt(@puzzle.start())
+  @hint_count = 0
+}
