@@ -31,22 +31,73 @@ pub fn Journal.game(self, letter: Letter) -> Game {
 }
 
 pub fn Journal.record(edit self, game: Game) {
-  (letter, attempt) = (game.letter, game.attempt)
-  var entry = Entry { ..@entry(letter), moves: attempt.moves(), hint_count: game.hint_count }
-  if attempt.row.is_whole() {
-    entry.fewest_moves = min(attempt.turns.size, entry.fewest_moves else attempt.turns.size)
+  // The game comes back just as it was, with all of its tape.
+  claim if @game(game.letter) returns restored { restored == game }
+
+  // The best finish is the shortest that there has been.
+  spec best = old @entry(game.letter).fewest_moves
+  spec move_count = game.attempt.turns.size
+  spec is_new_best =
+    game.attempt.row.is_whole() and not (best is some(count) and count <= move_count)
+  claim @entry(game.letter).fewest_moves == if is_new_best { some(move_count) } else { best }
+
+  // No other game is altered. One is lost only if it's a friend's, and there's no room for it.
+  spec code = link.encode(game.letter)
+  spec others = old @entries.filter(entry => entry.code != code)
+  spec friend_count = others.filter(entry => entry.is_from_friend()).size
+    + if friends_letter(code) is none { 0 } else { 1 }
+  claim every entry in @entries { entry.code == code or others.has(entry) }
+  claim every entry in others {
+    @entries.has(entry) or (friend_count > max_friends_letters and entry.is_from_friend())
   }
 
-  @forget(letter)
+  entry = @entry(game.letter).updated(game)
+  @forget(game.letter)
+  @limit_friends(if entry.is_from_friend() { max_friends_letters - 1 } else { max_friends_letters })
   @entries.insert(0, entry)
-  if @friends_letters().get(max_friends_letters) is some(oldest) { @forget(oldest) }
+}
+
+fn Entry.updated(self, game: Game) -> Entry {
+  var entry = Entry { ..self, moves: game.attempt.moves(), hint_count: game.hint_count }
+  if game.attempt.row.is_whole() {
+    entry.fewest_moves = min(entry.moves.size, @fewest_moves else entry.moves.size)
+  }
+
+  entry
+}
+
+// Letters arrive one at a time, so there's at most one too many.
+fn Journal.limit_friends(edit self, count: Int) {
+  claim every entry in @entries { old @entries.has(entry) }
+  claim every entry in old @entries {
+    @entries.has(entry) or (old @from_friends().size > count and entry.is_from_friend())
+  }
+
+  oldest = @from_friends().get(count) else return
+  @entries.retain(entry => entry.code != oldest.code)
 }
 
 pub fn Journal.forget(edit self, letter: Letter) {
+  claim @entries == old @entries.filter(entry => entry.code != link.encode(letter))
+
   code = link.encode(letter)
   @entries.retain(entry => entry.code != code)
 }
 
 pub fn Journal.friends_letters(self) -> List<Letter> {
-  @entries.filter_map(entry => link.decode(entry.code)).filter(letter => not mailbag.has(letter))
+  @entries.filter_map(entry => friends_letter(entry.code))
+}
+
+fn Journal.from_friends(self) -> List<Entry> { @entries.filter(entry => entry.is_from_friend()) }
+
+fn Entry.is_from_friend(self) -> Bool { friends_letter(@code) is not none }
+
+fn friends_letter(code: Str) -> Letter? {
+  letter = try link.decode(code)
+  if mailbag.has(letter) { none } else { letter }
+}
+
+// What's written to the browser's storage reads back as the same journal.
+pub proof fn survives_storage(journal: Journal) {
+  claim json.try_decode<Journal>(json.encode(journal)) == journal
 }

@@ -1,3 +1,5 @@
+import /site/src/rules/moves { Shuffle }
+
 const spin = Move { shuffle: :reverse_left, gap: 1 }
 
 fn played(moves: [Move], letter: Letter = mailbag[0]) -> Game {
@@ -33,4 +35,37 @@ test "only the latest letters from friends are kept, and they don't push out the
 test "saved moves that can't be played give a fresh start" {
   entry = Entry { code: link.encode(mailbag[0]), moves: [spin, Move { shuffle: :cut, gap: 99 }] }
   expect Journal { entries: [entry] }.game(mailbag[0]) == played([])
+}
+
+test "with no room to spare, playing a letter that's already here pushes none out" {
+  letters = List.filled_by(12, i => Letter { ..mailbag[0], note: "{i}" })
+  var journal = Journal {}
+  for letter in letters { journal.record(played([], letter: letter)) }
+  journal.record(played([spin]))
+  journal.record(played([spin], letter: letters[5]))
+  expect journal.friends_letters().map(letter => letter.note).join(" ")
+    == "5 11 10 9 8 7 6 4 3 2 1 0"
+}
+
+type Step = play(Shuffle, u8) | undo | count_hint | start_over | reload | switch_letter
+
+// The claim on `record` says nothing if restoring a game panics, so this does restore them.
+test "two letters that are played by turns both come back as they were left" (steps: List<Step>) {
+  set_time_limit(120s)
+  var journal = Journal {}
+  var game = played([]), other = played([], letter: Letter { ..mailbag[0], sender: "Sam" })
+  for step in steps {
+    match step {
+      :play(shuffle, gap) => _ = game.play(Move { shuffle, gap: gap % 8 })
+      :undo => _ = game.undo()
+      :count_hint => game.count_hint()
+      :start_over => game.start_over()
+      :reload => journal = json.decode<Journal>(json.encode(journal))
+      :switch_letter => (game, other) = (other, game)
+    }
+
+    journal.record(game)
+  }
+
+  expect journal.game(game.letter) == game and journal.game(other.letter) == other
 }

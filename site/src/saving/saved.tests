@@ -1,7 +1,7 @@
 import test_tabs { css }
 import /site/src/letters/mailbag { mailbag }
 import /site/src/places
-import /site/src/steps { message, open_page, par_moves, play, play_all, score }
+import /site/src/steps { board, message, open_page, par_moves, play, play_all, score }
 
 with test_tabs
 
@@ -51,6 +51,19 @@ test "two tabs that play different letters at once both keep their games" {
   first.reload()
   second.reload()
   expect score(first) == "Pieces 5 Moves 1 Par 3" and score(second).contains("Moves 1 ")
+}
+
+const first_versions_journal = `{"entries":[{"code":"_____1VPhE6LPUWZ9BuR","moves":[{"shuffle":"cut","gap":6},{"shuffle":"reverse_left","gap":1}],"hint_count":2,"fewest_moves":7}]}`
+
+// This letter starts as 7 3 1 5 2 0 4 6, and the screen reader counts from 1.
+test "a game that the first version saved is still restored" {
+  tab = open_page("/#write")
+  tab.store(:local, "riffle.journal", first_versions_journal)
+  tab.visit("/#letter=_____1VPhE6LPUWZ9BuR")
+  tab.click("Numbers")
+  expect tab.attribute(board(), "aria-valuetext")
+    == "After piece 3 of 7. Left: 5 upside down, 7 to 8, 4. Right: 2, 6, 3, 1."
+  expect tab.stored(:local, "riffle.journal") == first_versions_journal
 }
 
 test "the game goes on when storage is damaged or full" {
