@@ -23,7 +23,7 @@ pub helper keeper(letter: Letter) {
 
   pub fn count_hint() {
     @game.count_hint()
-    saved.record(@game)
+    saved.record_hints(@game)
   }
 
   pub fn start_over() {

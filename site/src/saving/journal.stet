@@ -33,6 +33,8 @@ pub fn Journal.game(self, letter: Letter) -> Game {
 pub fn Journal.record(edit self, game: Game) {
   // The game comes back just as it was, with all of its tape.
   claim if @game(game.letter) returns restored { restored == game }
+  claim @entry(game.letter).moves == game.attempt.moves()
+  claim @entry(game.letter).hint_count == game.hint_count
 
   // The best finish is the shortest that there has been.
   spec best = old @entry(game.letter).fewest_moves
@@ -55,6 +57,19 @@ pub fn Journal.record(edit self, game: Game) {
   @forget(game.letter)
   @limit_friends(if entry.is_from_friend() { max_friends_letters - 1 } else { max_friends_letters })
   @entries.insert(0, entry)
+}
+
+// A tab may have fallen behind another, and a hint there mustn't replace the other's game.
+pub fn Journal.record_hints(edit self, game: Game) {
+  spec is_up_to_date = old @entry(game.letter).moves == game.attempt.moves()
+  claim @entry(game.letter).moves == old @entry(game.letter).moves
+  claim if is_up_to_date {
+    @entry(game.letter).hint_count == game.hint_count
+  } else {
+    self == old self
+  }
+
+  if @entry(game.letter).moves == game.attempt.moves() { @record(game) }
 }
 
 fn Entry.updated(self, game: Game) -> Entry {

@@ -18,4 +18,6 @@ pub fn toggle_sound() { @sound_slot.set(not @plays_sound) }
 
 pub fn record(game: Game) { @journal_slot.change(it => it.record(game)) }
 
+pub fn record_hints(game: Game) { @journal_slot.change(it => it.record_hints(game)) }
+
 pub fn forget(letter: Letter) { @journal_slot.change(it => it.forget(letter)) }

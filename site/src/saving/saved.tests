@@ -53,6 +53,19 @@ test "two tabs that play different letters at once both keep their games" {
   expect score(first) == "Pieces 5 Moves 1 Par 3" and score(second).contains("Moves 1 ")
 }
 
+test "a hint in a tab that has fallen behind doesn't replace the later game, but a move does" {
+  set_time_limit(120s)
+  first = open_page()
+  behind = open_page()
+  play(first, "Riffle", 4)
+  behind.click("Hint")
+  first.reload()
+  expect score(first) == "Pieces 5 Moves 1 Par 3"
+  play(behind, "Cut", 1)
+  first.reload()
+  expect score(first) == "Pieces 7 Moves 1 Par 3"
+}
+
 const first_versions_journal = `{"entries":[{"code":"_____1VPhE6LPUWZ9BuR","moves":[{"shuffle":"cut","gap":6},{"shuffle":"reverse_left","gap":1}],"hint_count":2,"fewest_moves":7}]}`
 
 // This letter starts as 7 3 1 5 2 0 4 6, and the screen reader counts from 1.
