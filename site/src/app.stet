@@ -1,13 +1,25 @@
 import router
 import site
+import widgets/dialog
 import ./frame { Frame }
 import ./places
+import ./play/game { Game }
 import ./play/play { Play }
+import ./saving/journal { Journal }
+import ./saving/saved
 import ./shelf/shelf { Shelf }
 import ./write/write { Write }
 
 // The page can be hosted in any folder.
 const config = site.Config { base: "./" }
+
+// A game's tape is only given up once the letter is mended, or the solver has agreed.
+claim before Game.start_over(game) { game.attempt.row.is_whole() or dialog.confirm returned true }
+claim before saved.forget(_) { dialog.confirm returned true }
+
+// Every game starts from what was saved, and no letter is sent anywhere.
+claim never uses Game.resumed except [Journal.game]
+claim never uses network
 
 live place = places.place_at(router.fragment())
 

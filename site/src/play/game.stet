@@ -15,7 +15,7 @@ pub type Game {
   claim @attempt.start == @puzzle.start()
   claim every method { @letter == old @letter }
   // Taped strips never separate. Starting over deals a fresh copy of the letter.
-  claim every method except [start_over] { @attempt.row.has_tape_of(old @attempt.row) }
+  claim every method except [start_over, try_again] { @attempt.row.has_tape_of(old @attempt.row) }
 
 // Moves that can't all be played give a fresh start.
 pub fn Game.resumed(letter: Letter, moves: [Move], hint_count: Int) -> Game {
@@ -61,4 +61,11 @@ pub fn Game.start_over(edit self) {
 
   @attempt = Attempt(@puzzle.start())
   @hint_count = 0
+}
+
+// A mended letter can be started over without asking.
+pub fn Game.try_again(edit self) {
+  claim if old @attempt.row.is_whole() { @attempt.turns.is_empty() } else { self == old self }
+
+  if @attempt.row.is_whole() { @start_over() }
 }

@@ -30,4 +30,9 @@ pub helper keeper(letter: Letter) {
     @game.start_over()
     saved.record(@game)
   }
+
+  pub fn try_again() {
+    @game.try_again()
+    saved.record(@game)
+  }
 }

@@ -50,7 +50,7 @@ pub view ResultTools(game: session, par_replay: replay) {
   <button
     on.click={
       par_replay.stop()
-      game.start_over()
+      game.try_again()
     }
   >
     <Icon name={icons.rotate_ccw}/>"Try again"

@@ -82,13 +82,18 @@ pub helper session(letter: Letter) {
     skip if running
 
     if await dialog.confirm("Start over?", detail: words.starting_over, accept: "Start over") {
-      start_over()
+      @kept.start_over()
+      deal_afresh()
     }
   }
 
-  pub fn start_over() {
+  pub fn try_again() {
+    @kept.try_again()
+    deal_afresh()
+  }
+
+  fn deal_afresh() {
     play.stop()
-    @kept.start_over()
     settle(@row.strip_count / 2, words.opening)
     @animation.start([:deal(@row, @gap)])
   }
