@@ -9,22 +9,54 @@ const seed_size = 4
 const checksum_size = 4
 
 pub fn encode(letter: Letter) -> Text {
-  var body: List<u8> = [u8(Int(letter.paper)), u8(Int(letter.level)), u8(letter.sender.size)]
-  body.extend(letter.sender)
-  body.extend(letter.note)
-  body.put_be32(crc.crc32(0, body))
-
   var code = List<u8>()
   code.put_be32(letter.seed)
-  code.extend(veiled(body, letter.seed))
+  code.extend(veiled(with_checksum(body_of(letter)), letter.seed))
   codec.base64_url(code)
 }
 
 // Gives none for a code that was cut short or altered on its way.
 pub fn decode(code: Str) -> Letter? {
+  claim never panics
+
   bytes = try codec.from_base64_exact(code, codec.base64_url_safe)
   seed = try bytes.be32(0)
-  body = try without_checksum(veiled(bytes[seed_size..], seed))
+  letter_in(try without_checksum(veiled(bytes[seed_size..], seed)), seed)
+}
+
+// A link brings back the letter that was written.
+pub proof fn comes_back(letter: Letter) {
+  claim decode(encode(letter)) == letter
+
+  body = body_of(letter)
+  checked = with_checksum(body)
+  hidden = veiled(checked, letter.seed)
+  prove body[3..][..letter.sender.size] == letter.sender.bytes
+  prove body[3..][letter.sender.size..] == letter.note.bytes
+  prove letter_in(body, letter.seed) == letter
+  prove without_checksum(checked) == body
+  prove veiled(hidden, letter.seed) == checked
+  bytes = big_endian_bytes(letter.seed, seed_size) + hidden
+  prove codec.from_base64_exact(encode(letter), codec.base64_url_safe) == some(bytes)
+  prove bytes.be32(0) == letter.seed and bytes[seed_size..] == hidden
+}
+
+// Games are saved under their codes, so two letters mustn't share one.
+pub proof fn codes_differ(one: Letter, other: Letter) {
+  claim if encode(one) == encode(other) { one == other }
+
+  comes_back(one)
+  comes_back(other)
+}
+
+fn body_of(letter: Letter) -> List<u8> {
+  var body: List<u8> = [u8(Int(letter.paper)), u8(Int(letter.level)), u8(letter.sender.size)]
+  body.extend(letter.sender)
+  body.extend(letter.note)
+  body
+}
+
+fn letter_in(body: [u8], seed: u32) -> Letter? {
   [paper, level, sender_size, ..] = body else return none
   words = body[3..]
   if sender_size > words.size { return none }
@@ -37,6 +69,11 @@ pub fn decode(code: Str) -> Letter? {
   }
 }
 
+fn with_checksum(take bytes: List<u8>) -> List<u8> {
+  bytes.put_be32(crc.crc32(0, bytes))
+  bytes
+}
+
 fn without_checksum(bytes: [u8]) -> List<u8>? {
   size = bytes.size - checksum_size
   if size < 0 or bytes.be32(size) != crc.crc32(0, bytes[..size]) { return none }
@@ -46,6 +83,11 @@ fn without_checksum(bytes: [u8]) -> List<u8>? {
 // This only keeps the note from being read at a glance, and isn't encryption. Doing it twice gives
 // back the same bytes.
 fn veiled(bytes: [u8], seed: u32) -> List<u8> {
+  mask = noise(bytes.size, seed)
+  List.filled_by(bytes.size, i => bytes[i] ^ mask[i])
+}
+
+fn noise(size: Size, seed: u32) -> List<u8> {
   var rng = random.new(seed)
-  bytes.map(byte => byte ^ u8(rng.below(256)))
+  List.filled_by(size, _ => u8(rng.below(256)))
 }

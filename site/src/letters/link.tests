@@ -35,4 +35,26 @@ test "a code with one wrong character is refused" {
   }
 }
 
+// Anyone can work out a checksum, so the rest of a code can't be trusted either.
+fn forged(body: [u8]) -> Text {
+  codec.base64_url(concat([[0, 0, 0, 7], veiled(with_checksum(body), 7)]))
+}
+
+test "a code with a good checksum is still refused if it doesn't hold a letter" {
+  expect decode(forged([3, 3, 1, 'A', 'B']))
+    == Letter { note: "B", sender: "A", paper: :night, level: :fiendish, seed: 7 }
+  bodies: List<List<u8>> = [
+    [3, 3],
+    [4, 3, 1, 'A', 'B'],
+    [3, 4, 1, 'A', 'B'],
+    [3, 3, 3, 'A', 'B'],
+    [3, 3, 1, 'A', ' '],
+    [3, 3, 1, 'A', 0xff],
+    concat([[3, 3, 1], "éB"]),
+    concat([[3, 3, 31], "A".repeat(32)]),
+    concat([[3, 3, 0], "B".repeat(241)]),
+  ]
+  for body in bodies { expect decode(forged(body)) is none }
+}
+
 test "any text can be tried as a code" (code: Text) { _ = decode(code) }
