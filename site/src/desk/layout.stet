@@ -1,5 +1,6 @@
 // Where things lie on the desk. It's measured in the sheet's units, from the middle of the row.
 import /site/src/art/brush { sheet_width }
+import /site/src/rules/moves { Move }
 import /site/src/rules/piece { Piece }
 import /site/src/rules/row { Row }
 
@@ -24,6 +25,11 @@ pub data Placed {
   side: Side? = none,
 }
 
+// Whether just these pieces are laid out, in this order.
+pub spec fn shows(placed: [Placed], pieces: [Piece]) -> Bool {
+  placed.size == pieces.size and every i, place in placed { place.piece == pieces[i] }
+}
+
 pub fn strip_width(strip_count: Int) -> F64 { sheet_width / F64(strip_count) }
 
 pub fn piece_width(piece: Piece, strip_count: Int) -> F64 {
@@ -33,6 +39,8 @@ pub fn piece_width(piece: Piece, strip_count: Int) -> F64 {
 pub fn spacing(strip_count: Int) -> F64 { total_spacing / F64(strip_count) }
 
 pub fn lay_out(pieces: [Piece], strip_count: Int) -> List<Placed> {
+  claim shows(result, pieces)
+
   var left = -(sheet_width + F64(pieces.size - 1) * spacing(strip_count)) / 2.0
   var placed = List<Placed>()
   for piece in pieces {
@@ -46,6 +54,8 @@ pub fn lay_out(pieces: [Piece], strip_count: Int) -> List<Placed> {
 
 // The row, opened after `gap` pieces. That has a fraction while the scissors glide between gaps.
 pub fn parted(row: Row, gap: F64) -> List<Placed> {
+  claim shows(result, row.pieces)
+
   var placed = lay_out(row.pieces, row.strip_count)
   for i, edit place in placed {
     rightness = (F64(i + 1) - gap).clamp(0.0, 1.0)
@@ -57,7 +67,12 @@ pub fn parted(row: Row, gap: F64) -> List<Placed> {
 }
 
 // The scissors stay as near to `gap` as the row has room for.
-pub fn gap_within(row: Row, gap: Int) -> Int { max(1, min(gap, row.pieces.size - 1)) }
+pub fn gap_within(row: Row, gap: Int) -> Int {
+  claim row.is_whole() or row.allows(Move { shuffle: :cut, gap: result })
+  claim if row.allows(Move { shuffle: :cut, gap }) { result == gap }
+
+  max(1, min(gap, row.pieces.size - 1))
+}
 
 // The middle of each gap, starting with the one after the first piece.
 fn gap_xs(row: Row) -> List<F64> {

@@ -20,15 +20,23 @@ pub data Scrap { x: F64, y: F64, angle: F64, hue: Int }
 
 pub fn Scene.numbered(self, shows_numbers: Bool) -> Scene { Scene { ..self, shows_numbers } }
 
+spec fn Scene.shows(self, row: Row) -> Bool {
+  @strip_count == row.strip_count and layout.shows(@placed, row.pieces)
+}
+
 pub fn uncut() -> Scene {
   Scene { strip_count: 1, placed: [Placed { piece: Piece { first: 0, last: 0 }, x: 0.0 }] }
 }
 
 pub fn resting(row: Row) -> Scene {
+  claim result.shows(row)
+
   Scene { strip_count: row.strip_count, placed: layout.lay_out(row.pieces, row.strip_count) }
 }
 
 pub fn choosing(row: Row, gap: F64) -> Scene {
+  claim result.shows(row)
+
   if row.is_whole() { return mended(row) }
   Scene {
     strip_count: row.strip_count,
@@ -38,6 +46,8 @@ pub fn choosing(row: Row, gap: F64) -> Scene {
 }
 
 pub fn left_alone(row: Row) -> Scene {
+  claim result.shows(row)
+
   if row.is_whole() { mended(row) } else { resting(row) }
 }
 
@@ -50,6 +60,12 @@ fn mended(row: Row) -> Scene {
 
 // How the pieces would fall. It shows no new tape, since spotting a match is the solver's job.
 pub fn preview(row: Row, move: Move) -> Scene {
+  claim if row.allows(move) {
+    layout.shows(result.placed, rearranged(row.pieces, move))
+  } else {
+    result.shows(row)
+  }
+
   if not row.allows(move) { return resting(row) }
   var placed = layout.lay_out(rearranged(row.pieces, move), row.strip_count)
   for edit place in placed { place.side = side_of(place.piece.first, row, move.gap) }

@@ -35,6 +35,16 @@ test "the undo key explains why it won't peel off tape" {
   expect message(tab).starts_with("Tape is for good") and score(tab) == "Pieces 5 Moves 1 Par 3"
 }
 
+test "the hint key gives a hint, but not for a row that a move in the air is about to replace" {
+  tab = open_page()
+  tab.press("1")
+  tab.press("h")
+  expect tab.count(css(".hinted")) == 0
+  wait(3s)
+  tab.press("h")
+  expect message(tab) == "Hint: try “Cut” after piece 3." and tab.count(css(".hinted")) == 1
+}
+
 test "keys don't reach the game through the help" {
   tab = open_page()
   tab.click("How to play")
