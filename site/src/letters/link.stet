@@ -45,6 +45,7 @@ pub proof fn comes_back(letter: Letter) {
 pub proof fn codes_differ(one: Letter, other: Letter) {
   claim if encode(one) == encode(other) { one == other }
 
+  // Each of them is what that code brings back.
   comes_back(one)
   comes_back(other)
 }

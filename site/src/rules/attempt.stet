@@ -46,6 +46,7 @@ pub fn Attempt.replay(start: Row, moves: [Move]) -> Attempt? {
 
   var attempt = Attempt(start)
   for i, move in moves {
+    // It has played just the moves so far, and agrees with any other run of them.
     invariant attempt.is_run_of(start, moves[..i])
     invariant every played: Attempt {
       if played.is_run_of(start, moves) { attempt.turns == played.turns[..i] }

@@ -90,9 +90,7 @@ proof fn moves_something(row: Row, move: Move) {
   prove rearranged(row.pieces, move)[to].first == row.pieces[from].first
   if to < from {
     strip = row.pieces[from].first
-    prove copies_of(strip, row.pieces[from..]) >= 1
     prove copies_of(strip, row.pieces[..from]) == 0
-    prove not row.pieces[..from][to].holds(strip)
   }
 }
 
