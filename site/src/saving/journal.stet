@@ -21,6 +21,14 @@ pub data Journal { entries: List<Entry> = [] }
 Journal is Json
 
 pub fn Journal.entry(self, letter: Letter) -> Entry {
+  // A letter gets its own entry or a blank one, and never another letter's.
+  claim result.code == link.encode(letter)
+  claim if @entries.any(entry => entry.code == result.code) {
+    @entries.has(result)
+  } else {
+    result == Entry { code: result.code }
+  }
+
   code = link.encode(letter)
   @entries.first_where(entry => entry.code == code) else Entry { code }
 }
@@ -110,6 +118,13 @@ fn Entry.is_from_friend(self) -> Bool { friends_letter(@code) is not none }
 fn friends_letter(code: Str) -> Letter? {
   letter = try link.decode(code)
   if mailbag.has(letter) { none } else { letter }
+}
+
+// The mailbag's letters are never taken for a friend's, so they're never dropped to make room.
+pub proof fn knows_friends_letters(letter: Letter) {
+  claim friends_letter(link.encode(letter)) == if mailbag.has(letter) { none } else { some(letter) }
+
+  link.comes_back(letter)
 }
 
 // What's written to the browser's storage reads back as the same journal.
