@@ -26,28 +26,54 @@ Slide the scissors to a gap, by dragging or with ← and →. Then choose a card
 - "The right way around" means that the two edges of one cut touch. So neighbors that are both upside down are taped too, and a letter that comes together upside down counts as mended.
 - Since taped strips never separate, Undo only takes back a move that taped nothing. Start over gives a fresh copy, shredded the same way.
 - Par is the shorter of the solution that the shredder planted and one that a search found. It may not be the shortest there is.
-- Games are saved in the browser. If two tabs play the same letter, the later move's game is the one that's kept.
+- Games are saved in the browser. If two tabs play the same letter, the later move's game is the one that's kept. Undo and Start over count as moves here, and a hint doesn't.
 
 ## The rules it keeps
 
-These are proved, for every row and every move, in site/src/rules.
+### Proved
+
+These hold for every row and every move (site/src/rules).
 
 - **Every strip appears exactly once** in a row, and there are no others.
-- **Taped strips never separate,** by a move or by Undo.
+- **Taped strips never separate,** by a move or by Undo. Undo is accepted just when the last move taped nothing.
 - **Strips join only if they were neighbors in the original,** and lie the right way around. Taping moves no strip. The rules know a strip by its number and never see its picture, so looking alike counts for nothing.
 - **Neighbors that meet the right way around are always taped.**
-- **Par comes from a solution that was played through with taping in effect.** A puzzle can't exist without a chain of legal moves from its first row to the whole letter. That's checked as each puzzle is made, and it's proved that nothing gets past the check.
-- A legal move is always accepted and counted once, and any other changes nothing. Which moves are legal is only tested.
+- **Each of the four moves does what's described above.** A move is legal just when both parts have a piece, and a riffle has two on the left. A legal move is always accepted, counted once and changes the row, and any other changes nothing.
+- **Par is the number of moves in a solution that was played through with taping in effect,** from the row that the solver is dealt to the whole letter. The solution is checked as each puzzle is made, and it's proved that no false one gets past the check and no true one is refused.
+- A replay starts from the row that it's given and plays just the moves that it's given, or else is refused.
+- No letter arrives mended, and any hint that's given is a legal move.
 
-These are only tested.
+These hold for the game that the page keeps (play/game.stet, saving/journal.stet and app.stet).
 
-- That each of the four moves puts the pieces in the order described above. The tests compare them with a second, plainer version of the rules. (The riffle's order and the reversal's are proved, but not that each move uses the right one on the right part.)
-- That the shredder always finds a puzzle, and that following the hints always mends the letter.
-- That a link brings back the letter that was written, and that a damaged one is refused.
-- That a note fits its paper, and that no strip jumps in an animation.
-- All that the page shows and does: the row on the canvases, which tests read back from their pixels, the figures, the pointer, the keys, saving, and fitting a phone.
+- **A game keeps its tape** until it's started over, and no handler starts one over unless the letter is mended or the solver has agreed. A letter isn't thrown away without a yes either.
+- **A saved game comes back just as it was,** with its moves, its tape and its count of hints. Saving it keeps the letter's best finish, and alters no other letter's game. It only drops one if that's a friend's letter and there would be more than 12.
+- Saving a hint never changes the saved moves.
 
-How the sounds sound isn't checked at all.
+And outside the game:
+
+- **A link brings back the letter that was written.** No two letters share a link, and no link makes the code that reads it panic.
+- The board at rest, the cards and the mailbag's pictures are laid out from just the row's pieces, in the right order.
+
+The compiler also checks that the page sends nothing over the network, that only one module uses storage, and that only play/keeper.stet saves a game.
+
+### Where the proofs stop
+
+- They say nothing about a call that panics or never ends. In particular, they assume that the shredder finishes.
+- play/keeper.stet holds the page's game. It's only tested that it changes the game by the proved methods alone, and saves after each.
+- A reload brings back the last game that was saved. That can have less tape than this tab had, if storage was full or damaged, if another tab has since moved in the same letter, or if the letter has been dropped or thrown away.
+- The claims about links are about the code after `#letter=`. Putting it in an address and taking it out again are only tested.
+- The claims about handlers rest on Stet's model of a page, which is experimental.
+
+### Only tested
+
+- That the shredder always finds a puzzle, with as many strips as were chosen, and that following the hints always mends the letter.
+- That links already sent, and games already saved, still give the same rows. The tests pin twelve links, which cover every size and paper, as well as the mailbag, a checksum of 400 more rows, and one saved game.
+- That a damaged link is refused.
+- That no more than 12 friends' letters are kept, and that it's the oldest that goes.
+- That a note fits its paper, and that no strip jumps or goes missing in an animation.
+- All that the page shows and does: the row on the canvases, which tests read back from their pixels, the figures, par among them, the pointer, the keys, reloading, two tabs at once, and fitting a phone.
+
+The moves and the taping are also tested against a second, plainer version of the rules. How the sounds sound isn't checked at all.
 
 ## The code
 
@@ -62,6 +88,6 @@ It's all in site/src.
 | play, write, shelf | The three screens |
 | saving | What the browser remembers |
 
-A link holds a seed and not a row. So a change to the shredder changes the puzzles in links that have been sent, and a test pins two of them.
+A link holds a seed and not a row. So a change to the shredder changes the puzzles in links that have been sent, and the tests in letters/sent.tests then fail.
 
 The page uses Stet's look, icons, dialogs and shortcuts. It leaves out extra/undo, which restores any earlier value and so would peel off tape, and extra/gestures, which is for panning and zooming, where the scissors only need the pointer's position. The two lists of moves are read side by side, and aren't a table to sort or filter. Messages stay in a line under the board, since a toast would cover the cards and then vanish.
