@@ -53,7 +53,7 @@ test "two tabs that play different letters at once both keep their games" {
   expect score(first) == "Pieces 5 Moves 1 Par 3" and score(second).contains("Moves 1 ")
 }
 
-test "a hint in a tab that has fallen behind doesn't replace the later game, but a move does" {
+test "a hint in a tab that has fallen behind doesn't replace the later game" {
   set_time_limit(120s)
   first = open_page()
   behind = open_page()
@@ -61,9 +61,44 @@ test "a hint in a tab that has fallen behind doesn't replace the later game, but
   behind.click("Hint")
   first.reload()
   expect score(first) == "Pieces 5 Moves 1 Par 3"
+}
+
+test "a move in a tab that has fallen behind doesn't peel off tape, and that tab catches up" {
+  set_time_limit(120s)
+  first = open_page()
+  behind = open_page()
+  play(first, "Riffle", 4)
   play(behind, "Cut", 1)
   first.reload()
-  expect score(first) == "Pieces 7 Moves 1 Par 3"
+  expect score(first) == "Pieces 5 Moves 1 Par 3"
+  expect score(behind) == score(first) and message(behind).contains("another tab")
+  play_all(behind, par_moves[1..])
+  expect score(behind) == "Pieces 1 Moves 3 Par 3"
+}
+
+test "Undo in a tab that has fallen behind doesn't shred a mended letter" {
+  set_time_limit(120s)
+  first = open_page()
+  play_all(first, [("Reverse left", 1), ("Reverse left", 1)])
+  behind = open_page()
+  play_all(first, par_moves)
+  behind.click("Undo")
+  first.reload()
+  expect score(first) == "Pieces 1 Moves 5 Par 3"
+  expect score(behind) == score(first) and message(behind).contains("another tab")
+}
+
+test "Try again in a tab that has fallen behind doesn't wipe the next try unasked" {
+  set_time_limit(120s)
+  first = open_page()
+  play_all(first, par_moves)
+  behind = open_page()
+  first.click("Try again")
+  play(first, "Riffle", 4)
+  behind.click("Try again")
+  first.reload()
+  expect score(first) == "Pieces 5 Moves 1 Par 3"
+  expect score(behind) == score(first) and message(behind).contains("another tab")
 }
 
 const first_versions_journal = `{"entries":[{"code":"_____1VPhE6LPUWZ9BuR","moves":[{"shuffle":"cut","gap":6},{"shuffle":"reverse_left","gap":1}],"hint_count":2,"fewest_moves":7}]}`
