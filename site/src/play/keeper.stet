@@ -27,11 +27,13 @@ pub helper keeper(letter: Letter) {
   }
 
   pub fn start_over() {
+    saved.start_over(letter)
     @game.start_over()
     saved.record(@game)
   }
 
   pub fn try_again() {
+    saved.try_again(letter)
     @game.try_again()
     saved.record(@game)
   }

@@ -17,8 +17,13 @@ pub data Entry {
 }
 
 // The letter that was played last comes first.
-pub data Journal { entries: List<Entry> = [] }
-Journal is Json
+pub type Journal { entries: List<Entry> = [] }
+  // Whichever tab saves, and however far behind it is, a letter that's still here keeps its tape.
+  claim every method except [start_over, try_again] { @keeps_tape_of(old self) }
+
+pub Journal is Json
+
+pub fn Journal.new() -> Journal { Journal {} }
 
 pub fn Journal.entry(self, letter: Letter) -> Entry {
   // A letter gets its own entry or a blank one, and never another letter's.
@@ -92,6 +97,10 @@ fn Entry.updated(self, game: Game) -> Entry {
 // Letters arrive one at a time, so there's at most one too many.
 fn Journal.limit_friends(edit self, count: Int) {
   claim every entry in @entries { old @entries.has(entry) }
+  claim every other: Letter {
+    if @has(other) { @entry(other) == old @entry(other) }
+  }
+
   claim every entry in old @entries {
     @entries.has(entry) or (old @from_friends().size > count and entry.is_from_friend())
   }
@@ -102,9 +111,36 @@ fn Journal.limit_friends(edit self, count: Int) {
 
 pub fn Journal.forget(edit self, letter: Letter) {
   claim @entries == old @entries.filter(entry => entry.code != link.encode(letter))
+  claim every other: Letter {
+    if @has(other) { @entry(other) == old @entry(other) }
+  }
 
   code = link.encode(letter)
   @entries.retain(entry => entry.code != code)
+}
+
+pub fn Journal.start_over(edit self, letter: Letter) {
+  // It gives up this letter's moves and hints, and nothing else.
+  spec code = link.encode(letter)
+  claim @entries == old @entries.map(entry => {
+    if entry.code == code { Entry { code, fewest_moves: entry.fewest_moves } } else { entry }
+  })
+
+  wanted = link.encode(letter)
+  for edit entry in @entries {
+    if entry.code != wanted { continue }
+    entry.moves = []
+    entry.hint_count = 0
+  }
+}
+
+// This needs no yes, so it's the saved game that has to be mended, and not just one tab's.
+pub fn Journal.try_again(edit self, letter: Letter) {
+  claim if (old self).game(letter) returns before and not before.attempt.row.is_whole() {
+    self == old self
+  }
+
+  if @game(letter).attempt.row.is_whole() { @start_over(letter) }
 }
 
 pub fn Journal.friends_letters(self) -> List<Letter> {
@@ -118,6 +154,18 @@ fn Entry.is_from_friend(self) -> Bool { friends_letter(@code) is not none }
 fn friends_letter(code: Str) -> Letter? {
   letter = try link.decode(code)
   if mailbag.has(letter) { none } else { letter }
+}
+
+spec fn Journal.has(self, letter: Letter) -> Bool {
+  @entries.any(entry => entry.code == link.encode(letter))
+}
+
+spec fn Journal.keeps_tape_of(self, earlier: Journal) -> Bool {
+  every letter: Letter {
+    if @has(letter) and earlier.game(letter) returns before and @game(letter) returns after {
+      after.attempt.row.has_tape_of(before.attempt.row)
+    }
+  }
 }
 
 // The mailbag's letters are never taken for a friend's, so they're never dropped to make room.

@@ -4,7 +4,7 @@ import /site/src/letters/letter { Letter }
 import /site/src/play/game { Game }
 import ./journal { Journal }
 
-live journal_slot = storage.slot("riffle.journal", Journal {})
+live journal_slot = storage.slot("riffle.journal", Journal())
 live numbers_slot = storage.slot("riffle.numbers", false)
 live sound_slot = storage.slot("riffle.sound", false)
 
@@ -19,5 +19,9 @@ pub fn toggle_sound() { @sound_slot.set(not @plays_sound) }
 pub fn record(game: Game) { @journal_slot.change(it => it.record(game)) }
 
 pub fn record_hints(game: Game) { @journal_slot.change(it => it.record_hints(game)) }
+
+pub fn start_over(letter: Letter) { @journal_slot.change(it => it.start_over(letter)) }
+
+pub fn try_again(letter: Letter) { @journal_slot.change(it => it.try_again(letter)) }
 
 pub fn forget(letter: Letter) { @journal_slot.change(it => it.forget(letter)) }
