@@ -26,7 +26,7 @@ Slide the scissors to a gap, by dragging or with ← and →. Then choose a card
 - "The right way around" means that the two edges of one cut touch. So neighbors that are both upside down are taped too, and a letter that comes together upside down counts as mended.
 - Since taped strips never separate, Undo only takes back a move that taped nothing. Start over gives a fresh copy, shredded the same way.
 - Par is the shorter of the solution that the shredder planted and one that a search found. It may not be the shortest there is.
-- Games are saved in the browser. If two tabs play the same letter, the later move's game is the one that's kept. Undo and Start over count as moves here, and a hint doesn't.
+- Games are saved in the browser. If two tabs play the same letter, the later move's game is the one that's kept, with that tab's count of hints, unless it lacks tape that the saved game has. Then the move is dropped, and that tab takes up the saved game and says so. Undo and Try again count as moves here, and a hint doesn't. Start over asks first, and gives up the saved game whichever tab made it.
 
 ## The rules it keeps
 
@@ -46,6 +46,7 @@ These hold for every row and every move (site/src/rules).
 These hold for the game that the page keeps (play/game.stet, saving/journal.stet and app.stet).
 
 - **A game keeps its tape** until it's started over, and no handler starts one over unless the letter is mended or the solver has agreed. A letter isn't thrown away without a yes either.
+- **No save takes tape from a saved game,** however far behind its tab is, and a save is refused only if it would. The exceptions are Start over, after a yes, and Try again, if the saved game is mended.
 - **A saved game comes back just as it was,** with its moves, its tape and its count of hints. Saving it keeps the letter's best finish, and alters no other letter's game. It only drops one if that's a friend's letter and there would be more than 12.
 - Saving a hint never changes the saved moves.
 
@@ -59,8 +60,8 @@ The compiler also checks that the page sends nothing over the network, that only
 ### Where the proofs stop
 
 - They say nothing about a call that panics or never ends. In particular, they assume that the shredder finishes.
-- play/keeper.stet holds the page's game. It's only tested that it changes the game by the proved methods alone, and saves after each.
-- A reload brings back the last game that was saved. That can have less tape than this tab had, if storage was full or damaged, if another tab has since moved in the same letter, or if the letter has been dropped or thrown away.
+- play/keeper.stet holds the page's game. It's only tested that it changes the game by the proved methods alone, saves after each, and takes up the saved game just when a save is refused.
+- A reload brings back the last game that was saved. That can have less tape than this tab had, if storage was full or damaged, if another tab has since started the letter over, or if the letter has been dropped or thrown away. A browser has no lock on its storage, so one of two saves that come within a few milliseconds can also be lost.
 - The claims about links are about the code after `#letter=`. Putting it in an address and taking it out again are only tested.
 - The claims about handlers rest on Stet's model of a page, which is experimental.
 

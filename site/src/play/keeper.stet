@@ -1,24 +1,27 @@
 // Holds the game that's being played, and saves each change to it. No other file can assign to the
-// var, and this one changes it only by Game's methods, so what's proved of those holds of the page.
+// var, and this one only takes it from what was saved and changes it by Game's methods, so what's
+// proved of those holds of the page.
 import /site/src/letters/letter { Letter }
 import /site/src/rules/moves { Move }
 import /site/src/saving/saved
 import ./game { Game }
 
+// A change is overtaken if it would cost tape that another tab has saved. It's then dropped, and
+// the game becomes that tab's.
+pub type Outcome = done | refused | overtaken
+
 pub helper keeper(letter: Letter) {
   pub var game = saved.journal.game(letter)
 
   // Opening a letter is what puts it in the mailbag.
-  task arrive { saved.record(@game) }
+  task arrive { _ = saved.record(@game) }
 
-  pub fn play(move: Move) {
-    if @game.play(move) { saved.record(@game) }
+  pub fn play(move: Move) -> Outcome {
+    if @game.play(move) { save() } else { :refused }
   }
 
-  pub fn undo() -> Bool {
-    if not @game.undo() { return false }
-    saved.record(@game)
-    true
+  pub fn undo() -> Outcome {
+    if @game.undo() { save() } else { :refused }
   }
 
   pub fn count_hint() {
@@ -26,15 +29,21 @@ pub helper keeper(letter: Letter) {
     saved.record_hints(@game)
   }
 
-  pub fn start_over() {
+  pub fn start_over() -> Outcome {
     saved.start_over(letter)
     @game.start_over()
-    saved.record(@game)
+    save()
   }
 
-  pub fn try_again() {
+  pub fn try_again() -> Outcome {
     saved.try_again(letter)
     @game.try_again()
-    saved.record(@game)
+    save()
+  }
+
+  fn save() -> Outcome {
+    if saved.record(@game) { return :done }
+    @game = saved.journal.game(letter)
+    :overtaken
   }
 }

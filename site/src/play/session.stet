@@ -10,7 +10,7 @@ import /site/src/letters/letter { Letter }
 import /site/src/rules/attempt { Turn }
 import /site/src/rules/guide { Guide }
 import /site/src/rules/moves { Move, Shuffle }
-import ./keeper { keeper }
+import ./keeper { Outcome, keeper }
 import ./words
 
 pub helper session(letter: Letter) {
@@ -51,7 +51,7 @@ pub helper session(letter: Letter) {
     @animation.start([:shuffle(turn)])
     await @animation.finished()
 
-    @kept.play(move)
+    if @kept.play(move) == :overtaken { return deal(words.overtaken) }
     settle(@gap, words.outcome(turn))
     @animation.start(motion.flourishes(turn))
   }
@@ -59,13 +59,14 @@ pub helper session(letter: Letter) {
   pub fn undo() {
     if play.running { return }
     last_gap_used = @attempt.turns.last()?.move.gap else return
-    if not @kept.undo() {
-      @message = words.tape_is_for_good
-      return
+    match @kept.undo() {
+      :refused => @message = words.tape_is_for_good
+      :overtaken => deal(words.overtaken)
+      :done => {
+        @animation.stop()
+        settle(last_gap_used, words.undone)
+      }
     }
-
-    @animation.stop()
-    settle(last_gap_used, words.undone)
   }
 
   // Asking again for the same hint costs nothing.
@@ -82,19 +83,19 @@ pub helper session(letter: Letter) {
     skip if running
 
     if await dialog.confirm("Start over?", detail: words.starting_over, accept: "Start over") {
-      @kept.start_over()
-      deal_afresh()
+      deal_afresh(@kept.start_over())
     }
   }
 
-  pub fn try_again() {
-    @kept.try_again()
-    deal_afresh()
+  pub fn try_again() { deal_afresh(@kept.try_again()) }
+
+  fn deal_afresh(outcome: Outcome) {
+    play.stop()
+    deal(if outcome == :overtaken { words.overtaken } else { words.opening })
   }
 
-  fn deal_afresh() {
-    play.stop()
-    settle(@row.strip_count / 2, words.opening)
+  fn deal(said: Str) {
+    settle(@row.pieces.size / 2, said)
     @animation.start([:deal(@row, @gap)])
   }
 

@@ -9,6 +9,7 @@ pub const opening =
 
 pub const undone = "That move is taken back."
 pub const tape_is_for_good = "Tape is for good, so a move that taped something can’t be undone."
+pub const overtaken = "This letter had more tape in another tab, so here is that game instead."
 pub const starting_over = "You’ll get a fresh copy of the letter, shredded the same way."
 
 pub table explanation(shuffle: Shuffle) -> Str {

@@ -7,11 +7,7 @@ pub data Turn { before: Row, move: Move, after: Row }
 // How many seams this turn taped.
 pub fn Turn.join_count(self) -> Int { @before.pieces.size - @after.pieces.size }
 
-pub fn Turn.new_seams(self) -> List<Int> {
-  List
-    .filled_by(@after.strip_count - 1, seam => seam)
-    .filter(seam => @after.is_taped(seam) and not @before.is_taped(seam))
-}
+pub fn Turn.new_seams(self) -> List<Int> { @after.seams_beyond(@before) }
 
 pub type Attempt { pub readonly start: Row, pub readonly turns: List<Turn>, pub readonly row: Row }
   // Each turn is a legal move, played with taping in effect.

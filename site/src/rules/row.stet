@@ -50,6 +50,15 @@ pub spec fn Row.has_tape_of(self, other: Row) -> Bool {
   }
 }
 
+// The seams that are taped here, and aren't in `other`.
+pub fn Row.seams_beyond(self, other: Row) -> List<Int> {
+  claim result.is_empty() == other.has_tape_of(self)
+
+  List
+    .filled_by(@strip_count - 1, seam => seam)
+    .filter(seam => @is_taped(seam) and not other.is_taped(seam))
+}
+
 pub fn Row.allows(self, move: Move) -> Bool {
   spec has_two_parts = move.gap >= 1 and @pieces.size - move.gap >= 1
   claim result == (has_two_parts and not (move.shuffle == :riffle and move.gap == 1))

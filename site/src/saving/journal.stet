@@ -43,17 +43,26 @@ pub fn Journal.game(self, letter: Letter) -> Game {
   Game.resumed(letter, entry.moves, entry.hint_count)
 }
 
-pub fn Journal.record(edit self, game: Game) {
+// Gives false if the saved game has tape that this one lacks, because another tab is ahead.
+pub fn Journal.record(edit self, game: Game) -> Bool {
+  claim if (old self).game(game.letter) returns before {
+    result == game.attempt.row.has_tape_of(before.attempt.row)
+  }
+
+  claim result or self == old self
+
   // The game comes back just as it was, with all of its tape.
-  claim if @game(game.letter) returns restored { restored == game }
-  claim @entry(game.letter).moves == game.attempt.moves()
-  claim @entry(game.letter).hint_count == game.hint_count
+  claim if result and @game(game.letter) returns restored { restored == game }
+  claim if result {
+    @entry(game.letter).moves == game.attempt.moves()
+      and @entry(game.letter).hint_count == game.hint_count
+  }
 
   // The best finish is the shortest that there has been.
   spec best = old @entry(game.letter).fewest_moves
   spec move_count = game.attempt.turns.size
   spec is_new_best =
-    game.attempt.row.is_whole() and not (best is some(count) and count <= move_count)
+    result and game.attempt.row.is_whole() and not (best is some(count) and count <= move_count)
   claim @entry(game.letter).fewest_moves == if is_new_best { some(move_count) } else { best }
 
   // No other game is altered. One is lost only if it's a friend's, and there's no room for it.
@@ -66,10 +75,43 @@ pub fn Journal.record(edit self, game: Game) {
     @entries.has(entry) or (friend_count > max_friends_letters and entry.is_from_friend())
   }
 
+  saved_row = game.puzzle.resumed(@entry(game.letter).moves).row
+  if not saved_row.seams_beyond(game.attempt.row).is_empty() { return false }
+
   entry = @entry(game.letter).updated(game)
   @forget(game.letter)
+  spec forgotten = self
   @limit_friends(if entry.is_from_friend() { max_friends_letters - 1 } else { max_friends_letters })
+  spec rest = self
   @entries.insert(0, entry)
+
+  // Every other letter that's still here has the entry that it had.
+  prove every other: Letter {
+    if link.encode(other) == code { other == game.letter }
+  } by {
+    link.codes_differ(other, game.letter)
+  }
+
+  prove every other: Letter {
+    if other != game.letter and @has(other) {
+      rest.has(other) and @entry(other) == rest.entry(other)
+    }
+  }
+
+  prove every other: Letter {
+    if rest.has(other) { forgotten.has(other) }
+  }
+
+  prove every other: Letter {
+    if other != game.letter
+        and @has(other)
+        and @entry(other) returns now
+        and (old self).entry(other) returns before {
+      now == before
+    }
+  }
+
+  true
 }
 
 // A tab may have fallen behind another, and a hint there mustn't replace the other's game.
@@ -82,7 +124,7 @@ pub fn Journal.record_hints(edit self, game: Game) {
     self == old self
   }
 
-  if @entry(game.letter).moves == game.attempt.moves() { @record(game) }
+  if @entry(game.letter).moves == game.attempt.moves() { _ = @record(game) }
 }
 
 fn Entry.updated(self, game: Game) -> Entry {
@@ -120,15 +162,11 @@ pub fn Journal.forget(edit self, letter: Letter) {
 }
 
 pub fn Journal.start_over(edit self, letter: Letter) {
-  // It gives up this letter's moves and hints, and nothing else.
-  spec code = link.encode(letter)
-  claim @entries == old @entries.map(entry => {
-    if entry.code == code { Entry { code, fewest_moves: entry.fewest_moves } } else { entry }
-  })
+  claim @is_started_over(letter, old self)
 
-  wanted = link.encode(letter)
+  code = link.encode(letter)
   for edit entry in @entries {
-    if entry.code != wanted { continue }
+    if entry.code != code { continue }
     entry.moves = []
     entry.hint_count = 0
   }
@@ -136,8 +174,12 @@ pub fn Journal.start_over(edit self, letter: Letter) {
 
 // This needs no yes, so it's the saved game that has to be mended, and not just one tab's.
 pub fn Journal.try_again(edit self, letter: Letter) {
-  claim if (old self).game(letter) returns before and not before.attempt.row.is_whole() {
-    self == old self
+  claim if (old self).game(letter) returns before {
+    if before.attempt.row.is_whole() {
+      @is_started_over(letter, old self)
+    } else {
+      self == old self
+    }
   }
 
   if @game(letter).attempt.row.is_whole() { @start_over(letter) }
@@ -166,6 +208,14 @@ spec fn Journal.keeps_tape_of(self, earlier: Journal) -> Bool {
       after.attempt.row.has_tape_of(before.attempt.row)
     }
   }
+}
+
+// This letter's moves and hints are gone, and nothing else is.
+spec fn Journal.is_started_over(self, letter: Letter, earlier: Journal) -> Bool {
+  code = link.encode(letter)
+  @entries == earlier.entries.map(entry => {
+    if entry.code == code { Entry { code, fewest_moves: entry.fewest_moves } } else { entry }
+  })
 }
 
 // The mailbag's letters are never taken for a friend's, so they're never dropped to make room.

@@ -11,10 +11,11 @@ fn played(moves: [Move], letter: Letter = mailbag[0]) -> Game {
 test "the best finish is kept through a worse one and an unfinished one" {
   solution = mailbag[0].shred().solution.moves()
   var journal = Journal {}
-  journal.record(played([spin]))
+  expect journal.record(played([spin]))
   expect journal.entry(mailbag[0]).fewest_moves is none
   for moves in [[spin, spin] + solution, solution, [spin, spin] + solution, [spin]] {
-    journal.record(played(moves))
+    journal.start_over(mailbag[0])
+    expect journal.record(played(moves))
   }
 
   expect journal.entry(mailbag[0]).fewest_moves == 3 and journal.entries.size == 1
@@ -22,9 +23,9 @@ test "the best finish is kept through a worse one and an unfinished one" {
 
 test "only the latest letters from friends are kept, and they don't push out the mailbag's" {
   var journal = Journal {}
-  journal.record(played([spin]))
+  expect journal.record(played([spin]))
   for i in 1..=14 {
-    journal.record(played([], letter: Letter { ..mailbag[0], note: "{i}" }))
+    expect journal.record(played([], letter: Letter { ..mailbag[0], note: "{i}" }))
   }
 
   expect journal.friends_letters().map(letter => letter.note).join(" ")
@@ -40,9 +41,9 @@ test "saved moves that can't be played give a fresh start" {
 test "with no room to spare, playing a letter that's already here pushes none out" {
   letters = List.filled_by(12, i => Letter { ..mailbag[0], note: "{i}" })
   var journal = Journal {}
-  for letter in letters { journal.record(played([], letter: letter)) }
-  journal.record(played([spin]))
-  journal.record(played([spin], letter: letters[5]))
+  for letter in letters { expect journal.record(played([], letter: letter)) }
+  expect journal.record(played([spin]))
+  expect journal.record(played([spin], letter: letters[5]))
   expect journal.friends_letters().map(letter => letter.note).join(" ")
     == "5 11 10 9 8 7 6 4 3 2 1 0"
 }
@@ -59,12 +60,15 @@ test "two letters that are played by turns both come back as they were left" (st
       :play(shuffle, gap) => _ = game.play(Move { shuffle, gap: gap % 8 })
       :undo => _ = game.undo()
       :count_hint => game.count_hint()
-      :start_over => game.start_over()
+      :start_over => {
+        journal.start_over(game.letter)
+        game.start_over()
+      }
       :reload => journal = json.decode<Journal>(json.encode(journal))
       :switch_letter => (game, other) = (other, game)
     }
 
-    journal.record(game)
+    expect journal.record(game)
   }
 
   expect journal.game(game.letter) == game and journal.game(other.letter) == other

@@ -16,7 +16,7 @@ pub fn toggle_numbers() { @numbers_slot.set(not @shows_numbers) }
 
 pub fn toggle_sound() { @sound_slot.set(not @plays_sound) }
 
-pub fn record(game: Game) { @journal_slot.change(it => it.record(game)) }
+pub fn record(game: Game) -> Bool { @journal_slot.change(it => it.record(game)) }
 
 pub fn record_hints(game: Game) { @journal_slot.change(it => it.record_hints(game)) }
 

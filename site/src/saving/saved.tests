@@ -1,4 +1,5 @@
-import test_tabs { css }
+import test_tabs { css, wait }
+import /site/src/letters/letter { Letter }
 import /site/src/letters/mailbag { mailbag }
 import /site/src/places
 import /site/src/steps { board, message, open_page, par_moves, play, play_all, score }
@@ -99,6 +100,55 @@ test "Try again in a tab that has fallen behind doesn't wipe the next try unaske
   first.reload()
   expect score(first) == "Pieces 5 Moves 1 Par 3"
   expect score(behind) == score(first) and message(behind).contains("another tab")
+}
+
+test "of two moves that are in the air at once, the first to land keeps its tape" {
+  first = open_page()
+  second = open_page()
+  second.click("Scissors right")
+  first.click("Riffle")
+  second.click("Reverse left")
+  second.hide()
+  wait(3s)
+  second.show()
+  wait(3s)
+  expect score(first) == "Pieces 5 Moves 1 Par 3" and score(second) == score(first)
+}
+
+test "a tab that slept through another's saves still can't replace them" {
+  set_time_limit(120s)
+  elsewhere = open_page(browser: "other")
+  play(elsewhere, "Riffle", 4)
+  tab = open_page()
+  tab.click("Hint")
+  tab.store(:local, "riffle.journal", elsewhere.stored(:local, "riffle.journal"), is_heard: false)
+  play(tab, "Cut", 1)
+  expect score(tab) == "Pieces 5 Moves 1 Par 3" and tab.count(css(".hinted")) == 0
+}
+
+test "a tab keeps its game when another throws the letter away" {
+  set_time_limit(120s)
+  tab = open_page("/{places.address_of(Letter { ..mailbag[0], sender: "Sam" })}")
+  play(tab, "Riffle", 4)
+  other = open_page("/#mailbag")
+  other.click("Throw away: A letter from Sam")
+  other.click("Throw away")
+  play(tab, "Cut", 3)
+  tab.reload()
+  expect score(tab) == "Pieces 4 Moves 2 Par 3"
+}
+
+test "a letter can be started over, and tried again, while storage is full" {
+  set_time_limit(120s)
+  tab = open_page()
+  play(tab, "Cut", 1)
+  tab.set_storage_full(true)
+  tab.click("Start over")
+  tab.click(css("dialog button", text: "Start over"))
+  play_all(tab, par_moves)
+  expect score(tab) == "Pieces 1 Moves 3 Par 3"
+  tab.click("Try again")
+  expect score(tab) == "Pieces 8 Moves 0 Par 3"
 }
 
 const first_versions_journal = `{"entries":[{"code":"_____1VPhE6LPUWZ9BuR","moves":[{"shuffle":"cut","gap":6},{"shuffle":"reverse_left","gap":1}],"hint_count":2,"fewest_moves":7}]}`
