@@ -67,3 +67,19 @@ test "another letter starts from a blank page" {
   tab.click("Write another")
   expect tab.value("Your note") == "" and alerts(tab) == []
 }
+
+test "a half-written note outlasts a reload" {
+  tab = open_page("/#write")
+  tab.type("Your note", "Dear Sam")
+  tab.reload()
+  expect tab.value("Your note") == "Dear Sam"
+}
+
+test "a shredded note whose link hasn't been taken outlasts a look at another screen" {
+  tab = open_page("/#write")
+  tab.type("Your note", "Dear Sam")
+  tab.click("Shred it")
+  tab.click("Riffle the Shredded Letter")
+  tab.back()
+  expect tab.value("Your note") == "Dear Sam"
+}
