@@ -83,3 +83,50 @@ test "a shredded note whose link hasn't been taken outlasts a look at another sc
   tab.back()
   expect tab.value("Your note") == "Dear Sam"
 }
+
+type Stage = typed | too_long | shredded | edited_again
+type Interruption = reload | back | another_screen | another_letter_and_reload
+
+fn interrupt(tab: BrowserTab, interruption: Interruption) {
+  match interruption {
+    :reload => tab.reload()
+    :back => {
+      tab.back()
+      tab.forward()
+    }
+    :another_screen => {
+      tab.click("Mailbag")
+      tab.click("Write a letter")
+    }
+    :another_letter_and_reload => {
+      tab.click("Riffle the Shredded Letter")
+      tab.reload()
+      tab.back()
+    }
+  }
+}
+
+fn shown_link(tab: BrowserTab) -> Text { tab.value(css("input[readonly]")) }
+
+test "until its link is taken, nothing that was written or chosen is lost at any stage" {
+  set_time_limit(120s)
+  stage = each(Stage.all)
+  note = if stage == :too_long { "é".repeat(243) } else { " Dear Sam,\n\n\"☕\" " }
+  tab = open_page()
+  tab.click("Write a letter")
+  tab.paste("Your note", note)
+  tab.paste("Signed (optional)", "Zoë")
+  tab.click("Night")
+  tab.click("12 Tricky")
+  if stage != :typed { tab.click("Shred it") }
+  link = if stage is :shredded | :edited_again { some(shown_link(tab)) } else { none }
+  if stage == :edited_again { tab.click("Edit the note") }
+
+  interrupt(tab, each(Interruption.all))
+  expect tab.value("Your note").trim() == note.trim() and tab.value("Signed (optional)") == "Zoë"
+  expect tab.is_checked("Night") and tab.is_checked("12 Tricky")
+  if link is some(first_link) {
+    tab.click("Shred it")
+    expect shown_link(tab) == first_link
+  }
+}
