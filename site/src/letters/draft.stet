@@ -1,4 +1,5 @@
 // A letter that's still being written, so its words may not fit yet.
+import json { Json }
 import unicode
 import ./letter {
   Letter, Level, Note, Paper, Sender, max_note_chars, max_note_lines, max_sender_chars,
@@ -12,6 +13,8 @@ pub data Draft {
   level: Level = :gentle,
   seed: u32,
 }
+
+Draft is Json
 
 pub fn Draft.of(letter: Letter) -> Draft {
   Draft {

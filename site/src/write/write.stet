@@ -10,12 +10,20 @@ import /site/src/letters/draft { Draft }
 import /site/src/letters/letter { Letter }
 import /site/src/places
 import /site/src/rules/puzzle { Puzzle }
+import /site/src/saving/saved
 import ./form { DraftForm }
 
 data Shredded { letter: Letter, puzzle: Puzzle }
 
-// This is outside the view, so that a look at another screen doesn't lose it.
-var unsent = blank_draft()
+// A note is kept until its link has been taken. This is outside the view, so that a look at another
+// screen doesn't lose it.
+var unsent = saved.draft else blank_draft()
+
+task keep_through_reloads {
+  restart on @unsent
+
+  saved.keep_draft(@unsent)
+}
 
 fn blank_draft() -> Draft { Draft { seed: u32(Random.below(1 << 32)) } }
 
@@ -39,9 +47,6 @@ pub view Write() {
     puzzle = letter.shred()
     @animation.start([:shred(puzzle.start())])
     @shredded = Shredded { letter, puzzle }
-
-    // Whoever is handed the device next mustn't find the note in the form.
-    @unsent = blank_draft()
   }
 
   fn open_form(take draft: Draft) {
@@ -63,8 +68,10 @@ pub view Write() {
         if @shredded is some(shredded) {
           <Send
             shredded={shredded}
+            // Whoever is handed the device next mustn't find the note in the form.
+            on.taken={@unsent = blank_draft()}
             on.edit={open_form(Draft.of(shredded.letter))}
-            on.restart={open_form(@unsent)}
+            on.restart={open_form(blank_draft())}
           />
         } else {
           <h1>"Write a letter"</h1>
@@ -75,7 +82,7 @@ pub view Write() {
   </Frame>
 }
 
-view Send(shredded: Shredded, on.edit, on.restart) {
+view Send(shredded: Shredded, on.taken, on.edit, on.restart) {
   var notice = ""
   var this_page: Text = window.location.href.cut('#').0
 
@@ -86,6 +93,7 @@ view Send(shredded: Shredded, on.edit, on.restart) {
     skip if running
 
     is_copied = await Clipboard.write(@link)
+    if is_copied { on.taken() }
     @notice = if is_copied {
       "Copied. Now paste it to your friend."
     } else {
@@ -100,14 +108,14 @@ view Send(shredded: Shredded, on.edit, on.restart) {
   </p>
   <label>
     "Link"
-    <input readonly value={@link}/>
+    <input readonly value={@link} on.copy={on.taken()}/>
     <small>"The letter is inside the link, so anyone who has the link can read it."</small>
   </label>
   <button class="primary" autofocus on.click={copy_link()}>
     <Icon name={icons.link}/>"Copy the link"
   </button>
   <div class="others">
-    <a class="button" href={@address}>"Mend it here"</a>
+    <a class="button" href={@address} on.click={on.taken()}>"Mend it here"</a>
     <button on.click={on.edit()}>"Edit the note"</button>
     <button on.click={on.restart()}>"Write another"</button>
   </div>

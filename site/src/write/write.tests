@@ -130,3 +130,35 @@ test "until its link is taken, nothing that was written or chosen is lost at any
     expect shown_link(tab) == first_link
   }
 }
+
+type Taking = copy_button | copy_by_hand | mend_here | write_another
+
+test "once its link is taken or it's given up, a note is gone from the form and from storage" {
+  set_time_limit(120s)
+  tab = open_page("/#write")
+  tab.type("Your note", "Boo")
+  tab.click("Shred it")
+  expect tab.stored(:session, "riffle.draft")?.contains("Boo") == true
+  match each(Taking.all) {
+    :copy_button => tab.click("Copy the link")
+    :copy_by_hand => tab.fire_event(css("input[readonly]"), "copy")
+    :mend_here => tab.click("Mend it here")
+    :write_another => tab.click("Write another")
+  }
+
+  expect tab.stored(:session, "riffle.draft")?.contains("Boo") == false
+  tab.click("Mailbag")
+  tab.click("Write a letter")
+  expect tab.value("Your note") == ""
+}
+
+test "a note can still be edited after its link was copied, and no other tab sees it" {
+  tab = open_page("/#write")
+  tab.type("Your note", "Boo")
+  tab.click("Shred it")
+  tab.click("Copy the link")
+  tab.click("Edit the note")
+  expect open_page("/#write").value("Your note") == ""
+  tab.reload()
+  expect tab.value("Your note") == "Boo"
+}
