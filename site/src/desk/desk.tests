@@ -114,3 +114,25 @@ test "the paper and the words of a draft are drawn as they're chosen" {
   expect color(tab, board(), 0.0, 0.0) == TestColor { r: 253, g: 240, b: 200, a: 255 }
   expect color(tab, board(), -225.0, 0.0).r < 100
 }
+
+fn is_inked(tab: BrowserTab, x: F64, y: F64) -> Bool {
+  [-45.0, -20.0, 0.0, 20.0, 45.0].all(rise => color(tab, board(), x, y + rise).r > 200)
+}
+
+// Which end of the line at `y` has a run of solid blocks.
+fn inked_end(tab: BrowserTab, y: F64) -> Text {
+  match (is_inked(tab, -150.0, y), is_inked(tab, 150.0, y)) {
+    (true, false) => "left"
+    (false, true) => "right"
+    else => "neither"
+  }
+}
+
+// A block has no direction of its own, like a question mark, so it goes where the line ends.
+test "a note in Hebrew ends on the left" {
+  tab = open_page("/#write")
+  tab.click("Night")
+  tab.paste("Your note", "אב ████")
+  wait(1s)
+  expect inked_end(tab, 0.0) == "left"
+}
