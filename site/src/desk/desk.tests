@@ -136,3 +136,18 @@ test "a note in Hebrew ends on the left" {
   wait(1s)
   expect inked_end(tab, 0.0) == "left"
 }
+
+test "each paragraph ends on the side that its own script does, whatever the other's is" {
+  set_time_limit(120s)
+  ends = [("ab", "right"), ("好", "right"), ("אב", "left"), ("مم", "left"), ("1א", "left"), ("12", "right")]
+  tab = open_page("/#write")
+  tab.click("Night")
+  for (first, first_end) in ends {
+    for (second, second_end) in ends {
+      tab.type("Your note", "")
+      tab.paste("Your note", "{first} ████\n{second} ████")
+      wait(1s)
+      expect [inked_end(tab, -90.0), inked_end(tab, 80.0)] == [first_end, second_end]
+    }
+  }
+}
