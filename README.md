@@ -73,7 +73,7 @@ The compiler also checks that the page sends nothing over the network, that only
 - That a damaged link is refused.
 - That a note is kept until its link is taken, and no longer.
 - That no more than 12 friends' letters are kept, and that it's the oldest that goes.
-- That a note fits its paper, and that no strip jumps or goes missing in an animation.
+- That a note fits its paper, that each paragraph runs the way its first letter does, and that no strip jumps or goes missing in an animation.
 - All that the page shows and does: the row on the canvases, which tests read back from their pixels, the figures, par among them, the pointer, the keys, reloading, two tabs at once, and fitting a phone.
 
 The moves and the taping are also tested against a second, plainer version of the rules. How the sounds sound isn't checked at all.

@@ -59,8 +59,9 @@ fn write(pen: Pen, letter: Letter) {
   pen.text_baseline = :middle
   top = writing_top + (room - block.height()) / 2.0
   for i, line in block.lines {
+    pen.direction = if line.is_right_to_left { :rtl } else { :ltr }
     pen.fill_text(
-      line,
+      line.text,
       sheet_width / 2.0,
       top + (F64(i) + 0.5) * block.size * line_spacing,
       writing_width,
@@ -75,6 +76,7 @@ fn write(pen: Pen, letter: Letter) {
 fn sign(pen: Pen, sender: Str, y: F64) {
   pen.font = font(signature_size)
   pen.text_align = :right
+  pen.direction = if typesetting.is_right_to_left(sender) { :rtl } else { :ltr }
   pen.fill_text("— {sender}", sheet_width - 150.0, y, writing_width - 100.0)
 }
 

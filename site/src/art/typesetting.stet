@@ -10,7 +10,16 @@ const smallest_size = 12
 // Below this size, it's better to break a long word than to go on shrinking the writing.
 const smallest_unbroken_size = 56
 
-pub data Block { size: F64, lines: List<Text> }
+// The scripts in use today that run from right to left.
+const right_to_left_scripts: List<unicode.Script> = [
+  :adlam, :arabic, :garay, :hanifi_rohingya, :hebrew, :mandaic, :nko, :samaritan, :syriac, :thaana,
+  :yezidi,
+]
+
+// A line runs the way that its paragraph does, even if it starts with a foreign word.
+pub data Line { text: Text, is_right_to_left: Bool = false }
+
+pub data Block { size: F64, lines: List<Line> }
 
 pub fn Block.height(self) -> F64 { F64(@lines.size) * @size * line_spacing }
 
@@ -27,16 +36,32 @@ pub fn fit(note: Str, width: F64, height: F64, measure: fn(Str) -> F64) -> Block
   }
 }
 
-fn wrapped(note: Str, room: F64, measure: fn(Str) -> F64) -> List<Text> {
-  note.lines()
-    .flat_map(line => if line.is_blank() { [""] } else { wrapping.at_spaces(line, room, measure) })
+// The first letter decides, as it does in the form's fields.
+pub fn is_right_to_left(text: Str) -> Bool {
+  for char in text.chars {
+    if unicode.is_letter(char) { return right_to_left_scripts.has(unicode.script(char)) }
+  }
+
+  false
+}
+
+fn wrapped(note: Str, room: F64, measure: fn(Str) -> F64) -> List<Line> {
+  note.lines().flat_map(paragraph => {
+    texts: List<Text> = if paragraph.is_blank() {
+      [""]
+    } else {
+      wrapping.at_spaces(paragraph, room, measure)
+    }
+
+    texts.map(text => Line { text, is_right_to_left: is_right_to_left(paragraph) })
+  })
 }
 
 // A line is only too wide if it has no spaces, as with a long address or a note in Chinese.
-fn broken(line: Str, room: F64, measure: fn(Str) -> F64) -> List<Text> {
-  if measure(line) <= room { return [line] }
+fn broken(line: Line, room: F64, measure: fn(Str) -> F64) -> List<Line> {
+  if measure(line.text) <= room { return [line] }
   var parts = List<Text>(), part = ""
-  for grapheme in unicode.graphemes(line) {
+  for grapheme in unicode.graphemes(line.text) {
     if not part.is_empty() and measure(part + grapheme) > room {
       parts.push(replace(edit part, ""))
     }
@@ -44,5 +69,6 @@ fn broken(line: Str, room: F64, measure: fn(Str) -> F64) -> List<Text> {
     part.add(grapheme)
   }
 
-  parts + [part]
+  parts.push(part)
+  parts.map(text => Line { ..line, text })
 }

@@ -139,7 +139,10 @@ test "a note in Hebrew ends on the left" {
 
 test "each paragraph ends on the side that its own script does, whatever the other's is" {
   set_time_limit(120s)
-  ends = [("ab", "right"), ("好", "right"), ("אב", "left"), ("مم", "left"), ("1א", "left"), ("12", "right")]
+  ends = [
+    ("ab", "right"), ("好", "right"), ("אב", "left"), ("مم", "left"), ("1א", "left"),
+    ("12", "right"),
+  ]
   tab = open_page("/#write")
   tab.click("Night")
   for (first, first_end) in ends {

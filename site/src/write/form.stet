@@ -18,6 +18,7 @@ pub view DraftForm(edit draft: Draft, on.finish: Letter) {
       <textarea
         id="note"
         rows="4"
+        dir="auto"
         autofocus
         placeholder="Something worth piecing together…"
         aria-describedby="note-help"
@@ -33,7 +34,7 @@ pub view DraftForm(edit draft: Draft, on.finish: Letter) {
     </small>
     <label>
       "Signed (optional)"
-      <input maxlength={max_sender_chars} autocomplete="off" value={edit @draft.sender}/>
+      <input dir="auto" maxlength={max_sender_chars} autocomplete="off" value={edit @draft.sender}/>
     </label>
     <fieldset>
       <legend>"Paper"</legend>
