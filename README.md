@@ -68,7 +68,7 @@ The compiler also checks that the page sends nothing over the network, that only
 
 ### Only tested
 
-- That the shredder always finds a puzzle, with as many strips as were chosen, and that following the hints always mends the letter.
+- That the shredder always finds a puzzle, with as many strips as were chosen, and that following the hints always mends the letter. The search behind them is tried on every row of up to five pieces, and on a sample of longer ones.
 - That links already sent, and games already saved, still give the same rows. The tests pin twelve links, which cover every size and paper, as well as the mailbag, a checksum of 400 more rows, and one saved game.
 - That a damaged link is refused.
 - That a note is kept until its link is taken, and no longer.

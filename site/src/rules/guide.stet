@@ -16,7 +16,7 @@ pub fn Guide.next_move(edit self, row: Row) -> Move? {
   claim if result is some(move) { row.allows(move) }
 
   if @known_move(row) is some(move) { return move }
-  detour = try Puzzle.checked(row, try solver.solve(row))
+  detour = Puzzle.checked(row, try solver.solve(row)) else panic("the solver's moves mend the row")
   @known_turns.extend(detour.solution.turns)
   @known_move(row)
 }

@@ -99,5 +99,5 @@ fn shortened(take planted: Puzzle) -> Puzzle {
 
   moves = solver.solve(planted.start()) else return planted
   if moves.size >= planted.par() { return planted }
-  Puzzle.checked(planted.start(), moves) else planted
+  Puzzle.checked(planted.start(), moves) else panic("the solver's moves mend the row")
 }

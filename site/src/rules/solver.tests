@@ -31,3 +31,29 @@ test "any row can be mended" {
     }
   }
 }
+
+// Every order of these strips, with each of them either way up.
+fn arrangements(strips: [Int]) -> List<List<Piece>> {
+  if strips.is_empty() { return [[]] }
+  var all = List<List<Piece>>()
+  for strip in strips {
+    for rest in arrangements(strips.filter(other => other != strip)) {
+      for is_upside_down in [false, true] {
+        all.push([Piece { first: strip, last: strip, is_upside_down }] + rest)
+      }
+    }
+  }
+
+  all
+}
+
+// The search is likeliest to run out of new rows where there are few. A taped piece moves just as a
+// strip does, so these stand for the end of every game.
+test "every row of up to five pieces can be mended" {
+  set_time_limit(120s)
+  rows = arrangements(List.filled_by(each(1..=5), strip => strip)).filter_map(laid => Row.of(laid))
+  expect not rows.is_empty()
+  for start in rows {
+    expect solve(start) is some(moves) and Puzzle.checked(start, moves) is not none
+  }
+}
