@@ -9,6 +9,12 @@ It's written in Stet, whose pages are experimental. It has only been tried in Ch
     stet test           # runs the tests, some of them in Chromium
     stet release        # writes the site to site/dist
 
+## Questions for the owner
+
+- **May a 13th friend's letter push out the one that was opened or played longest ago?** Today it does, without asking, and that letter's tape and best finish go with it, even in mid-game. The mailbag says that it holds 12. It could keep them all, or ask first.
+- **Should an unsent note outlast its tab?** Today it goes when the tab is closed, and Write another gives it up without asking. Keeping it longer would show it to the next person at the device.
+- **Should a move count as soon as it's chosen?** Today it counts when its pieces land, about a second later, so leaving or reloading in between drops it. Counting it at once would let the score give away its tape.
+
 ## Playing
 
 Slide the scissors to a gap, by dragging or with ← and →. Then choose a card, or press 1 to 4. Each card shows how the row would fall, but not what would be taped.
@@ -46,23 +52,23 @@ These hold for every row and every move (site/src/rules).
 
 These hold for the game that the page keeps (play/game.stet, saving/journal.stet and app.stet).
 
-- **A game keeps its tape** until it's started over, and no handler starts one over unless the letter is mended or the solver has agreed. A letter isn't thrown away without a yes either.
+- **A game keeps its tape** until it's started over, and no handler starts one over unless the letter is mended or the solver has agreed. Throw away needs a yes too, but a letter that's dropped to make room doesn't.
 - **No save takes tape from a saved game,** however far behind its tab is, and a save is refused only if it would. The exceptions are Start over, after a yes, and Try again, if the saved game is mended.
-- **A saved game comes back just as it was,** with its moves, its tape and its count of hints. Saving it keeps the letter's best finish, and alters no other letter's game. It only drops one if that's a friend's letter and there would be more than 12.
+- **A saved game comes back just as it was,** with its moves, its tape and its count of hints. Saving it keeps the letter's best finish, and alters no other letter's game. It drops none unless there would be more than 12 friends' letters, and never one of the mailbag's six.
 - Saving a hint never changes the saved moves.
 
 And outside the game:
 
 - **A link brings back the letter that was written.** No two letters share a link, and no link makes the code that reads it panic.
-- The board at rest, the cards and the mailbag's pictures are laid out from just the row's pieces, in the right order.
+- The board at rest, the cards and the mailbag's pictures are laid out from a list of just the row's pieces, in the right order. Where each is then drawn, and which way up, is only tested.
 
-The compiler also checks that the page sends nothing over the network, that only one module uses storage, and that only play/keeper.stet saves a game.
+The compiler also checks that the page sends nothing over the network, that only one module uses storage, and that only play/keeper.stet saves a game or starts a saved one over.
 
 ### Where the proofs stop
 
 - They say nothing about a call that panics or never ends. In particular, they assume that the shredder finishes.
 - play/keeper.stet holds the page's game. It's only tested that it changes the game by the proved methods alone, saves after each, and takes up the saved game just when a save is refused.
-- A reload brings back the last game that was saved. That can have less tape than this tab had, if storage was full or damaged, if another tab has since started the letter over, or if the letter has been dropped or thrown away. A browser has no lock on its storage, so one of two saves that come within a few milliseconds can also be lost.
+- A reload brings back the last game that was saved. That can have less tape than this tab had, if storage was full (the page says so) or damaged, if another tab has since started the letter over, or if the letter has been dropped or thrown away. A browser has no lock on its storage, so one of two saves that come within a few milliseconds can also be lost.
 - The claims about links are about the code after `#letter=`. Putting it in an address and taking it out again are only tested.
 - The claims about handlers rest on Stet's model of a page, which is experimental.
 
@@ -72,7 +78,7 @@ The compiler also checks that the page sends nothing over the network, that only
 - That links already sent, and games already saved, still give the same rows. The tests pin twelve links, which cover every size and paper, as well as the mailbag, a checksum of 400 more rows, and one saved game.
 - That a damaged link is refused.
 - That a note is kept until its link is taken, and no longer.
-- That no more than 12 friends' letters are kept, and that it's the oldest that goes.
+- That no more than 12 friends' letters are kept, and that just the oldest goes.
 - That a note fits its paper, that each paragraph runs the way its first letter does, and that no strip jumps or goes missing in an animation.
 - All that the page shows and does: the row on the canvases, which tests read back from their pixels, the figures, par among them, the pointer, the keys, reloading, two tabs at once, and fitting a phone.
 
