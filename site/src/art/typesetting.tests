@@ -30,6 +30,10 @@ test "a paragraph keeps its direction where it's wrapped or broken" {
   expect block.lines.map(line => line.is_right_to_left) == [true, true, true, false, false, false]
 }
 
+test "a line with only a zero-width character isn't taken for an empty one" {
+  expect texts(fitted("a\n\u{200d}\n \nb")) == ["a", "\u{200d}", "", "b"]
+}
+
 fn without_spaces(text: Str) -> Text { unicode.words(text).join("") }
 
 test "every note fits its box, and loses no letters" (note: Note) {
