@@ -47,7 +47,7 @@ pub fn is_right_to_left(text: Str) -> Bool {
 
 fn wrapped(note: Str, room: F64, measure: fn(Str) -> F64) -> List<Line> {
   note.lines().flat_map(paragraph => {
-    texts: List<Text> = if paragraph.is_blank() {
+    texts: List<Text> = if unicode.trim(paragraph).is_empty() {
       [""]
     } else {
       wrapping.at_spaces(paragraph, room, measure)
