@@ -34,6 +34,11 @@ test "a line with only a zero-width character isn't taken for an empty one" {
   expect texts(fitted("a\n\u{200d}\n \nb")) == ["a", "\u{200d}", "", "b"]
 }
 
+test "the writing shrinks for a character that's too wide and can't be broken" {
+  expect fitted("a" + "\u{301}".repeat(16)).size == 116.0
+  expect fitted("a" + "\u{301}".repeat(239)).size == 8.0
+}
+
 fn without_spaces(text: Str) -> Text { unicode.words(text).join("") }
 
 test "every note fits its box, and loses no letters" (note: Note) {
