@@ -5,7 +5,7 @@ import unicode/wrapping
 pub const line_spacing = 1.28
 
 const largest_size = 132
-const smallest_size = 12
+const smallest_size = 8
 
 // Below this size, it's better to break a long word than to go on shrinking the writing.
 const smallest_unbroken_size = 56
@@ -31,7 +31,8 @@ pub fn fit(note: Str, width: F64, height: F64, measure: fn(Str) -> F64) -> Block
     lines = wrapped(note, room, measure)
     block = Block { size: F64(size), lines: lines.flat_map(line => broken(line, room, measure)) }
     is_tidy = block.lines.size == lines.size or size <= smallest_unbroken_size
-    if (is_tidy and block.height() <= height) or size <= smallest_size { return block }
+    fits = block.height() <= height and block.lines.all(line => measure(line.text) <= room)
+    if (is_tidy and fits) or size <= smallest_size { return block }
     size -= 4
   }
 }
