@@ -32,7 +32,7 @@ Slide the scissors to a gap, by dragging or with ← and →. Then choose a card
 - "The right way around" means that the two edges of one cut touch. So neighbors that are both upside down are taped too, and a letter that comes together upside down counts as mended.
 - Since taped strips never separate, Undo only takes back a move that taped nothing. Start over gives a fresh copy, shredded the same way.
 - Par is the shorter of the solution that the shredder planted and one that a search found. It may not be the shortest there is.
-- A note that's being written stays in its tab, through reloads and other screens, and through shredding. It's wiped once its link is copied or opened by Mend it here, or by Write another, so that the next person at the device doesn't find it. It also goes when the tab is closed.
+- A note that's being written stays in its tab, through reloads and other screens, and through shredding. It's wiped once its link is copied or opened by Mend it here, or by Write another, so that the next person at the device doesn't find it. It also goes when the tab is closed. The page can't tell if the link is taken some other way, such as from Mend it here's right-click menu, and then the note stays.
 - Games are saved in the browser. If two tabs play the same letter, the later move's game is the one that's kept, with that tab's count of hints, unless it lacks tape that the saved game has. Then the move is dropped, and that tab takes up the saved game and says so. Undo and Try again count as moves here, and a hint doesn't. Start over asks first, and gives up the saved game whichever tab made it.
 
 ## The rules it keeps
@@ -77,7 +77,7 @@ The compiler also checks that the page sends nothing over the network, that only
 - That the shredder always finds a puzzle, with as many strips as were chosen, and that following the hints always mends the letter. The search behind them is tried on every row of up to five pieces, and on a sample of longer ones.
 - That links already sent, and games already saved, still give the same rows. The tests pin twelve links, which cover every size and paper, as well as the mailbag, a checksum of 400 more rows, and one saved game.
 - That a damaged link is refused.
-- That a note is kept until its link is taken, and no longer.
+- That a note is kept while it's being written, and wiped in the ways given above.
 - That no more than 12 friends' letters are kept, and that just the oldest goes.
 - That a note fits its paper, that each paragraph runs the way its first letter does, and that no strip jumps or goes missing in an animation.
 - All that the page shows and does: the row on the canvases, which tests read back from their pixels, the figures, par among them, the pointer, the keys, reloading, two tabs at once, and fitting a phone.
