@@ -151,6 +151,16 @@ test "a letter can be started over, and tried again, while storage is full" {
   expect score(tab) == "Pieces 8 Moves 0 Par 3"
 }
 
+test "a letter keeps its tape when twelve more arrive" {
+  set_time_limit(120s)
+  address = "/{places.address_of(Letter { ..mailbag[0], sender: "Sam" })}"
+  tab = open_page(address)
+  play(tab, "Riffle", 4)
+  for i in 1..=12 { tab.visit("/{places.address_of(Letter { ..mailbag[0], note: "{i}" })}") }
+  tab.visit(address)
+  expect score(tab) == "Pieces 5 Moves 1 Par 3"
+}
+
 const first_versions_journal = `{"entries":[{"code":"_____1VPhE6LPUWZ9BuR","moves":[{"shuffle":"cut","gap":6},{"shuffle":"reverse_left","gap":1}],"hint_count":2,"fewest_moves":7}]}`
 
 // This letter starts as 7 3 1 5 2 0 4 6, and the screen reader counts from 1.

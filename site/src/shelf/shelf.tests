@@ -1,5 +1,5 @@
 import test_tabs { BrowserTab, css }
-import /site/src/steps { follow_hints, open_page, par_moves, play, play_all }
+import /site/src/steps { follow_hints, open_page, par_moves, play, play_all, score }
 
 with test_tabs
 
@@ -36,4 +36,58 @@ test "a friend's letter can be answered, and is kept until it's thrown away" {
   tab.click("Throw away")
   tab.reload()
   expect listed(tab, "From your friends", "strong") == []
+}
+
+// It's shredded as Aunt Bea's is.
+fn from_friend(number: Int) -> Letter { Letter { ..mailbag[0], sender: "{number}" } }
+
+fn open_from_friend(tab: BrowserTab, number: Int) {
+  tab.visit("/{places.address_of(from_friend(number))}")
+}
+
+fn friends(tab: BrowserTab) -> List<Text> { listed(tab, "From your friends", "strong") }
+
+fn counting_down(from: Int, to: Int) -> List<Text> {
+  List.filled_by(from - to + 1, i => "A letter from {from - i}")
+}
+
+test "older letters are shown 12 at a time, each with its game and its best finish" {
+  set_time_limit(120s)
+  tab = open_page("/#mailbag")
+  open_from_friend(tab, 1)
+  play(tab, "Riffle", 4)
+  open_from_friend(tab, 2)
+  play_all(tab, par_moves)
+  for number in 3..=25 { open_from_friend(tab, number) }
+  tab.reload()
+  tab.click("Mailbag")
+  expect listed(tab, "The mailbag", "strong").size == 6 and friends(tab) == counting_down(25, 14)
+
+  tab.click("Show older")
+  expect friends(tab) == counting_down(25, 2)
+  expect listed(tab, "From your friends", ".standing").last() == "Your best: 3 moves"
+  tab.click("Show older")
+  expect friends(tab) == counting_down(25, 1) and not tab.is_visible("Show older")
+  expect listed(tab, "From your friends", ".standing").last() == "Under way, in 5 pieces"
+
+  tab.click(css("[aria-label='From your friends'] li:last-child a"))
+  expect score(tab) == "Pieces 5 Moves 1 Par 3"
+  tab.click("Mailbag")
+  expect friends(tab) == counting_down(1, 1) + counting_down(25, 15)
+}
+
+test "Show older is there only while there are more than are shown" {
+  set_time_limit(120s)
+  tab = open_page("/#mailbag")
+  for number in 1..=12 { open_from_friend(tab, number) }
+  tab.click("Mailbag")
+  expect friends(tab) == counting_down(12, 1) and not tab.is_visible("Show older")
+
+  open_from_friend(tab, 13)
+  tab.click("Mailbag")
+  expect friends(tab) == counting_down(13, 2) and tab.is_visible("Show older")
+
+  tab.click("Throw away: A letter from 13")
+  tab.click("Throw away")
+  expect friends(tab) == counting_down(12, 1) and not tab.is_visible("Show older")
 }
