@@ -18,6 +18,8 @@ pub data Entry {
 
 // The letter that was played last comes first.
 pub type Journal { entries: List<Entry> = [] }
+  // No letter leaves unless it's thrown away, however many arrive.
+  claim every method except [forget] { @keeps_letters_of(old self) }
   // Whichever tab saves, and however far behind it is, a letter that's still here keeps its tape.
   claim every method except [start_over, try_again] { @keeps_tape_of(old self) }
 
@@ -200,6 +202,12 @@ fn friends_letter(code: Str) -> Letter? {
 
 spec fn Journal.has(self, letter: Letter) -> Bool {
   @entries.any(entry => entry.code == link.encode(letter))
+}
+
+spec fn Journal.keeps_letters_of(self, earlier: Journal) -> Bool {
+  every letter: Letter {
+    if earlier.has(letter) { @has(letter) }
+  }
 }
 
 spec fn Journal.keeps_tape_of(self, earlier: Journal) -> Bool {
