@@ -11,7 +11,6 @@ It's written in Stet, whose pages are experimental. It has only been tried in Ch
 
 ## Questions for the owner
 
-- **May a 13th friend's letter push out the one that was opened or played longest ago?** Today it does, without asking, and that letter's tape and best finish go with it, even in mid-game. The mailbag says that it holds 12. It could keep them all, or ask first.
 - **Should an unsent note outlast its tab?** Today it goes when the tab is closed, and Write another gives it up without asking. Keeping it longer would show it to the next person at the device.
 - **Should a move count as soon as it's chosen?** Today it counts when its pieces land, about a second later, so leaving or reloading in between drops it. Counting it at once would let the score give away its tape.
 
@@ -25,7 +24,7 @@ Slide the scissors to a gap, by dragging or with ← and →. Then choose a card
 
 **Hint** shows a next move, and the result says how many you took. **Numbers** marks where each strip belongs, and also spells out the row for a screen reader. At the end, your moves are set beside the par solution, which you can watch.
 
-**Write a letter** makes a link to send, from a note of up to 240 characters and 10 lines, four papers, and 8 to 24 strips. The letter is inside the link, after the `#`, so it isn't sent to the page's host. It's scrambled but not encrypted, so anyone who has the link can read it. The **Mailbag** has six letters to start with, and the latest 12 that you've opened from links.
+**Write a letter** makes a link to send, from a note of up to 240 characters and 10 lines, four papers, and 8 to 24 strips. The letter is inside the link, after the `#`, so it isn't sent to the page's host. It's scrambled but not encrypted, so anyone who has the link can read it. The **Mailbag** has six letters to start with, and keeps each one that you open from a link, with its game and its best finish, until you throw it away. It shows the 12 friends' letters that were opened or played last, and **Show older** adds the next 12. If the browser's storage is full, the page says so, and drops nothing to make room.
 
 ## Where the brief was open
 
@@ -52,9 +51,11 @@ These hold for every row and every move (site/src/rules).
 
 These hold for the game that the page keeps (play/game.stet, saving/journal.stet and app.stet).
 
-- **A game keeps its tape** until it's started over, and no handler starts one over unless the letter is mended or the solver has agreed. Throw away needs a yes too, but a letter that's dropped to make room doesn't.
+- **A game keeps its tape** until it's started over, and no handler starts one over unless the letter is mended or the solver has agreed.
+- **No letter leaves the saved mailbag** except by Throw away, after a yes, and that takes just the one letter.
 - **No save takes tape from a saved game,** however far behind its tab is, and a save is refused only if it would. The exceptions are Start over, after a yes, and Try again, if the saved game is mended.
-- **A saved game comes back just as it was,** with its moves, its tape and its count of hints. Saving it keeps the letter's best finish, and alters no other letter's game. It drops none unless there would be more than 12 friends' letters, and never one of the mailbag's six.
+- **A saved game comes back just as it was,** with its moves, its tape and its count of hints. Saving it keeps the letter's best finish and puts the letter first. Every other letter stays as it was, in the same order.
+- The list of friends' letters is the first of them in that order, as many as are asked for. That the screen asks for 12 more at each press is only tested.
 - Saving a hint never changes the saved moves.
 
 And outside the game:
@@ -68,7 +69,7 @@ The compiler also checks that the page sends nothing over the network, that only
 
 - They say nothing about a call that panics or never ends. In particular, they assume that the shredder finishes.
 - play/keeper.stet holds the page's game. It's only tested that it changes the game by the proved methods alone, saves after each, and takes up the saved game just when a save is refused.
-- A reload brings back the last game that was saved. That can have less tape than this tab had, if storage was full (the page says so) or damaged, if another tab has since started the letter over, or if the letter has been dropped or thrown away. A browser has no lock on its storage, so one of two saves that come within a few milliseconds can also be lost.
+- A reload brings back the last game that was saved. That can have less tape than this tab had, if storage was full (the page says so) or damaged, if another tab has since started the letter over, or if the letter has been thrown away. A browser has no lock on its storage, so one of two saves that come within a few milliseconds can also be lost.
 - The claims about links are about the code after `#letter=`. Putting it in an address and taking it out again are only tested.
 - The claims about handlers rest on Stet's model of a page, which is experimental.
 
@@ -78,7 +79,7 @@ The compiler also checks that the page sends nothing over the network, that only
 - That links already sent, and games already saved, still give the same rows. The tests pin twelve links, which cover every size and paper, as well as the mailbag, a checksum of 400 more rows, and one saved game.
 - That a damaged link is refused.
 - That a note is kept while it's being written, and wiped in the ways given above.
-- That no more than 12 friends' letters are kept, and that just the oldest goes.
+- That opening a letter saves it, and that full storage costs none of those that were saved.
 - That a note fits its paper, that each paragraph runs the way its first letter does, and that no strip jumps or goes missing in an animation.
 - All that the page shows and does: the row on the canvases, which tests read back from their pixels, the figures, par among them, the pointer, the keys, reloading, two tabs at once, and fitting a phone.
 

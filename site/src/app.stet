@@ -16,9 +16,11 @@ const config = site.Config { base: "./" }
 // A game's tape is only given up once the letter is mended, or the solver has agreed.
 claim before Game.start_over(game) { game.attempt.row.is_whole() or dialog.confirm returned true }
 claim before saved.start_over(_) { dialog.confirm returned true }
-claim before saved.forget(_) { dialog.confirm returned true }
 claim never uses Journal.start_over except [saved.start_over, Journal.try_again]
-claim never uses Journal.forget except [saved.forget, Journal.record]
+
+// A letter only leaves the mailbag once the solver has agreed to throw it away.
+claim before saved.forget(_) { dialog.confirm returned true }
+claim never uses Journal.forget except [saved.forget]
 
 // Every game starts from what was saved, and no letter is sent anywhere.
 claim never uses Game.resumed except [Journal.game]

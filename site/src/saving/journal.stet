@@ -7,8 +7,6 @@ import /site/src/letters/mailbag { mailbag }
 import /site/src/play/game { Game }
 import /site/src/rules/moves { Move }
 
-pub const max_friends_letters = 12
-
 pub data Entry {
   code: Text,
   moves: List<Move> = [],
@@ -16,7 +14,7 @@ pub data Entry {
   fewest_moves: Int? = none,
 }
 
-// The letter that was played last comes first.
+// The letter that was opened or played last comes first.
 pub type Journal { entries: List<Entry> = [] }
   // No letter leaves unless it's thrown away, however many arrive.
   claim every method except [forget] { @keeps_letters_of(old self) }
@@ -67,48 +65,26 @@ pub fn Journal.record(edit self, game: Game) -> Bool {
     result and game.attempt.row.is_whole() and not (best is some(count) and count <= move_count)
   claim @entry(game.letter).fewest_moves == if is_new_best { some(move_count) } else { best }
 
-  // No other game is altered. One is lost only if it's a friend's, and there's no room for it.
-  spec code = link.encode(game.letter)
-  spec others = old @entries.filter(entry => entry.code != code)
-  spec friend_count = others.filter(entry => entry.is_from_friend()).size
-    + if friends_letter(code) is none { 0 } else { 1 }
-  claim every entry in @entries { entry.code == code or others.has(entry) }
-  claim every entry in others {
-    @entries.has(entry) or (friend_count > max_friends_letters and entry.is_from_friend())
-  }
+  // This letter comes first. Every other is still here, unaltered and in the same order.
+  spec others = old @entries.filter(entry => entry.code != link.encode(game.letter))
+  claim if result { @entries == [@entry(game.letter)] + others }
 
   saved_row = game.puzzle.resumed(@entry(game.letter).moves).row
   if not saved_row.seams_beyond(game.attempt.row).is_empty() { return false }
 
   entry = @entry(game.letter).updated(game)
-  @forget(game.letter)
-  spec forgotten = self
-  @limit_friends(if entry.is_from_friend() { max_friends_letters - 1 } else { max_friends_letters })
-  spec rest = self
+  @entries.retain(other => other.code != entry.code)
   @entries.insert(0, entry)
 
-  // Every other letter that's still here has the entry that it had.
+  // Every other letter has the entry that it had.
   prove every other: Letter {
-    if link.encode(other) == code { other == game.letter }
+    if link.encode(other) == link.encode(game.letter) { other == game.letter }
   } by {
     link.codes_differ(other, game.letter)
   }
 
   prove every other: Letter {
-    if other != game.letter and @has(other) {
-      rest.has(other) and @entry(other) == rest.entry(other)
-    }
-  }
-
-  prove every other: Letter {
-    if rest.has(other) { forgotten.has(other) }
-  }
-
-  prove every other: Letter {
-    if other != game.letter
-        and @has(other)
-        and @entry(other) returns now
-        and (old self).entry(other) returns before {
+    if other != game.letter and @entry(other) returns now and (old self).entry(other) returns before {
       now == before
     }
   }
@@ -136,21 +112,6 @@ fn Entry.updated(self, game: Game) -> Entry {
   }
 
   entry
-}
-
-// Letters arrive one at a time, so there's at most one too many.
-fn Journal.limit_friends(edit self, count: Int) {
-  claim every entry in @entries { old @entries.has(entry) }
-  claim every other: Letter {
-    if @has(other) { @entry(other) == old @entry(other) }
-  }
-
-  claim every entry in old @entries {
-    @entries.has(entry) or (old @from_friends().size > count and entry.is_from_friend())
-  }
-
-  oldest = @from_friends().get(count) else return
-  @entries.retain(entry => entry.code != oldest.code)
 }
 
 pub fn Journal.forget(edit self, letter: Letter) {
@@ -187,13 +148,19 @@ pub fn Journal.try_again(edit self, letter: Letter) {
   if @game(letter).attempt.row.is_whole() { @start_over(letter) }
 }
 
-pub fn Journal.friends_letters(self) -> List<Letter> {
-  @entries.filter_map(entry => friends_letter(entry.code))
+// Reading a code takes time, so this reads no more of them than it needs.
+pub fn Journal.latest_from_friends(self, count: Size) -> List<Letter> {
+  spec all = @entries.filter_map(entry => friends_letter(entry.code))
+  claim result == all[..min(count, all.size)]
+
+  var letters = List<Letter>()
+  for entry in @entries {
+    if letters.size == count { break }
+    if friends_letter(entry.code) is some(letter) { letters.push(letter) }
+  }
+
+  letters
 }
-
-fn Journal.from_friends(self) -> List<Entry> { @entries.filter(entry => entry.is_from_friend()) }
-
-fn Entry.is_from_friend(self) -> Bool { friends_letter(@code) is not none }
 
 fn friends_letter(code: Str) -> Letter? {
   letter = try link.decode(code)
@@ -226,7 +193,7 @@ spec fn Journal.is_started_over(self, letter: Letter, earlier: Journal) -> Bool 
   })
 }
 
-// The mailbag's letters are never taken for a friend's, so they're never dropped to make room.
+// Every letter is listed as a friend's, apart from the mailbag's own.
 pub proof fn knows_friends_letters(letter: Letter) {
   claim friends_letter(link.encode(letter)) == if mailbag.has(letter) { none } else { some(letter) }
 

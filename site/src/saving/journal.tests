@@ -21,15 +21,19 @@ test "the best finish is kept through a worse one and an unfinished one" {
   expect journal.entry(mailbag[0]).fewest_moves == 3 and journal.entries.size == 1
 }
 
-test "only the latest letters from friends are kept, and they don't push out the mailbag's" {
+fn latest_notes(journal: Journal, count: Size) -> Text {
+  journal.latest_from_friends(count).map(letter => letter.note).join(" ")
+}
+
+test "every letter from a friend is kept, and they don't push out the mailbag's" {
   var journal = Journal {}
   expect journal.record(played([spin]))
   for i in 1..=14 {
     expect journal.record(played([], letter: Letter { ..mailbag[0], note: "{i}" }))
   }
 
-  expect journal.friends_letters().map(letter => letter.note).join(" ")
-    == "14 13 12 11 10 9 8 7 6 5 4 3"
+  expect latest_notes(journal, 99) == "14 13 12 11 10 9 8 7 6 5 4 3 2 1"
+  expect latest_notes(journal, 3) == "14 13 12"
   expect journal.entry(mailbag[0]).moves == [spin]
 }
 
@@ -38,14 +42,13 @@ test "saved moves that can't be played give a fresh start" {
   expect Journal { entries: [entry] }.game(mailbag[0]) == played([])
 }
 
-test "with no room to spare, playing a letter that's already here pushes none out" {
+test "playing a letter that's already here brings it to the front" {
   letters = List.filled_by(12, i => Letter { ..mailbag[0], note: "{i}" })
   var journal = Journal {}
   for letter in letters { expect journal.record(played([], letter: letter)) }
   expect journal.record(played([spin]))
   expect journal.record(played([spin], letter: letters[5]))
-  expect journal.friends_letters().map(letter => letter.note).join(" ")
-    == "5 11 10 9 8 7 6 4 3 2 1 0"
+  expect latest_notes(journal, 12) == "5 11 10 9 8 7 6 4 3 2 1 0"
 }
 
 type Step = play(Shuffle, u8) | undo | count_hint | start_over | reload | switch_letter

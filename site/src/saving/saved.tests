@@ -1,4 +1,4 @@
-import test_tabs { css, wait }
+import test_tabs { css, role, wait }
 import /site/src/letters/letter { Letter }
 import /site/src/letters/mailbag { mailbag }
 import /site/src/places
@@ -159,6 +159,34 @@ test "a letter keeps its tape when twelve more arrive" {
   for i in 1..=12 { tab.visit("/{places.address_of(Letter { ..mailbag[0], note: "{i}" })}") }
   tab.visit(address)
   expect score(tab) == "Pieces 5 Moves 1 Par 3"
+}
+
+test "when storage is full, the page warns and drops no letter to make room" {
+  set_time_limit(120s)
+  tab = open_page("/#write")
+  for i in 1..=13 { tab.visit("/{places.address_of(Letter { ..mailbag[0], note: "{i}" })}") }
+  kept = tab.stored(:local, "riffle.journal")
+  expect tab.count(role(:alert), showing: "saved") == 0
+  tab.set_storage_full(true)
+  tab.click("Riffle the Shredded Letter")
+  play(tab, "Riffle", 4)
+  expect tab.count(role(:alert), showing: "saved") == 1
+  expect tab.stored(:local, "riffle.journal") == kept
+  tab.click("Mailbag")
+  tab.click("Show older")
+  expect tab.count(css("[aria-label='From your friends'] li")) == 13
+}
+
+test "letters that two tabs open by turns are all kept" {
+  set_time_limit(120s)
+  tabs = [open_page("/#mailbag"), open_page("/#mailbag")]
+  for i in 0..14 { tabs[i % 2].visit("/{places.address_of(Letter { ..mailbag[0], note: "{i}" })}") }
+  for tab in tabs { tab.click("Riffle") }
+  wait(5s)
+  tabs[0].click("Mailbag")
+  tabs[0].click("Show older")
+  expect tabs[0].texts(css("[aria-label='From your friends'] .standing"))
+    == List<Text>.filled_by(14, i => if i < 2 { "Under way, in 5 pieces" } else { "Not started" })
 }
 
 const first_versions_journal = `{"entries":[{"code":"_____1VPhE6LPUWZ9BuR","moves":[{"shuffle":"cut","gap":6},{"shuffle":"reverse_left","gap":1}],"hint_count":2,"fewest_moves":7}]}`

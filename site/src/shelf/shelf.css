@@ -15,6 +15,7 @@ ul {
 
 li { position: relative; display: grid; margin: 0 }
 li > button { position: absolute; right: 0.7rem; bottom: 0.7rem }
+.older { justify-self: center }
 
 a {
   display: grid;

@@ -10,11 +10,21 @@ import /site/src/letters/letter { Letter }
 import /site/src/letters/mailbag { mailbag }
 import /site/src/places
 import /site/src/play/words
-import /site/src/saving/journal { max_friends_letters }
 import /site/src/saving/saved
 
+const letters_at_a_time = 12
+
 pub view Shelf() {
-  live from_friends = saved.journal.friends_letters()
+  var shown_count: Size = letters_at_a_time
+
+  // The one extra tells whether there are older ones.
+  live latest = saved.journal.latest_from_friends(@shown_count + 1)
+  live from_friends = @latest[..min(@shown_count, @latest.size)]
+
+  fn show_older() {
+    Window.focus("friend-{@shown_count}")
+    @shown_count += letters_at_a_time
+  }
 
   <Frame>
     <main class="shelf">
@@ -23,13 +33,11 @@ pub view Shelf() {
         for letter in mailbag key letter { <li><Envelope letter={letter}/></li> }
       </ul>
       <h2>"From your friends"</h2>
-      <p>
-        "When you open a friend’s link, the letter is kept here. This browser holds the latest {max_friends_letters}."
-      </p>
+      <p>"When you open a friend’s link, the letter is kept in this browser until you throw it away."</p>
       <ul aria-label="From your friends" tabindex="-1">
-        for letter in @from_friends key letter {
+        for i, letter in @from_friends key letter {
           <li>
-            <Envelope letter={letter}/>
+            <Envelope id="friend-{i}" letter={letter}/>
             <button
               class="icon"
               aria-label="Throw away: {letter.title()}"
@@ -40,6 +48,9 @@ pub view Shelf() {
           </li>
         }
       </ul>
+      if @latest.size > @shown_count {
+        <button class="older" on.click={show_older()}>"Show older"</button>
+      }
     </main>
   </Frame>
 }
@@ -56,14 +67,14 @@ fn throw_away(letter: Letter) {
   }
 }
 
-view Envelope(letter: Letter) {
+view Envelope(letter: Letter, ...a) {
   var sheet = draw_sheet(letter, resolution: 0.6)
   var puzzle = letter.shred()
 
   live entry = saved.journal.entry(letter)
   live attempt = @puzzle.resumed(@entry.moves)
 
-  <a href={places.address_of(letter)}>
+  <a href={places.address_of(letter)} ...>
     <Desk
       class="thumbnail"
       aria-hidden="true"

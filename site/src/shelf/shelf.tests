@@ -66,6 +66,7 @@ test "older letters are shown 12 at a time, each with its game and its best fini
   tab.click("Show older")
   expect friends(tab) == counting_down(25, 2)
   expect listed(tab, "From your friends", ".standing").last() == "Your best: 3 moves"
+  expect tab.is_focused(css("a", showing: "A letter from 13"))
   tab.click("Show older")
   expect friends(tab) == counting_down(25, 1) and not tab.is_visible("Show older")
   expect listed(tab, "From your friends", ".standing").last() == "Under way, in 5 pieces"
