@@ -162,3 +162,35 @@ test "a note can still be edited after its link was copied, and no other tab see
   tab.reload()
   expect tab.value("Your note") == "Boo"
 }
+
+fn is_asking(tab: BrowserTab) -> Bool { tab.count(css("dialog")) == 1 }
+
+fn answer(tab: BrowserTab, is_yes: Bool) {
+  tab.click(css("dialog button", text: if is_yes { "Write another" } else { "Cancel" }))
+}
+
+test "Write another asks first, unless this very link has been copied" {
+  set_time_limit(120s)
+  tab = open_page("/#write")
+  tab.type("Your note", "See you at six")
+  tab.click("Shred it")
+  link = shown_link(tab)
+  tab.click("Write another")
+  expect is_asking(tab)
+  answer(tab, false)
+  expect shown_link(tab) == link
+
+  tab.click("Copy the link")
+  tab.click("Edit the note")
+  tab.type("Your note", "See you at seven")
+  tab.click("Shred it")
+  tab.click("Write another")
+  answer(tab, true)
+  expect tab.value("Your note") == ""
+
+  tab.type("Your note", "See you at eight")
+  tab.click("Shred it")
+  tab.click("Copy the link")
+  tab.click("Write another")
+  expect not is_asking(tab) and tab.value("Your note") == ""
+}
