@@ -194,3 +194,71 @@ test "Write another asks first, unless this very link has been copied" {
   tab.click("Write another")
   expect not is_asking(tab) and tab.value("Your note") == ""
 }
+
+type Copying = not_at_all | by_button | by_hand
+type Revision = unopened | nothing | note | sender | paper | level | note_and_back | elsewhere
+
+fn reshred(tab: BrowserTab, change: fn()) {
+  tab.click("Edit the note")
+  change()
+  tab.click("Shred it")
+}
+
+fn revise(tab: BrowserTab, revision: Revision) {
+  match revision {
+    :unopened => {}
+    :nothing => reshred(tab, () => {})
+    :note => reshred(tab, () => tab.type("Your note", "Hi"))
+    :sender => reshred(tab, () => tab.type("Signed (optional)", "Al"))
+    :paper => reshred(tab, () => tab.click("Night"))
+    :level => reshred(tab, () => tab.click("12 Tricky"))
+    :note_and_back => for note in ["Hi", "Boo"] { reshred(tab, () => tab.type("Your note", note)) }
+    :elsewhere => reshred(tab, () => interrupt(tab, :another_screen))
+  }
+}
+
+test "a note is given up unasked just when its link has been copied, and a no changes nothing" {
+  set_time_limit(120s)
+  copying = each(Copying.all)
+  tab = open_page("/#write")
+  for revision in Revision.all {
+    tab.type("Your note", "Boo")
+    tab.click("Shred it")
+    match copying {
+      :not_at_all => {}
+      :by_button => tab.click("Copy the link")
+      :by_hand => tab.press_in(css("input[readonly]"), "ctrl+c")
+    }
+
+    first_link = shown_link(tab)
+    revise(tab, revision)
+    is_copied = copying != :not_at_all and shown_link(tab) == first_link
+    before = (tab.screen(), tab.stored(:session, "riffle.draft"))
+    tab.click("Write another")
+    expect is_asking(tab) == not is_copied
+    if not is_copied {
+      answer(tab, false)
+      expect (tab.screen(), tab.stored(:session, "riffle.draft")) == before
+      tab.click("Write another")
+      answer(tab, true)
+    }
+
+    expect tab.value("Your note") == ""
+  }
+}
+
+test "a copy by hand takes the whole link, however little of it is selected" {
+  set_time_limit(120s)
+  tab = open_page("/#write")
+  for i, keys in ["home", "home shift+right", "ctrl+a"] {
+    tab.type("Your note", "{i}")
+    tab.click("Shred it")
+    link = shown_link(tab)
+    for key in keys.words() { tab.press_in(css("input[readonly]"), key) }
+    tab.press("ctrl+c")
+    tab.click("Edit the note")
+    tab.type("Your note", "")
+    tab.press_in("Your note", "ctrl+v")
+    expect tab.value("Your note") == link
+  }
+}
