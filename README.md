@@ -9,11 +9,6 @@ It's written in Stet, whose pages are experimental. It has only been tried in Ch
     stet test           # runs the tests, some of them in Chromium
     stet release        # writes the site to site/dist
 
-## Questions for the owner
-
-- **Should an unsent note outlast its tab?** Today it goes when the tab is closed, and Write another gives it up without asking. Keeping it longer would show it to the next person at the device.
-- **Should a move count as soon as it's chosen?** Today it counts when its pieces land, about a second later, so leaving or reloading in between drops it. Counting it at once would let the score give away its tape.
-
 ## Playing
 
 Slide the scissors to a gap, by dragging or with ← and →. Then choose a card, or press 1 to 4. Each card shows how the row would fall, but not what would be taped.
@@ -31,7 +26,9 @@ Slide the scissors to a gap, by dragging or with ← and →. Then choose a card
 - "The right way around" means that the two edges of one cut touch. So neighbors that are both upside down are taped too, and a letter that comes together upside down counts as mended.
 - Since taped strips never separate, Undo only takes back a move that taped nothing. Start over gives a fresh copy, shredded the same way.
 - Par is the shorter of the solution that the shredder planted and one that a search found. It may not be the shortest there is.
-- A note that's being written stays in its tab, through reloads and other screens, and through shredding. It's wiped once its link is copied or opened by Mend it here, or by Write another, so that the next person at the device doesn't find it. It also goes when the tab is closed. The page can't tell if the link is taken some other way, such as from Mend it here's right-click menu, and then the note stays.
+- A note that's being written stays in its tab, through reloads and other screens, and through shredding. It's wiped once its link is copied or opened by Mend it here, so that the next person at the device doesn't find it. It also goes when the tab is closed. The page can't tell if the link is taken some other way, such as from Mend it here's right-click menu, and then the note stays.
+- Write another gives the note up, and asks first unless that very link has been copied. Copying from the link's field takes the whole link, whatever is selected. A reload forgets which links were copied, so the page then asks again.
+- A move counts when its pieces land, about a second after it's chosen, so leaving or reloading in between drops it.
 - Games are saved in the browser. If two tabs play the same letter, the later move's game is the one that's kept, with that tab's count of hints, unless it lacks tape that the saved game has. Then the move is dropped, and that tab takes up the saved game and says so. Undo and Try again count as moves here, and a hint doesn't. Start over asks first, and gives up the saved game whichever tab made it.
 
 ## The rules it keeps
@@ -78,7 +75,7 @@ The compiler also checks that the page sends nothing over the network, that only
 - That the shredder always finds a puzzle, with as many strips as were chosen, and that following the hints always mends the letter. The search behind them is tried on every row of up to five pieces, and on a sample of longer ones.
 - That links already sent, and games already saved, still give the same rows. The tests pin twelve links, which cover every size and paper, as well as the mailbag, a checksum of 400 more rows, and one saved game.
 - That a damaged link is refused.
-- That a note is kept while it's being written, and wiped in the ways given above.
+- That a note is kept while it's being written, and wiped in the ways given above, and that Write another asks when it should.
 - That opening a letter saves it, and that full storage costs none of those that were saved.
 - That a note fits its paper, that each paragraph runs the way its first letter does, and that no strip jumps or goes missing in an animation.
 - All that the page shows and does: the row on the canvases, which tests read back from their pixels, the figures, par among them, the pointer, the keys, reloading, two tabs at once, and fitting a phone.

@@ -1,6 +1,7 @@
 // The screen on which a note is written, shredded and sent.
 import browser
 import icons { Icon }
+import widgets/dialog
 import /site/src/art/sheet { draw_sheet }
 import /site/src/desk/animator { animator }
 import /site/src/desk/desk { Desk }
@@ -18,6 +19,9 @@ data Shredded { letter: Letter, puzzle: Puzzle }
 // A note is kept until its link has been taken. This is outside the view, so that a look at another
 // screen doesn't lose it.
 var unsent = saved.draft else blank_draft()
+
+// The letters whose links have been copied. They aren't stored, since they hold the notes.
+var copied: List<Letter> = []
 
 task keep_through_reloads {
   restart on @unsent
@@ -55,6 +59,13 @@ pub view Write() {
     @shredded = none
   }
 
+  // Whoever is handed the device next mustn't find the note in the form.
+  fn wipe() { @unsent = blank_draft() }
+
+  fn write_another(letter: Letter) {
+    if @copied.has(letter) or await agrees_to_lose_note() { open_form(blank_draft()) }
+  }
+
   <Frame>
     <main class="write">
       <Desk
@@ -68,10 +79,13 @@ pub view Write() {
         if @shredded is some(shredded) {
           <Send
             shredded={shredded}
-            // Whoever is handed the device next mustn't find the note in the form.
-            on.taken={@unsent = blank_draft()}
+            on.copied={
+              @copied.push(shredded.letter)
+              wipe()
+            }
+            on.opened={wipe()}
             on.edit={open_form(Draft.of(shredded.letter))}
-            on.restart={open_form(blank_draft())}
+            on.restart={await write_another(shredded.letter)}
           />
         } else {
           <h1>"Write a letter"</h1>
@@ -82,7 +96,16 @@ pub view Write() {
   </Frame>
 }
 
-view Send(shredded: Shredded, on.taken, on.edit, on.restart) {
+fn agrees_to_lose_note() -> Bool {
+  await dialog.confirm(
+    "Give up this note?",
+    detail: "You haven’t copied its link, so it will be gone for good.",
+    accept: "Write another",
+    is_destructive: true,
+  )
+}
+
+view Send(shredded: Shredded, on.copied, on.opened, on.edit, on.restart) {
   var notice = ""
   var this_page: Text = window.location.href.cut('#').0
 
@@ -93,12 +116,20 @@ view Send(shredded: Shredded, on.taken, on.edit, on.restart) {
     skip if running
 
     is_copied = await Clipboard.write(@link)
-    if is_copied { on.taken() }
+    if is_copied { on.copied() }
     @notice = if is_copied {
       "Copied. Now paste it to your friend."
     } else {
       "This browser wouldn’t copy it, so select the link and copy it yourself."
     }
+  }
+
+  // Part of a link is no use, so this copies all of it, whatever is selected.
+  fn copy_by_hand(event: TextEvent) {
+    clipboard = browser.event_of(event.handle)?.as<ClipboardEvent>()?.clipboard_data else return
+    clipboard.set_data("text/plain", @link)
+    event.prevent_default()
+    on.copied()
   }
 
   <h1>"Shredded!"</h1>
@@ -108,14 +139,14 @@ view Send(shredded: Shredded, on.taken, on.edit, on.restart) {
   </p>
   <label>
     "Link"
-    <input readonly value={@link} on.copy={on.taken()}/>
+    <input readonly value={@link} on.copy={copy_by_hand(event)}/>
     <small>"The letter is inside the link, so anyone who has the link can read it."</small>
   </label>
   <button class="primary" autofocus on.click={copy_link()}>
     <Icon name={icons.link}/>"Copy the link"
   </button>
   <div class="others">
-    <a class="button" href={@address} on.click={on.taken()}>"Mend it here"</a>
+    <a class="button" href={@address} on.click={on.opened()}>"Mend it here"</a>
     <button on.click={on.edit()}>"Edit the note"</button>
     <button on.click={on.restart()}>"Write another"</button>
   </div>

@@ -65,6 +65,7 @@ test "another letter starts from a blank page" {
   tab.type("Your note", "Boo")
   tab.click("Shred it")
   tab.click("Write another")
+  answer(tab, true)
   expect tab.value("Your note") == "" and alerts(tab) == []
 }
 
@@ -143,7 +144,10 @@ test "once its link is taken or it's given up, a note is gone from the form and 
     :copy_button => tab.click("Copy the link")
     :copy_by_hand => tab.fire_event(css("input[readonly]"), "copy")
     :mend_here => tab.click("Mend it here")
-    :write_another => tab.click("Write another")
+    :write_another => {
+      tab.click("Write another")
+      answer(tab, true)
+    }
   }
 
   expect tab.stored(:session, "riffle.draft")?.contains("Boo") == false
