@@ -50,6 +50,21 @@ test "the par solution can be watched, stopped, and left for another try" {
   expect score(tab) == "Pieces 8 Moves 0 Par 3" and message(tab).starts_with("Slide the scissors")
 }
 
+test "a hint that's asked for again after a reload or a visit to the mailbag counts once" {
+  set_time_limit(120s)
+  tab = open_page()
+  tab.click("Hint")
+  tab.reload()
+  tab.click("Hint")
+  play(tab, "Riffle", 4)
+  tab.click("Hint")
+  tab.click("Mailbag")
+  tab.back()
+  tab.click("Hint")
+  play_all(tab, par_moves[1..])
+  expect verdict(tab) == ["Right on par!", "Mended in 3 moves, with 2 hints. Par is 3."]
+}
+
 test "hints from before starting over aren't counted" {
   tab = open_page()
   tab.click("Hint")
