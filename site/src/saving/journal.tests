@@ -76,3 +76,32 @@ test "two letters that are played by turns both come back as they were left" (st
 
   expect journal.game(game.letter) == game and journal.game(other.letter) == other
 }
+
+type HintStep = ask | play(Shuffle, u8) | undo | start_over | reload
+
+test "a hint is counted once for each stay at a row, whenever the page is reloaded" (steps: List<HintStep>) {
+  set_time_limit(120s)
+  var journal = Journal {}, game = played([])
+  var stay = 0, hinted_stays = Set<Int>()
+  for step in steps {
+    row = copy game.attempt.row
+    match step {
+      :ask => {
+        game.count_hint()
+        journal.record_hints(game)
+        hinted_stays.add(stay)
+      }
+      :play(shuffle, gap) => if game.play(Move { shuffle, gap: gap % 8 }) { expect journal.record(game) }
+      :undo => if game.undo() { expect journal.record(game) }
+      :start_over => {
+        journal.start_over(game.letter)
+        game.start_over()
+        hinted_stays = Set()
+      }
+      :reload => game = json.decode<Journal>(json.encode(journal)).game(game.letter)
+    }
+
+    if game.attempt.row != row { stay += 1 }
+    expect game.hint_count == hinted_stays.size
+  }
+}
