@@ -17,7 +17,7 @@ Slide the scissors to a gap, by dragging or with ← and →. Then choose a card
 - **Cut** swaps the two parts.
 - **Reverse left** and **Reverse right** spin that part around, so it ends up backward and upside down.
 
-**Hint** shows a next move, and the result says how many you took. **Numbers** marks where each strip belongs, and also spells out the row for a screen reader. At the end, your moves are set beside the par solution, which you can watch.
+**Hint** shows a next move, and the result says how many you took. Asking again is free until the row changes, even after a reload. **Numbers** marks where each strip belongs, and also spells out the row for a screen reader. At the end, your moves are set beside the par solution, which you can watch.
 
 **Write a letter** makes a link to send, from a note of up to 240 characters and 10 lines, four papers, and 8 to 24 strips. The letter is inside the link, after the `#`, so it isn't sent to the page's host. It's scrambled but not encrypted, so anyone who has the link can read it. The **Mailbag** has six letters to start with, and keeps each one that you open from a link, with its game and its best finish, until you throw it away. It shows the 12 friends' letters that were opened or played last, and **Show older** adds the next 12. If the browser's storage is full, the page says so, and drops nothing to make room.
 
@@ -51,8 +51,9 @@ These hold for the game that the page keeps (play/game.stet, saving/journal.stet
 - **A game keeps its tape** until it's started over, and no handler starts one over unless the letter is mended or the solver has agreed.
 - **No letter leaves the saved mailbag** except by Throw away, after a yes, and that takes just the one letter.
 - **No save takes tape from a saved game,** however far behind its tab is, and a save is refused only if it would. The exceptions are Start over, after a yes, and Try again, if the saved game is mended.
-- **A saved game comes back just as it was,** with its moves, its tape and its count of hints. Saving it keeps the letter's best finish and puts the letter first. Every other letter stays as it was, in the same order.
+- **A saved game comes back just as it was,** with its moves, its tape, its count of hints, and whether this row has had one. Saving it keeps the letter's best finish and puts the letter first. Every other letter stays as it was, in the same order.
 - The list of friends' letters is the first of them in that order, as many as are asked for. That the screen asks for 12 more at each press is only tested.
+- **A hint is counted once** until the row changes, and the next one after that is counted too.
 - Saving a hint never changes the saved moves.
 
 And outside the game:

@@ -9,6 +9,8 @@ pub type Game {
   pub readonly puzzle: Puzzle,
   pub readonly attempt: Attempt,
   pub readonly hint_count: Int,
+  // Whether a hint has been counted since the row last changed.
+  pub readonly is_hinted: Bool,
 }
   // The solver and par both start from the row that this letter is shredded into.
   claim @puzzle == @letter.shred()
@@ -16,17 +18,25 @@ pub type Game {
   claim every method { @letter == old @letter }
   // Taped strips never separate. Starting over deals a fresh copy of the letter.
   claim every method except [start_over, try_again] { @attempt.row.has_tape_of(old @attempt.row) }
+  // Once a hint has been counted, asking again is free until the row changes, and no longer.
+  claim every method except [start_over, try_again] {
+    if @attempt.row != old @attempt.row {
+      not @is_hinted
+    } else if old @is_hinted {
+      @is_hinted and @hint_count == old @hint_count
+    }
+  }
 
 // Moves that can't all be played give a fresh start.
-pub fn Game.resumed(letter: Letter, moves: [Move], hint_count: Int) -> Game {
-  claim result.letter == letter and result.hint_count == hint_count
+pub fn Game.resumed(letter: Letter, moves: [Move], hint_count: Int, is_hinted: Bool) -> Game {
+  claim result.letter == letter and result.hint_count == hint_count and result.is_hinted == is_hinted
   claim result.attempt.moves() == moves or result.attempt.turns.is_empty()
   claim every played: Attempt {
     if played.is_run_of(result.puzzle.start(), moves) { result.attempt == played }
   }
 
   puzzle = letter.shred()
-  Game { letter, puzzle, attempt: puzzle.resumed(moves), hint_count }
+  Game { letter, puzzle, attempt: puzzle.resumed(moves), hint_count, is_hinted }
 }
 
 pub fn Game.play(edit self, move: Move) -> Bool {
@@ -34,7 +44,9 @@ pub fn Game.play(edit self, move: Move) -> Bool {
   claim if result { @attempt.moves() == old @attempt.moves() + [move] } else { self == old self }
   claim @hint_count == old @hint_count
 
-  @attempt.play(move)
+  if not @attempt.play(move) { return false }
+  @is_hinted = false
+  true
 }
 
 pub fn Game.undo(edit self) -> Bool {
@@ -47,20 +59,25 @@ pub fn Game.undo(edit self) -> Bool {
 
   claim @hint_count == old @hint_count
 
-  @attempt.undo()
+  if not @attempt.undo() { return false }
+  @is_hinted = false
+  true
 }
 
 pub fn Game.count_hint(edit self) {
-  claim @attempt == old @attempt and @hint_count == old @hint_count + 1
+  claim @attempt == old @attempt and @is_hinted
+  claim if not old @is_hinted { @hint_count == old @hint_count + 1 }
 
-  @hint_count += 1
+  if not @is_hinted { @hint_count += 1 }
+  @is_hinted = true
 }
 
 pub fn Game.start_over(edit self) {
-  claim @attempt.turns.is_empty() and @hint_count == 0
+  claim @attempt.turns.is_empty() and @hint_count == 0 and not @is_hinted
 
   @attempt = Attempt(@puzzle.start())
   @hint_count = 0
+  @is_hinted = false
 }
 
 // A mended letter can be started over without asking.

@@ -69,11 +69,10 @@ pub helper session(letter: Letter) {
     }
   }
 
-  // Asking again for the same hint costs nothing.
   pub fn ask_for_hint() {
     if play.running or @row.is_whole() { return }
     move = @guide.next_move(@row) else panic("every row that isn't whole has a hint")
-    if @hint is none { @kept.count_hint() }
+    @kept.count_hint()
     @hint = move
     @message = words.hint(move)
     move_scissors(move.gap)

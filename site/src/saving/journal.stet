@@ -11,8 +11,11 @@ pub data Entry {
   code: Text,
   moves: List<Move> = [],
   hint_count: Int = 0,
+  is_hinted: Bool = false,
   fewest_moves: Int? = none,
 }
+
+Entry is Json { omits_defaults = true }
 
 // The letter that was opened or played last comes first.
 pub type Journal { entries: List<Entry> = [] }
@@ -40,7 +43,7 @@ pub fn Journal.entry(self, letter: Letter) -> Entry {
 
 pub fn Journal.game(self, letter: Letter) -> Game {
   entry = @entry(letter)
-  Game.resumed(letter, entry.moves, entry.hint_count)
+  Game.resumed(letter, entry.moves, entry.hint_count, entry.is_hinted)
 }
 
 // Gives false if the saved game has tape that this one lacks, because another tab is ahead.
@@ -56,6 +59,7 @@ pub fn Journal.record(edit self, game: Game) -> Bool {
   claim if result {
     @entry(game.letter).moves == game.attempt.moves()
       and @entry(game.letter).hint_count == game.hint_count
+      and @entry(game.letter).is_hinted == game.is_hinted
   }
 
   // The best finish is the shortest that there has been.
@@ -97,7 +101,7 @@ pub fn Journal.record_hints(edit self, game: Game) {
   spec is_up_to_date = old @entry(game.letter).moves == game.attempt.moves()
   claim @entry(game.letter).moves == old @entry(game.letter).moves
   claim if is_up_to_date {
-    @entry(game.letter).hint_count == game.hint_count
+    @entry(game.letter).hint_count == game.hint_count and @entry(game.letter).is_hinted == game.is_hinted
   } else {
     self == old self
   }
@@ -106,7 +110,7 @@ pub fn Journal.record_hints(edit self, game: Game) {
 }
 
 fn Entry.updated(self, game: Game) -> Entry {
-  var entry = Entry { ..self, moves: game.attempt.moves(), hint_count: game.hint_count }
+  var entry = Entry { ..self, moves: game.attempt.moves(), hint_count: game.hint_count, is_hinted: game.is_hinted }
   if game.attempt.row.is_whole() {
     entry.fewest_moves = min(entry.moves.size, @fewest_moves else entry.moves.size)
   }
@@ -132,6 +136,7 @@ pub fn Journal.start_over(edit self, letter: Letter) {
     if entry.code != code { continue }
     entry.moves = []
     entry.hint_count = 0
+    entry.is_hinted = false
   }
 }
 
