@@ -21,6 +21,13 @@ test "a link that has been sent deals the same row in the browser" {
       + "Right: 8 upside down, 5, 2, 12, 7, 11 upside down."
 }
 
+test "a link that was sent with only a zero-width space still opens, and stays in the mailbag" {
+  tab = open_page("/#letter=ohFk-hF2tQXMqmFn8pI")
+  expect score(tab) == "Pieces 8 Moves 0 Par 3"
+  tab.click("Mailbag")
+  expect tab.texts(css("[aria-label='From your friends'] small")) == ["Gentle, 8 strips, par 3"]
+}
+
 test "an address that the page doesn't know is taken for a damaged link" {
   expect open_page("/#lett").texts(css("h1")) == ["This letter was damaged in the post"]
 }

@@ -38,6 +38,20 @@ test "a note that's blank or too long isn't shredded, and isn't lost" {
   expect tab.value("Your note") == "é".repeat(243)
 }
 
+test "a note that can't be seen is treated as a blank one, but a joined emoji is shredded" {
+  set_time_limit(120s)
+  tab = open_page("/#write")
+  tab.paste("Your note", each("\u{200b}", "\u{200d} \u{2060}"))
+  expect alerts(tab) == []
+  tab.click("Shred it")
+  expect alerts(tab) == ["Write a few words first."]
+
+  tab.type("Your note", "")
+  tab.paste("Your note", "👨\u{200d}👩\u{200d}👧")
+  tab.click("Shred it")
+  expect tab.texts(css("h1")) == ["Shredded!"]
+}
+
 test "a half-written note outlasts a look at another screen" {
   tab = open_page("/#write")
   tab.type("Your note", "Dear Sam")
