@@ -26,6 +26,7 @@ Slide the scissors to a gap, by dragging or with ← and →. Then choose a card
 - "The right way around" means that the two edges of one cut touch. So neighbors that are both upside down are taped too, and a letter that comes together upside down counts as mended.
 - Since taped strips never separate, Undo only takes back a move that taped nothing. Start over gives a fresh copy, shredded the same way.
 - Par is the shorter of the solution that the shredder planted and one that a search found. It may not be the shortest there is.
+- A note is refused as blank if it has only spaces and what Unicode calls default ignorable characters, such as zero-width spaces and joiners. They're welcome among visible ones. The rule doesn't look at what's drawn, so a note of some other character that leaves no ink, such as a control character or the blank Braille pattern U+2800, is still shredded. Links that were sent before this rule still open.
 - A note that's being written stays in its tab, through reloads and other screens, and through shredding. It's wiped once its link is copied or opened by Mend it here, so that the next person at the device doesn't find it. It also goes when the tab is closed. The page can't tell if the link is taken some other way, such as from Mend it here's right-click menu, and then the note stays.
 - Write another gives the note up, and asks first unless that very link has been copied. Copying from the link's field takes the whole link, whatever is selected. A reload forgets which links were copied, so the page then asks again.
 - A move counts when its pieces land, about a second after it's chosen, so leaving or reloading in between drops it.
@@ -75,7 +76,7 @@ The compiler also checks that the page sends nothing over the network, that only
 
 - That the shredder always finds a puzzle, with as many strips as were chosen, and that following the hints always mends the letter. The search behind them is tried on every row of up to five pieces, and on a sample of longer ones.
 - That links already sent, and games already saved, still give the same rows. The tests pin twelve links, which cover every size and paper, as well as the mailbag, a checksum of 400 more rows, and one saved game.
-- That a damaged link is refused.
+- That a damaged link is refused, and so is a blank note.
 - That a note is kept while it's being written, and wiped in the ways given above, and that Write another asks when it should.
 - That opening a letter saves it, and that full storage costs none of those that were saved.
 - That a note fits its paper, that each paragraph runs the way its first letter does, and that no strip jumps or goes missing in an animation.

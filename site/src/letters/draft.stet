@@ -26,24 +26,33 @@ pub fn Draft.of(letter: Letter) -> Draft {
   }
 }
 
-pub fn Draft.chars_left(self) -> Int { max_note_chars - unicode.trim(@note).char_count() }
+// This rule is the draft's and not Note's, since links that were sent before it still have to open.
+pub fn Draft.is_blank(self) -> Bool {
+  @note.chars.all(char => char.is_space() or unicode.is_default_ignorable(char))
+}
+
+fn Draft.trimmed_note(self) -> Str {
+  if @is_blank() { "" } else { unicode.trim(@note) }
+}
+
+pub fn Draft.chars_left(self) -> Int { max_note_chars - @trimmed_note().char_count() }
 
 pub fn Draft.problem(self) -> Text? {
   if Sender.of(unicode.trim(@sender)) is none {
     return "Sign it in {max_sender_chars} characters or fewer."
   }
 
-  note_problem(unicode.trim(@note))
+  note_problem(@trimmed_note())
 }
 
 pub fn Draft.finished(self) -> Letter? {
-  @with_words(try Note.of(unicode.trim(@note)), try Sender.of(unicode.trim(@sender)))
+  @with_words(try Note.of(@trimmed_note()), try Sender.of(unicode.trim(@sender)))
 }
 
 // As much of the draft as fits on the paper.
 pub fn Draft.preview(self) -> Letter {
   if @finished() is some(letter) { return letter }
-  lines = first_chars(unicode.trim(@note), max_note_chars).lines()
+  lines = first_chars(@trimmed_note(), max_note_chars).lines()
   note =
     Note.of(lines[..min(lines.size, max_note_lines)].join("\n")) else "Your note will appear here."
   @with_words(note, Sender.of(unicode.trim(@sender)) else "")

@@ -5,7 +5,7 @@ import /site/src/letters/letter { Letter, Level, Paper, max_sender_chars }
 pub view DraftForm(edit draft: Draft, on.finish: Letter) {
   // Nobody is scolded for a blank note until they try to shred it.
   var has_tried = false
-  live problem = if @has_tried or not @draft.note.is_blank() { @draft.problem() } else { none }
+  live problem = if @has_tried or not @draft.is_blank() { @draft.problem() } else { none }
 
   fn submit() {
     @has_tried = true
