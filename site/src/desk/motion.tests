@@ -1,3 +1,4 @@
+import /site/src/letters/mailbag { mailbag }
 import /site/src/rules/moves { Move, Shuffle }
 import /site/src/rules/shredder
 
@@ -45,4 +46,27 @@ test "shredding starts from the letter as it was written, and ends at the puzzle
   uncut = List.filled_by(12, strip => (strip * 100 - 550, 0, true))
   expect strip_positions(Motion.shred(row).scene_at(0.0)) == uncut
   expect strip_positions(Motion.shred(row).scene_at(1.0)) == strip_positions(scene.resting(row))
+}
+
+fn expect_pieces_of(row: Row, motion: Motion) {
+  for step in 0..=20 {
+    picture = motion.scene_at(F64(step) / 20.0)
+    expect picture.strip_count == row.strip_count
+    expect picture.placed.map(place => place.piece).sorted_by(piece => piece.first)
+      == row.pieces.sorted_by(piece => piece.first)
+  }
+}
+
+test "at each size, every motion carries just the row's pieces, and lands them in place" {
+  set_time_limit(120s)
+  solution = each(mailbag).shred().solution
+  expect_pieces_of(solution.start, :shred(solution.start))
+  expect_pieces_of(solution.row, :celebrate(solution.row))
+  for turn in solution.turns {
+    expect_pieces_of(turn.before, :deal(turn.before, turn.move.gap))
+    expect_pieces_of(turn.before, :shuffle(turn))
+    expect_pieces_of(turn.after, :tape(turn))
+    expect strip_positions(Motion.shuffle(turn).scene_at(1.0))
+      == strip_positions(Motion.tape(turn).scene_at(0.0))
+  }
 }
