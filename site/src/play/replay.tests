@@ -1,0 +1,52 @@
+import test_tabs { BrowserTab, becomes_true, wait }
+import /site/src/desk/reading { Original, Picture, open_letter, spelled }
+import /site/src/letters/letter { Letter }
+import /site/src/letters/mailbag { mailbag }
+import /site/src/steps { board, message, play }
+
+with test_tabs
+
+fn watch_par_solution(letter: Letter) -> BrowserTab {
+  tab = open_letter(letter)
+  for move in letter.shred().solution.moves() { play(tab, move.shuffle.label, move.gap) }
+  tab.click("Watch the par solution")
+  tab
+}
+
+fn is_showing(tab: BrowserTab, move_number: Int) -> Bool {
+  message(tab).starts_with("Par move {move_number} of")
+}
+
+test "Aunt Bea's par solution shows the taped pieces before each move, and as it lands" {
+  set_time_limit(120s)
+  original = Original(mailbag[0])
+  tab = watch_par_solution(mailbag[0])
+  picture = Picture(tab, board())
+  for i, (before, after) in [
+    ("6 2 4 1 | 7 3 8 5", "6-7 2-3-4 8 1 | 5"),
+    ("6-7 2-3-4 8 | 1 5", "1 5-6-7 2-3-4 | 8"),
+    ("1 5-6-7 | 2-3-4 8", "1-2-3-4-5-6-7-8"),
+  ] {
+    expect becomes_true(10s, () => is_showing(tab, i + 1))
+    expect original.row_in(picture) == before
+    wait(2s)
+    expect becomes_true(2s, () => original.row_in(picture) == after) and is_showing(tab, i + 1)
+  }
+}
+
+test "at each size, every par move is shown on the row that the moves before it have taped" {
+  set_time_limit(120s)
+  letter = each(mailbag[1], mailbag[2], mailbag[4], mailbag[5])
+  original = Original(letter)
+  tab = watch_par_solution(letter)
+  picture = Picture(tab, board())
+  for i, turn in letter.shred().solution.turns {
+    expected = spelled(turn.before.pieces, gap: turn.move.gap)
+    expect becomes_true(10s, () => is_showing(tab, i + 1))
+    expect original.row_in(picture) == expected
+
+    // The pause is over, and this is the move's first frame.
+    wait(1200ms)
+    expect original.row_in(picture) == expected
+  }
+}
