@@ -14,7 +14,10 @@ test "the writer and the solver are both shown every strip of the paper, at each
     (mailbag[0], "6 2 4 1 | 7 3 8 5"),
     (mailbag[2], "4' 10' 6' 3' 8' 5 | 1 7 11' 9' 12' 2'"),
     (mailbag[4], "11 2 6' 3' 14 13 5' 15' | 10' 1 8' 4' 9 12 7' 16'"),
-    (mailbag[5], "12 22' 23' 9' 14 21 7' 3' 1' 20 4 8' | 5' 17' 2' 11' 13 15 19' 6' 24' 10' 16 18'"),
+    (
+      mailbag[5],
+      "12 22' 23' 9' 14 21 7' 3' 1' 20 4 8' | 5' 17' 2' 11' 13 15 19' 6' 24' 10' 16 18'",
+    ),
   )
   original = Original(letter)
   expect original.row_in(Picture(open_letter(letter), board())) == expected

@@ -29,7 +29,9 @@ pub type Game {
 
 // Moves that can't all be played give a fresh start.
 pub fn Game.resumed(letter: Letter, moves: [Move], hint_count: Int, is_hinted: Bool) -> Game {
-  claim result.letter == letter and result.hint_count == hint_count and result.is_hinted == is_hinted
+  claim result.letter == letter
+    and result.hint_count == hint_count
+    and result.is_hinted == is_hinted
   claim result.attempt.moves() == moves or result.attempt.turns.is_empty()
   claim every played: Attempt {
     if played.is_run_of(result.puzzle.start(), moves) { result.attempt == played }

@@ -88,7 +88,9 @@ pub fn Journal.record(edit self, game: Game) -> Bool {
   }
 
   prove every other: Letter {
-    if other != game.letter and @entry(other) returns now and (old self).entry(other) returns before {
+    if other != game.letter
+        and @entry(other) returns now
+        and (old self).entry(other) returns before {
       now == before
     }
   }
@@ -101,7 +103,8 @@ pub fn Journal.record_hints(edit self, game: Game) {
   spec is_up_to_date = old @entry(game.letter).moves == game.attempt.moves()
   claim @entry(game.letter).moves == old @entry(game.letter).moves
   claim if is_up_to_date {
-    @entry(game.letter).hint_count == game.hint_count and @entry(game.letter).is_hinted == game.is_hinted
+    @entry(game.letter).hint_count == game.hint_count
+      and @entry(game.letter).is_hinted == game.is_hinted
   } else {
     self == old self
   }
@@ -110,7 +113,13 @@ pub fn Journal.record_hints(edit self, game: Game) {
 }
 
 fn Entry.updated(self, game: Game) -> Entry {
-  var entry = Entry { ..self, moves: game.attempt.moves(), hint_count: game.hint_count, is_hinted: game.is_hinted }
+  var entry = Entry {
+    ..self,
+    moves: game.attempt.moves(),
+    hint_count: game.hint_count,
+    is_hinted: game.is_hinted,
+  }
+
   if game.attempt.row.is_whole() {
     entry.fewest_moves = min(entry.moves.size, @fewest_moves else entry.moves.size)
   }

@@ -79,7 +79,9 @@ test "two letters that are played by turns both come back as they were left" (st
 
 type HintStep = ask | play(Shuffle, u8) | undo | start_over | reload
 
-test "a hint is counted once for each stay at a row, whenever the page is reloaded" (steps: List<HintStep>) {
+test "a hint is counted once for each stay at a row, whenever the page is reloaded" (
+  steps: List<HintStep>,
+) {
   set_time_limit(120s)
   var journal = Journal {}, game = played([])
   var stay = 0, hinted_stays = Set<Int>()
@@ -91,7 +93,9 @@ test "a hint is counted once for each stay at a row, whenever the page is reload
         journal.record_hints(game)
         hinted_stays.add(stay)
       }
-      :play(shuffle, gap) => if game.play(Move { shuffle, gap: gap % 8 }) { expect journal.record(game) }
+      :play(shuffle, gap) => if game.play(Move { shuffle, gap: gap % 8 }) {
+        expect journal.record(game)
+      }
       :undo => if game.undo() { expect journal.record(game) }
       :start_over => {
         journal.start_over(game.letter)

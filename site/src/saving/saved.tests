@@ -156,7 +156,10 @@ test "a letter keeps its tape when twelve more arrive" {
   address = "/{places.address_of(Letter { ..mailbag[0], sender: "Sam" })}"
   tab = open_page(address)
   play(tab, "Riffle", 4)
-  for i in 1..=12 { tab.visit("/{places.address_of(Letter { ..mailbag[0], note: "{i}" })}") }
+  for i in 1..=12 {
+    tab.visit("/{places.address_of(Letter { ..mailbag[0], note: "{i}" })}")
+  }
+
   tab.visit(address)
   expect score(tab) == "Pieces 5 Moves 1 Par 3"
 }
@@ -164,7 +167,10 @@ test "a letter keeps its tape when twelve more arrive" {
 test "when storage is full, the page warns and drops no letter to make room" {
   set_time_limit(120s)
   tab = open_page("/#write")
-  for i in 1..=13 { tab.visit("/{places.address_of(Letter { ..mailbag[0], note: "{i}" })}") }
+  for i in 1..=13 {
+    tab.visit("/{places.address_of(Letter { ..mailbag[0], note: "{i}" })}")
+  }
+
   kept = tab.stored(:local, "riffle.journal")
   expect tab.count(role(:alert), showing: "saved") == 0
   tab.set_storage_full(true)
@@ -180,7 +186,10 @@ test "when storage is full, the page warns and drops no letter to make room" {
 test "letters that two tabs open by turns are all kept" {
   set_time_limit(120s)
   tabs = [open_page("/#mailbag"), open_page("/#mailbag")]
-  for i in 0..14 { tabs[i % 2].visit("/{places.address_of(Letter { ..mailbag[0], note: "{i}" })}") }
+  for i in 0..14 {
+    tabs[i % 2].visit("/{places.address_of(Letter { ..mailbag[0], note: "{i}" })}")
+  }
+
   for tab in tabs { tab.click("Riffle") }
   wait(5s)
   tabs[0].click("Mailbag")

@@ -33,7 +33,9 @@ pub view Shelf() {
         for letter in mailbag key letter { <li><Envelope letter={letter}/></li> }
       </ul>
       <h2>"From your friends"</h2>
-      <p>"When you open a friend’s link, the letter is kept in this browser until you throw it away."</p>
+      <p>
+        "When you open a friend’s link, the letter is kept in this browser until you throw it away."
+      </p>
       <ul aria-label="From your friends" tabindex="-1">
         for i, letter in @from_friends key letter {
           <li>
