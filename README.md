@@ -82,6 +82,7 @@ The compiler also checks that the page sends nothing over the network, that only
 - That a note fits its paper, that each paragraph runs the way its first letter does, and that no strip jumps or goes missing in an animation.
 - That each strip is drawn once, in its place and the right way up. Tests read the board, the cards, the mailbag's pictures and the writer's back from their pixels, at 8, 12, 16 and 24 strips, and compare each strip with the uncut letter.
 - That the par solution is shown with its tape. The board is read back before each of its moves, at each size.
+- That Numbers marks just the ends of each piece, each with its own strip's number, and is dark and at the bottom if the piece is upside down. The tests learn each number's shape from the starting row.
 - All else that the page shows and does: the figures, par among them, the pointer, the keys, reloading, two tabs at once, and fitting a phone.
 
 The moves and the taping are also tested against a second, plainer version of the rules. How the sounds sound isn't checked at all.

@@ -10,15 +10,18 @@ import /site/src/rules/piece { Piece }
 import /site/src/steps { board, open_page }
 
 // A canvas, measured in the sheet's units from its middle.
-pub type Picture { tab: BrowserTab, canvas: Text, box: BoundingBox, scale: F64 }
+pub type Picture { tab: BrowserTab, canvas: Text, box: BoundingBox, shape: F64, scale: F64 }
 
+// A canvas has a whole number of pixels each way, so its shape isn't quite its box's.
 pub fn Picture.new(tab: BrowserTab, canvas: Str, scale: F64 = 1.0) -> Picture {
-  Picture { tab, canvas, box: tab.bounding_box(canvas), scale }
+  [width, height] = ["width", "height"].filter_map(name => tab.attribute(canvas, name)?.to_float())
+    else panic("the canvas hasn't been painted")
+  Picture { tab, canvas, box: tab.bounding_box(canvas), shape: width / height, scale }
 }
 
 pub fn Picture.color(self, x: F64, y: F64) -> TestColor {
-  unit = @box.width / 1420.0 * @scale
-  @tab.color_at(@canvas, @box.width / 2.0 + x * unit, @box.height / 2.0 + y * unit)
+  unit = @scale / 1420.0
+  @tab.color_at(@canvas, @box.width * (0.5 + x * unit), @box.height * (0.5 + y * unit * @shape))
 }
 
 // Shadows aren't opaque, and this height is between two of the dashes under the scissors.
@@ -35,7 +38,7 @@ fn Picture.swatches(self, middle: F64, strip_width: F64) -> List<TestColor> {
 // In this window, even a card has a few pixels between two of 24 strips.
 pub fn open_large(address: Str) -> BrowserTab {
   tab = open_page("/#lett")
-  tab.resize(890, 1400, pixel_ratio: 2.0)
+  tab.resize(893, 1400, pixel_ratio: 2.0)
   tab.visit(address)
   wait(3s)
   tab
@@ -52,7 +55,7 @@ pub fn open_draft(letter: Letter) -> BrowserTab {
 }
 
 // What each of a letter's strips looks like, both ways up.
-pub type Original { strip_width: F64, looks: List<(Text, List<TestColor>)> }
+pub type Original { pub readonly strip_width: F64, looks: List<(Text, List<TestColor>)> }
 
 // The form shows a draft uncut.
 pub fn Original.new(letter: Letter) -> Original {
@@ -93,7 +96,10 @@ pub fn Original.runs_in(self, picture: Picture) -> List<List<F64>> {
   var runs = List<List<F64>>(), x = -desk_edge
   while x < desk_edge {
     if picture.has_paper(x) {
-      while picture.has_paper(x - 0.5) { x -= 0.5 }
+      for step in [2.0, 1.0, 0.5, 0.25, 0.125] {
+        if picture.has_paper(x - step) { x -= step }
+      }
+
       var run = List<F64>()
       while x < desk_edge and picture.has_paper(x + 2.5) {
         run.push(x + @strip_width / 2.0)
@@ -109,7 +115,8 @@ pub fn Original.runs_in(self, picture: Picture) -> List<List<F64>> {
   runs
 }
 
-// As in "7'-6' 2-3-4 | 8 1 5". Strips count from 1, ' is upside down, and | is where the row is parted.
+// As in "7'-6' 2-3-4 | 8 1 5". Strips count from 1, ' is upside down, and | is where the row is
+// parted.
 pub fn Original.row_in(self, picture: Picture) -> Text {
   var words = List<Text>(), last_middle: F64? = none
   for run in @runs_in(picture) {

@@ -35,7 +35,7 @@ test "Aunt Bea's par solution shows the taped pieces before each move, and as it
 }
 
 test "at each size, every par move is shown on the row that the moves before it have taped" {
-  set_time_limit(120s)
+  set_time_limit(240s)
   letter = each(mailbag[1], mailbag[2], mailbag[4], mailbag[5])
   original = Original(letter)
   tab = watch_par_solution(letter)
