@@ -62,7 +62,9 @@ pub view Write() {
   // Whoever is handed the device next mustn't find the note in the form.
   fn wipe() { @unsent = blank_draft() }
 
-  fn write_another(letter: Letter) {
+  action write_another(letter: Letter) {
+    skip if running
+
     if @copied.has(letter) or await agrees_to_lose_note() { open_form(blank_draft()) }
   }
 
@@ -85,7 +87,7 @@ pub view Write() {
             }
             on.opened={wipe()}
             on.edit={open_form(Draft.of(shredded.letter))}
-            on.restart={await write_another(shredded.letter)}
+            on.restart={write_another(shredded.letter)}
           />
         } else {
           <h1>"Write a letter"</h1>
