@@ -53,8 +53,8 @@ These hold for the game that the page keeps (play/game.stet, saving/journal.stet
 - **No letter leaves the saved mailbag** except by Throw away, after a yes, and that takes just the one letter.
 - **No save takes tape from a saved game,** however far behind its tab is, and a save is refused only if it would. The exceptions are Start over, after a yes, and Try again, if the saved game is mended.
 - **A saved game comes back just as it was,** with its moves, its tape, its count of hints, and whether this row has had one. Saving it keeps the letter's best finish and puts the letter first. Every other letter stays as it was, in the same order.
-- The list of friends' letters is the first of them in that order, as many as are asked for. That the screen asks for 12 more at each press is only tested.
-- **A hint is counted once** until the row changes, and the next one after that is counted too.
+- The friends' letters are listed latest first, with none skipped. That the screen shows 12 of them, and 12 more at each press, is only tested.
+- **A hint is counted once** until the row changes, and the next one after that is counted too. That each press of Hint reaches the count is only tested.
 - Saving a hint never changes the saved moves.
 
 And outside the game:
@@ -68,6 +68,7 @@ The compiler also checks that the page sends nothing over the network, that only
 
 - They say nothing about a call that panics or never ends. In particular, they assume that the shredder finishes.
 - play/keeper.stet holds the page's game. It's only tested that it changes the game by the proved methods alone, saves after each, and takes up the saved game just when a save is refused.
+- The claims about keeping letters are about the methods that change what's saved. It's only tested that saving/saved.stet changes it in no other way. A letter that's first opened while storage is full may not outlast a reload, and if the saved text can't be read, the mailbag starts afresh.
 - A reload brings back the last game that was saved. That can have less tape than this tab had, if storage was full (the page says so) or damaged, if another tab has since started the letter over, or if the letter has been thrown away. A browser has no lock on its storage, so one of two saves that come within a few milliseconds can also be lost.
 - The claims about links are about the code after `#letter=`. Putting it in an address and taking it out again are only tested.
 - The claims about handlers rest on Stet's model of a page, which is experimental.
