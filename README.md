@@ -17,9 +17,17 @@ Slide the scissors to a gap, by dragging or with ← and →. Then choose a card
 - **Cut** swaps the two parts.
 - **Reverse left** and **Reverse right** spin that part around, so it ends up backward and upside down.
 
-**Hint** shows a next move, and the result says how many you took. Asking again is free until the row changes, even after a reload. **Numbers** marks where each strip belongs, and also spells out the row for a screen reader. At the end, your moves are set beside the par solution, which you can watch.
+**Hint** shows a next move, and the result says how many you took. Asking again is free until the row changes, even after a reload. **Numbers** marks where each strip belongs, and also spells out the row for a screen reader. At the end, your moves are set beside the par solution, which you can watch and pause.
 
 **Write a letter** makes a link to send, from a note of up to 240 characters and 10 lines, four papers, and 8 to 24 strips. The letter is inside the link, after the `#`, so it isn't sent to the page's host. It's scrambled but not encrypted, so anyone who has the link can read it. The **Mailbag** has six letters to start with, and keeps each one that you open from a link, with its game and its best finish, until you throw it away. It shows the 12 friends' letters that were opened or played last, and **Show older** adds the next 12. If the browser's storage is full, the page says so, and drops nothing to make room.
+
+## Results
+
+**Send your result,** on a mended letter, asks for a name of up to 30 characters, and remembers it. Its link carries the letter, the name, this finish's moves and count of hints, and whether it was a first try. A finish is a first try unless this browser had already mended the letter, started it over or watched a result for it, in any tab. Any other is marked "retry".
+
+Opening the link plays the moves through from the dealt row, with taping. If they mend the letter, the result is saved, the letter comes first in the mailbag, and its scoreboard opens. Otherwise it's called damaged, and nothing is saved. **Names, hints and first tries are taken on trust:** anyone can make a link that says what they like about those. Opening or watching a result never changes your own moves, tape, hints or best finish.
+
+The **scoreboard** has each name's highest-ranking result, and yours as "You". First tries rank above retries, then fewer moves, then fewer hints, then whichever this browser had first. **Watch** acts a line's moves out. Until you've mended the letter or agreed to watch, the scoreboard shows neither the note nor any move, and Watch asks first. **Remove** takes one friend's line, after a yes. Throw away takes all of a letter's results, and it's then as new.
 
 ## Where the brief was open
 
@@ -31,6 +39,11 @@ Slide the scissors to a gap, by dragging or with ← and →. Then choose a card
 - Write another gives the note up, and asks first unless that very link has been copied. Copying from the link's field takes the whole link, whatever is selected. A reload forgets which links were copied, so the page then asks again.
 - A move counts when its pieces land, about a second after it's chosen, so leaving or reloading in between drops it.
 - Games are saved in the browser. If two tabs play the same letter, the later move's game is the one that's kept, with that tab's count of hints, unless it lacks tape that the saved game has. Then the move is dropped, and that tab takes up the saved game and says so. Undo and Try again count as moves here, and a hint doesn't. Start over asks first, and gives up the saved game whichever tab made it.
+- A name is trimmed, is blank by the rule for notes, and has its characters counted as a note's are. Names are matched exactly, so "Ann" and "ann" are two friends. A friend may be called "You", and so gets a friend's line, as does your own link if you open it. A link whose name the form would have refused is damaged.
+- Once a result is saved, the address becomes the scoreboard's own, so that a reload or Back doesn't bring back a line that was removed. Opening the result's link again does. Looking at a scoreboard doesn't move its letter in the mailbag.
+- Whether a finish is a first try is settled as its last move lands, so watching a result afterward doesn't change it. Only the finish that's on the board can be sent.
+- A letter that was saved before there were results is past its first try only if it has a best finish, and its saved game, if mended, is a retry.
+- Results are stored apart from games, so even a tab that still runs the page from before results can't save over them. A finish in such a tab is a retry. Its Start over doesn't end a first try, and its Throw away leaves the results.
 
 ## The rules it keeps
 
