@@ -6,6 +6,7 @@ import ./scene { Scene }
 pub helper animator() {
   var current: Motion? = none
   var progress = 0.0
+  pub var is_paused = false
 
   pub live picture: Scene? = @current.map(motion => motion.scene_at(@progress))
 
@@ -18,17 +19,28 @@ pub helper animator() {
       if prefers_stillness() { continue }
       @current = motion
       @progress = 0.0
-      began = await Window.next_frame()
+      var began = await Window.next_frame()
       while @progress < 1.0 {
         now = await Window.next_frame()
-        @progress = min((now - began) / motion.milliseconds(), 1.0)
+        if @is_paused {
+          await until not @is_paused
+          resumed = await Window.next_frame()
+          began = resumed - @progress * motion.milliseconds()
+        } else {
+          @progress = min((now - began) / motion.milliseconds(), 1.0)
+        }
       }
     }
 
     @current = none
   }
 
-  pub fn stop() { start([]) }
+  pub fn toggle_pause() { @is_paused = not @is_paused }
+
+  pub fn stop() {
+    @is_paused = false
+    start([])
+  }
 
   pub fn finished() { await until @current is none }
 }

@@ -16,7 +16,7 @@ pub view Play(letter: Letter) {
   var listener = shortcuts.Listener()
 
   live game = session(letter)
-  live par_replay = replay(@game.puzzle.solution)
+  live par_replay = replay()
   live message = match @par_replay.position {
     some(position) => words.replaying(@game.puzzle.solution, position)
     none => @game.message

@@ -1,4 +1,4 @@
-import test_tabs { BrowserTab, becomes_true, wait }
+import test_tabs { BrowserTab, TestColor, becomes_true, wait }
 import /site/src/desk/reading { Original, Picture, open_letter, spelled }
 import /site/src/letters/letter { Letter }
 import /site/src/letters/mailbag { mailbag }
@@ -49,4 +49,34 @@ test "at each size, every par move is shown on the row that the moves before it 
     wait(1200ms)
     expect original.row_in(picture) == expected
   }
+}
+
+test "the par solution can be paused before a move or in the middle of one, and goes on from there" {
+  set_time_limit(120s)
+  original = Original(mailbag[0])
+  tab = watch_par_solution(mailbag[0])
+  picture = Picture(tab, board())
+  tab.click("Pause")
+  wait(20s)
+  expect original.row_in(picture) == "6 2 4 1 | 7 3 8 5" and is_showing(tab, 1)
+  at_rest = colors_across(picture)
+
+  tab.click("Go on")
+  wait(700ms)
+  tab.click("Pause")
+  in_the_air = colors_across(picture)
+  wait(20s)
+  expect in_the_air != at_rest and colors_across(picture) == in_the_air and is_showing(tab, 1)
+
+  // It goes on by one frame, and doesn't make up for the time that it stood still.
+  tab.click("Go on")
+  wait(340ms)
+  expect colors_across(picture) != in_the_air and original.row_in(picture) != "6-7 2-3-4 8 1 | 5"
+  expect becomes_true(2s, () => original.row_in(picture) == "6-7 2-3-4 8 1 | 5")
+  expect becomes_true(10s, () => is_showing(tab, 2))
+  expect original.row_in(picture) == "6-7 2-3-4 8 | 1 5"
+}
+
+fn colors_across(picture: Picture) -> List<TestColor> {
+  List.filled_by(24, i => picture.color(F64(i) * 50.0 - 575.0, 20.0))
 }

@@ -4,7 +4,7 @@ import /site/src/letters/letter { Letter }
 import /site/src/letters/mailbag { mailbag }
 import /site/src/places
 import /site/src/rules/attempt { Attempt }
-import ./replay { replay }
+import ./replay { PauseButton, replay }
 import ./session { session }
 import ./words
 
@@ -39,7 +39,13 @@ view Onward(letter: Letter) {
 
 pub view ResultTools(game: session, par_replay: replay) {
   <button
-    on.click={if par_replay.position is none { par_replay.start() } else { par_replay.stop() }}
+    on.click={
+      if par_replay.position is none {
+        par_replay.start(game.puzzle.solution)
+      } else {
+        par_replay.stop()
+      }
+    }
   >
     if par_replay.position is none {
       <Icon name={icons.play}/>"Watch the par solution"
@@ -47,6 +53,7 @@ pub view ResultTools(game: session, par_replay: replay) {
       <Icon name={icons.square}/>"Stop watching"
     }
   </button>
+  if par_replay.position is not none { <PauseButton showing={par_replay}/> }
   <button
     on.click={
       par_replay.stop()

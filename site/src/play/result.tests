@@ -50,6 +50,24 @@ test "the par solution can be watched, stopped, and left for another try" {
   expect score(tab) == "Pieces 8 Moves 0 Par 3" and message(tab).starts_with("Slide the scissors")
 }
 
+test "a par solution that's stopped while it's paused plays right through the next time" {
+  set_time_limit(120s)
+  tab = open_page()
+  play_all(tab, par_moves)
+  expect not tab.is_visible("Pause")
+  tab.click("Watch the par solution")
+  wait(2s)
+  tab.click("Pause")
+  expect tab.is_focused("Go on")
+  tab.click("Stop watching")
+  expect message(tab) == "The letter is whole again." and not tab.is_visible("Go on")
+
+  tab.click("Watch the par solution")
+  expect tab.is_visible("Pause")
+  wait(15s)
+  expect message(tab) == "The letter is whole again." and not tab.is_visible("Pause")
+}
+
 test "a hint that's asked for again after a reload or a visit to the mailbag counts once" {
   set_time_limit(120s)
   tab = open_page()
