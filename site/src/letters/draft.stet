@@ -2,7 +2,7 @@
 import json { Json }
 import unicode
 import ./letter {
-  Letter, Level, Note, Paper, Sender, max_note_chars, max_note_lines, max_sender_chars,
+  Letter, Level, Note, Paper, Sender, looks_blank, max_note_chars, max_note_lines, max_sender_chars,
   note_problem,
 }
 
@@ -27,9 +27,7 @@ pub fn Draft.of(letter: Letter) -> Draft {
 }
 
 // This rule is the draft's and not Note's, since links that were sent before it still have to open.
-pub fn Draft.is_blank(self) -> Bool {
-  @note.chars.all(char => char.is_space() or unicode.is_default_ignorable(char))
-}
+pub fn Draft.is_blank(self) -> Bool { looks_blank(@note) }
 
 fn Draft.trimmed_note(self) -> Str {
   if @is_blank() { "" } else { unicode.trim(@note) }

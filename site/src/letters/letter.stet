@@ -42,6 +42,10 @@ pub fn note_problem(text: Str) -> Text? {
   none
 }
 
+pub fn looks_blank(text: Str) -> Bool {
+  text.chars.all(char => char.is_space() or unicode.is_default_ignorable(char))
+}
+
 pub fn Letter.title(self) -> Text {
   if @sender.is_empty() { "A letter for you" } else { "A letter from {@sender}" }
 }

@@ -8,20 +8,14 @@ import ./letter { Letter, Level, Note, Paper, Sender }
 const seed_size = 4
 const checksum_size = 4
 
-pub fn encode(letter: Letter) -> Text {
-  var code = List<u8>()
-  code.put_be32(letter.seed)
-  code.extend(veiled(with_checksum(body_of(letter)), letter.seed))
-  codec.base64_url(code)
-}
+pub fn encode(letter: Letter) -> Text { sealed(body_of(letter), letter.seed) }
 
 // Gives none for a code that was cut short or altered on its way.
 pub fn decode(code: Str) -> Letter? {
   claim never panics
 
-  bytes = try codec.from_base64_exact(code, codec.base64_url_safe)
-  seed = try bytes.be32(0)
-  letter_in(try without_checksum(veiled(bytes[seed_size..], seed)), seed)
+  (body, seed) = try unsealed(code)
+  letter_in(body, seed)
 }
 
 // A link brings back the letter that was written.
@@ -29,16 +23,10 @@ pub proof fn comes_back(letter: Letter) {
   claim decode(encode(letter)) == letter
 
   body = body_of(letter)
-  checked = with_checksum(body)
-  hidden = veiled(checked, letter.seed)
   prove body[3..][..letter.sender.size] == letter.sender.bytes
   prove body[3..][letter.sender.size..] == letter.note.bytes
   prove letter_in(body, letter.seed) == letter
-  prove without_checksum(checked) == body
-  prove veiled(hidden, letter.seed) == checked
-  bytes = big_endian_bytes(letter.seed, seed_size) + hidden
-  prove codec.from_base64_exact(encode(letter), codec.base64_url_safe) == some(bytes)
-  prove bytes.be32(0) == letter.seed and bytes[seed_size..] == hidden
+  unseals(body, letter.seed)
 }
 
 // Games are saved under their codes, so two letters mustn't share one.
@@ -50,14 +38,14 @@ pub proof fn codes_differ(one: Letter, other: Letter) {
   comes_back(other)
 }
 
-fn body_of(letter: Letter) -> List<u8> {
+pub fn body_of(letter: Letter) -> List<u8> {
   var body: List<u8> = [u8(Int(letter.paper)), u8(Int(letter.level)), u8(letter.sender.size)]
   body.extend(letter.sender)
   body.extend(letter.note)
   body
 }
 
-fn letter_in(body: [u8], seed: u32) -> Letter? {
+pub fn letter_in(body: [u8], seed: u32) -> Letter? {
   [paper, level, sender_size, ..] = body else return none
   words = body[3..]
   if sender_size > words.size { return none }
@@ -68,6 +56,32 @@ fn letter_in(body: [u8], seed: u32) -> Letter? {
     level: try Level.all.get(level),
     seed,
   }
+}
+
+// A result's body is sealed in the same way.
+pub fn sealed(body: [u8], seed: u32) -> Text {
+  var code = List<u8>()
+  code.put_be32(seed)
+  code.extend(veiled(with_checksum(body), seed))
+  codec.base64_url(code)
+}
+
+pub fn unsealed(code: Str) -> (List<u8>, u32)? {
+  bytes = try codec.from_base64_exact(code, codec.base64_url_safe)
+  seed = try bytes.be32(0)
+  (try without_checksum(veiled(bytes[seed_size..], seed)), seed)
+}
+
+pub proof fn unseals(body: List<u8>, seed: u32) {
+  claim unsealed(sealed(body, seed)) == some((body, seed))
+
+  checked = with_checksum(body)
+  hidden = veiled(checked, seed)
+  prove without_checksum(checked) == body
+  prove veiled(hidden, seed) == checked
+  bytes = big_endian_bytes(seed, seed_size) + hidden
+  prove codec.from_base64_exact(sealed(body, seed), codec.base64_url_safe) == some(bytes)
+  prove bytes.be32(0) == seed and bytes[seed_size..] == hidden
 }
 
 fn with_checksum(take bytes: List<u8>) -> List<u8> {

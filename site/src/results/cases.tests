@@ -1,0 +1,29 @@
+// Ways to mend Aunt Bea's letter, and results made from them, for other tests to use.
+import /site/src/letters/mailbag { mailbag }
+import /site/src/rules/moves { Move, Shuffle }
+import ./finish { Finish }
+import ./name { Name }
+import ./report { Report }
+
+pub const way_p = "Riffle 4, Cut 3, Riffle 2"
+pub const way_q = "Cut 3, Riffle 4, Riffle 2"
+pub const way_r = "Cut 1, Riffle 4, Riffle 3, Cut 1"
+pub const way_s = "Riffle 4, Reverse left 2, Reverse right 2, Cut 3, Riffle 2"
+
+pub fn moves_in(way: Str) -> List<Move> {
+  way.split(',').list().filter(step => not step.is_blank()).map(step => {
+    (label, gap) = step.trim().cut_last(' ')
+    Move {
+      shuffle: Shuffle.all.first_where(shuffle => shuffle.label == label) else panic("not a move"),
+      gap: gap?.to_int() else panic("not a gap"),
+    }
+  })
+}
+
+pub fn result_by(name: Name, way: Str, hint_count: Int = 0, is_first_try: Bool = true) -> Report {
+  Report {
+    letter: mailbag[0],
+    name,
+    finish: Finish { moves: moves_in(way), hint_count, is_first_try },
+  }
+}
