@@ -1,0 +1,150 @@
+// One letter's results, and whether this browser is still on its first try at it.
+import /site/src/rules/attempt { Attempt }
+import /site/src/rules/moves { Move }
+import /site/src/rules/puzzle { Puzzle }
+import ./finish { Finish }
+
+pub type Player = you | friend(Text)
+pub data Score { player: Player, finish: Finish }
+
+// A line of the scoreboard. Saved text can say anything, so only playing the moves makes one.
+pub type Line { pub readonly score: Score, pub readonly attempt: Attempt }
+  claim @attempt.is_run_of(@attempt.start, @score.finish.moves) and @attempt.row.is_whole()
+
+pub type Scorecard {
+  // Each player's highest-ranking finish, in the order that this browser had those.
+  pub readonly scores: List<Score> = [],
+  // Whether the letter has been mended here, or given away by watching.
+  pub readonly is_revealed: Bool = false,
+  // Whether the first game has made way for another.
+  is_retrying: Bool = false,
+}
+  claim every method {
+    if old @has_each_player_once() { @has_each_player_once() }
+  }
+  // Nobody's result is lost, except to a better one of their own.
+  claim every method except [remove] { @keeps_scores_of(old self) }
+  // Nobody gets a first try back.
+  claim every method {
+    if @is_on_first_try() { old @is_on_first_try() }
+  }
+
+pub fn Scorecard.new() -> Scorecard {
+  claim result.scores.is_empty() and result.is_on_first_try() and not result.is_revealed
+
+  Scorecard {}
+}
+
+pub fn Scorecard.receive(edit self, name: Str, finish: Finish) {
+  claim is_entered(Score { player: :friend(name), finish }, old @scores, @scores)
+  claim @is_revealed == old @is_revealed and @is_on_first_try() == old @is_on_first_try()
+
+  enter(edit @scores, Score { player: :friend(name), finish })
+}
+
+pub fn Scorecard.remove(edit self, name: Str) {
+  claim @scores == old @scores.filter(score => score.player != :friend(name))
+  claim @is_revealed == old @is_revealed and @is_on_first_try() == old @is_on_first_try()
+
+  @scores.retain(score => score.player != :friend(name))
+}
+
+// This browser has just mended the letter. Gives whether that was a first try.
+pub fn Scorecard.finish(edit self, moves: [Move], hint_count: Int) -> Bool {
+  claim result == old @is_on_first_try()
+  claim @is_revealed and not @is_on_first_try()
+  claim is_entered(your_score(moves, hint_count, result), old @scores, @scores)
+
+  is_first_try = @is_on_first_try()
+  enter(edit @scores, your_score(moves, hint_count, is_first_try))
+  @is_revealed = true
+  @is_retrying = not is_first_try
+  is_first_try
+}
+
+pub fn Scorecard.start_over(edit self) {
+  claim not @is_on_first_try() and @scores == old @scores and @is_revealed == old @is_revealed
+
+  @is_retrying = true
+}
+
+pub fn Scorecard.reveal(edit self) {
+  claim not @is_on_first_try() and @scores == old @scores and @is_revealed
+
+  @is_revealed = true
+}
+
+pub fn Scorecard.is_on_first_try(self) -> Bool { not @is_revealed and not @is_retrying }
+
+// Whether a saved game is the one that was finished on the first try.
+pub fn Scorecard.was_first_try(self, moves: [Move], hint_count: Int) -> Bool {
+  not @is_retrying and @scores.has(your_score(moves, hint_count, true))
+}
+
+// The scores that mend this puzzle, highest first.
+pub fn Scorecard.lines(self, puzzle: Puzzle) -> List<Line> {
+  claim every line in result {
+    line.attempt.start == puzzle.start() and @scores.has(line.score)
+  }
+
+  claim every i in 1..result.size {
+    not result[i].score.finish.outranks(result[i - 1].score.finish)
+  }
+
+  // None is left out, and those that tie stay in the order that they came.
+  claim keeps_ties(
+    result,
+    @scores.filter_map(score => score.played_on(puzzle)),
+    (one, other) => one.score.finish.rank() < other.score.finish.rank(),
+  )
+
+  @scores.filter_map(score => score.played_on(puzzle)).sorted_by(line => line.score.finish.rank())
+}
+
+fn Score.played_on(self, puzzle: Puzzle) -> Line? {
+  claim if result is some(line) { line.score == self and line.attempt.start == puzzle.start() }
+  claim every played: Attempt {
+    if played.is_run_of(puzzle.start(), @finish.moves) and played.row.is_whole() {
+      result is not none
+    }
+  }
+
+  checked = try Puzzle.checked(puzzle.start(), @finish.moves)
+  Line { score: self, attempt: checked.solution }
+}
+
+fn your_score(moves: [Move], hint_count: Int, is_first_try: Bool) -> Score {
+  Score { player: :you, finish: Finish { moves, hint_count, is_first_try } }
+}
+
+fn enter(edit scores: List<Score>, score: Score) {
+  claim is_entered(score, old scores, scores)
+
+  rank = score.finish.rank()
+  if scores.any(held => held.player == score.player and held.finish.rank() <= rank) { return }
+  scores.retain(held => held.player != score.player)
+  scores.push(score)
+}
+
+// A score replaces its player's only by outranking it, and is then the latest to have come.
+spec fn is_entered(score: Score, before: [Score], after: [Score]) -> Bool {
+  if every held in before {
+    held.player != score.player or score.finish.outranks(held.finish)
+  } {
+    after == before.filter(held => held.player != score.player) + [score]
+  } else {
+    after == before
+  }
+}
+
+spec fn Scorecard.has_each_player_once(self) -> Bool {
+  every player: Player { @scores.count(score => score.player == player) <= 1 }
+}
+
+pub spec fn Scorecard.keeps_scores_of(self, earlier: Scorecard) -> Bool {
+  every held in earlier.scores {
+    any score in @scores {
+      score == held or (score.player == held.player and score.finish.outranks(held.finish))
+    }
+  }
+}
