@@ -6,6 +6,6 @@ limits site
 
   // A game reaches storage only from the one var that holds it.
   only site/src/saving/saved may use storage.slot, storage.records, Storage
-  only site/src/play/keeper may use site/src/saving/saved.record, site/src/saving/saved.record_hints, site/src/saving/saved.start_over, site/src/saving/saved.try_again
+  only site/src/play/keeper may use site/src/saving/saved.record, site/src/saving/saved.record_hints, site/src/saving/saved.finish, site/src/saving/saved.start_over, site/src/saving/saved.try_again
 
 ui site/

@@ -2,6 +2,7 @@
 import ./letters/letter { Letter }
 import ./letters/link
 import ./letters/mailbag { mailbag }
+import ./results/report { Report }
 
 pub type Place = reading(Letter) | browsing | writing | damaged_link
 
@@ -14,3 +15,5 @@ pub fn place_at(fragment: Str) -> Place {
 }
 
 pub fn address_of(letter: Letter) -> Href { "#letter={link.encode(letter)}" }
+
+pub fn address_of_result(sent: Report) -> Href { "#result={report.encode(sent)}" }

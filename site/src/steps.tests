@@ -1,5 +1,7 @@
 // Steps that the page tests share.
 import test_tabs { BrowserTab, css, open_blank_tab, wait }
+import ./results/cases { moves_in }
+import ./results/report { Report }
 
 // The first letter in the mailbag starts as 5 1 3 0 6 2 7 4, with every strip upright.
 pub const par_moves: List<(Text, Int)> = [("Riffle", 4), ("Cut", 3), ("Riffle", 2)]
@@ -31,6 +33,27 @@ pub fn play(tab: BrowserTab, label: Str, at: Int) {
 pub fn play_all(tab: BrowserTab, moves: [(Text, Int)]) {
   for (label, at) in moves { play(tab, label, at) }
 }
+
+pub fn play_way(tab: BrowserTab, way: Str) {
+  for move in moves_in(way) { play(tab, move.shuffle.label, move.gap) }
+}
+
+pub fn start_over(tab: BrowserTab) {
+  tab.click("Start over")
+  tab.click(css("dialog button", text: "Start over"))
+}
+
+// Gives the address in the link.
+pub fn send(tab: BrowserTab, name: Str) -> Text {
+  tab.click("Send your result")
+  tab.type("Your name", name)
+  tab.press("enter")
+  link = tab.value(css("input[readonly]"))
+  tab.click("Done")
+  "/#{link.cut('#').1 else ""}"
+}
+
+pub fn report_at(address: Str) -> Report? { report.decode(try address.cut_text("#result=").1) }
 
 pub fn score(tab: BrowserTab) -> Text { tab.texts(css(".score dt, .score dd")).join(" ") }
 

@@ -2,6 +2,7 @@
 // var, and this one only takes it from what was saved and changes it by Game's methods, so what's
 // proved of those holds of the page.
 import /site/src/letters/letter { Letter }
+import /site/src/results/finish { Finish }
 import /site/src/rules/moves { Move }
 import /site/src/saving/saved
 import ./game { Game }
@@ -13,11 +14,22 @@ pub type Outcome = done | refused | overtaken
 pub helper keeper(letter: Letter) {
   pub var game = saved.journal.game(letter)
 
+  // This is settled as the letter is mended, whatever another tab goes on to do.
+  var is_first_try = was_first_try(@game)
+
+  pub live finish: Finish? = if @game.attempt.row.is_whole() {
+    Finish { moves: @game.attempt.moves(), hint_count: @game.hint_count, is_first_try: @is_first_try }
+  } else {
+    none
+  }
+
   // Opening a letter is what puts it in the mailbag.
   task arrive { _ = saved.record(@game) }
 
   pub fn play(move: Move) -> Outcome {
-    if @game.play(move) { save() } else { :refused }
+    if not @game.play(move) { return :refused }
+    if @game.attempt.row.is_whole() { @is_first_try = saved.finish(@game) }
+    save()
   }
 
   pub fn undo() -> Outcome {
@@ -30,13 +42,13 @@ pub helper keeper(letter: Letter) {
   }
 
   pub fn start_over() -> Outcome {
-    saved.start_over(letter)
+    saved.start_over(@game)
     @game.start_over()
     save()
   }
 
   pub fn try_again() -> Outcome {
-    saved.try_again(letter)
+    saved.try_again(@game)
     @game.try_again()
     save()
   }
@@ -44,6 +56,11 @@ pub helper keeper(letter: Letter) {
   fn save() -> Outcome {
     if saved.record(@game) { return :done }
     @game = saved.journal.game(letter)
+    @is_first_try = was_first_try(@game)
     :overtaken
   }
+}
+
+fn was_first_try(game: Game) -> Bool {
+  saved.scores.card(game.letter).was_first_try(game.attempt.moves(), game.hint_count)
 }

@@ -23,6 +23,9 @@
   overflow-y: auto;
 }
 
+.onward { display: flex; flex-wrap: wrap; gap: 0.5rem }
+.onward > * { flex: auto }
+
 h3 {
   margin: 0 0 0.3rem 0.4rem;
   color: var(--faded);

@@ -5,10 +5,13 @@ import /site/src/letters/mailbag { mailbag }
 import /site/src/places
 import /site/src/rules/attempt { Attempt }
 import ./replay { PauseButton, replay }
+import ./send { SendResult }
 import ./session { session }
 import ./words
 
 pub view Result(letter: Letter, game: session, par_replay: replay) {
+  var is_sending = false
+
   live move_count = game.attempt.turns.size
 
   <section class="result" aria-label="Result">
@@ -20,8 +23,14 @@ pub view Result(letter: Letter, game: session, par_replay: replay) {
       <Turns title="Your moves" attempt={game.attempt}/>
       <Turns title="Par solution" attempt={game.puzzle.solution} current={par_replay.position}/>
     </div>
-    <Onward letter={letter}/>
+    <div class="onward">
+      <button on.click={@is_sending = true}><Icon name={icons.send}/>"Send your result"</button>
+      <Onward letter={letter}/>
+    </div>
   </section>
+  if @is_sending and game.finish is some(finish) {
+    <SendResult letter={letter} finish={finish} on.close={@is_sending = false}/>
+  }
 }
 
 view Onward(letter: Letter) {

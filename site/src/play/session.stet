@@ -19,6 +19,7 @@ pub helper session(letter: Letter) {
   pub live puzzle = @kept.game.puzzle
   pub live attempt = @kept.game.attempt
   pub live hint_count = @kept.game.hint_count
+  pub live finish = @kept.finish
 
   pub var sheet = draw_sheet(letter)
   pub var gap = @attempt.row.pieces.size / 2

@@ -1,4 +1,5 @@
 // What the page says about the game.
+import /site/src/results/finish { Finish }
 import /site/src/rules/attempt { Attempt, Turn }
 import /site/src/rules/moves { Move, Shuffle }
 import /site/src/rules/piece { Piece }
@@ -58,6 +59,12 @@ pub fn verdict(move_count: Int, par: Int) -> Text {
 pub fn summary(move_count: Int, par: Int, hint_count: Int) -> Text {
   help = if hint_count == 0 { "" } else { ", with {hint_count.with_noun("hint", "hints")}" }
   "Mended in {move_count.with_noun("move", "moves")}{help}. Par is {par}."
+}
+
+pub fn sending(finish: Finish) -> Text {
+  moves = finish.moves.size.with_noun("move", "moves")
+  hints = finish.hint_count.with_noun("hint", "hints")
+  "{moves} and {hints}, on {if finish.is_first_try { "a first try" } else { "a retry" }}."
 }
 
 pub fn replaying(solution: Attempt, position: Int) -> Text {

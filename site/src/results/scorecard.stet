@@ -1,4 +1,5 @@
 // One letter's results, and whether this browser is still on its first try at it.
+import json { Json }
 import /site/src/rules/attempt { Attempt }
 import /site/src/rules/moves { Move }
 import /site/src/rules/puzzle { Puzzle }
@@ -28,6 +29,10 @@ pub type Scorecard {
   claim every method {
     if @is_on_first_try() { old @is_on_first_try() }
   }
+
+Player is Json
+Score is Json
+pub Scorecard is Json { omits_defaults = true }
 
 pub fn Scorecard.new() -> Scorecard {
   claim result.scores.is_empty() and result.is_on_first_try() and not result.is_revealed
@@ -60,6 +65,20 @@ pub fn Scorecard.finish(edit self, moves: [Move], hint_count: Int) -> Bool {
   @is_revealed = true
   @is_retrying = not is_first_try
   is_first_try
+}
+
+// The letter has been mended before, and this is its saved game. If that's mended and isn't known
+// here, it's from before there were results, and counts as a retry.
+pub fn Scorecard.catch_up(edit self, attempt: Attempt, hint_count: Int) {
+  claim @is_revealed and not @is_on_first_try()
+  claim if attempt.row.is_whole() {
+    is_entered(your_score(attempt.moves(), hint_count, false), old @scores, @scores)
+  } else {
+    @scores == old @scores
+  }
+
+  @is_revealed = true
+  if attempt.row.is_whole() { enter(edit @scores, your_score(attempt.moves(), hint_count, false)) }
 }
 
 pub fn Scorecard.start_over(edit self) {

@@ -151,6 +151,18 @@ test "a letter can be started over, and tried again, while storage is full" {
   expect score(tab) == "Pieces 8 Moves 0 Par 3"
 }
 
+test "a finish while storage is full warns once, and costs this tab none of its unsaved games" {
+  set_time_limit(120s)
+  tab = open_page("/{places.address_of(mailbag[1])}")
+  tab.set_storage_full(true)
+  play(tab, "Riffle", 4)
+  tab.click("Riffle the Shredded Letter")
+  play_all(tab, par_moves)
+  expect tab.count(role(:alert), showing: "saved") == 1
+  tab.click("Mailbag")
+  expect tab.texts(css(".standing"))[..2] == ["Your best: 3 moves", "Under way, in 5 pieces"]
+}
+
 test "a letter keeps its tape when twelve more arrive" {
   set_time_limit(120s)
   address = "/{places.address_of(Letter { ..mailbag[0], sender: "Sam" })}"

@@ -13,7 +13,6 @@
 
 .others { display: flex; flex-wrap: wrap; gap: 0.5rem }
 .others > * { flex: auto; padding-inline: 0.5rem }
-.copied { min-height: 1.5em; color: var(--gold); text-align: center }
 
 @media (min-width: 56rem) {
   .write {

@@ -1,6 +1,5 @@
 // The screen on which a note is written, shredded and sent.
 import browser
-import icons { Icon }
 import widgets/dialog
 import /site/src/art/sheet { draw_sheet }
 import /site/src/desk/animator { animator }
@@ -12,6 +11,7 @@ import /site/src/letters/letter { Letter }
 import /site/src/places
 import /site/src/rules/puzzle { Puzzle }
 import /site/src/saving/saved
+import /site/src/share { ShareLink }
 import ./form { DraftForm }
 
 data Shredded { letter: Letter, puzzle: Puzzle }
@@ -108,49 +108,22 @@ fn agrees_to_lose_note() -> Bool {
 }
 
 view Send(shredded: Shredded, on.copied, on.opened, on.edit, on.restart) {
-  var notice = ""
-  var this_page: Text = window.location.href.cut('#').0
-
   live address = places.address_of(shredded.letter)
-  live link = "{@this_page}{@address}"
-
-  action copy_link() {
-    skip if running
-
-    is_copied = await Clipboard.write(@link)
-    if is_copied { on.copied() }
-    @notice = if is_copied {
-      "Copied. Now paste it to your friend."
-    } else {
-      "This browser wouldn’t copy it, so select the link and copy it yourself."
-    }
-  }
-
-  // Part of a link is no use, so this copies all of it, whatever is selected.
-  fn copy_by_hand(event: TextEvent) {
-    clipboard = browser.event_of(event.handle)?.as<ClipboardEvent>()?.clipboard_data else return
-    clipboard.set_data("text/plain", @link)
-    event.prevent_default()
-    on.copied()
-  }
 
   <h1>"Shredded!"</h1>
   <p>
     "It’s in {shredded.letter.level.strip_count} strips, and par is {shredded.puzzle.par()}. "
     "Send your friend the link, or hand them this device."
   </p>
-  <label>
-    "Link"
-    <input readonly value={@link} on.copy={copy_by_hand(event)}/>
-    <small>"The letter is inside the link, so anyone who has the link can read it."</small>
-  </label>
-  <button class="primary" autofocus on.click={copy_link()}>
-    <Icon name={icons.link}/>"Copy the link"
-  </button>
-  <div class="others">
-    <a class="button" href={@address} on.click={on.opened()}>"Mend it here"</a>
-    <button on.click={on.edit()}>"Edit the note"</button>
-    <button on.click={on.restart()}>"Write another"</button>
-  </div>
-  <p class="copied" role="status">{@notice}</p>
+  <ShareLink
+    address={@address}
+    caution="The letter is inside the link, so anyone who has the link can read it."
+    on.copied={on.copied()}
+  >
+    <div class="others">
+      <a class="button" href={@address} on.click={on.opened()}>"Mend it here"</a>
+      <button on.click={on.edit()}>"Edit the note"</button>
+      <button on.click={on.restart()}>"Write another"</button>
+    </div>
+  </ShareLink>
 }
