@@ -5,6 +5,7 @@ import ./frame { Frame }
 import ./places
 import ./play/game { Game }
 import ./play/play { Play }
+import ./results/scoreboard { Arrival, Scoreboard }
 import ./saving/journal { Journal }
 import ./saving/saved
 import ./shelf/shelf { Shelf }
@@ -31,16 +32,19 @@ live place = places.place_at(router.fragment())
 view Page() {
   match @place {
     :reading(letter) => <Play key={letter} letter={letter}/>
+    :receiving(checked) => <Arrival key={checked.report} checked={checked}/>
+    :comparing(letter) => <Scoreboard key={letter} letter={letter}/>
     :browsing => <Shelf/>
     :writing => <Write/>
-    :damaged_link => <DamagedLink/>
+    :damaged_link => <DamagedLink subject="letter"/>
+    :damaged_result => <DamagedLink subject="result"/>
   }
 }
 
-view DamagedLink() {
+view DamagedLink(subject: Str) {
   <Frame>
     <main class="notice">
-      <h1>"This letter was damaged in the post"</h1>
+      <h1>"This {subject} was damaged in the post"</h1>
       <p>
         "Part of its link is missing or has been changed. Ask your friend to send the whole link again."
       </p>

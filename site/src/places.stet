@@ -2,18 +2,33 @@
 import ./letters/letter { Letter }
 import ./letters/link
 import ./letters/mailbag { mailbag }
-import ./results/report { Report }
+import ./results/report { CheckedReport, Report }
 
-pub type Place = reading(Letter) | browsing | writing | damaged_link
+pub type Place = reading(Letter) | receiving(CheckedReport) | comparing(Letter) | browsing | writing | damaged_link | damaged_result
 
 pub fn place_at(fragment: Str) -> Place {
   if fragment.is_empty() { return :reading(mailbag[0]) }
   if fragment == "mailbag" { return :browsing }
   if fragment == "write" { return :writing }
+  if fragment.starts_with("result") {
+    return :receiving(result_at(fragment) else return :damaged_result)
+  }
+
+  if fragment.strip_prefix("scoreboard=") is some(code) {
+    return :comparing(link.decode(code) else return :damaged_link)
+  }
+
   code = fragment.strip_prefix("letter=") else return :damaged_link
   :reading(link.decode(code) else return :damaged_link)
+}
+
+fn result_at(fragment: Str) -> CheckedReport? {
+  sent = try report.decode(try fragment.strip_prefix("result="))
+  sent.checked()
 }
 
 pub fn address_of(letter: Letter) -> Href { "#letter={link.encode(letter)}" }
 
 pub fn address_of_result(sent: Report) -> Href { "#result={report.encode(sent)}" }
+
+pub fn address_of_scoreboard(letter: Letter) -> Href { "#scoreboard={link.encode(letter)}" }

@@ -1,5 +1,6 @@
 // Steps that the page tests share.
 import test_tabs { BrowserTab, css, open_blank_tab, wait }
+import ./places
 import ./results/cases { moves_in }
 import ./results/report { Report }
 
@@ -54,6 +55,17 @@ pub fn send(tab: BrowserTab, name: Str) -> Text {
 }
 
 pub fn report_at(address: Str) -> Report? { report.decode(try address.cut_text("#result=").1) }
+
+pub fn open_result(tab: BrowserTab, sent: Report) { tab.visit("/{places.address_of_result(sent)}") }
+
+// As in "Ann: 4 moves 1 hint retry". This browser's own line starts with a star.
+pub fn lines(tab: BrowserTab) -> List<Text> {
+  (names, finishes) = (tab.texts(css(".line .name")), tab.texts(css(".line .finish")))
+  own_place = tab.texts(css(".yours .place"))
+  List.filled_by(names.size, i => {
+    "{if own_place.has("{i + 1}") { "*" } else { "" }}{names[i]}: {finishes[i]}"
+  })
+}
 
 pub fn score(tab: BrowserTab) -> Text { tab.texts(css(".score dt, .score dd")).join(" ") }
 

@@ -46,6 +46,17 @@ pub fn Journal.game(self, letter: Letter) -> Game {
   Game.resumed(letter, entry.moves, entry.hint_count, entry.is_hinted)
 }
 
+// Puts the letter first, as opening it does, and changes no game.
+pub fn Journal.bring_forward(edit self, letter: Letter) {
+  spec others = old @entries.filter(entry => entry.code != link.encode(letter))
+  claim @entries == [old @entry(letter)] + others
+  claim every any_letter: Letter { @entry(any_letter) == old @entry(any_letter) }
+
+  entry = @entry(letter)
+  @entries.retain(other => other.code != entry.code)
+  @entries.insert(0, entry)
+}
+
 // Gives false if the saved game has tape that this one lacks, because another tab is ahead.
 pub fn Journal.record(edit self, game: Game) -> Bool {
   claim if (old self).game(game.letter) returns before {

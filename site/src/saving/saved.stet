@@ -3,6 +3,7 @@ import storage
 import /site/src/letters/draft { Draft }
 import /site/src/letters/letter { Letter }
 import /site/src/play/game { Game }
+import /site/src/results/report { CheckedReport }
 import /site/src/rules/puzzle { Puzzle }
 import ./journal { Journal }
 import ./scorebook { Scorebook }
@@ -66,6 +67,13 @@ pub fn catch_up(letter: Letter, puzzle: Puzzle) {
   if entry.fewest_moves is none { return }
   attempt = puzzle.resumed(entry.moves)
   @scores_slot.change(it => it.card_to_change(letter).catch_up(attempt, entry.hint_count))
+}
+
+pub fn receive(checked: CheckedReport) {
+  sent = checked.report
+  @journal_slot.change(it => it.bring_forward(sent.letter))
+  catch_up(sent.letter, checked.puzzle)
+  @scores_slot.change(it => it.card_to_change(sent.letter).receive(sent.name, sent.finish))
 }
 
 pub fn forget(letter: Letter) { @journal_slot.change(it => it.forget(letter)) }

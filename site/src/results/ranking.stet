@@ -1,0 +1,69 @@
+// The scoreboard's table.
+import fields
+import icons { Icon }
+import extra/data_table
+import ./scorecard { Line, Player }
+
+// Each row's cells are drawn from the line at its position.
+data Rung { id: Text, position: Int }
+
+Rung is fields.Fields
+
+pub view Ranking(lines: List<Line>) {
+  live columns = [
+    data_table.column("place", "Place", has_data: false),
+    data_table.column("name", "Name", cell_class: "wrap", has_data: false),
+    data_table.column("finish", "Finish", has_data: false),
+  ]
+  live rungs = List.filled_by(lines.size, position => Rung {
+    id: id_of(lines[position].score.player),
+    position,
+  })
+
+  live table = data_table.table(@rungs, rung => rung.id, @columns, is_paged: false)
+
+  <data_table.Table
+    class="ranking"
+    table={@table}
+    label="Scoreboard"
+    empty="Nobody has a result for this letter yet."
+    cards={false}
+  >
+    // The table's own body would draw only the rows in view, and a screen reader needs them all.
+    view body() {
+      for rung in @rungs key rung.id {
+        line = lines.get(rung.position) else continue
+        <Standing place={rung.position + 1} line={line}/>
+      }
+    }
+  </data_table.Table>
+}
+
+fn id_of(player: Player) -> Text {
+  match player {
+    :you => "you"
+    :friend(name) => "friend {name}"
+  }
+}
+
+view Standing(place: Int, line: Line) {
+  live finish = line.score.finish
+
+  <tr class="line" class.yours={line.score.player == :you}>
+    <td class="place"><span>{place}</span></td>
+    <td class="name" aria-label={if line.score.player == :you { "You, in this browser" }}>
+      match line.score.player {
+        :you => <span class="you">
+          <Icon name={icons.user_round}/>"You"
+        </span>
+        :friend(name) => <bdi>{name}</bdi>
+      }
+    </td>
+    <td class="finish">
+      <strong>{@finish.moves.size.with_noun("move", "moves")}</strong>
+      " "
+      <span>{@finish.hint_count.with_noun("hint", "hints")}</span>
+      if not @finish.is_first_try { " " <span class="retry">"retry"</span> }
+    </td>
+  </tr>
+}

@@ -1,0 +1,186 @@
+import test_tabs { BrowserTab, css, role, wait }
+import /site/src/letters/link
+import /site/src/letters/mailbag { mailbag }
+import /site/src/steps {
+  board, lines, open_page, open_result, play_way, report_at, score, send, start_over,
+}
+import ./cases { moves_in, result_by, way_p, way_q, way_r, way_s }
+import ./report { Report }
+
+with test_tabs
+
+test "a result that's sent from one browser is the one line of another's scoreboard" {
+  set_time_limit(120s)
+  ann = open_page(browser: "ann")
+  ann.click("Hint")
+  play_way(ann, way_r)
+  address = send(ann, " Ann ")
+  tab = open_page(address)
+  tab.visit(address)
+  expect tab.texts(css("hgroup > *")) == ["A letter from Aunt Bea", "Scoreboard · Par 3"]
+  expect lines(tab) == ["Ann: 4 moves 1 hint"]
+  tab.reload()
+  expect lines(tab) == ["Ann: 4 moves 1 hint"]
+  tab.click("Go to your game")
+  expect score(tab) == "Pieces 8 Moves 0 Par 3"
+}
+
+fn names(tab: BrowserTab) -> Text { lines(tab).map(line => "{line.cut(':').0}").join(" ") }
+
+test "first tries come first, then fewer moves, fewer hints and whichever came first" {
+  set_time_limit(120s)
+  tab = open_page("/#lett")
+  open_result(tab, result_by("Dee", way_p, is_first_try: false))
+  open_result(tab, result_by("Ann", way_r, hint_count: 1))
+  open_result(tab, result_by("Bo", way_s))
+  open_result(tab, result_by("Cy", way_r))
+  open_result(tab, result_by("Eve", way_r))
+  five: List<Text> = [
+    "Cy: 4 moves 0 hints",
+    "Eve: 4 moves 0 hints",
+    "Ann: 4 moves 1 hint",
+    "Bo: 5 moves 0 hints",
+    "Dee: 3 moves 0 hints retry",
+  ]
+  expect lines(tab) == five
+  open_result(tab, result_by("Ann", way_p, is_first_try: false))
+  open_result(tab, result_by("Cy", way_r))
+  expect lines(tab) == five
+
+  open_result(tab, result_by("Bo", way_q))
+  open_result(tab, result_by("Bo", way_p))
+  expect names(tab) == "Bo Cy Eve Ann Dee"
+  tab.click("Go to your game")
+  play_way(tab, way_r)
+  tab.back()
+  expect names(tab) == "Bo Cy Eve *You Ann Dee"
+}
+
+test "names are matched exactly, and a friend who's called You isn't you" {
+  set_time_limit(120s)
+  tab = open_page()
+  play_way(tab, way_r)
+  open_result(tab, result_by("You", way_p))
+  open_result(tab, result_by("you", way_s))
+  expect names(tab) == "You *You you"
+}
+
+test "your highest-ranking finish outlasts Try again, Start over and a shorter retry" {
+  set_time_limit(120s)
+  tab = open_page()
+  play_way(tab, way_s)
+  tab.click("Try again")
+  play_way(tab, way_p)
+  tab.click("Try again")
+  play_way(tab, "Riffle 4")
+  start_over(tab)
+  tab.reload()
+  open_result(tab, result_by("Cy", way_r))
+  expect lines(tab) == ["Cy: 4 moves 0 hints", "*You: 5 moves 0 hints"]
+  tab.click("Mailbag")
+  expect tab.texts(css(".standing"))[0] == "Your best: 3 moves"
+}
+
+test "a result that's cut short, or doesn't end by mending its letter, is damaged and saves nothing" {
+  set_time_limit(120s)
+  good = "/{places.address_of_result(result_by("Ann", way_p))}"
+  var addresses: List<Text> = [good.first_bytes(good.size - 5), "/#result=", "/#result"]
+  for way in ["", "Riffle 4, Cut 3", "Riffle 4, Cut 5, Riffle 2", "{way_p}, Cut 1"] {
+    addresses.push("/{places.address_of_result(result_by("Ann", way))}")
+  }
+
+  tab = open_page("/#lett")
+  for address in addresses {
+    tab.visit(address)
+    expect tab.texts(css("h1")) == ["This result was damaged in the post"]
+    expect tab.stored_keys(:local) == []
+  }
+}
+
+// The journal, as the page from before results wrote it.
+fn older_entry(letter: Letter, way: Str, rest: Str = "") -> Text {
+  moves = moves_in(way).map(move => "\{\"shuffle\":\"{move.shuffle.name}\",\"gap\":{move.gap}}")
+  "\{\"code\":\"{link.encode(letter)}\",\"moves\":[{moves.join(",")}]{rest}}"
+}
+
+fn save_as_older_page(tab: BrowserTab, entries: [Text], is_heard: Bool = true) {
+  tab.store(:local, "riffle.journal", "\{\"entries\":[{entries.join(",")}]}", is_heard: is_heard)
+}
+
+test "a finish of 303 moves is sent and shown whole" {
+  set_time_limit(120s)
+  spins = "Reverse left 1, ".repeat(300)
+  ann = open_page("/#lett", browser: "ann")
+  save_as_older_page(ann, [older_entry(mailbag[0], spins)])
+  ann.click("Mend another letter")
+  play_way(ann, way_p)
+  address = send(ann, "Ann")
+  expect report_at(address) == result_by("Ann", spins + way_p)
+  expect lines(open_page(address)) == ["Ann: 303 moves 0 hints"]
+}
+
+test "in a save from before results, a mended game is a retry and one that's under way isn't" {
+  set_time_limit(120s)
+  tab = open_page("/#lett")
+  save_as_older_page(tab, [
+    older_entry(mailbag[0], way_p, rest: `,"hint_count":1,"fewest_moves":3`),
+    older_entry(mailbag[2], "Riffle 8"),
+  ])
+  tab.click("Mend another letter")
+  expect tab.texts(css(".verdict p")) == ["Mended in 3 moves, with 1 hint. Par is 3."]
+  expect report_at(send(tab, "Al")) == result_by("Al", way_p, hint_count: 1, is_first_try: false)
+  if each(false, true) { tab.click("Try again") }
+  open_result(tab, result_by("Cy", way_r))
+  expect lines(tab) == ["Cy: 4 moves 0 hints", "*You: 3 moves 1 hint retry"]
+
+  tab.visit("/{places.address_of(mailbag[2])}")
+  rest = "Reverse left 6, Riffle 4, Cut 3, Riffle 2"
+  play_way(tab, rest)
+  expect report_at(send(tab, "Al"))
+    == Report { ..result_by("Al", "Riffle 8, {rest}"), letter: mailbag[2] }
+}
+
+test "a best finish from before results ends the first try, though its moves are gone" {
+  set_time_limit(120s)
+  tab = open_page()
+  save_as_older_page(
+    tab,
+    [older_entry(mailbag[0], "", rest: `,"fewest_moves":5`)],
+    is_heard: each(true, false),
+  )
+  play_way(tab, way_p)
+  expect report_at(send(tab, "Al")) == result_by("Al", way_p, is_first_try: false)
+}
+
+test "results outlast a save by a tab that still runs the page from before results" {
+  set_time_limit(120s)
+  tab = open_page("/#lett")
+  open_result(tab, result_by("Cy", way_r))
+  save_as_older_page(tab, [older_entry(mailbag[0], way_p, rest: `,"fewest_moves":3`)])
+  tab.reload()
+  expect lines(tab) == ["Cy: 4 moves 0 hints", "*You: 3 moves 0 hints retry"]
+}
+
+test "a tab that slept through another's results doesn't save over them" {
+  set_time_limit(120s)
+  elsewhere = open_page("/#lett", browser: "other")
+  open_result(elsewhere, result_by("Cy", way_r))
+  tab = open_page()
+  tab.store(:local, "riffle.scores", elsewhere.stored(:local, "riffle.scores"), is_heard: false)
+  play_way(tab, way_p)
+  open_result(tab, result_by("Bo", way_s))
+  tab.reload()
+  expect names(tab) == "*You Cy Bo"
+}
+
+test "when storage is full, a result is shown with a warning, and none is dropped to make room" {
+  set_time_limit(120s)
+  tab = open_page("/#lett")
+  open_result(tab, result_by("Cy", way_r))
+  expect tab.count(role(:alert), showing: "saved") == 0
+  tab.set_storage_full(true)
+  open_result(tab, result_by("Bo", way_s))
+  expect names(tab) == "Cy Bo" and tab.count(role(:alert), showing: "saved") == 1
+  tab.reload()
+  expect names(tab) == "Cy"
+}
