@@ -6,6 +6,7 @@ import ./places
 import ./play/game { Game }
 import ./play/play { Play }
 import ./results/scoreboard { Arrival, Scoreboard }
+import ./results/scorecard { Scorecard }
 import ./saving/journal { Journal }
 import ./saving/saved
 import ./shelf/shelf { Shelf }
@@ -22,6 +23,10 @@ claim never uses Journal.start_over except [saved.start_over, Journal.try_again]
 // A letter only leaves the mailbag once the solver has agreed to throw it away.
 claim before saved.forget(_) { dialog.confirm returned true }
 claim never uses Journal.forget except [saved.forget]
+
+// A letter is only given away once the solver has agreed to watch.
+claim before saved.give_away(_) { dialog.confirm returned true }
+claim never uses Scorecard.give_away except [saved.give_away]
 
 // Every game starts from what was saved, and no letter is sent anywhere.
 claim never uses Game.resumed except [Journal.game]

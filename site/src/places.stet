@@ -4,7 +4,14 @@ import ./letters/link
 import ./letters/mailbag { mailbag }
 import ./results/report { CheckedReport, Report }
 
-pub type Place = reading(Letter) | receiving(CheckedReport) | comparing(Letter) | browsing | writing | damaged_link | damaged_result
+pub type Place =
+  | reading(Letter)
+  | receiving(CheckedReport)
+  | comparing(Letter)
+  | browsing
+  | writing
+  | damaged_link
+  | damaged_result
 
 pub fn place_at(fragment: Str) -> Place {
   if fragment.is_empty() { return :reading(mailbag[0]) }

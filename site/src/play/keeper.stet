@@ -18,7 +18,11 @@ pub helper keeper(letter: Letter) {
   var is_first_try = was_first_try(@game)
 
   pub live finish: Finish? = if @game.attempt.row.is_whole() {
-    Finish { moves: @game.attempt.moves(), hint_count: @game.hint_count, is_first_try: @is_first_try }
+    Finish {
+      moves: @game.attempt.moves(),
+      hint_count: @game.hint_count,
+      is_first_try: @is_first_try,
+    }
   } else {
     none
   }

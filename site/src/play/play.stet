@@ -18,7 +18,7 @@ pub view Play(letter: Letter) {
   live game = session(letter)
   live par_replay = replay()
   live message = match @par_replay.position {
-    some(position) => words.replaying(@game.puzzle.solution, position)
+    some(position) => words.replaying("Par", @game.puzzle.solution, position)
     none => @game.message
   }
 

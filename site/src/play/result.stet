@@ -73,7 +73,7 @@ pub view ResultTools(game: session, par_replay: replay) {
   </button>
 }
 
-view Turns(title: Str, attempt: Attempt, current: Int? = none) {
+pub view Turns(title: Str, attempt: Attempt, current: Int? = none) {
   <div>
     <h3>{title}</h3>
     <ol aria-label={title}>

@@ -1,5 +1,6 @@
 // What the page says about the game.
 import /site/src/results/finish { Finish }
+import /site/src/results/scorecard { Line, Player }
 import /site/src/rules/attempt { Attempt, Turn }
 import /site/src/rules/moves { Move, Shuffle }
 import /site/src/rules/piece { Piece }
@@ -8,10 +9,12 @@ import /site/src/rules/row { Row }
 pub const opening =
   "Slide the scissors to a gap, then choose a move that brings neighbors together."
 
+pub const whole_again = "The letter is whole again."
 pub const undone = "That move is taken back."
 pub const tape_is_for_good = "Tape is for good, so a move that taped something can’t be undone."
 pub const overtaken = "This letter had more tape in another tab, so here is that game instead."
 pub const starting_over = "You’ll get a fresh copy of the letter, shredded the same way."
+pub const spoiler = "Watching gives the letter away, and ends your first try."
 
 pub table explanation(shuffle: Shuffle) -> Str {
   :riffle        => "Interleave the two parts"
@@ -26,7 +29,7 @@ pub fn greeting(attempt: Attempt) -> Text {
 }
 
 pub fn outcome(turn: Turn) -> Text {
-  if turn.after.is_whole() { return "The letter is whole again." }
+  if turn.after.is_whole() { return whole_again }
   if turn.join_count() == 0 { return "No neighbors met that time." }
   "Taped {turn.join_count().with_noun("seam", "seams")}! {turn.after.pieces.size} pieces are left."
 }
@@ -67,9 +70,20 @@ pub fn sending(finish: Finish) -> Text {
   "{moves} and {hints}, on {if finish.is_first_try { "a first try" } else { "a retry" }}."
 }
 
-pub fn replaying(solution: Attempt, position: Int) -> Text {
+pub fn replaying(owner: Str, solution: Attempt, position: Int) -> Text {
   move = solution.turns[position].move
-  "Par move {position + 1} of {solution.turns.size}: {move.shuffle.label} after piece {move.gap}."
+  "{owner} move {position + 1} of {solution.turns.size}: {move.shuffle.label} after piece {move.gap}."
+}
+
+pub fn whose(player: Player) -> Text {
+  match player {
+    :you => "Your"
+    :friend(name) => "{name}’s"
+  }
+}
+
+pub fn watching(line: Line, position: Int?) -> Text {
+  replaying(whose(line.score.player), line.attempt, position else return whole_again)
 }
 
 pub fn standing(attempt: Attempt, fewest_moves: Int?) -> Text {

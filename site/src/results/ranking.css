@@ -1,21 +1,42 @@
 .ranking {
-  --background: transparent;
-  border: 1px solid var(--edge);
+  margin: 0;
+  padding: 0;
+  border: 1px solid var(--border);
   border-radius: 0.8rem;
   background: var(--panel);
+
+  :global(table), :global(tbody) { display: block; min-width: 0; background: none }
+
+  /* Each cell says what it is, so the headings are only for a screen reader. */
+  :global(thead) { position: absolute; width: 1px; height: 1px; overflow: hidden; clip-path: inset(50%) }
 }
 
-.line td { padding-block: 0.6rem; font-variant-numeric: tabular-nums }
+.line {
+  display: grid;
+  grid-template: "place name buttons" "place finish buttons" / auto minmax(0, 1fr) auto;
+  align-items: center;
+  gap: 0.15rem 0.7rem;
+  height: auto;
+  padding: 0.65rem 0.7rem;
+  background: none;
+  box-shadow: none;
+
+  & + & { border-top: 1px solid var(--border) }
+  &.watched { background: rgb(255 246 223 / 0.1) }
+  &.yours { background: rgb(242 193 78 / 0.14); box-shadow: inset 3px 0 var(--gold) }
+
+  td { height: auto; padding: 0; border: 0; background: none; box-shadow: none; overflow: visible; white-space: normal }
+}
 
 .place {
-  width: 1%;
+  grid-area: place;
 
   span {
     display: grid;
     place-content: center;
     width: 2rem;
     height: 2rem;
-    border: 1px solid var(--edge);
+    border: 1px solid var(--border);
     border-radius: 50%;
     color: var(--faded);
     font: 700 1rem var(--serif);
@@ -25,12 +46,20 @@
 .line:first-of-type .place span { border-color: var(--gold); background: var(--gold); color: #3d2e05 }
 
 /* Names that differ only in their spaces are different friends. */
-.line .name { font: italic 700 1.15rem / 1.2 var(--serif); white-space: pre-wrap; overflow-wrap: anywhere }
+.line .name { grid-area: name; font: italic 700 1.15rem / 1.2 var(--serif); white-space: pre-wrap; overflow-wrap: anywhere }
 
-.finish span { margin-inline-start: 0.3rem; color: var(--faded) }
-.finish .retry { padding: 0.05rem 0.45rem; border: 1px dashed var(--faded); border-radius: 1rem; font-size: 0.75rem }
+.finish {
+  grid-area: finish;
+  display: flex;
+  flex-wrap: wrap;
+  align-items: baseline;
+  column-gap: 0.6rem;
 
-.yours { --row-background: rgb(242 193 78 / 0.14); box-shadow: inset 3px 0 var(--gold) }
+  span { color: var(--faded) }
+}
+
+.retry { padding: 0 0.45rem; border: 1px dashed var(--faded); border-radius: 1rem; font-size: 0.75rem }
+.buttons { grid-area: buttons; display: flex; gap: 0.35rem }
 
 .you {
   display: inline-flex;

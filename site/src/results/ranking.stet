@@ -2,6 +2,7 @@
 import fields
 import icons { Icon }
 import extra/data_table
+import /site/src/play/words
 import ./scorecard { Line, Player }
 
 // Each row's cells are drawn from the line at its position.
@@ -9,11 +10,12 @@ data Rung { id: Text, position: Int }
 
 Rung is fields.Fields
 
-pub view Ranking(lines: List<Line>) {
+pub view Ranking(lines: List<Line>, watched: Player?, on.watch: Line) {
   live columns = [
     data_table.column("place", "Place", has_data: false),
-    data_table.column("name", "Name", cell_class: "wrap", has_data: false),
+    data_table.column("name", "Name", has_data: false),
     data_table.column("finish", "Finish", has_data: false),
+    data_table.actions_column("Actions"),
   ]
   live rungs = List.filled_by(lines.size, position => Rung {
     id: id_of(lines[position].score.player),
@@ -33,7 +35,12 @@ pub view Ranking(lines: List<Line>) {
     view body() {
       for rung in @rungs key rung.id {
         line = lines.get(rung.position) else continue
-        <Standing place={rung.position + 1} line={line}/>
+        <Standing
+          place={rung.position + 1}
+          line={line}
+          is_watched={line.score.player == watched}
+          on.watch={on.watch(line)}
+        />
       }
     }
   </data_table.Table>
@@ -46,10 +53,10 @@ fn id_of(player: Player) -> Text {
   }
 }
 
-view Standing(place: Int, line: Line) {
+view Standing(place: Int, line: Line, is_watched: Bool, on.watch) {
   live finish = line.score.finish
 
-  <tr class="line" class.yours={line.score.player == :you}>
+  <tr class="line" class.yours={line.score.player == :you} class.watched={is_watched}>
     <td class="place"><span>{place}</span></td>
     <td class="name" aria-label={if line.score.player == :you { "You, in this browser" }}>
       match line.score.player {
@@ -64,6 +71,15 @@ view Standing(place: Int, line: Line) {
       " "
       <span>{@finish.hint_count.with_noun("hint", "hints")}</span>
       if not @finish.is_first_try { " " <span class="retry">"retry"</span> }
+    </td>
+    <td class="buttons">
+      <button
+        id="watch-{place}"
+        aria-label="Watch: {words.whose(line.score.player)} result"
+        on.click={on.watch()}
+      >
+        <Icon name={icons.play}/><span class="wide-only">"Watch"</span>
+      </button>
     </td>
   </tr>
 }

@@ -23,4 +23,5 @@ header {
 
 @media (min-width: 56rem) {
   .scoreboard { grid-template-columns: minmax(0, 1fr) clamp(26rem, 42%, 34rem) }
+  .stage { position: sticky; top: 0.5rem }
 }

@@ -1,14 +1,16 @@
 // The screen that ranks a letter's results.
 import router
-import /site/src/art/sheet { draw_sheet }
-import /site/src/desk/desk { Desk }
-import /site/src/desk/scene
+import widgets/dialog
 import /site/src/frame { Frame }
 import /site/src/letters/letter { Letter }
 import /site/src/places
+import /site/src/play/replay { replay }
+import /site/src/play/words
 import /site/src/saving/saved
 import ./ranking { Ranking }
 import ./report { CheckedReport }
+import ./scorecard { Line, Score }
+import ./stage { Stage }
 
 // The address is replaced, or a reload would bring the result back after it had been removed.
 pub view Arrival(checked: CheckedReport) {
@@ -19,13 +21,49 @@ pub view Arrival(checked: CheckedReport) {
 }
 
 pub view Scoreboard(letter: Letter) {
-  var sheet = draw_sheet(letter)
   var puzzle = letter.shred()
+  var chosen: Score? = none
 
   live card = saved.scores.card(letter)
   live lines = @card.lines(@puzzle)
+  live showing = replay()
+  live watched: Line? = if @card.is_revealed {
+    @lines.first_where(line => line.score == @chosen)
+  } else {
+    none
+  }
 
   task arrive { saved.catch_up(letter, @puzzle) }
+
+  // The line may be removed or bettered while it's being watched, here or in another tab.
+  task drop_if_gone {
+    run while @chosen is not none and @watched is none
+
+    stop_watching()
+  }
+
+  action watch(line: Line) {
+    skip if running
+
+    if not @card.is_revealed {
+      if not await dialog.confirm("Watch this result?", detail: words.spoiler, accept: "Watch") {
+        return
+      }
+
+      saved.give_away(letter)
+    }
+
+    @chosen = line.score
+    @showing.start(line.attempt)
+    Window.focus("pause")
+    Window.scroll_into_view("stage")
+  }
+
+  fn stop_watching() {
+    if @lines.find_where(line => line.score == @chosen) is some(i) { Window.focus("watch-{i + 1}") }
+    @showing.stop()
+    @chosen = none
+  }
 
   <Frame>
     <main class="scoreboard">
@@ -36,16 +74,16 @@ pub view Scoreboard(letter: Letter) {
         </hgroup>
         <a class="button primary" href={places.address_of(letter)}>"Go to your game"</a>
       </header>
-      <div class="stage">
-        <Desk
-          class="board"
-          role="img"
-          aria-label="The letter, in strips"
-          sheet={@sheet}
-          scene={scene.resting(@puzzle.start())}
-        />
-      </div>
-      <Ranking lines={@lines}/>
+      <Stage
+        id="stage"
+        class="stage"
+        letter={letter}
+        dealt={@puzzle.start()}
+        watched={@watched}
+        showing={@showing}
+        on.stop={stop_watching()}
+      />
+      <Ranking lines={@lines} watched={@watched?.score.player} on.watch={watch(value)}/>
     </main>
   </Frame>
 }

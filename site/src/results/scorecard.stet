@@ -78,7 +78,9 @@ pub fn Scorecard.catch_up(edit self, attempt: Attempt, hint_count: Int) {
   }
 
   @is_revealed = true
-  if attempt.row.is_whole() { enter(edit @scores, your_score(attempt.moves(), hint_count, false)) }
+  if attempt.row.is_whole() {
+    enter(edit @scores, your_score(attempt.moves(), hint_count, false))
+  }
 }
 
 pub fn Scorecard.start_over(edit self) {
@@ -87,7 +89,7 @@ pub fn Scorecard.start_over(edit self) {
   @is_retrying = true
 }
 
-pub fn Scorecard.reveal(edit self) {
+pub fn Scorecard.give_away(edit self) {
   claim not @is_on_first_try() and @scores == old @scores and @is_revealed
 
   @is_revealed = true

@@ -66,7 +66,7 @@ test "the lines are those of a model that keeps every result" (steps: List<Step>
         had.push(Score { player: :you, finish: Finish { moves, hint_count, is_first_try } })
       }
       :start_over => card.start_over()
-      :watch => card.reveal()
+      :watch => card.give_away()
     }
 
     expect card.lines(aunt_beas).map(line => line.score) == ranked(had)

@@ -76,4 +76,8 @@ pub fn receive(checked: CheckedReport) {
   @scores_slot.change(it => it.card_to_change(sent.letter).receive(sent.name, sent.finish))
 }
 
+pub fn give_away(letter: Letter) {
+  @scores_slot.change(it => it.card_to_change(letter).give_away())
+}
+
 pub fn forget(letter: Letter) { @journal_slot.change(it => it.forget(letter)) }

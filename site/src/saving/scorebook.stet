@@ -1,5 +1,5 @@
-// Each letter's scorecard. They're kept apart from the journal, so that no save of a game can drop a
-// result, even from a tab that still runs an older page, and no result can change a game.
+// Each letter's scorecard. They're kept apart from the journal, so that no save of a game can drop
+// a result, even from a tab that still runs an older page, and no result can change a game.
 import json { Json }
 import /site/src/letters/letter { Letter }
 import /site/src/letters/link
