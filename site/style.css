@@ -43,7 +43,7 @@ h1, h2 {
   letter-spacing: 0;
 }
 
-dialog h2 { margin-bottom: 0.9rem }
+dialog h2 { margin-bottom: 0.9rem; overflow-wrap: anywhere }
 
 :is(button, .button):not(.primary, .plain, .ghost) {
   border: 1px solid var(--edge);

@@ -9,6 +9,7 @@ import ./results/scoreboard { Arrival, Scoreboard }
 import ./results/scorecard { Scorecard }
 import ./saving/journal { Journal }
 import ./saving/saved
+import ./saving/scorebook { Scorebook }
 import ./shelf/shelf { Shelf }
 import ./write/write { Write }
 
@@ -23,6 +24,11 @@ claim never uses Journal.start_over except [saved.start_over, Journal.try_again]
 // A letter only leaves the mailbag once the solver has agreed to throw it away.
 claim before saved.forget(_) { dialog.confirm returned true }
 claim never uses Journal.forget except [saved.forget]
+
+// The same goes for a friend's result, which can also be removed by itself.
+claim before saved.remove_result(_, _) { dialog.confirm returned true }
+claim never uses Scorecard.remove except [saved.remove_result]
+claim never uses Scorebook.forget except [saved.forget]
 
 // A letter is only given away once the solver has agreed to watch.
 claim before saved.give_away(_) { dialog.confirm returned true }

@@ -16,6 +16,8 @@
   h1 { min-width: 0; overflow-wrap: anywhere }
 }
 
+.title { display: flex; flex-wrap: wrap; align-items: center; gap: 0.4rem 1rem; min-width: 0 }
+
 .score {
   display: flex;
   gap: clamp(0.8rem, 2vw, 1.8rem);

@@ -3,6 +3,7 @@ import widgets/shortcuts
 import /site/src/desk/desk { Desk }
 import /site/src/frame { Frame }
 import /site/src/letters/letter { Letter }
+import /site/src/results/tally { Tally }
 import ./board { Board }
 import ./cards { MoveCards }
 import ./keys
@@ -33,7 +34,10 @@ pub view Play(letter: Letter) {
   <Frame on.keydown={press(event)}>
     <main class="play">
       <div class="heading">
-        <h1>{letter.title()}</h1>
+        <div class="title">
+          <h1>{letter.title()}</h1>
+          <Tally letter={letter} puzzle={@game.puzzle}/>
+        </div>
         <Score game={@game}/>
       </div>
       <div class="stage">

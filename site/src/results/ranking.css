@@ -59,7 +59,7 @@
 }
 
 .retry { padding: 0 0.45rem; border: 1px dashed var(--faded); border-radius: 1rem; font-size: 0.75rem }
-.buttons { grid-area: buttons; display: flex; gap: 0.35rem }
+.buttons { grid-area: buttons; display: grid; grid-template-columns: auto minmax(2rem, auto); gap: 0.35rem }
 
 .you {
   display: inline-flex;

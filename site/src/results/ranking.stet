@@ -10,7 +10,7 @@ data Rung { id: Text, position: Int }
 
 Rung is fields.Fields
 
-pub view Ranking(lines: List<Line>, watched: Player?, on.watch: Line) {
+pub view Ranking(lines: List<Line>, watched: Player?, on.watch: Line, on.remove: Text) {
   live columns = [
     data_table.column("place", "Place", has_data: false),
     data_table.column("name", "Name", has_data: false),
@@ -30,6 +30,7 @@ pub view Ranking(lines: List<Line>, watched: Player?, on.watch: Line) {
     label="Scoreboard"
     empty="Nobody has a result for this letter yet."
     cards={false}
+    tabindex="-1"
   >
     // The table's own body would draw only the rows in view, and a screen reader needs them all.
     view body() {
@@ -39,7 +40,7 @@ pub view Ranking(lines: List<Line>, watched: Player?, on.watch: Line) {
           place={rung.position + 1}
           line={line}
           is_watched={line.score.player == watched}
-          on.watch={on.watch(line)}
+          on.watch={on.watch(line)} on.remove={on.remove(value)}
         />
       }
     }
@@ -53,7 +54,7 @@ fn id_of(player: Player) -> Text {
   }
 }
 
-view Standing(place: Int, line: Line, is_watched: Bool, on.watch) {
+view Standing(place: Int, line: Line, is_watched: Bool, on.watch, on.remove: Text) {
   live finish = line.score.finish
 
   <tr class="line" class.yours={line.score.player == :you} class.watched={is_watched}>
@@ -80,6 +81,11 @@ view Standing(place: Int, line: Line, is_watched: Bool, on.watch) {
       >
         <Icon name={icons.play}/><span class="wide-only">"Watch"</span>
       </button>
+      if line.score.player is :friend(name) {
+        <button class="icon" aria-label="Remove: {name}’s result" on.click={on.remove(name)}>
+          <Icon name={icons.trash_2}/>
+        </button>
+      }
     </td>
   </tr>
 }

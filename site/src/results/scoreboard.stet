@@ -65,6 +65,20 @@ pub view Scoreboard(letter: Letter) {
     @chosen = none
   }
 
+  action remove(name: Text) {
+    skip if running
+
+    detail = "You’ll need its link to see it again."
+    if await dialog.confirm(
+      "Remove {name}’s result?",
+      detail: detail,
+      accept: "Remove",
+      is_destructive: true,
+    ) {
+      saved.remove_result(letter, name)
+    }
+  }
+
   <Frame>
     <main class="scoreboard">
       <header>
@@ -83,7 +97,12 @@ pub view Scoreboard(letter: Letter) {
         showing={@showing}
         on.stop={stop_watching()}
       />
-      <Ranking lines={@lines} watched={@watched?.score.player} on.watch={watch(value)}/>
+      <Ranking
+        lines={@lines}
+        watched={@watched?.score.player}
+        on.watch={watch(value)}
+        on.remove={remove(value)}
+      />
     </main>
   </Frame>
 }

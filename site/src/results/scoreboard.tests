@@ -2,9 +2,10 @@ import test_tabs { BrowserTab, css, role, wait }
 import /site/src/letters/link
 import /site/src/letters/mailbag { mailbag }
 import /site/src/steps {
-  board, lines, open_page, open_result, play_way, report_at, score, send, start_over,
+  lines, open_page, open_result, play_way, report_at, score, send, start_over,
 }
 import ./cases { moves_in, result_by, way_p, way_q, way_r, way_s }
+import ./name { name_from }
 import ./report { Report }
 
 with test_tabs
@@ -183,4 +184,65 @@ test "when storage is full, a result is shown with a warning, and none is droppe
   expect names(tab) == "Cy Bo" and tab.count(role(:alert), showing: "saved") == 1
   tab.reload()
   expect names(tab) == "Cy"
+}
+
+test "the scoreboard is worked by the keyboard alone" {
+  set_time_limit(120s)
+  tab = open_page("/#lett")
+  open_result(tab, result_by("Cy", way_r))
+  open_result(tab, result_by("Bo", way_s))
+  expect tab.is_focused(css("h1"))
+  for next in [
+    "Go to your game",
+    "Watch: Cy’s result",
+    "Remove: Cy’s result",
+    "Watch: Bo’s result",
+  ] {
+    tab.press("tab")
+    expect tab.is_focused(next)
+  }
+
+  tab.press("enter")
+  tab.press_in(css("dialog button", text: "Watch"), "enter")
+  expect tab.is_focused("Pause")
+  for (key, next) in [
+    ("space", "Go on"), ("tab", "Stop watching"), ("enter", "Watch: Bo’s result"),
+    ("enter", "Pause"),
+  ] {
+    tab.press(key)
+    expect tab.is_focused(next)
+  }
+
+  wait(30s)
+  expect tab.is_focused(css("#stage"))
+  tab.press_in("Remove: Bo’s result", "enter")
+  tab.press_in(css("dialog button", text: "Remove"), "enter")
+  expect names(tab) == "Cy" and not tab.is_visible("Stop watching")
+  expect tab.is_focused(css(".ranking"))
+}
+
+test "30 long names fit a small phone, and watching the last brings the board into view" {
+  set_time_limit(240s)
+  tab = open_page("/#lett")
+  tab.resize(320, 640)
+  wide = "W".repeat(28)
+  for i in 10..40 {
+    name = name_from("{wide}{i}") else panic("that's a name")
+    open_result(tab, result_by(name, way_s, hint_count: 12, is_first_try: false))
+  }
+
+  expect lines(tab) == List<Text>.filled_by(30, i => "{wide}{i + 10}: 5 moves 12 hints retry")
+  for box in tab.bounding_boxes(css(".line bdi, .line button, .retry")) {
+    expect box.x >= 0.0 and box.x + box.width <= 320.0
+  }
+
+  tab.click("Remove: {wide}39’s result")
+  expect not tab.overflows_horizontally(css("dialog"))
+  tab.click("Cancel")
+  tab.click("Watch: {wide}39’s result")
+  tab.click(css("dialog button", text: "Watch"))
+  for part in ["html", ".ranking", ".moves"] { expect not tab.overflows_horizontally(css(part)) }
+  for box in tab.bounding_boxes(css(".board, #pause")) {
+    expect box.y >= -1.0 and box.y + box.height <= 640.0
+  }
 }

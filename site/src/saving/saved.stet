@@ -80,4 +80,11 @@ pub fn give_away(letter: Letter) {
   @scores_slot.change(it => it.card_to_change(letter).give_away())
 }
 
-pub fn forget(letter: Letter) { @journal_slot.change(it => it.forget(letter)) }
+pub fn remove_result(letter: Letter, name: Str) {
+  @scores_slot.change(it => it.card_to_change(letter).remove(name))
+}
+
+pub fn forget(letter: Letter) {
+  @scores_slot.change(it => it.forget(letter))
+  @journal_slot.change(it => it.forget(letter))
+}

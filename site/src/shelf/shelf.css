@@ -17,7 +17,7 @@ li { position: relative; display: grid; margin: 0 }
 li > button { position: absolute; right: 0.7rem; bottom: 0.7rem }
 .older { justify-self: center }
 
-a {
+a:not(.stamp) {
   display: grid;
   align-content: start;
   gap: 0.15rem;
@@ -31,6 +31,8 @@ a {
 
   &:hover { border-color: var(--cream) }
 }
+
+li > a.stamp { position: absolute; top: 0.5rem; right: 0.5rem; border-color: var(--gold); background: var(--card); color: var(--gold) }
 
 .thumbnail { aspect-ratio: 1420 / 860 }
 strong { font: italic 700 1.2rem var(--serif); overflow-wrap: anywhere }

@@ -10,6 +10,7 @@ import /site/src/letters/letter { Letter }
 import /site/src/letters/mailbag { mailbag }
 import /site/src/places
 import /site/src/play/words
+import /site/src/results/tally { Tally }
 import /site/src/saving/saved
 
 const letters_at_a_time = 12
@@ -58,7 +59,7 @@ pub view Shelf() {
 }
 
 fn throw_away(letter: Letter) {
-  detail = "You’ll need its link to open it again."
+  detail = "Any results for it go too, yours and your friends’. You’ll need its link to open it again."
   if await dialog.confirm(
     "Throw this letter away?",
     detail: detail,
@@ -89,4 +90,5 @@ view Envelope(letter: Letter, ...a) {
       {words.standing(@attempt, @entry.fewest_moves)}
     </span>
   </a>
+  <Tally class="stamp" letter={letter} puzzle={@puzzle}/>
 }
