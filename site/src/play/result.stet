@@ -47,6 +47,8 @@ view Onward(letter: Letter) {
 }
 
 pub view ResultTools(game: session, par_replay: replay) {
+  // This goes when the replay ends, so it's kept away from where Try again will be.
+  if par_replay.position is not none { <PauseButton showing={par_replay}/> }
   <button
     on.click={
       if par_replay.position is none {
@@ -62,7 +64,6 @@ pub view ResultTools(game: session, par_replay: replay) {
       <Icon name={icons.square}/>"Stop watching"
     }
   </button>
-  if par_replay.position is not none { <PauseButton showing={par_replay}/> }
   <button
     on.click={
       par_replay.stop()

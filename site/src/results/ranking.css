@@ -12,6 +12,8 @@
 }
 
 .line {
+  /* The table has a variable of this name too. */
+  --edge: var(--border);
   display: grid;
   grid-template: "place name buttons" "place finish buttons" / auto minmax(0, 1fr) auto;
   align-items: center;

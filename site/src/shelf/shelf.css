@@ -32,7 +32,7 @@ a:not(.stamp) {
   &:hover { border-color: var(--cream) }
 }
 
-li > a.stamp { position: absolute; top: 0.5rem; right: 0.5rem; border-color: var(--gold); background: var(--card); color: var(--gold) }
+.stamp { --panel: var(--card); --edge: var(--gold); position: absolute; top: 0.5rem; right: 0.5rem }
 
 .thumbnail { aspect-ratio: 1420 / 860 }
 strong { font: italic 700 1.2rem var(--serif); overflow-wrap: anywhere }
