@@ -22,11 +22,16 @@ pub fn decode(code: Str) -> Letter? {
 pub proof fn comes_back(letter: Letter) {
   claim decode(encode(letter)) == letter
 
+  body_comes_back(letter)
+  unseals(body_of(letter), letter.seed)
+}
+
+pub proof fn body_comes_back(letter: Letter) {
+  claim letter_in(body_of(letter), letter.seed) == letter
+
   body = body_of(letter)
   prove body[3..][..letter.sender.size] == letter.sender.bytes
   prove body[3..][letter.sender.size..] == letter.note.bytes
-  prove letter_in(body, letter.seed) == letter
-  unseals(body, letter.seed)
 }
 
 // Games are saved under their codes, so two letters mustn't share one.

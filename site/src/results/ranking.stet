@@ -40,7 +40,8 @@ pub view Ranking(lines: List<Line>, watched: Player?, on.watch: Line, on.remove:
           place={rung.position + 1}
           line={line}
           is_watched={line.score.player == watched}
-          on.watch={on.watch(line)} on.remove={on.remove(value)}
+          on.watch={on.watch(line)}
+          on.remove={on.remove(value)}
         />
       }
     }

@@ -49,7 +49,32 @@ pub fn decode(code: Str) -> Report? {
 }
 
 // A result's link brings back exactly the result that was sent.
-pub proof fn comes_back(report: Report) { claim decode(encode(report)) == report }
+pub proof fn comes_back(report: Report) {
+  claim if encode(report) returns code { decode(code) == report }
+
+  if body_of(report) returns body {
+    link.unseals(body, report.letter.seed)
+    body_comes_back(report)
+  }
+}
+
+proof fn body_comes_back(report: Report) {
+  claim if body_of(report) returns body { report_in(body, report.letter.seed) == report }
+
+  // Each part is found where it was put.
+  if body_of(report) returns body {
+    letter = link.body_of(report.letter)
+    name_at = header_size + letter.size
+    moves_at = name_at + report.name.size
+    prove body.be16(2) == u16(letter.size) and body.be32(4) == u32(report.finish.hint_count)
+    prove body[header_size..name_at] == letter
+    prove body[name_at..moves_at] == report.name.bytes
+    prove body.size == moves_at + report.finish.moves.size
+    prove every i, move in report.finish.moves { move_in(body[moves_at + i]) == move }
+    prove moves_in(body[moves_at..]) == report.finish.moves
+    link.body_comes_back(report.letter)
+  }
+}
 
 fn body_of(report: Report) -> List<u8> {
   letter = link.body_of(report.letter)
@@ -74,7 +99,7 @@ fn report_in(body: [u8], seed: u32) -> Report? {
     letter: try link.letter_in(body[header_size..name_at], seed),
     name: try Name.of(try body[name_at..moves_at].utf8()),
     finish: Finish {
-      moves: body[moves_at..].map(byte => move_in(byte)),
+      moves: moves_in(body[moves_at..]),
       hint_count,
       is_first_try: mark == first_try_mark,
     },
@@ -89,3 +114,5 @@ fn byte_of(move: Move) -> u8 {
 }
 
 fn move_in(byte: u8) -> Move { Move { shuffle: Shuffle.all[byte % 4], gap: byte / 4 } }
+
+fn moves_in(bytes: [u8]) -> List<Move> { bytes.map(byte => move_in(byte)) }

@@ -22,7 +22,8 @@ pub fn Scorebook.card_to_change(edit self, letter: Letter) -> edit Scorecard {
 pub fn Scorebook.forget(edit self, letter: Letter) {
   // The letter is then as new, and every other is as it was.
   claim every other: Letter {
-    @card(other) == if link.encode(other) == link.encode(letter) { Scorecard() } else { old @card(other) }
+    @card(other)
+      == if link.encode(other) == link.encode(letter) { Scorecard() } else { old @card(other) }
   }
 
   _ = @cards.swap_remove(link.encode(letter))

@@ -59,7 +59,8 @@ pub view Shelf() {
 }
 
 fn throw_away(letter: Letter) {
-  detail = "Any results for it go too, yours and your friends’. You’ll need its link to open it again."
+  detail =
+    "Any results for it go too, yours and your friends’. You’ll need its link to open it again."
   if await dialog.confirm(
     "Throw this letter away?",
     detail: detail,
