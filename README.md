@@ -70,6 +70,15 @@ These hold for the game that the page keeps (play/game.stet, saving/journal.stet
 - **A hint is counted once** until the row changes, and the next one after that is counted too. That each press of Hint reaches the count is only tested.
 - Saving a hint never changes the saved moves.
 
+These hold for results (site/src/results, saving and app.stet).
+
+- **Every line of a scoreboard has been played through,** with taping, from its puzzle's dealt row to the whole letter, whatever storage holds. A result is also checked against its own letter before it's saved, and no true one is refused by that check.
+- **Opening or watching a result never changes a saved game,** its hints or its best finish. Opening one puts its letter first, and leaves the others in order.
+- **A result's link brings back exactly the result that was sent,** and no link makes the code that decodes it panic.
+- **Lines are ranked as described above,** with none left out, and those that tie stay in the order that they came. A result takes the place of its name's only by outranking it, and no name is given a second.
+- **No result is lost** except to a better one of the same name, or by Remove or Throw away, after a yes. Remove takes just the one friend's, and Throw away just the one letter's.
+- A finish is a first try just when the letter's scorecard has no finish, fresh start or watching on it, and only Throw away takes those off. A letter is only marked as watched after a yes.
+
 And outside the game:
 
 - **A link brings back the letter that was written.** No two letters share a link, and no link makes the code that reads it panic.
@@ -83,14 +92,18 @@ The compiler also checks that the page sends nothing over the network, that only
 - play/keeper.stet holds the page's game. It's only tested that it changes the game by the proved methods alone, saves after each, and takes up the saved game just when a save is refused.
 - The claims about keeping letters are about the methods that change what's saved. It's only tested that saving/saved.stet changes it in no other way. A letter that's first opened while storage is full may not outlast a reload, and if the saved text can't be read, the mailbag starts afresh.
 - A reload brings back the last game that was saved. That can have less tape than this tab had, if storage was full (the page says so) or damaged, if another tab has since started the letter over, or if the letter has been thrown away. A browser has no lock on its storage, so one of two saves that come within a few milliseconds can also be lost.
-- The claims about links are about the code after `#letter=`. Putting it in an address and taking it out again are only tested.
+- The claims about results are about the methods of one letter's scorecard. It's only tested that the page uses the right letter's scorecard and puzzle, changes it in no other way, tells it of each finish and fresh start, and sends the finish that's on the board.
+- Results and games are two saves. If storage fills up between them, the page says so, and a reload may find only one, so that a first try comes back as a retry. If the results' saved text can't be read, they start afresh.
+- The claims about links are about the code after `#letter=` or `#result=`. Putting it in an address and taking it out again are only tested.
 - The claims about handlers rest on Stet's model of a page, which is experimental.
 
 ### Only tested
 
 - That the shredder always finds a puzzle, with as many strips as were chosen, and that following the hints always mends the letter. The search behind them is tried on every row of up to five pieces, and on a sample of longer ones.
 - That links already sent, and games already saved, still give the same rows. The tests pin twelve links, which cover every size and paper, as well as the mailbag, a checksum of 400 more rows, and one saved game.
-- That a damaged link is refused, and so is a blank note.
+- That a damaged link is refused, and so is a blank note or name. One result's link is pinned.
+- That the scoreboard shows no note or move before it should, in its text or its labels. That a watched result is shown with its tape, which is read back from the pixels, and that Pause holds it still.
+- That saves from before results count as described above, and that results outlast reloads and other tabs' saves.
 - That a note is kept while it's being written, and wiped in the ways given above, and that Write another asks when it should.
 - That opening a letter saves it, and that full storage costs none of those that were saved.
 - That a note fits its paper, that each paragraph runs the way its first letter does, and that no strip jumps or goes missing in an animation.
@@ -99,7 +112,7 @@ The compiler also checks that the page sends nothing over the network, that only
 - That Numbers marks just the ends of each piece, each with its own strip's number, and is dark and at the bottom if the piece is upside down. The tests learn each number's shape from the starting row.
 - All else that the page shows and does: the figures, par among them, the pointer, the keys, reloading, two tabs at once, and fitting a phone.
 
-The moves and the taping are also tested against a second, plainer version of the rules. How the sounds sound isn't checked at all.
+The moves, the taping and the ranking are also tested against a second, plainer version of the rules. How the sounds sound isn't checked at all.
 
 ## The code
 
@@ -111,9 +124,10 @@ It's all in site/src.
 | letters | A letter, its draft, its link, and the mailbag's letters |
 | art | The four papers, and setting a note in type |
 | desk | Laying out, animating and painting the strips |
-| play, write, shelf | The three screens |
+| play, write, shelf | The screens for mending, writing and the mailbag |
+| results | A result, its link, its rank, and the scoreboard |
 | saving | What the browser remembers |
 
 A link holds a seed and not a row. So a change to the shredder changes the puzzles in links that have been sent, and the tests in letters/sent.tests then fail.
 
-The page uses Stet's look, icons, dialogs and shortcuts. It leaves out extra/undo, which restores any earlier value and so would peel off tape, and extra/gestures, which is for panning and zooming, where the scissors only need the pointer's position. The two lists of moves are read side by side, and aren't a table to sort or filter. Messages stay in a line under the board, since a toast would cover the cards and then vanish.
+The page uses Stet's look, icons, dialogs and shortcuts. The scoreboard is an extra/data_table with rows of its own, so that a screen reader gets them all, and with no sorting, since its order is the ranking. The page leaves out extra/undo, which restores any earlier value and so would peel off tape, and extra/gestures, which is for panning and zooming, where the scissors only need the pointer's position. The two lists of moves are read side by side, and aren't a table to sort or filter. Messages stay in a line under the board, since a toast would cover the cards and then vanish.
