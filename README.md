@@ -84,7 +84,7 @@ And outside the game:
 - **A link brings back the letter that was written.** No two letters share a link, and no link makes the code that reads it panic.
 - The board at rest, the cards and the mailbag's pictures are laid out from a list of just the row's pieces, in the right order. Where each is then drawn, and which way up, is only tested.
 
-The compiler also checks that the page sends nothing over the network, that only one module uses storage, and that only play/keeper.stet saves a game or starts a saved one over.
+The compiler also checks that the page sends nothing over the network, that only one module uses storage, and that only play/keeper.stet saves a game or starts a saved one over. It checks that this only happens on a letter's own screen, and Throw away only in the mailbag, so the scoreboard can do none of them.
 
 ### Where the proofs stop
 

@@ -34,6 +34,12 @@ claim never uses Scorebook.forget except [saved.forget]
 claim before saved.give_away(_) { dialog.confirm returned true }
 claim never uses Scorecard.give_away except [saved.give_away]
 
+// A saved game is only changed on the screen where it's played, and only thrown away from the
+// mailbag. So opening or watching a result can't touch one.
+claim never uses Journal.record except [Play]
+claim never uses Journal.start_over except [Play]
+claim never uses Journal.forget except [Shelf]
+
 // Every game starts from what was saved, and no letter is sent anywhere.
 claim never uses Game.resumed except [Journal.game]
 claim never uses network
