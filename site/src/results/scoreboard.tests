@@ -66,6 +66,15 @@ test "names are matched exactly, and a friend who's called You isn't you" {
   expect names(tab) == "You *You you"
 }
 
+test "a name that looks like markup is shown as it was typed" {
+  set_time_limit(120s)
+  tab = open_page("/#lett")
+  open_result(tab, result_by(`"><img src=x> &amp;`, way_p))
+  expect names(tab) == `"><img src=x> &amp;` and tab.count(css("img")) == 0
+  tab.click(css(".line [aria-label^='Remove']"))
+  expect tab.texts(css("dialog h2")) == [`Remove "><img src=x> &amp;’s result?`]
+}
+
 test "your highest-ranking finish outlasts Try again, Start over and a shorter retry" {
   set_time_limit(120s)
   tab = open_page()
