@@ -28,10 +28,6 @@ pub proof fn comes_back(letter: Letter) {
 
 pub proof fn body_comes_back(letter: Letter) {
   claim letter_in(body_of(letter), letter.seed) == letter
-
-  body = body_of(letter)
-  prove body[3..][..letter.sender.size] == letter.sender.bytes
-  prove body[3..][letter.sender.size..] == letter.note.bytes
 }
 
 // Games are saved under their codes, so two letters mustn't share one.
@@ -84,9 +80,6 @@ pub proof fn unseals(body: List<u8>, seed: u32) {
   hidden = veiled(checked, seed)
   prove without_checksum(checked) == body
   prove veiled(hidden, seed) == checked
-  bytes = big_endian_bytes(seed, seed_size) + hidden
-  prove codec.from_base64_exact(sealed(body, seed), codec.base64_url_safe) == some(bytes)
-  prove bytes.be32(0) == seed and bytes[seed_size..] == hidden
 }
 
 fn with_checksum(take bytes: List<u8>) -> List<u8> {
