@@ -29,6 +29,8 @@ Opening the link plays the moves through from the dealt row, with taping. If the
 
 The **scoreboard** has each name's highest-ranking result, and yours as "You". First tries rank above retries, then fewer moves, then fewer hints, then whichever this browser had first. **Watch** acts a line's moves out. Until you've mended the letter or agreed to watch, the scoreboard shows neither the note nor any move, and Watch asks first. **Remove** takes one friend's line, after a yes. Throw away takes all of a letter's results, and it's then as new.
 
+**Take over from here,** beside Pause, can be pressed from a line's second move until its replay ends. It opens your game at the row just before the marked move, and saves it at once. That line's earlier moves and its count of hints are then yours, and the finish is a retry. It changes no line of the scoreboard, no best finish and no other letter's game. **It asks first if it would cost you tape:** that is, if your saved game isn't mended, and has a seam taped that the row you'd take over hasn't.
+
 ## Where the brief was open
 
 - "The right way around" means that the two edges of one cut touch. So neighbors that are both upside down are taped too, and a letter that comes together upside down counts as mended.
@@ -43,6 +45,8 @@ The **scoreboard** has each name's highest-ranking result, and yours as "You". F
 - Once a result is saved, the address becomes the scoreboard's own, so that a reload or Back doesn't bring back a line that was removed. Opening the result's link again does. Looking at a scoreboard doesn't move its letter in the mailbag.
 - Whether a finish is a first try is settled as its last move lands, so watching a result afterward doesn't change it. Only the finish that's on the board can be sent.
 - A letter that was saved before there were results is past its first try only if it has a best finish, and its saved game, if mended, is a retry.
+- Taped strips never separate, so taking over gives up tape only as Start over and Try again do: after a yes, or from a mended letter. The replay is paused for the question, and stays paused after a no. Moves that taped nothing, and hints, are replaced without asking. It's the saved game that counts, whichever tab made it.
+- A link has room for 4,294,967,295 hints. Only by taking over a made-up result can a finish have more, and Send your result then says that it can't be sent.
 - Results are stored apart from games, so even a tab that still runs the page from before results can't save over them. A finish in such a tab is a retry. Its Start over doesn't end a first try, and its Throw away leaves the results.
 
 ## The rules it keeps
