@@ -134,4 +134,4 @@ It's all in site/src.
 
 A link holds a seed and not a row. So a change to the shredder changes the puzzles in links that have been sent, and the tests in letters/sent.tests then fail.
 
-The page uses Stet's look, icons, dialogs and shortcuts. The scoreboard is an extra/data_table with rows of its own, so that a screen reader gets them all, and with no sorting, since its order is the ranking. The page leaves out extra/undo, which restores any earlier value and so would peel off tape, and extra/gestures, which is for panning and zooming, where the scissors only need the pointer's position. The two lists of moves are read side by side, and aren't a table to sort or filter. Messages stay in a line under the board, since a toast would cover the cards and then vanish.
+The page uses Stet's look, icons, dialogs and shortcuts. The scoreboard is a plain table, because extra/data_table's views bring in an opt-out from the check that outside text can't become markup or code (`markup.attribute_text`), which package.stet now refuses. It has no sorting or paging to need the rest of that package for. The page leaves out extra/undo, which restores any earlier value and so would peel off tape, and extra/gestures, which is for panning and zooming, where the scissors only need the pointer's position. The two lists of moves are read side by side, and aren't a table to sort or filter. Messages stay in a line under the board, since a toast would cover the cards and then vanish.

@@ -4,6 +4,9 @@ stet 56 sha384:658c0ceddce032c2ec93ad0d6c2df790ca35b82e3f3ce2910de0543e517042ed5
 limits site
   may connect to self
 
+  // Friends' names are outside text, and the compiler checks that none becomes markup or code.
+  nobody may use markup.attribute_text
+
   // A game reaches storage only from the one var that holds it.
   only site/src/saving/saved may use storage.slot, storage.records, Storage
   only site/src/play/keeper may use site/src/saving/saved.record, site/src/saving/saved.record_hints, site/src/saving/saved.finish, site/src/saving/saved.start_over, site/src/saving/saved.try_again

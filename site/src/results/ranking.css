@@ -1,33 +1,40 @@
 .ranking {
-  margin: 0;
-  padding: 0;
+  position: relative;
   border: 1px solid var(--border);
   border-radius: 0.8rem;
   background: var(--panel);
+  overflow: auto;
 
-  :global(table), :global(tbody) { display: block; min-width: 0; background: none }
+  table, tbody { display: block; margin: 0; font-variant-numeric: normal }
 
   /* Each cell says what it is, so the headings are only for a screen reader. */
-  :global(thead) { position: absolute; width: 1px; height: 1px; overflow: hidden; clip-path: inset(50%) }
+  thead { position: absolute; width: 1px; height: 1px; overflow: hidden; clip-path: inset(50%) }
+}
+
+.nobody {
+  display: grid;
+  justify-items: center;
+  gap: 0.875rem;
+  padding: 4rem 1rem;
+  text-align: center;
+  text-wrap: balance;
+
+  :global(svg) { width: 2.75rem; height: 2.75rem; padding: 0.6875rem; border-radius: 50%; background: var(--secondary); color: var(--faded) }
+  strong { color: var(--foreground); font-size: 1rem }
 }
 
 .line {
-  /* The table has a variable of this name too. */
-  --edge: var(--border);
   display: grid;
   grid-template: "place name buttons" "place finish buttons" / auto minmax(0, 1fr) auto;
   align-items: center;
   gap: 0.15rem 0.7rem;
-  height: auto;
   padding: 0.65rem 0.7rem;
-  background: none;
-  box-shadow: none;
 
   & + & { border-top: 1px solid var(--border) }
   &.watched { background: rgb(255 246 223 / 0.1) }
   &.yours { background: rgb(242 193 78 / 0.14); box-shadow: inset 3px 0 var(--gold) }
 
-  td { height: auto; padding: 0; border: 0; background: none; box-shadow: none; overflow: visible; white-space: normal }
+  td { height: auto; padding: 0; border: 0 }
 }
 
 .place {

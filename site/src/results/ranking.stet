@@ -1,58 +1,34 @@
 // The scoreboard's table.
-import fields
 import icons { Icon }
-import extra/data_table
 import /site/src/play/words
 import ./scorecard { Line, Player }
 
-// Each row's cells are drawn from the line at its position.
-data Rung { id: Text, position: Int }
-
-Rung is fields.Fields
-
 pub view Ranking(lines: List<Line>, watched: Player?, on.watch: Line, on.remove: Text) {
-  live columns = [
-    data_table.column("place", "Place", has_data: false),
-    data_table.column("name", "Name", has_data: false),
-    data_table.column("finish", "Finish", has_data: false),
-    data_table.actions_column("Actions"),
-  ]
-  live rungs = List.filled_by(lines.size, position => Rung {
-    id: id_of(lines[position].score.player),
-    position,
-  })
-
-  live table = data_table.table(@rungs, rung => rung.id, @columns, is_paged: false)
-
-  <data_table.Table
-    class="ranking"
-    table={@table}
-    label="Scoreboard"
-    empty="Nobody has a result for this letter yet."
-    cards={false}
-    tabindex="-1"
-  >
-    // The table's own body would draw only the rows in view, and a screen reader needs them all.
-    view body() {
-      for rung in @rungs key rung.id {
-        line = lines.get(rung.position) else continue
-        <Standing
-          place={rung.position + 1}
-          line={line}
-          is_watched={line.score.player == watched}
-          on.watch={on.watch(line)}
-          on.remove={on.remove(value)}
-        />
-      }
+  <section class="ranking" aria-label="Scoreboard" tabindex="-1">
+    <table aria-label="Scoreboard">
+      <thead>
+        <tr>
+          for heading in ["Place", "Name", "Finish", "Actions"] { <th scope="col">{heading}</th> }
+        </tr>
+      </thead>
+      <tbody>
+        for i, line in lines key line.score.player {
+          <Standing
+            place={i + 1}
+            line={line}
+            is_watched={line.score.player == watched}
+            on.watch={on.watch(line)}
+            on.remove={on.remove(value)}
+          />
+        }
+      </tbody>
+    </table>
+    if lines.is_empty() {
+      <div class="nobody">
+        <Icon name={icons.inbox}/><strong>"Nobody has a result for this letter yet."</strong>
+      </div>
     }
-  </data_table.Table>
-}
-
-fn id_of(player: Player) -> Text {
-  match player {
-    :you => "you"
-    :friend(name) => "friend {name}"
-  }
+  </section>
 }
 
 view Standing(place: Int, line: Line, is_watched: Bool, on.watch, on.remove: Text) {

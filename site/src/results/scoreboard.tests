@@ -75,6 +75,17 @@ test "a name that looks like markup is shown as it was typed" {
   expect tab.texts(css("dialog h2")) == [`Remove "><img src=x> &amp;’s result?`]
 }
 
+test "a screen reader gets a named table with its headings, and is told if it's empty" {
+  set_time_limit(120s)
+  tab = open_page("/{places.address_of_scoreboard(mailbag[0])}")
+  expect tab.is_visible("Nobody has a result for this letter yet.")
+  open_result(tab, result_by("Cy", way_r))
+  expect not tab.is_visible("Nobody has a result for this letter yet.")
+  expect tab.count(role(:region, "Scoreboard")) == 1 and tab.count(role(:table, "Scoreboard")) == 1
+  expect tab.texts(role(:columnheader)) == ["Place", "Name", "Finish", "Actions"]
+  expect tab.texts(role(:cell)) == ["1", "Cy", "4 moves 0 hints", "Watch"]
+}
+
 test "your highest-ranking finish outlasts Try again, Start over and a shorter retry" {
   set_time_limit(120s)
   tab = open_page()
