@@ -1,5 +1,6 @@
 // One letter's game, as the page holds it and saves it.
 import /site/src/letters/letter { Letter }
+import /site/src/results/scorecard { Line }
 import /site/src/rules/attempt { Attempt }
 import /site/src/rules/moves { Move }
 import /site/src/rules/puzzle { Puzzle }
@@ -39,6 +40,19 @@ pub fn Game.resumed(letter: Letter, moves: [Move], hint_count: Int, is_hinted: B
 
   puzzle = letter.shred()
   Game { letter, puzzle, attempt: puzzle.resumed(moves), hint_count, is_hinted }
+}
+
+// The game that one of this letter's lines had after its first few moves, with all of its hints.
+pub fn Game.taken_over(letter: Letter, line: Line, move_count: Int) -> Game {
+  require line.attempt.start == letter.shred().start()
+
+  Game {
+    letter,
+    puzzle: letter.shred(),
+    attempt: line.attempt.before_turn(move_count),
+    hint_count: line.score.finish.hint_count,
+    is_hinted: false,
+  }
 }
 
 pub fn Game.play(edit self, move: Move) -> Bool {

@@ -67,6 +67,15 @@ pub fn Attempt.moves(self) -> List<Move> {
   @turns.map(turn => turn.move)
 }
 
+// This attempt as it stood just before one of its turns.
+pub fn Attempt.before_turn(self, position: Int) -> Attempt {
+  require 0 <= position < @turns.size
+  claim result.is_run_of(@start, @moves()[..position]) and result.row == @turns[position].before
+  claim not result.row.is_whole()
+
+  Attempt { start: @start, turns: @turns[..position], row: @turns[position].before }
+}
+
 // Returns false, and counts no move, if this one isn't legal.
 pub fn Attempt.play(edit self, move: Move) -> Bool {
   claim result == (old @row).allows(move)

@@ -5,6 +5,7 @@ import /site/src/letters/letter { Letter }
 import /site/src/letters/link
 import /site/src/letters/mailbag { mailbag }
 import /site/src/play/game { Game }
+import /site/src/results/scorecard { Line }
 import /site/src/rules/moves { Move }
 
 pub data Entry {
@@ -22,7 +23,7 @@ pub type Journal { entries: List<Entry> = [] }
   // No letter leaves unless it's thrown away, however many arrive.
   claim every method except [forget] { @keeps_letters_of(old self) }
   // Whichever tab saves, and however far behind it is, a letter that's still here keeps its tape.
-  claim every method except [start_over, try_again] { @keeps_tape_of(old self) }
+  claim every method except [start_over, try_again, take_over] { @keeps_tape_of(old self) }
 
 pub Journal is Json
 
@@ -171,6 +172,39 @@ pub fn Journal.try_again(edit self, letter: Letter) {
   }
 
   if @game(letter).attempt.row.is_whole() { @start_over(letter) }
+}
+
+// Gives false if that would cost the saved game tape, unless it's mended and so needs no yes.
+pub fn Journal.take_over(edit self, letter: Letter, line: Line, move_count: Int) -> Bool {
+  claim if (old self).game(letter) returns before {
+    result
+      == (before.attempt.row.is_whole()
+        or line.attempt.turns[move_count].before.has_tape_of(before.attempt.row))
+  }
+
+  claim result or self == old self
+
+  // The game is exactly what the line's earlier moves make of the dealt row.
+  claim if result and @game(letter) returns taken {
+    taken.attempt.is_run_of(letter.shred().start(), line.score.finish.moves[..move_count])
+      and taken.attempt.row == line.attempt.turns[move_count].before
+      and taken.hint_count == line.score.finish.hint_count
+      and not taken.is_hinted
+  }
+
+  // No letter that's still being mended loses any tape.
+  claim if (old self).game(letter) returns before and not before.attempt.row.is_whole() {
+    @keeps_tape_of(old self)
+  }
+
+  // The best finish stays, and so does every other letter, in the same order.
+  claim @entry(letter).fewest_moves == old @entry(letter).fewest_moves
+  spec others = old @entries.filter(entry => entry.code != link.encode(letter))
+  claim if result { @entries == [@entry(letter)] + others }
+
+  game = Game.taken_over(letter, line, move_count)
+  @try_again(letter)
+  @record(game)
 }
 
 // Reading a code takes time, so this reads no more of them than it needs.

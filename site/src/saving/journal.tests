@@ -1,3 +1,5 @@
+import /site/src/results/cases { moves_in, result_by, way_p, way_r, way_s }
+import /site/src/results/scorecard { Scorecard }
 import /site/src/rules/moves { Shuffle }
 
 const spin = Move { shuffle: :reverse_left, gap: 1 }
@@ -108,4 +110,40 @@ test "a hint is counted once for each stay at a row, whenever the page is reload
     if game.attempt.row != row { stay += 1 }
     expect game.hint_count == hinted_stays.size
   }
+}
+
+fn line_of(way: Str) -> Line {
+  var card = Scorecard()
+  card.receive("Bo", result_by("Bo", way, hint_count: 2).finish)
+  card.lines(mailbag[0].shred())[0]
+}
+
+test "taking over gives the game that playing those moves would, and leaves all else alone" {
+  way = each(way_p, way_r, way_s)
+  move_count = each(1..moves_in(way).size)
+  other = played([spin], letter: mailbag[1])
+  var journal = Journal {}, mended = played([spin, spin] + moves_in(way_s))
+  mended.count_hint()
+  expect journal.record(mended) and journal.record(other)
+  expect journal.take_over(mailbag[0], line_of(way), move_count)
+  taken = journal.game(mailbag[0])
+  expect taken.attempt == played(moves_in(way)[..move_count]).attempt
+  expect taken.hint_count == 2 and not taken.is_hinted
+  expect journal.entry(mailbag[0]).fewest_moves == 7 and journal.game(mailbag[1]) == other
+}
+
+// Riffle 4 tapes 2-3-4 and 6-7. Cut 1 tapes only 5-6, and the line's next move adds those.
+test "taking over is refused just when a game that's under way would lose tape" {
+  (own, move_count, is_accepted) = each(
+    ("Riffle 4", 1, false),
+    ("Riffle 4", 2, true),
+    ("Reverse left 1", 1, true),
+    ("Cut 1, Riffle 4, Riffle 3", 2, false),
+    ("Cut 1, Riffle 4, Riffle 3", 3, true),
+  )
+  var journal = Journal {}
+  expect journal.record(played(moves_in(own)))
+  before = copy journal
+  expect journal.take_over(mailbag[0], line_of(way_r), move_count) == is_accepted
+  expect (journal == before) == not is_accepted
 }
