@@ -5,6 +5,7 @@ import ./frame { Frame }
 import ./places
 import ./play/game { Game }
 import ./play/play { Play }
+import ./play/takeover { TakeOverButton }
 import ./results/scoreboard { Arrival, Scoreboard }
 import ./results/scorecard { Scorecard }
 import ./saving/journal { Journal }
@@ -34,14 +35,15 @@ claim never uses Scorebook.forget except [saved.forget]
 claim before saved.give_away(_) { dialog.confirm returned true }
 claim never uses Scorecard.give_away except [saved.give_away]
 
-// A saved game is only changed on the screen where it's played, and only thrown away from the
-// mailbag. So opening or watching a result can't touch one.
-claim never uses Journal.record except [Play]
-claim never uses Journal.start_over except [Play]
+// A saved game is only changed on the screen where it's played or by the button that takes over,
+// and only thrown away from the mailbag. So opening or watching a result can't touch one.
+claim never uses Journal.record except [Play, TakeOverButton]
+claim never uses Journal.start_over except [Play, TakeOverButton]
 claim never uses Journal.forget except [Shelf]
 
 // Every game starts from what was saved, and no letter is sent anywhere.
 claim never uses Game.resumed except [Journal.game]
+claim never uses Game.taken_over except [Journal.take_over]
 claim never uses network
 
 live place = places.place_at(router.fragment())

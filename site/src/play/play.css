@@ -32,7 +32,7 @@
 .side { grid-area: side; display: flex; flex-direction: column; justify-content: center; min-height: 0 }
 
 /* There's room for two lines on a phone, so that a longer message doesn't move the cards. */
-.message { min-height: 2.8em; margin: 0; text-align: center; line-height: 1.4 }
+.message { min-height: 2.8em; margin: 0; text-align: center; line-height: 1.4; overflow-wrap: anywhere }
 
 .tools {
   grid-area: tools;

@@ -11,6 +11,7 @@ import /site/src/rules/attempt { Turn }
 import /site/src/rules/guide { Guide }
 import /site/src/rules/moves { Move, Shuffle }
 import ./keeper { Outcome, keeper }
+import ./takeover
 import ./words
 
 pub helper session(letter: Letter) {
@@ -34,7 +35,10 @@ pub helper session(letter: Letter) {
   pub live last_gap = @row.pieces.size - 1
   pub live picture = @animation.picture else scene.choosing(@row, @scissors.value)
 
-  task arrive { @animation.start([:deal(@row, @gap)]) }
+  task arrive {
+    if takeover.take_news() is some(news) { @message = news }
+    @animation.start([:deal(@row, @gap)])
+  }
 
   pub fn move_scissors(to: Int) {
     if play.running or @row.is_whole() { return }

@@ -14,6 +14,8 @@ pub const undone = "That move is taken back."
 pub const tape_is_for_good = "Tape is for good, so a move that taped something can’t be undone."
 pub const overtaken = "This letter had more tape in another tab, so here is that game instead."
 pub const starting_over = "You’ll get a fresh copy of the letter, shredded the same way."
+pub const giving_up =
+  "Your own game has tape that this row hasn’t. Taking over replaces it with a fresh copy of the letter."
 pub const spoiler = "Watching gives the letter away, and ends your first try."
 
 pub table explanation(shuffle: Shuffle) -> Str {
@@ -84,6 +86,11 @@ pub fn whose(player: Player) -> Text {
 
 pub fn watching(line: Line, position: Int?) -> Text {
   replaying(whose(line.score.player), line.attempt, position else return whole_again)
+}
+
+pub fn taken_over(player: Player, move_count: Int) -> Text {
+  owner = if player == :you { "your own" } else { whose(player) }
+  "You took over {move_count.with_noun("move", "moves")} from {owner} result."
 }
 
 pub fn standing(attempt: Attempt, fewest_moves: Int?) -> Text {

@@ -7,6 +7,7 @@ import /site/src/desk/scene
 import /site/src/letters/letter { Letter }
 import /site/src/play/replay { PauseButton, replay }
 import /site/src/play/result { Turns }
+import /site/src/play/takeover { TakeOverButton }
 import /site/src/play/words
 import /site/src/rules/row { Row }
 import ./scorecard { Line }
@@ -33,7 +34,10 @@ pub view Stage(letter: Letter, dealt: Row, watched: Line?, showing: replay, on.s
     </p>
     if watched is some(line) {
       <div class="tools">
-        if showing.position is not none { <PauseButton id="pause" showing={showing}/> }
+        if showing.position is some(position) {
+          <PauseButton id="pause" showing={showing}/>
+          <TakeOverButton letter={letter} line={line} position={position} showing={showing}/>
+        }
         <button on.click={on.stop()}><Icon name={icons.square}/>"Stop watching"</button>
       </div>
       <Moves line={line} current={showing.position}/>

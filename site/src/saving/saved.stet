@@ -4,6 +4,7 @@ import /site/src/letters/draft { Draft }
 import /site/src/letters/letter { Letter }
 import /site/src/play/game { Game }
 import /site/src/results/report { CheckedReport }
+import /site/src/results/scorecard { Line }
 import /site/src/rules/puzzle { Puzzle }
 import ./journal { Journal }
 import ./scorebook { Scorebook }
@@ -57,6 +58,14 @@ pub fn try_again(game: Game) {
   if @journal.entry(game.letter).moves.is_empty() {
     @scores_slot.change(it => it.card_to_change(game.letter).start_over())
   }
+}
+
+// Gives false, and leaves the saved game alone, if that's under way and would lose tape.
+pub fn take_over(letter: Letter, line: Line, move_count: Int) -> Bool {
+  catch_up(letter, letter.shred())
+  if not @journal_slot.change(it => it.take_over(letter, line, move_count)) { return false }
+  @scores_slot.change(it => it.card_to_change(letter).start_over())
+  true
 }
 
 // A page from before there were results saved its finishes only in the journal, and one may still

@@ -1,0 +1,179 @@
+import test_tabs { BrowserTab, becomes_true, css, wait }
+import /site/src/desk/reading { Original, Picture, open_large }
+import /site/src/letters/link
+import /site/src/letters/mailbag { mailbag }
+import /site/src/results/cases { result_by, way_p, way_r, way_s, way_t }
+import /site/src/results/report { Report }
+import /site/src/steps {
+  board, lines, message, open_page, open_result, play_way, report_at, score, send,
+}
+
+with test_tabs
+
+const button = "Take over from here"
+
+fn cy() -> Report { result_by("Cy", way_r) }
+
+fn bo() -> Report { result_by("Bo", way_s, hint_count: 2) }
+
+fn dee() -> Report { result_by("Dee", way_t) }
+
+fn wait_for_move(tab: BrowserTab, number: Int) {
+  expect becomes_true(30s, () => message(tab).contains(" move {number} of "))
+}
+
+// Opens the result, says yes if Watch asks, and waits until that move is marked.
+fn watch(tab: BrowserTab, sent: Report, move_number: Int) {
+  open_result(tab, sent)
+  tab.click("Watch: {sent.name}’s result")
+  if tab.count(css("dialog")) > 0 { tab.click(css("dialog button", text: "Watch")) }
+  wait_for_move(tab, move_number)
+}
+
+// This reads the board's pixels. The scissors start in the middle of the row.
+fn row(tab: BrowserTab, letter: Letter = mailbag[0]) -> Text {
+  wait(3s)
+  Original(letter).row_in(Picture(tab, board()))
+}
+
+fn verdict(tab: BrowserTab) -> Text { tab.texts(css(".verdict p")).join("") }
+
+// What Aunt Bea's envelope says. This comes back to where it was.
+fn envelope(tab: BrowserTab) -> Text {
+  tab.click("Mailbag")
+  standing = tab.texts(css(".standing"))[0]
+  tab.back()
+  standing
+}
+
+fn scoreboard(tab: BrowserTab) -> List<Text> {
+  tab.visit("/{places.address_of_scoreboard(mailbag[0])}")
+  found = lines(tab)
+  tab.back()
+  found
+}
+
+test "a line's earlier moves become a saved game, whose finish is sent as a retry" {
+  set_time_limit(240s)
+  tab = open_large("/#lett")
+  watch(tab, cy(), 1)
+  expect tab.is_disabled(button)
+  wait_for_move(tab, 3)
+  tab.click("Pause")
+  tab.click(button)
+  expect message(tab) == "You took over 2 moves from Cy’s result."
+  expect row(tab) == "2-3-4 8 | 1 5-6-7" and score(tab) == "Pieces 4 Moves 2 Par 3"
+  expect envelope(tab) == "Under way, in 4 pieces" and scoreboard(tab) == ["Cy: 4 moves 0 hints"]
+  expect message(tab) == "Everything is where you left it."
+  tab.reload()
+  tab.press("u")
+  expect message(tab) == words.tape_is_for_good and score(tab) == "Pieces 4 Moves 2 Par 3"
+  play_way(tab, "Riffle 3, Cut 1")
+  expect tab.texts(css("[aria-label='Your moves'] li")) == [
+    "Cut after piece 1 1 taped",
+    "Riffle after piece 4 3 taped",
+    "Riffle after piece 3 2 taped",
+    "Cut after piece 1 1 taped",
+  ]
+  expect report_at(send(tab, "Al")) == result_by("Al", way_r, is_first_try: false)
+}
+
+test "a line that's playing is taken over with its hints, and the finish counts as any other" {
+  set_time_limit(240s)
+  tab = open_large("/#lett")
+  watch(tab, bo(), 2)
+  tab.click(button)
+  expect row(tab) == "6-7 2-3-4 | 8 1 5"
+  play_way(tab, "Cut 3, Riffle 2")
+  expect verdict(tab) == "Mended in 3 moves, with 2 hints. Par is 3."
+  expect report_at(send(tab, "Al")) == result_by("Al", way_p, hint_count: 2, is_first_try: false)
+  expect scoreboard(tab) == ["Bo: 5 moves 2 hints", "*You: 3 moves 2 hints retry"]
+  expect envelope(tab) == "Your best: 3 moves"
+}
+
+test "a move that's in the air isn't taken over, and the next hint adds one" {
+  set_time_limit(240s)
+  tab = open_large("/#lett")
+  watch(tab, bo(), 4)
+  wait(1600ms)
+  tab.click("Pause")
+  expect message(tab).starts_with("Bo’s move 4") and row(tab).contains("?")
+  tab.click(button)
+  expect row(tab) == "4'-3'-2' 7'-6'-5' | 1' 8'" and score(tab) == "Pieces 4 Moves 3 Par 3"
+  tab.click("Hint")
+  play_way(tab, "Cut 3, Riffle 2")
+  expect verdict(tab) == "Mended in 5 moves, with 3 hints. Par is 3."
+}
+
+test "a move that was taken over can be undone if it taped nothing" {
+  set_time_limit(240s)
+  tab = open_large("/#lett")
+  watch(tab, dee(), 2)
+  tab.click(button)
+  expect row(tab) == "6' 2 4 1 | 7 3 8 5" and score(tab) == "Pieces 8 Moves 1 Par 3"
+  tab.click("Undo")
+  expect row(tab) == "6 | 2 4 1 7 3 8 5" and score(tab) == "Pieces 8 Moves 0 Par 3"
+}
+
+test "one press replaces a game and its hint, when the row has all of that game's tape" {
+  set_time_limit(240s)
+  tab = open_large("/")
+  play_way(tab, "Riffle 4")
+  tab.click("Hint")
+  watch(tab, cy(), 3)
+  tab.click(button)
+  expect row(tab) == "2-3-4 8 | 1 5-6-7" and score(tab) == "Pieces 4 Moves 2 Par 3"
+  play_way(tab, "Riffle 3, Cut 1")
+  expect verdict(tab) == "Mended in 4 moves. Par is 3."
+}
+
+test "taking over your own line keeps your best finish until it's beaten, and your first try" {
+  set_time_limit(240s)
+  tab = open_page()
+  play_way(tab, way_s)
+  if each(true, false) { tab.click("Try again") }
+  open_result(tab, cy())
+  tab.click("Watch: Your result")
+  wait_for_move(tab, 2)
+  tab.click(button)
+  expect message(tab) == "You took over 1 move from your own result."
+  expect envelope(tab) == "Your best: 5 moves"
+  play_way(tab, "Cut 3, Riffle 2")
+  expect envelope(tab) == "Your best: 3 moves"
+  expect scoreboard(tab) == ["Cy: 4 moves 0 hints", "*You: 5 moves 0 hints"]
+}
+
+test "the button goes when the replay ends, and the par solution never has it" {
+  set_time_limit(120s)
+  tab = open_page("/#lett")
+  watch(tab, cy(), 4)
+  expect tab.is_enabled(button)
+  wait(10s)
+  expect not tab.is_visible(button) and envelope(tab) == "Not started"
+  tab.click("Go to your game")
+  play_way(tab, way_p)
+  tab.click("Watch the par solution")
+  wait_for_move(tab, 2)
+  expect tab.is_visible("Pause") and not tab.is_visible(button)
+}
+
+test "a line is taken over on a phone by the keyboard alone, and its name stays plain text" {
+  set_time_limit(240s)
+  letter = link.decode("GF0X4InbQudc9shCPgwMWIXqwOiFAFx5rSVn") else panic("that's Jo's letter")
+  way = "Reverse right 3, Riffle 6, Cut 8, Riffle 6, Reverse left 2, Riffle 4, Reverse left 1"
+  tab = open_page("/#lett")
+  tab.resize(390, 800, pixel_ratio: 4.0)
+  open_result(tab, Report { ..result_by(`"><img src=x>`, way), letter })
+  expect lines(tab) == [`"><img src=x>: 7 moves 0 hints`] and tab.count(css("img")) == 0
+  for key in ["tab", "tab", "enter"] { tab.press(key) }
+  tab.press_in(css("dialog button", text: "Watch"), "enter")
+  wait_for_move(tab, 5)
+  tab.press("tab")
+  expect tab.is_focused(button) and not tab.overflows_horizontally(css("html"))
+  tab.press("enter")
+  expect message(tab) == `You took over 4 moves from "><img src=x>’s result.`
+  expect tab.count(css("img")) == 0 and score(tab) == "Pieces 7 Moves 4 Par 8"
+  expect row(tab, letter: letter) == "4-5-6 8-9 3' | 1' 10-11-12 7' 2'"
+  tab.press("h")
+  expect message(tab).starts_with("Hint: ")
+}
