@@ -1,4 +1,4 @@
-import test_tabs { BrowserTab, becomes_true, css, wait }
+import test_tabs { BrowserTab, becomes_true, css, role, wait }
 import /site/src/desk/reading { Original, Picture, open_large }
 import /site/src/letters/link
 import /site/src/letters/mailbag { mailbag }
@@ -176,4 +176,147 @@ test "a line is taken over on a phone by the keyboard alone, and its name stays 
   expect row(tab, letter: letter) == "4-5-6 8-9 3' | 1' 10-11-12 7' 2'"
   tab.press("h")
   expect message(tab).starts_with("Hint: ")
+}
+
+fn is_asking(tab: BrowserTab) -> Bool { tab.texts(css("dialog h2")) == ["Give up your game?"] }
+
+fn agree(tab: BrowserTab) { tab.click(css("dialog button", text: "Take over")) }
+
+fn storage(tab: BrowserTab) -> List<Text?> {
+  ["riffle.journal", "riffle.scores"].map(key => tab.stored(:local, key))
+}
+
+// Riffle 4 tapes 2-3-4 and 6-7, and Cy's first move only 5-6.
+test "tape is only given up after a yes, and the replay waits for the answer" {
+  set_time_limit(120s)
+  tab = open_page()
+  play_way(tab, "Riffle 4")
+  tab.click("Hint")
+  watch(tab, cy(), 2)
+  if each(false, true) { tab.click("Pause") }
+  before = storage(tab)
+  tab.click(button)
+  wait(30s)
+  expect is_asking(tab) and storage(tab) == before
+  tab.press("escape")
+  wait(30s)
+  expect storage(tab) == before and message(tab).starts_with("Cy’s move 2 of 4")
+  expect tab.is_focused(button) and tab.is_visible("Go on")
+  tab.press("enter")
+  agree(tab)
+  expect message(tab) == "You took over 1 move from Cy’s result."
+  tab.reload()
+  expect score(tab) == "Pieces 7 Moves 1 Par 3"
+  play_way(tab, "Riffle 4, Riffle 3, Cut 1")
+  expect report_at(send(tab, "Al")) == result_by("Al", way_r, is_first_try: false)
+}
+
+test "it asks about tape that another tab saved, even while this one slept" {
+  set_time_limit(120s)
+  elsewhere = open_page(browser: "other")
+  play_way(elsewhere, "Riffle 4")
+  tab = open_page("/#lett")
+  watch(tab, cy(), 2)
+  journal = elsewhere.stored(:local, "riffle.journal")
+  tab.store(:local, "riffle.journal", journal, is_heard: each(true, false))
+  tab.click(button)
+  expect is_asking(tab) and tab.stored(:local, "riffle.journal") == journal
+}
+
+test "a move that's in the air in another tab doesn't peel the tape that was taken over" {
+  set_time_limit(120s)
+  (behind, tab) = (open_page(), open_page("/#lett"))
+  watch(tab, cy(), 3)
+  behind.click("Reverse left")
+  tab.click(button)
+  wait(5s)
+  tab.reload()
+  expect score(tab) == "Pieces 4 Moves 2 Par 3"
+  expect score(behind) == score(tab) and message(behind) == words.overtaken
+}
+
+test "a yes gives the row that was pressed for, as a retry, though another tab threw it all away" {
+  set_time_limit(120s)
+  letter = Letter { ..mailbag[0], sender: "Sam" }
+  tab = open_page("/{places.address_of(letter)}")
+  play_way(tab, "Riffle 4")
+  watch(tab, Report { ..cy(), letter }, 2)
+  elsewhere = open_page("/#mailbag")
+  tab.click(button)
+  elsewhere.click("Throw away: A letter from Sam")
+  elsewhere.click("Throw away")
+  agree(tab)
+  expect score(tab) == "Pieces 7 Moves 1 Par 3"
+  play_way(tab, "Riffle 4, Riffle 3, Cut 1")
+  expect report_at(send(tab, "Al"))
+    == Report { ..result_by("Al", way_r, is_first_try: false), letter }
+}
+
+test "going Back from the question is a no" {
+  set_time_limit(120s)
+  tab = open_page()
+  play_way(tab, "Riffle 4")
+  watch(tab, cy(), 2)
+  tab.click(button)
+  tab.back()
+  expect not is_asking(tab) and score(tab) == "Pieces 5 Moves 1 Par 3"
+}
+
+test "taking over changes no line, no best finish and no other letter's game" {
+  set_time_limit(120s)
+  other_letter = "/{places.address_of(mailbag[1])}"
+  tab = open_page(other_letter)
+  play_way(tab, "Riffle 4")
+  other_score = score(tab)
+  tab.visit("/")
+  play_way(tab, way_r)
+  open_result(tab, dee())
+  watch(tab, bo(), 5)
+  before = lines(tab)
+  tab.click(button)
+  expect score(tab) == "Pieces 4 Moves 4 Par 3" and envelope(tab) == "Your best: 4 moves"
+  tab.back()
+  tab.reload()
+  expect lines(tab) == before and before[0] == "*You: 4 moves 0 hints"
+  tab.visit(other_letter)
+  expect score(tab) == other_score and message(tab) == "Everything is where you left it."
+}
+
+test "your own first try, taken over and finished by the same moves, is a retry" {
+  set_time_limit(120s)
+  tab = open_page()
+  play_way(tab, way_p)
+  open_result(tab, cy())
+  tab.click("Watch: Your result")
+  wait_for_move(tab, 3)
+  tab.click(button)
+  play_way(tab, "Riffle 2")
+  tab.reload()
+  expect report_at(send(tab, "Al")) == result_by("Al", way_p, is_first_try: false)
+}
+
+test "a line can be taken over while storage is full, with the usual warning" {
+  set_time_limit(120s)
+  tab = open_page()
+  play_way(tab, "Riffle 4")
+  watch(tab, cy(), 2)
+  tab.set_storage_full(true)
+  tab.click(button)
+  agree(tab)
+  expect score(tab) == "Pieces 7 Moves 1 Par 3" and tab.count(role(:alert), showing: "saved") == 1
+}
+
+test "the button is beside Pause on a small phone, and the longest name fits the message" {
+  set_time_limit(120s)
+  tab = open_page("/#lett")
+  tab.resize(320, 640)
+  watch(tab, result_by("WWWWWWWWWWWWWWWWWWWWWWWWWWWWWW", way_r), 2)
+  for label in ["Pause", "Go on"] {
+    (pause, box) = (tab.bounding_box(label), tab.bounding_box(button))
+    expect box.y == pause.y and box.y + box.height <= 640.0 and box.x + box.width <= 320.0
+    tab.click(label)
+  }
+
+  tab.click(button)
+  expect not tab.overflows_horizontally(css("html")) and tab.bounding_box(css("h1")).y >= 0.0
 }
