@@ -4,7 +4,7 @@ import /site/src/letters/letter { Letter }
 import /site/src/places
 import /site/src/results/finish { Finish }
 import /site/src/results/name { Name, name_from, name_problem }
-import /site/src/results/report { Report }
+import /site/src/results/report { Report, has_room_for }
 import /site/src/saving/saved
 import /site/src/share { ShareLink }
 import ./words
@@ -15,7 +15,10 @@ pub view SendResult(letter: Letter, finish: Finish, on.close) {
   <dialog.Dialog aria-label="Send your result" on.close={on.close()}>
     <div class="send">
       <hgroup><h2>"Send your result"</h2><p>{words.sending(finish)}</p></hgroup>
-      if @signed is some(name) {
+      if not has_room_for(finish) {
+        <p>"That’s more hints than a link can carry, so this result can’t be sent."</p>
+        <button on.click={on.close()}>"Done"</button>
+      } else if @signed is some(name) {
         <ShareLink
           address={places.address_of_result(Report { letter, name, finish: copy finish })}
           caution="The letter and your moves are inside the link, so anyone who has the link can see them."

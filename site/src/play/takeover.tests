@@ -320,3 +320,23 @@ test "the button is beside Pause on a small phone, and the longest name fits the
   tab.click(button)
   expect not tab.overflows_horizontally(css("html")) and tab.bounding_box(css("h1")).y >= 0.0
 }
+
+test "the most hints that a link can carry are sent on, and one more says that it can't be" {
+  set_time_limit(120s)
+  most = 4_294_967_295
+  tab = open_page("/#lett")
+  watch(tab, result_by("Ann", way_p, hint_count: most), 3)
+  tab.click(button)
+  takes_hint = each(false, true)
+  if takes_hint { tab.click("Hint") }
+  play_way(tab, "Riffle 2")
+  if takes_hint {
+    expect verdict(tab) == "Mended in 3 moves, with 4,294,967,296 hints. Par is 3."
+    tab.click("Send your result")
+    expect tab.is_visible("That’s more hints than a link can carry, so this result can’t be sent.")
+    tab.click("Done")
+  } else {
+    expect report_at(send(tab, "Al"))
+      == result_by("Al", way_p, hint_count: most, is_first_try: false)
+  }
+}

@@ -38,6 +38,9 @@ pub fn Report.checked(self) -> CheckedReport? {
   CheckedReport { report: self, puzzle }
 }
 
+// Taking over a made-up result, and then a hint, can give more hints than a link has room for.
+pub fn has_room_for(finish: Finish) -> Bool { u32.of(finish.hint_count) is not none }
+
 pub fn encode(report: Report) -> Text { link.sealed(body_of(report), report.letter.seed) }
 
 // Gives none for a code that was cut short or altered on its way.
