@@ -41,6 +41,11 @@ claim never uses Journal.record except [Play, TakeOverButton]
 claim never uses Journal.start_over except [Play, TakeOverButton]
 claim never uses Journal.forget except [Shelf]
 
+// A result only comes from a link or a finish, and package.stet keeps Remove to its own screen. So
+// taking over neither enters nor removes one.
+claim never uses Scorecard.receive except [Arrival]
+claim never uses Scorecard.finish except [Play]
+
 // Every game starts from what was saved, and no letter is sent anywhere.
 claim never uses Game.resumed except [Journal.game]
 claim never uses Game.taken_over except [Journal.take_over]

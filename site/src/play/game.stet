@@ -44,11 +44,11 @@ pub fn Game.resumed(letter: Letter, moves: [Move], hint_count: Int, is_hinted: B
 
 // The game that one of this letter's lines had after its first few moves, with all of its hints.
 pub fn Game.taken_over(letter: Letter, line: Line, move_count: Int) -> Game {
-  require line.attempt.start == letter.shred().start()
-
+  puzzle = letter.shred()
+  if line.attempt.start != puzzle.start() { panic("a line is played from its letter's dealt row") }
   Game {
     letter,
-    puzzle: letter.shred(),
+    puzzle,
     attempt: line.attempt.before_turn(move_count),
     hint_count: line.score.finish.hint_count,
     is_hinted: false,

@@ -14,8 +14,10 @@ pub const undone = "That move is taken back."
 pub const tape_is_for_good = "Tape is for good, so a move that taped something can’t be undone."
 pub const overtaken = "This letter had more tape in another tab, so here is that game instead."
 pub const starting_over = "You’ll get a fresh copy of the letter, shredded the same way."
+
 pub const giving_up =
   "Your own game has tape that this row hasn’t. If you take over, that game and its tape are gone."
+
 pub const spoiler = "Watching gives the letter away, and ends your first try."
 
 pub table explanation(shuffle: Shuffle) -> Str {

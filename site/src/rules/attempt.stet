@@ -23,6 +23,8 @@ pub type Attempt { pub readonly start: Row, pub readonly turns: List<Turn>, pub 
   claim @row.strip_count == @start.strip_count
   claim every turn in @turns { turn.before.strip_count == @start.strip_count }
   // Taped strips never separate, by any method that's here or is added later.
+  claim @row.has_tape_of(@start)
+  claim every turn in @turns { turn.before.has_tape_of(@start) }
   claim every method { @start == old @start and @row.has_tape_of(old @row) }
 
 pub fn Attempt.new(start: Row) -> Attempt {

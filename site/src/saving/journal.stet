@@ -192,7 +192,7 @@ pub fn Journal.take_over(edit self, letter: Letter, line: Line, move_count: Int)
       and not taken.is_hinted
   }
 
-  // No letter that's still being mended loses any tape.
+  // No tape is lost unless this letter had been mended.
   claim if (old self).game(letter) returns before and not before.attempt.row.is_whole() {
     @keeps_tape_of(old self)
   }
@@ -204,6 +204,18 @@ pub fn Journal.take_over(edit self, letter: Letter, line: Line, move_count: Int)
 
   game = Game.taken_over(letter, line, move_count)
   @try_again(letter)
+
+  // A mended game has made way for the dealt row, which has no tape to lose.
+  prove if (old self).game(letter) returns before and before.attempt.row.is_whole() {
+    @entry(letter).moves.is_empty()
+  }
+
+  prove if @entry(letter).moves.is_empty() and @game(letter) returns dealt {
+    dealt.attempt.turns.is_empty() and dealt.attempt.row == game.attempt.start
+  }
+
+  prove game.attempt.row.has_tape_of(game.attempt.start)
+
   @record(game)
 }
 
