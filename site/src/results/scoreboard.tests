@@ -182,6 +182,19 @@ test "results outlast a save by a tab that still runs the page from before resul
   expect lines(tab) == ["Cy: 4 moves 0 hints", "*You: 3 moves 0 hints retry"]
 }
 
+test "taking over doesn't lose a finish that a page from before results has just saved" {
+  set_time_limit(120s)
+  tab = open_page("/#lett")
+  open_result(tab, result_by("Cy", way_r))
+  tab.click("Watch: Cy’s result")
+  tab.click(css("dialog button", text: "Watch"))
+  wait(5s)
+  save_as_older_page(tab, [older_entry(mailbag[0], way_p, rest: `,"fewest_moves":3`)])
+  tab.click("Take over from here")
+  tab.click("1 result")
+  expect lines(tab) == ["Cy: 4 moves 0 hints", "*You: 3 moves 0 hints retry"]
+}
+
 test "a tab that slept through another's results doesn't save over them" {
   set_time_limit(120s)
   elsewhere = open_page("/#lett", browser: "other")
