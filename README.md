@@ -45,7 +45,7 @@ The **scoreboard** has each name's highest-ranking result, and yours as "You". F
 - Once a result is saved, the address becomes the scoreboard's own, so that a reload or Back doesn't bring back a line that was removed. Opening the result's link again does. Looking at a scoreboard doesn't move its letter in the mailbag.
 - Whether a finish is a first try is settled as its last move lands, so watching a result afterward doesn't change it. Only the finish that's on the board can be sent.
 - A letter that was saved before there were results is past its first try only if it has a best finish, and its saved game, if mended, is a retry.
-- Taped strips never separate, so taking over gives up tape only as Start over and Try again do: after a yes, or from a mended letter. The replay is paused for the question, and stays paused after a no. Moves that taped nothing, and hints, are replaced without asking. It's the saved game that counts, whichever tab made it.
+- Taped strips never separate, so taking over gives up tape only as Start over and Try again do: after a yes, or from a mended letter. The replay is paused for the question, and stays paused after a no. Moves that taped nothing, and hints, are replaced without asking. It's the saved game that counts, whichever tab made it. The message about whose moves they were isn't saved, so a reload doesn't repeat it.
 - A link has room for 4,294,967,295 hints. Only by taking over a made-up result can a finish have more, and Send your result then says that it can't be sent.
 - Results are stored apart from games, so even a tab that still runs the page from before results can't save over them. A finish in such a tab is a retry. Its Start over doesn't end a first try, and its Throw away leaves the results.
 
@@ -68,7 +68,7 @@ These hold for the game that the page keeps (play/game.stet, saving/journal.stet
 
 - **A game keeps its tape** until it's started over, and no handler starts one over unless the letter is mended or the solver has agreed.
 - **No letter leaves the saved mailbag** except by Throw away, after a yes, and that takes just the one letter.
-- **No save takes tape from a saved game,** however far behind its tab is, and a save is refused only if it would. The exceptions are Start over, after a yes, and Try again, if the saved game is mended.
+- **No save takes tape from a saved game,** however far behind its tab is, and a save is refused only if it would. The exceptions are Start over or taking over, after a yes, and Try again or taking over, if the saved game is mended.
 - **A saved game comes back just as it was,** with its moves, its tape, its count of hints, and whether this row has had one. Saving it keeps the letter's best finish and puts the letter first. Every other letter stays as it was, in the same order.
 - The friends' letters are listed latest first, with none skipped. That the screen shows 12 of them, and 12 more at each press, is only tested.
 - **A hint is counted once** until the row changes, and the next one after that is counted too. That each press of Hint reaches the count is only tested.
@@ -78,6 +78,9 @@ These hold for results (site/src/results, saving and app.stet).
 
 - **Every line of a scoreboard has been played through,** with taping, from its puzzle's dealt row to the whole letter, whatever storage holds. A result is also checked against its own letter before it's saved, and no true one is refused by that check.
 - **Opening or watching a result never changes a saved game,** its hints or its best finish. Opening one puts its letter first, and leaves the others in order.
+- **A game that's taken over is exactly what that line's earlier moves make of the dealt row,** as it's saved and read back. It has the line's count of hints, and the next hint adds one. That the button passes the watched line and the marked move is only tested.
+- **Taking over changes no best finish and no other letter's game.** Its save is accepted just when the saved game is mended or would lose no tape. Any other game has to be started over first, which takes a yes.
+- **Taking over can't add a friend's result, count as a finish or remove a result,** and the fresh start that it marks on the scorecard changes no line. That the lines are the same afterward is only tested. If a page from before results has mended the saved game, that finish first gets the line that opening the scoreboard would give it.
 - **A result's link brings back exactly the result that was sent,** and no link makes the code that decodes it panic.
 - **Lines are ranked as described above,** with none left out, and those that tie stay in the order that they came. A result takes the place of its name's only by outranking it, and no name is given a second.
 - **No result is lost** except to a better one of the same name, or by Remove or Throw away, after a yes. Remove takes just the one friend's, and Throw away just the one letter's.
@@ -88,7 +91,7 @@ And outside the game:
 - **A link brings back the letter that was written.** No two letters share a link, and no link makes the code that reads it panic.
 - The board at rest, the cards and the mailbag's pictures are laid out from a list of just the row's pieces, in the right order. Where each is then drawn, and which way up, is only tested.
 
-The compiler also checks that the page sends nothing over the network, that only one module uses storage, and that only play/keeper.stet saves a game or starts a saved one over. It checks that this only happens on a letter's own screen, and Throw away only in the mailbag, so the scoreboard can do none of them.
+The compiler also checks that the page sends nothing over the network, that only one module uses storage, and that only play/keeper.stet and play/takeover.stet save a game or start a saved one over. It checks that this only happens on a letter's own screen or in the Take over button's own code, and Throw away only in the mailbag, so the rest of the scoreboard can do none of them. That the button does nothing until it's pressed is only tested.
 
 ### Where the proofs stop
 
@@ -96,7 +99,7 @@ The compiler also checks that the page sends nothing over the network, that only
 - play/keeper.stet holds the page's game. It's only tested that it changes the game by the proved methods alone, saves after each, and takes up the saved game just when a save is refused.
 - The claims about keeping letters are about the methods that change what's saved. It's only tested that saving/saved.stet changes it in no other way. A letter that's first opened while storage is full may not outlast a reload, and if the saved text can't be read, the mailbag starts afresh.
 - A reload brings back the last game that was saved. That can have less tape than this tab had, if storage was full (the page says so) or damaged, if another tab has since started the letter over, or if the letter has been thrown away. A browser has no lock on its storage, so one of two saves that come within a few milliseconds can also be lost.
-- The claims about results are about the methods of one letter's scorecard. It's only tested that the page uses the right letter's scorecard and puzzle, changes it in no other way, tells it of each finish and fresh start, and sends the finish that's on the board.
+- The claims about results are about the methods of one letter's scorecard. It's only tested that the page uses the right letter's scorecard and puzzle, changes it in no other way, tells it of each finish and fresh start, taking over among them, and sends the finish that's on the board.
 - Results and games are two saves. If storage fills up between them, the page says so, and a reload may find only one, so that a first try comes back as a retry. If the results' saved text can't be read, they start afresh.
 - The claims about links are about the code after `#letter=` or `#result=`. Putting it in an address and taking it out again are only tested.
 - The claims about handlers rest on Stet's model of a page, which is experimental.
@@ -107,6 +110,7 @@ The compiler also checks that the page sends nothing over the network, that only
 - That links already sent, and games already saved, still give the same rows. The tests pin twelve links, which cover every size and paper, as well as the mailbag, a checksum of 400 more rows, and one saved game.
 - That a damaged link is refused, and so is a blank note or name. One result's link is pinned.
 - That the scoreboard shows no note or move before it should, in its text or its labels. That a watched result is shown with its tape, which is read back from the pixels, and that Pause holds it still.
+- That Take over from here can be pressed just when it should, opens the game with its message, and makes the finish a retry. The row is read back from the pixels.
 - That saves from before results count as described above, and that results outlast reloads and other tabs' saves.
 - That a note is kept while it's being written, and wiped in the ways given above, and that Write another asks when it should.
 - That opening a letter saves it, and that full storage costs none of those that were saved.
@@ -134,4 +138,4 @@ It's all in site/src.
 
 A link holds a seed and not a row. So a change to the shredder changes the puzzles in links that have been sent, and the tests in letters/sent.tests then fail.
 
-The page uses Stet's look, icons, dialogs and shortcuts. The scoreboard is a plain table, because extra/data_table's views bring in an opt-out from the check that outside text can't become markup or code (`markup.attribute_text`), which package.stet now refuses. It has no sorting or paging to need the rest of that package for. The page leaves out extra/undo, which restores any earlier value and so would peel off tape, and extra/gestures, which is for panning and zooming, where the scissors only need the pointer's position. The two lists of moves are read side by side, and aren't a table to sort or filter. Messages stay in a line under the board, since a toast would cover the cards and then vanish.
+The page uses Stet's look, icons, dialogs and shortcuts. The scoreboard is a plain table, because extra/data_table's views bring in an opt-out from the check that outside text can't become markup or code (`markup.attribute_text`), which package.stet now refuses. It needs none of that package's sorting or paging. The page leaves out extra/undo, which restores any earlier value and so would peel off tape, and extra/gestures, which is for panning and zooming, where the scissors only need the pointer's position. The two lists of moves are read side by side, and aren't a table to sort or filter. Messages stay in a line under the board, since a toast would cover the cards and then vanish.
