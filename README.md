@@ -61,48 +61,51 @@ These hold for every row and every move (site/src/rules).
 - **Neighbors that meet the right way around are always taped.**
 - **Each of the four moves does what's described above.** A move is legal just when both parts have a piece, and a riffle has two on the left. A legal move is always accepted, counted once and changes the row, and any other changes nothing.
 - **Par is the number of moves in a solution that was played through with taping in effect,** from the row that the solver is dealt to the whole letter. The solution is checked as each puzzle is made, and it's proved that no false one gets past the check and no true one is refused.
-- A replay starts from the row that it's given and plays just the moves that it's given, or else is refused.
+- When a list of moves is checked or restored, just those moves are played from the given row, or else the list is refused. Acting them out on the screen is only tested.
 - No letter arrives mended, and any hint that's given is a legal move.
+
+The next two lists assume that saves succeed, and come one at a time. Full storage, or two tabs that save together, can still lose things: see [Where the proofs stop](#where-the-proofs-stop).
 
 These hold for the game that the page keeps (play/game.stet, saving/journal.stet and app.stet).
 
-- **A game keeps its tape** until it's started over, and no handler starts one over unless the letter is mended or the solver has agreed.
+- **A game keeps its tape** until it's started over, and the page only starts one over if the letter is mended or you've said yes.
 - **No letter leaves the saved mailbag** except by Throw away, after a yes, and that takes just the one letter.
-- **No save takes tape from a saved game,** however far behind its tab is, and a save is refused only if it would. The exceptions are Start over or taking over, after a yes, and Try again or taking over, if the saved game is mended.
+- **No save takes tape from a saved game,** however far behind its tab is, and a save is refused only if it would. There are two exceptions. After a yes, Start over or taking over can replace any game. Without one, Try again or taking over can replace a mended game.
 - **A saved game comes back just as it was,** with its moves, its tape, its count of hints, and whether this row has had one. Saving it keeps the letter's best finish and puts the letter first. Every other letter stays as it was, in the same order.
 - The friends' letters are listed latest first, with none skipped. That the screen shows 12 of them, and 12 more at each press, is only tested.
-- **A hint is counted once** until the row changes, and the next one after that is counted too. That each press of Hint reaches the count is only tested.
-- Saving a hint never changes the saved moves.
+- **A hint is counted once** until the row changes, and the next one after that is counted too. That's proved of one tab's count, and that each press of Hint reaches it is only tested.
+- Saving a hint never changes the saved moves. With a letter open in two tabs, the saved count can still be too low: a hint isn't saved if its tab's moves differ from the saved ones, and otherwise that tab's count replaces the saved count.
 
 These hold for results (site/src/results, saving and app.stet).
 
 - **Every line of a scoreboard has been played through,** with taping, from its puzzle's dealt row to the whole letter, whatever storage holds. A result is also checked against its own letter before it's saved, and no true one is refused by that check.
-- **Opening or watching a result never changes a saved game,** its hints or its best finish. Opening one puts its letter first, and leaves the others in order.
-- **A game that's taken over is exactly what that line's earlier moves make of the dealt row,** as it's saved and read back. It has the line's count of hints, and the next hint adds one. That the button passes the watched line and the marked move is only tested.
-- **Taking over changes no best finish and no other letter's game.** Its save is accepted just when the saved game is mended or would lose no tape. Any other game has to be started over first, which takes a yes.
-- **Taking over can't add a friend's result, count as a finish or remove a result,** and the fresh start that it marks on the scorecard changes no line. That the lines are the same afterward is only tested. If a page from before results has mended the saved game, that finish first gets the line that opening the scoreboard would give it.
+- **Opening or watching a result never changes a saved game,** its hints or its best finish. Putting its letter first leaves the others in order.
+- **A game that's taken over is exactly what that line's earlier moves make of the dealt row,** as it's saved and read back. It has the line's count of hints, and the next hint adds one. That the button passes the right letter, line and move is only tested.
+- **Taking over changes no best finish and no other letter's game.** It replaces your saved game without a yes only if that game is mended or would lose no tape.
+- **Taking over can't add a friend's result, count as a finish or remove a result.** That the scoreboard is the same afterward is only tested. It can add one line: a finish of yours that was saved by an older version of the page, which opening the scoreboard would add too.
 - **A result's link brings back exactly the result that was sent,** and no link makes the code that decodes it panic.
 - **Lines are ranked as described above,** with none left out, and those that tie stay in the order that they came. A result takes the place of its name's only by outranking it, and no name is given a second.
 - **No result is lost** except to a better one of the same name, or by Remove or Throw away, after a yes. Remove takes just the one friend's, and Throw away just the one letter's.
-- A finish is a first try just when the letter's scorecard has no finish, fresh start or watching on it, and only Throw away takes those off. A letter is only marked as watched after a yes.
+- **A finish is a first try** just when the letter hasn't been marked as mended, started over or watched. Only Throw away takes those marks off, and a letter is only marked as watched after a yes. It's only tested that the page makes each mark, and that a finish is still sent as the right try after a reload.
 
 And outside the game:
 
 - **A link brings back the letter that was written.** No two letters share a link, and no link makes the code that reads it panic.
-- The board at rest, the cards and the mailbag's pictures are laid out from a list of just the row's pieces, in the right order. Where each is then drawn, and which way up, is only tested.
+- The board at rest, the cards and the mailbag's pictures are laid out from just the pieces of the row that they're given, in the right order. It's only tested that they're given the right row, and where and which way up each piece is drawn.
 
-The compiler also checks that the page sends nothing over the network, that only one module uses storage, and that only play/keeper.stet and play/takeover.stet save a game or start a saved one over. It checks that this only happens on a letter's own screen or in the Take over button's own code, and Throw away only in the mailbag, so the rest of the scoreboard can do none of them. That the button does nothing until it's pressed is only tested.
+The compiler also checks that the page sends nothing over the network, and that only one module uses storage. Only a letter's own screen and the Take over button can save a game or start one over, and only the mailbag can throw a letter away. That the button does nothing until it's pressed is only tested.
 
 ### Where the proofs stop
 
 - They say nothing about a call that panics or never ends. In particular, they assume that the shredder finishes.
 - play/keeper.stet holds the page's game. It's only tested that it changes the game by the proved methods alone, saves after each, and takes up the saved game just when a save is refused.
-- The claims about keeping letters are about the methods that change what's saved. It's only tested that saving/saved.stet changes it in no other way. A letter that's first opened while storage is full may not outlast a reload, and if the saved text can't be read, the mailbag starts afresh.
-- A reload brings back the last game that was saved. That can have less tape than this tab had, if storage was full (the page says so) or damaged, if another tab has since started the letter over, or if the letter has been thrown away. A browser has no lock on its storage, so one of two saves that come within a few milliseconds can also be lost.
-- The claims about results are about the methods of one letter's scorecard. It's only tested that the page uses the right letter's scorecard and puzzle, changes it in no other way, tells it of each finish and fresh start, taking over among them, and sends the finish that's on the board.
-- Results and games are two saves. If storage fills up between them, the page says so, and a reload may find only one, so that a first try comes back as a retry. If the results' saved text can't be read, they start afresh.
-- The claims about links are about the code after `#letter=` or `#result=`. Putting it in an address and taking it out again are only tested.
-- The claims about handlers rest on Stet's model of a page, which is experimental.
+- The claims about saved letters and results are about each kind of change, such as a move or Remove. It's only tested that the page makes the right change to the right letter, that saving/saved.stet makes no others, and that the finish that's sent is the one on the board.
+- A reload brings back the last game that was saved. That can have less tape than this tab had, if another tab has since started the letter over, taken over a line or thrown the letter away.
+- **Two tabs that save together can lose a move, a letter or a result, with no warning,** since a browser has no lock on its storage. Opening several links at once is enough.
+- **What's done while storage is full may not outlast a reload.** The page warns, but may not warn again once that's dismissed. If another tab then saves, this one can go on failing to save until it's reloaded, even when there's room. Games and results are saved separately, so a first try can come back as a retry.
+- If the saved letters or results can't be read, they start afresh, with no warning.
+- The claims about links are about the code after `#letter=` or `#result=`. It's only tested that what's typed in a form gets into that code, and that the code gets into an address and out again.
+- The claims about what the page may do, and when it has to ask first, rest on Stet's model of a page, which is experimental.
 
 ### Only tested
 
