@@ -1,7 +1,8 @@
 import test_tabs { css }
 import ./letters/letter { Letter }
 import ./letters/mailbag { mailbag }
-import ./steps { board, open_page, par_moves, play, play_all, score }
+import ./results/cases { result_by, way_r }
+import ./steps { board, lines, open_page, par_moves, play, play_all, score }
 
 with test_tabs
 
@@ -64,4 +65,26 @@ test "every screen fits a small phone, even with the longest name" {
 test "random presses never break the page" {
   set_time_limit(120s)
   open_page(each("/", "/#write")).run_random_steps(60)
+}
+
+const jos_link = "/#letter=GF0X4InbQudc9shCPgwMWIXqwOiFAFx5rSVn"
+
+test "a link that was copied with the end of its sentence is the same letter, with the same game" {
+  set_time_limit(120s)
+  tab = open_page("{jos_link}.")
+  play(tab, "Reverse right", 3)
+  for ending in [").", ""] {
+    tab.visit("{jos_link}{ending}")
+    expect score(tab).starts_with("Pieces 12 Moves 1 ")
+    tab.click("Mailbag")
+    expect tab.texts(css("[aria-label='From your friends'] strong")) == ["A letter from Jo"]
+  }
+
+  tab.visit("/{places.address_of_result(result_by("Cy", way_r))}!")
+  expect lines(tab) == ["Cy: 4 moves 0 hints"]
+}
+
+test "a link with anything else at its end is still damaged" {
+  address = each("{jos_link}x", "{jos_link}.x", "{jos_link.first_bytes(jos_link.size - 1)}.")
+  expect open_page(address).texts(css("h1")) == ["This letter was damaged in the post"]
 }
