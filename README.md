@@ -37,6 +37,8 @@ The **scoreboard** has each name's highest-ranking result, and yours as "You". F
 - Since taped strips never separate, Undo only takes back a move that taped nothing. Start over gives a fresh copy, shredded the same way.
 - Par is the shorter of the solution that the shredder planted and one that a search found. It may not be the shortest there is.
 - A note is refused as blank if it has only spaces and what Unicode calls default ignorable characters, such as zero-width spaces and joiners. They're welcome among visible ones. The rule doesn't look at what's drawn, so a note of some other character that leaves no ink, such as a control character or the blank Braille pattern U+2800, is still shredded. Links that were sent before this rule still open.
+- A character is one Unicode code point, however it's drawn. So a family emoji of four people and three joiners counts as 7, and a letter with a separate accent as 2.
+- Any run of `.` `,` `;` `:` `!` `?` `)` `]` at the very end of a letter's, a result's or a scoreboard's address is ignored, since a link that's copied out of a sentence may have one. Any other change makes a link damaged.
 - A note that's being written stays in its tab, through reloads and other screens, and through shredding. It's wiped once its link is copied or opened by Mend it here, so that the next person at the device doesn't find it. It also goes when the tab is closed. The page can't tell if the link is taken some other way, such as from Mend it here's right-click menu, and then the note stays.
 - Write another gives the note up, and asks first unless that very link has been copied. Copying from the link's field takes the whole link, whatever is selected. A reload forgets which links were copied, so the page then asks again.
 - A move counts when its pieces land, about a second after it's chosen, so leaving or reloading in between drops it.
@@ -111,7 +113,7 @@ The compiler also checks that the page sends nothing over the network, and that 
 
 - That the shredder always finds a puzzle, with as many strips as were chosen, and that following the hints always mends the letter. The search behind them is tried on every row of up to five pieces, and on a sample of longer ones.
 - That links already sent, and games already saved, still give the same rows. The tests pin twelve links, which cover every size and paper, as well as the mailbag, a checksum of 400 more rows, and one saved game.
-- That a damaged link is refused, and so is a blank note or name. One result's link is pinned.
+- That a damaged link is refused, and so is a blank note or name, and that punctuation after a link is ignored. One result's link is pinned.
 - That the scoreboard shows no note or move before it should, in its text or its labels. That a watched result is shown with its tape, which is read back from the pixels, and that Pause holds it still.
 - That Take over from here can be pressed just when it should, opens the game with its message, and makes the finish a retry. The row is read back from the pixels.
 - That saves from before results count as described above, and that results outlast reloads and other tabs' saves.

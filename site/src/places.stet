@@ -13,6 +13,9 @@ pub type Place =
   | damaged_link
   | damaged_result
 
+// A link that's copied out of a sentence may bring these along. No code has any of them.
+const sentence_endings = ascii_set(".,;:!?)]")
+
 pub fn place_at(fragment: Str) -> Place {
   if fragment.is_empty() { return :reading(mailbag[0]) }
   if fragment == "mailbag" { return :browsing }
@@ -21,17 +24,21 @@ pub fn place_at(fragment: Str) -> Place {
     return :receiving(result_at(fragment) else return :damaged_result)
   }
 
-  if fragment.strip_prefix("scoreboard=") is some(code) {
+  if code_after("scoreboard=", fragment) is some(code) {
     return :comparing(link.decode(code) else return :damaged_link)
   }
 
-  code = fragment.strip_prefix("letter=") else return :damaged_link
+  code = code_after("letter=", fragment) else return :damaged_link
   :reading(link.decode(code) else return :damaged_link)
 }
 
 fn result_at(fragment: Str) -> CheckedReport? {
-  sent = try report.decode(try fragment.strip_prefix("result="))
+  sent = try report.decode(try code_after("result=", fragment))
   sent.checked()
+}
+
+fn code_after(prefix: Str, fragment: Str) -> Text? {
+  fragment.strip_prefix(prefix)?.trim_end_chars(sentence_endings)
 }
 
 pub fn address_of(letter: Letter) -> Href { "#letter={link.encode(letter)}" }
