@@ -59,3 +59,24 @@ await test("the board and the cards come back, and the mended letter can be read
   await tab.play("Riffle", 2)
   await expect_pictures(tab, await settled_pictures(await browser.open("/")))
 })
+
+const jo = "GF0X4InbQudc9shCPgwMWIXqwOiFAFx5rSVn"
+
+await test("every picture on every screen comes back, each time", accelerated, async browser => {
+  const tabs = []
+  for (const address of [`/#letter=${jo}`, `/#scoreboard=${jo}`, "/#mailbag", "/#write", "/#write", "/"]) {
+    tabs.push(await browser.open(address))
+  }
+
+  const [writing, shredded, mended] = tabs.slice(3)
+  await writing.type("Dear Ann,")
+  await shredded.type("Dear Bo,")
+  await shredded.click("Shred it")
+  for (const [shuffle, gap] of [["Riffle", 4], ["Cut", 3], ["Riffle", 2]]) await mended.play(shuffle, gap)
+
+  const before = await Promise.all(tabs.map(settled_pictures))
+  for (let restarts = 0; restarts < 2; restarts++) {
+    await restart_graphics(browser, tabs)
+    for (const [i, tab] of tabs.entries()) await expect_pictures(tab, before[i])
+  }
+})
