@@ -7,6 +7,7 @@ It's written in Stet, whose pages are experimental. It has only been tried in Ch
     stet run --watch    # serves it at http://127.0.0.1:8080, and needs Node 22.15 or later
     stet prove          # proves the claims
     stet test           # runs the tests, some of them in Chromium
+    stet test --scripts # also drives the built site in Chromium, by the scripts in test/
     stet release        # writes the site to site/dist
 
 ## Playing
@@ -121,6 +122,7 @@ The compiler also checks that the page sends nothing over the network, and that 
 - That opening a letter saves it, and that full storage costs none of those that were saved.
 - That a note fits its paper, that each paragraph runs the way its first letter does, and that no strip jumps or goes missing in an animation.
 - That each strip is drawn once, in its place and the right way up. Tests read the board, the cards, the mailbag's pictures and the writer's back from their pixels, at 8, 12, 16 and 24 strips, and compare each strip with the uncut letter.
+- That every picture comes back by itself after the browser's graphics restart. A script restarts Chromium's under each screen.
 - That the par solution is shown with its tape. The board is read back before each of its moves, at each size.
 - That Numbers marks just the ends of each piece, each with its own strip's number, and is dark and at the bottom if the piece is upside down. The tests learn each number's shape from the starting row.
 - All else that the page shows and does: the figures, par among them, the pointer, the keys, reloading, two tabs at once, and fitting a phone.

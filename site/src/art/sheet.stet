@@ -20,14 +20,28 @@ const writing_width = 1080.0
 const signature_size = 50.0
 
 // The resolution is in pixels to a unit. The default keeps it sharp on a dense screen.
-pub fn draw_sheet(letter: Letter, resolution: F64 = 1.6) -> OffscreenCanvas {
-  sheet = OffscreenCanvas(sheet_width * resolution, sheet_height * resolution)
-  pen = sheet.get_context("2d") else panic("a new canvas has a 2D context")
+pub helper sheet(letter: Letter, resolution: F64 = 1.6) {
+  pub var picture = draw_sheet(letter, resolution)
+
+  pub fn redraw() { @picture = draw_sheet(letter, resolution) }
+
+  // A canvas is wiped when the browser's graphics restart.
+  task outlast_restarts {
+    restart on @picture
+
+    _ = await @picture.next_contextrestored()
+    redraw()
+  }
+}
+
+fn draw_sheet(letter: Letter, resolution: F64) -> OffscreenCanvas {
+  canvas = OffscreenCanvas(sheet_width * resolution, sheet_height * resolution)
+  pen = canvas.get_context("2d") else panic("a new canvas has a 2D context")
   pen.scale(resolution, resolution)
   decorate(pen, letter)
   pen.fill_style = ink(letter.paper)
   write(pen, letter)
-  sheet
+  canvas
 }
 
 fn decorate(pen: Pen, letter: Letter) {

@@ -8,9 +8,12 @@ pub view Desk(sheet: OffscreenCanvas, scene: Scene, ...canvas) {
   var surface: HTMLCanvasElement? = none
   var pixel_size = (0.0, 0.0)
 
-  fn watch_size(element: HTMLCanvasElement) {
+  fn watch(element: HTMLCanvasElement) {
     @surface = element
     ResizeObserver(_ => @pixel_size = size_in_pixels(element)).observe(element)
+
+    // A canvas is wiped when the browser's graphics restart.
+    element.on_contextrestored(_ => show(element, sheet, scene))
   }
 
   task repaint {
@@ -19,7 +22,7 @@ pub view Desk(sheet: OffscreenCanvas, scene: Scene, ...canvas) {
     if @surface is some(surface) { show(surface, sheet, scene) }
   }
 
-  <canvas on.mount={watch_size(element)} ...></canvas>
+  <canvas on.mount={watch(element)} ...></canvas>
 }
 
 // Where the pointer is, in the desk's units.

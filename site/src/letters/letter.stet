@@ -55,6 +55,9 @@ pub fn Letter.shred(self) -> Puzzle { shredder.shred(@level.strip_count, @seed) 
 expect note_problem(" \n\u{a0}") == "Write a few words first."
 expect note_problem("é".repeat(240)) is none
 expect note_problem("é".repeat(241)) == "That’s 1 character too long."
-expect note_problem("é".repeat(234) + "👨\u{200d}👩\u{200d}👧\u{200d}👦") == "That’s 1 character too long."
+
+expect note_problem("é".repeat(234) + "👨\u{200d}👩\u{200d}👧\u{200d}👦")
+  == "That’s 1 character too long."
+
 expect note_problem("a\n".repeat(9) + "a") is none
 expect note_problem("a\n".repeat(10) + "a") == "The paper only has room for 10 lines."

@@ -28,7 +28,7 @@ pub view Board(game: session) {
     aria-valuemax={game.last_gap}
     aria-valuenow={game.gap}
     aria-valuetext={words.scissors_place(game.row, game.gap, saved.shows_numbers)}
-    sheet={game.sheet}
+    sheet={game.paper.picture}
     scene={game.picture.numbered(saved.shows_numbers)}
     on.pointerdown={grab(event)}
     on.pointermove={if @is_dragging { follow(event) }}

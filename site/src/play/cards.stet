@@ -28,7 +28,7 @@ view MoveCard(game: session, shuffle: Shuffle) {
     <Desk
       class="preview"
       aria-hidden="true"
-      sheet={game.sheet}
+      sheet={game.paper.picture}
       scene={scene.preview(game.row, @move).numbered(saved.shows_numbers)}
     />
     <span class="caption">

@@ -46,7 +46,7 @@ pub view Play(letter: Letter) {
             class="board"
             role="img"
             aria-label="The letter says: {letter.note}"
-            sheet={@game.sheet}
+            sheet={@game.paper.picture}
             scene={@par_replay.picture else @game.picture}
           />
         } else {

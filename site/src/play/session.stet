@@ -1,7 +1,7 @@
 // The state of one letter that's being mended.
 import browser
 import widgets/dialog
-import /site/src/art/sheet { draw_sheet }
+import /site/src/art/sheet { sheet }
 import /site/src/desk/animator { animator, glide }
 import /site/src/desk/layout
 import /site/src/desk/motion
@@ -16,13 +16,13 @@ import ./words
 
 pub helper session(letter: Letter) {
   live kept = keeper(letter)
+  pub live paper = sheet(letter)
 
   pub live puzzle = @kept.game.puzzle
   pub live attempt = @kept.game.attempt
   pub live hint_count = @kept.game.hint_count
   pub live finish = @kept.finish
 
-  pub var sheet = draw_sheet(letter)
   pub var gap = @attempt.row.pieces.size / 2
   pub var message = words.greeting(@attempt)
   pub var hint: Move? = none

@@ -1,7 +1,7 @@
 // The scoreboard's board, on which a line's moves are acted out.
 import browser
 import icons { Icon }
-import /site/src/art/sheet { draw_sheet }
+import /site/src/art/sheet { sheet }
 import /site/src/desk/desk { Desk }
 import /site/src/desk/scene
 import /site/src/letters/letter { Letter }
@@ -14,8 +14,7 @@ import ./scorecard { Line }
 
 // It shows neither the note nor any move unless a line is being watched.
 pub view Stage(letter: Letter, dealt: Row, watched: Line?, showing: replay, on.stop, ...section) {
-  var sheet = draw_sheet(letter)
-
+  live paper = sheet(letter)
   live at_rest = watched?.attempt.row else dealt
   live shows_note = @at_rest.is_whole() and showing.position is none
 
@@ -26,7 +25,7 @@ pub view Stage(letter: Letter, dealt: Row, watched: Line?, showing: replay, on.s
       aria-label={
         if @shows_note { "The letter says: {letter.note}" } else { "The letter, in strips" }
       }
-      sheet={@sheet}
+      sheet={@paper.picture}
       scene={showing.picture else scene.left_alone(@at_rest)}
     />
     <p class="message" role="status">

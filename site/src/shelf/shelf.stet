@@ -2,7 +2,7 @@
 import browser
 import icons { Icon }
 import widgets/dialog
-import /site/src/art/sheet { draw_sheet }
+import /site/src/art/sheet { sheet }
 import /site/src/desk/desk { Desk }
 import /site/src/desk/scene
 import /site/src/frame { Frame }
@@ -72,9 +72,9 @@ fn throw_away(letter: Letter) {
 }
 
 view Envelope(letter: Letter, ...a) {
-  var sheet = draw_sheet(letter, resolution: 0.6)
   var puzzle = letter.shred()
 
+  live paper = sheet(letter, resolution: 0.6)
   live entry = saved.journal.entry(letter)
   live attempt = @puzzle.resumed(@entry.moves)
 
@@ -82,7 +82,7 @@ view Envelope(letter: Letter, ...a) {
     <Desk
       class="thumbnail"
       aria-hidden="true"
-      sheet={@sheet}
+      sheet={@paper.picture}
       scene={scene.left_alone(@attempt.row)}
     />
     <strong>{letter.title()}</strong>

@@ -1,7 +1,7 @@
 // The screen on which a note is written, shredded and sent.
 import browser
 import widgets/dialog
-import /site/src/art/sheet { draw_sheet }
+import /site/src/art/sheet { sheet }
 import /site/src/desk/animator { animator }
 import /site/src/desk/desk { Desk }
 import /site/src/desk/scene
@@ -33,10 +33,10 @@ fn blank_draft() -> Draft { Draft { seed: u32(Random.below(1 << 32)) } }
 
 pub view Write() {
   var shredded: Shredded? = none
-  var sheet = draw_sheet(@unsent.preview())
 
   live animation = animator()
   live shown = @shredded?.letter else @unsent.preview()
+  live paper = sheet(@shown)
   live at_rest = @shredded.map(it => scene.resting(it.puzzle.start())) else scene.uncut()
 
   task redraw {
@@ -44,7 +44,7 @@ pub view Write() {
 
     // A burst of typing is drawn once.
     await sleep(40ms)
-    @sheet = draw_sheet(@shown)
+    @paper.redraw()
   }
 
   fn shred(letter: Letter) {
@@ -74,7 +74,7 @@ pub view Write() {
         class="board"
         role="img"
         aria-label={if @shredded is none { "Your letter" } else { "Your letter, in strips" }}
-        sheet={@sheet}
+        sheet={@paper.picture}
         scene={@animation.picture else @at_rest}
       />
       <div class="panel">
