@@ -1,7 +1,7 @@
 import test_tabs { css }
 import ./letters/letter { Letter }
 import ./letters/mailbag { mailbag }
-import ./results/cases { result_by, way_r }
+import ./results/cases { jos_link, result_by, way_r }
 import ./steps { board, lines, open_page, par_moves, play, play_all, score }
 
 with test_tabs
@@ -66,8 +66,6 @@ test "random presses never break the page" {
   set_time_limit(120s)
   open_page(each("/", "/#write")).run_random_steps(60)
 }
-
-const jos_link = "/#letter=GF0X4InbQudc9shCPgwMWIXqwOiFAFx5rSVn"
 
 test "a link that was copied with the end of its sentence is the same letter, with the same game" {
   set_time_limit(120s)

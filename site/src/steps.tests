@@ -1,5 +1,5 @@
 // Steps that the page tests share.
-import test_tabs { BrowserTab, css, open_blank_tab, wait }
+import test_tabs { BrowserTab, css, open_blank_tab, role, wait }
 import ./places
 import ./results/cases { moves_in }
 import ./results/report { Report }
@@ -70,6 +70,12 @@ pub fn lines(tab: BrowserTab) -> List<Text> {
 pub fn score(tab: BrowserTab) -> Text { tab.texts(css(".score dt, .score dd")).join(" ") }
 
 pub fn message(tab: BrowserTab) -> Text { tab.texts(css(".message")).join("") }
+
+pub fn is_warning(tab: BrowserTab) -> Bool { tab.count(role(:alert), showing: "saved") == 1 }
+
+pub fn friends_letters(tab: BrowserTab) -> List<Text> {
+  tab.texts(css("[aria-label='From your friends'] strong"))
+}
 
 pub fn follow_hints(tab: BrowserTab) {
   while tab.count(css(".result")) == 0 {

@@ -11,6 +11,8 @@ pub const way_r = "Cut 1, Riffle 4, Riffle 3, Cut 1"
 pub const way_s = "Riffle 4, Reverse left 2, Reverse right 2, Cut 3, Riffle 2"
 pub const way_t = "Reverse left 1, Reverse left 1, Riffle 4, Cut 3, Riffle 2"
 
+pub const jos_link = "/#letter=GF0X4InbQudc9shCPgwMWIXqwOiFAFx5rSVn"
+
 pub fn moves_in(way: Str) -> List<Move> {
   way.split(',').list().filter(step => not step.is_blank()).map(step => {
     (label, gap) = step.trim().cut_last(' ')
