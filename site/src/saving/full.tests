@@ -1,7 +1,12 @@
 // What becomes of the changes that are made while storage is full.
 import test_tabs { BrowserTab, css }
-import /site/src/results/cases { jos_link, result_by, way_t }
-import /site/src/steps { friends_letters, is_warning, open_page, play_way, report_at, send }
+import /site/src/letters/letter { Letter, Sender }
+import /site/src/letters/mailbag { mailbag }
+import /site/src/places
+import /site/src/results/cases { jos_link, result_by, way_p, way_r, way_s, way_t }
+import /site/src/steps {
+  friends_letters, is_warning, lines, open_page, open_result, play_way, report_at, send, start_over,
+}
 
 with test_tabs
 
@@ -37,4 +42,80 @@ test "each finish that can't be saved brings the warning back, and other moves d
     tab.click("Try again")
     play_way(tab, "Reverse left 1")
   }
+}
+
+// It's shredded as Aunt Bea's is.
+fn letter_from(sender: Str) -> Text {
+  "/{places.address_of(Letter { ..mailbag[0], sender: Sender.of(sender) else "" })}"
+}
+
+const scoreboard: Text = "/{places.address_of_scoreboard(mailbag[0])}"
+
+fn remove(tab: BrowserTab, name: Str) {
+  tab.visit(scoreboard)
+  tab.click("Remove: {name}’s result")
+  tab.click(css("dialog button", text: "Remove"))
+}
+
+fn throw_away(tab: BrowserTab, sender: Str) {
+  tab.visit("/#mailbag")
+  tab.click("Throw away: A letter from {sender}")
+  tab.click("Throw away")
+}
+
+type Change = move | hint | fresh_start | finish | letter | result | removal | letter_thrown_away
+
+fn make(tab: BrowserTab, change: Change) {
+  match change {
+    :move => play_way(tab, "Reverse left 1, Reverse left 1")
+    :hint => tab.click("Hint")
+    :fresh_start => {
+      start_over(tab)
+      play_way(tab, "Riffle 4")
+    }
+    :finish => {
+      tab.visit(letter_from("Al"))
+      play_way(tab, way_p)
+    }
+    :letter => tab.visit(letter_from("Ed"))
+    :result => open_result(tab, result_by("Dee", way_t))
+    :removal => remove(tab, "Cy")
+    :letter_thrown_away => {
+      tab.visit(letter_from("Di"))
+      play_way(tab, "Riffle 4")
+    }
+  }
+}
+
+// One tab makes a change, a second makes one of every kind, and the first mends its letter.
+fn kept_after(change: Change, is_full: Bool) -> List<Text> {
+  browser = if is_full { "full" } else { "roomy" }
+  tab = open_page(letter_from("Di"), browser: browser)
+  open_result(tab, result_by("Cy", way_r))
+  open_result(tab, result_by("Bo", way_s))
+  tab.visit("/#")
+  play_way(tab, "Riffle 4")
+  tab.set_storage_full(is_full)
+  make(tab, change)
+  tab.set_storage_full(false)
+
+  other = open_page(letter_from("Flo"), browser: browser)
+  play_way(other, "Cut 1")
+  open_result(other, result_by("Eve", way_p))
+  remove(other, "Bo")
+  throw_away(other, "Di")
+
+  tab.visit("/#")
+  play_way(tab, "Cut 3, Riffle 2")
+  expect not is_warning(tab)
+  other.reload()
+  envelopes = other.texts(css(".shelf li")).sorted()
+  other.visit(scoreboard)
+  envelopes + lines(other)
+}
+
+test "a spell of full storage makes no difference to what's kept, whatever two tabs did" {
+  set_time_limit(120s)
+  change = each(Change.all)
+  expect kept_after(change, true) == kept_after(change, false)
 }
