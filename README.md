@@ -44,6 +44,7 @@ The **scoreboard** has each name's highest-ranking result, and yours as "You". F
 - Write another gives the note up, and asks first unless that very link has been copied. Copying from the link's field takes the whole link, whatever is selected. A reload forgets which links were copied, so the page then asks again.
 - A move counts when its pieces land, about a second after it's chosen, so leaving or reloading in between drops it.
 - Games are saved in the browser. If two tabs play the same letter, the later move's game is the one that's kept, with that tab's count of hints, unless it lacks tape that the saved game has. Then the move is dropped, and that tab takes up the saved game and says so. Undo and Try again count as moves here, and a hint doesn't. Start over asks first, and gives up the saved game whichever tab made it.
+- What can't be saved stays in its tab, and the next change there saves it all once there's room. It never undoes what another tab saved meanwhile: if both changed one game, the saved one stands until a move replaces it by the rule above, and a letter that was thrown away stays gone. Once the warning is dismissed, it comes back for each finish that can't be saved, but not for each move.
 - A name is trimmed, is blank by the rule for notes, and has its characters counted as a note's are. Names are matched exactly, so "Ann" and "ann" are two friends. A friend may be called "You", and so gets a friend's line, as does your own link if you open it. A link whose name the form would have refused is damaged.
 - Once a result is saved, the address becomes the scoreboard's own, so that a reload or Back doesn't bring back a line that was removed. Opening the result's link again does. Looking at a scoreboard doesn't move its letter in the mailbag.
 - Whether a finish is a first try is settled as its last move lands, so watching a result afterward doesn't change it. Only the finish that's on the board can be sent.
@@ -105,7 +106,7 @@ The compiler also checks that the page sends nothing over the network, and that 
 - The claims about saved letters and results are about each kind of change, such as a move or Remove. It's only tested that the page makes the right change to the right letter, that saving/saved.stet makes no others, and that the finish that's sent is the one on the board.
 - A reload brings back the last game that was saved. That can have less tape than this tab had, if another tab has since started the letter over, taken over a line or thrown the letter away.
 - **Two tabs that save together can lose a move, a letter or a result, with no warning,** since a browser has no lock on its storage. Opening several links at once is enough.
-- **What's done while storage is full may not outlast a reload.** The page warns, but may not warn again once that's dismissed. If another tab then saves, this one can go on failing to save until it's reloaded, even when there's room. Games and results are saved separately, so a first try can come back as a retry.
+- **What's done while storage is full may not outlast a reload.** The page warns of that. Games and results are saved separately, so a first try can come back as a retry.
 - If the saved letters or results can't be read, they start afresh, with no warning.
 - The claims about links are about the code after `#letter=` or `#result=`. It's only tested that what's typed in a form gets into that code, and that the code gets into an address and out again.
 - The claims about what the page may do, and when it has to ask first, rest on Stet's model of a page, which is experimental.
@@ -119,7 +120,7 @@ The compiler also checks that the page sends nothing over the network, and that 
 - That Take over from here can be pressed just when it should, opens the game with its message, and makes the finish a retry. The row is read back from the pixels.
 - That saves from before results count as described above, and that results outlast reloads and other tabs' saves.
 - That a note is kept while it's being written, and wiped in the ways given above, and that Write another asks when it should.
-- That opening a letter saves it, and that full storage costs none of those that were saved.
+- That opening a letter saves it, and that full storage costs none of those that were saved. That a tab saves again once there's room, and warns when it should.
 - That a note fits its paper, that each paragraph runs the way its first letter does, and that no strip jumps or goes missing in an animation.
 - That each strip is drawn once, in its place and the right way up. Tests read the board, the cards, the mailbag's pictures and the writer's back from their pixels, at 8, 12, 16 and 24 strips, and compare each strip with the uncut letter.
 - That every picture comes back by itself after the browser's graphics restart. A script restarts Chromium's under each screen.
@@ -145,4 +146,4 @@ It's all in site/src.
 
 A link holds a seed and not a row. So a change to the shredder changes the puzzles in links that have been sent, and the tests in letters/sent.tests then fail.
 
-The page uses Stet's look, icons, dialogs and shortcuts. The scoreboard is a plain table, because extra/data_table's views bring in an opt-out from the check that outside text can't become markup or code (`markup.attribute_text`), which package.stet now refuses. It needs none of that package's sorting or paging. The page leaves out extra/undo, which restores any earlier value and so would peel off tape, and extra/gestures, which is for panning and zooming, where the scissors only need the pointer's position. The two lists of moves are read side by side, and aren't a table to sort or filter. Messages stay in a line under the board, since a toast would cover the cards and then vanish.
+The page uses Stet's look, icons, dialogs and shortcuts. The scoreboard is a plain table, because extra/data_table's views bring in an opt-out from the check that outside text can't become markup or code (`markup.attribute_text`), which package.stet now refuses. It needs none of that package's sorting or paging. The page leaves out extra/undo, which restores any earlier value and so would peel off tape, and extra/gestures, which is for panning and zooming, where the scissors only need the pointer's position. The two lists of moves are read side by side, and aren't a table to sort or filter. Messages stay in a line under the board, since a toast would cover the cards and then vanish. The warning that games or results weren't saved is the page's own, since a slot's notice can't be brought back once it's dismissed.

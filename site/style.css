@@ -76,6 +76,24 @@ dialog h2 { margin-bottom: 0.9rem; overflow-wrap: anywhere }
   .wordmark span { display: none }
 }
 
+/* At the foot of the window, it would cover the game's tools. */
+.unsaved {
+  position: fixed;
+  z-index: 10;
+  inset: 0.3rem 0.6rem auto;
+  display: flex;
+  align-items: center;
+  gap: 0.8rem;
+  width: fit-content;
+  margin: 0 auto;
+  padding: 0.5rem 0.5rem 0.5rem 1rem;
+  border-radius: 0.6rem;
+  background: var(--cream);
+  color: var(--mat);
+
+  button { flex: none; --panel: var(--mat) }
+}
+
 canvas { display: block; width: 100% }
 
 /* This is the shape of the desk in layout.stet. */

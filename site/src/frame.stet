@@ -35,6 +35,12 @@ pub view Frame(children: view(), ...div) {
         <Icon name={icons.circle_help}/>
       </button>
     </header>
+    if saved.shows_warning {
+      <p class="unsaved" role="alert">
+        <span>"Your changes couldn't be saved on this device."</span>
+        <button on.click={saved.dismiss_warning()}>"Dismiss"</button>
+      </p>
+    }
     children()
     if @shows_help { <Help on.close={@shows_help = false}/> }
     <dialog.ConfirmDialog/>

@@ -95,6 +95,21 @@ pub fn Scorecard.give_away(edit self) {
   @is_revealed = true
 }
 
+// Two tabs have each changed the card that they'd `seen`. This has the changes of both.
+pub fn Scorecard.merged(seen: Scorecard, held: Scorecard, stored: Scorecard) -> Scorecard {
+  if stored == seen { return held }
+  var scores = stored.scores.filter(score => held.scores.has(score) or not seen.scores.has(score))
+  for score in held.scores {
+    if not seen.scores.has(score) { enter(edit scores, score) }
+  }
+
+  Scorecard {
+    scores,
+    is_revealed: held.is_revealed or stored.is_revealed,
+    is_retrying: held.is_retrying or stored.is_retrying,
+  }
+}
+
 pub fn Scorecard.is_on_first_try(self) -> Bool { not @is_revealed and not @is_retrying }
 
 // Whether a saved game is the one that was finished on the first try.

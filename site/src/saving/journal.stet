@@ -38,9 +38,14 @@ pub fn Journal.entry(self, letter: Letter) -> Entry {
     result == Entry { code: result.code }
   }
 
-  code = link.encode(letter)
+  @entry_at(link.encode(letter))
+}
+
+fn Journal.entry_at(self, code: Str) -> Entry {
   @entries.first_where(entry => entry.code == code) else Entry { code }
 }
+
+pub fn Journal.codes(self) -> List<Text> { @entries.map(entry => entry.code) }
 
 pub fn Journal.game(self, letter: Letter) -> Game {
   entry = @entry(letter)
@@ -217,6 +222,30 @@ pub fn Journal.take_over(edit self, letter: Letter, line: Line, move_count: Int)
   prove game.attempt.row.has_tape_of(game.attempt.start)
 
   @record(game)
+}
+
+// See Memory.merged. The letters whose changes weren't saved come first.
+pub fn Journal.merged(seen: Journal, held: Journal, stored: Journal, gone: [Text]) -> Journal {
+  unsaved = held.entries.filter(entry => not seen.entries.has(entry) and not gone.has(entry.code))
+  others = stored.entries.filter(entry => {
+    is_thrown_away = seen.entries.has(entry) and held.entries.all(kept => kept.code != entry.code)
+    not is_thrown_away and unsaved.all(changed => changed.code != entry.code)
+  })
+
+  Journal {
+    entries: unsaved.map(entry => {
+      Entry.merged(seen.entry_at(entry.code), entry, stored.entry_at(entry.code))
+    }) + others,
+  }
+}
+
+// If both tabs changed a game, the one that was saved is kept, with the better best finish.
+fn Entry.merged(seen: Entry, held: Entry, stored: Entry) -> Entry {
+  if stored == seen { return held }
+  Entry {
+    ..stored,
+    fewest_moves: [held.fewest_moves, stored.fewest_moves].filter_map(n => n).min(),
+  }
 }
 
 // Reading a code takes time, so this reads no more of them than it needs.

@@ -1,4 +1,5 @@
 // The page's data in the browser's storage.
+import json { Json }
 import storage
 import /site/src/letters/draft { Draft }
 import /site/src/letters/letter { Letter }
@@ -7,10 +8,11 @@ import /site/src/results/report { CheckedReport }
 import /site/src/results/scorecard { Line }
 import /site/src/rules/puzzle { Puzzle }
 import ./journal { Journal }
+import ./memory { Memory }
 import ./scorebook { Scorebook }
 
-live journal_slot = storage.slot("riffle.journal", Journal())
-live scores_slot = storage.slot("riffle.scores", Scorebook())
+live journal_slot = storage.slot("riffle.journal", Journal(), shows_notice: false)
+live scores_slot = storage.slot("riffle.scores", Scorebook(), shows_notice: false)
 live name_slot = storage.slot<Text>("riffle.name", "")
 live numbers_slot = storage.slot("riffle.numbers", false)
 live sound_slot = storage.slot("riffle.sound", false)
@@ -18,8 +20,17 @@ live sound_slot = storage.slot("riffle.sound", false)
 // A note may be private, so it stays in its own tab and goes when that's closed.
 live draft_slot = storage.slot<Draft?>("riffle.draft", none, area: :session)
 
-pub live journal = @journal_slot.value
-pub live scores = @scores_slot.value
+// What storage had when it was last read, and the same with any changes that couldn't be saved.
+var stored = read()
+var held = @stored
+
+var is_warning_dismissed = false
+
+live other_tabs = storage.watch("riffle.", on.outside_change: refresh())
+
+pub live journal = @held.journal
+pub live scores = @held.scores
+pub live shows_warning = @held != @stored and not @is_warning_dismissed
 pub live name = @name_slot.value
 pub live shows_numbers = @numbers_slot.value
 pub live plays_sound = @sound_slot.value
@@ -33,67 +44,119 @@ pub fn toggle_numbers() { @numbers_slot.set(not @shows_numbers) }
 
 pub fn toggle_sound() { @sound_slot.set(not @plays_sound) }
 
-pub fn record(game: Game) -> Bool { @journal_slot.change(it => it.record(game)) }
+pub fn dismiss_warning() { @is_warning_dismissed = true }
 
-pub fn record_hints(game: Game) { @journal_slot.change(it => it.record_hints(game)) }
+pub fn record(game: Game) -> Bool { change(it => it.journal.record(game)) }
+
+pub fn record_hints(game: Game) { change(it => it.journal.record_hints(game)) }
 
 // Gives whether it was a first try. Call it before the mended game is recorded, or that would count
 // as an earlier finish.
 pub fn finish(game: Game) -> Bool {
+  @is_warning_dismissed = false
   catch_up(game.letter, game.puzzle)
-  @scores_slot.change(
-    it => it.card_to_change(game.letter).finish(game.attempt.moves(), game.hint_count)
-  )
+  change(it => it.scores.card_to_change(game.letter).finish(game.attempt.moves(), game.hint_count))
 }
 
 pub fn start_over(game: Game) {
   catch_up(game.letter, game.puzzle)
-  @journal_slot.change(it => it.start_over(game.letter))
-  @scores_slot.change(it => it.card_to_change(game.letter).start_over())
+  change(it => {
+    it.journal.start_over(game.letter)
+    it.scores.card_to_change(game.letter).start_over()
+  })
 }
 
 pub fn try_again(game: Game) {
   catch_up(game.letter, game.puzzle)
-  @journal_slot.change(it => it.try_again(game.letter))
-  if @journal.entry(game.letter).moves.is_empty() {
-    @scores_slot.change(it => it.card_to_change(game.letter).start_over())
-  }
+  change(it => {
+    it.journal.try_again(game.letter)
+    if it.journal.entry(game.letter).moves.is_empty() {
+      it.scores.card_to_change(game.letter).start_over()
+    }
+  })
 }
 
 // Gives false, and leaves the saved game alone, if that's under way and would lose tape.
 pub fn take_over(letter: Letter, line: Line, move_count: Int) -> Bool {
   catch_up(letter, letter.shred())
-  if not @journal_slot.change(it => it.take_over(letter, line, move_count)) { return false }
-  @scores_slot.change(it => it.card_to_change(letter).start_over())
-  true
+  change(it => {
+    if not it.journal.take_over(letter, line, move_count) { return false }
+    it.scores.card_to_change(letter).start_over()
+    true
+  })
 }
 
 // A page from before there were results saved its finishes only in the journal, and one may still
 // be open in another tab.
 pub fn catch_up(letter: Letter, puzzle: Puzzle) {
-  @journal_slot.read_again()
-  entry = @journal.entry(letter)
-  if entry.fewest_moves is none { return }
-  attempt = puzzle.resumed(entry.moves)
-  @scores_slot.change(it => it.card_to_change(letter).catch_up(attempt, entry.hint_count))
+  change(it => {
+    entry = it.journal.entry(letter)
+    if entry.fewest_moves is none { return }
+    it.scores.card_to_change(letter).catch_up(puzzle.resumed(entry.moves), entry.hint_count)
+  })
 }
 
 pub fn receive(checked: CheckedReport) {
   sent = checked.report
-  @journal_slot.change(it => it.bring_forward(sent.letter))
   catch_up(sent.letter, checked.puzzle)
-  @scores_slot.change(it => it.card_to_change(sent.letter).receive(sent.name, sent.finish))
+  change(it => {
+    it.journal.bring_forward(sent.letter)
+    it.scores.card_to_change(sent.letter).receive(sent.name, sent.finish)
+  })
 }
 
-pub fn give_away(letter: Letter) {
-  @scores_slot.change(it => it.card_to_change(letter).give_away())
-}
+pub fn give_away(letter: Letter) { change(it => it.scores.card_to_change(letter).give_away()) }
 
 pub fn remove_result(letter: Letter, name: Str) {
-  @scores_slot.change(it => it.card_to_change(letter).remove(name))
+  change(it => it.scores.card_to_change(letter).remove(name))
 }
 
 pub fn forget(letter: Letter) {
-  @scores_slot.change(it => it.forget(letter))
-  @journal_slot.change(it => it.forget(letter))
+  change(it => {
+    it.scores.forget(letter)
+    it.journal.forget(letter)
+  })
+}
+
+// Changes the newest of what's stored, and saves that with any earlier changes that weren't saved.
+fn change<R: Owned>(make_change: pure fn(edit Memory) -> R) -> R {
+  refresh()
+  if @held == @stored { @is_warning_dismissed = false }
+  answer = make_change(edit @held)
+  if @held != @stored { save() }
+  answer
+}
+
+fn save() {
+  if @held.journal != @stored.journal { @journal_slot.set(@held.journal) }
+  if @held.scores != @stored.scores { @scores_slot.set(@held.scores) }
+  @stored = read()
+}
+
+fn refresh() {
+  @journal_slot.read_again()
+  @scores_slot.read_again()
+  latest = read()
+  @held = Memory.merged(@stored, @held, latest)
+  @stored = latest
+}
+
+// Once a slot has failed to save a value, it gives that value and not what's stored.
+fn read() -> Memory {
+  Memory {
+    journal: if @journal_slot.has_failed {
+      stored_at("riffle.journal", Journal())
+    } else {
+      @journal_slot.value
+    },
+    scores: if @scores_slot.has_failed {
+      stored_at("riffle.scores", Scorebook())
+    } else {
+      @scores_slot.value
+    },
+  }
+}
+
+fn stored_at<T: Json + Owned>(key: Str, take default: T) -> T {
+  json.try_decode<T>(Storage.get(:local, key) else return default) else default
 }

@@ -11,9 +11,9 @@ pub Scorebook is Json
 
 pub fn Scorebook.new() -> Scorebook { Scorebook {} }
 
-pub fn Scorebook.card(self, letter: Letter) -> Scorecard {
-  @cards.get(link.encode(letter)) else Scorecard()
-}
+pub fn Scorebook.card(self, letter: Letter) -> Scorecard { @card_at(link.encode(letter)) }
+
+fn Scorebook.card_at(self, code: Str) -> Scorecard { @cards.get(code) else Scorecard() }
 
 pub fn Scorebook.card_to_change(edit self, letter: Letter) -> edit Scorecard {
   @cards.get_or_insert(link.encode(letter), Scorecard())
@@ -27,4 +27,21 @@ pub fn Scorebook.forget(edit self, letter: Letter) {
   }
 
   _ = @cards.swap_remove(link.encode(letter))
+}
+
+// See Memory.merged.
+pub fn Scorebook.merged(
+  seen: Scorebook,
+  held: Scorebook,
+  stored: Scorebook,
+  gone: [Text],
+) -> Scorebook {
+  var cards = copy stored.cards
+  cards.retain((code, card) => held.cards.has(code) or seen.cards.get(code) != card)
+  for code, card in held.cards {
+    if card == seen.card_at(code) or gone.has(code) { continue }
+    cards[code] = Scorecard.merged(seen.card_at(code), card, stored.card_at(code))
+  }
+
+  Scorebook { cards }
 }
