@@ -123,6 +123,13 @@ class Tab {
     await this.drawn()
   }
 
+  async reload() {
+    await this.run(() => (window.is_old = true))
+    await this.send("Page.reload")
+    await expect(() => this.run(() => "is_old" in window), false)
+    await this.drawn()
+  }
+
   click(label) {
     const press = label => {
       const control = [...document.querySelectorAll("button, a, label")]
