@@ -1,5 +1,7 @@
 // Steps that the page tests share.
 import test_tabs { BrowserTab, css, open_blank_tab, role, wait }
+import ./letters/letter { Letter, Sender }
+import ./letters/mailbag { mailbag }
 import ./places
 import ./results/cases { moves_in }
 import ./results/report { Report }
@@ -75,6 +77,25 @@ pub fn is_warning(tab: BrowserTab) -> Bool { tab.count(role(:alert), showing: "s
 
 pub fn friends_letters(tab: BrowserTab) -> List<Text> {
   tab.texts(css("[aria-label='From your friends'] strong"))
+}
+
+// It's shredded as Aunt Bea's is.
+pub fn letter_from(sender: Sender) -> Text {
+  "/{places.address_of(Letter { ..mailbag[0], sender })}"
+}
+
+pub const scoreboard: Text = "/{places.address_of_scoreboard(mailbag[0])}"
+
+pub fn remove(tab: BrowserTab, name: Str) {
+  tab.visit(scoreboard)
+  tab.click("Remove: {name}’s result")
+  tab.click(css("dialog button", text: "Remove"))
+}
+
+pub fn throw_away(tab: BrowserTab, sender: Str) {
+  tab.visit("/#mailbag")
+  tab.click("Throw away: A letter from {sender}")
+  tab.click("Throw away")
 }
 
 pub fn follow_hints(tab: BrowserTab) {

@@ -1,11 +1,8 @@
 // What becomes of the changes that are made while storage is full.
 import test_tabs { BrowserTab, css }
-import /site/src/letters/letter { Letter, Sender }
-import /site/src/letters/mailbag { mailbag }
-import /site/src/places
 import /site/src/results/cases { jos_link, result_by, way_p, way_r, way_s, way_t }
 import /site/src/steps {
-  friends_letters, is_warning, lines, open_page, open_result, play_way, report_at, send, start_over,
+  friends_letters, is_warning, letter_from, lines, remove, scoreboard, throw_away, open_page, open_result, play_way, report_at, send, start_over,
 }
 
 with test_tabs
@@ -42,25 +39,6 @@ test "each finish that can't be saved brings the warning back, and other moves d
     tab.click("Try again")
     play_way(tab, "Reverse left 1")
   }
-}
-
-// It's shredded as Aunt Bea's is.
-fn letter_from(sender: Str) -> Text {
-  "/{places.address_of(Letter { ..mailbag[0], sender: Sender.of(sender) else "" })}"
-}
-
-const scoreboard: Text = "/{places.address_of_scoreboard(mailbag[0])}"
-
-fn remove(tab: BrowserTab, name: Str) {
-  tab.visit(scoreboard)
-  tab.click("Remove: {name}’s result")
-  tab.click(css("dialog button", text: "Remove"))
-}
-
-fn throw_away(tab: BrowserTab, sender: Str) {
-  tab.visit("/#mailbag")
-  tab.click("Throw away: A letter from {sender}")
-  tab.click("Throw away")
 }
 
 type Change = move | hint | fresh_start | finish | letter | result | removal | letter_thrown_away

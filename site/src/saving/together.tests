@@ -1,0 +1,91 @@
+// A browser gives each tab its own copy of storage, and another tab's writes reach it a little
+// late. So tabs that act at once all start from the same storage, and the last write to each key
+// wins.
+import test_tabs { BrowserTab, css }
+import /site/src/letters/letter { Letter }
+import /site/src/letters/mailbag { mailbag }
+import /site/src/results/cases { result_by, way_p, way_r, way_s, way_t }
+import /site/src/results/report { Report }
+import /site/src/steps {
+  friends_letters, letter_from, lines, open_page, open_result, play_way, remove, scoreboard,
+  throw_away,
+}
+
+with test_tabs
+
+type Deed =
+  | new_letter
+  | old_letter
+  | result
+  | better_result
+  | result_for_new_letter
+  | finish
+  | removal
+  | letter_thrown_away
+
+const openings: List<Deed> = [
+  :new_letter, :old_letter, :result, :better_result, :result_for_new_letter,
+]
+
+fn act(tab: BrowserTab, deed: Deed) {
+  match deed {
+    :new_letter => tab.visit(letter_from("Ed"))
+    :old_letter => tab.visit(letter_from("Al"))
+    :result => open_result(tab, result_by("Dee", way_t))
+    :better_result => open_result(tab, result_by("Dee", way_p))
+    :result_for_new_letter => open_result(tab, Report {
+      ..result_by("Bo", way_s),
+      letter: Letter { ..mailbag[0], sender: "Flo" },
+    })
+    :finish => {
+      tab.visit("/#")
+      play_way(tab, way_t)
+    }
+    :removal => remove(tab, "Cy")
+    :letter_thrown_away => throw_away(tab, "Di")
+  }
+}
+
+fn storage_of(tab: BrowserTab) -> Map<Text, Text?> {
+  Map.of(tab.stored_keys(:local), key => (key, tab.stored(:local, key)))
+}
+
+fn open_copy(storage: Map<Text, Text?>, browser: Str) -> BrowserTab {
+  tab = open_page("/#lett", browser: browser)
+  for key, text in storage { tab.store(:local, key, text) }
+  tab
+}
+
+// Di's letter was the last to be opened before, and the others may have come in any order.
+fn kept_in(tab: BrowserTab) -> List<Text> {
+  tab.visit("/#mailbag")
+  tab.reload()
+  letters = friends_letters(tab)
+  opened = letters[..min(3, letters.size)].sorted()
+  envelopes = tab.texts(css(".shelf li")).sorted()
+  tab.visit(scoreboard)
+  opened + envelopes + lines(tab)
+}
+
+test "links that are opened at once lose nothing, and cost nothing that's done just then" {
+  set_time_limit(120s)
+  deeds = openings + [each(Deed.finish, :removal, :letter_thrown_away)]
+  by_turns = open_page(letter_from("Al"))
+  by_turns.visit(letter_from("Di"))
+  open_result(by_turns, result_by("Cy", way_r))
+  before = storage_of(by_turns)
+
+  var at_once = copy before
+  for deed in each(deeds, deeds.reversed()) {
+    act(by_turns, deed)
+    tab = open_copy(before, deed.name)
+    act(tab, deed)
+    after = storage_of(tab)
+    tab.close()
+    for key in before.keys() + after.keys() {
+      if after.get(key) != before.get(key) { at_once[key] = after.get(key) else none }
+    }
+  }
+
+  expect kept_in(open_copy(at_once, "at once")) == kept_in(by_turns)
+}
