@@ -44,8 +44,9 @@ The **scoreboard** has each name's highest-ranking result, and yours as "You". F
 - Write another gives the note up, and asks first unless that very link has been copied. Copying from the link's field takes the whole link, whatever is selected. A reload forgets which links were copied, so the page then asks again.
 - A move counts when its pieces land, about a second after it's chosen, so leaving or reloading in between drops it.
 - Games are saved in the browser. If two tabs play the same letter, the later move's game is the one that's kept, with that tab's count of hints, unless it lacks tape that the saved game has. Then the move is dropped, and that tab takes up the saved game and says so. Undo and Try again count as moves here, and a hint doesn't. Start over asks first, and gives up the saved game whichever tab made it.
-- What can't be saved stays in its tab, and the next change there saves it all once there's room. It never undoes what another tab saved meanwhile: if both changed one game, the saved one stands until a move replaces it by the rule above, and a letter that was thrown away stays gone. Once the warning is dismissed, it comes back for each finish that can't be saved, but not for each move.
+- What can't be saved stays in its tab, and the next change there saves it all once there's room. It never undoes what another tab saved meanwhile: if both changed one game, the saved one stands until a move replaces it by the rule above, and a letter that was thrown away stays gone. Once the warning is dismissed, it comes back for each finish or link that can't be saved, but not for each move.
 - A name is trimmed, is blank by the rule for notes, and has its characters counted as a note's are. Names are matched exactly, so "Ann" and "ann" are two friends. A friend may be called "You", and so gets a friend's line, as does your own link if you open it. A link whose name the form would have refused is damaged.
+- Links that are opened together, in any number of tabs, are all kept, and count as having come in any order among themselves. Each leaves a *receipt* in storage under a key of its own, which stays until Remove or Throw away. A tab that still runs the page from before receipts doesn't see what they hold, and its Throw away leaves them.
 - Once a result is saved, the address becomes the scoreboard's own, so that a reload or Back doesn't bring back a line that was removed. Opening the result's link again does. Looking at a scoreboard doesn't move its letter in the mailbag.
 - Whether a finish is a first try is settled as its last move lands, so watching a result afterward doesn't change it. Only the finish that's on the board can be sent.
 - A letter that was saved before there were results is past its first try only if it has a best finish, and its saved game, if mended, is a retry.
@@ -105,7 +106,7 @@ The compiler also checks that the page sends nothing over the network, and that 
 - play/keeper.stet holds the page's game. It's only tested that it changes the game by the proved methods alone, saves after each, and takes up the saved game just when a save is refused.
 - The claims about saved letters and results are about each kind of change, such as a move or Remove. It's only tested that the page makes the right change to the right letter, that saving/saved.stet makes no others, and that the finish that's sent is the one on the board.
 - A reload brings back the last game that was saved. That can have less tape than this tab had, if another tab has since started the letter over, taken over a line or thrown the letter away.
-- **Two tabs that save together can lose a move, a letter or a result, with no warning,** since a browser has no lock on its storage. Opening several links at once is enough.
+- **If two tabs are played in at the same instant, one's move, hint or finish can be lost, with no warning,** since a browser has no lock on its storage. The same goes for what else is pressed, such as Remove. Opening a link writes to the shared keys only to note a finish from before there were results, or to save what full storage held back.
 - **What's done while storage is full may not outlast a reload.** The page warns of that. Games and results are saved separately, so a first try can come back as a retry.
 - If the saved letters or results can't be read, they start afresh, with no warning.
 - The claims about links are about the code after `#letter=` or `#result=`. It's only tested that what's typed in a form gets into that code, and that the code gets into an address and out again.
@@ -118,6 +119,7 @@ The compiler also checks that the page sends nothing over the network, and that 
 - That a damaged link is refused, and so is a blank note or name, and that punctuation after a link is ignored. One result's link is pinned.
 - That the scoreboard shows no note or move before it should, in its text or its labels. That a watched result is shown with its tape, which is read back from the pixels, and that Pause holds it still.
 - That Take over from here can be pressed just when it should, opens the game with its message, and makes the finish a retry. The row is read back from the pixels.
+- That links opened together are all kept, and cost nothing that another tab does just then. A script opens them in Chromium's tabs.
 - That saves from before results count as described above, and that results outlast reloads and other tabs' saves.
 - That a note is kept while it's being written, and wiped in the ways given above, and that Write another asks when it should.
 - That opening a letter saves it, and that full storage costs none of those that were saved. That a tab saves again once there's room, and warns when it should.

@@ -9,6 +9,8 @@ import ./play/takeover { TakeOverButton }
 import ./results/scoreboard { Arrival, Scoreboard }
 import ./results/scorecard { Scorecard }
 import ./saving/journal { Journal }
+import ./saving/memory { Memory }
+import ./saving/receipts { Receipts }
 import ./saving/saved
 import ./saving/scorebook { Scorebook }
 import ./shelf/shelf { Shelf }
@@ -25,10 +27,12 @@ claim never uses Journal.start_over except [saved.start_over, Journal.try_again]
 // A letter only leaves the mailbag once the solver has agreed to throw it away.
 claim before saved.forget(_) { dialog.confirm returned true }
 claim never uses Journal.forget except [saved.forget]
+claim never uses Receipts.forget except [saved.forget]
 
 // The same goes for a friend's result, which can also be removed by itself.
 claim before saved.remove_result(_, _) { dialog.confirm returned true }
 claim never uses Scorecard.remove except [saved.remove_result]
+claim never uses Receipts.remove_result except [saved.remove_result]
 claim never uses Scorebook.forget except [saved.forget]
 
 // A letter is only given away once the solver has agreed to watch.
@@ -43,7 +47,8 @@ claim never uses Journal.forget except [Shelf]
 
 // A result only comes from a link or a finish, and package.stet keeps Remove to its own screen. So
 // taking over neither enters nor removes one.
-claim never uses Scorecard.receive except [Arrival]
+claim never uses Memory.receive except [Arrival]
+claim never uses Scorecard.receive except [Receipts.entered_on]
 claim never uses Scorecard.finish except [Play]
 
 // Every game starts from what was saved, and no letter is sent anywhere.

@@ -73,6 +73,10 @@ pub fn score(tab: BrowserTab) -> Text { tab.texts(css(".score dt, .score dd")).j
 
 pub fn message(tab: BrowserTab) -> Text { tab.texts(css(".message")).join("") }
 
+pub fn storage_of(tab: BrowserTab) -> Map<Text, Text?> {
+  Map.of(tab.stored_keys(:local), key => (key, tab.stored(:local, key)))
+}
+
 pub fn is_warning(tab: BrowserTab) -> Bool { tab.count(role(:alert), showing: "saved") == 1 }
 
 pub fn friends_letters(tab: BrowserTab) -> List<Text> {

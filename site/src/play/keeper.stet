@@ -28,7 +28,7 @@ pub helper keeper(letter: Letter) {
   }
 
   // Opening a letter is what puts it in the mailbag.
-  task arrive { _ = saved.record(@game) }
+  task arrive { saved.open(letter) }
 
   pub fn play(move: Move) -> Outcome {
     if not @game.play(move) { return :refused }
@@ -66,5 +66,5 @@ pub helper keeper(letter: Letter) {
 }
 
 fn was_first_try(game: Game) -> Bool {
-  saved.scores.card(game.letter).was_first_try(game.attempt.moves(), game.hint_count)
+  saved.card(game.letter).was_first_try(game.attempt.moves(), game.hint_count)
 }

@@ -24,7 +24,7 @@ pub view Scoreboard(letter: Letter) {
   var puzzle = letter.shred()
   var chosen: Score? = none
 
-  live card = saved.scores.card(letter)
+  live card = saved.card(letter)
   live lines = @card.lines(@puzzle)
   live showing = replay()
   live watched: Line? = if @card.is_revealed {

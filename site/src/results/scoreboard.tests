@@ -1,3 +1,4 @@
+import json
 import test_tabs { BrowserTab, css, role, wait }
 import /site/src/letters/link
 import /site/src/letters/mailbag { mailbag }
@@ -200,7 +201,7 @@ test "a tab that slept through another's results doesn't save over them" {
   elsewhere = open_page("/#lett", browser: "other")
   open_result(elsewhere, result_by("Cy", way_r))
   tab = open_page()
-  tab.store(:local, "riffle.scores", elsewhere.stored(:local, "riffle.scores"), is_heard: false)
+  for key, text in steps.storage_of(elsewhere) { tab.store(:local, key, text, is_heard: false) }
   play_way(tab, way_p)
   open_result(tab, result_by("Bo", way_s))
   tab.reload()
@@ -217,6 +218,35 @@ test "when storage is full, a result is shown with a warning, and none is droppe
   expect names(tab) == "Cy Bo" and tab.count(role(:alert), showing: "saved") == 1
   tab.reload()
   expect names(tab) == "Cy"
+}
+
+// As the page from before receipts wrote them.
+fn older_scores(names: [Str]) -> Text {
+  finish = json.encode(result_by("Cy", way_r).finish)
+  scores = names.map(name => "\{\"player\":\{\"friend\":\"{name}\"},\"finish\":{finish}}")
+  "\{\"cards\":\{\"{link.encode(mailbag[0])}\":\{\"scores\":[{scores.join(",")}]}}}"
+}
+
+test "results that were saved before there were receipts came first, and can be bettered or removed" {
+  set_time_limit(120s)
+  tab = open_page("/#lett")
+  tab.store(
+    :local,
+    "riffle.scores",
+    older_scores(["Cy", "Eve", "Flo"]),
+    is_heard: each(true, false),
+  )
+  open_result(tab, result_by("Ann", way_r))
+  tab.click("Go to your game")
+  play_way(tab, way_r)
+  open_result(tab, result_by("Bo", way_r))
+  open_result(tab, result_by("Eve", way_p))
+  open_result(tab, result_by("Cy", way_r))
+  tab.reload()
+  expect names(tab) == "Eve Cy Flo Ann *You Bo"
+  for name in ["Eve", "Cy"] { steps.remove(tab, name) }
+  tab.reload()
+  expect names(tab) == "Flo Ann *You Bo"
 }
 
 test "the scoreboard is worked by the keyboard alone" {

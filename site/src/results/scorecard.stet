@@ -47,6 +47,15 @@ pub fn Scorecard.receive(edit self, name: Str, finish: Finish) {
   enter(edit @scores, Score { player: :friend(name), finish })
 }
 
+pub fn Scorecard.has_as_good(self, name: Str, finish: Finish) -> Bool {
+  @scores.any(held => held.player == :friend(name) and held.finish.rank() <= finish.rank())
+}
+
+pub fn Scorecard.put_yours_last(edit self) {
+  @scores =
+    @scores.filter(score => score.player != :you) + @scores.filter(score => score.player == :you)
+}
+
 pub fn Scorecard.remove(edit self, name: Str) {
   claim @scores == old @scores.filter(score => score.player != :friend(name))
   claim @is_revealed == old @is_revealed and @is_on_first_try() == old @is_on_first_try()

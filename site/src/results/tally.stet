@@ -6,7 +6,7 @@ import /site/src/saving/saved
 
 // The way to a letter's scoreboard, once it has a friend's result.
 pub view Tally(letter: Letter, puzzle: Puzzle, ...a) {
-  live count = saved.scores.card(letter).lines(puzzle).count(line => line.score.player != :you)
+  live count = saved.card(letter).lines(puzzle).count(line => line.score.player != :you)
 
   if @count > 0 {
     <a

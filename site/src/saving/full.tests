@@ -1,8 +1,10 @@
 // What becomes of the changes that are made while storage is full.
 import test_tabs { BrowserTab, css }
+import /site/src/places
 import /site/src/results/cases { jos_link, result_by, way_p, way_r, way_s, way_t }
 import /site/src/steps {
-  friends_letters, is_warning, letter_from, lines, remove, scoreboard, throw_away, open_page, open_result, play_way, report_at, send, start_over,
+  friends_letters, is_warning, letter_from, lines, remove, scoreboard, throw_away, open_page,
+  open_result, play_way, report_at, send, start_over,
 }
 
 with test_tabs
@@ -96,4 +98,19 @@ test "a spell of full storage makes no difference to what's kept, whatever two t
   set_time_limit(120s)
   change = each(Change.all)
   expect kept_after(change, true) == kept_after(change, false)
+}
+
+test "each link that can't be kept brings the warning back" {
+  set_time_limit(120s)
+  tab = open_page()
+  tab.set_storage_full(true)
+  for address in [
+    jos_link,
+    "/{places.address_of_result(result_by("Cy", way_r))}",
+    letter_from("Al"),
+  ] {
+    tab.visit(address)
+    expect is_warning(tab)
+    tab.click("Dismiss")
+  }
 }

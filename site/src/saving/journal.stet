@@ -3,7 +3,6 @@
 import json { Json }
 import /site/src/letters/letter { Letter }
 import /site/src/letters/link
-import /site/src/letters/mailbag { mailbag }
 import /site/src/play/game { Game }
 import /site/src/results/scorecard { Line }
 import /site/src/rules/moves { Move }
@@ -18,7 +17,7 @@ pub data Entry {
 
 Entry is Json { omits_defaults = true }
 
-// The letter that was opened or played last comes first.
+// The letter that was played last comes first.
 pub type Journal { entries: List<Entry> = [] }
   // No letter leaves unless it's thrown away, however many arrive.
   claim every method except [forget] { @keeps_letters_of(old self) }
@@ -50,17 +49,6 @@ pub fn Journal.codes(self) -> List<Text> { @entries.map(entry => entry.code) }
 pub fn Journal.game(self, letter: Letter) -> Game {
   entry = @entry(letter)
   Game.resumed(letter, entry.moves, entry.hint_count, entry.is_hinted)
-}
-
-// Puts the letter first, as opening it does, and changes no game.
-pub fn Journal.bring_forward(edit self, letter: Letter) {
-  spec others = old @entries.filter(entry => entry.code != link.encode(letter))
-  claim @entries == [old @entry(letter)] + others
-  claim every any_letter: Letter { @entry(any_letter) == old @entry(any_letter) }
-
-  entry = @entry(letter)
-  @entries.retain(other => other.code != entry.code)
-  @entries.insert(0, entry)
 }
 
 // Gives false if the saved game has tape that this one lacks, because another tab is ahead.
@@ -248,25 +236,6 @@ fn Entry.merged(seen: Entry, held: Entry, stored: Entry) -> Entry {
   }
 }
 
-// Reading a code takes time, so this reads no more of them than it needs.
-pub fn Journal.latest_from_friends(self, count: Size) -> List<Letter> {
-  spec all = @entries.filter_map(entry => friends_letter(entry.code))
-  claim result == all[..min(count, all.size)]
-
-  var letters = List<Letter>()
-  for entry in @entries {
-    if letters.size == count { break }
-    if friends_letter(entry.code) is some(letter) { letters.push(letter) }
-  }
-
-  letters
-}
-
-fn friends_letter(code: Str) -> Letter? {
-  letter = try link.decode(code)
-  if mailbag.has(letter) { none } else { letter }
-}
-
 spec fn Journal.has(self, letter: Letter) -> Bool {
   @entries.any(entry => entry.code == link.encode(letter))
 }
@@ -291,13 +260,6 @@ spec fn Journal.is_started_over(self, letter: Letter, earlier: Journal) -> Bool 
   @entries == earlier.entries.map(entry => {
     if entry.code == code { Entry { code, fewest_moves: entry.fewest_moves } } else { entry }
   })
-}
-
-// Every letter is listed as a friend's, apart from the mailbag's own.
-pub proof fn knows_friends_letters(letter: Letter) {
-  claim friends_letter(link.encode(letter)) == if mailbag.has(letter) { none } else { some(letter) }
-
-  link.comes_back(letter)
 }
 
 // What's written to the browser's storage reads back as the same journal.

@@ -1,6 +1,8 @@
+import /site/src/letters/mailbag { mailbag }
 import /site/src/results/cases { moves_in, result_by, way_p, way_r, way_s }
 import /site/src/results/scorecard { Scorecard }
 import /site/src/rules/moves { Shuffle }
+import ./memory { Memory }
 
 const spin = Move { shuffle: :reverse_left, gap: 1 }
 
@@ -24,7 +26,7 @@ test "the best finish is kept through a worse one and an unfinished one" {
 }
 
 fn latest_notes(journal: Journal, count: Size) -> Text {
-  journal.latest_from_friends(count).map(letter => letter.note).join(" ")
+  Memory { journal }.latest_from_friends(count).map(letter => letter.note).join(" ")
 }
 
 test "every letter from a friend is kept, and they don't push out the mailbag's" {

@@ -5,10 +5,11 @@ import /site/src/letters/draft { Draft }
 import /site/src/letters/letter { Letter }
 import /site/src/play/game { Game }
 import /site/src/results/report { CheckedReport }
-import /site/src/results/scorecard { Line }
+import /site/src/results/scorecard { Line, Scorecard }
 import /site/src/rules/puzzle { Puzzle }
 import ./journal { Journal }
 import ./memory { Memory }
+import ./receipts { Receipt, Receipts }
 import ./scorebook { Scorebook }
 
 live journal_slot = storage.slot("riffle.journal", Journal(), shows_notice: false)
@@ -29,12 +30,17 @@ var is_warning_dismissed = false
 live other_tabs = storage.watch("riffle.", on.outside_change: refresh())
 
 pub live journal = @held.journal
-pub live scores = @held.scores
+live scores = @held.scores
+live receipts = @held.receipts
 pub live shows_warning = @held != @stored and not @is_warning_dismissed
 pub live name = @name_slot.value
 pub live shows_numbers = @numbers_slot.value
 pub live plays_sound = @sound_slot.value
 pub live draft = @draft_slot.value
+
+pub fn card(letter: Letter) -> Scorecard { @receipts.entered_on(@scores.card(letter), letter) }
+
+pub fn latest_from_friends(count: Size) -> List<Letter> { @held.latest_from_friends(count) }
 
 pub fn keep_draft(draft: Draft) { @draft_slot.set(draft) }
 
@@ -46,16 +52,37 @@ pub fn toggle_sound() { @sound_slot.set(not @plays_sound) }
 
 pub fn dismiss_warning() { @is_warning_dismissed = true }
 
-pub fn record(game: Game) -> Bool { change(it => it.journal.record(game)) }
+pub fn open(letter: Letter) {
+  @is_warning_dismissed = false
+  change(it => it.bring_forward(letter))
+}
 
-pub fn record_hints(game: Game) { change(it => it.journal.record_hints(game)) }
+pub fn record(game: Game) -> Bool {
+  change(it => {
+    if not it.journal.record(game) { return false }
+    it.bring_forward(game.letter)
+    true
+  })
+}
+
+pub fn record_hints(game: Game) {
+  change(it => {
+    it.journal.record_hints(game)
+    if it.journal.entry(game.letter).moves == game.attempt.moves() { it.bring_forward(game.letter) }
+  })
+}
 
 // Gives whether it was a first try. Call it before the mended game is recorded, or that would count
 // as an earlier finish.
 pub fn finish(game: Game) -> Bool {
   @is_warning_dismissed = false
   catch_up(game.letter, game.puzzle)
-  change(it => it.scores.card_to_change(game.letter).finish(game.attempt.moves(), game.hint_count))
+  change(
+    it => it.change_your_line(
+      game.letter,
+      card => card.finish(game.attempt.moves(), game.hint_count),
+    )
+  )
 }
 
 pub fn start_over(game: Game) {
@@ -82,6 +109,7 @@ pub fn take_over(letter: Letter, line: Line, move_count: Int) -> Bool {
   change(it => {
     if not it.journal.take_over(letter, line, move_count) { return false }
     it.scores.card_to_change(letter).start_over()
+    it.bring_forward(letter)
     true
   })
 }
@@ -92,29 +120,31 @@ pub fn catch_up(letter: Letter, puzzle: Puzzle) {
   change(it => {
     entry = it.journal.entry(letter)
     if entry.fewest_moves is none { return }
-    it.scores.card_to_change(letter).catch_up(puzzle.resumed(entry.moves), entry.hint_count)
+    attempt = puzzle.resumed(entry.moves)
+    it.change_your_line(letter, card => card.catch_up(attempt, entry.hint_count))
   })
 }
 
 pub fn receive(checked: CheckedReport) {
-  sent = checked.report
-  catch_up(sent.letter, checked.puzzle)
-  change(it => {
-    it.journal.bring_forward(sent.letter)
-    it.scores.card_to_change(sent.letter).receive(sent.name, sent.finish)
-  })
+  @is_warning_dismissed = false
+  catch_up(checked.report.letter, checked.puzzle)
+  change(it => it.receive(checked.report))
 }
 
 pub fn give_away(letter: Letter) { change(it => it.scores.card_to_change(letter).give_away()) }
 
 pub fn remove_result(letter: Letter, name: Str) {
-  change(it => it.scores.card_to_change(letter).remove(name))
+  change(it => {
+    it.scores.card_to_change(letter).remove(name)
+    it.receipts.remove_result(letter, name)
+  })
 }
 
 pub fn forget(letter: Letter) {
   change(it => {
     it.scores.forget(letter)
     it.journal.forget(letter)
+    it.receipts.forget(letter)
   })
 }
 
@@ -128,8 +158,19 @@ fn change<R: Owned>(make_change: pure fn(edit Memory) -> R) -> R {
 }
 
 fn save() {
+  for receipt, _ in @stored.receipts.turns {
+    if not @held.receipts.turns.has(receipt) { _ = Storage.set(:local, receipt.key(), none) }
+  }
+
   if @held.journal != @stored.journal { @journal_slot.set(@held.journal) }
   if @held.scores != @stored.scores { @scores_slot.set(@held.scores) }
+  for receipt, turn in @held.receipts.turns {
+    if @stored.receipts.turns.get(receipt) != turn {
+      _ = Storage.set(:local, receipt.key(), "{turn}")
+    }
+  }
+
+  // Whatever wasn't saved is what still differs.
   @stored = read()
 }
 
@@ -154,7 +195,18 @@ fn read() -> Memory {
     } else {
       @scores_slot.value
     },
+    receipts: stored_receipts(),
   }
+}
+
+fn stored_receipts() -> Receipts {
+  var turns = Map<Receipt, Int>()
+  for key in Storage.keys(:local) {
+    receipt = Receipt.at(key) else continue
+    turns[receipt] = Storage.get(:local, key)?.to_int() else continue
+  }
+
+  Receipts { turns }
 }
 
 fn stored_at<T: Json + Owned>(key: Str, take default: T) -> T {

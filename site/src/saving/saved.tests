@@ -2,7 +2,7 @@ import test_tabs { css, role, wait }
 import /site/src/letters/letter { Letter }
 import /site/src/letters/mailbag { mailbag }
 import /site/src/places
-import /site/src/steps { board, message, open_page, par_moves, play, play_all, score }
+import /site/src/steps { board, message, open_page, par_moves, play, play_all, score, storage_of }
 
 with test_tabs
 
@@ -183,13 +183,13 @@ test "when storage is full, the page warns and drops no letter to make room" {
     tab.visit("/{places.address_of(Letter { ..mailbag[0], note: "{i}" })}")
   }
 
-  kept = tab.stored(:local, "riffle.journal")
+  kept = storage_of(tab)
   expect tab.count(role(:alert), showing: "saved") == 0
   tab.set_storage_full(true)
   tab.click("Riffle the Shredded Letter")
   play(tab, "Riffle", 4)
   expect tab.count(role(:alert), showing: "saved") == 1
-  expect tab.stored(:local, "riffle.journal") == kept
+  expect storage_of(tab) == kept
   tab.click("Mailbag")
   tab.click("Show older")
   expect tab.count(css("[aria-label='From your friends'] li")) == 13

@@ -8,7 +8,7 @@ import /site/src/results/cases { result_by, way_p, way_r, way_s, way_t }
 import /site/src/results/report { Report }
 import /site/src/steps {
   friends_letters, letter_from, lines, open_page, open_result, play_way, remove, scoreboard,
-  throw_away,
+  storage_of, throw_away,
 }
 
 with test_tabs
@@ -44,10 +44,6 @@ fn act(tab: BrowserTab, deed: Deed) {
     :removal => remove(tab, "Cy")
     :letter_thrown_away => throw_away(tab, "Di")
   }
-}
-
-fn storage_of(tab: BrowserTab) -> Map<Text, Text?> {
-  Map.of(tab.stored_keys(:local), key => (key, tab.stored(:local, key)))
 }
 
 fn open_copy(storage: Map<Text, Text?>, browser: Str) -> BrowserTab {

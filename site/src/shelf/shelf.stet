@@ -19,7 +19,7 @@ pub view Shelf() {
   var shown_count: Size = letters_at_a_time
 
   // The one extra tells whether there are older ones.
-  live latest = saved.journal.latest_from_friends(@shown_count + 1)
+  live latest = saved.latest_from_friends(@shown_count + 1)
   live from_friends = @latest[..min(@shown_count, @latest.size)]
 
   fn show_older() {
