@@ -123,6 +123,21 @@ class Tab {
     await this.drawn()
   }
 
+  async leave_site() {
+    await this.send("Page.navigate", { url: `${origin.replace("127.0.0.1", "localhost")}/licenses.txt` })
+    await expect(() => this.run(() => location.hostname + document.readyState), "localhostcomplete")
+  }
+
+  // Presses Back, or Forward if the count is positive.
+  async go(count) {
+    for (let i = 0; i < Math.abs(count); i++) {
+      const { currentIndex, entries } = await this.send("Page.getNavigationHistory")
+      const { id, url } = entries[currentIndex + Math.sign(count)]
+      await this.send("Page.navigateToHistoryEntry", { entryId: id })
+      await expect(() => this.run(() => location.href + document.readyState), `${url}complete`)
+    }
+  }
+
   async reload() {
     await this.run(() => (window.is_old = true))
     await this.send("Page.reload")
@@ -141,6 +156,7 @@ class Tab {
   }
 
   async type(text) {
+    await expect(async () => (await this.texts("textarea")).length, 1)
     await this.run(() => document.querySelector("textarea").focus())
     await this.run(() => document.querySelector("textarea").setSelectionRange(999, 999))
     await this.send("Input.insertText", { text })
