@@ -55,3 +55,66 @@ await test("Back shows the latest game, with its tape and its hints", [], async 
   await tab.click("Send your result")
   await expect(() => tab.texts("dialog hgroup p"), ["3 moves and 2 hints, on a first try."])
 })
+
+// What a later visit does to the note, and to everything else.
+async function replace_note(tab) {
+  await tab.click("Write a letter")
+  await tab.click("Shred it")
+  await tab.click("Write another")
+  await tab.click("Write another")
+  await tab.type("Dear Ann,")
+}
+
+async function replace_games(tab) {
+  await tab.click("Try again")
+  await tab.play("Cut", 1)
+  await tab.click("Numbers")
+  await tab.visit(`/?later${jo}`)
+  await tab.play("Reverse right", 3)
+}
+
+async function mend(tab) {
+  await tab.visit("/")
+  for (const [shuffle, gap] of [["Riffle", 4], ["Cut", 3], ["Riffle", 2]]) await tab.play(shuffle, gap)
+}
+
+async function write(tab) {
+  await tab.visit("/#write")
+  await tab.type(secret)
+}
+
+const screens = [
+  ["the form", write, replace_note],
+  ["a shredded note", tab => write(tab).then(() => tab.click("Shred it")), replace_note],
+  ["a game", tab => mend(tab).then(() => tab.visit(`/${jo}`)).then(() => tab.click("Hint")), replace_games],
+  ["the mailbag", tab => mend(tab).then(() => tab.click("Mailbag")), replace_games],
+  ["the par solution", tab => mend(tab).then(() => tab.click("Watch the par solution")), replace_games],
+]
+
+const screen = tab => tab.run(() => [
+  document.body.innerText,
+  ...[...document.querySelectorAll("input, textarea, [aria-pressed]")].map(it => [it.value, it.checked, it.ariaPressed]),
+])
+
+for (const [name, steps, change] of screens) {
+  await test(`a page that slept on ${name} wakes to what a reload shows`, [], async browser => {
+    const tab = await browser.open()
+
+    // Chromium drops a sleeping page that's sent a message, but another browser may keep it.
+    await tab.send("Page.enable")
+    await tab.send("Page.addScriptToEvaluateOnNewDocument", { source: "BroadcastChannel.prototype.postMessage = () => {}" })
+    await steps(tab)
+    await tab.run(() => (window.has_slept = true))
+
+    // Chromium keeps a page that has been played on if the tab goes by way of another site.
+    if (change === replace_games) await tab.leave_site()
+    await tab.visit("/?later")
+    await change(tab)
+    await tab.go(change === replace_games ? -3 : -2)
+    await tab.settled()
+    await expect(() => tab.run(() => window.has_slept), true, 0)
+    const woken = await screen(tab)
+    await tab.reload()
+    await expect(() => screen(tab), woken)
+  })
+}

@@ -118,6 +118,8 @@ class Tab {
 
   drawn() { return expect(async () => (await this.texts("h1")).length, 1) }
 
+  settled() { return this.run(() => new Promise(done => requestAnimationFrame(() => requestAnimationFrame(done)))) }
+
   async visit(address) {
     await this.send("Page.navigate", { url: origin + address })
     await this.drawn()
