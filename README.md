@@ -41,6 +41,7 @@ The **scoreboard** has each name's highest-ranking result, and yours as "You". F
 - A character is one Unicode code point, however it's drawn. So a family emoji of four people and three joiners counts as 7, and a letter with a separate accent as 2.
 - Any run of `.` `,` `;` `:` `!` `?` `)` `]` at the very end of a letter's, a result's or a scoreboard's address is ignored, since a link that's copied out of a sentence may have one. Any other change makes a link damaged.
 - A note that's being written stays in its tab, through reloads and other screens, and through shredding. It's wiped once its link is copied or opened by Mend it here, so that the next person at the device doesn't find it. It also goes when the tab is closed. The page can't tell if the link is taken some other way, such as from Mend it here's right-click menu, and then the note stays.
+- After Back or Forward, the page shows the tab's latest note, or an empty form if it was wiped, and the latest saved game, as a reload would. The screen on which a link was copied can still show it, until the note is next changed. A wiped note leaves its seed, a random number, in the browser's storage, and none of its words.
 - Write another gives the note up, and asks first unless that very link has been copied. Copying from the link's field takes the whole link, whatever is selected. A reload forgets which links were copied, so the page then asks again.
 - A move counts when its pieces land, about a second after it's chosen, so leaving or reloading in between drops it.
 - Games are saved in the browser. If two tabs play the same letter, the later move's game is the one that's kept, with that tab's count of hints, unless it lacks tape that the saved game has. Then the move is dropped, and that tab takes up the saved game and says so. Undo and Try again count as moves here, and a hint doesn't. Start over asks first, and gives up the saved game whichever tab made it.
@@ -108,6 +109,7 @@ The compiler also checks that the page sends nothing over the network, and that 
 - A reload brings back the last game that was saved. That can have less tape than this tab had, if another tab has since started the letter over, taken over a line or thrown the letter away.
 - **If two tabs are played in at the same instant, one's move, hint or finish can be lost, with no warning,** since a browser has no lock on its storage. The same goes for what else is pressed, such as Remove. Opening a link writes to the shared keys only to note a finish from before there were results, or to save what full storage held back.
 - **What's done while storage is full may not outlast a reload.** The page warns of that. Games and results are saved separately, so a first try can come back as a retry.
+- When Chromium is short of processes, it can give a page an old copy of its tab's storage. Back can then show an earlier draft than the latest, or an empty form. It doesn't show a wiped note, unless storage was too full to keep its seed.
 - If the saved letters or results can't be read, they start afresh, with no warning.
 - The claims about links are about the code after `#letter=` or `#result=`. It's only tested that what's typed in a form gets into that code, and that the code gets into an address and out again.
 - The claims about what the page may do, and when it has to ask first, rest on Stet's model of a page, which is experimental.
@@ -121,6 +123,7 @@ The compiler also checks that the page sends nothing over the network, and that 
 - That Take over from here can be pressed just when it should, opens the game with its message, and makes the finish a retry. The row is read back from the pixels.
 - That links opened together are all kept, and cost nothing that another tab does just then. A script opens them in Chromium's tabs.
 - That saves from before results count as described above, and that results outlast reloads and other tabs' saves.
+- That Back and Forward show the latest note and game. A script tries that in Chromium, on pages that it kept asleep.
 - That a note is kept while it's being written, and wiped in the ways given above, and that Write another asks when it should.
 - That opening a letter saves it, and that full storage costs none of those that were saved. That a tab saves again once there's room, and warns when it should.
 - That a note fits its paper, that each paragraph runs the way its first letter does, and that no strip jumps or goes missing in an animation.

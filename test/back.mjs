@@ -23,6 +23,9 @@ for (const [taking, steps] of [["Copy the link", -2], ["Mend it here", -3]]) {
     await expect(() => tab.run(() => sessionStorage["riffle.draft"].includes("ring")), false)
     await tab.go(steps)
     await expect(note(tab), [""])
+    await tab.type("Dear Ann,")
+    await tab.go(2)
+    await expect(note(tab), ["Dear Ann,"])
   })
 }
 

@@ -57,10 +57,16 @@ pub helper keeper(letter: Letter) {
     save()
   }
 
+  // Gives whether that's a different game.
+  pub fn take_up_saved() -> Bool {
+    before = replace(edit @game, saved.journal.game(letter))
+    @is_first_try = was_first_try(@game)
+    @game != before
+  }
+
   fn save() -> Outcome {
     if saved.record(@game) { return :done }
-    @game = saved.journal.game(letter)
-    @is_first_try = was_first_try(@game)
+    _ = take_up_saved()
     :overtaken
   }
 }

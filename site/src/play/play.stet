@@ -23,6 +23,13 @@ pub view Play(letter: Letter) {
     none => @game.message
   }
 
+  // The game that Back brings may be under way again.
+  task drop_replay {
+    run while not @game.row.is_whole()
+
+    @par_replay.stop()
+  }
+
   fn press(event: KeyEvent) {
     if @game.row.is_whole() { return }
     order = @listener.press(event, keys.commands()) else return

@@ -10,6 +10,7 @@ import /site/src/letters/letter { Letter }
 import /site/src/rules/attempt { Turn }
 import /site/src/rules/guide { Guide }
 import /site/src/rules/moves { Move, Shuffle }
+import /site/src/saving/saved
 import ./keeper { Outcome, keeper }
 import ./takeover
 import ./words
@@ -38,6 +39,16 @@ pub helper session(letter: Letter) {
   task arrive {
     if takeover.take_news() is some(news) { @message = news }
     @animation.start([:deal(@row, @gap)])
+  }
+
+  // A move that was in the air was chosen for the game that's gone.
+  task follow_later_visits {
+    restart on saved.wakings
+
+    if @kept.take_up_saved() {
+      play.stop()
+      deal(words.greeting(@attempt))
+    }
   }
 
   pub fn move_scissors(to: Int) {

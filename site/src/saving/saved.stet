@@ -1,5 +1,7 @@
 // The page's data in the browser's storage.
+import browser
 import json { Json }
+import page
 import storage
 import /site/src/letters/draft { Draft }
 import /site/src/letters/letter { Letter }
@@ -27,6 +29,14 @@ var held = @stored
 
 var is_warning_dismissed = false
 
+// How often Back or Forward has woken this page. A var that starts from what's saved has to follow
+// it.
+pub var wakings = 0
+
+// In Chromium, a page that sleeps in another process goes on reading its own old copy of session
+// storage, even after a reload. But Chromium drops a sleeping page that's sent a message.
+var other_visits = BroadcastChannel("riffle.draft")
+
 live other_tabs = storage.watch("riffle.", on.outside_change: refresh())
 
 pub live journal = @held.journal
@@ -38,11 +48,46 @@ pub live shows_numbers = @numbers_slot.value
 pub live plays_sound = @sound_slot.value
 pub live draft = @draft_slot.value
 
+// The browser may keep a page asleep while later visits in its tab go on, and it hears nothing.
+task catch_up_on_waking {
+  loop {
+    _ = await window.next_pagehide()
+    draft_left = stored_draft()
+    _ = await window.next_pageshow()
+    refresh()
+    @name_slot.read_again()
+    @numbers_slot.read_again()
+    @sound_slot.read_again()
+    if stored_draft() != draft_left { @draft_slot.set(stored_draft()) }
+    @wakings += 1
+  }
+}
+
 pub fn card(letter: Letter) -> Scorecard { @receipts.entered_on(@scores.card(letter), letter) }
 
 pub fn latest_from_friends(count: Size) -> List<Letter> { @held.latest_from_friends(count) }
 
-pub fn keep_draft(draft: Draft) { @draft_slot.set(draft) }
+pub fn keep_draft(draft: Draft) {
+  if @draft is some(before) and before != draft {
+    @other_visits.post_message(none)
+    _ = Storage.set(:local, wiped_key(draft), none)
+    if before.seed != draft.seed { _ = Storage.set(:local, wiped_key(before), "") }
+  }
+
+  @draft_slot.set(draft)
+}
+
+// An old copy of session storage can outlive its page too, if other tabs share that process. So a
+// note that's wiped leaves its seed in local storage, of which every process hears.
+fn wiped_key(draft: Draft) -> Text { "riffle.wiped.{draft.seed}" }
+
+// A reload stays in its process. There the mark can only be from a duplicate of this tab.
+pub fn draft_to_resume() -> Draft? {
+  found = try @draft
+  loading = window.performance.get_entries_by_type("navigation").first()
+  is_reload = loading?.as<PerformanceNavigationTiming>()?.type == :reload
+  if is_reload or Storage.get(:local, wiped_key(found)) is none { found } else { none }
+}
 
 pub fn keep_name(name: Str) { @name_slot.set(name) }
 
@@ -186,12 +231,12 @@ fn refresh() {
 fn read() -> Memory {
   Memory {
     journal: if @journal_slot.has_failed {
-      stored_at("riffle.journal", Journal())
+      stored_at(:local, "riffle.journal", Journal())
     } else {
       @journal_slot.value
     },
     scores: if @scores_slot.has_failed {
-      stored_at("riffle.scores", Scorebook())
+      stored_at(:local, "riffle.scores", Scorebook())
     } else {
       @scores_slot.value
     },
@@ -209,6 +254,8 @@ fn stored_receipts() -> Receipts {
   Receipts { turns }
 }
 
-fn stored_at<T: Json + Owned>(key: Str, take default: T) -> T {
-  json.try_decode<T>(Storage.get(:local, key) else return default) else default
+fn stored_draft() -> Draft? { stored_at<Draft?>(:session, "riffle.draft", none) }
+
+fn stored_at<T: Json + Owned>(area: page.StorageArea, key: Str, take default: T) -> T {
+  json.try_decode<T>(Storage.get(area, key) else return default) else default
 }

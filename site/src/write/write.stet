@@ -18,7 +18,7 @@ data Shredded { letter: Letter, puzzle: Puzzle }
 
 // A note is kept until its link has been taken. This is outside the view, so that a look at another
 // screen doesn't lose it.
-var unsent = saved.draft else blank_draft()
+var unsent = saved.draft_to_resume() else blank_draft()
 
 // The letters whose links have been copied. They aren't stored, since they hold the notes.
 var copied: List<Letter> = []
@@ -27,6 +27,18 @@ task keep_through_reloads {
   restart on @unsent
 
   saved.keep_draft(@unsent)
+}
+
+// How often a later visit in this tab has turned out to have changed the note, or wiped it.
+var replacements = 0
+
+task follow_later_visits {
+  restart on saved.wakings
+
+  if saved.wakings > 0 and saved.draft is some(latest) and latest != @unsent {
+    @unsent = latest
+    @replacements += 1
+  }
 }
 
 fn blank_draft() -> Draft { Draft { seed: u32(Random.below(1 << 32)) } }
@@ -44,6 +56,17 @@ pub view Write() {
 
     // A burst of typing is drawn once.
     await sleep(40ms)
+    @paper.redraw()
+  }
+
+  // Nothing of a note that was replaced may stay on the screen, even for a moment.
+  task clear_away {
+    restart on @replacements
+
+    if @replacements == 0 { return }
+    write_another.stop()
+    @animation.stop()
+    @shredded = none
     @paper.redraw()
   }
 

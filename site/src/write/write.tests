@@ -1,5 +1,5 @@
 import test_tabs { BrowserTab, css, role }
-import /site/src/steps { board, follow_hints, open_page, score }
+import /site/src/steps { board, follow_hints, open_page, score, storage_of }
 
 with test_tabs
 
@@ -279,4 +279,31 @@ test "a copy by hand takes the whole link, however little of it is selected" {
     tab.press_in("Your note", "ctrl+v")
     expect tab.value("Your note") == link
   }
+}
+
+test "a wiped note isn't shown by a visit that's given an old copy of its tab's storage" {
+  set_time_limit(120s)
+  tab = open_page("/#write")
+  tab.type("Your note", "Boo")
+  old_copy = tab.stored(:session, "riffle.draft")
+  tab.type("Your note", "Boo!")
+  tab.click("Shred it")
+  tab.click("Copy the link")
+  is_taken_back = each(false, true)
+  if is_taken_back { tab.click("Edit the note") }
+  tab.store(:session, "riffle.draft", old_copy, is_heard: false)
+  tab.visit("/?later#write")
+  expect tab.value("Your note") == if is_taken_back { "Boo" } else { "" }
+  expect storage_of(tab).all((key, text) => not "{key}{text else ""}".contains("Boo"))
+}
+
+test "a duplicate of a tab keeps its own note through a reload, when the other's is wiped" {
+  set_time_limit(120s)
+  (tab, duplicate) = (open_page("/#write"), open_page("/#write"))
+  tab.type("Your note", "Boo")
+  duplicate.store(:session, "riffle.draft", tab.stored(:session, "riffle.draft"), is_heard: false)
+  tab.click("Shred it")
+  tab.click("Copy the link")
+  duplicate.reload()
+  expect duplicate.value("Your note") == "Boo"
 }
