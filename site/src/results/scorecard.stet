@@ -52,6 +52,8 @@ pub fn Scorecard.has_as_good(self, name: Str, finish: Finish) -> Bool {
 }
 
 pub fn Scorecard.put_yours_last(edit self) {
+  claim is_permutation(@scores, old @scores)
+
   @scores =
     @scores.filter(score => score.player != :you) + @scores.filter(score => score.player == :you)
 }
@@ -106,9 +108,25 @@ pub fn Scorecard.give_away(edit self) {
 
 // Two tabs have each changed the card that they'd `seen`. This has the changes of both.
 pub fn Scorecard.merged(seen: Scorecard, held: Scorecard, stored: Scorecard) -> Scorecard {
+  // Neither tab's new results are lost, except to one of the same player's that's as good.
+  claim every score in held.scores { seen.scores.has(score) or is_matched(score, result.scores) }
+
+  claim every score in stored.scores { seen.scores.has(score) or is_matched(score, result.scores) }
+
+  // What either of them removed stays gone.
+  claim every score in result.scores {
+    if seen.scores.has(score) { held.scores.has(score) and stored.scores.has(score) }
+  }
+
   if stored == seen { return held }
   var scores = stored.scores.filter(score => held.scores.has(score) or not seen.scores.has(score))
-  for score in held.scores {
+  for at, score in held.scores {
+    invariant every other in held.scores[..at] {
+      seen.scores.has(other) or is_matched(other, scores)
+    }
+
+    invariant every other in stored.scores { seen.scores.has(other) or is_matched(other, scores) }
+
     if not seen.scores.has(score) { enter(edit scores, score) }
   }
 
@@ -179,6 +197,12 @@ spec fn is_entered(score: Score, before: [Score], after: [Score]) -> Bool {
     after == before.filter(held => held.player != score.player) + [score]
   } else {
     after == before
+  }
+}
+
+spec fn is_matched(score: Score, scores: [Score]) -> Bool {
+  any held in scores {
+    held.player == score.player and not score.finish.outranks(held.finish)
   }
 }
 

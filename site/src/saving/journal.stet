@@ -214,6 +214,15 @@ pub fn Journal.take_over(edit self, letter: Letter, line: Line, move_count: Int)
 
 // See Memory.merged. The letters whose changes weren't saved come first.
 pub fn Journal.merged(seen: Journal, held: Journal, stored: Journal, gone: [Text]) -> Journal {
+  // Each game that another tab saved is still there.
+  claim every entry in stored.entries {
+    if entry == stored.entry_at(entry.code)
+        and entry != seen.entry_at(entry.code)
+        and not seen.entries.has(entry) {
+      result.entries.any(kept => Entry { ..kept, fewest_moves: entry.fewest_moves } == entry)
+    }
+  }
+
   unsaved = held.entries.filter(entry => not seen.entries.has(entry) and not gone.has(entry.code))
   others = stored.entries.filter(entry => {
     is_thrown_away = seen.entries.has(entry) and held.entries.all(kept => kept.code != entry.code)

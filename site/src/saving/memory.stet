@@ -11,7 +11,7 @@ import ./scorebook { Scorebook }
 pub data Memory {
   journal: Journal = Journal(),
   scores: Scorebook = Scorebook(),
-  receipts: Receipts = Receipts {},
+  receipts: Receipts = Receipts(),
 }
 
 // The letter that was opened or played last comes first. Those that were saved before there were
@@ -24,15 +24,42 @@ fn Memory.card(self, letter: Letter) -> Scorecard {
   @receipts.entered_on(@scores.card(letter), letter)
 }
 
+// Puts the letter first, as opening it does.
 pub fn Memory.bring_forward(edit self, letter: Letter) {
-  if @codes().first() != link.encode(letter) { @receipts.add(letter, :letter) }
+  spec own_code = link.encode(letter)
+  claim @only_adds_receipts_to(old self)
+  claim if @codes() returns now { now.first() == own_code }
+  claim if @codes() returns now and (old self).codes() returns before {
+    now.filter(code => code != own_code) == before.filter(code => code != own_code)
+  }
+
+  if @codes().first() == link.encode(letter) { return }
+  @receipts.add(letter, :letter)
+  proof keeps_others_in_order(old self, self, own_code)
 }
 
 pub fn Memory.receive(edit self, sent: Report) {
+  claim @only_adds_receipts_to(old self)
+  claim if @card(sent.letter) returns card { card.has_as_good(sent.name, sent.finish) }
+
+  proof report.comes_back(sent)
   @bring_forward(sent.letter)
   if not @card(sent.letter).has_as_good(sent.name, sent.finish) {
     @receipts.add(sent.letter, :result(report.encode(sent)))
+    spec added = receipts.Receipt {
+      letter_code: link.encode(sent.letter),
+      item: :result(report.encode(sent)),
+    }
+
+    prove @receipts.turns.has(added) and added.result_for(link.encode(sent.letter)) == sent
   }
+}
+
+// So there's nothing for two tabs to save over, or for one to take from the other.
+spec fn Memory.only_adds_receipts_to(self, earlier: Memory) -> Bool {
+  @journal == earlier.journal
+    and @scores == earlier.scores
+    and every receipt, _ in earlier.receipts.turns { @receipts.turns.has(receipt) }
 }
 
 // A new line of your own takes its turn after the results that have come so far.
@@ -88,4 +115,49 @@ pub proof fn knows_friends_letters(letter: Letter) {
   claim friends_letter(link.encode(letter)) == if mailbag.has(letter) { none } else { some(letter) }
 
   link.comes_back(letter)
+}
+
+proof fn keeps_others_in_order(earlier: Memory, later: Memory, own_code: Text) {
+  spec earlier_opened = receipts.letter_codes_in(earlier.receipts.turns.keys())
+  spec later_opened = receipts.letter_codes_in(later.receipts.turns.keys())
+
+  require later.journal == earlier.journal
+  require later_opened == [own_code] + earlier_opened.filter(code => code != own_code)
+  require every code: Text {
+    code == own_code or later.receipts.has_letter(code) == earlier.receipts.has_letter(code)
+  }
+
+  claim if later.codes() returns now and earlier.codes() returns before {
+    now.filter(code => code != own_code) == before.filter(code => code != own_code)
+  }
+
+  // Each of the list's two parts has its other letters as they were.
+  prove later_opened.filter(code => code != own_code)
+    == earlier_opened.filter(code => code != own_code)
+  if earlier.journal.codes() returns saved {
+    leaves_out_the_same(saved, earlier.receipts, later.receipts, own_code)
+    filter_join(
+      earlier_opened,
+      saved.filter(code => not earlier.receipts.has_letter(code)),
+      code => code != own_code,
+    )
+    filter_join(
+      later_opened,
+      saved.filter(code => not later.receipts.has_letter(code)),
+      code => code != own_code,
+    )
+  }
+}
+
+proof fn leaves_out_the_same(codes: [Text], earlier: Receipts, later: Receipts, own_code: Text) {
+  require every code: Text {
+    code == own_code or later.has_letter(code) == earlier.has_letter(code)
+  }
+
+  claim codes.filter(code => not later.has_letter(code)).filter(code => code != own_code)
+    == codes.filter(code => not earlier.has_letter(code)).filter(code => code != own_code)
+
+  if codes.size > 0 {
+    leaves_out_the_same(codes[..codes.size - 1], earlier, later, own_code)
+  }
 }

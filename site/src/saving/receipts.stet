@@ -34,25 +34,70 @@ pub fn Receipt.at(key: Str) -> Receipt? {
   Receipt { letter_code, item }
 }
 
-fn Receipt.result_for(self, letter_code: Str) -> Report? {
+pub fn Receipt.result_for(self, letter_code: Str) -> Report? {
   if @letter_code == letter_code and @item is :result(code) { report.decode(code) } else { none }
 }
 
-// A later receipt has a higher turn. Those that came together may have the same one.
-pub data Receipts { turns: Map<Receipt, Int> = Map() }
+// They're in the order that they came. Those that came together may have the same turn.
+pub type Receipts { pub readonly turns: Map<Receipt, Int> = Map() }
 
-pub fn Receipts.add(edit self, letter: Letter, take item: Item) {
-  @turns[Receipt { letter_code: link.encode(letter), item }] = (@turns.values().max() else 0) + 1
+pub fn Receipts.new(turns: Map<Receipt, Int> = Map()) -> Receipts {
+  claim result.turns == turns
+
+  in_order = turns.map((receipt, turn) => (copy receipt, turn)).sorted_by(it => it.1)
+  Receipts { turns: Map.of(in_order, it => copy it) }
 }
 
-fn Receipts.in_order(self) -> List<Receipt> {
-  @turns.keys().sorted_by(receipt => @turns.get(receipt) else 0)
+pub fn Receipts.add(edit self, letter: Letter, item: Item) {
+  spec code = link.encode(letter)
+  claim every receipt: Receipt {
+    @turns.has(receipt)
+      == (old @turns.has(receipt) or receipt == Receipt { letter_code: code, item })
+  }
+
+  claim if item == :letter {
+    letter_codes_in(@turns.keys())
+      == [code] + letter_codes_in(old @turns.keys()).filter(other => other != code)
+  }
+
+  added = Receipt { letter_code: link.encode(letter), item }
+  turn = (@turns.values().max() else 0) + 1
+  @turns.retain((receipt, _) => receipt != added)
+  spec others = @turns.keys()
+  prove others == (old @turns.keys()).filter(receipt => receipt != added)
+  @turns[added] = turn
+  prove @turns.keys() == others + [added]
+  prove if item == :letter {
+    letter_codes_in(others + [added]) == [code] + letter_codes_in(others)
+  }
+
+  prove if item == :letter {
+    others == (old @turns.keys()).filter(
+      receipt => receipt != Receipt { letter_code: code, item: :letter }
+    )
+  }
+
+  proof leaves_out_its_code(old @turns.keys(), code)
 }
 
 // The latest comes first.
 pub fn Receipts.letter_codes(self) -> List<Text> {
-  letters = @in_order().filter(receipt => receipt.item == :letter)
-  letters.reversed().map(receipt => receipt.letter_code)
+  claim result == letter_codes_in(@turns.keys())
+
+  letters = @turns.keys().filter(receipt => receipt.item == :letter)
+  letters.map(receipt => receipt.letter_code).reversed()
+}
+
+pub spec fn letter_codes_in(receipts: [Receipt]) -> [Text] {
+  receipts.filter(receipt => receipt.item == :letter).map(receipt => receipt.letter_code).reversed()
+}
+
+proof fn leaves_out_its_code(receipts: [Receipt], code: Text) {
+  claim letter_codes_in(
+    receipts.filter(receipt => receipt != Receipt { letter_code: code, item: :letter })
+  ) == letter_codes_in(receipts).filter(other => other != code)
+
+  if receipts.size > 0 { leaves_out_its_code(receipts[..receipts.size - 1], code) }
 }
 
 pub fn Receipts.has_letter(self, letter_code: Str) -> Bool {
@@ -61,8 +106,27 @@ pub fn Receipts.has_letter(self, letter_code: Str) -> Bool {
 
 // The letter's card from the scorebook, with the results that were opened for it.
 pub fn Receipts.entered_on(self, take card: Scorecard, letter: Letter) -> Scorecard {
+  // Every result is there, unless its name has one that's as good.
+  claim result.keeps_scores_of(old card)
+  claim every receipt, _ in @turns {
+    if receipt.result_for(link.encode(letter)) is some(sent) {
+      result.has_as_good(sent.name, sent.finish)
+    }
+  }
+
+  claim result.is_revealed == old card.is_revealed
+    and result.is_on_first_try() == old card.is_on_first_try()
+
   code = link.encode(letter)
-  for receipt in @in_order() {
+  receipts = @turns.keys()
+  for at, receipt in receipts {
+    invariant card.keeps_scores_of(old card)
+    invariant card.is_revealed == old card.is_revealed
+      and card.is_on_first_try() == old card.is_on_first_try()
+    invariant every earlier in receipts[..at] {
+      if earlier.result_for(code) is some(sent) { card.has_as_good(sent.name, sent.finish) }
+    }
+
     if receipt.result_for(code) is some(sent) { card.receive(sent.name, sent.finish) }
     if receipt == Receipt { letter_code: code, item: :your_finish } { card.put_yours_last() }
   }
@@ -71,17 +135,33 @@ pub fn Receipts.entered_on(self, take card: Scorecard, letter: Letter) -> Scorec
 }
 
 pub fn Receipts.remove_result(edit self, letter: Letter, name: Str) {
+  claim every receipt: Receipt {
+    @turns.get(receipt)
+      == if receipt.result_for(link.encode(letter)) is some(sent) and sent.name == name {
+        none
+      } else {
+        old @turns.get(receipt)
+      }
+  }
+
   code = link.encode(letter)
   @turns.retain((receipt, _) => not (receipt.result_for(code) is some(sent) and sent.name == name))
 }
 
 pub fn Receipts.forget(edit self, letter: Letter) {
+  claim every receipt: Receipt {
+    @turns.get(receipt)
+      == if receipt.letter_code == link.encode(letter) { none } else { old @turns.get(receipt) }
+  }
+
   code = link.encode(letter)
   @turns.retain((receipt, _) => receipt.letter_code != code)
 }
 
 // See Memory.merged. Removing a key takes no room, so only new turns can be unsaved.
 pub fn Receipts.merged(seen: Receipts, held: Receipts, stored: Receipts, gone: [Text]) -> Receipts {
+  claim every receipt, _ in stored.turns { result.turns.has(receipt) }
+
   var turns = copy stored.turns
   for receipt, turn in held.turns {
     if stored.turns.get(receipt) == seen.turns.get(receipt) and not gone.has(receipt.letter_code) {
@@ -89,7 +169,7 @@ pub fn Receipts.merged(seen: Receipts, held: Receipts, stored: Receipts, gone: [
     }
   }
 
-  Receipts { turns }
+  Receipts(turns: turns)
 }
 
 test "a receipt comes back from its key" (letter: Letter, other: Letter) {

@@ -251,7 +251,7 @@ fn stored_receipts() -> Receipts {
     turns[receipt] = Storage.get(:local, key)?.to_int() else continue
   }
 
-  Receipts { turns }
+  Receipts(turns: turns)
 }
 
 fn stored_draft() -> Draft? { stored_at<Draft?>(:session, "riffle.draft", none) }
