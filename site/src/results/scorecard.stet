@@ -120,13 +120,7 @@ pub fn Scorecard.merged(seen: Scorecard, held: Scorecard, stored: Scorecard) -> 
 
   if stored == seen { return held }
   var scores = stored.scores.filter(score => held.scores.has(score) or not seen.scores.has(score))
-  for at, score in held.scores {
-    invariant every other in held.scores[..at] {
-      seen.scores.has(other) or is_matched(other, scores)
-    }
-
-    invariant every other in stored.scores { seen.scores.has(other) or is_matched(other, scores) }
-
+  for score in held.scores {
     if not seen.scores.has(score) { enter(edit scores, score) }
   }
 

@@ -136,16 +136,6 @@ proof fn keeps_others_in_order(earlier: Memory, later: Memory, own_code: Text) {
     == earlier_opened.filter(code => code != own_code)
   if earlier.journal.codes() returns saved {
     leaves_out_the_same(saved, earlier.receipts, later.receipts, own_code)
-    filter_join(
-      earlier_opened,
-      saved.filter(code => not earlier.receipts.has_letter(code)),
-      code => code != own_code,
-    )
-    filter_join(
-      later_opened,
-      saved.filter(code => not later.receipts.has_letter(code)),
-      code => code != own_code,
-    )
   }
 }
 

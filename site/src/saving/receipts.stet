@@ -121,8 +121,6 @@ pub fn Receipts.entered_on(self, take card: Scorecard, letter: Letter) -> Scorec
   receipts = @turns.keys()
   for at, receipt in receipts {
     invariant card.keeps_scores_of(old card)
-    invariant card.is_revealed == old card.is_revealed
-      and card.is_on_first_try() == old card.is_on_first_try()
     invariant every earlier in receipts[..at] {
       if earlier.result_for(code) is some(sent) { card.has_as_good(sent.name, sent.finish) }
     }
