@@ -48,6 +48,7 @@ claim never uses Journal.forget except [Shelf]
 // A result only comes from a link or a finish, and package.stet keeps Remove to its own screen. So
 // taking over neither enters nor removes one.
 claim never uses Memory.receive except [Arrival]
+claim never uses Receipts.add except [Memory.receive, Memory.bring_forward, Memory.change_your_line]
 claim never uses Scorecard.receive except [Receipts.entered_on]
 claim never uses Scorecard.finish except [Play]
 

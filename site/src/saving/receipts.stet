@@ -38,7 +38,8 @@ pub fn Receipt.result_for(self, letter_code: Str) -> Report? {
   if @letter_code == letter_code and @item is :result(code) { report.decode(code) } else { none }
 }
 
-// They're in the order that they came. Those that came together may have the same turn.
+// They're in the order that they came. Each is stored with its turn, which is one more than the
+// highest that its tab knew of, so those that came together may have the same one.
 pub type Receipts { pub readonly turns: Map<Receipt, Int> = Map() }
 
 pub fn Receipts.new(turns: Map<Receipt, Int> = Map()) -> Receipts {
@@ -169,6 +170,11 @@ pub fn Receipts.merged(seen: Receipts, held: Receipts, stored: Receipts, gone: [
 
   Receipts(turns: turns)
 }
+
+// These are saved, and `stet accept` doesn't watch over them.
+expect Receipt { letter_code: "L", item: :letter }.key() == "riffle.receipt.L"
+expect Receipt { letter_code: "L", item: :result("R") }.key() == "riffle.receipt.L.result.R"
+expect Receipt { letter_code: "L", item: :your_finish }.key() == "riffle.receipt.L.finish"
 
 test "a receipt comes back from its key" (letter: Letter, other: Letter) {
   item = each(Item.letter, :result(link.encode(other)), :your_finish)

@@ -35,7 +35,7 @@ pub var wakings = 0
 
 // In Chromium, a page that sleeps in another process goes on reading its own old copy of session
 // storage, even after a reload. But Chromium drops a sleeping page that's sent a message.
-var other_visits = BroadcastChannel("riffle.draft")
+var other_visits = open_channel()
 
 live other_tabs = storage.watch("riffle.", on.outside_change: refresh())
 
@@ -67,9 +67,14 @@ pub fn card(letter: Letter) -> Scorecard { @receipts.entered_on(@scores.card(let
 
 pub fn latest_from_friends(count: Size) -> List<Letter> { @held.latest_from_friends(count) }
 
+// A browser that blocks storage may refuse this too.
+fn open_channel() -> BroadcastChannel? {
+  BroadcastChannel("riffle.draft") catch _ { return none }
+}
+
 pub fn keep_draft(draft: Draft) {
   if @draft is some(before) and before != draft {
-    @other_visits.post_message(none)
+    if @other_visits is some(channel) { channel.post_message(none) }
     _ = Storage.set(:local, wiped_key(draft), none)
     if before.seed != draft.seed { _ = Storage.set(:local, wiped_key(before), "") }
   }
@@ -207,8 +212,9 @@ fn save() {
     if not @held.receipts.turns.has(receipt) { _ = Storage.set(:local, receipt.key(), none) }
   }
 
-  if @held.journal != @stored.journal { @journal_slot.set(@held.journal) }
+  // A finish that another tab found only in the journal would be taken for a retry.
   if @held.scores != @stored.scores { @scores_slot.set(@held.scores) }
+  if @held.journal != @stored.journal { @journal_slot.set(@held.journal) }
   for receipt, turn in @held.receipts.turns {
     if @stored.receipts.turns.get(receipt) != turn {
       _ = Storage.set(:local, receipt.key(), "{turn}")
