@@ -78,6 +78,7 @@ These hold for the game that the page keeps (play/game.stet, saving/journal.stet
 - **No letter leaves the saved mailbag** except by Throw away, after a yes, and that takes just the one letter.
 - **No save takes tape from a saved game,** however far behind its tab is, and a save is refused only if it would. There are two exceptions. After a yes, Start over or taking over can replace any game. Without one, Try again or taking over can replace a mended game.
 - **A saved game comes back just as it was,** with its moves, its tape, its count of hints, and whether this row has had one. Saving it keeps the letter's best finish and puts the letter first. Every other letter stays as it was, in the same order.
+- **Opening a letter or a result only adds receipts,** so it has nothing to save over another tab's, apart from the two cases under [Where the proofs stop](#where-the-proofs-stop). The letter then comes first, and the result is on its scorecard unless its name has one as good. That a receipt is written under its own key, and read back in its turn, is only tested.
 - The friends' letters are listed latest first, with none skipped. That the screen shows 12 of them, and 12 more at each press, is only tested.
 - **A hint is counted once** until the row changes, and the next one after that is counted too. That's proved of one tab's count, and that each press of Hint reaches it is only tested.
 - Saving a hint never changes the saved moves. With a letter open in two tabs, the saved count can still be too low: a hint isn't saved if its tab's moves differ from the saved ones, and otherwise that tab's count replaces the saved count.
@@ -94,6 +95,12 @@ These hold for results (site/src/results, saving and app.stet).
 - **No result is lost** except to a better one of the same name, or by Remove or Throw away, after a yes. Remove takes just the one friend's, and Throw away just the one letter's.
 - **A finish is a first try** just when the letter hasn't been marked as mended, started over or watched. Only Throw away takes those marks off, and a letter is only marked as watched after a yes. It's only tested that the page makes each mark, and that a finish is still sent as the right try after a reload.
 
+When changes that full storage held back are added to what another tab has saved (saving/memory.stet):
+
+- Each game that the other tab changed keeps its moves and hints, and no stored receipt is dropped.
+- On a scorecard that both changed, neither's new results are lost except to ones as good, and what either removed stays gone.
+- That this tab's own games and links are then saved, that each scorecard is merged in that way, and that a letter that was thrown away stays gone, are only tested.
+
 And outside the game:
 
 - **A link brings back the letter that was written.** No two letters share a link, and no link makes the code that reads it panic.
@@ -104,10 +111,10 @@ The compiler also checks that the page sends nothing over the network, and that 
 ### Where the proofs stop
 
 - They say nothing about a call that panics or never ends. In particular, they assume that the shredder finishes.
-- play/keeper.stet holds the page's game. It's only tested that it changes the game by the proved methods alone, saves after each, and takes up the saved game just when a save is refused.
+- play/keeper.stet holds the page's game. It's only tested that it changes the game by the proved methods alone, saves after each, and takes up the saved game just when a save is refused or Back or Forward wakes the page.
 - The claims about saved letters and results are about each kind of change, such as a move or Remove. It's only tested that the page makes the right change to the right letter, that saving/saved.stet makes no others, and that the finish that's sent is the one on the board.
-- A reload brings back the last game that was saved. That can have less tape than this tab had, if another tab has since started the letter over, taken over a line or thrown the letter away.
-- **If two tabs are played in at the same instant, one's move, hint or finish can be lost, with no warning,** since a browser has no lock on its storage. The same goes for what else is pressed, such as Remove. Opening a link writes to the shared keys only to note a finish from before there were results, or to save what full storage held back.
+- A reload, Back or Forward brings back the last game that was saved. That can have less tape than this tab had, if another tab has since started the letter over, taken over a line or thrown the letter away.
+- **If two tabs are played in at the same instant, one's move, hint or finish can be lost, with no warning,** since a browser has no lock on its storage. The same goes for what else is pressed, such as Remove. Opening a link can do that only if it has to note a finish from before there were results, or to save what full storage held back.
 - **What's done while storage is full may not outlast a reload.** The page warns of that. Games and results are saved separately, so a first try can come back as a retry.
 - When Chromium is short of processes, it can give a page an old copy of its tab's storage. Back can then show an earlier draft than the latest, or an empty form. It doesn't show a wiped note, unless storage was too full to keep its seed.
 - If the saved letters or results can't be read, they start afresh, with no warning.
@@ -149,6 +156,8 @@ It's all in site/src.
 | results | A result, its link, its rank, and the scoreboard |
 | saving | What the browser remembers |
 
+The scripts in test/ try what a page test can't: pages that sleep, tabs that really act at once, and a restart of the graphics.
+
 A link holds a seed and not a row. So a change to the shredder changes the puzzles in links that have been sent, and the tests in letters/sent.tests then fail.
 
-The page uses Stet's look, icons, dialogs and shortcuts. The scoreboard is a plain table, because extra/data_table's views bring in an opt-out from the check that outside text can't become markup or code (`markup.attribute_text`), which package.stet now refuses. It needs none of that package's sorting or paging. The page leaves out extra/undo, which restores any earlier value and so would peel off tape, and extra/gestures, which is for panning and zooming, where the scissors only need the pointer's position. The two lists of moves are read side by side, and aren't a table to sort or filter. Messages stay in a line under the board, since a toast would cover the cards and then vanish. The warning that games or results weren't saved is the page's own, since a slot's notice can't be brought back once it's dismissed.
+The page uses Stet's look, icons, dialogs and shortcuts. Receipts are plain keys and not `storage.records`, which load after the page is drawn and are kept apart from the games. The scoreboard is a plain table, because extra/data_table's views bring in an opt-out from the check that outside text can't become markup or code (`markup.attribute_text`), which package.stet now refuses. It needs none of that package's sorting or paging. The page leaves out extra/undo, which restores any earlier value and so would peel off tape, and extra/gestures, which is for panning and zooming, where the scissors only need the pointer's position. The two lists of moves are read side by side, and aren't a table to sort or filter. Messages stay in a line under the board, since a toast would cover the cards and then vanish. The warning that games or results weren't saved is the page's own, since a slot's notice can't be brought back once it's dismissed.
