@@ -55,6 +55,15 @@ The **scoreboard** has each name's highest-ranking result, and yours as "You". F
 - A link has room for 4,294,967,295 hints. Only by taking over a made-up result can a finish have more, and Send your result then says that it can't be sent.
 - Results are stored apart from games, so even a tab that still runs the page from before results can't save over them. A finish in such a tab is a retry. Its Start over doesn't end a first try, and its Throw away leaves the results.
 
+## Known limits
+
+- With less motion preferred, a move lands at once, so a double click on a card plays two moves.
+- A middle click on Mend it here opens the letter, but doesn't wipe the note.
+- The signature's field cuts a long paste with no message, and takes only 15 emoji.
+- Throw away gives a first try back, and a move in an old tab can undo a takeover.
+- A result that's opened while storage is full needs its link again after a reload.
+- A huge made-up result slows the screens that count it, until it's removed.
+
 ## The rules it keeps
 
 ### Proved
