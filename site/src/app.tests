@@ -1,8 +1,8 @@
 import test_tabs { css }
 import ./letters/letter { Letter }
 import ./letters/mailbag { mailbag }
-import ./results/cases { jos_link, result_by, way_r }
-import ./steps { board, lines, open_page, par_moves, play, play_all, score }
+import ./results/cases { four_moves, jos_link, par_moves, result_by }
+import ./steps { board, lines, open_page, play, score }
 
 with test_tabs
 
@@ -43,7 +43,7 @@ test "a link that was cut short says so, and offers a way on" {
 
 test "going to another letter leaves this one's game behind" {
   tab = open_page("/{places.address_of(mailbag[2])}")
-  play(tab, "Cut", 6)
+  play(tab, "Cut 6")
   tab.click("Riffle the Shredded Letter")
   expect score(tab) == "Pieces 8 Moves 0 Par 3"
 }
@@ -53,7 +53,7 @@ test "every screen fits a small phone, even with the longest name" {
   tab = open_page("/{places.address_of(Letter { ..mailbag[0], sender: "W".repeat(30) })}")
   tab.resize(320, 640)
   expect not tab.overflows_horizontally(css("html"))
-  play_all(tab, par_moves)
+  play(tab, par_moves)
   for next in ["Mailbag", "Write a letter", "How to play"] {
     expect not tab.overflows_horizontally(css("html"))
     tab.click(next)
@@ -70,7 +70,7 @@ test "random presses never break the page" {
 test "a link that was copied with the end of its sentence is the same letter, with the same game" {
   set_time_limit(120s)
   tab = open_page("{jos_link}.")
-  play(tab, "Reverse right", 3)
+  play(tab, "Reverse right 3")
   for ending in [").", ""] {
     tab.visit("{jos_link}{ending}")
     expect score(tab).starts_with("Pieces 12 Moves 1 ")
@@ -78,7 +78,7 @@ test "a link that was copied with the end of its sentence is the same letter, wi
     expect tab.texts(css("[aria-label='From your friends'] strong")) == ["A letter from Jo"]
   }
 
-  tab.visit("/{places.address_of_result(result_by("Cy", way_r))}!")
+  tab.visit("/{places.address_of_result(result_by("Cy", four_moves))}!")
   expect lines(tab) == ["Cy: 4 moves 0 hints"]
 }
 

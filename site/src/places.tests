@@ -1,4 +1,4 @@
-import ./results/cases { result_by, way_r }
+import ./results/cases { four_moves, result_by }
 
 table Mark    | text: Str {
   stop        | "."
@@ -19,7 +19,7 @@ fn addresses_for(written: Letter) -> List<Text> {
   [
     "{address_of(written)}",
     "{address_of_scoreboard(written)}",
-    "{address_of_result(Report { ..result_by("Cy", way_r), letter })}",
+    "{address_of_result(Report { ..result_by("Cy", four_moves), letter })}",
   ]
 }
 

@@ -1,12 +1,13 @@
 import test_tabs
-import ./steps { open_page, par_moves, play_all, score }
+import ./steps { open_page, play, score }
+import ./results/cases { par_moves }
 
 test "a game can be played with the sound on, and the choice is kept" with test_tabs {
   set_time_limit(120s)
   tab = open_page()
   expect tab.attribute("Sound", "aria-pressed") == "false"
   tab.click("Sound")
-  play_all(tab, par_moves)
+  play(tab, par_moves)
   expect score(tab) == "Pieces 1 Moves 3 Par 3"
   tab.reload()
   expect tab.attribute("Sound", "aria-pressed") == "true"

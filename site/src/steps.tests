@@ -5,9 +5,7 @@ import ./letters/mailbag { mailbag }
 import ./places
 import ./results/cases { moves_in }
 import ./results/report { Report }
-
-// The first letter in the mailbag starts as 5 1 3 0 6 2 7 4, with every strip upright.
-pub const par_moves: List<(Text, Int)> = [("Riffle", 4), ("Cut", 3), ("Riffle", 2)]
+import ./rules/moves { Move }
 
 // Painting takes most of a test's time, so this tab has few frames.
 pub fn open_page(address: Str = "/", browser: Str = "tab") -> BrowserTab {
@@ -23,22 +21,19 @@ pub fn gap(tab: BrowserTab) -> Int {
   tab.attribute(board(), "aria-valuenow")?.to_int() else panic("there are no scissors")
 }
 
-pub fn play(tab: BrowserTab, label: Str, at: Int) {
-  steps = at - gap(tab)
+// Plays moves that are written as in "Riffle 4, Cut 3".
+pub fn play(tab: BrowserTab, moves: Str) {
+  for move in moves_in(moves) { play_move(tab, move) }
+}
+
+pub fn play_move(tab: BrowserTab, move: Move) {
+  steps = move.gap - gap(tab)
   for _ in 0..steps.abs() {
     tab.click(if steps > 0 { "Scissors right" } else { "Scissors left" })
   }
 
-  tab.click(label)
+  tab.click(move.shuffle.label)
   wait(5s)
-}
-
-pub fn play_all(tab: BrowserTab, moves: [(Text, Int)]) {
-  for (label, at) in moves { play(tab, label, at) }
-}
-
-pub fn play_way(tab: BrowserTab, way: Str) {
-  for move in moves_in(way) { play(tab, move.shuffle.label, move.gap) }
 }
 
 pub fn start_over(tab: BrowserTab) {

@@ -4,7 +4,7 @@ import test_tabs { BrowserTab, TestColor, css, wait }
 import /site/src/letters/letter { Letter }
 import /site/src/letters/mailbag { mailbag }
 import /site/src/places
-import /site/src/steps { board, open_page, play, play_all }
+import /site/src/steps { board, open_page, play }
 
 with test_tabs
 
@@ -50,7 +50,7 @@ test "the board shows the row, before and after tape and a reversal" {
   expect strips_at(tab, board(), [-617.0, -447.0, -277.0, -107.0, 107.0, 277.0, 447.0, 617.0])
     == "5 1 3 0 6 2 7 4"
 
-  play_all(tab, [("Riffle", 4), ("Reverse left", 1)])
+  play(tab, "Riffle 4, Reverse left 1")
   expect strips_at(tab, board(), [-587.0, -437.0, -223.0, -73.0, 77.0, 247.0, 417.0, 587.0])
     == "6' 5' 1 2 3 7 0 4"
 
@@ -76,8 +76,7 @@ test "each card shows how its move would fall" {
 test "a letter that comes together upside down is turned around for reading" {
   set_time_limit(120s)
   tab = open_night_letter()
-  play_all(tab, [("Riffle", 4), ("Cut", 3), ("Reverse left", 3), ("Reverse right", 3)])
-  play_all(tab, [("Riffle", 2), ("Cut", 2), ("Riffle", 2)])
+  play(tab, "Riffle 4, Cut 3, Reverse left 3, Reverse right 3, Riffle 2, Cut 2, Riffle 2")
   wait(3s)
   xs = List.filled_by(8, i => F64(i) * 150.0 - 525.0)
   expect strips_at(tab, board(), xs, scale: 1.14) == "0 1 2 3 4 5 6 7"
@@ -95,13 +94,13 @@ test "the two parts are underlined in their own colors, and numbers show only wh
 test "the mailbag shows a letter as it was left, and the par solution starts from the first row" {
   set_time_limit(120s)
   tab = open_night_letter()
-  play_all(tab, [("Riffle", 4)])
+  play(tab, "Riffle 4")
   tab.click("Mailbag")
   xs = [-565.0, -415.0, -245.0, -95.0, 55.0, 225.0, 395.0, 565.0]
   expect strips_at(tab, css("[aria-label='From your friends'] canvas"), xs) == "5 6 1 2 3 7 0 4"
 
   tab.back()
-  play_all(tab, [("Cut", 3), ("Riffle", 2)])
+  play(tab, "Cut 3, Riffle 2")
   tab.click("Watch the par solution")
   expect strips_at(tab, board(), [-617.0, -447.0, 447.0, 617.0]) == "5 1 7 4"
 }

@@ -4,7 +4,7 @@ import test_tabs { BrowserTab, css }
 import /site/src/letters/letter { Letter }
 import /site/src/letters/mailbag { mailbag }
 import /site/src/rules/piece { Piece }
-import /site/src/steps { board, play }
+import /site/src/steps { board, play, play_move }
 import ./reading { Original, Picture, open_letter }
 
 with test_tabs
@@ -106,9 +106,9 @@ test "Aunt Bea's pieces are marked at each end, on the board and on a card, eith
   set_time_limit(120s)
   tab = open_numbered(mailbag[0])
   reader = Reader(tab, mailbag[0])
-  play(tab, "Riffle", 4)
+  play(tab, "Riffle 4")
   expect reader.marks_in(Picture(tab, board())) == "6-7 2-_-4 8 1 5"
-  play(tab, "Reverse left", 2)
+  play(tab, "Reverse left 2")
   expect reader.marks_in(Picture(tab, board())) == "4'-_-2' 7'-6' 8 1 5"
   expect reader.marks_in(Picture(tab, css("[aria-label='Cut'] canvas"))) == "8 1 5 4'-_-2' 7'-6'"
 }
@@ -128,7 +128,7 @@ test "at each size, just the ends of a piece are marked, each with its own strip
   tab = open_numbered(letter)
   reader = Reader(tab, letter)
   turns = letter.shred().solution.turns
-  for turn in turns[..turns.size / 2] { play(tab, turn.move.shuffle.label, turn.move.gap) }
+  for turn in turns[..turns.size / 2] { play_move(tab, turn.move) }
   pieces = turns[turns.size / 2].before.pieces
   expect reader.marks_in(Picture(tab, board())) == pieces.map(piece => marks_of(piece)).join(" ")
 }

@@ -3,7 +3,7 @@ import /site/src/letters/letter { Letter, Level }
 import /site/src/letters/mailbag { mailbag }
 import /site/src/places
 import /site/src/rules/moves { Move, Shuffle, rearranged }
-import /site/src/steps { board, gap, play }
+import /site/src/steps { board, gap, play_move }
 import ./reading { Original, Picture, open_draft, open_letter, spelled }
 
 with test_tabs
@@ -35,7 +35,7 @@ test "the board, the cards and the mailbag show each strip of a half-mended lett
   original = Original(letter)
   tab = open_letter(letter)
   turns = letter.shred().solution.turns
-  for turn in turns[..turns.size / 2] { play(tab, turn.move.shuffle.label, turn.move.gap) }
+  for turn in turns[..turns.size / 2] { play_move(tab, turn.move) }
   row = turns[turns.size / 2].before
   at = gap(tab)
   expect original.row_in(Picture(tab, board())) == spelled(row.pieces, gap: at)
@@ -50,7 +50,7 @@ test "the board, the cards and the mailbag show each strip of a half-mended lett
   expect original.row_in(thumbnail) == spelled(row.pieces)
 
   tab.back()
-  for turn in turns[turns.size / 2..] { play(tab, turn.move.shuffle.label, turn.move.gap) }
+  for turn in turns[turns.size / 2..] { play_move(tab, turn.move) }
   wait(3s)
   expect original.row_in(Picture(tab, board(), scale: 1.14))
     == List.filled_by(level.strip_count, i => "{i + 1}").join("-")

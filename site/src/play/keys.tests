@@ -30,7 +30,7 @@ test "a held key slides the scissors, but plays one move" {
 
 test "the undo key explains why it won't peel off tape" {
   tab = open_page()
-  play(tab, "Riffle", 4)
+  play(tab, "Riffle 4")
   tab.press("u")
   expect message(tab).starts_with("Tape is for good") and score(tab) == "Pieces 5 Moves 1 Par 3"
 }
@@ -58,8 +58,8 @@ test "with numbers on, the row is spelled out for a screen reader" {
   tab = open_page()
   expect tab.attribute(board(), "aria-valuetext") == "After piece 4 of 8"
   tab.press("n")
-  play(tab, "Riffle", 4)
-  play(tab, "Reverse left", 1)
+  play(tab, "Riffle 4")
+  play(tab, "Reverse left 1")
   tab.reload()
   expect tab.attribute(board(), "aria-valuetext")
     == "After piece 2 of 5. Left: 7 to 6 upside down, 2 to 4. Right: 8, 1, 5."
@@ -67,7 +67,7 @@ test "with numbers on, the row is spelled out for a screen reader" {
 
 test "keys still work when the card that has the focus can't be played" {
   tab = open_page()
-  play(tab, "Riffle", 4)
+  play(tab, "Riffle 4")
   for _ in 0..3 { tab.press("left") }
   tab.press("1")
   wait(3s)

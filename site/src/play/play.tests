@@ -1,5 +1,6 @@
 import test_tabs { wait }
-import /site/src/steps { board, gap, message, open_page, par_moves, play, play_all, score }
+import /site/src/steps { board, gap, message, open_page, play, score }
+import /site/src/results/cases { par_moves }
 
 with test_tabs
 
@@ -8,16 +9,16 @@ test "each move is counted, and says what it taped" {
   expect score(tab) == "Pieces 8 Moves 0 Par 3"
 
   // This gives 1 3 0 6 2 7 4-5.
-  play(tab, "Cut", 1)
+  play(tab, "Cut 1")
   expect message(tab) == "Taped 1 seam! 7 pieces are left."
-  play(tab, "Reverse left", 2)
+  play(tab, "Reverse left 2")
   expect message(tab) == "No neighbors met that time."
   expect score(tab) == "Pieces 7 Moves 2 Par 3"
 }
 
 test "the par solution mends the letter" {
   tab = open_page()
-  play_all(tab, par_moves)
+  play(tab, par_moves)
   expect message(tab) == "The letter is whole again."
   expect score(tab) == "Pieces 1 Moves 3 Par 3"
 }

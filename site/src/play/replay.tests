@@ -2,13 +2,13 @@ import test_tabs { BrowserTab, TestColor, becomes_true, wait }
 import /site/src/desk/reading { Original, Picture, open_letter, spelled }
 import /site/src/letters/letter { Letter }
 import /site/src/letters/mailbag { mailbag }
-import /site/src/steps { board, message, play }
+import /site/src/steps { board, message, play_move }
 
 with test_tabs
 
 fn watch_par_solution(letter: Letter) -> BrowserTab {
   tab = open_letter(letter)
-  for move in letter.shred().solution.moves() { play(tab, move.shuffle.label, move.gap) }
+  for move in letter.shred().solution.moves() { play_move(tab, move) }
   tab.click("Watch the par solution")
   tab
 }

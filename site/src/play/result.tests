@@ -1,5 +1,6 @@
 import test_tabs { BrowserTab, css, role, wait }
-import /site/src/steps { board, message, open_page, par_moves, play, play_all, score }
+import /site/src/steps { board, message, open_page, play, score }
+import /site/src/results/cases { par_moves }
 
 with test_tabs
 
@@ -11,10 +12,10 @@ fn listed(tab: BrowserTab, title: Str) -> List<Text> {
 
 test "a longer way round is compared with par, move by move" {
   tab = open_page()
-  play_all(tab, [("Reverse left", 1), ("Reverse left", 1)])
+  play(tab, "Reverse left 1, Reverse left 1")
   tab.click("Hint")
   tab.click("Hint")
-  play_all(tab, par_moves)
+  play(tab, par_moves)
   expect verdict(tab) == ["2 over par", "Mended in 5 moves, with 1 hint. Par is 3."]
 
   par: List<Text> = [
@@ -30,7 +31,7 @@ test "a longer way round is compared with par, move by move" {
 
 test "the par solution can be watched, stopped, and left for another try" {
   tab = open_page()
-  play_all(tab, par_moves)
+  play(tab, par_moves)
   expect verdict(tab) == ["Right on par!", "Mended in 3 moves. Par is 3."]
   tab.click("Watch the par solution")
   expect message(tab) == "Par move 1 of 3: Riffle after piece 4."
@@ -53,7 +54,7 @@ test "the par solution can be watched, stopped, and left for another try" {
 test "a par solution that's stopped while it's paused plays right through the next time" {
   set_time_limit(120s)
   tab = open_page()
-  play_all(tab, par_moves)
+  play(tab, par_moves)
   expect not tab.is_visible("Pause")
   tab.click("Watch the par solution")
   wait(2s)
@@ -74,21 +75,21 @@ test "a hint that's asked for again after a reload or a visit to the mailbag cou
   tab.click("Hint")
   tab.reload()
   tab.click("Hint")
-  play(tab, "Riffle", 4)
+  play(tab, "Riffle 4")
   tab.click("Hint")
   tab.click("Mailbag")
   tab.back()
   tab.click("Hint")
-  play_all(tab, par_moves[1..])
+  play(tab, "Cut 3, Riffle 2")
   expect verdict(tab) == ["Right on par!", "Mended in 3 moves, with 2 hints. Par is 3."]
 }
 
 test "hints from before starting over aren't counted" {
   tab = open_page()
   tab.click("Hint")
-  play(tab, "Cut", 1)
+  play(tab, "Cut 1")
   tab.click("Start over")
   tab.click(css("dialog button", text: "Start over"))
-  play_all(tab, par_moves)
+  play(tab, par_moves)
   expect verdict(tab) == ["Right on par!", "Mended in 3 moves. Par is 3."]
 }

@@ -1,6 +1,6 @@
 import test_tabs { BrowserTab, css }
-import /site/src/results/cases { result_by, way_p, way_q, way_r, way_s }
-import /site/src/steps { open_page, play_way, report_at, send, start_over }
+import /site/src/results/cases { five_moves, four_moves, other_par_moves, par_moves, result_by }
+import /site/src/steps { open_page, play, report_at, send, start_over }
 
 with test_tabs
 
@@ -11,7 +11,7 @@ test "a result needs a name, which is trimmed and remembered, and its link is co
   tab = open_page()
   expect not tab.is_visible("Send your result")
   tab.click("Hint")
-  play_way(tab, way_r)
+  play(tab, four_moves)
   tab.click("Send your result")
   expect tab.is_focused("Your name") and alerts(tab) == []
   tab.paste("Your name", " \u{200b}")
@@ -28,7 +28,7 @@ test "a result needs a name, which is trimmed and remembered, and its link is co
   expect tab.is_visible("Copied. Now paste it to your friend.")
   link = tab.copied() else panic("nothing was copied")
   expect link.starts_with("http") and link == tab.value(css("input[readonly]"))
-  expect report_at(link) == result_by("Ann", way_r, hint_count: 1)
+  expect report_at(link) == result_by("Ann", four_moves, hint_count: 1)
 
   tab.reload()
   tab.click("Send your result")
@@ -40,43 +40,43 @@ test "a result needs a name, which is trimmed and remembered, and its link is co
 test "a finish after Try again is sent as a retry, even by the same moves and after a reload" {
   set_time_limit(120s)
   tab = open_page()
-  play_way(tab, each(way_s, way_p))
+  play(tab, each(five_moves, par_moves))
   tab.click("Try again")
-  play_way(tab, way_p)
-  expect report_at(send(tab, "Ann")) == result_by("Ann", way_p, is_first_try: false)
+  play(tab, par_moves)
+  expect report_at(send(tab, "Ann")) == result_by("Ann", par_moves, is_first_try: false)
   tab.reload()
-  expect report_at(send(tab, "Ann")) == result_by("Ann", way_p, is_first_try: false)
+  expect report_at(send(tab, "Ann")) == result_by("Ann", par_moves, is_first_try: false)
 }
 
 test "Start over ends a first try, in this tab or another" {
   set_time_limit(120s)
   tab = open_page()
   other = if each(true, false) { open_page() } else { tab }
-  play_way(other, "Riffle 4")
+  play(other, "Riffle 4")
   start_over(other)
-  play_way(tab, way_p)
-  expect report_at(send(tab, "Ann")) == result_by("Ann", way_p, is_first_try: false)
+  play(tab, par_moves)
+  expect report_at(send(tab, "Ann")) == result_by("Ann", par_moves, is_first_try: false)
 }
 
 test "Undo, Numbers and a Start over that's refused don't end a first try" {
   set_time_limit(120s)
   tab = open_page()
-  play_way(tab, "Reverse left 1")
+  play(tab, "Reverse left 1")
   for label in ["Start over", "Cancel", "Undo", "Numbers"] { tab.click(label) }
-  play_way(tab, way_p)
-  expect report_at(send(tab, "Ann")) == result_by("Ann", way_p)
+  play(tab, par_moves)
+  expect report_at(send(tab, "Ann")) == result_by("Ann", par_moves)
 }
 
 test "of two tabs that finish, the second is a retry, and a tab that takes up a finish sends that" {
   set_time_limit(120s)
   first = open_page()
   behind = open_page()
-  play_way(first, "Cut 3, Riffle 4")
+  play(first, "Cut 3, Riffle 4")
   second = open_page()
-  play_way(first, "Riffle 2")
-  play_way(behind, "Cut 1")
-  play_way(second, "Riffle 2")
-  expect report_at(send(first, "Ann")) == result_by("Ann", way_q)
-  expect report_at(send(behind, "Ann")) == result_by("Ann", way_q)
-  expect report_at(send(second, "Ann")) == result_by("Ann", way_q, is_first_try: false)
+  play(first, "Riffle 2")
+  play(behind, "Cut 1")
+  play(second, "Riffle 2")
+  expect report_at(send(first, "Ann")) == result_by("Ann", other_par_moves)
+  expect report_at(send(behind, "Ann")) == result_by("Ann", other_par_moves)
+  expect report_at(send(second, "Ann")) == result_by("Ann", other_par_moves, is_first_try: false)
 }

@@ -2,21 +2,21 @@ import test_tabs { BrowserTab, becomes_true, css, role, wait }
 import /site/src/desk/reading { Original, Picture, open_large }
 import /site/src/letters/link
 import /site/src/letters/mailbag { mailbag }
-import /site/src/results/cases { result_by, way_p, way_r, way_s, way_t }
+import /site/src/results/cases { five_moves, four_moves, par_moves, result_by, two_spins_then_par }
 import /site/src/results/report { Report }
 import /site/src/steps {
-  board, lines, message, open_page, open_result, play_way, report_at, score, send,
+  board, lines, message, open_page, open_result, play, report_at, score, send,
 }
 
 with test_tabs
 
 const button = "Take over from here"
 
-fn cy() -> Report { result_by("Cy", way_r) }
+fn cy() -> Report { result_by("Cy", four_moves) }
 
-fn bo() -> Report { result_by("Bo", way_s, hint_count: 2) }
+fn bo() -> Report { result_by("Bo", five_moves, hint_count: 2) }
 
-fn dee() -> Report { result_by("Dee", way_t) }
+fn dee() -> Report { result_by("Dee", two_spins_then_par) }
 
 fn wait_for_move(tab: BrowserTab, number: Int) {
   expect becomes_true(30s, () => message(tab).contains(" move {number} of "))
@@ -68,14 +68,14 @@ test "a line's earlier moves become a saved game, whose finish is sent as a retr
   tab.reload()
   tab.press("u")
   expect message(tab) == words.tape_is_for_good and score(tab) == "Pieces 4 Moves 2 Par 3"
-  play_way(tab, "Riffle 3, Cut 1")
+  play(tab, "Riffle 3, Cut 1")
   expect tab.texts(css("[aria-label='Your moves'] li")) == [
     "Cut after piece 1 1 taped",
     "Riffle after piece 4 3 taped",
     "Riffle after piece 3 2 taped",
     "Cut after piece 1 1 taped",
   ]
-  expect report_at(send(tab, "Al")) == result_by("Al", way_r, is_first_try: false)
+  expect report_at(send(tab, "Al")) == result_by("Al", four_moves, is_first_try: false)
 }
 
 test "a line that's playing is taken over with its hints, and the finish counts as any other" {
@@ -84,9 +84,10 @@ test "a line that's playing is taken over with its hints, and the finish counts 
   watch(tab, bo(), 2)
   tab.click(button)
   expect row(tab) == "6-7 2-3-4 | 8 1 5"
-  play_way(tab, "Cut 3, Riffle 2")
+  play(tab, "Cut 3, Riffle 2")
   expect verdict(tab) == "Mended in 3 moves, with 2 hints. Par is 3."
-  expect report_at(send(tab, "Al")) == result_by("Al", way_p, hint_count: 2, is_first_try: false)
+  expect report_at(send(tab, "Al"))
+    == result_by("Al", par_moves, hint_count: 2, is_first_try: false)
   expect scoreboard(tab) == ["Bo: 5 moves 2 hints", "*You: 3 moves 2 hints retry"]
   expect envelope(tab) == "Your best: 3 moves"
 }
@@ -101,7 +102,7 @@ test "a move that's in the air isn't taken over, and the next hint adds one" {
   tab.click(button)
   expect row(tab) == "4'-3'-2' 7'-6'-5' | 1' 8'" and score(tab) == "Pieces 4 Moves 3 Par 3"
   tab.click("Hint")
-  play_way(tab, "Cut 3, Riffle 2")
+  play(tab, "Cut 3, Riffle 2")
   expect verdict(tab) == "Mended in 5 moves, with 3 hints. Par is 3."
 }
 
@@ -118,19 +119,19 @@ test "a move that was taken over can be undone if it taped nothing" {
 test "one press replaces a game and its hint, when the row has all of that game's tape" {
   set_time_limit(240s)
   tab = open_large("/")
-  play_way(tab, "Riffle 4")
+  play(tab, "Riffle 4")
   tab.click("Hint")
   watch(tab, cy(), 3)
   tab.click(button)
   expect row(tab) == "2-3-4 8 | 1 5-6-7" and score(tab) == "Pieces 4 Moves 2 Par 3"
-  play_way(tab, "Riffle 3, Cut 1")
+  play(tab, "Riffle 3, Cut 1")
   expect verdict(tab) == "Mended in 4 moves. Par is 3."
 }
 
 test "taking over your own line keeps your best finish until it's beaten, and your first try" {
   set_time_limit(240s)
   tab = open_page()
-  play_way(tab, way_s)
+  play(tab, five_moves)
   if each(true, false) { tab.click("Try again") }
   open_result(tab, cy())
   tab.click("Watch: Your result")
@@ -138,7 +139,7 @@ test "taking over your own line keeps your best finish until it's beaten, and yo
   tab.click(button)
   expect message(tab) == "You took over 1 move from your own result."
   expect envelope(tab) == "Your best: 5 moves"
-  play_way(tab, "Cut 3, Riffle 2")
+  play(tab, "Cut 3, Riffle 2")
   expect envelope(tab) == "Your best: 3 moves"
   expect scoreboard(tab) == ["Cy: 4 moves 0 hints", "*You: 5 moves 0 hints"]
 }
@@ -151,7 +152,7 @@ test "the button goes when the replay ends, and the par solution never has it" {
   wait(10s)
   expect not tab.is_visible(button) and envelope(tab) == "Not started"
   tab.click("Go to your game")
-  play_way(tab, way_p)
+  play(tab, par_moves)
   tab.click("Watch the par solution")
   wait_for_move(tab, 2)
   expect tab.is_visible("Pause") and not tab.is_visible(button)
@@ -190,7 +191,7 @@ fn storage(tab: BrowserTab) -> List<Text?> {
 test "tape is only given up after a yes, and the replay waits for the answer" {
   set_time_limit(120s)
   tab = open_page()
-  play_way(tab, "Riffle 4")
+  play(tab, "Riffle 4")
   tab.click("Hint")
   watch(tab, cy(), 2)
   if each(false, true) { tab.click("Pause") }
@@ -207,14 +208,14 @@ test "tape is only given up after a yes, and the replay waits for the answer" {
   expect message(tab) == "You took over 1 move from Cy’s result."
   tab.reload()
   expect score(tab) == "Pieces 7 Moves 1 Par 3"
-  play_way(tab, "Riffle 4, Riffle 3, Cut 1")
-  expect report_at(send(tab, "Al")) == result_by("Al", way_r, is_first_try: false)
+  play(tab, "Riffle 4, Riffle 3, Cut 1")
+  expect report_at(send(tab, "Al")) == result_by("Al", four_moves, is_first_try: false)
 }
 
 test "it asks about tape that another tab saved, even while this one slept" {
   set_time_limit(120s)
   elsewhere = open_page(browser: "other")
-  play_way(elsewhere, "Riffle 4")
+  play(elsewhere, "Riffle 4")
   tab = open_page("/#lett")
   watch(tab, cy(), 2)
   journal = elsewhere.stored(:local, "riffle.journal")
@@ -239,7 +240,7 @@ test "a yes gives the row that was pressed for, as a retry, though another tab t
   set_time_limit(120s)
   letter = Letter { ..mailbag[0], sender: "Sam" }
   tab = open_page("/{places.address_of(letter)}")
-  play_way(tab, "Riffle 4")
+  play(tab, "Riffle 4")
   watch(tab, Report { ..cy(), letter }, 2)
   elsewhere = open_page("/#mailbag")
   tab.click(button)
@@ -247,15 +248,15 @@ test "a yes gives the row that was pressed for, as a retry, though another tab t
   elsewhere.click("Throw away")
   agree(tab)
   expect score(tab) == "Pieces 7 Moves 1 Par 3"
-  play_way(tab, "Riffle 4, Riffle 3, Cut 1")
+  play(tab, "Riffle 4, Riffle 3, Cut 1")
   expect report_at(send(tab, "Al"))
-    == Report { ..result_by("Al", way_r, is_first_try: false), letter }
+    == Report { ..result_by("Al", four_moves, is_first_try: false), letter }
 }
 
 test "going Back from the question is a no" {
   set_time_limit(120s)
   tab = open_page()
-  play_way(tab, "Riffle 4")
+  play(tab, "Riffle 4")
   watch(tab, cy(), 2)
   tab.click(button)
   tab.back()
@@ -266,10 +267,10 @@ test "taking over changes no line, no best finish and no other letter's game" {
   set_time_limit(120s)
   other_letter = "/{places.address_of(mailbag[1])}"
   tab = open_page(other_letter)
-  play_way(tab, "Riffle 4")
+  play(tab, "Riffle 4")
   other_score = score(tab)
   tab.visit("/")
-  play_way(tab, way_r)
+  play(tab, four_moves)
   open_result(tab, dee())
   watch(tab, bo(), 5)
   before = lines(tab)
@@ -285,20 +286,20 @@ test "taking over changes no line, no best finish and no other letter's game" {
 test "your own first try, taken over and finished by the same moves, is a retry" {
   set_time_limit(120s)
   tab = open_page()
-  play_way(tab, way_p)
+  play(tab, par_moves)
   open_result(tab, cy())
   tab.click("Watch: Your result")
   wait_for_move(tab, 3)
   tab.click(button)
-  play_way(tab, "Riffle 2")
+  play(tab, "Riffle 2")
   tab.reload()
-  expect report_at(send(tab, "Al")) == result_by("Al", way_p, is_first_try: false)
+  expect report_at(send(tab, "Al")) == result_by("Al", par_moves, is_first_try: false)
 }
 
 test "a line can be taken over while storage is full, with the usual warning" {
   set_time_limit(120s)
   tab = open_page()
-  play_way(tab, "Riffle 4")
+  play(tab, "Riffle 4")
   watch(tab, cy(), 2)
   tab.set_storage_full(true)
   tab.click(button)
@@ -310,7 +311,7 @@ test "the button is beside Pause on a small phone, and the longest name fits the
   set_time_limit(120s)
   tab = open_page("/#lett")
   tab.resize(320, 640)
-  watch(tab, result_by("WWWWWWWWWWWWWWWWWWWWWWWWWWWWWW", way_r), 2)
+  watch(tab, result_by("WWWWWWWWWWWWWWWWWWWWWWWWWWWWWW", four_moves), 2)
   for label in ["Pause", "Go on"] {
     (pause, box) = (tab.bounding_box(label), tab.bounding_box(button))
     expect box.y == pause.y and box.y + box.height <= 640.0 and box.x + box.width <= 320.0
@@ -325,11 +326,11 @@ test "the most hints that a link can carry are sent on, and one more says that i
   set_time_limit(120s)
   most = 4_294_967_295
   tab = open_page("/#lett")
-  watch(tab, result_by("Ann", way_p, hint_count: most), 3)
+  watch(tab, result_by("Ann", par_moves, hint_count: most), 3)
   tab.click(button)
   takes_hint = each(false, true)
   if takes_hint { tab.click("Hint") }
-  play_way(tab, "Riffle 2")
+  play(tab, "Riffle 2")
   if takes_hint {
     expect verdict(tab) == "Mended in 3 moves, with 4,294,967,296 hints. Par is 3."
     tab.click("Send your result")
@@ -337,6 +338,6 @@ test "the most hints that a link can carry are sent on, and one more says that i
     tab.click("Done")
   } else {
     expect report_at(send(tab, "Al"))
-      == result_by("Al", way_p, hint_count: most, is_first_try: false)
+      == result_by("Al", par_moves, hint_count: most, is_first_try: false)
   }
 }

@@ -6,9 +6,9 @@ with test_tabs
 test "a move that taped nothing can be undone, and one that taped something can't" {
   tab = open_page()
   expect tab.is_disabled("Undo")
-  play(tab, "Cut", 1)
+  play(tab, "Cut 1")
   expect tab.is_disabled("Undo")
-  play(tab, "Reverse left", 2)
+  play(tab, "Reverse left 2")
   tab.click("Scissors right")
   tab.click("Undo")
   expect score(tab) == "Pieces 7 Moves 1 Par 3" and gap(tab) == 2
@@ -17,17 +17,17 @@ test "a move that taped nothing can be undone, and one that taped something can'
 
 test "a hint moves the scissors and marks a card, until a move is played" {
   tab = open_page()
-  play(tab, "Riffle", 4)
+  play(tab, "Riffle 4")
   tab.click("Hint")
   expect message(tab) == "Hint: try “Cut” after piece 3." and gap(tab) == 3
   expect tab.texts(css(".hinted strong")) == ["Cut"]
-  play(tab, "Cut", 3)
+  play(tab, "Cut 3")
   expect tab.count(css(".hinted")) == 0
 }
 
 test "starting over asks first" {
   tab = open_page()
-  play(tab, "Cut", 1)
+  play(tab, "Cut 1")
   tab.click("Start over")
   tab.click("Cancel")
   expect score(tab) == "Pieces 7 Moves 1 Par 3"
@@ -38,7 +38,7 @@ test "starting over asks first" {
 
 test "starting over drops a move that's still in the air" {
   tab = open_page()
-  play(tab, "Cut", 1)
+  play(tab, "Cut 1")
   tab.click("Cut")
   tab.click("Start over")
   tab.click(css("dialog button", text: "Start over"))
@@ -49,7 +49,7 @@ test "starting over drops a move that's still in the air" {
 test "going back while the page asks about starting over leaves the game as it was" {
   tab = open_page("/#write")
   tab.click("Riffle the Shredded Letter")
-  play(tab, "Cut", 1)
+  play(tab, "Cut 1")
   tab.click("Start over")
   expect tab.count(css("dialog")) == 1
   tab.back()
@@ -60,7 +60,7 @@ test "going back while the page asks about starting over leaves the game as it w
 
 test "undo does nothing while a move is in the air" {
   tab = open_page()
-  play(tab, "Reverse left", 1)
+  play(tab, "Reverse left 1")
   tab.click("Reverse left")
   tab.click("Undo")
   expect score(tab) == "Pieces 8 Moves 1 Par 3"

@@ -5,11 +5,12 @@ import ./finish { Finish }
 import ./name { Name }
 import ./report { Report }
 
-pub const way_p = "Riffle 4, Cut 3, Riffle 2"
-pub const way_q = "Cut 3, Riffle 4, Riffle 2"
-pub const way_r = "Cut 1, Riffle 4, Riffle 3, Cut 1"
-pub const way_s = "Riffle 4, Reverse left 2, Reverse right 2, Cut 3, Riffle 2"
-pub const way_t = "Reverse left 1, Reverse left 1, Riffle 4, Cut 3, Riffle 2"
+// Her letter starts as 6 2 4 1 7 3 8 5, with every strip upright. "Cut 3" is Cut after piece 3.
+pub const par_moves = "Riffle 4, Cut 3, Riffle 2"
+pub const other_par_moves = "Cut 3, Riffle 4, Riffle 2"
+pub const four_moves = "Cut 1, Riffle 4, Riffle 3, Cut 1"
+pub const five_moves = "Riffle 4, Reverse left 2, Reverse right 2, Cut 3, Riffle 2"
+pub const two_spins_then_par = "Reverse left 1, Reverse left 1, Riffle 4, Cut 3, Riffle 2"
 
 pub const jos_link = "/#letter=GF0X4InbQudc9shCPgwMWIXqwOiFAFx5rSVn"
 

@@ -1,7 +1,7 @@
-import ./cases { result_by, way_p, way_q, way_r, way_s }
+import ./cases { five_moves, four_moves, other_par_moves, par_moves, result_by }
 import ./name { name_from }
 
-fn sample() -> Report { result_by("Zoë", way_s, hint_count: 2) }
+fn sample() -> Report { result_by("Zoë", five_moves, hint_count: 2) }
 
 test "a result comes back from its code" (
   letter: Letter,
@@ -60,8 +60,11 @@ test "a code with a good checksum is still refused if it doesn't hold a result" 
 }
 
 test "a result passes its check just when its last move leaves the letter whole" {
-  for way in [way_p, way_q, way_r, way_s] { expect result_by("Ann", way).checked() is not none }
-  for way in ["", "Riffle 4, Cut 3", "Riffle 4, Cut 5, Riffle 2", "{way_p}, Cut 1"] {
+  for way in [par_moves, other_par_moves, four_moves, five_moves] {
+    expect result_by("Ann", way).checked() is not none
+  }
+
+  for way in ["", "Riffle 4, Cut 3", "Riffle 4, Cut 5, Riffle 2", "{par_moves}, Cut 1"] {
     expect result_by("Ann", way).checked() is none
   }
 }

@@ -2,10 +2,8 @@ import json
 import test_tabs { BrowserTab, css, role, wait }
 import /site/src/letters/link
 import /site/src/letters/mailbag { mailbag }
-import /site/src/steps {
-  lines, open_page, open_result, play_way, report_at, score, send, start_over,
-}
-import ./cases { moves_in, result_by, way_p, way_q, way_r, way_s }
+import /site/src/steps { lines, open_page, open_result, play, report_at, score, send, start_over }
+import ./cases { five_moves, four_moves, moves_in, other_par_moves, par_moves, result_by }
 import ./name { name_from }
 import ./report { Report }
 
@@ -15,7 +13,7 @@ test "a result that's sent from one browser is the one line of another's scorebo
   set_time_limit(120s)
   ann = open_page(browser: "ann")
   ann.click("Hint")
-  play_way(ann, way_r)
+  play(ann, four_moves)
   address = send(ann, " Ann ")
   tab = open_page(address)
   tab.visit(address)
@@ -32,11 +30,11 @@ fn names(tab: BrowserTab) -> Text { lines(tab).map(line => "{line.cut(':').0}").
 test "first tries come first, then fewer moves, fewer hints and whichever came first" {
   set_time_limit(120s)
   tab = open_page("/#lett")
-  open_result(tab, result_by("Dee", way_p, is_first_try: false))
-  open_result(tab, result_by("Ann", way_r, hint_count: 1))
-  open_result(tab, result_by("Bo", way_s))
-  open_result(tab, result_by("Cy", way_r))
-  open_result(tab, result_by("Eve", way_r))
+  open_result(tab, result_by("Dee", par_moves, is_first_try: false))
+  open_result(tab, result_by("Ann", four_moves, hint_count: 1))
+  open_result(tab, result_by("Bo", five_moves))
+  open_result(tab, result_by("Cy", four_moves))
+  open_result(tab, result_by("Eve", four_moves))
   five: List<Text> = [
     "Cy: 4 moves 0 hints",
     "Eve: 4 moves 0 hints",
@@ -45,15 +43,15 @@ test "first tries come first, then fewer moves, fewer hints and whichever came f
     "Dee: 3 moves 0 hints retry",
   ]
   expect lines(tab) == five
-  open_result(tab, result_by("Ann", way_p, is_first_try: false))
-  open_result(tab, result_by("Cy", way_r))
+  open_result(tab, result_by("Ann", par_moves, is_first_try: false))
+  open_result(tab, result_by("Cy", four_moves))
   expect lines(tab) == five
 
-  open_result(tab, result_by("Bo", way_q))
-  open_result(tab, result_by("Bo", way_p))
+  open_result(tab, result_by("Bo", other_par_moves))
+  open_result(tab, result_by("Bo", par_moves))
   expect names(tab) == "Bo Cy Eve Ann Dee"
   tab.click("Go to your game")
-  play_way(tab, way_r)
+  play(tab, four_moves)
   tab.back()
   expect names(tab) == "Bo Cy Eve *You Ann Dee"
 }
@@ -61,16 +59,16 @@ test "first tries come first, then fewer moves, fewer hints and whichever came f
 test "names are matched exactly, and a friend who's called You isn't you" {
   set_time_limit(120s)
   tab = open_page()
-  play_way(tab, way_r)
-  open_result(tab, result_by("You", way_p))
-  open_result(tab, result_by("you", way_s))
+  play(tab, four_moves)
+  open_result(tab, result_by("You", par_moves))
+  open_result(tab, result_by("you", five_moves))
   expect names(tab) == "You *You you"
 }
 
 test "a name that looks like markup is shown as it was typed" {
   set_time_limit(120s)
   tab = open_page("/#lett")
-  open_result(tab, result_by(`"><img src=x> &amp;`, way_p))
+  open_result(tab, result_by(`"><img src=x> &amp;`, par_moves))
   expect names(tab) == `"><img src=x> &amp;` and tab.count(css("img")) == 0
   tab.click(css(".line [aria-label^='Remove']"))
   expect tab.texts(css("dialog h2")) == [`Remove "><img src=x> &amp;’s result?`]
@@ -80,7 +78,7 @@ test "a screen reader gets a named table with its headings, and is told if it's 
   set_time_limit(120s)
   tab = open_page("/{places.address_of_scoreboard(mailbag[0])}")
   expect tab.is_visible("Nobody has a result for this letter yet.")
-  open_result(tab, result_by("Cy", way_r))
+  open_result(tab, result_by("Cy", four_moves))
   expect not tab.is_visible("Nobody has a result for this letter yet.")
   expect tab.count(role(:region, "Scoreboard")) == 1 and tab.count(role(:table, "Scoreboard")) == 1
   expect tab.texts(role(:columnheader)) == ["Place", "Name", "Finish", "Actions"]
@@ -90,14 +88,14 @@ test "a screen reader gets a named table with its headings, and is told if it's 
 test "your highest-ranking finish outlasts Try again, Start over and a shorter retry" {
   set_time_limit(120s)
   tab = open_page()
-  play_way(tab, way_s)
+  play(tab, five_moves)
   tab.click("Try again")
-  play_way(tab, way_p)
+  play(tab, par_moves)
   tab.click("Try again")
-  play_way(tab, "Riffle 4")
+  play(tab, "Riffle 4")
   start_over(tab)
   tab.reload()
-  open_result(tab, result_by("Cy", way_r))
+  open_result(tab, result_by("Cy", four_moves))
   expect lines(tab) == ["Cy: 4 moves 0 hints", "*You: 5 moves 0 hints"]
   tab.click("Mailbag")
   expect tab.texts(css(".standing"))[0] == "Your best: 3 moves"
@@ -105,9 +103,9 @@ test "your highest-ranking finish outlasts Try again, Start over and a shorter r
 
 test "a result that's cut short, or doesn't end by mending its letter, is damaged and saves nothing" {
   set_time_limit(120s)
-  good = "/{places.address_of_result(result_by("Ann", way_p))}"
+  good = "/{places.address_of_result(result_by("Ann", par_moves))}"
   var addresses: List<Text> = [good.first_bytes(good.size - 5), "/#result=", "/#result"]
-  for way in ["", "Riffle 4, Cut 3", "Riffle 4, Cut 5, Riffle 2", "{way_p}, Cut 1"] {
+  for way in ["", "Riffle 4, Cut 3", "Riffle 4, Cut 5, Riffle 2", "{par_moves}, Cut 1"] {
     addresses.push("/{places.address_of_result(result_by("Ann", way))}")
   }
 
@@ -135,9 +133,9 @@ test "a finish of 303 moves is sent and shown whole" {
   ann = open_page("/#lett", browser: "ann")
   save_as_older_page(ann, [older_entry(mailbag[0], spins)])
   ann.click("Mend another letter")
-  play_way(ann, way_p)
+  play(ann, par_moves)
   address = send(ann, "Ann")
-  expect report_at(address) == result_by("Ann", spins + way_p)
+  expect report_at(address) == result_by("Ann", spins + par_moves)
   expect lines(open_page(address)) == ["Ann: 303 moves 0 hints"]
 }
 
@@ -145,19 +143,20 @@ test "in a save from before results, a mended game is a retry and one that's und
   set_time_limit(120s)
   tab = open_page("/#lett")
   save_as_older_page(tab, [
-    older_entry(mailbag[0], way_p, rest: `,"hint_count":1,"fewest_moves":3`),
+    older_entry(mailbag[0], par_moves, rest: `,"hint_count":1,"fewest_moves":3`),
     older_entry(mailbag[2], "Riffle 8"),
   ])
   tab.click("Mend another letter")
   expect tab.texts(css(".verdict p")) == ["Mended in 3 moves, with 1 hint. Par is 3."]
-  expect report_at(send(tab, "Al")) == result_by("Al", way_p, hint_count: 1, is_first_try: false)
+  expect report_at(send(tab, "Al"))
+    == result_by("Al", par_moves, hint_count: 1, is_first_try: false)
   if each(false, true) { tab.click("Try again") }
-  open_result(tab, result_by("Cy", way_r))
+  open_result(tab, result_by("Cy", four_moves))
   expect lines(tab) == ["Cy: 4 moves 0 hints", "*You: 3 moves 1 hint retry"]
 
   tab.visit("/{places.address_of(mailbag[2])}")
   rest = "Reverse left 6, Riffle 4, Cut 3, Riffle 2"
-  play_way(tab, rest)
+  play(tab, rest)
   expect report_at(send(tab, "Al"))
     == Report { ..result_by("Al", "Riffle 8, {rest}"), letter: mailbag[2] }
 }
@@ -170,15 +169,15 @@ test "a best finish from before results ends the first try, though its moves are
     [older_entry(mailbag[0], "", rest: `,"fewest_moves":5`)],
     is_heard: each(true, false),
   )
-  play_way(tab, way_p)
-  expect report_at(send(tab, "Al")) == result_by("Al", way_p, is_first_try: false)
+  play(tab, par_moves)
+  expect report_at(send(tab, "Al")) == result_by("Al", par_moves, is_first_try: false)
 }
 
 test "results outlast a save by a tab that still runs the page from before results" {
   set_time_limit(120s)
   tab = open_page("/#lett")
-  open_result(tab, result_by("Cy", way_r))
-  save_as_older_page(tab, [older_entry(mailbag[0], way_p, rest: `,"fewest_moves":3`)])
+  open_result(tab, result_by("Cy", four_moves))
+  save_as_older_page(tab, [older_entry(mailbag[0], par_moves, rest: `,"fewest_moves":3`)])
   tab.reload()
   expect lines(tab) == ["Cy: 4 moves 0 hints", "*You: 3 moves 0 hints retry"]
 }
@@ -186,11 +185,11 @@ test "results outlast a save by a tab that still runs the page from before resul
 test "taking over doesn't lose a finish that a page from before results has just saved" {
   set_time_limit(120s)
   tab = open_page("/#lett")
-  open_result(tab, result_by("Cy", way_r))
+  open_result(tab, result_by("Cy", four_moves))
   tab.click("Watch: Cy’s result")
   tab.click(css("dialog button", text: "Watch"))
   wait(5s)
-  save_as_older_page(tab, [older_entry(mailbag[0], way_p, rest: `,"fewest_moves":3`)])
+  save_as_older_page(tab, [older_entry(mailbag[0], par_moves, rest: `,"fewest_moves":3`)])
   tab.click("Take over from here")
   tab.click("1 result")
   expect lines(tab) == ["Cy: 4 moves 0 hints", "*You: 3 moves 0 hints retry"]
@@ -199,11 +198,11 @@ test "taking over doesn't lose a finish that a page from before results has just
 test "a tab that slept through another's results doesn't save over them" {
   set_time_limit(120s)
   elsewhere = open_page("/#lett", browser: "other")
-  open_result(elsewhere, result_by("Cy", way_r))
+  open_result(elsewhere, result_by("Cy", four_moves))
   tab = open_page()
   for key, text in steps.storage_of(elsewhere) { tab.store(:local, key, text, is_heard: false) }
-  play_way(tab, way_p)
-  open_result(tab, result_by("Bo", way_s))
+  play(tab, par_moves)
+  open_result(tab, result_by("Bo", five_moves))
   tab.reload()
   expect names(tab) == "*You Cy Bo"
 }
@@ -211,10 +210,10 @@ test "a tab that slept through another's results doesn't save over them" {
 test "when storage is full, a result is shown with a warning, and none is dropped to make room" {
   set_time_limit(120s)
   tab = open_page("/#lett")
-  open_result(tab, result_by("Cy", way_r))
+  open_result(tab, result_by("Cy", four_moves))
   expect tab.count(role(:alert), showing: "saved") == 0
   tab.set_storage_full(true)
-  open_result(tab, result_by("Bo", way_s))
+  open_result(tab, result_by("Bo", five_moves))
   expect names(tab) == "Cy Bo" and tab.count(role(:alert), showing: "saved") == 1
   tab.reload()
   expect names(tab) == "Cy"
@@ -222,7 +221,7 @@ test "when storage is full, a result is shown with a warning, and none is droppe
 
 // As the page from before receipts wrote them.
 fn older_scores(names: [Str]) -> Text {
-  finish = json.encode(result_by("Cy", way_r).finish)
+  finish = json.encode(result_by("Cy", four_moves).finish)
   scores = names.map(name => "\{\"player\":\{\"friend\":\"{name}\"},\"finish\":{finish}}")
   "\{\"cards\":\{\"{link.encode(mailbag[0])}\":\{\"scores\":[{scores.join(",")}]}}}"
 }
@@ -236,12 +235,12 @@ test "results that were saved before there were receipts came first, and can be 
     older_scores(["Cy", "Eve", "Flo"]),
     is_heard: each(true, false),
   )
-  open_result(tab, result_by("Ann", way_r))
+  open_result(tab, result_by("Ann", four_moves))
   tab.click("Go to your game")
-  play_way(tab, way_r)
-  open_result(tab, result_by("Bo", way_r))
-  open_result(tab, result_by("Eve", way_p))
-  open_result(tab, result_by("Cy", way_r))
+  play(tab, four_moves)
+  open_result(tab, result_by("Bo", four_moves))
+  open_result(tab, result_by("Eve", par_moves))
+  open_result(tab, result_by("Cy", four_moves))
   tab.reload()
   expect names(tab) == "Eve Cy Flo Ann *You Bo"
   for name in ["Eve", "Cy"] { steps.remove(tab, name) }
@@ -252,8 +251,8 @@ test "results that were saved before there were receipts came first, and can be 
 test "the scoreboard is worked by the keyboard alone" {
   set_time_limit(120s)
   tab = open_page("/#lett")
-  open_result(tab, result_by("Cy", way_r))
-  open_result(tab, result_by("Bo", way_s))
+  open_result(tab, result_by("Cy", four_moves))
+  open_result(tab, result_by("Bo", five_moves))
   expect tab.is_focused(css("h1"))
   for next in [
     "Go to your game",
@@ -291,7 +290,7 @@ test "30 long names fit a small phone, and watching the last brings the board in
   wide = "W".repeat(28)
   for i in 10..40 {
     name = name_from("{wide}{i}") else panic("that's a name")
-    open_result(tab, result_by(name, way_s, hint_count: 12, is_first_try: false))
+    open_result(tab, result_by(name, five_moves, hint_count: 12, is_first_try: false))
   }
 
   expect lines(tab) == List<Text>.filled_by(30, i => "{wide}{i + 10}: 5 moves 12 hints retry")

@@ -1,13 +1,13 @@
 import /site/src/letters/mailbag { mailbag }
-import ./cases { moves_in, way_p, way_q, way_r, way_s }
+import ./cases { five_moves, four_moves, moves_in, other_par_moves, par_moves }
 
 const aunt_beas = mailbag[0].shred()
 
-table Way | text: Str {
-  p       | way_p
-  q       | way_q
-  r       | way_r
-  s       | way_s
+table Way   | text: Str {
+  par       | par_moves
+  other_par | other_par_moves
+  four      | four_moves
+  five      | five_moves
 }
 
 table Friend | text: Str {

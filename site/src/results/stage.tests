@@ -2,9 +2,9 @@ import test_tabs { BrowserTab, becomes_true, css, wait }
 import /site/src/desk/reading { Original, Picture, open_letter }
 import /site/src/letters/mailbag { mailbag }
 import /site/src/steps {
-  board, lines, message, open_page, open_result, play_way, report_at, score, send, start_over,
+  board, lines, message, open_page, open_result, play, report_at, score, send, start_over,
 }
-import ./cases { result_by, way_p, way_q, way_r, way_s }
+import ./cases { five_moves, four_moves, other_par_moves, par_moves, result_by }
 
 with test_tabs
 
@@ -27,10 +27,10 @@ test "a result is acted out with its tape after a yes, and your own game stays a
   set_time_limit(240s)
   original = Original(mailbag[0])
   tab = open_letter(mailbag[0])
-  play_way(tab, "Riffle 4")
+  play(tab, "Riffle 4")
   tab.click("Hint")
   own_game = tab.stored(:local, "riffle.journal")
-  open_result(tab, result_by("Cy", way_r))
+  open_result(tab, result_by("Cy", four_moves))
   expect original.row_in(Picture(tab, board())) == "6 2 4 1 7 3 8 5"
   tab.click("Watch: Cy’s result")
   agree(tab)
@@ -57,7 +57,7 @@ test "a result is acted out with its tape after a yes, and your own game stays a
   wait(3s)
   expect original.row_in(Picture(tab, board())) == "6-7 2-3-4 | 8 1 5"
   expect score(tab) == "Pieces 5 Moves 1 Par 3"
-  play_way(tab, "Cut 3, Riffle 2")
+  play(tab, "Cut 3, Riffle 2")
   tab.back()
   expect lines(tab) == ["Cy: 4 moves 0 hints", "*You: 3 moves 1 hint retry"]
 }
@@ -65,9 +65,9 @@ test "a result is acted out with its tape after a yes, and your own game stays a
 test "saying no shows nothing, saves nothing and keeps the first try" {
   set_time_limit(120s)
   tab = open_page()
-  play_way(tab, "Riffle 4")
+  play(tab, "Riffle 4")
   tab.click("Hint")
-  open_result(tab, result_by("Cy", way_r))
+  open_result(tab, result_by("Cy", four_moves))
   before = (tab.screen(), tab.stored(:local, "riffle.scores"))
   tab.click("Watch: Cy’s result")
   expect is_asking(tab) and spoilers(tab) == ""
@@ -75,7 +75,7 @@ test "saying no shows nothing, saves nothing and keeps the first try" {
   wait(20s)
   expect spoilers(tab) == "" and (tab.screen(), tab.stored(:local, "riffle.scores")) == before
   tab.click("Go to your game")
-  play_way(tab, "Cut 3, Riffle 2")
+  play(tab, "Cut 3, Riffle 2")
   tab.back()
   expect lines(tab) == ["*You: 3 moves 1 hint", "Cy: 4 moves 0 hints"]
 }
@@ -83,9 +83,9 @@ test "saying no shows nothing, saves nothing and keeps the first try" {
 test "Watch still asks after Start over, but not after a yes" {
   set_time_limit(120s)
   tab = open_page()
-  play_way(tab, "Riffle 4")
+  play(tab, "Riffle 4")
   start_over(tab)
-  open_result(tab, result_by("Cy", way_r))
+  open_result(tab, result_by("Cy", four_moves))
   tab.click("Watch: Cy’s result")
   expect is_asking(tab) and spoilers(tab) == ""
   agree(tab)
@@ -102,24 +102,24 @@ test "Watch still asks after Start over, but not after a yes" {
 test "once the letter is mended Watch doesn't ask, and doesn't make that finish a retry" {
   set_time_limit(120s)
   tab = open_page()
-  play_way(tab, way_r)
-  open_result(tab, result_by("Bo", way_q))
-  open_result(tab, result_by("Bo", way_p))
+  play(tab, four_moves)
+  open_result(tab, result_by("Bo", other_par_moves))
+  open_result(tab, result_by("Bo", par_moves))
   tab.click("Watch: Bo’s result")
   expect not is_asking(tab) and message(tab) == "Bo’s move 1 of 3: Cut after piece 3."
   tab.click("Go to your game")
-  expect report_at(send(tab, "Al")) == result_by("Al", way_r)
+  expect report_at(send(tab, "Al")) == result_by("Al", four_moves)
 }
 
 test "watching You plays your highest-ranking finish, in place of one that's paused" {
   set_time_limit(120s)
   tab = open_page()
-  for way in [way_s, way_p] {
-    play_way(tab, way)
+  for way in [five_moves, par_moves] {
+    play(tab, way)
     tab.click("Try again")
   }
 
-  open_result(tab, result_by("Cy", way_r))
+  open_result(tab, result_by("Cy", four_moves))
   tab.click("Watch: Cy’s result")
   wait(5s)
   tab.click("Pause")
@@ -138,12 +138,12 @@ test "watching You plays your highest-ranking finish, in place of one that's pau
 test "watching stops if another tab betters the line" {
   set_time_limit(120s)
   (tab, other) = (open_page("/#lett"), open_page("/#lett"))
-  open_result(tab, result_by("Bo", way_s))
+  open_result(tab, result_by("Bo", five_moves))
   tab.click("Watch: Bo’s result")
   agree(tab)
-  open_result(other, result_by("Cy", way_r))
+  open_result(other, result_by("Cy", four_moves))
   expect message(tab).starts_with("Bo’s move 1 of 5")
-  open_result(other, result_by("Bo", way_q))
+  open_result(other, result_by("Bo", other_par_moves))
   expect lines(tab)[0] == "Bo: 3 moves 0 hints" and message(tab) == "" and listed(tab) == []
 }
 
@@ -152,7 +152,7 @@ test "a long list of moves keeps the present one in view" {
   tab = open_page("/#lett")
   tab.resize(320, 640)
   tab.set_reduced_motion(true)
-  open_result(tab, result_by("Ann", "Reverse left 1, ".repeat(300) + way_p))
+  open_result(tab, result_by("Ann", "Reverse left 1, ".repeat(300) + par_moves))
   tab.click("Watch: Ann’s result")
   agree(tab)
   expect listed(tab).size == 303

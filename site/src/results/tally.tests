@@ -1,8 +1,8 @@
 import test_tabs { BrowserTab, css }
 import /site/src/letters/link
 import /site/src/letters/mailbag { mailbag }
-import /site/src/steps { board, lines, open_page, open_result, play_way, report_at, send }
-import ./cases { result_by, way_p, way_r, way_s }
+import /site/src/steps { board, lines, open_page, open_result, play, report_at, send }
+import ./cases { five_moves, four_moves, par_moves, result_by }
 import ./report { Report }
 
 with test_tabs
@@ -17,7 +17,10 @@ test "a result that's opened twice counts once, and doesn't start the letter" {
   set_time_limit(120s)
   tab = open_page("/#mailbag")
   expect tallies(tab) == []
-  for _ in 0..2 { open_result(tab, result_by("Ann", way_r, hint_count: 1)) }
+  for _ in 0..2 {
+    open_result(tab, result_by("Ann", four_moves, hint_count: 1))
+  }
+
   tab.click("Mailbag")
   expect tab.texts(css("li:first-of-type :is(.standing, .tally)")) == ["Not started", "1 result"]
   tab.click("1 result")
@@ -27,10 +30,10 @@ test "a result that's opened twice counts once, and doesn't start the letter" {
 test "a letter's screen and its envelope count only friends" {
   set_time_limit(120s)
   tab = open_page()
-  play_way(tab, way_r)
+  play(tab, four_moves)
   expect tallies(tab) == []
   other = open_page("/#lett")
-  for name in ["Dee", "Ann", "Bo", "Cy", "Eve"] { open_result(other, result_by(name, way_r)) }
+  for name in ["Dee", "Ann", "Bo", "Cy", "Eve"] { open_result(other, result_by(name, four_moves)) }
   tab.click("5 results")
   expect lines(tab).size == 6
   tab.click("Mailbag")
@@ -69,26 +72,26 @@ test "a letter that's thrown away is as new, and another letter keeps its result
   set_time_limit(120s)
   letter = Letter { ..mailbag[0], sender: "Sam" }
   tab = open_page("/{places.address_of(letter)}")
-  play_way(tab, way_p)
-  open_result(tab, result_by("Bo", way_s))
+  play(tab, par_moves)
+  open_result(tab, result_by("Bo", five_moves))
   for label in ["Mailbag", "Throw away: A letter from Sam", "Throw away"] { tab.click(label) }
   expect tallies(tab) == ["1 result"]
 
-  open_result(tab, Report { ..result_by("Cy", way_r), letter })
+  open_result(tab, Report { ..result_by("Cy", four_moves), letter })
   expect lines(tab) == ["Cy: 4 moves 0 hints"]
   for label in ["Watch: Cy’s result", "Cancel", "Go to your game"] { tab.click(label) }
-  play_way(tab, way_r)
-  expect report_at(send(tab, "Al")) == Report { ..result_by("Al", way_r), letter }
+  play(tab, four_moves)
+  expect report_at(send(tab, "Al")) == Report { ..result_by("Al", four_moves), letter }
 }
 
 test "watching in another tab ends the first try, and a line that's removed stays away" {
   set_time_limit(120s)
   (first, second) = (open_page(), open_page("/#lett"))
-  open_result(second, result_by("Cy", way_r))
-  open_result(second, result_by("Bo", way_s))
+  open_result(second, result_by("Cy", four_moves))
+  open_result(second, result_by("Bo", five_moves))
   second.click("Watch: Cy’s result")
   second.click(css("dialog button", text: "Watch"))
-  play_way(first, way_p)
+  play(first, par_moves)
   first.reload()
   first.click("2 results")
   expect lines(first)

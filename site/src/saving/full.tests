@@ -1,10 +1,12 @@
 // What becomes of the changes that are made while storage is full.
 import test_tabs { BrowserTab, css }
 import /site/src/places
-import /site/src/results/cases { jos_link, result_by, way_p, way_r, way_s, way_t }
+import /site/src/results/cases {
+  five_moves, four_moves, jos_link, par_moves, result_by, two_spins_then_par,
+}
 import /site/src/steps {
-  friends_letters, is_warning, letter_from, lines, remove, scoreboard, throw_away, open_page,
-  open_result, play_way, report_at, send, start_over,
+  friends_letters, is_warning, letter_from, lines, open_page, open_result, play, remove, report_at,
+  scoreboard, send, start_over, throw_away,
 }
 
 with test_tabs
@@ -13,15 +15,15 @@ test "once there's room, the next move saves the whole game, though another tab 
   set_time_limit(120s)
   tab = open_page()
   tab.set_storage_full(true)
-  play_way(tab, "Reverse left 1")
+  play(tab, "Reverse left 1")
   tab.click("Dismiss")
   tab.set_storage_full(false)
   _ = open_page(jos_link)
-  play_way(tab, "Reverse left 1, Riffle 4, Cut 3, Riffle 2")
+  play(tab, "Reverse left 1, Riffle 4, Cut 3, Riffle 2")
   expect not is_warning(tab)
   tab.reload()
   expect tab.texts(css(".verdict p")) == ["Mended in 5 moves. Par is 3."]
-  expect report_at(send(tab, "Dee")) == result_by("Dee", way_t)
+  expect report_at(send(tab, "Dee")) == result_by("Dee", two_spins_then_par)
   tab.click("Mailbag")
   expect friends_letters(tab) == ["A letter from Jo"]
 }
@@ -30,16 +32,16 @@ test "each finish that can't be saved brings the warning back, and other moves d
   set_time_limit(120s)
   tab = open_page()
   tab.set_storage_full(true)
-  play_way(tab, "Reverse left 1")
+  play(tab, "Reverse left 1")
   tab.click("Dismiss")
   for _ in 0..2 {
-    play_way(tab, "Reverse left 1, Reverse left 1, Reverse left 1, Riffle 4, Cut 3")
+    play(tab, "Reverse left 1, Reverse left 1, Reverse left 1, Riffle 4, Cut 3")
     expect not is_warning(tab)
-    play_way(tab, "Riffle 2")
+    play(tab, "Riffle 2")
     expect is_warning(tab)
     tab.click("Dismiss")
     tab.click("Try again")
-    play_way(tab, "Reverse left 1")
+    play(tab, "Reverse left 1")
   }
 }
 
@@ -47,22 +49,22 @@ type Change = move | hint | fresh_start | finish | letter | result | removal | l
 
 fn make(tab: BrowserTab, change: Change) {
   match change {
-    :move => play_way(tab, "Reverse left 1, Reverse left 1")
+    :move => play(tab, "Reverse left 1, Reverse left 1")
     :hint => tab.click("Hint")
     :fresh_start => {
       start_over(tab)
-      play_way(tab, "Riffle 4")
+      play(tab, "Riffle 4")
     }
     :finish => {
       tab.visit(letter_from("Al"))
-      play_way(tab, way_p)
+      play(tab, par_moves)
     }
     :letter => tab.visit(letter_from("Ed"))
-    :result => open_result(tab, result_by("Dee", way_t))
+    :result => open_result(tab, result_by("Dee", two_spins_then_par))
     :removal => remove(tab, "Cy")
     :letter_thrown_away => {
       tab.visit(letter_from("Di"))
-      play_way(tab, "Riffle 4")
+      play(tab, "Riffle 4")
     }
   }
 }
@@ -71,22 +73,22 @@ fn make(tab: BrowserTab, change: Change) {
 fn kept_after(change: Change, is_full: Bool) -> List<Text> {
   browser = if is_full { "full" } else { "roomy" }
   tab = open_page(letter_from("Di"), browser: browser)
-  open_result(tab, result_by("Cy", way_r))
-  open_result(tab, result_by("Bo", way_s))
+  open_result(tab, result_by("Cy", four_moves))
+  open_result(tab, result_by("Bo", five_moves))
   tab.visit("/#")
-  play_way(tab, "Riffle 4")
+  play(tab, "Riffle 4")
   tab.set_storage_full(is_full)
   make(tab, change)
   tab.set_storage_full(false)
 
   other = open_page(letter_from("Flo"), browser: browser)
-  play_way(other, "Cut 1")
-  open_result(other, result_by("Eve", way_p))
+  play(other, "Cut 1")
+  open_result(other, result_by("Eve", par_moves))
   remove(other, "Bo")
   throw_away(other, "Di")
 
   tab.visit("/#")
-  play_way(tab, "Cut 3, Riffle 2")
+  play(tab, "Cut 3, Riffle 2")
   expect not is_warning(tab)
   other.reload()
   envelopes = other.texts(css(".shelf li")).sorted()
@@ -106,7 +108,7 @@ test "each link that can't be kept brings the warning back" {
   tab.set_storage_full(true)
   for address in [
     jos_link,
-    "/{places.address_of_result(result_by("Cy", way_r))}",
+    "/{places.address_of_result(result_by("Cy", four_moves))}",
     letter_from("Al"),
   ] {
     tab.visit(address)

@@ -1,5 +1,5 @@
 import /site/src/letters/mailbag { mailbag }
-import /site/src/results/cases { moves_in, result_by, way_p, way_r, way_s }
+import /site/src/results/cases { five_moves, four_moves, moves_in, par_moves, result_by }
 import /site/src/results/scorecard { Scorecard }
 import /site/src/rules/moves { Shuffle }
 import ./memory { Memory }
@@ -121,10 +121,10 @@ fn line_of(way: Str) -> Line {
 }
 
 test "taking over gives the game that playing those moves would, and leaves all else alone" {
-  way = each(way_p, way_r, way_s)
+  way = each(par_moves, four_moves, five_moves)
   move_count = each(1..moves_in(way).size)
   other = played([spin], letter: mailbag[1])
-  var journal = Journal {}, mended = played([spin, spin] + moves_in(way_s))
+  var journal = Journal {}, mended = played([spin, spin] + moves_in(five_moves))
   mended.count_hint()
   expect journal.record(mended) and journal.record(other)
   expect journal.take_over(mailbag[0], line_of(way), move_count)
@@ -146,6 +146,6 @@ test "taking over is refused just when a game that's under way would lose tape" 
   var journal = Journal {}
   expect journal.record(played(moves_in(own)))
   before = copy journal
-  expect journal.take_over(mailbag[0], line_of(way_r), move_count) == is_accepted
+  expect journal.take_over(mailbag[0], line_of(four_moves), move_count) == is_accepted
   expect (journal == before) == not is_accepted
 }

@@ -1,4 +1,4 @@
-import /site/src/results/cases { result_by, way_p, way_q, way_r }
+import /site/src/results/cases { four_moves, other_par_moves, par_moves, result_by }
 import /site/src/results/name { Name }
 import ./receipts { Receipt }
 
@@ -25,9 +25,9 @@ table name_of(friend: Friend) -> Name {
 }
 
 table moves_of(way: Way) -> Str {
-  :short    => way_p
-  :as_short => way_q
-  :long     => way_r
+  :short    => par_moves
+  :as_short => other_par_moves
+  :long     => four_moves
 }
 
 // Storage lists its keys in their own order.

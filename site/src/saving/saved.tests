@@ -2,19 +2,20 @@ import test_tabs { css, role, wait }
 import /site/src/letters/letter { Letter }
 import /site/src/letters/mailbag { mailbag }
 import /site/src/places
-import /site/src/steps { board, message, open_page, par_moves, play, play_all, score, storage_of }
+import /site/src/steps { board, message, open_page, play, score, storage_of }
+import /site/src/results/cases { par_moves }
 
 with test_tabs
 
 test "a reload keeps the moves, the tape and the hints" {
   set_time_limit(120s)
   tab = open_page()
-  play(tab, "Riffle", 4)
+  play(tab, "Riffle 4")
   tab.click("Hint")
   tab.reload()
   expect score(tab) == "Pieces 5 Moves 1 Par 3"
     and message(tab) == "Everything is where you left it."
-  play_all(tab, par_moves[1..])
+  play(tab, "Cut 3, Riffle 2")
   tab.reload()
   expect tab.texts(css(".verdict p")) == ["Mended in 3 moves, with 1 hint. Par is 3."]
   tab.click("Try again")
@@ -25,7 +26,7 @@ test "a reload keeps the moves, the tape and the hints" {
 test "an undo and a fresh start are saved at once, and a reload can't peel off tape" {
   set_time_limit(120s)
   tab = open_page()
-  play_all(tab, [("Cut", 1), ("Reverse left", 2)])
+  play(tab, "Cut 1, Reverse left 2")
   tab.reload()
   tab.click("Undo")
   tab.reload()
@@ -38,7 +39,7 @@ test "an undo and a fresh start are saved at once, and a reload can't peel off t
 
 test "a reload drops a move that's still in the air, and keeps the ones before it" {
   tab = open_page()
-  play(tab, "Cut", 1)
+  play(tab, "Cut 1")
   tab.click("Reverse left")
   tab.reload()
   expect score(tab) == "Pieces 7 Moves 1 Par 3"
@@ -48,7 +49,7 @@ test "two tabs that play different letters at once both keep their games" {
   first = open_page()
   second = open_page("/{places.address_of(mailbag[2])}")
   first.click("Riffle")
-  play(second, "Reverse left", 1)
+  play(second, "Reverse left 1")
   first.reload()
   second.reload()
   expect score(first) == "Pieces 5 Moves 1 Par 3" and score(second).contains("Moves 1 ")
@@ -58,7 +59,7 @@ test "a hint in a tab that has fallen behind doesn't replace the later game" {
   set_time_limit(120s)
   first = open_page()
   behind = open_page()
-  play(first, "Riffle", 4)
+  play(first, "Riffle 4")
   behind.click("Hint")
   first.reload()
   expect score(first) == "Pieces 5 Moves 1 Par 3"
@@ -68,21 +69,21 @@ test "a move in a tab that has fallen behind doesn't peel off tape, and that tab
   set_time_limit(120s)
   first = open_page()
   behind = open_page()
-  play(first, "Riffle", 4)
-  play(behind, "Cut", 1)
+  play(first, "Riffle 4")
+  play(behind, "Cut 1")
   first.reload()
   expect score(first) == "Pieces 5 Moves 1 Par 3"
   expect score(behind) == score(first) and message(behind).contains("another tab")
-  play_all(behind, par_moves[1..])
+  play(behind, "Cut 3, Riffle 2")
   expect score(behind) == "Pieces 1 Moves 3 Par 3"
 }
 
 test "Undo in a tab that has fallen behind doesn't shred a mended letter" {
   set_time_limit(120s)
   first = open_page()
-  play_all(first, [("Reverse left", 1), ("Reverse left", 1)])
+  play(first, "Reverse left 1, Reverse left 1")
   behind = open_page()
-  play_all(first, par_moves)
+  play(first, par_moves)
   behind.click("Undo")
   first.reload()
   expect score(first) == "Pieces 1 Moves 5 Par 3"
@@ -92,10 +93,10 @@ test "Undo in a tab that has fallen behind doesn't shred a mended letter" {
 test "Try again in a tab that has fallen behind doesn't wipe the next try unasked" {
   set_time_limit(120s)
   first = open_page()
-  play_all(first, par_moves)
+  play(first, par_moves)
   behind = open_page()
   first.click("Try again")
-  play(first, "Riffle", 4)
+  play(first, "Riffle 4")
   behind.click("Try again")
   first.reload()
   expect score(first) == "Pieces 5 Moves 1 Par 3"
@@ -118,22 +119,22 @@ test "of two moves that are in the air at once, the first to land keeps its tape
 test "a tab that slept through another's saves still can't replace them" {
   set_time_limit(120s)
   elsewhere = open_page(browser: "other")
-  play(elsewhere, "Riffle", 4)
+  play(elsewhere, "Riffle 4")
   tab = open_page()
   tab.click("Hint")
   tab.store(:local, "riffle.journal", elsewhere.stored(:local, "riffle.journal"), is_heard: false)
-  play(tab, "Cut", 1)
+  play(tab, "Cut 1")
   expect score(tab) == "Pieces 5 Moves 1 Par 3" and tab.count(css(".hinted")) == 0
 }
 
 test "a tab keeps its game when another throws the letter away" {
   set_time_limit(120s)
   tab = open_page("/{places.address_of(Letter { ..mailbag[0], sender: "Sam" })}")
-  play(tab, "Riffle", 4)
+  play(tab, "Riffle 4")
   other = open_page("/#mailbag")
   other.click("Throw away: A letter from Sam")
   other.click("Throw away")
-  play(tab, "Cut", 3)
+  play(tab, "Cut 3")
   tab.reload()
   expect score(tab) == "Pieces 4 Moves 2 Par 3"
 }
@@ -141,11 +142,11 @@ test "a tab keeps its game when another throws the letter away" {
 test "a letter can be started over, and tried again, while storage is full" {
   set_time_limit(120s)
   tab = open_page()
-  play(tab, "Cut", 1)
+  play(tab, "Cut 1")
   tab.set_storage_full(true)
   tab.click("Start over")
   tab.click(css("dialog button", text: "Start over"))
-  play_all(tab, par_moves)
+  play(tab, par_moves)
   expect score(tab) == "Pieces 1 Moves 3 Par 3"
   tab.click("Try again")
   expect score(tab) == "Pieces 8 Moves 0 Par 3"
@@ -155,9 +156,9 @@ test "a finish while storage is full warns once, and costs this tab none of its 
   set_time_limit(120s)
   tab = open_page("/{places.address_of(mailbag[1])}")
   tab.set_storage_full(true)
-  play(tab, "Riffle", 4)
+  play(tab, "Riffle 4")
   tab.click("Riffle the Shredded Letter")
-  play_all(tab, par_moves)
+  play(tab, par_moves)
   expect tab.count(role(:alert), showing: "saved") == 1
   tab.click("Mailbag")
   expect tab.texts(css(".standing"))[..2] == ["Your best: 3 moves", "Under way, in 5 pieces"]
@@ -167,7 +168,7 @@ test "a letter keeps its tape when twelve more arrive" {
   set_time_limit(120s)
   address = "/{places.address_of(Letter { ..mailbag[0], sender: "Sam" })}"
   tab = open_page(address)
-  play(tab, "Riffle", 4)
+  play(tab, "Riffle 4")
   for i in 1..=12 {
     tab.visit("/{places.address_of(Letter { ..mailbag[0], note: "{i}" })}")
   }
@@ -187,7 +188,7 @@ test "when storage is full, the page warns and drops no letter to make room" {
   expect tab.count(role(:alert), showing: "saved") == 0
   tab.set_storage_full(true)
   tab.click("Riffle the Shredded Letter")
-  play(tab, "Riffle", 4)
+  play(tab, "Riffle 4")
   expect tab.count(role(:alert), showing: "saved") == 1
   expect storage_of(tab) == kept
   tab.click("Mailbag")
@@ -228,6 +229,6 @@ test "the game goes on when storage is damaged or full" {
   tab.store(:local, "riffle.journal", "\{nonsense")
   tab.reload()
   tab.set_storage_full(true)
-  play(tab, "Riffle", 4)
+  play(tab, "Riffle 4")
   expect score(tab) == "Pieces 5 Moves 1 Par 3"
 }

@@ -4,11 +4,11 @@
 import test_tabs { BrowserTab, css }
 import /site/src/letters/letter { Letter }
 import /site/src/letters/mailbag { mailbag }
-import /site/src/results/cases { result_by, way_p, way_r, way_s, way_t }
+import /site/src/results/cases { five_moves, four_moves, par_moves, result_by, two_spins_then_par }
 import /site/src/results/report { Report }
 import /site/src/steps {
-  friends_letters, letter_from, lines, open_page, open_result, play_way, remove, scoreboard,
-  storage_of, throw_away,
+  friends_letters, letter_from, lines, open_page, open_result, play, remove, scoreboard, storage_of,
+  throw_away,
 }
 
 with test_tabs
@@ -31,15 +31,15 @@ fn act(tab: BrowserTab, deed: Deed) {
   match deed {
     :new_letter => tab.visit(letter_from("Ed"))
     :old_letter => tab.visit(letter_from("Al"))
-    :result => open_result(tab, result_by("Dee", way_t))
-    :better_result => open_result(tab, result_by("Dee", way_p))
+    :result => open_result(tab, result_by("Dee", two_spins_then_par))
+    :better_result => open_result(tab, result_by("Dee", par_moves))
     :result_for_new_letter => open_result(tab, Report {
-      ..result_by("Bo", way_s),
+      ..result_by("Bo", five_moves),
       letter: Letter { ..mailbag[0], sender: "Flo" },
     })
     :finish => {
       tab.visit("/#")
-      play_way(tab, way_t)
+      play(tab, two_spins_then_par)
     }
     :removal => remove(tab, "Cy")
     :letter_thrown_away => throw_away(tab, "Di")
@@ -68,7 +68,7 @@ test "links that are opened at once lose nothing, and cost nothing that's done j
   deeds = openings + [each(Deed.finish, :removal, :letter_thrown_away)]
   by_turns = open_page(letter_from("Al"))
   by_turns.visit(letter_from("Di"))
-  open_result(by_turns, result_by("Cy", way_r))
+  open_result(by_turns, result_by("Cy", four_moves))
   before = storage_of(by_turns)
 
   var at_once = copy before

@@ -1,5 +1,6 @@
 import test_tabs { BrowserTab, css }
-import /site/src/steps { follow_hints, open_page, par_moves, play, play_all, score }
+import /site/src/steps { follow_hints, open_page, play, score }
+import /site/src/results/cases { par_moves }
 
 with test_tabs
 
@@ -10,10 +11,10 @@ fn listed(tab: BrowserTab, list: Str, part: Str) -> List<Text> {
 test "the mailbag shows how far each letter has come" {
   set_time_limit(120s)
   tab = open_page()
-  play_all(tab, par_moves)
+  play(tab, par_moves)
   tab.click("Next letter")
   expect tab.texts(css("h1")) == ["A letter from Theo"]
-  play(tab, "Riffle", 4)
+  play(tab, "Riffle 4")
   tab.click("Mailbag")
   expect listed(tab, "The mailbag", ".standing")[..3]
     == ["Your best: 3 moves", "Under way, in 5 pieces", "Not started"]
@@ -55,9 +56,9 @@ test "older letters are shown 12 at a time, each with its game and its best fini
   set_time_limit(120s)
   tab = open_page("/#mailbag")
   open_from_friend(tab, 1)
-  play(tab, "Riffle", 4)
+  play(tab, "Riffle 4")
   open_from_friend(tab, 2)
-  play_all(tab, par_moves)
+  play(tab, par_moves)
   for number in 3..=25 { open_from_friend(tab, number) }
   tab.reload()
   tab.click("Mailbag")
