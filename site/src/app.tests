@@ -1,13 +1,14 @@
 import test_tabs { css }
-import ./letters/letter { Letter }
 import ./letters/mailbag { mailbag }
-import ./results/cases { four_moves, jos_link, par_moves, result_by }
-import ./steps { board, lines, open_page, play, score }
+import ./cases { four_moves, jos_link, par_moves, result_by }
+import ./steps {
+  board, friends_letters, letter_from, lines, link_to, link_to_result, open_page, play, score,
+}
 
 with test_tabs
 
 test "a link opens its own letter, shredded, without giving the note away" {
-  tab = open_page("/{places.address_of(mailbag[2])}")
+  tab = open_page(link_to(mailbag[2]))
   expect tab.texts(css("h1")) == ["A letter from the lighthouse keeper"]
   expect score(tab) == "Pieces 12 Moves 0 Par 5"
   expect not tab.screen().contains("Tuesday")
@@ -34,7 +35,7 @@ test "an address that the page doesn't know is taken for a damaged link" {
 }
 
 test "a link that was cut short says so, and offers a way on" {
-  address = "/{places.address_of(mailbag[2])}"
+  address = link_to(mailbag[2])
   tab = open_page(address.first_bytes(address.size - 8))
   expect tab.texts(css("h1")) == ["This letter was damaged in the post"]
   tab.click("Mend another letter")
@@ -42,7 +43,7 @@ test "a link that was cut short says so, and offers a way on" {
 }
 
 test "going to another letter leaves this one's game behind" {
-  tab = open_page("/{places.address_of(mailbag[2])}")
+  tab = open_page(link_to(mailbag[2]))
   play(tab, "Cut 6")
   tab.click("Riffle the Shredded Letter")
   expect score(tab) == "Pieces 8 Moves 0 Par 3"
@@ -50,7 +51,7 @@ test "going to another letter leaves this one's game behind" {
 
 test "every screen fits a small phone, even with the longest name" {
   set_time_limit(120s)
-  tab = open_page("/{places.address_of(Letter { ..mailbag[0], sender: "W".repeat(30) })}")
+  tab = open_page(letter_from("W".repeat(30)))
   tab.resize(320, 640)
   expect not tab.overflows_horizontally(css("html"))
   play(tab, par_moves)
@@ -75,10 +76,10 @@ test "a link that was copied with the end of its sentence is the same letter, wi
     tab.visit("{jos_link}{ending}")
     expect score(tab).starts_with("Pieces 12 Moves 1 ")
     tab.click("Mailbag")
-    expect tab.texts(css("[aria-label='From your friends'] strong")) == ["A letter from Jo"]
+    expect friends_letters(tab) == ["A letter from Jo"]
   }
 
-  tab.visit("/{places.address_of_result(result_by("Cy", four_moves))}!")
+  tab.visit("{link_to_result(result_by("Cy", four_moves))}!")
   expect lines(tab) == ["Cy: 4 moves 0 hints"]
 }
 

@@ -1,4 +1,4 @@
-import ./results/cases { four_moves, result_by }
+import ./cases { aunt_beas_letter, four_moves, result_by }
 
 table Mark    | text: Str {
   stop        | "."
@@ -15,7 +15,7 @@ fn place_of(address: Str) -> Place { place_at(address.trim_prefix("#")) }
 
 // The letter is shredded as Aunt Bea's is, so that the result is true of it.
 fn addresses_for(written: Letter) -> List<Text> {
-  letter = Letter { ..written, level: mailbag[0].level, seed: mailbag[0].seed }
+  letter = Letter { ..written, level: aunt_beas_letter.level, seed: aunt_beas_letter.seed }
   [
     "{address_of(written)}",
     "{address_of_scoreboard(written)}",
@@ -36,7 +36,7 @@ test "no punctuation at the end of a link changes where it leads" (
 }
 
 test "any other character at the end damages a link, and so does punctuation anywhere else" {
-  for address in addresses_for(mailbag[0]) {
+  for address in addresses_for(aunt_beas_letter) {
     for byte in u8(0)..128 {
       ending = "{Char(byte)}"
       if Mark.all.any(mark => mark.text == ending) { continue }

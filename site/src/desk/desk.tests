@@ -2,9 +2,8 @@
 // which tells which strip is which, and a strip's top is the end that matches its sky.
 import test_tabs { BrowserTab, TestColor, css, wait }
 import /site/src/letters/letter { Letter }
-import /site/src/letters/mailbag { mailbag }
-import /site/src/places
-import /site/src/steps { board, open_page, play }
+import /site/src/steps { board, link_to, open_page, play }
+import /site/src/cases { aunt_beas_letter }
 
 with test_tabs
 
@@ -12,9 +11,7 @@ const red_of_strips = [85, 73, 61, 49, 40, 35, 29, 24]
 
 // This starts as 5 1 3 0 6 2 7 4, like the letter that it's made from.
 fn open_night_letter() -> BrowserTab {
-  tab = open_page(
-    "/{places.address_of(Letter { ..mailbag[0], note: ".", sender: "", paper: :night })}"
-  )
+  tab = open_page(link_to(Letter { ..aunt_beas_letter, note: ".", sender: "", paper: :night }))
   wait(3s)
   tab
 }

@@ -6,6 +6,7 @@ import /site/src/letters/mailbag { mailbag }
 import /site/src/rules/piece { Piece }
 import /site/src/steps { board, play, play_move }
 import ./reading { Original, Picture, open_letter }
+import /site/src/cases { aunt_beas_letter }
 
 with test_tabs
 
@@ -104,8 +105,8 @@ fn open_numbered(letter: Letter) -> BrowserTab {
 
 test "Aunt Bea's pieces are marked at each end, on the board and on a card, either way up" {
   set_time_limit(120s)
-  tab = open_numbered(mailbag[0])
-  reader = Reader(tab, mailbag[0])
+  tab = open_numbered(aunt_beas_letter)
+  reader = Reader(tab, aunt_beas_letter)
   play(tab, "Riffle 4")
   expect reader.marks_in(Picture(tab, board())) == "6-7 2-_-4 8 1 5"
   play(tab, "Reverse left 2")

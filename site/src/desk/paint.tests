@@ -5,13 +5,14 @@ import /site/src/places
 import /site/src/rules/moves { Move, Shuffle, rearranged }
 import /site/src/steps { board, gap, play_move }
 import ./reading { Original, Picture, open_draft, open_letter, spelled }
+import /site/src/cases { aunt_beas_letter }
 
 with test_tabs
 
 test "the writer and the solver are both shown every strip of the paper, at each size" {
   set_time_limit(120s)
   (letter, expected) = each(
-    (mailbag[0], "6 2 4 1 | 7 3 8 5"),
+    (aunt_beas_letter, "6 2 4 1 | 7 3 8 5"),
     (mailbag[2], "4' 10' 6' 3' 8' 5 | 1 7 11' 9' 12' 2'"),
     (mailbag[4], "11 2 6' 3' 14 13 5' 15' | 10' 1 8' 4' 9 12 7' 16'"),
     (

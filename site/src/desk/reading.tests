@@ -5,9 +5,8 @@ import json
 import test_tabs { BoundingBox, BrowserTab, TestColor, wait }
 import /site/src/letters/draft { Draft }
 import /site/src/letters/letter { Letter }
-import /site/src/places
 import /site/src/rules/piece { Piece }
-import /site/src/steps { board, open_page }
+import /site/src/steps { board, idle_address, link_to, open_page }
 
 // A canvas, measured in the sheet's units from its middle.
 pub type Picture { tab: BrowserTab, canvas: Text, box: BoundingBox, shape: F64, scale: F64 }
@@ -37,14 +36,14 @@ fn Picture.swatches(self, middle: F64, strip_width: F64) -> List<TestColor> {
 
 // In this window, even a card has a few pixels between two of 24 strips.
 pub fn open_large(address: Str) -> BrowserTab {
-  tab = open_page("/#lett")
+  tab = open_page(idle_address)
   tab.resize(893, 1400, pixel_ratio: 2.0)
   tab.visit(address)
   wait(3s)
   tab
 }
 
-pub fn open_letter(letter: Letter) -> BrowserTab { open_large("/{places.address_of(letter)}") }
+pub fn open_letter(letter: Letter) -> BrowserTab { open_large(link_to(letter)) }
 
 pub fn open_draft(letter: Letter) -> BrowserTab {
   tab = open_large("/#write")

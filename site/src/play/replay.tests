@@ -3,6 +3,7 @@ import /site/src/desk/reading { Original, Picture, open_letter, spelled }
 import /site/src/letters/letter { Letter }
 import /site/src/letters/mailbag { mailbag }
 import /site/src/steps { board, message, play_move }
+import /site/src/cases { aunt_beas_letter }
 
 with test_tabs
 
@@ -19,8 +20,8 @@ fn is_showing(tab: BrowserTab, move_number: Int) -> Bool {
 
 test "Aunt Bea's par solution shows the taped pieces before each move, and as it lands" {
   set_time_limit(120s)
-  original = Original(mailbag[0])
-  tab = watch_par_solution(mailbag[0])
+  original = Original(aunt_beas_letter)
+  tab = watch_par_solution(aunt_beas_letter)
   picture = Picture(tab, board())
   for i, (before, after) in [
     ("6 2 4 1 | 7 3 8 5", "6-7 2-3-4 8 1 | 5"),
@@ -53,8 +54,8 @@ test "at each size, every par move is shown on the row that the moves before it 
 
 test "the par solution can be paused before a move or in the middle of one, and goes on from there" {
   set_time_limit(120s)
-  original = Original(mailbag[0])
-  tab = watch_par_solution(mailbag[0])
+  original = Original(aunt_beas_letter)
+  tab = watch_par_solution(aunt_beas_letter)
   picture = Picture(tab, board())
   tab.click("Pause")
   wait(20s)

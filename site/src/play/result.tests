@@ -1,10 +1,8 @@
 import test_tabs { BrowserTab, css, role, wait }
-import /site/src/steps { board, message, open_page, play, score }
-import /site/src/results/cases { par_moves }
+import /site/src/steps { board, message, open_page, play, score, start_over, verdict }
+import /site/src/cases { par_moves }
 
 with test_tabs
-
-fn verdict(tab: BrowserTab) -> List<Text> { tab.texts(css(".verdict > *")) }
 
 fn listed(tab: BrowserTab, title: Str) -> List<Text> {
   tab.texts(css("ol[aria-label='{title}'] li"))
@@ -88,8 +86,7 @@ test "hints from before starting over aren't counted" {
   tab = open_page()
   tab.click("Hint")
   play(tab, "Cut 1")
-  tab.click("Start over")
-  tab.click(css("dialog button", text: "Start over"))
+  start_over(tab)
   play(tab, par_moves)
   expect verdict(tab) == ["Right on par!", "Mended in 3 moves. Par is 3."]
 }

@@ -1,10 +1,8 @@
 import test_tabs { BrowserTab, css }
-import /site/src/results/cases { five_moves, four_moves, other_par_moves, par_moves, result_by }
-import /site/src/steps { open_page, play, report_at, send, start_over }
+import /site/src/cases { five_moves, four_moves, other_par_moves, par_moves, result_by }
+import /site/src/steps { alerts, answer, open_page, play, report_at, send, shown_link, start_over }
 
 with test_tabs
-
-fn alerts(tab: BrowserTab) -> List<Text> { tab.texts(css("form [role=alert]")) }
 
 test "a result needs a name, which is trimmed and remembered, and its link is copied whole" {
   set_time_limit(120s)
@@ -27,14 +25,14 @@ test "a result needs a name, which is trimmed and remembered, and its link is co
   tab.click("Copy the link")
   expect tab.is_visible("Copied. Now paste it to your friend.")
   link = tab.copied() else panic("nothing was copied")
-  expect link.starts_with("http") and link == tab.value(css("input[readonly]"))
+  expect link.starts_with("http") and link == shown_link(tab)
   expect report_at(link) == result_by("Ann", four_moves, hint_count: 1)
 
   tab.reload()
   tab.click("Send your result")
   expect tab.value("Your name") == "Ann"
   tab.press("enter")
-  expect tab.value(css("input[readonly]")) == link
+  expect shown_link(tab) == link
 }
 
 test "a finish after Try again is sent as a retry, even by the same moves and after a reload" {
@@ -62,7 +60,9 @@ test "Undo, Numbers and a Start over that's refused don't end a first try" {
   set_time_limit(120s)
   tab = open_page()
   play(tab, "Reverse left 1")
-  for label in ["Start over", "Cancel", "Undo", "Numbers"] { tab.click(label) }
+  tab.click("Start over")
+  answer(tab, "Cancel")
+  for label in ["Undo", "Numbers"] { tab.click(label) }
   play(tab, par_moves)
   expect report_at(send(tab, "Ann")) == result_by("Ann", par_moves)
 }

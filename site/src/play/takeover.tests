@@ -1,11 +1,14 @@
 import test_tabs { BrowserTab, becomes_true, css, role, wait }
 import /site/src/desk/reading { Original, Picture, open_large }
-import /site/src/letters/link
 import /site/src/letters/mailbag { mailbag }
-import /site/src/results/cases { five_moves, four_moves, par_moves, result_by, two_spins_then_par }
+import /site/src/cases {
+  aunt_beas_letter, five_moves, four_moves, jos_letter, par_moves, result_by, result_for_jo,
+  signed_by, two_spins_then_par,
+}
 import /site/src/results/report { Report }
 import /site/src/steps {
-  board, lines, message, open_page, open_result, play, report_at, score, send,
+  answer, board, dialog_button, idle_address, is_warning, lines, link_to, message, open_page,
+  open_result, play, question, report_at, score, scoreboard, send, standings, throw_away, verdict,
 }
 
 with test_tabs
@@ -26,28 +29,26 @@ fn wait_for_move(tab: BrowserTab, number: Int) {
 fn watch(tab: BrowserTab, sent: Report, move_number: Int) {
   open_result(tab, sent)
   tab.click("Watch: {sent.name}’s result")
-  if tab.count(css("dialog")) > 0 { tab.click(css("dialog button", text: "Watch")) }
+  if question(tab) != "" { answer(tab, "Watch") }
   wait_for_move(tab, move_number)
 }
 
 // This reads the board's pixels. The scissors start in the middle of the row.
-fn row(tab: BrowserTab, letter: Letter = mailbag[0]) -> Text {
+fn row(tab: BrowserTab, letter: Letter = aunt_beas_letter) -> Text {
   wait(3s)
   Original(letter).row_in(Picture(tab, board()))
 }
 
-fn verdict(tab: BrowserTab) -> Text { tab.texts(css(".verdict p")).join("") }
-
 // What Aunt Bea's envelope says. This comes back to where it was.
 fn envelope(tab: BrowserTab) -> Text {
   tab.click("Mailbag")
-  standing = tab.texts(css(".standing"))[0]
+  standing = standings(tab)[0]
   tab.back()
   standing
 }
 
-fn scoreboard(tab: BrowserTab) -> List<Text> {
-  tab.visit("/{places.address_of_scoreboard(mailbag[0])}")
+fn scoreboard_lines(tab: BrowserTab) -> List<Text> {
+  tab.visit(scoreboard)
   found = lines(tab)
   tab.back()
   found
@@ -55,7 +56,7 @@ fn scoreboard(tab: BrowserTab) -> List<Text> {
 
 test "a line's earlier moves become a saved game, whose finish is sent as a retry" {
   set_time_limit(240s)
-  tab = open_large("/#lett")
+  tab = open_large(idle_address)
   watch(tab, cy(), 1)
   expect tab.is_disabled(button)
   wait_for_move(tab, 3)
@@ -63,7 +64,8 @@ test "a line's earlier moves become a saved game, whose finish is sent as a retr
   tab.click(button)
   expect message(tab) == "You took over 2 moves from Cy’s result."
   expect row(tab) == "2-3-4 8 | 1 5-6-7" and score(tab) == "Pieces 4 Moves 2 Par 3"
-  expect envelope(tab) == "Under way, in 4 pieces" and scoreboard(tab) == ["Cy: 4 moves 0 hints"]
+  expect envelope(tab) == "Under way, in 4 pieces"
+    and scoreboard_lines(tab) == ["Cy: 4 moves 0 hints"]
   expect message(tab) == "Everything is where you left it."
   tab.reload()
   tab.press("u")
@@ -80,21 +82,21 @@ test "a line's earlier moves become a saved game, whose finish is sent as a retr
 
 test "a line that's playing is taken over with its hints, and the finish counts as any other" {
   set_time_limit(240s)
-  tab = open_large("/#lett")
+  tab = open_large(idle_address)
   watch(tab, bo(), 2)
   tab.click(button)
   expect row(tab) == "6-7 2-3-4 | 8 1 5"
   play(tab, "Cut 3, Riffle 2")
-  expect verdict(tab) == "Mended in 3 moves, with 2 hints. Par is 3."
+  expect verdict(tab) == ["Right on par!", "Mended in 3 moves, with 2 hints. Par is 3."]
   expect report_at(send(tab, "Al"))
     == result_by("Al", par_moves, hint_count: 2, is_first_try: false)
-  expect scoreboard(tab) == ["Bo: 5 moves 2 hints", "*You: 3 moves 2 hints retry"]
+  expect scoreboard_lines(tab) == ["Bo: 5 moves 2 hints", "*You: 3 moves 2 hints retry"]
   expect envelope(tab) == "Your best: 3 moves"
 }
 
 test "a move that's in the air isn't taken over, and the next hint adds one" {
   set_time_limit(240s)
-  tab = open_large("/#lett")
+  tab = open_large(idle_address)
   watch(tab, bo(), 4)
   wait(1600ms)
   tab.click("Pause")
@@ -103,12 +105,12 @@ test "a move that's in the air isn't taken over, and the next hint adds one" {
   expect row(tab) == "4'-3'-2' 7'-6'-5' | 1' 8'" and score(tab) == "Pieces 4 Moves 3 Par 3"
   tab.click("Hint")
   play(tab, "Cut 3, Riffle 2")
-  expect verdict(tab) == "Mended in 5 moves, with 3 hints. Par is 3."
+  expect verdict(tab) == ["2 over par", "Mended in 5 moves, with 3 hints. Par is 3."]
 }
 
 test "a move that was taken over can be undone if it taped nothing" {
   set_time_limit(240s)
-  tab = open_large("/#lett")
+  tab = open_large(idle_address)
   watch(tab, dee(), 2)
   tab.click(button)
   expect row(tab) == "6' 2 4 1 | 7 3 8 5" and score(tab) == "Pieces 8 Moves 1 Par 3"
@@ -125,7 +127,7 @@ test "one press replaces a game and its hint, when the row has all of that game'
   tab.click(button)
   expect row(tab) == "2-3-4 8 | 1 5-6-7" and score(tab) == "Pieces 4 Moves 2 Par 3"
   play(tab, "Riffle 3, Cut 1")
-  expect verdict(tab) == "Mended in 4 moves. Par is 3."
+  expect verdict(tab) == ["1 over par", "Mended in 4 moves. Par is 3."]
 }
 
 test "taking over your own line keeps your best finish until it's beaten, and your first try" {
@@ -141,12 +143,12 @@ test "taking over your own line keeps your best finish until it's beaten, and yo
   expect envelope(tab) == "Your best: 5 moves"
   play(tab, "Cut 3, Riffle 2")
   expect envelope(tab) == "Your best: 3 moves"
-  expect scoreboard(tab) == ["Cy: 4 moves 0 hints", "*You: 5 moves 0 hints"]
+  expect scoreboard_lines(tab) == ["Cy: 4 moves 0 hints", "*You: 5 moves 0 hints"]
 }
 
 test "the button goes when the replay ends, and the par solution never has it" {
   set_time_limit(120s)
-  tab = open_page("/#lett")
+  tab = open_page(idle_address)
   watch(tab, cy(), 4)
   expect tab.is_enabled(button)
   wait(10s)
@@ -160,28 +162,22 @@ test "the button goes when the replay ends, and the par solution never has it" {
 
 test "a line is taken over on a phone by the keyboard alone, and its name stays plain text" {
   set_time_limit(240s)
-  letter = link.decode("GF0X4InbQudc9shCPgwMWIXqwOiFAFx5rSVn") else panic("that's Jo's letter")
-  way = "Reverse right 3, Riffle 6, Cut 8, Riffle 6, Reverse left 2, Riffle 4, Reverse left 1"
-  tab = open_page("/#lett")
+  tab = open_page(idle_address)
   tab.resize(390, 800, pixel_ratio: 4.0)
-  open_result(tab, Report { ..result_by(`"><img src=x>`, way), letter })
+  open_result(tab, result_for_jo(`"><img src=x>`))
   expect lines(tab) == [`"><img src=x>: 7 moves 0 hints`] and tab.count(css("img")) == 0
   for key in ["tab", "tab", "enter"] { tab.press(key) }
-  tab.press_in(css("dialog button", text: "Watch"), "enter")
+  tab.press_in(dialog_button("Watch"), "enter")
   wait_for_move(tab, 5)
   tab.press("tab")
   expect tab.is_focused(button) and not tab.overflows_horizontally(css("html"))
   tab.press("enter")
   expect message(tab) == `You took over 4 moves from "><img src=x>’s result.`
   expect tab.count(css("img")) == 0 and score(tab) == "Pieces 7 Moves 4 Par 8"
-  expect row(tab, letter: letter) == "4-5-6 8-9 3' | 1' 10-11-12 7' 2'"
+  expect row(tab, letter: jos_letter) == "4-5-6 8-9 3' | 1' 10-11-12 7' 2'"
   tab.press("h")
   expect message(tab).starts_with("Hint: ")
 }
-
-fn is_asking(tab: BrowserTab) -> Bool { tab.texts(css("dialog h2")) == ["Give up your game?"] }
-
-fn agree(tab: BrowserTab) { tab.click(css("dialog button", text: "Take over")) }
 
 fn storage(tab: BrowserTab) -> List<Text?> {
   ["riffle.journal", "riffle.scores"].map(key => tab.stored(:local, key))
@@ -198,13 +194,13 @@ test "tape is only given up after a yes, and the replay waits for the answer" {
   before = storage(tab)
   tab.click(button)
   wait(30s)
-  expect is_asking(tab) and storage(tab) == before
+  expect question(tab) == "Give up your game?" and storage(tab) == before
   tab.press("escape")
   wait(30s)
   expect storage(tab) == before and message(tab).starts_with("Cy’s move 2 of 4")
   expect tab.is_focused(button) and tab.is_visible("Go on")
   tab.press("enter")
-  agree(tab)
+  answer(tab, "Take over")
   expect message(tab) == "You took over 1 move from Cy’s result."
   tab.reload()
   expect score(tab) == "Pieces 7 Moves 1 Par 3"
@@ -216,17 +212,17 @@ test "it asks about tape that another tab saved, even while this one slept" {
   set_time_limit(120s)
   elsewhere = open_page(browser: "other")
   play(elsewhere, "Riffle 4")
-  tab = open_page("/#lett")
+  tab = open_page(idle_address)
   watch(tab, cy(), 2)
   journal = elsewhere.stored(:local, "riffle.journal")
   tab.store(:local, "riffle.journal", journal, is_heard: each(true, false))
   tab.click(button)
-  expect is_asking(tab) and tab.stored(:local, "riffle.journal") == journal
+  expect question(tab) == "Give up your game?" and tab.stored(:local, "riffle.journal") == journal
 }
 
 test "a move that's in the air in another tab doesn't peel the tape that was taken over" {
   set_time_limit(120s)
-  (behind, tab) = (open_page(), open_page("/#lett"))
+  (behind, tab) = (open_page(), open_page(idle_address))
   watch(tab, cy(), 3)
   behind.click("Reverse left")
   tab.click(button)
@@ -238,15 +234,14 @@ test "a move that's in the air in another tab doesn't peel the tape that was tak
 
 test "a yes gives the row that was pressed for, as a retry, though another tab threw it all away" {
   set_time_limit(120s)
-  letter = Letter { ..mailbag[0], sender: "Sam" }
-  tab = open_page("/{places.address_of(letter)}")
+  letter = signed_by("Sam")
+  tab = open_page(link_to(letter))
   play(tab, "Riffle 4")
   watch(tab, Report { ..cy(), letter }, 2)
   elsewhere = open_page("/#mailbag")
   tab.click(button)
-  elsewhere.click("Throw away: A letter from Sam")
-  elsewhere.click("Throw away")
-  agree(tab)
+  throw_away(elsewhere, "Sam")
+  answer(tab, "Take over")
   expect score(tab) == "Pieces 7 Moves 1 Par 3"
   play(tab, "Riffle 4, Riffle 3, Cut 1")
   expect report_at(send(tab, "Al"))
@@ -260,12 +255,12 @@ test "going Back from the question is a no" {
   watch(tab, cy(), 2)
   tab.click(button)
   tab.back()
-  expect not is_asking(tab) and score(tab) == "Pieces 5 Moves 1 Par 3"
+  expect question(tab) == "" and score(tab) == "Pieces 5 Moves 1 Par 3"
 }
 
 test "taking over changes no line, no best finish and no other letter's game" {
   set_time_limit(120s)
-  other_letter = "/{places.address_of(mailbag[1])}"
+  other_letter = link_to(mailbag[1])
   tab = open_page(other_letter)
   play(tab, "Riffle 4")
   other_score = score(tab)
@@ -303,13 +298,13 @@ test "a line can be taken over while storage is full, with the usual warning" {
   watch(tab, cy(), 2)
   tab.set_storage_full(true)
   tab.click(button)
-  agree(tab)
-  expect score(tab) == "Pieces 7 Moves 1 Par 3" and tab.count(role(:alert), showing: "saved") == 1
+  answer(tab, "Take over")
+  expect score(tab) == "Pieces 7 Moves 1 Par 3" and is_warning(tab)
 }
 
 test "the button is beside Pause on a small phone, and the longest name fits the message" {
   set_time_limit(120s)
-  tab = open_page("/#lett")
+  tab = open_page(idle_address)
   tab.resize(320, 640)
   watch(tab, result_by("WWWWWWWWWWWWWWWWWWWWWWWWWWWWWW", four_moves), 2)
   for label in ["Pause", "Go on"] {
@@ -325,14 +320,15 @@ test "the button is beside Pause on a small phone, and the longest name fits the
 test "the most hints that a link can carry are sent on, and one more says that it can't be" {
   set_time_limit(120s)
   most = 4_294_967_295
-  tab = open_page("/#lett")
+  tab = open_page(idle_address)
   watch(tab, result_by("Ann", par_moves, hint_count: most), 3)
   tab.click(button)
   takes_hint = each(false, true)
   if takes_hint { tab.click("Hint") }
   play(tab, "Riffle 2")
   if takes_hint {
-    expect verdict(tab) == "Mended in 3 moves, with 4,294,967,296 hints. Par is 3."
+    expect verdict(tab)
+      == ["Right on par!", "Mended in 3 moves, with 4,294,967,296 hints. Par is 3."]
     tab.click("Send your result")
     expect tab.is_visible("That’s more hints than a link can carry, so this result can’t be sent.")
     tab.click("Done")

@@ -1,5 +1,5 @@
 import test_tabs { css, wait }
-import /site/src/steps { gap, message, open_page, play, score }
+import /site/src/steps { answer, gap, message, open_page, play, question, score, start_over }
 
 with test_tabs
 
@@ -29,10 +29,9 @@ test "starting over asks first" {
   tab = open_page()
   play(tab, "Cut 1")
   tab.click("Start over")
-  tab.click("Cancel")
+  answer(tab, "Cancel")
   expect score(tab) == "Pieces 7 Moves 1 Par 3"
-  tab.click("Start over")
-  tab.click(css("dialog button", text: "Start over"))
+  start_over(tab)
   expect score(tab) == "Pieces 8 Moves 0 Par 3" and gap(tab) == 4
 }
 
@@ -40,8 +39,7 @@ test "starting over drops a move that's still in the air" {
   tab = open_page()
   play(tab, "Cut 1")
   tab.click("Cut")
-  tab.click("Start over")
-  tab.click(css("dialog button", text: "Start over"))
+  start_over(tab)
   wait(4s)
   expect score(tab) == "Pieces 8 Moves 0 Par 3"
 }
@@ -51,9 +49,9 @@ test "going back while the page asks about starting over leaves the game as it w
   tab.click("Riffle the Shredded Letter")
   play(tab, "Cut 1")
   tab.click("Start over")
-  expect tab.count(css("dialog")) == 1
+  expect question(tab) == "Start over?"
   tab.back()
-  expect tab.count(css("dialog")) == 0
+  expect question(tab) == ""
   tab.forward()
   expect score(tab) == "Pieces 7 Moves 1 Par 3"
 }

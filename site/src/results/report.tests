@@ -1,4 +1,4 @@
-import ./cases { five_moves, four_moves, other_par_moves, par_moves, result_by }
+import /site/src/cases { five_moves, four_moves, other_par_moves, par_moves, result_by }
 import ./name { name_from }
 
 fn sample() -> Report { result_by("Zoë", five_moves, hint_count: 2) }

@@ -2,8 +2,14 @@ import json
 import test_tabs { BrowserTab, css, role, wait }
 import /site/src/letters/link
 import /site/src/letters/mailbag { mailbag }
-import /site/src/steps { lines, open_page, open_result, play, report_at, score, send, start_over }
-import ./cases { five_moves, four_moves, moves_in, other_par_moves, par_moves, result_by }
+import /site/src/steps {
+  answer, dialog_button, idle_address, is_warning, lines, link_to, link_to_result, open_page,
+  open_result, play, question, remove, report_at, score, scoreboard, send, standings, start_over,
+  storage_of, verdict,
+}
+import /site/src/cases {
+  aunt_beas_letter, five_moves, four_moves, moves_in, other_par_moves, par_moves, result_by,
+}
 import ./name { name_from }
 import ./report { Report }
 
@@ -29,7 +35,7 @@ fn names(tab: BrowserTab) -> Text { lines(tab).map(line => "{line.cut(':').0}").
 
 test "first tries come first, then fewer moves, fewer hints and whichever came first" {
   set_time_limit(120s)
-  tab = open_page("/#lett")
+  tab = open_page(idle_address)
   open_result(tab, result_by("Dee", par_moves, is_first_try: false))
   open_result(tab, result_by("Ann", four_moves, hint_count: 1))
   open_result(tab, result_by("Bo", five_moves))
@@ -67,16 +73,16 @@ test "names are matched exactly, and a friend who's called You isn't you" {
 
 test "a name that looks like markup is shown as it was typed" {
   set_time_limit(120s)
-  tab = open_page("/#lett")
+  tab = open_page(idle_address)
   open_result(tab, result_by(`"><img src=x> &amp;`, par_moves))
   expect names(tab) == `"><img src=x> &amp;` and tab.count(css("img")) == 0
   tab.click(css(".line [aria-label^='Remove']"))
-  expect tab.texts(css("dialog h2")) == [`Remove "><img src=x> &amp;’s result?`]
+  expect question(tab) == `Remove "><img src=x> &amp;’s result?`
 }
 
 test "a screen reader gets a named table with its headings, and is told if it's empty" {
   set_time_limit(120s)
-  tab = open_page("/{places.address_of_scoreboard(mailbag[0])}")
+  tab = open_page(scoreboard)
   expect tab.is_visible("Nobody has a result for this letter yet.")
   open_result(tab, result_by("Cy", four_moves))
   expect not tab.is_visible("Nobody has a result for this letter yet.")
@@ -98,18 +104,18 @@ test "your highest-ranking finish outlasts Try again, Start over and a shorter r
   open_result(tab, result_by("Cy", four_moves))
   expect lines(tab) == ["Cy: 4 moves 0 hints", "*You: 5 moves 0 hints"]
   tab.click("Mailbag")
-  expect tab.texts(css(".standing"))[0] == "Your best: 3 moves"
+  expect standings(tab)[0] == "Your best: 3 moves"
 }
 
 test "a result that's cut short, or doesn't end by mending its letter, is damaged and saves nothing" {
   set_time_limit(120s)
-  good = "/{places.address_of_result(result_by("Ann", par_moves))}"
+  good = link_to_result(result_by("Ann", par_moves))
   var addresses: List<Text> = [good.first_bytes(good.size - 5), "/#result=", "/#result"]
   for way in ["", "Riffle 4, Cut 3", "Riffle 4, Cut 5, Riffle 2", "{par_moves}, Cut 1"] {
-    addresses.push("/{places.address_of_result(result_by("Ann", way))}")
+    addresses.push(link_to_result(result_by("Ann", way)))
   }
 
-  tab = open_page("/#lett")
+  tab = open_page(idle_address)
   for address in addresses {
     tab.visit(address)
     expect tab.texts(css("h1")) == ["This result was damaged in the post"]
@@ -130,8 +136,8 @@ fn save_as_older_page(tab: BrowserTab, entries: [Text], is_heard: Bool = true) {
 test "a finish of 303 moves is sent and shown whole" {
   set_time_limit(120s)
   spins = "Reverse left 1, ".repeat(300)
-  ann = open_page("/#lett", browser: "ann")
-  save_as_older_page(ann, [older_entry(mailbag[0], spins)])
+  ann = open_page(idle_address, browser: "ann")
+  save_as_older_page(ann, [older_entry(aunt_beas_letter, spins)])
   ann.click("Mend another letter")
   play(ann, par_moves)
   address = send(ann, "Ann")
@@ -141,20 +147,20 @@ test "a finish of 303 moves is sent and shown whole" {
 
 test "in a save from before results, a mended game is a retry and one that's under way isn't" {
   set_time_limit(120s)
-  tab = open_page("/#lett")
+  tab = open_page(idle_address)
   save_as_older_page(tab, [
-    older_entry(mailbag[0], par_moves, rest: `,"hint_count":1,"fewest_moves":3`),
+    older_entry(aunt_beas_letter, par_moves, rest: `,"hint_count":1,"fewest_moves":3`),
     older_entry(mailbag[2], "Riffle 8"),
   ])
   tab.click("Mend another letter")
-  expect tab.texts(css(".verdict p")) == ["Mended in 3 moves, with 1 hint. Par is 3."]
+  expect verdict(tab) == ["Right on par!", "Mended in 3 moves, with 1 hint. Par is 3."]
   expect report_at(send(tab, "Al"))
     == result_by("Al", par_moves, hint_count: 1, is_first_try: false)
   if each(false, true) { tab.click("Try again") }
   open_result(tab, result_by("Cy", four_moves))
   expect lines(tab) == ["Cy: 4 moves 0 hints", "*You: 3 moves 1 hint retry"]
 
-  tab.visit("/{places.address_of(mailbag[2])}")
+  tab.visit(link_to(mailbag[2]))
   rest = "Reverse left 6, Riffle 4, Cut 3, Riffle 2"
   play(tab, rest)
   expect report_at(send(tab, "Al"))
@@ -166,7 +172,7 @@ test "a best finish from before results ends the first try, though its moves are
   tab = open_page()
   save_as_older_page(
     tab,
-    [older_entry(mailbag[0], "", rest: `,"fewest_moves":5`)],
+    [older_entry(aunt_beas_letter, "", rest: `,"fewest_moves":5`)],
     is_heard: each(true, false),
   )
   play(tab, par_moves)
@@ -175,21 +181,21 @@ test "a best finish from before results ends the first try, though its moves are
 
 test "results outlast a save by a tab that still runs the page from before results" {
   set_time_limit(120s)
-  tab = open_page("/#lett")
+  tab = open_page(idle_address)
   open_result(tab, result_by("Cy", four_moves))
-  save_as_older_page(tab, [older_entry(mailbag[0], par_moves, rest: `,"fewest_moves":3`)])
+  save_as_older_page(tab, [older_entry(aunt_beas_letter, par_moves, rest: `,"fewest_moves":3`)])
   tab.reload()
   expect lines(tab) == ["Cy: 4 moves 0 hints", "*You: 3 moves 0 hints retry"]
 }
 
 test "taking over doesn't lose a finish that a page from before results has just saved" {
   set_time_limit(120s)
-  tab = open_page("/#lett")
+  tab = open_page(idle_address)
   open_result(tab, result_by("Cy", four_moves))
   tab.click("Watch: Cy’s result")
-  tab.click(css("dialog button", text: "Watch"))
+  answer(tab, "Watch")
   wait(5s)
-  save_as_older_page(tab, [older_entry(mailbag[0], par_moves, rest: `,"fewest_moves":3`)])
+  save_as_older_page(tab, [older_entry(aunt_beas_letter, par_moves, rest: `,"fewest_moves":3`)])
   tab.click("Take over from here")
   tab.click("1 result")
   expect lines(tab) == ["Cy: 4 moves 0 hints", "*You: 3 moves 0 hints retry"]
@@ -197,10 +203,10 @@ test "taking over doesn't lose a finish that a page from before results has just
 
 test "a tab that slept through another's results doesn't save over them" {
   set_time_limit(120s)
-  elsewhere = open_page("/#lett", browser: "other")
+  elsewhere = open_page(idle_address, browser: "other")
   open_result(elsewhere, result_by("Cy", four_moves))
   tab = open_page()
-  for key, text in steps.storage_of(elsewhere) { tab.store(:local, key, text, is_heard: false) }
+  for key, text in storage_of(elsewhere) { tab.store(:local, key, text, is_heard: false) }
   play(tab, par_moves)
   open_result(tab, result_by("Bo", five_moves))
   tab.reload()
@@ -209,12 +215,12 @@ test "a tab that slept through another's results doesn't save over them" {
 
 test "when storage is full, a result is shown with a warning, and none is dropped to make room" {
   set_time_limit(120s)
-  tab = open_page("/#lett")
+  tab = open_page(idle_address)
   open_result(tab, result_by("Cy", four_moves))
-  expect tab.count(role(:alert), showing: "saved") == 0
+  expect not is_warning(tab)
   tab.set_storage_full(true)
   open_result(tab, result_by("Bo", five_moves))
-  expect names(tab) == "Cy Bo" and tab.count(role(:alert), showing: "saved") == 1
+  expect names(tab) == "Cy Bo" and is_warning(tab)
   tab.reload()
   expect names(tab) == "Cy"
 }
@@ -223,12 +229,12 @@ test "when storage is full, a result is shown with a warning, and none is droppe
 fn older_scores(names: [Str]) -> Text {
   finish = json.encode(result_by("Cy", four_moves).finish)
   scores = names.map(name => "\{\"player\":\{\"friend\":\"{name}\"},\"finish\":{finish}}")
-  "\{\"cards\":\{\"{link.encode(mailbag[0])}\":\{\"scores\":[{scores.join(",")}]}}}"
+  "\{\"cards\":\{\"{link.encode(aunt_beas_letter)}\":\{\"scores\":[{scores.join(",")}]}}}"
 }
 
 test "results that were saved before there were receipts came first, and can be bettered or removed" {
   set_time_limit(120s)
-  tab = open_page("/#lett")
+  tab = open_page(idle_address)
   tab.store(
     :local,
     "riffle.scores",
@@ -243,14 +249,14 @@ test "results that were saved before there were receipts came first, and can be 
   open_result(tab, result_by("Cy", four_moves))
   tab.reload()
   expect names(tab) == "Eve Cy Flo Ann *You Bo"
-  for name in ["Eve", "Cy"] { steps.remove(tab, name) }
+  for name in ["Eve", "Cy"] { remove(tab, name) }
   tab.reload()
   expect names(tab) == "Flo Ann *You Bo"
 }
 
 test "the scoreboard is worked by the keyboard alone" {
   set_time_limit(120s)
-  tab = open_page("/#lett")
+  tab = open_page(idle_address)
   open_result(tab, result_by("Cy", four_moves))
   open_result(tab, result_by("Bo", five_moves))
   expect tab.is_focused(css("h1"))
@@ -265,7 +271,7 @@ test "the scoreboard is worked by the keyboard alone" {
   }
 
   tab.press("enter")
-  tab.press_in(css("dialog button", text: "Watch"), "enter")
+  tab.press_in(dialog_button("Watch"), "enter")
   expect tab.is_focused("Pause")
   for (key, next) in [
     ("space", "Go on"), ("tab", "Stop watching"), ("enter", "Watch: Bo’s result"),
@@ -278,14 +284,14 @@ test "the scoreboard is worked by the keyboard alone" {
   wait(30s)
   expect tab.is_focused(css("#stage"))
   tab.press_in("Remove: Bo’s result", "enter")
-  tab.press_in(css("dialog button", text: "Remove"), "enter")
+  tab.press_in(dialog_button("Remove"), "enter")
   expect names(tab) == "Cy" and not tab.is_visible("Stop watching")
   expect tab.is_focused(css(".ranking"))
 }
 
 test "30 long names fit a small phone, and watching the last brings the board into view" {
   set_time_limit(240s)
-  tab = open_page("/#lett")
+  tab = open_page(idle_address)
   tab.resize(320, 640)
   wide = "W".repeat(28)
   for i in 10..40 {
@@ -300,9 +306,9 @@ test "30 long names fit a small phone, and watching the last brings the board in
 
   tab.click("Remove: {wide}39’s result")
   expect not tab.overflows_horizontally(css("dialog"))
-  tab.click("Cancel")
+  answer(tab, "Cancel")
   tab.click("Watch: {wide}39’s result")
-  tab.click(css("dialog button", text: "Watch"))
+  answer(tab, "Watch")
   for part in ["html", ".ranking", ".moves"] { expect not tab.overflows_horizontally(css(part)) }
   for box in tab.bounding_boxes(css(".board, #pause")) {
     expect box.y >= -1.0 and box.y + box.height <= 640.0

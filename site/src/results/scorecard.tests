@@ -1,7 +1,8 @@
-import /site/src/letters/mailbag { mailbag }
-import ./cases { five_moves, four_moves, moves_in, other_par_moves, par_moves }
+import /site/src/cases {
+  aunt_beas_letter, five_moves, four_moves, moves_in, other_par_moves, par_moves,
+}
 
-const aunt_beas = mailbag[0].shred()
+const aunt_beas = aunt_beas_letter.shred()
 
 table Way   | text: Str {
   par       | par_moves

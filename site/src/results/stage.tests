@@ -1,18 +1,16 @@
 import test_tabs { BrowserTab, becomes_true, css, wait }
 import /site/src/desk/reading { Original, Picture, open_letter }
-import /site/src/letters/mailbag { mailbag }
 import /site/src/steps {
-  board, lines, message, open_page, open_result, play, report_at, score, send, start_over,
+  answer, board, idle_address, lines, message, open_page, open_result, play, question, report_at,
+  score, send, start_over,
 }
-import ./cases { five_moves, four_moves, other_par_moves, par_moves, result_by }
+import /site/src/cases {
+  aunt_beas_letter, five_moves, four_moves, other_par_moves, par_moves, result_by,
+}
 
 with test_tabs
 
-fn agree(tab: BrowserTab) { tab.click(css("dialog button", text: "Watch")) }
-
-fn is_asking(tab: BrowserTab) -> Bool {
-  tab.is_visible("Watching gives the letter away, and ends your first try.")
-}
+const caution = "Watching gives the letter away, and ends your first try."
 
 // This looks in the labels too. Every move is named with the words "after piece".
 fn spoilers(tab: BrowserTab) -> Text {
@@ -25,15 +23,15 @@ fn listed(tab: BrowserTab) -> List<Text> { tab.texts(css(".moves li")) }
 
 test "a result is acted out with its tape after a yes, and your own game stays as it was" {
   set_time_limit(240s)
-  original = Original(mailbag[0])
-  tab = open_letter(mailbag[0])
+  original = Original(aunt_beas_letter)
+  tab = open_letter(aunt_beas_letter)
   play(tab, "Riffle 4")
   tab.click("Hint")
   own_game = tab.stored(:local, "riffle.journal")
   open_result(tab, result_by("Cy", four_moves))
   expect original.row_in(Picture(tab, board())) == "6 2 4 1 7 3 8 5"
   tab.click("Watch: Cy’s result")
-  agree(tab)
+  answer(tab, "Watch")
   picture = Picture(tab, board())
   expect listed(tab) == [
     "Cut after piece 1 1 taped",
@@ -70,8 +68,8 @@ test "saying no shows nothing, saves nothing and keeps the first try" {
   open_result(tab, result_by("Cy", four_moves))
   before = (tab.screen(), tab.stored(:local, "riffle.scores"))
   tab.click("Watch: Cy’s result")
-  expect is_asking(tab) and spoilers(tab) == ""
-  tab.click("Cancel")
+  expect question(tab) == "Watch this result?" and tab.is_visible(caution) and spoilers(tab) == ""
+  answer(tab, "Cancel")
   wait(20s)
   expect spoilers(tab) == "" and (tab.screen(), tab.stored(:local, "riffle.scores")) == before
   tab.click("Go to your game")
@@ -87,11 +85,11 @@ test "Watch still asks after Start over, but not after a yes" {
   start_over(tab)
   open_result(tab, result_by("Cy", four_moves))
   tab.click("Watch: Cy’s result")
-  expect is_asking(tab) and spoilers(tab) == ""
-  agree(tab)
+  expect question(tab) == "Watch this result?" and tab.is_visible(caution) and spoilers(tab) == ""
+  answer(tab, "Watch")
   tab.reload()
   tab.click("Watch: Cy’s result")
-  expect not is_asking(tab)
+  expect question(tab) == ""
   wait(20s)
   expect message(tab) == "The letter is whole again."
     and spoilers(tab) == "flowerpot, after piece, Cut"
@@ -106,7 +104,7 @@ test "once the letter is mended Watch doesn't ask, and doesn't make that finish 
   open_result(tab, result_by("Bo", other_par_moves))
   open_result(tab, result_by("Bo", par_moves))
   tab.click("Watch: Bo’s result")
-  expect not is_asking(tab) and message(tab) == "Bo’s move 1 of 3: Cut after piece 3."
+  expect question(tab) == "" and message(tab) == "Bo’s move 1 of 3: Cut after piece 3."
   tab.click("Go to your game")
   expect report_at(send(tab, "Al")) == result_by("Al", four_moves)
 }
@@ -137,10 +135,10 @@ test "watching You plays your highest-ranking finish, in place of one that's pau
 
 test "watching stops if another tab betters the line" {
   set_time_limit(120s)
-  (tab, other) = (open_page("/#lett"), open_page("/#lett"))
+  (tab, other) = (open_page(idle_address), open_page(idle_address))
   open_result(tab, result_by("Bo", five_moves))
   tab.click("Watch: Bo’s result")
-  agree(tab)
+  answer(tab, "Watch")
   open_result(other, result_by("Cy", four_moves))
   expect message(tab).starts_with("Bo’s move 1 of 5")
   open_result(other, result_by("Bo", other_par_moves))
@@ -149,12 +147,12 @@ test "watching stops if another tab betters the line" {
 
 test "a long list of moves keeps the present one in view" {
   set_time_limit(120s)
-  tab = open_page("/#lett")
+  tab = open_page(idle_address)
   tab.resize(320, 640)
   tab.set_reduced_motion(true)
   open_result(tab, result_by("Ann", "Reverse left 1, ".repeat(300) + par_moves))
   tab.click("Watch: Ann’s result")
-  agree(tab)
+  answer(tab, "Watch")
   expect listed(tab).size == 303
   wait(30s)
   (list, marked) = (tab.bounding_box(css(".moves")), tab.bounding_box(css("li[aria-current]")))

@@ -1,12 +1,12 @@
 // What becomes of the changes that are made while storage is full.
 import test_tabs { BrowserTab, css }
 import /site/src/places
-import /site/src/results/cases {
+import /site/src/cases {
   five_moves, four_moves, jos_link, par_moves, result_by, two_spins_then_par,
 }
 import /site/src/steps {
-  friends_letters, is_warning, letter_from, lines, open_page, open_result, play, remove, report_at,
-  scoreboard, send, start_over, throw_away,
+  friends_letters, is_warning, letter_from, lines, link_to_result, open_page, open_result, play,
+  remove, report_at, scoreboard, send, start_over, throw_away, verdict,
 }
 
 with test_tabs
@@ -22,7 +22,7 @@ test "once there's room, the next move saves the whole game, though another tab 
   play(tab, "Reverse left 1, Riffle 4, Cut 3, Riffle 2")
   expect not is_warning(tab)
   tab.reload()
-  expect tab.texts(css(".verdict p")) == ["Mended in 5 moves. Par is 3."]
+  expect verdict(tab) == ["2 over par", "Mended in 5 moves. Par is 3."]
   expect report_at(send(tab, "Dee")) == result_by("Dee", two_spins_then_par)
   tab.click("Mailbag")
   expect friends_letters(tab) == ["A letter from Jo"]
@@ -106,11 +106,7 @@ test "each link that can't be kept brings the warning back" {
   set_time_limit(120s)
   tab = open_page()
   tab.set_storage_full(true)
-  for address in [
-    jos_link,
-    "/{places.address_of_result(result_by("Cy", four_moves))}",
-    letter_from("Al"),
-  ] {
+  for address in [jos_link, link_to_result(result_by("Cy", four_moves)), letter_from("Al")] {
     tab.visit(address)
     expect is_warning(tab)
     tab.click("Dismiss")

@@ -1,28 +1,30 @@
 import /site/src/letters/mailbag { mailbag }
-import /site/src/results/cases { five_moves, four_moves, moves_in, par_moves, result_by }
+import /site/src/cases {
+  aunt_beas_letter, five_moves, four_moves, moves_in, par_moves, result_by, signed_by,
+}
 import /site/src/results/scorecard { Scorecard }
 import /site/src/rules/moves { Shuffle }
 import ./memory { Memory }
 
 const spin = Move { shuffle: :reverse_left, gap: 1 }
 
-fn played(moves: [Move], letter: Letter = mailbag[0]) -> Game {
+fn played(moves: [Move], letter: Letter = aunt_beas_letter) -> Game {
   var game = Journal {}.game(letter)
   for move in moves { expect game.play(move) }
   game
 }
 
 test "the best finish is kept through a worse one and an unfinished one" {
-  solution = mailbag[0].shred().solution.moves()
+  solution = aunt_beas_letter.shred().solution.moves()
   var journal = Journal {}
   expect journal.record(played([spin]))
-  expect journal.entry(mailbag[0]).fewest_moves is none
+  expect journal.entry(aunt_beas_letter).fewest_moves is none
   for moves in [[spin, spin] + solution, solution, [spin, spin] + solution, [spin]] {
-    journal.start_over(mailbag[0])
+    journal.start_over(aunt_beas_letter)
     expect journal.record(played(moves))
   }
 
-  expect journal.entry(mailbag[0]).fewest_moves == 3 and journal.entries.size == 1
+  expect journal.entry(aunt_beas_letter).fewest_moves == 3 and journal.entries.size == 1
 }
 
 fn latest_notes(journal: Journal, count: Size) -> Text {
@@ -33,21 +35,25 @@ test "every letter from a friend is kept, and they don't push out the mailbag's"
   var journal = Journal {}
   expect journal.record(played([spin]))
   for i in 1..=14 {
-    expect journal.record(played([], letter: Letter { ..mailbag[0], note: "{i}" }))
+    expect journal.record(played([], letter: Letter { ..aunt_beas_letter, note: "{i}" }))
   }
 
   expect latest_notes(journal, 99) == "14 13 12 11 10 9 8 7 6 5 4 3 2 1"
   expect latest_notes(journal, 3) == "14 13 12"
-  expect journal.entry(mailbag[0]).moves == [spin]
+  expect journal.entry(aunt_beas_letter).moves == [spin]
 }
 
 test "saved moves that can't be played give a fresh start" {
-  entry = Entry { code: link.encode(mailbag[0]), moves: [spin, Move { shuffle: :cut, gap: 99 }] }
-  expect Journal { entries: [entry] }.game(mailbag[0]) == played([])
+  entry = Entry {
+    code: link.encode(aunt_beas_letter),
+    moves: [spin, Move { shuffle: :cut, gap: 99 }],
+  }
+
+  expect Journal { entries: [entry] }.game(aunt_beas_letter) == played([])
 }
 
 test "playing a letter that's already here brings it to the front" {
-  letters = List.filled_by(12, i => Letter { ..mailbag[0], note: "{i}" })
+  letters = List.filled_by(12, i => Letter { ..aunt_beas_letter, note: "{i}" })
   var journal = Journal {}
   for letter in letters { expect journal.record(played([], letter: letter)) }
   expect journal.record(played([spin]))
@@ -61,7 +67,7 @@ type Step = play(Shuffle, u8) | undo | count_hint | start_over | reload | switch
 test "two letters that are played by turns both come back as they were left" (steps: List<Step>) {
   set_time_limit(120s)
   var journal = Journal {}
-  var game = played([]), other = played([], letter: Letter { ..mailbag[0], sender: "Sam" })
+  var game = played([]), other = played([], letter: signed_by("Sam"))
   for step in steps {
     match step {
       :play(shuffle, gap) => _ = game.play(Move { shuffle, gap: gap % 8 })
@@ -117,7 +123,7 @@ test "a hint is counted once for each stay at a row, whenever the page is reload
 fn line_of(way: Str) -> Line {
   var card = Scorecard()
   card.receive("Bo", result_by("Bo", way, hint_count: 2).finish)
-  card.lines(mailbag[0].shred())[0]
+  card.lines(aunt_beas_letter.shred())[0]
 }
 
 test "taking over gives the game that playing those moves would, and leaves all else alone" {
@@ -127,11 +133,11 @@ test "taking over gives the game that playing those moves would, and leaves all 
   var journal = Journal {}, mended = played([spin, spin] + moves_in(five_moves))
   mended.count_hint()
   expect journal.record(mended) and journal.record(other)
-  expect journal.take_over(mailbag[0], line_of(way), move_count)
-  taken = journal.game(mailbag[0])
+  expect journal.take_over(aunt_beas_letter, line_of(way), move_count)
+  taken = journal.game(aunt_beas_letter)
   expect taken.attempt == played(moves_in(way)[..move_count]).attempt
   expect taken.hint_count == 2 and not taken.is_hinted
-  expect journal.entry(mailbag[0]).fewest_moves == 7 and journal.game(mailbag[1]) == other
+  expect journal.entry(aunt_beas_letter).fewest_moves == 7 and journal.game(mailbag[1]) == other
 }
 
 // Riffle 4 tapes 2-3-4 and 6-7. Cut 1 tapes only 5-6, and the line's next move adds those.
@@ -146,6 +152,6 @@ test "taking over is refused just when a game that's under way would lose tape" 
   var journal = Journal {}
   expect journal.record(played(moves_in(own)))
   before = copy journal
-  expect journal.take_over(mailbag[0], line_of(four_moves), move_count) == is_accepted
+  expect journal.take_over(aunt_beas_letter, line_of(four_moves), move_count) == is_accepted
   expect (journal == before) == not is_accepted
 }

@@ -1,4 +1,4 @@
-import /site/src/results/cases { four_moves, other_par_moves, par_moves, result_by }
+import /site/src/cases { four_moves, other_par_moves, par_moves, result_by, signed_by }
 import /site/src/results/name { Name }
 import ./receipts { Receipt }
 
@@ -15,7 +15,7 @@ type Step =
   | reload
 
 fn letter_by(writer: Writer) -> Letter {
-  Letter { ..mailbag[0], sender: if writer == :al { "Al" } else { "Di" } }
+  signed_by(if writer == :al { "Al" } else { "Di" })
 }
 
 table name_of(friend: Friend) -> Name {

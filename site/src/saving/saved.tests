@@ -1,9 +1,11 @@
 import test_tabs { css, role, wait }
 import /site/src/letters/letter { Letter }
 import /site/src/letters/mailbag { mailbag }
-import /site/src/places
-import /site/src/steps { board, message, open_page, play, score, storage_of }
-import /site/src/results/cases { par_moves }
+import /site/src/steps {
+  board, friends_letters, friends_standings, is_warning, letter_from, link_to, message, open_page,
+  play, score, standings, storage_of, throw_away, verdict,
+}
+import /site/src/cases { aunt_beas_letter, par_moves }
 
 with test_tabs
 
@@ -17,7 +19,7 @@ test "a reload keeps the moves, the tape and the hints" {
     and message(tab) == "Everything is where you left it."
   play(tab, "Cut 3, Riffle 2")
   tab.reload()
-  expect tab.texts(css(".verdict p")) == ["Mended in 3 moves, with 1 hint. Par is 3."]
+  expect verdict(tab) == ["Right on par!", "Mended in 3 moves, with 1 hint. Par is 3."]
   tab.click("Try again")
   tab.reload()
   expect score(tab) == "Pieces 8 Moves 0 Par 3"
@@ -31,8 +33,7 @@ test "an undo and a fresh start are saved at once, and a reload can't peel off t
   tab.click("Undo")
   tab.reload()
   expect score(tab) == "Pieces 7 Moves 1 Par 3" and tab.is_disabled("Undo")
-  tab.click("Start over")
-  tab.click(css("dialog button", text: "Start over"))
+  steps.start_over(tab)
   tab.reload()
   expect score(tab) == "Pieces 8 Moves 0 Par 3"
 }
@@ -47,7 +48,7 @@ test "a reload drops a move that's still in the air, and keeps the ones before i
 
 test "two tabs that play different letters at once both keep their games" {
   first = open_page()
-  second = open_page("/{places.address_of(mailbag[2])}")
+  second = open_page(link_to(mailbag[2]))
   first.click("Riffle")
   play(second, "Reverse left 1")
   first.reload()
@@ -129,11 +130,9 @@ test "a tab that slept through another's saves still can't replace them" {
 
 test "a tab keeps its game when another throws the letter away" {
   set_time_limit(120s)
-  tab = open_page("/{places.address_of(Letter { ..mailbag[0], sender: "Sam" })}")
+  tab = open_page(letter_from("Sam"))
   play(tab, "Riffle 4")
-  other = open_page("/#mailbag")
-  other.click("Throw away: A letter from Sam")
-  other.click("Throw away")
+  throw_away(open_page("/#mailbag"), "Sam")
   play(tab, "Cut 3")
   tab.reload()
   expect score(tab) == "Pieces 4 Moves 2 Par 3"
@@ -144,8 +143,7 @@ test "a letter can be started over, and tried again, while storage is full" {
   tab = open_page()
   play(tab, "Cut 1")
   tab.set_storage_full(true)
-  tab.click("Start over")
-  tab.click(css("dialog button", text: "Start over"))
+  steps.start_over(tab)
   play(tab, par_moves)
   expect score(tab) == "Pieces 1 Moves 3 Par 3"
   tab.click("Try again")
@@ -154,23 +152,23 @@ test "a letter can be started over, and tried again, while storage is full" {
 
 test "a finish while storage is full warns once, and costs this tab none of its unsaved games" {
   set_time_limit(120s)
-  tab = open_page("/{places.address_of(mailbag[1])}")
+  tab = open_page(link_to(mailbag[1]))
   tab.set_storage_full(true)
   play(tab, "Riffle 4")
   tab.click("Riffle the Shredded Letter")
   play(tab, par_moves)
-  expect tab.count(role(:alert), showing: "saved") == 1
+  expect is_warning(tab)
   tab.click("Mailbag")
-  expect tab.texts(css(".standing"))[..2] == ["Your best: 3 moves", "Under way, in 5 pieces"]
+  expect standings(tab)[..2] == ["Your best: 3 moves", "Under way, in 5 pieces"]
 }
 
 test "a letter keeps its tape when twelve more arrive" {
   set_time_limit(120s)
-  address = "/{places.address_of(Letter { ..mailbag[0], sender: "Sam" })}"
+  address = letter_from("Sam")
   tab = open_page(address)
   play(tab, "Riffle 4")
   for i in 1..=12 {
-    tab.visit("/{places.address_of(Letter { ..mailbag[0], note: "{i}" })}")
+    tab.visit(link_to(Letter { ..aunt_beas_letter, note: "{i}" }))
   }
 
   tab.visit(address)
@@ -181,33 +179,33 @@ test "when storage is full, the page warns and drops no letter to make room" {
   set_time_limit(120s)
   tab = open_page("/#write")
   for i in 1..=13 {
-    tab.visit("/{places.address_of(Letter { ..mailbag[0], note: "{i}" })}")
+    tab.visit(link_to(Letter { ..aunt_beas_letter, note: "{i}" }))
   }
 
   kept = storage_of(tab)
-  expect tab.count(role(:alert), showing: "saved") == 0
+  expect not is_warning(tab)
   tab.set_storage_full(true)
   tab.click("Riffle the Shredded Letter")
   play(tab, "Riffle 4")
-  expect tab.count(role(:alert), showing: "saved") == 1
+  expect is_warning(tab)
   expect storage_of(tab) == kept
   tab.click("Mailbag")
   tab.click("Show older")
-  expect tab.count(css("[aria-label='From your friends'] li")) == 13
+  expect friends_letters(tab).size == 13
 }
 
 test "letters that two tabs open by turns are all kept" {
   set_time_limit(120s)
   tabs = [open_page("/#mailbag"), open_page("/#mailbag")]
   for i in 0..14 {
-    tabs[i % 2].visit("/{places.address_of(Letter { ..mailbag[0], note: "{i}" })}")
+    tabs[i % 2].visit(link_to(Letter { ..aunt_beas_letter, note: "{i}" }))
   }
 
   for tab in tabs { tab.click("Riffle") }
   wait(5s)
   tabs[0].click("Mailbag")
   tabs[0].click("Show older")
-  expect tabs[0].texts(css("[aria-label='From your friends'] .standing"))
+  expect friends_standings(tabs[0])
     == List<Text>.filled_by(14, i => if i < 2 { "Under way, in 5 pieces" } else { "Not started" })
 }
 

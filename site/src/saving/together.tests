@@ -4,11 +4,13 @@
 import test_tabs { BrowserTab, css }
 import /site/src/letters/letter { Letter }
 import /site/src/letters/mailbag { mailbag }
-import /site/src/results/cases { five_moves, four_moves, par_moves, result_by, two_spins_then_par }
+import /site/src/cases {
+  aunt_beas_letter, five_moves, four_moves, par_moves, result_by, two_spins_then_par,
+}
 import /site/src/results/report { Report }
 import /site/src/steps {
-  friends_letters, letter_from, lines, open_page, open_result, play, remove, scoreboard, storage_of,
-  throw_away,
+  friends_letters, idle_address, letter_from, lines, open_page, open_result, play, remove,
+  scoreboard, storage_of, throw_away,
 }
 
 with test_tabs
@@ -35,7 +37,7 @@ fn act(tab: BrowserTab, deed: Deed) {
     :better_result => open_result(tab, result_by("Dee", par_moves))
     :result_for_new_letter => open_result(tab, Report {
       ..result_by("Bo", five_moves),
-      letter: Letter { ..mailbag[0], sender: "Flo" },
+      letter: Letter { ..aunt_beas_letter, sender: "Flo" },
     })
     :finish => {
       tab.visit("/#")
@@ -47,7 +49,7 @@ fn act(tab: BrowserTab, deed: Deed) {
 }
 
 fn open_copy(storage: Map<Text, Text?>, browser: Str) -> BrowserTab {
-  tab = open_page("/#lett", browser: browser)
+  tab = open_page(idle_address, browser: browser)
   for key, text in storage { tab.store(:local, key, text) }
   tab
 }

@@ -44,7 +44,7 @@ pub view Shelf() {
             <button
               class="icon"
               aria-label="Throw away: {letter.title()}"
-              on.click={await throw_away(letter)}
+              on.click={await ask_to_throw_away(letter)}
             >
               <Icon name={icons.trash_2}/>
             </button>
@@ -58,7 +58,7 @@ pub view Shelf() {
   </Frame>
 }
 
-fn throw_away(letter: Letter) {
+fn ask_to_throw_away(letter: Letter) {
   detail =
     "Any results for it go too, yours and your friends’. You’ll need its link to open it again."
   if await dialog.confirm(

@@ -1,11 +1,14 @@
 import test_tabs { BrowserTab, css }
-import /site/src/steps { follow_hints, open_page, play, score }
-import /site/src/results/cases { par_moves }
+import /site/src/steps {
+  answer, follow_hints, friends_letters, friends_standings, letter_from, open_page, play, score,
+  standings, throw_away,
+}
+import /site/src/cases { par_moves }
 
 with test_tabs
 
-fn listed(tab: BrowserTab, list: Str, part: Str) -> List<Text> {
-  tab.texts(css("ul[aria-label='{list}'] {part}"))
+fn built_in(tab: BrowserTab, part: Str) -> List<Text> {
+  tab.texts(css("ul[aria-label='The mailbag'] {part}"))
 }
 
 test "the mailbag shows how far each letter has come" {
@@ -16,37 +19,27 @@ test "the mailbag shows how far each letter has come" {
   expect tab.texts(css("h1")) == ["A letter from Theo"]
   play(tab, "Riffle 4")
   tab.click("Mailbag")
-  expect listed(tab, "The mailbag", ".standing")[..3]
-    == ["Your best: 3 moves", "Under way, in 5 pieces", "Not started"]
-  expect listed(tab, "The mailbag", "small")[..2]
-    == ["Gentle, 8 strips, par 3", "Gentle, 8 strips, par 4"]
-  expect listed(tab, "From your friends", "strong") == []
+  expect standings(tab)[..3] == ["Your best: 3 moves", "Under way, in 5 pieces", "Not started"]
+  expect built_in(tab, "small")[..2] == ["Gentle, 8 strips, par 3", "Gentle, 8 strips, par 4"]
+  expect friends_letters(tab) == []
 }
 
 test "a friend's letter can be answered, and is kept until it's thrown away" {
   set_time_limit(120s)
-  tab = open_page("/{places.address_of(Letter { ..mailbag[0], sender: "Sam" })}")
+  tab = open_page(letter_from("Sam"))
   follow_hints(tab)
   tab.click("Write back")
   expect tab.is_focused("Your note")
   tab.click("Mailbag")
   tab.click("Throw away: A letter from Sam")
-  tab.click("Cancel")
-  expect listed(tab, "From your friends", "strong") == ["A letter from Sam"]
-  tab.click("Throw away: A letter from Sam")
-  tab.click("Throw away")
+  answer(tab, "Cancel")
+  expect friends_letters(tab) == ["A letter from Sam"]
+  throw_away(tab, "Sam")
   tab.reload()
-  expect listed(tab, "From your friends", "strong") == []
+  expect friends_letters(tab) == []
 }
 
-// It's shredded as Aunt Bea's is.
-fn from_friend(number: Int) -> Letter { Letter { ..mailbag[0], sender: "{number}" } }
-
-fn open_from_friend(tab: BrowserTab, number: Int) {
-  tab.visit("/{places.address_of(from_friend(number))}")
-}
-
-fn friends(tab: BrowserTab) -> List<Text> { listed(tab, "From your friends", "strong") }
+fn open_from_friend(tab: BrowserTab, number: Int) { tab.visit(letter_from("{number}")) }
 
 fn counting_down(from: Int, to: Int) -> List<Text> {
   List.filled_by(from - to + 1, i => "A letter from {from - i}")
@@ -62,20 +55,20 @@ test "older letters are shown 12 at a time, each with its game and its best fini
   for number in 3..=25 { open_from_friend(tab, number) }
   tab.reload()
   tab.click("Mailbag")
-  expect listed(tab, "The mailbag", "strong").size == 6 and friends(tab) == counting_down(25, 14)
+  expect built_in(tab, "strong").size == 6 and friends_letters(tab) == counting_down(25, 14)
 
   tab.click("Show older")
-  expect friends(tab) == counting_down(25, 2)
-  expect listed(tab, "From your friends", ".standing").last() == "Your best: 3 moves"
+  expect friends_letters(tab) == counting_down(25, 2)
+  expect friends_standings(tab).last() == "Your best: 3 moves"
   expect tab.is_focused(css("a", showing: "A letter from 13"))
   tab.click("Show older")
-  expect friends(tab) == counting_down(25, 1) and not tab.is_visible("Show older")
-  expect listed(tab, "From your friends", ".standing").last() == "Under way, in 5 pieces"
+  expect friends_letters(tab) == counting_down(25, 1) and not tab.is_visible("Show older")
+  expect friends_standings(tab).last() == "Under way, in 5 pieces"
 
   tab.click(css("[aria-label='From your friends'] li:last-child a"))
   expect score(tab) == "Pieces 5 Moves 1 Par 3"
   tab.click("Mailbag")
-  expect friends(tab) == counting_down(1, 1) + counting_down(25, 15)
+  expect friends_letters(tab) == counting_down(1, 1) + counting_down(25, 15)
 }
 
 test "Show older is there only while there are more than are shown" {
@@ -83,13 +76,12 @@ test "Show older is there only while there are more than are shown" {
   tab = open_page("/#mailbag")
   for number in 1..=12 { open_from_friend(tab, number) }
   tab.click("Mailbag")
-  expect friends(tab) == counting_down(12, 1) and not tab.is_visible("Show older")
+  expect friends_letters(tab) == counting_down(12, 1) and not tab.is_visible("Show older")
 
   open_from_friend(tab, 13)
   tab.click("Mailbag")
-  expect friends(tab) == counting_down(13, 2) and tab.is_visible("Show older")
+  expect friends_letters(tab) == counting_down(13, 2) and tab.is_visible("Show older")
 
-  tab.click("Throw away: A letter from 13")
-  tab.click("Throw away")
-  expect friends(tab) == counting_down(12, 1) and not tab.is_visible("Show older")
+  throw_away(tab, "13")
+  expect friends_letters(tab) == counting_down(12, 1) and not tab.is_visible("Show older")
 }

@@ -1,9 +1,9 @@
 import test_tabs { BrowserTab, css, role }
-import /site/src/steps { board, follow_hints, open_page, score, storage_of }
+import /site/src/steps {
+  alerts, answer, board, follow_hints, open_page, question, score, shown_link, storage_of,
+}
 
 with test_tabs
-
-fn alerts(tab: BrowserTab) -> List<Text> { tab.texts(css("form [role=alert]")) }
 
 test "a friend in another browser mends the note that was written" {
   set_time_limit(120s)
@@ -16,7 +16,7 @@ test "a friend in another browser mends the note that was written" {
   writer.click("Copy the link")
   expect writer.is_visible("Copied. Now paste it to your friend.")
   link = writer.copied() else panic("nothing was copied")
-  expect link.starts_with("http") and link == writer.value(css("input[readonly]"))
+  expect link.starts_with("http") and link == shown_link(writer)
 
   friend = open_page("/#{link.cut('#').1 else ""}", browser: "friend")
   expect friend.texts(css("h1")) == ["A letter from Zoë"]
@@ -79,7 +79,7 @@ test "another letter starts from a blank page" {
   tab.type("Your note", "Boo")
   tab.click("Shred it")
   tab.click("Write another")
-  answer(tab, true)
+  answer(tab, "Write another")
   expect tab.value("Your note") == "" and alerts(tab) == []
 }
 
@@ -121,8 +121,6 @@ fn interrupt(tab: BrowserTab, interruption: Interruption) {
   }
 }
 
-fn shown_link(tab: BrowserTab) -> Text { tab.value(css("input[readonly]")) }
-
 test "until its link is taken, nothing that was written or chosen is lost at any stage" {
   set_time_limit(120s)
   stage = each(Stage.all)
@@ -160,7 +158,7 @@ test "once its link is taken or it's given up, a note is gone from the form and 
     :mend_here => tab.click("Mend it here")
     :write_another => {
       tab.click("Write another")
-      answer(tab, true)
+      answer(tab, "Write another")
     }
   }
 
@@ -181,12 +179,6 @@ test "a note can still be edited after its link was copied, and no other tab see
   expect tab.value("Your note") == "Boo"
 }
 
-fn is_asking(tab: BrowserTab) -> Bool { tab.count(css("dialog")) == 1 }
-
-fn answer(tab: BrowserTab, is_yes: Bool) {
-  tab.click(css("dialog button", text: if is_yes { "Write another" } else { "Cancel" }))
-}
-
 test "Write another asks first, unless this very link has been copied" {
   set_time_limit(120s)
   tab = open_page("/#write")
@@ -194,8 +186,8 @@ test "Write another asks first, unless this very link has been copied" {
   tab.click("Shred it")
   link = shown_link(tab)
   tab.click("Write another")
-  expect is_asking(tab)
-  answer(tab, false)
+  expect question(tab) == "Give up this note?"
+  answer(tab, "Cancel")
   expect shown_link(tab) == link
 
   tab.click("Copy the link")
@@ -203,14 +195,14 @@ test "Write another asks first, unless this very link has been copied" {
   tab.type("Your note", "See you at seven")
   tab.click("Shred it")
   tab.click("Write another")
-  answer(tab, true)
+  answer(tab, "Write another")
   expect tab.value("Your note") == ""
 
   tab.type("Your note", "See you at eight")
   tab.click("Shred it")
   tab.click("Copy the link")
   tab.click("Write another")
-  expect not is_asking(tab) and tab.value("Your note") == ""
+  expect question(tab) == "" and tab.value("Your note") == ""
 }
 
 type Copying = not_at_all | by_button | by_hand
@@ -253,12 +245,12 @@ test "a note is given up unasked just when its link has been copied, and a no ch
     is_copied = copying != :not_at_all and shown_link(tab) == first_link
     before = (tab.screen(), tab.stored(:session, "riffle.draft"))
     tab.click("Write another")
-    expect is_asking(tab) == not is_copied
+    expect question(tab) == if is_copied { "" } else { "Give up this note?" }
     if not is_copied {
-      answer(tab, false)
+      answer(tab, "Cancel")
       expect (tab.screen(), tab.stored(:session, "riffle.draft")) == before
       tab.click("Write another")
-      answer(tab, true)
+      answer(tab, "Write another")
     }
 
     expect tab.value("Your note") == ""
