@@ -8,7 +8,7 @@ test "each move is counted, and says what it taped" {
   tab = open_page()
   expect score(tab) == "Pieces 8 Moves 0 Par 3"
 
-  // This gives 1 3 0 6 2 7 4-5.
+  // This gives 2 4 1 7 3 8 5-6.
   play(tab, "Cut 1")
   expect message(tab) == "Taped 1 seam! 7 pieces are left."
   play(tab, "Reverse left 2")

@@ -211,7 +211,7 @@ test "letters that two tabs open by turns are all kept" {
 
 const first_versions_journal = `{"entries":[{"code":"_____1VPhE6LPUWZ9BuR","moves":[{"shuffle":"cut","gap":6},{"shuffle":"reverse_left","gap":1}],"hint_count":2,"fewest_moves":7}]}`
 
-// This letter starts as 7 3 1 5 2 0 4 6, and the screen reader counts from 1.
+// This letter starts as 8 4 2 6 3 1 5 7.
 test "a game that the first version saved is still restored" {
   tab = open_page("/#write")
   tab.store(:local, "riffle.journal", first_versions_journal)
