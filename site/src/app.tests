@@ -1,6 +1,6 @@
 import test_tabs { css }
-import ./letters/mailbag { mailbag }
 import ./cases { four_moves, jos_link, par_moves, result_by }
+import ./letters/mailbag { mailbag }
 import ./steps {
   board, friends_letters, letter_from, lines, link_to, link_to_result, open_page, play, score,
 }

@@ -1,6 +1,6 @@
 import test_tabs
-import ./steps { open_page, play, score }
 import ./cases { par_moves }
+import ./steps { open_page, play, score }
 
 test "a game can be played with the sound on, and the choice is kept" with test_tabs {
   set_time_limit(120s)

@@ -1,8 +1,8 @@
 // Steps that the page tests share.
-import test_tabs { BrowserTab, css, open_blank_tab, role, wait }
+import test_tabs { BrowserTab, becomes_true, css, open_blank_tab, role, wait }
+import ./cases { aunt_beas_letter, moves_in, signed_by }
 import ./letters/letter { Letter, Sender }
 import ./places
-import ./cases { aunt_beas_letter, moves_in, signed_by }
 import ./results/report { Report }
 import ./rules/moves { Move }
 
@@ -72,6 +72,18 @@ pub fn report_at(address: Str) -> Report? { report.decode(try address.cut_text("
 
 pub fn open_result(tab: BrowserTab, sent: Report) { tab.visit(link_to_result(sent)) }
 
+pub fn wait_for_move(tab: BrowserTab, number: Int) {
+  expect becomes_true(30s, () => message(tab).contains(" move {number} of "))
+}
+
+// Opens the result, says yes if Watch asks, and waits until that move is marked.
+pub fn watch(tab: BrowserTab, sent: Report, move_number: Int) {
+  open_result(tab, sent)
+  tab.click("Watch: {sent.name}’s result")
+  if question(tab) != "" { answer(tab, "Watch") }
+  wait_for_move(tab, move_number)
+}
+
 // As in "Ann: 4 moves 1 hint retry". This browser's own line starts with a star.
 pub fn lines(tab: BrowserTab) -> List<Text> {
   (names, finishes) = (tab.texts(css(".line .name")), tab.texts(css(".line .finish")))
@@ -80,6 +92,8 @@ pub fn lines(tab: BrowserTab) -> List<Text> {
     "{if own_place.has("{i + 1}") { "*" } else { "" }}{names[i]}: {finishes[i]}"
   })
 }
+
+pub fn names(tab: BrowserTab) -> Text { lines(tab).map(line => "{line.cut(':').0}").join(" ") }
 
 pub fn score(tab: BrowserTab) -> Text { tab.texts(css(".score dt, .score dd")).join(" ") }
 

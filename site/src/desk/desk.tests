@@ -1,9 +1,9 @@
 // These read the row back from a canvas's pixels. Night paper gets less red from left to right,
 // which tells which strip is which, and a strip's top is the end that matches its sky.
 import test_tabs { BrowserTab, TestColor, css, wait }
+import /site/src/cases { aunt_beas_letter }
 import /site/src/letters/letter { Letter }
 import /site/src/steps { board, link_to, open_page, play }
-import /site/src/cases { aunt_beas_letter }
 import ./reading { Picture }
 
 with test_tabs

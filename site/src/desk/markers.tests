@@ -1,12 +1,12 @@
 // These read the marks back from a canvas's pixels. The font differs from one machine to the next,
 // so they learn each number's shape from the loose strips that a letter starts as.
 import test_tabs { BrowserTab, css }
+import /site/src/cases { aunt_beas_letter }
 import /site/src/letters/letter { Letter }
 import /site/src/letters/mailbag { mailbag }
 import /site/src/rules/piece { Piece }
 import /site/src/steps { board, play, play_move }
 import ./reading { Original, Picture, open_letter }
-import /site/src/cases { aunt_beas_letter }
 
 with test_tabs
 

@@ -1,11 +1,11 @@
 import test_tabs { css, wait }
-import /site/src/letters/letter { Letter, Level }
+import /site/src/cases { aunt_beas_letter }
+import /site/src/letters/letter { Level }
 import /site/src/letters/mailbag { mailbag }
 import /site/src/places
 import /site/src/rules/moves { Move, Shuffle, rearranged }
 import /site/src/steps { board, gap, play_move }
 import ./reading { Original, Picture, open_draft, open_letter, spelled }
-import /site/src/cases { aunt_beas_letter }
 
 with test_tabs
 

@@ -4,7 +4,7 @@
 import crc
 import /site/src/rules/notation { written }
 import /site/src/rules/shredder
-import ./letter { Letter, Level, Paper }
+import ./letter { Level }
 import ./link
 import ./mailbag { mailbag }
 

@@ -1,6 +1,6 @@
 import test_tabs { wait }
-import /site/src/steps { board, gap, message, open_page, play, score }
 import /site/src/cases { par_moves }
+import /site/src/steps { board, gap, message, open_page, play, score }
 
 with test_tabs
 

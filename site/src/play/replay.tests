@@ -1,9 +1,9 @@
 import test_tabs { BrowserTab, TestColor, becomes_true, wait }
+import /site/src/cases { aunt_beas_letter }
 import /site/src/desk/reading { Original, Picture, open_letter, spelled }
 import /site/src/letters/letter { Letter }
 import /site/src/letters/mailbag { mailbag }
 import /site/src/steps { board, message, play_move }
-import /site/src/cases { aunt_beas_letter }
 
 with test_tabs
 

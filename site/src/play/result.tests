@@ -1,6 +1,6 @@
-import test_tabs { BrowserTab, css, role, wait }
-import /site/src/steps { board, message, open_page, play, score, start_over, verdict }
+import test_tabs { BrowserTab, css, wait }
 import /site/src/cases { par_moves }
+import /site/src/steps { board, message, open_page, play, score, start_over, verdict }
 
 with test_tabs
 

@@ -1,4 +1,4 @@
-import test_tabs { BrowserTab, css }
+import test_tabs
 import /site/src/cases { five_moves, four_moves, other_par_moves, par_moves, result_by }
 import /site/src/steps { alerts, answer, open_page, play, report_at, send, shown_link, start_over }
 

@@ -1,14 +1,15 @@
-import test_tabs { BrowserTab, becomes_true, css, role, wait }
-import /site/src/desk/reading { Original, Picture, open_large }
-import /site/src/letters/mailbag { mailbag }
+import test_tabs { BrowserTab, css, wait }
 import /site/src/cases {
   aunt_beas_letter, five_moves, four_moves, jos_letter, par_moves, result_by, result_for_jo,
   signed_by, two_spins_then_par,
 }
+import /site/src/desk/reading { Original, Picture, open_large }
+import /site/src/letters/mailbag { mailbag }
 import /site/src/results/report { Report }
 import /site/src/steps {
-  answer, board, dialog_button, idle_address, is_warning, lines, link_to, message, open_page,
-  open_result, play, question, report_at, score, scoreboard, send, standings, throw_away, verdict,
+  answer, board, dialog_button, idle_address, lines, link_to, message, open_page, open_result, play,
+  question, report_at, score, scoreboard, send, standings, throw_away, verdict, wait_for_move,
+  watch,
 }
 
 with test_tabs
@@ -20,18 +21,6 @@ fn cy() -> Report { result_by("Cy", four_moves) }
 fn bo() -> Report { result_by("Bo", five_moves, hint_count: 2) }
 
 fn dee() -> Report { result_by("Dee", two_spins_then_par) }
-
-fn wait_for_move(tab: BrowserTab, number: Int) {
-  expect becomes_true(30s, () => message(tab).contains(" move {number} of "))
-}
-
-// Opens the result, says yes if Watch asks, and waits until that move is marked.
-fn watch(tab: BrowserTab, sent: Report, move_number: Int) {
-  open_result(tab, sent)
-  tab.click("Watch: {sent.name}’s result")
-  if question(tab) != "" { answer(tab, "Watch") }
-  wait_for_move(tab, move_number)
-}
 
 // This reads the board's pixels. The scissors start in the middle of the row.
 fn row(tab: BrowserTab, letter: Letter = aunt_beas_letter) -> Text {
@@ -289,17 +278,6 @@ test "your own first try, taken over and finished by the same moves, is a retry"
   play(tab, "Riffle 2")
   tab.reload()
   expect report_at(send(tab, "Al")) == result_by("Al", par_moves, is_first_try: false)
-}
-
-test "a line can be taken over while storage is full, with the usual warning" {
-  set_time_limit(120s)
-  tab = open_page()
-  play(tab, "Riffle 4")
-  watch(tab, cy(), 2)
-  tab.set_storage_full(true)
-  tab.click(button)
-  answer(tab, "Take over")
-  expect score(tab) == "Pieces 7 Moves 1 Par 3" and is_warning(tab)
 }
 
 test "the button is beside Pause on a small phone, and the longest name fits the message" {

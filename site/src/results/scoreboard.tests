@@ -1,17 +1,15 @@
 import json
-import test_tabs { BrowserTab, css, role, wait }
-import /site/src/letters/link
-import /site/src/letters/mailbag { mailbag }
-import /site/src/steps {
-  answer, dialog_button, idle_address, is_warning, lines, link_to, link_to_result, open_page,
-  open_result, play, question, remove, report_at, score, scoreboard, send, standings, start_over,
-  storage_of, verdict,
-}
+import test_tabs { css, role, wait }
 import /site/src/cases {
   aunt_beas_letter, five_moves, four_moves, moves_in, other_par_moves, par_moves, result_by,
 }
+import /site/src/letters/link
+import /site/src/saving/journal { Entry }
+import /site/src/steps {
+  answer, dialog_button, idle_address, lines, link_to_result, names, open_page, open_result, play,
+  question, report_at, score, scoreboard, send, standings, start_over,
+}
 import ./name { name_from }
-import ./report { Report }
 
 with test_tabs
 
@@ -30,8 +28,6 @@ test "a result that's sent from one browser is the one line of another's scorebo
   tab.click("Go to your game")
   expect score(tab) == "Pieces 8 Moves 0 Par 3"
 }
-
-fn names(tab: BrowserTab) -> Text { lines(tab).map(line => "{line.cut(':').0}").join(" ") }
 
 test "first tries come first, then fewer moves, fewer hints and whichever came first" {
   set_time_limit(120s)
@@ -123,135 +119,17 @@ test "a result that's cut short, or doesn't end by mending its letter, is damage
   }
 }
 
-// The journal, as the page from before results wrote it.
-fn older_entry(letter: Letter, way: Str, rest: Str = "") -> Text {
-  moves = moves_in(way).map(move => "\{\"shuffle\":\"{move.shuffle.name}\",\"gap\":{move.gap}}")
-  "\{\"code\":\"{link.encode(letter)}\",\"moves\":[{moves.join(",")}]{rest}}"
-}
-
-fn save_as_older_page(tab: BrowserTab, entries: [Text], is_heard: Bool = true) {
-  tab.store(:local, "riffle.journal", "\{\"entries\":[{entries.join(",")}]}", is_heard: is_heard)
-}
-
 test "a finish of 303 moves is sent and shown whole" {
   set_time_limit(120s)
   spins = "Reverse left 1, ".repeat(300)
   ann = open_page(idle_address, browser: "ann")
-  save_as_older_page(ann, [older_entry(aunt_beas_letter, spins)])
+  entry = Entry { code: link.encode(aunt_beas_letter), moves: moves_in(spins) }
+  ann.store(:local, "riffle.journal", "\{\"entries\":[{json.encode(entry)}]}")
   ann.click("Mend another letter")
   play(ann, par_moves)
   address = send(ann, "Ann")
   expect report_at(address) == result_by("Ann", spins + par_moves)
   expect lines(open_page(address)) == ["Ann: 303 moves 0 hints"]
-}
-
-test "in a save from before results, a mended game is a retry and one that's under way isn't" {
-  set_time_limit(120s)
-  tab = open_page(idle_address)
-  save_as_older_page(tab, [
-    older_entry(aunt_beas_letter, par_moves, rest: `,"hint_count":1,"fewest_moves":3`),
-    older_entry(mailbag[2], "Riffle 8"),
-  ])
-  tab.click("Mend another letter")
-  expect verdict(tab) == ["Right on par!", "Mended in 3 moves, with 1 hint. Par is 3."]
-  expect report_at(send(tab, "Al"))
-    == result_by("Al", par_moves, hint_count: 1, is_first_try: false)
-  if each(false, true) { tab.click("Try again") }
-  open_result(tab, result_by("Cy", four_moves))
-  expect lines(tab) == ["Cy: 4 moves 0 hints", "*You: 3 moves 1 hint retry"]
-
-  tab.visit(link_to(mailbag[2]))
-  rest = "Reverse left 6, Riffle 4, Cut 3, Riffle 2"
-  play(tab, rest)
-  expect report_at(send(tab, "Al"))
-    == Report { ..result_by("Al", "Riffle 8, {rest}"), letter: mailbag[2] }
-}
-
-test "a best finish from before results ends the first try, though its moves are gone" {
-  set_time_limit(120s)
-  tab = open_page()
-  save_as_older_page(
-    tab,
-    [older_entry(aunt_beas_letter, "", rest: `,"fewest_moves":5`)],
-    is_heard: each(true, false),
-  )
-  play(tab, par_moves)
-  expect report_at(send(tab, "Al")) == result_by("Al", par_moves, is_first_try: false)
-}
-
-test "results outlast a save by a tab that still runs the page from before results" {
-  set_time_limit(120s)
-  tab = open_page(idle_address)
-  open_result(tab, result_by("Cy", four_moves))
-  save_as_older_page(tab, [older_entry(aunt_beas_letter, par_moves, rest: `,"fewest_moves":3`)])
-  tab.reload()
-  expect lines(tab) == ["Cy: 4 moves 0 hints", "*You: 3 moves 0 hints retry"]
-}
-
-test "taking over doesn't lose a finish that a page from before results has just saved" {
-  set_time_limit(120s)
-  tab = open_page(idle_address)
-  open_result(tab, result_by("Cy", four_moves))
-  tab.click("Watch: Cy’s result")
-  answer(tab, "Watch")
-  wait(5s)
-  save_as_older_page(tab, [older_entry(aunt_beas_letter, par_moves, rest: `,"fewest_moves":3`)])
-  tab.click("Take over from here")
-  tab.click("1 result")
-  expect lines(tab) == ["Cy: 4 moves 0 hints", "*You: 3 moves 0 hints retry"]
-}
-
-test "a tab that slept through another's results doesn't save over them" {
-  set_time_limit(120s)
-  elsewhere = open_page(idle_address, browser: "other")
-  open_result(elsewhere, result_by("Cy", four_moves))
-  tab = open_page()
-  for key, text in storage_of(elsewhere) { tab.store(:local, key, text, is_heard: false) }
-  play(tab, par_moves)
-  open_result(tab, result_by("Bo", five_moves))
-  tab.reload()
-  expect names(tab) == "*You Cy Bo"
-}
-
-test "when storage is full, a result is shown with a warning, and none is dropped to make room" {
-  set_time_limit(120s)
-  tab = open_page(idle_address)
-  open_result(tab, result_by("Cy", four_moves))
-  expect not is_warning(tab)
-  tab.set_storage_full(true)
-  open_result(tab, result_by("Bo", five_moves))
-  expect names(tab) == "Cy Bo" and is_warning(tab)
-  tab.reload()
-  expect names(tab) == "Cy"
-}
-
-// As the page from before receipts wrote them.
-fn older_scores(names: [Str]) -> Text {
-  finish = json.encode(result_by("Cy", four_moves).finish)
-  scores = names.map(name => "\{\"player\":\{\"friend\":\"{name}\"},\"finish\":{finish}}")
-  "\{\"cards\":\{\"{link.encode(aunt_beas_letter)}\":\{\"scores\":[{scores.join(",")}]}}}"
-}
-
-test "results that were saved before there were receipts came first, and can be bettered or removed" {
-  set_time_limit(120s)
-  tab = open_page(idle_address)
-  tab.store(
-    :local,
-    "riffle.scores",
-    older_scores(["Cy", "Eve", "Flo"]),
-    is_heard: each(true, false),
-  )
-  open_result(tab, result_by("Ann", four_moves))
-  tab.click("Go to your game")
-  play(tab, four_moves)
-  open_result(tab, result_by("Bo", four_moves))
-  open_result(tab, result_by("Eve", par_moves))
-  open_result(tab, result_by("Cy", four_moves))
-  tab.reload()
-  expect names(tab) == "Eve Cy Flo Ann *You Bo"
-  for name in ["Eve", "Cy"] { remove(tab, name) }
-  tab.reload()
-  expect names(tab) == "Flo Ann *You Bo"
 }
 
 test "the scoreboard is worked by the keyboard alone" {

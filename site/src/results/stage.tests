@@ -1,11 +1,11 @@
 import test_tabs { BrowserTab, becomes_true, css, wait }
+import /site/src/cases {
+  aunt_beas_letter, five_moves, four_moves, other_par_moves, par_moves, result_by,
+}
 import /site/src/desk/reading { Original, Picture, open_letter }
 import /site/src/steps {
   answer, board, idle_address, lines, message, open_page, open_result, play, question, report_at,
   score, send, start_over,
-}
-import /site/src/cases {
-  aunt_beas_letter, five_moves, four_moves, other_par_moves, par_moves, result_by,
 }
 
 with test_tabs

@@ -1,10 +1,10 @@
 import test_tabs { BrowserTab, css }
+import /site/src/cases {
+  five_moves, four_moves, jos_link, par_moves, result_by, result_for_jo, signed_by,
+}
 import /site/src/steps {
   answer, board, friends_letters, friends_standings, idle_address, letter_from, lines, link_to,
   open_page, open_result, play, remove, report_at, send, throw_away,
-}
-import /site/src/cases {
-  five_moves, four_moves, jos_link, par_moves, result_by, result_for_jo, signed_by,
 }
 import ./report { Report }
 

@@ -1,15 +1,93 @@
 // What becomes of the changes that are made while storage is full.
 import test_tabs { BrowserTab, css }
-import /site/src/places
 import /site/src/cases {
-  five_moves, four_moves, jos_link, par_moves, result_by, two_spins_then_par,
+  aunt_beas_letter, five_moves, four_moves, jos_link, par_moves, result_by, two_spins_then_par,
 }
+import /site/src/letters/letter { Letter }
+import /site/src/letters/mailbag { mailbag }
+import /site/src/places
 import /site/src/steps {
-  friends_letters, is_warning, letter_from, lines, link_to_result, open_page, open_result, play,
-  remove, report_at, scoreboard, send, start_over, throw_away, verdict,
+  answer, friends_letters, idle_address, is_warning, letter_from, lines, link_to, link_to_result,
+  names, open_page, open_result, play, remove, report_at, score, scoreboard, send, standings,
+  start_over, storage_of, throw_away, verdict, watch,
 }
 
 with test_tabs
+
+test "the game goes on when storage is damaged or full" {
+  tab = open_page()
+  tab.store(:local, "riffle.journal", "\{nonsense")
+  tab.reload()
+  tab.set_storage_full(true)
+  play(tab, "Riffle 4")
+  expect score(tab) == "Pieces 5 Moves 1 Par 3"
+}
+
+test "a letter can be started over, and tried again, while storage is full" {
+  set_time_limit(120s)
+  tab = open_page()
+  play(tab, "Cut 1")
+  tab.set_storage_full(true)
+  start_over(tab)
+  play(tab, par_moves)
+  expect score(tab) == "Pieces 1 Moves 3 Par 3"
+  tab.click("Try again")
+  expect score(tab) == "Pieces 8 Moves 0 Par 3"
+}
+
+test "a finish while storage is full warns once, and costs this tab none of its unsaved games" {
+  set_time_limit(120s)
+  tab = open_page(link_to(mailbag[1]))
+  tab.set_storage_full(true)
+  play(tab, "Riffle 4")
+  tab.click("Riffle the Shredded Letter")
+  play(tab, par_moves)
+  expect is_warning(tab)
+  tab.click("Mailbag")
+  expect standings(tab)[..2] == ["Your best: 3 moves", "Under way, in 5 pieces"]
+}
+
+test "when storage is full, the page warns and drops no letter to make room" {
+  set_time_limit(120s)
+  tab = open_page("/#write")
+  for i in 1..=13 {
+    tab.visit(link_to(Letter { ..aunt_beas_letter, note: "{i}" }))
+  }
+
+  kept = storage_of(tab)
+  expect not is_warning(tab)
+  tab.set_storage_full(true)
+  tab.click("Riffle the Shredded Letter")
+  play(tab, "Riffle 4")
+  expect is_warning(tab)
+  expect storage_of(tab) == kept
+  tab.click("Mailbag")
+  tab.click("Show older")
+  expect friends_letters(tab).size == 13
+}
+
+test "when storage is full, a result is shown with a warning, and none is dropped to make room" {
+  set_time_limit(120s)
+  tab = open_page(idle_address)
+  open_result(tab, result_by("Cy", four_moves))
+  expect not is_warning(tab)
+  tab.set_storage_full(true)
+  open_result(tab, result_by("Bo", five_moves))
+  expect names(tab) == "Cy Bo" and is_warning(tab)
+  tab.reload()
+  expect names(tab) == "Cy"
+}
+
+test "a line can be taken over while storage is full, with the usual warning" {
+  set_time_limit(120s)
+  tab = open_page()
+  play(tab, "Riffle 4")
+  watch(tab, result_by("Cy", four_moves), 2)
+  tab.set_storage_full(true)
+  tab.click("Take over from here")
+  answer(tab, "Take over")
+  expect score(tab) == "Pieces 7 Moves 1 Par 3" and is_warning(tab)
+}
 
 test "once there's room, the next move saves the whole game, though another tab has saved" {
   set_time_limit(120s)

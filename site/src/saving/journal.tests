@@ -1,7 +1,7 @@
-import /site/src/letters/mailbag { mailbag }
 import /site/src/cases {
   aunt_beas_letter, five_moves, four_moves, moves_in, par_moves, result_by, signed_by,
 }
+import /site/src/letters/mailbag { mailbag }
 import /site/src/results/scorecard { Scorecard }
 import /site/src/rules/moves { Shuffle }
 import ./memory { Memory }

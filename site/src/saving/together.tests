@@ -2,11 +2,11 @@
 // late. So tabs that act at once all start from the same storage, and the last write to each key
 // wins.
 import test_tabs { BrowserTab, css }
-import /site/src/letters/letter { Letter }
-import /site/src/letters/mailbag { mailbag }
 import /site/src/cases {
   aunt_beas_letter, five_moves, four_moves, par_moves, result_by, two_spins_then_par,
 }
+import /site/src/letters/letter { Letter }
+import /site/src/letters/mailbag { mailbag }
 import /site/src/results/report { Report }
 import /site/src/steps {
   friends_letters, idle_address, letter_from, lines, open_page, open_result, play, remove,

@@ -1,9 +1,9 @@
 import test_tabs { BrowserTab, css }
+import /site/src/cases { par_moves }
 import /site/src/steps {
   answer, follow_hints, friends_letters, friends_standings, letter_from, open_page, play, score,
   standings, throw_away,
 }
-import /site/src/cases { par_moves }
 
 with test_tabs
 

@@ -1,4 +1,4 @@
-import test_tabs { BrowserTab, css, role }
+import test_tabs { BrowserTab, css }
 import /site/src/steps {
   alerts, answer, board, follow_hints, open_page, question, score, shown_link, storage_of,
 }
