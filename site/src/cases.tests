@@ -24,6 +24,9 @@ pub const jos_code = "GF0X4InbQudc9shCPgwMWIXqwOiFAFx5rSVn"
 pub const jos_link: Text = "/#letter={jos_code}"
 pub const jos_letter = link.decode(jos_code) else panic("that's Jo's letter")
 
+pub const maxs_code = "2ErMDbIMrlFwFXacz4W7-rekzLNjcF5xS0d7zM3S3g"
+pub const maxs_link: Text = "/#letter={maxs_code}"
+
 pub fn moves_in(way: Str) -> List<Move> {
   way.split(',').list().filter(step => not step.is_blank()).map(step => {
     (label, gap) = step.trim().cut_last(' ')

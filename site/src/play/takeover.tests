@@ -1,15 +1,15 @@
 import test_tabs { BrowserTab, css, wait }
 import /site/src/cases {
-  aunt_beas_letter, five_moves, four_moves, jos_letter, par_moves, result_by, result_for_jo,
-  signed_by, two_spins_then_par,
+  aunt_beas_letter, five_moves, four_moves, jos_letter, maxs_link, par_moves, result_by,
+  result_for_jo, signed_by, two_spins_then_par,
 }
 import /site/src/desk/reading { Original, Picture, open_large }
 import /site/src/letters/mailbag { mailbag }
 import /site/src/results/report { Report }
 import /site/src/steps {
-  answer, board, dialog_button, idle_address, lines, link_to, message, open_page, open_result, play,
-  question, report_at, score, scoreboard, send, standings, throw_away, verdict, wait_for_move,
-  watch,
+  answer, board, dialog_button, friends_letters, friends_standings, idle_address, lines, link_to,
+  message, open_page, open_result, play, question, report_at, score, scoreboard, send, standings,
+  throw_away, verdict, wait_for_move, watch,
 }
 
 with test_tabs
@@ -314,4 +314,18 @@ test "the most hints that a link can carry are sent on, and one more says that i
     expect report_at(send(tab, "Al"))
       == result_by("Al", par_moves, hint_count: most, is_first_try: false)
   }
+}
+
+test "taking over puts the letter first in the mailbag" {
+  set_time_limit(120s)
+  first = open_page(idle_address)
+  watch(first, result_for_jo("Ann"), 3)
+  first.click("Pause")
+  second = open_page(maxs_link)
+  second.click("Mailbag")
+  expect friends_letters(second) == ["A letter from Max", "A letter from Jo"]
+  first.click(button)
+  expect score(first) == "Pieces 10 Moves 2 Par 8"
+  expect friends_letters(second) == ["A letter from Jo", "A letter from Max"]
+  expect friends_standings(second)[0] == "Under way, in 10 pieces"
 }

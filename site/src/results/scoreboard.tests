@@ -1,13 +1,14 @@
 import json
 import test_tabs { css, role, wait }
 import /site/src/cases {
-  aunt_beas_letter, five_moves, four_moves, moves_in, other_par_moves, par_moves, result_by,
+  aunt_beas_letter, five_moves, four_moves, jos_code, moves_in, other_par_moves, par_moves,
+  result_by,
 }
 import /site/src/letters/link
 import /site/src/saving/journal { Entry }
 import /site/src/steps {
-  answer, dialog_button, idle_address, lines, link_to_result, names, open_page, open_result, play,
-  question, report_at, score, scoreboard, send, standings, start_over,
+  answer, dialog_button, friends_letters, idle_address, lines, link_to_result, names, open_page,
+  open_result, play, question, remove, report_at, score, scoreboard, send, standings, start_over,
 }
 import ./name { name_from }
 
@@ -191,4 +192,28 @@ test "30 long names fit a small phone, and watching the last brings the board in
   for box in tab.bounding_boxes(css(".board, #pause")) {
     expect box.y >= -1.0 and box.y + box.height <= 640.0
   }
+}
+
+test "your own link gets a friend's line, and removing that leaves yours" {
+  set_time_limit(120s)
+  tab = open_page()
+  play(tab, par_moves)
+  tab.visit(send(tab, "Al"))
+  expect lines(tab) == ["*You: 3 moves 0 hints", "Al: 3 moves 0 hints"]
+  remove(tab, "Al")
+  tab.reload()
+  expect lines(tab) == ["*You: 3 moves 0 hints"]
+  tab.click("Mailbag")
+  expect standings(tab)[0] == "Your best: 3 moves" and tab.count(css(".tally")) == 0
+}
+
+test "a scoreboard's address saves no letter, whether it's whole or cut short" {
+  set_time_limit(120s)
+  address = "/#scoreboard={jos_code}"
+  tab = open_page(address)
+  expect tab.is_visible("Nobody has a result for this letter yet.")
+  tab.visit(address.first_bytes(address.size - 1))
+  expect tab.texts(css("h1")) == ["This letter was damaged in the post"]
+  tab.click("Mailbag")
+  expect friends_letters(tab) == [] and tab.stored_keys(:local) == []
 }

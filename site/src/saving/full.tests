@@ -8,8 +8,8 @@ import /site/src/letters/mailbag { mailbag }
 import /site/src/places
 import /site/src/steps {
   answer, friends_letters, idle_address, is_warning, letter_from, lines, link_to, link_to_result,
-  names, open_page, open_result, play, remove, report_at, score, scoreboard, send, standings,
-  start_over, storage_of, throw_away, verdict, watch,
+  message, names, open_page, open_result, play, question, remove, report_at, score, scoreboard,
+  send, standings, start_over, storage_of, throw_away, verdict, watch,
 }
 
 with test_tabs
@@ -189,4 +189,42 @@ test "each link that can't be kept brings the warning back" {
     expect is_warning(tab)
     tab.click("Dismiss")
   }
+}
+
+test "a finish that couldn't be saved becomes the best, beside the game that another tab has begun" {
+  set_time_limit(120s)
+  first = open_page()
+  first.set_storage_full(true)
+  play(first, par_moves)
+  expect is_warning(first)
+  first.set_storage_full(false)
+  second = open_page()
+  expect score(second) == "Pieces 8 Moves 0 Par 3"
+  play(second, "Cut 1")
+  first.visit(jos_link)
+  expect not is_warning(first)
+  second.reload()
+  expect score(second) == "Pieces 7 Moves 1 Par 3"
+  second.click("Mailbag")
+  expect standings(second)[0] == "Your best: 3 moves"
+  expect friends_letters(second) == ["A letter from Jo"]
+}
+
+test "a yes to Watch that couldn't be saved is kept, though another tab has started over" {
+  set_time_limit(120s)
+  first = open_page(link_to_result(result_by("Cy", four_moves)))
+  first.set_storage_full(true)
+  first.click("Watch: Cy’s result")
+  answer(first, "Watch")
+  expect is_warning(first)
+  first.set_storage_full(false)
+  second = open_page()
+  play(second, "Cut 1")
+  start_over(second)
+  first.click("Go to your game")
+  expect not is_warning(first)
+  first.click("1 result")
+  first.reload()
+  first.click("Watch: Cy’s result")
+  expect question(first) == "" and message(first).starts_with("Cy’s move 1 of 4")
 }

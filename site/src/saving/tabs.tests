@@ -1,11 +1,13 @@
 // Two tabs that act by turns. Those that act at the same instant are in together.tests.
 import test_tabs { css, wait }
-import /site/src/cases { aunt_beas_letter, five_moves, four_moves, par_moves, result_by }
+import /site/src/cases {
+  aunt_beas_letter, five_moves, four_moves, jos_link, maxs_link, par_moves, result_by,
+}
 import /site/src/letters/letter { Letter }
 import /site/src/letters/mailbag { mailbag }
 import /site/src/steps {
-  friends_standings, idle_address, letter_from, link_to, message, names, open_page, open_result,
-  play, score, storage_of, throw_away,
+  friends_letters, friends_standings, idle_address, letter_from, link_to, message, names, open_page,
+  open_result, play, report_at, score, send, storage_of, throw_away,
 }
 
 with test_tabs
@@ -127,4 +129,34 @@ test "a tab that slept through another's results doesn't save over them" {
   open_result(tab, result_by("Bo", five_moves))
   tab.reload()
   expect names(tab) == "*You Cy Bo"
+}
+
+test "a hint in a tab that has fallen behind doesn't move its letter in the mailbag" {
+  set_time_limit(120s)
+  (first, behind) = (open_page(jos_link), open_page(jos_link))
+  play(first, "Reverse right 3")
+  first.visit(maxs_link)
+  behind.click("Hint")
+  first.click("Mailbag")
+  expect friends_letters(first) == ["A letter from Max", "A letter from Jo"]
+}
+
+test "Try again gives a retry, though another tab has thrown the letter away" {
+  set_time_limit(120s)
+  tab = open_page(letter_from("Sam"))
+  play(tab, par_moves)
+  throw_away(open_page("/#mailbag"), "Sam")
+  tab.click("Try again")
+  play(tab, par_moves)
+  expect report_at(send(tab, "Al"))?.finish.is_first_try == false
+}
+
+test "a tab that slept through another's saves opens a letter at its saved game" {
+  set_time_limit(120s)
+  elsewhere = open_page(browser: "other")
+  play(elsewhere, "Riffle 4")
+  tab = open_page(idle_address)
+  for key, text in storage_of(elsewhere) { tab.store(:local, key, text, is_heard: false) }
+  tab.click("Mend another letter")
+  expect score(tab) == "Pieces 5 Moves 1 Par 3"
 }

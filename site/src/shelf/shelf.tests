@@ -1,5 +1,5 @@
 import test_tabs { BrowserTab, css }
-import /site/src/cases { par_moves }
+import /site/src/cases { jos_code, jos_link, maxs_link, par_moves }
 import /site/src/steps {
   answer, follow_hints, friends_letters, friends_standings, letter_from, open_page, play, score,
   standings, throw_away,
@@ -84,4 +84,17 @@ test "Show older is there only while there are more than are shown" {
 
   throw_away(tab, "13")
   expect friends_letters(tab) == counting_down(12, 1) and not tab.is_visible("Show older")
+}
+
+test "a hint puts its letter first, but a look at its scoreboard doesn't" {
+  set_time_limit(120s)
+  (first, second) = (open_page(jos_link), open_page(maxs_link))
+  second.click("Mailbag")
+  expect friends_letters(second) == ["A letter from Max", "A letter from Jo"]
+  second.visit("/#scoreboard={jos_code}")
+  second.click("Mailbag")
+  expect friends_letters(second) == ["A letter from Max", "A letter from Jo"]
+  first.click("Hint")
+  expect friends_letters(second) == ["A letter from Jo", "A letter from Max"]
+  expect friends_standings(second) == ["Not started", "Not started"]
 }
