@@ -50,7 +50,7 @@ await test("Back shows the latest game, with its tape and its hints", [], async 
   await tab.play("Riffle", 4)
   await tab.click("Hint")
   await tab.go(-2)
-  await expect(() => tab.score(), "Pieces 5 Moves 1 Par 3")
+  await expect(() => tab.figures(), "Pieces 5 Moves 1 Par 3")
   await tab.click("Hint")
   await tab.play("Cut", 3)
   await tab.play("Riffle", 2)

@@ -164,13 +164,13 @@ class Tab {
     await this.send("Input.insertText", { text })
   }
 
-  async score() { return (await this.texts(".score dt, .score dd")).join(" ") }
+  async figures() { return (await this.texts(".figures dt, .figures dd")).join(" ") }
 
   async play(shuffle, gap) {
-    const before = await this.score()
+    const before = await this.figures()
     const steps = gap - (await this.run(() => document.querySelector(".board").ariaValueNow))
     for (let i = 0; i < Math.abs(steps); i++) await this.click(steps > 0 ? "Scissors right" : "Scissors left")
     await this.click(shuffle)
-    await expect(async () => (await this.score()) === before, false)
+    await expect(async () => (await this.figures()) === before, false)
   }
 }

@@ -2,6 +2,7 @@ import router
 import site
 import widgets/dialog
 import ./frame { Frame }
+import ./mailbag/mailbag { Mailbag }
 import ./places
 import ./play/game { Game }
 import ./play/play { Play }
@@ -13,7 +14,6 @@ import ./saving/memory { Memory }
 import ./saving/receipts { Receipts }
 import ./saving/saved
 import ./saving/scorebook { Scorebook }
-import ./shelf/shelf { Shelf }
 import ./write/write { Write }
 
 // The page can be hosted in any folder.
@@ -43,7 +43,7 @@ claim never uses Scorecard.give_away except [saved.give_away]
 // and only thrown away from the mailbag. So opening or watching a result can't touch one.
 claim never uses Journal.record except [Play, TakeOverButton]
 claim never uses Journal.start_over except [Play, TakeOverButton]
-claim never uses Journal.forget except [Shelf]
+claim never uses Journal.forget except [Mailbag]
 
 // A result only comes from a link or a finish, and package.stet keeps Remove to its own screen. So
 // taking over neither enters nor removes one.
@@ -64,7 +64,7 @@ view Page() {
     :reading(letter) => <Play key={letter} letter={letter}/>
     :receiving(checked) => <Arrival key={checked.report} checked={checked}/>
     :comparing(letter) => <Scoreboard key={letter} letter={letter}/>
-    :browsing => <Shelf/>
+    :browsing => <Mailbag/>
     :writing => <Write/>
     :damaged_link => <DamagedLink subject="letter"/>
     :damaged_result => <DamagedLink subject="result"/>

@@ -1,16 +1,16 @@
 import test_tabs { css }
 import ./cases { four_moves, jos_link, par_moves, result_by }
-import ./letters/mailbag { mailbag }
+import ./letters/built_in { built_in_letters }
 import ./steps {
-  board, friends_letters, letter_from, lines, link_to, link_to_result, open_page, play, score,
+  board, figures, friends_letters, letter_from, lines, link_to, link_to_result, open_page, play,
 }
 
 with test_tabs
 
 test "a link opens its own letter, shredded, without giving the note away" {
-  tab = open_page(link_to(mailbag[2]))
+  tab = open_page(link_to(built_in_letters[2]))
   expect tab.texts(css("h1")) == ["A letter from the lighthouse keeper"]
-  expect score(tab) == "Pieces 12 Moves 0 Par 5"
+  expect figures(tab) == "Pieces 12 Moves 0 Par 5"
   expect not tab.screen().contains("Tuesday")
 }
 
@@ -25,7 +25,7 @@ test "a link that has been sent deals the same row in the browser" {
 
 test "a link that was sent with only a zero-width space still opens, and stays in the mailbag" {
   tab = open_page("/#letter=ohFk-hF2tQXMqmFn8pI")
-  expect score(tab) == "Pieces 8 Moves 0 Par 3"
+  expect figures(tab) == "Pieces 8 Moves 0 Par 3"
   tab.click("Mailbag")
   expect tab.texts(css("[aria-label='From your friends'] small")) == ["Gentle, 8 strips, par 3"]
 }
@@ -35,18 +35,18 @@ test "an address that the page doesn't know is taken for a damaged link" {
 }
 
 test "a link that was cut short says so, and offers a way on" {
-  address = link_to(mailbag[2])
+  address = link_to(built_in_letters[2])
   tab = open_page(address.first_bytes(address.size - 8))
   expect tab.texts(css("h1")) == ["This letter was damaged in the post"]
   tab.click("Mend another letter")
-  expect score(tab) == "Pieces 8 Moves 0 Par 3"
+  expect figures(tab) == "Pieces 8 Moves 0 Par 3"
 }
 
 test "going to another letter leaves this one's game behind" {
-  tab = open_page(link_to(mailbag[2]))
+  tab = open_page(link_to(built_in_letters[2]))
   play(tab, "Cut 6")
   tab.click("Riffle the Shredded Letter")
-  expect score(tab) == "Pieces 8 Moves 0 Par 3"
+  expect figures(tab) == "Pieces 8 Moves 0 Par 3"
 }
 
 test "every screen fits a small phone, even with the longest name" {
@@ -74,7 +74,7 @@ test "a link that was copied with the end of its sentence is the same letter, wi
   play(tab, "Reverse right 3")
   for ending in [").", ""] {
     tab.visit("{jos_link}{ending}")
-    expect score(tab).starts_with("Pieces 12 Moves 1 ")
+    expect figures(tab).starts_with("Pieces 12 Moves 1 ")
     tab.click("Mailbag")
     expect friends_letters(tab) == ["A letter from Jo"]
   }

@@ -1,14 +1,14 @@
 // Letters, ways to mend them, and results, for other tests to use.
+import ./letters/built_in { built_in_letters }
 import ./letters/letter { Letter, Sender }
 import ./letters/link
-import ./letters/mailbag { mailbag }
 import ./results/finish { Finish }
 import ./results/name { Name }
 import ./results/report { Report }
 import ./rules/moves { Move, Shuffle }
 
 // It starts as 6 2 4 1 7 3 8 5, with every strip upright.
-pub const aunt_beas_letter = mailbag[0]
+pub const aunt_beas_letter = built_in_letters[0]
 
 // It's a friend's letter, but is shredded as Aunt Bea's is.
 pub fn signed_by(sender: Sender) -> Letter { Letter { ..aunt_beas_letter, sender } }

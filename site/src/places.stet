@@ -1,7 +1,7 @@
 // The page's addresses. They're all in the fragment, which a browser never sends to the host.
+import ./letters/built_in { built_in_letters }
 import ./letters/letter { Letter }
 import ./letters/link
-import ./letters/mailbag { mailbag }
 import ./results/report { CheckedReport, Report }
 
 pub type Place =
@@ -17,7 +17,7 @@ pub type Place =
 const sentence_endings = ascii_set(".,;:!?)]")
 
 pub fn place_at(fragment: Str) -> Place {
-  if fragment.is_empty() { return :reading(mailbag[0]) }
+  if fragment.is_empty() { return :reading(built_in_letters[0]) }
   if fragment == "mailbag" { return :browsing }
   if fragment == "write" { return :writing }
   if fragment.starts_with("result") {

@@ -95,7 +95,7 @@ pub fn lines(tab: BrowserTab) -> List<Text> {
 
 pub fn names(tab: BrowserTab) -> Text { lines(tab).map(line => "{line.cut(':').0}").join(" ") }
 
-pub fn score(tab: BrowserTab) -> Text { tab.texts(css(".score dt, .score dd")).join(" ") }
+pub fn figures(tab: BrowserTab) -> Text { tab.texts(css(".figures dt, .figures dd")).join(" ") }
 
 pub fn message(tab: BrowserTab) -> Text { tab.texts(css(".message")).join("") }
 
@@ -154,7 +154,7 @@ pub fn throw_away(tab: BrowserTab, sender: Str) {
 }
 
 pub fn follow_hints(tab: BrowserTab) {
-  while tab.count(css(".result")) == 0 {
+  while tab.count(css(".mended")) == 0 {
     tab.click("Hint")
     tab.click(css(".hinted"))
     wait(3s)

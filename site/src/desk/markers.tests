@@ -2,8 +2,8 @@
 // so they learn each number's shape from the loose strips that a letter starts as.
 import test_tabs { BrowserTab, css }
 import /site/src/cases { aunt_beas_letter }
+import /site/src/letters/built_in { built_in_letters }
 import /site/src/letters/letter { Letter }
-import /site/src/letters/mailbag { mailbag }
 import /site/src/rules/piece { Piece }
 import /site/src/steps { board, play, play_move }
 import ./reading { Original, Picture, open_letter }
@@ -125,7 +125,7 @@ fn marks_of(piece: Piece) -> Text {
 
 test "at each size, just the ends of a piece are marked, each with its own strip's number" {
   set_time_limit(240s)
-  letter = each(mailbag[2], mailbag[4], mailbag[5])
+  letter = each(built_in_letters[2], built_in_letters[4], built_in_letters[5])
   tab = open_numbered(letter)
   reader = Reader(tab, letter)
   turns = letter.shred().solution.turns

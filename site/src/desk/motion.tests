@@ -1,4 +1,4 @@
-import /site/src/letters/mailbag { mailbag }
+import /site/src/letters/built_in { built_in_letters }
 import /site/src/rules/moves { Move, Shuffle }
 import /site/src/rules/shredder
 
@@ -59,7 +59,7 @@ fn expect_pieces_of(row: Row, motion: Motion) {
 
 test "at each size, every motion carries just the row's pieces, and lands them in place" {
   set_time_limit(120s)
-  solution = each(mailbag).shred().solution
+  solution = each(built_in_letters).shred().solution
   expect_pieces_of(solution.start, :shred(solution.start))
   expect_pieces_of(solution.row, :celebrate(solution.row))
   for turn in solution.turns {

@@ -1,7 +1,7 @@
 import test_tabs { css, wait }
 import /site/src/cases { aunt_beas_letter }
+import /site/src/letters/built_in { built_in_letters }
 import /site/src/letters/letter { Level }
-import /site/src/letters/mailbag { mailbag }
 import /site/src/places
 import /site/src/rules/moves { Move, Shuffle, rearranged }
 import /site/src/steps { board, gap, play_move }
@@ -13,10 +13,10 @@ test "the writer and the solver are both shown every strip of the paper, at each
   set_time_limit(120s)
   (letter, expected) = each(
     (aunt_beas_letter, "6 2 4 1 | 7 3 8 5"),
-    (mailbag[2], "4' 10' 6' 3' 8' 5 | 1 7 11' 9' 12' 2'"),
-    (mailbag[4], "11 2 6' 3' 14 13 5' 15' | 10' 1 8' 4' 9 12 7' 16'"),
+    (built_in_letters[2], "4' 10' 6' 3' 8' 5 | 1 7 11' 9' 12' 2'"),
+    (built_in_letters[4], "11 2 6' 3' 14 13 5' 15' | 10' 1 8' 4' 9 12 7' 16'"),
     (
-      mailbag[5],
+      built_in_letters[5],
       "12 22' 23' 9' 14 21 7' 3' 1' 20 4 8' | 5' 17' 2' 11' 13 15 19' 6' 24' 10' 16 18'",
     ),
   )
@@ -32,7 +32,8 @@ test "the writer and the solver are both shown every strip of the paper, at each
 test "the board, the cards and the mailbag show each strip of a half-mended letter once" {
   set_time_limit(120s)
   level = each(Level.all)
-  letter = mailbag.last_where(it => it.level == level) else panic("the mailbag has every size")
+  letter =
+    built_in_letters.last_where(it => it.level == level) else panic("there's one of every size")
   original = Original(letter)
   tab = open_letter(letter)
   turns = letter.shred().solution.turns

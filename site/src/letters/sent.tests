@@ -4,9 +4,9 @@
 import crc
 import /site/src/rules/notation { written }
 import /site/src/rules/shredder
+import ./built_in { built_in_letters }
 import ./letter { Level }
 import ./link
-import ./mailbag { mailbag }
 
 fn opened(code: Str) -> Text {
   letter = link.decode(code) else return "damaged"
@@ -30,8 +30,8 @@ test opened {
   "_____1ZMhE6LPUUuiHOi" => "night, par 9: 15' 18' 7' 13 11' 0' 21 4' 2' 14 19' 8' 6' 9 17' 20 23' 3' 5' 10 22' 1' 12 16'"
 }
 
-test "the mailbag's letters keep their rows, which saved games start from" {
-  expect mailbag.map(letter => written(letter.shred().start())) == [
+test "the built-in letters keep their rows, which saved games start from" {
+  expect built_in_letters.map(letter => written(letter.shred().start())) == [
     "5 1 3 0 6 2 7 4",
     "3' 7' 1 6' 4 0 2 5'",
     "3' 9' 5' 2' 7' 4 0 6 10' 8' 11' 1'",

@@ -1,5 +1,5 @@
 import test_tabs { css, wait }
-import /site/src/steps { board, gap, message, open_page, play, score }
+import /site/src/steps { board, figures, gap, message, open_page, play }
 
 with test_tabs
 
@@ -10,7 +10,7 @@ test "the letter can be mended with the keyboard alone" {
     wait(3s)
   }
 
-  expect score(tab) == "Pieces 1 Moves 3 Par 3"
+  expect figures(tab) == "Pieces 1 Moves 3 Par 3"
   for key in ["u", "h", "2"] { tab.press(key) }
   expect message(tab) == "The letter is whole again."
 }
@@ -25,14 +25,14 @@ test "a held key slides the scissors, but plays one move" {
   wait(3s)
   tab.key_repeat("3")
   wait(3s)
-  expect score(tab).contains("Moves 1 ")
+  expect figures(tab).contains("Moves 1 ")
 }
 
 test "the undo key explains why it won't peel off tape" {
   tab = open_page()
   play(tab, "Riffle 4")
   tab.press("u")
-  expect message(tab).starts_with("Tape is for good") and score(tab) == "Pieces 5 Moves 1 Par 3"
+  expect message(tab).starts_with("Tape is for good") and figures(tab) == "Pieces 5 Moves 1 Par 3"
 }
 
 test "the hint key gives a hint, but not for a row that a move in the air is about to replace" {
@@ -51,7 +51,7 @@ test "keys don't reach the game through the help" {
   tab.press("1")
   wait(3s)
   tab.click("Got it")
-  expect score(tab) == "Pieces 8 Moves 0 Par 3" and tab.count(css("dialog")) == 0
+  expect figures(tab) == "Pieces 8 Moves 0 Par 3" and tab.count(css("dialog")) == 0
 }
 
 test "with numbers on, the row is spelled out for a screen reader" {
@@ -72,5 +72,5 @@ test "keys still work when the card that has the focus can't be played" {
   tab.press("1")
   wait(3s)
   tab.press("right")
-  expect gap(tab) == 2 and tab.is_focused("Riffle") and score(tab) == "Pieces 5 Moves 1 Par 3"
+  expect gap(tab) == 2 and tab.is_focused("Riffle") and figures(tab) == "Pieces 5 Moves 1 Par 3"
 }

@@ -18,7 +18,7 @@
 
 .title { display: flex; flex-wrap: wrap; align-items: center; gap: 0.4rem 1rem; min-width: 0 }
 
-.score {
+.figures {
   display: flex;
   gap: clamp(0.8rem, 2vw, 1.8rem);
   margin: 0;

@@ -7,8 +7,8 @@ import /site/src/results/tally { Tally }
 import ./board { Board }
 import ./cards { MoveCards }
 import ./keys
+import ./mended { MendedPanel, MendedTools }
 import ./replay { replay }
-import ./result { Result, ResultTools }
 import ./session { session }
 import ./tools { Tools }
 import ./words
@@ -45,7 +45,7 @@ pub view Play(letter: Letter) {
           <h1>{letter.title()}</h1>
           <Tally letter={letter} puzzle={@game.puzzle}/>
         </div>
-        <Score game={@game}/>
+        <Figures game={@game}/>
       </div>
       <div class="stage">
         if @game.row.is_whole() {
@@ -62,8 +62,8 @@ pub view Play(letter: Letter) {
         <p class="message" role="status">{@message}</p>
       </div>
       if @game.row.is_whole() {
-        <div class="side"><Result letter={letter} game={@game} par_replay={@par_replay}/></div>
-        <div class="tools"><ResultTools game={@game} par_replay={@par_replay}/></div>
+        <div class="side"><MendedPanel letter={letter} game={@game} par_replay={@par_replay}/></div>
+        <div class="tools"><MendedTools game={@game} par_replay={@par_replay}/></div>
       } else {
         <div class="side"><MoveCards game={@game}/></div>
         <div class="tools"><Tools game={@game}/></div>
@@ -72,8 +72,8 @@ pub view Play(letter: Letter) {
   </Frame>
 }
 
-view Score(game: session) {
-  <dl class="score">
+view Figures(game: session) {
+  <dl class="figures">
     <div><dt>"Pieces"</dt><dd>{game.row.pieces.size}</dd></div>
     <div><dt>"Moves"</dt><dd>{game.attempt.turns.size}</dd></div>
     <div><dt>"Par"</dt><dd>{game.puzzle.par()}</dd></div>

@@ -1,26 +1,26 @@
 import test_tabs { wait }
 import /site/src/cases { par_moves }
-import /site/src/steps { board, gap, message, open_page, play, score }
+import /site/src/steps { board, figures, gap, message, open_page, play }
 
 with test_tabs
 
 test "each move is counted, and says what it taped" {
   tab = open_page()
-  expect score(tab) == "Pieces 8 Moves 0 Par 3"
+  expect figures(tab) == "Pieces 8 Moves 0 Par 3"
 
   // This gives 2 4 1 7 3 8 5-6.
   play(tab, "Cut 1")
   expect message(tab) == "Taped 1 seam! 7 pieces are left."
   play(tab, "Reverse left 2")
   expect message(tab) == "No neighbors met that time."
-  expect score(tab) == "Pieces 7 Moves 2 Par 3"
+  expect figures(tab) == "Pieces 7 Moves 2 Par 3"
 }
 
 test "the par solution mends the letter" {
   tab = open_page()
   play(tab, par_moves)
   expect message(tab) == "The letter is whole again."
-  expect score(tab) == "Pieces 1 Moves 3 Par 3"
+  expect figures(tab) == "Pieces 1 Moves 3 Par 3"
 }
 
 test "the scissors stop at the ends of the row, where a riffle may have nothing to move" {
@@ -58,14 +58,14 @@ test "while pieces are in the air, other presses do nothing" {
   tab.double_click("Riffle")
   tab.click("Scissors left")
   tab.click("Cut")
-  expect score(tab) == "Pieces 8 Moves 0 Par 3"
+  expect figures(tab) == "Pieces 8 Moves 0 Par 3"
   wait(4s)
-  expect score(tab) == "Pieces 5 Moves 1 Par 3" and gap(tab) == 4
+  expect figures(tab) == "Pieces 5 Moves 1 Par 3" and gap(tab) == 4
 }
 
 test "for someone who prefers less motion, a move lands at once" {
   tab = open_page()
   tab.set_reduced_motion(true)
   tab.click("Riffle")
-  expect score(tab) == "Pieces 5 Moves 1 Par 3"
+  expect figures(tab) == "Pieces 5 Moves 1 Par 3"
 }

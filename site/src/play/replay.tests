@@ -1,8 +1,8 @@
 import test_tabs { BrowserTab, TestColor, becomes_true, wait }
 import /site/src/cases { aunt_beas_letter }
 import /site/src/desk/reading { Original, Picture, open_letter, spelled }
+import /site/src/letters/built_in { built_in_letters }
 import /site/src/letters/letter { Letter }
-import /site/src/letters/mailbag { mailbag }
 import /site/src/steps { board, message, play_move }
 
 with test_tabs
@@ -37,7 +37,7 @@ test "Aunt Bea's par solution shows the taped pieces before each move, and as it
 
 test "at each size, every par move is shown on the row that the moves before it have taped" {
   set_time_limit(240s)
-  letter = each(mailbag[1], mailbag[2], mailbag[4], mailbag[5])
+  letter = each(built_in_letters[1], built_in_letters[2], built_in_letters[4], built_in_letters[5])
   original = Original(letter)
   tab = watch_par_solution(letter)
   picture = Picture(tab, board())

@@ -57,7 +57,7 @@ pub helper session(letter: Letter) {
     @gap = layout.gap_within(@row, to)
   }
 
-  // The move only counts once its pieces have landed, so the score doesn't give away the tape.
+  // The move only counts once its pieces have landed, so the figures don't give away the tape.
   pub action play(shuffle: Shuffle) {
     skip if running
 

@@ -4,11 +4,11 @@ import /site/src/cases {
   result_for_jo, signed_by, two_spins_then_par,
 }
 import /site/src/desk/reading { Original, Picture, open_large }
-import /site/src/letters/mailbag { mailbag }
+import /site/src/letters/built_in { built_in_letters }
 import /site/src/results/report { Report }
 import /site/src/steps {
-  answer, board, dialog_button, friends_letters, friends_standings, idle_address, lines, link_to,
-  message, open_page, open_result, play, question, report_at, score, scoreboard, send, standings,
+  answer, board, dialog_button, figures, friends_letters, friends_standings, idle_address, lines,
+  link_to, message, open_page, open_result, play, question, report_at, scoreboard, send, standings,
   throw_away, verdict, wait_for_move, watch,
 }
 
@@ -52,13 +52,13 @@ test "a line's earlier moves become a saved game, whose finish is sent as a retr
   tab.click("Pause")
   tab.click(button)
   expect message(tab) == "You took over 2 moves from Cy’s result."
-  expect row(tab) == "2-3-4 8 | 1 5-6-7" and score(tab) == "Pieces 4 Moves 2 Par 3"
+  expect row(tab) == "2-3-4 8 | 1 5-6-7" and figures(tab) == "Pieces 4 Moves 2 Par 3"
   expect envelope(tab) == "Under way, in 4 pieces"
     and scoreboard_lines(tab) == ["Cy: 4 moves 0 hints"]
   expect message(tab) == "Everything is where you left it."
   tab.reload()
   tab.press("u")
-  expect message(tab) == words.tape_is_for_good and score(tab) == "Pieces 4 Moves 2 Par 3"
+  expect message(tab) == words.tape_is_for_good and figures(tab) == "Pieces 4 Moves 2 Par 3"
   play(tab, "Riffle 3, Cut 1")
   expect tab.texts(css("[aria-label='Your moves'] li")) == [
     "Cut after piece 1 1 taped",
@@ -91,7 +91,7 @@ test "a move that's in the air isn't taken over, and the next hint adds one" {
   tab.click("Pause")
   expect message(tab).starts_with("Bo’s move 4") and row(tab).contains("?")
   tab.click(button)
-  expect row(tab) == "4'-3'-2' 7'-6'-5' | 1' 8'" and score(tab) == "Pieces 4 Moves 3 Par 3"
+  expect row(tab) == "4'-3'-2' 7'-6'-5' | 1' 8'" and figures(tab) == "Pieces 4 Moves 3 Par 3"
   tab.click("Hint")
   play(tab, "Cut 3, Riffle 2")
   expect verdict(tab) == ["2 over par", "Mended in 5 moves, with 3 hints. Par is 3."]
@@ -102,9 +102,9 @@ test "a move that was taken over can be undone if it taped nothing" {
   tab = open_large(idle_address)
   watch(tab, dee(), 2)
   tab.click(button)
-  expect row(tab) == "6' 2 4 1 | 7 3 8 5" and score(tab) == "Pieces 8 Moves 1 Par 3"
+  expect row(tab) == "6' 2 4 1 | 7 3 8 5" and figures(tab) == "Pieces 8 Moves 1 Par 3"
   tab.click("Undo")
-  expect row(tab) == "6 | 2 4 1 7 3 8 5" and score(tab) == "Pieces 8 Moves 0 Par 3"
+  expect row(tab) == "6 | 2 4 1 7 3 8 5" and figures(tab) == "Pieces 8 Moves 0 Par 3"
 }
 
 test "one press replaces a game and its hint, when the row has all of that game's tape" {
@@ -114,7 +114,7 @@ test "one press replaces a game and its hint, when the row has all of that game'
   tab.click("Hint")
   watch(tab, cy(), 3)
   tab.click(button)
-  expect row(tab) == "2-3-4 8 | 1 5-6-7" and score(tab) == "Pieces 4 Moves 2 Par 3"
+  expect row(tab) == "2-3-4 8 | 1 5-6-7" and figures(tab) == "Pieces 4 Moves 2 Par 3"
   play(tab, "Riffle 3, Cut 1")
   expect verdict(tab) == ["1 over par", "Mended in 4 moves. Par is 3."]
 }
@@ -162,7 +162,7 @@ test "a line is taken over on a phone by the keyboard alone, and its name stays 
   expect tab.is_focused(button) and not tab.overflows_horizontally(css("html"))
   tab.press("enter")
   expect message(tab) == `You took over 4 moves from "><img src=x>’s result.`
-  expect tab.count(css("img")) == 0 and score(tab) == "Pieces 7 Moves 4 Par 8"
+  expect tab.count(css("img")) == 0 and figures(tab) == "Pieces 7 Moves 4 Par 8"
   expect row(tab, letter: jos_letter) == "4-5-6 8-9 3' | 1' 10-11-12 7' 2'"
   tab.press("h")
   expect message(tab).starts_with("Hint: ")
@@ -192,7 +192,7 @@ test "tape is only given up after a yes, and the replay waits for the answer" {
   answer(tab, "Take over")
   expect message(tab) == "You took over 1 move from Cy’s result."
   tab.reload()
-  expect score(tab) == "Pieces 7 Moves 1 Par 3"
+  expect figures(tab) == "Pieces 7 Moves 1 Par 3"
   play(tab, "Riffle 4, Riffle 3, Cut 1")
   expect report_at(send(tab, "Al")) == result_by("Al", four_moves, is_first_try: false)
 }
@@ -217,8 +217,8 @@ test "a move that's in the air in another tab doesn't peel the tape that was tak
   tab.click(button)
   wait(5s)
   tab.reload()
-  expect score(tab) == "Pieces 4 Moves 2 Par 3"
-  expect score(behind) == score(tab) and message(behind) == words.overtaken
+  expect figures(tab) == "Pieces 4 Moves 2 Par 3"
+  expect figures(behind) == figures(tab) and message(behind) == words.overtaken
 }
 
 test "a yes gives the row that was pressed for, as a retry, though another tab threw it all away" {
@@ -231,7 +231,7 @@ test "a yes gives the row that was pressed for, as a retry, though another tab t
   tab.click(button)
   throw_away(elsewhere, "Sam")
   answer(tab, "Take over")
-  expect score(tab) == "Pieces 7 Moves 1 Par 3"
+  expect figures(tab) == "Pieces 7 Moves 1 Par 3"
   play(tab, "Riffle 4, Riffle 3, Cut 1")
   expect report_at(send(tab, "Al"))
     == Report { ..result_by("Al", four_moves, is_first_try: false), letter }
@@ -244,27 +244,27 @@ test "going Back from the question is a no" {
   watch(tab, cy(), 2)
   tab.click(button)
   tab.back()
-  expect question(tab) == "" and score(tab) == "Pieces 5 Moves 1 Par 3"
+  expect question(tab) == "" and figures(tab) == "Pieces 5 Moves 1 Par 3"
 }
 
 test "taking over changes no line, no best finish and no other letter's game" {
   set_time_limit(120s)
-  other_letter = link_to(mailbag[1])
+  other_letter = link_to(built_in_letters[1])
   tab = open_page(other_letter)
   play(tab, "Riffle 4")
-  other_score = score(tab)
+  other_figures = figures(tab)
   tab.visit("/")
   play(tab, four_moves)
   open_result(tab, dee())
   watch(tab, bo(), 5)
   before = lines(tab)
   tab.click(button)
-  expect score(tab) == "Pieces 4 Moves 4 Par 3" and envelope(tab) == "Your best: 4 moves"
+  expect figures(tab) == "Pieces 4 Moves 4 Par 3" and envelope(tab) == "Your best: 4 moves"
   tab.back()
   tab.reload()
   expect lines(tab) == before and before[0] == "*You: 4 moves 0 hints"
   tab.visit(other_letter)
-  expect score(tab) == other_score and message(tab) == "Everything is where you left it."
+  expect figures(tab) == other_figures and message(tab) == "Everything is where you left it."
 }
 
 test "your own first try, taken over and finished by the same moves, is a retry" {
@@ -325,7 +325,7 @@ test "taking over puts the letter first in the mailbag" {
   second.click("Mailbag")
   expect friends_letters(second) == ["A letter from Max", "A letter from Jo"]
   first.click(button)
-  expect score(first) == "Pieces 10 Moves 2 Par 8"
+  expect figures(first) == "Pieces 10 Moves 2 Par 8"
   expect friends_letters(second) == ["A letter from Jo", "A letter from Max"]
   expect friends_standings(second)[0] == "Under way, in 10 pieces"
 }

@@ -1,5 +1,5 @@
 import test_tabs { css, wait }
-import /site/src/steps { answer, gap, message, open_page, play, question, score, start_over }
+import /site/src/steps { answer, figures, gap, message, open_page, play, question, start_over }
 
 with test_tabs
 
@@ -11,7 +11,7 @@ test "a move that taped nothing can be undone, and one that taped something can'
   play(tab, "Reverse left 2")
   tab.click("Scissors right")
   tab.click("Undo")
-  expect score(tab) == "Pieces 7 Moves 1 Par 3" and gap(tab) == 2
+  expect figures(tab) == "Pieces 7 Moves 1 Par 3" and gap(tab) == 2
   expect tab.is_disabled("Undo")
 }
 
@@ -30,9 +30,9 @@ test "starting over asks first" {
   play(tab, "Cut 1")
   tab.click("Start over")
   answer(tab, "Cancel")
-  expect score(tab) == "Pieces 7 Moves 1 Par 3"
+  expect figures(tab) == "Pieces 7 Moves 1 Par 3"
   start_over(tab)
-  expect score(tab) == "Pieces 8 Moves 0 Par 3" and gap(tab) == 4
+  expect figures(tab) == "Pieces 8 Moves 0 Par 3" and gap(tab) == 4
 }
 
 test "starting over drops a move that's still in the air" {
@@ -41,7 +41,7 @@ test "starting over drops a move that's still in the air" {
   tab.click("Cut")
   start_over(tab)
   wait(4s)
-  expect score(tab) == "Pieces 8 Moves 0 Par 3"
+  expect figures(tab) == "Pieces 8 Moves 0 Par 3"
 }
 
 test "going back while the page asks about starting over leaves the game as it was" {
@@ -53,7 +53,7 @@ test "going back while the page asks about starting over leaves the game as it w
   tab.back()
   expect question(tab) == ""
   tab.forward()
-  expect score(tab) == "Pieces 7 Moves 1 Par 3"
+  expect figures(tab) == "Pieces 7 Moves 1 Par 3"
 }
 
 test "undo does nothing while a move is in the air" {
@@ -61,7 +61,7 @@ test "undo does nothing while a move is in the air" {
   play(tab, "Reverse left 1")
   tab.click("Reverse left")
   tab.click("Undo")
-  expect score(tab) == "Pieces 8 Moves 1 Par 3"
+  expect figures(tab) == "Pieces 8 Moves 1 Par 3"
   wait(3s)
-  expect score(tab) == "Pieces 8 Moves 2 Par 3"
+  expect figures(tab) == "Pieces 8 Moves 2 Par 3"
 }

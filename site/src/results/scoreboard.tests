@@ -7,8 +7,9 @@ import /site/src/cases {
 import /site/src/letters/link
 import /site/src/saving/journal { Entry }
 import /site/src/steps {
-  answer, dialog_button, friends_letters, idle_address, lines, link_to_result, names, open_page,
-  open_result, play, question, remove, report_at, score, scoreboard, send, standings, start_over,
+  answer, dialog_button, figures, friends_letters, idle_address, lines, link_to_result, names,
+  open_page, open_result, play, question, remove, report_at, scoreboard, send, standings,
+  start_over,
 }
 import ./name { name_from }
 
@@ -27,7 +28,7 @@ test "a result that's sent from one browser is the one line of another's scorebo
   tab.reload()
   expect lines(tab) == ["Ann: 4 moves 1 hint"]
   tab.click("Go to your game")
-  expect score(tab) == "Pieces 8 Moves 0 Par 3"
+  expect figures(tab) == "Pieces 8 Moves 0 Par 3"
 }
 
 test "first tries come first, then fewer moves, fewer hints and whichever came first" {

@@ -5,8 +5,8 @@ import /site/src/art/sheet { sheet }
 import /site/src/desk/desk { Desk }
 import /site/src/desk/scene
 import /site/src/letters/letter { Letter }
+import /site/src/play/mended { Turns }
 import /site/src/play/replay { PauseButton, replay }
-import /site/src/play/result { Turns }
 import /site/src/play/takeover { TakeOverButton }
 import /site/src/play/words
 import /site/src/rules/row { Row }

@@ -4,8 +4,8 @@ import /site/src/cases {
 }
 import /site/src/desk/reading { Original, Picture, open_letter }
 import /site/src/steps {
-  answer, board, idle_address, lines, message, open_page, open_result, play, question, report_at,
-  score, send, start_over,
+  answer, board, figures, idle_address, lines, message, open_page, open_result, play, question,
+  report_at, send, start_over,
 }
 
 with test_tabs
@@ -54,7 +54,7 @@ test "a result is acted out with its tape after a yes, and your own game stays a
   tab.click("Go to your game")
   wait(3s)
   expect original.row_in(Picture(tab, board())) == "6-7 2-3-4 | 8 1 5"
-  expect score(tab) == "Pieces 5 Moves 1 Par 3"
+  expect figures(tab) == "Pieces 5 Moves 1 Par 3"
   play(tab, "Cut 3, Riffle 2")
   tab.back()
   expect lines(tab) == ["Cy: 4 moves 0 hints", "*You: 3 moves 1 hint retry"]

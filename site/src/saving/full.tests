@@ -3,13 +3,13 @@ import test_tabs { BrowserTab, css }
 import /site/src/cases {
   aunt_beas_letter, five_moves, four_moves, jos_link, par_moves, result_by, two_spins_then_par,
 }
+import /site/src/letters/built_in { built_in_letters }
 import /site/src/letters/letter { Letter }
-import /site/src/letters/mailbag { mailbag }
 import /site/src/places
 import /site/src/steps {
-  answer, friends_letters, idle_address, is_warning, letter_from, lines, link_to, link_to_result,
-  message, names, open_page, open_result, play, question, remove, report_at, score, scoreboard,
-  send, standings, start_over, storage_of, throw_away, verdict, watch,
+  answer, figures, friends_letters, idle_address, is_warning, letter_from, lines, link_to,
+  link_to_result, message, names, open_page, open_result, play, question, remove, report_at,
+  scoreboard, send, standings, start_over, storage_of, throw_away, verdict, watch,
 }
 
 with test_tabs
@@ -20,7 +20,7 @@ test "the game goes on when storage is damaged or full" {
   tab.reload()
   tab.set_storage_full(true)
   play(tab, "Riffle 4")
-  expect score(tab) == "Pieces 5 Moves 1 Par 3"
+  expect figures(tab) == "Pieces 5 Moves 1 Par 3"
 }
 
 test "a letter can be started over, and tried again, while storage is full" {
@@ -30,14 +30,14 @@ test "a letter can be started over, and tried again, while storage is full" {
   tab.set_storage_full(true)
   start_over(tab)
   play(tab, par_moves)
-  expect score(tab) == "Pieces 1 Moves 3 Par 3"
+  expect figures(tab) == "Pieces 1 Moves 3 Par 3"
   tab.click("Try again")
-  expect score(tab) == "Pieces 8 Moves 0 Par 3"
+  expect figures(tab) == "Pieces 8 Moves 0 Par 3"
 }
 
 test "a finish while storage is full warns once, and costs this tab none of its unsaved games" {
   set_time_limit(120s)
-  tab = open_page(link_to(mailbag[1]))
+  tab = open_page(link_to(built_in_letters[1]))
   tab.set_storage_full(true)
   play(tab, "Riffle 4")
   tab.click("Riffle the Shredded Letter")
@@ -86,7 +86,7 @@ test "a line can be taken over while storage is full, with the usual warning" {
   tab.set_storage_full(true)
   tab.click("Take over from here")
   answer(tab, "Take over")
-  expect score(tab) == "Pieces 7 Moves 1 Par 3" and is_warning(tab)
+  expect figures(tab) == "Pieces 7 Moves 1 Par 3" and is_warning(tab)
 }
 
 test "once there's room, the next move saves the whole game, though another tab has saved" {
@@ -169,7 +169,7 @@ fn kept_after(change: Change, is_full: Bool) -> List<Text> {
   play(tab, "Cut 3, Riffle 2")
   expect not is_warning(tab)
   other.reload()
-  envelopes = other.texts(css(".shelf li")).sorted()
+  envelopes = other.texts(css(".mailbag li")).sorted()
   other.visit(scoreboard)
   envelopes + lines(other)
 }
@@ -199,12 +199,12 @@ test "a finish that couldn't be saved becomes the best, beside the game that ano
   expect is_warning(first)
   first.set_storage_full(false)
   second = open_page()
-  expect score(second) == "Pieces 8 Moves 0 Par 3"
+  expect figures(second) == "Pieces 8 Moves 0 Par 3"
   play(second, "Cut 1")
   first.visit(jos_link)
   expect not is_warning(first)
   second.reload()
-  expect score(second) == "Pieces 7 Moves 1 Par 3"
+  expect figures(second) == "Pieces 7 Moves 1 Par 3"
   second.click("Mailbag")
   expect standings(second)[0] == "Your best: 3 moves"
   expect friends_letters(second) == ["A letter from Jo"]

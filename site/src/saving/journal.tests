@@ -1,7 +1,7 @@
 import /site/src/cases {
   aunt_beas_letter, five_moves, four_moves, moves_in, par_moves, result_by, signed_by,
 }
-import /site/src/letters/mailbag { mailbag }
+import /site/src/letters/built_in { built_in_letters }
 import /site/src/results/scorecard { Scorecard }
 import /site/src/rules/moves { Shuffle }
 import ./memory { Memory }
@@ -31,7 +31,7 @@ fn latest_notes(journal: Journal, count: Size) -> Text {
   Memory { journal }.latest_from_friends(count).map(letter => letter.note).join(" ")
 }
 
-test "every letter from a friend is kept, and they don't push out the mailbag's" {
+test "every letter from a friend is kept, and they don't push out the built-in ones" {
   var journal = Journal {}
   expect journal.record(played([spin]))
   for i in 1..=14 {
@@ -129,7 +129,7 @@ fn line_of(way: Str) -> Line {
 test "taking over gives the game that playing those moves would, and leaves all else alone" {
   way = each(par_moves, four_moves, five_moves)
   move_count = each(1..moves_in(way).size)
-  other = played([spin], letter: mailbag[1])
+  other = played([spin], letter: built_in_letters[1])
   var journal = Journal {}, mended = played([spin, spin] + moves_in(five_moves))
   mended.count_hint()
   expect journal.record(mended) and journal.record(other)
@@ -137,7 +137,8 @@ test "taking over gives the game that playing those moves would, and leaves all 
   taken = journal.game(aunt_beas_letter)
   expect taken.attempt == played(moves_in(way)[..move_count]).attempt
   expect taken.hint_count == 2 and not taken.is_hinted
-  expect journal.entry(aunt_beas_letter).fewest_moves == 7 and journal.game(mailbag[1]) == other
+  expect journal.entry(aunt_beas_letter).fewest_moves == 7
+    and journal.game(built_in_letters[1]) == other
 }
 
 // Riffle 4 tapes 2-3-4 and 6-7. Cut 1 tapes only 5-6, and the line's next move adds those.

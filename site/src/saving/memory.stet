@@ -1,7 +1,7 @@
 // All that the browser remembers about letters.
+import /site/src/letters/built_in { built_in_letters }
 import /site/src/letters/letter { Letter }
 import /site/src/letters/link
-import /site/src/letters/mailbag { mailbag }
 import /site/src/results/report { Report }
 import /site/src/results/scorecard { Scorecard }
 import ./journal { Journal }
@@ -90,7 +90,7 @@ pub fn Memory.latest_from_friends(self, count: Size) -> List<Letter> {
 
 fn friends_letter(code: Str) -> Letter? {
   letter = try link.decode(code)
-  if mailbag.has(letter) { none } else { letter }
+  if built_in_letters.has(letter) { none } else { letter }
 }
 
 // This tab had `seen` one memory in storage, and `held` is that with its unsaved changes. Storage
@@ -110,9 +110,10 @@ pub fn Memory.merged(seen: Memory, held: Memory, stored: Memory) -> Memory {
   }
 }
 
-// Every letter is listed as a friend's, apart from the mailbag's own.
+// Every letter is listed as a friend's, apart from the built-in ones.
 pub proof fn knows_friends_letters(letter: Letter) {
-  claim friends_letter(link.encode(letter)) == if mailbag.has(letter) { none } else { some(letter) }
+  claim friends_letter(link.encode(letter))
+    == if built_in_letters.has(letter) { none } else { some(letter) }
 
   link.comes_back(letter)
 }

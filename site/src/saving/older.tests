@@ -2,9 +2,9 @@
 import json
 import test_tabs { BrowserTab }
 import /site/src/cases { aunt_beas_letter, four_moves, moves_in, par_moves, result_by }
+import /site/src/letters/built_in { built_in_letters }
 import /site/src/letters/letter { Letter }
 import /site/src/letters/link
-import /site/src/letters/mailbag { mailbag }
 import /site/src/results/report { Report }
 import /site/src/steps {
   board, idle_address, lines, link_to, names, open_page, open_result, play, remove, report_at, send,
@@ -41,7 +41,7 @@ test "in a save from before results, a mended game is a retry and one that's und
   tab = open_page(idle_address)
   save_as_older_page(tab, [
     older_entry(aunt_beas_letter, par_moves, rest: `,"hint_count":1,"fewest_moves":3`),
-    older_entry(mailbag[2], "Riffle 8"),
+    older_entry(built_in_letters[2], "Riffle 8"),
   ])
   tab.click("Mend another letter")
   expect verdict(tab) == ["Right on par!", "Mended in 3 moves, with 1 hint. Par is 3."]
@@ -51,11 +51,11 @@ test "in a save from before results, a mended game is a retry and one that's und
   open_result(tab, result_by("Cy", four_moves))
   expect lines(tab) == ["Cy: 4 moves 0 hints", "*You: 3 moves 1 hint retry"]
 
-  tab.visit(link_to(mailbag[2]))
+  tab.visit(link_to(built_in_letters[2]))
   rest = "Reverse left 6, Riffle 4, Cut 3, Riffle 2"
   play(tab, rest)
   expect report_at(send(tab, "Al"))
-    == Report { ..result_by("Al", "Riffle 8, {rest}"), letter: mailbag[2] }
+    == Report { ..result_by("Al", "Riffle 8, {rest}"), letter: built_in_letters[2] }
 }
 
 test "a best finish from before results ends the first try, though its moves are gone" {

@@ -3,23 +3,23 @@ import test_tabs { css, wait }
 import /site/src/cases {
   aunt_beas_letter, five_moves, four_moves, jos_link, maxs_link, par_moves, result_by,
 }
+import /site/src/letters/built_in { built_in_letters }
 import /site/src/letters/letter { Letter }
-import /site/src/letters/mailbag { mailbag }
 import /site/src/steps {
-  friends_letters, friends_standings, idle_address, letter_from, link_to, message, names, open_page,
-  open_result, play, report_at, score, send, storage_of, throw_away,
+  figures, friends_letters, friends_standings, idle_address, letter_from, link_to, message, names,
+  open_page, open_result, play, report_at, send, storage_of, throw_away,
 }
 
 with test_tabs
 
 test "two tabs that play different letters at once both keep their games" {
   first = open_page()
-  second = open_page(link_to(mailbag[2]))
+  second = open_page(link_to(built_in_letters[2]))
   first.click("Riffle")
   play(second, "Reverse left 1")
   first.reload()
   second.reload()
-  expect score(first) == "Pieces 5 Moves 1 Par 3" and score(second).contains("Moves 1 ")
+  expect figures(first) == "Pieces 5 Moves 1 Par 3" and figures(second).contains("Moves 1 ")
 }
 
 test "a hint in a tab that has fallen behind doesn't replace the later game" {
@@ -29,7 +29,7 @@ test "a hint in a tab that has fallen behind doesn't replace the later game" {
   play(first, "Riffle 4")
   behind.click("Hint")
   first.reload()
-  expect score(first) == "Pieces 5 Moves 1 Par 3"
+  expect figures(first) == "Pieces 5 Moves 1 Par 3"
 }
 
 test "a move in a tab that has fallen behind doesn't peel off tape, and that tab catches up" {
@@ -39,10 +39,10 @@ test "a move in a tab that has fallen behind doesn't peel off tape, and that tab
   play(first, "Riffle 4")
   play(behind, "Cut 1")
   first.reload()
-  expect score(first) == "Pieces 5 Moves 1 Par 3"
-  expect score(behind) == score(first) and message(behind).contains("another tab")
+  expect figures(first) == "Pieces 5 Moves 1 Par 3"
+  expect figures(behind) == figures(first) and message(behind).contains("another tab")
   play(behind, "Cut 3, Riffle 2")
-  expect score(behind) == "Pieces 1 Moves 3 Par 3"
+  expect figures(behind) == "Pieces 1 Moves 3 Par 3"
 }
 
 test "Undo in a tab that has fallen behind doesn't shred a mended letter" {
@@ -53,8 +53,8 @@ test "Undo in a tab that has fallen behind doesn't shred a mended letter" {
   play(first, par_moves)
   behind.click("Undo")
   first.reload()
-  expect score(first) == "Pieces 1 Moves 5 Par 3"
-  expect score(behind) == score(first) and message(behind).contains("another tab")
+  expect figures(first) == "Pieces 1 Moves 5 Par 3"
+  expect figures(behind) == figures(first) and message(behind).contains("another tab")
 }
 
 test "Try again in a tab that has fallen behind doesn't wipe the next try unasked" {
@@ -66,8 +66,8 @@ test "Try again in a tab that has fallen behind doesn't wipe the next try unaske
   play(first, "Riffle 4")
   behind.click("Try again")
   first.reload()
-  expect score(first) == "Pieces 5 Moves 1 Par 3"
-  expect score(behind) == score(first) and message(behind).contains("another tab")
+  expect figures(first) == "Pieces 5 Moves 1 Par 3"
+  expect figures(behind) == figures(first) and message(behind).contains("another tab")
 }
 
 test "of two moves that are in the air at once, the first to land keeps its tape" {
@@ -80,7 +80,7 @@ test "of two moves that are in the air at once, the first to land keeps its tape
   wait(3s)
   second.show()
   wait(3s)
-  expect score(first) == "Pieces 5 Moves 1 Par 3" and score(second) == score(first)
+  expect figures(first) == "Pieces 5 Moves 1 Par 3" and figures(second) == figures(first)
 }
 
 test "a tab that slept through another's saves still can't replace them" {
@@ -91,7 +91,7 @@ test "a tab that slept through another's saves still can't replace them" {
   tab.click("Hint")
   tab.store(:local, "riffle.journal", elsewhere.stored(:local, "riffle.journal"), is_heard: false)
   play(tab, "Cut 1")
-  expect score(tab) == "Pieces 5 Moves 1 Par 3" and tab.count(css(".hinted")) == 0
+  expect figures(tab) == "Pieces 5 Moves 1 Par 3" and tab.count(css(".hinted")) == 0
 }
 
 test "a tab keeps its game when another throws the letter away" {
@@ -101,7 +101,7 @@ test "a tab keeps its game when another throws the letter away" {
   throw_away(open_page("/#mailbag"), "Sam")
   play(tab, "Cut 3")
   tab.reload()
-  expect score(tab) == "Pieces 4 Moves 2 Par 3"
+  expect figures(tab) == "Pieces 4 Moves 2 Par 3"
 }
 
 test "letters that two tabs open by turns are all kept" {
@@ -158,5 +158,5 @@ test "a tab that slept through another's saves opens a letter at its saved game"
   tab = open_page(idle_address)
   for key, text in storage_of(elsewhere) { tab.store(:local, key, text, is_heard: false) }
   tab.click("Mend another letter")
-  expect score(tab) == "Pieces 5 Moves 1 Par 3"
+  expect figures(tab) == "Pieces 5 Moves 1 Par 3"
 }

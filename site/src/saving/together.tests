@@ -5,8 +5,8 @@ import test_tabs { BrowserTab, css }
 import /site/src/cases {
   aunt_beas_letter, five_moves, four_moves, par_moves, result_by, two_spins_then_par,
 }
+import /site/src/letters/built_in
 import /site/src/letters/letter { Letter }
-import /site/src/letters/mailbag { mailbag }
 import /site/src/results/report { Report }
 import /site/src/steps {
   friends_letters, idle_address, letter_from, lines, open_page, open_result, play, remove,
@@ -60,7 +60,7 @@ fn kept_in(tab: BrowserTab) -> List<Text> {
   tab.reload()
   letters = friends_letters(tab)
   opened = letters[..min(3, letters.size)].sorted()
-  envelopes = tab.texts(css(".shelf li")).sorted()
+  envelopes = tab.texts(css(".mailbag li")).sorted()
   tab.visit(scoreboard)
   opened + envelopes + lines(tab)
 }

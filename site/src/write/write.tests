@@ -1,6 +1,6 @@
 import test_tabs { BrowserTab, css }
 import /site/src/steps {
-  alerts, answer, board, follow_hints, open_page, question, score, shown_link, storage_of,
+  alerts, answer, board, figures, follow_hints, open_page, question, shown_link, storage_of,
 }
 
 with test_tabs
@@ -20,10 +20,10 @@ test "a friend in another browser mends the note that was written" {
 
   friend = open_page("/#{link.cut('#').1 else ""}", browser: "friend")
   expect friend.texts(css("h1")) == ["A letter from Zoë"]
-  par = friend.texts(css(".score dd"))[2]
+  par = friend.texts(css(".figures dd"))[2]
   expect writer.has_text(css(".panel"), "It’s in 12 strips, and par is {par}.")
   follow_hints(friend)
-  expect score(friend) == "Pieces 1 Moves {par} Par {par}"
+  expect figures(friend) == "Pieces 1 Moves {par} Par {par}"
   expect friend.name_of(board()) == "The letter says: Tea at four? ☕ <b>Bring cake.</b>"
 }
 
@@ -69,7 +69,7 @@ test "a shredded note can be edited, but whoever is handed the device can't go b
   expect tab.value("Your note") == "Boo" and tab.is_checked("16 Tangled")
   tab.click("Shred it")
   tab.click("Mend it here")
-  expect tab.texts(css("h1")) == ["A letter for you"] and score(tab).starts_with("Pieces 16 ")
+  expect tab.texts(css("h1")) == ["A letter for you"] and figures(tab).starts_with("Pieces 16 ")
   tab.back()
   expect tab.value("Your note") == ""
 }

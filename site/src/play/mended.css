@@ -1,4 +1,4 @@
-.result {
+.mended {
   display: flex;
   flex-direction: column;
   gap: 1rem;

@@ -7,7 +7,7 @@ import /site/src/desk/desk { Desk }
 import /site/src/desk/scene
 import /site/src/frame { Frame }
 import /site/src/letters/letter { Letter }
-import /site/src/letters/mailbag { mailbag }
+import /site/src/letters/built_in as built_in_letters { built_in_letters }
 import /site/src/places
 import /site/src/play/words
 import /site/src/results/tally { Tally }
@@ -15,7 +15,7 @@ import /site/src/saving/saved
 
 const letters_at_a_time = 12
 
-pub view Shelf() {
+pub view Mailbag() {
   var shown_count: Size = letters_at_a_time
 
   // The one extra tells whether there are older ones.
@@ -28,10 +28,10 @@ pub view Shelf() {
   }
 
   <Frame>
-    <main class="shelf">
+    <main class="mailbag">
       <h1>"The mailbag"</h1>
       <ul aria-label="The mailbag">
-        for letter in mailbag key letter { <li><Envelope letter={letter}/></li> }
+        for letter in built_in_letters key letter { <li><Envelope letter={letter}/></li> }
       </ul>
       <h2>"From your friends"</h2>
       <p>

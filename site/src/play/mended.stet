@@ -1,7 +1,7 @@
 // Once the letter is whole, this sets the solver's moves beside the par solution.
 import icons { Icon }
+import /site/src/letters/built_in { built_in_letters }
 import /site/src/letters/letter { Letter }
-import /site/src/letters/mailbag { mailbag }
 import /site/src/places
 import /site/src/rules/attempt { Attempt }
 import ./replay { PauseButton, replay }
@@ -9,12 +9,12 @@ import ./send { SendResult }
 import ./session { session }
 import ./words
 
-pub view Result(letter: Letter, game: session, par_replay: replay) {
+pub view MendedPanel(letter: Letter, game: session, par_replay: replay) {
   var is_sending = false
 
   live move_count = game.attempt.turns.size
 
-  <section class="result" aria-label="Result">
+  <section class="mended" aria-label="Result">
     <div class="verdict">
       <h2 tabindex="-1" autofocus>{words.verdict(@move_count, game.puzzle.par())}</h2>
       <p>{words.summary(@move_count, game.puzzle.par(), game.hint_count)}</p>
@@ -34,10 +34,10 @@ pub view Result(letter: Letter, game: session, par_replay: replay) {
 }
 
 view Onward(letter: Letter) {
-  match mailbag.find(letter) {
-    some(i) if i + 1 < mailbag.size => <a
+  match built_in_letters.find(letter) {
+    some(i) if i + 1 < built_in_letters.size => <a
       class="button primary"
-      href={places.address_of(mailbag[i + 1])}
+      href={places.address_of(built_in_letters[i + 1])}
     >
       "Next letter"
     </a>
@@ -46,7 +46,7 @@ view Onward(letter: Letter) {
   }
 }
 
-pub view ResultTools(game: session, par_replay: replay) {
+pub view MendedTools(game: session, par_replay: replay) {
   // This goes when the replay ends, so it's kept away from where Try again will be.
   if par_replay.position is not none { <PauseButton showing={par_replay}/> }
   <button

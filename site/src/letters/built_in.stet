@@ -1,7 +1,8 @@
-// Letters that come with the page, for someone whose friends haven't written yet.
+// Letters that come with the page, for someone whose friends haven't written yet. The mailbag lists
+// them above those from friends.
 import ./letter { Letter }
 
-pub const mailbag: List<Letter> = [
+pub const built_in_letters: List<Letter> = [
   Letter {
     note: "The spare key is under the third flowerpot. The cat will tell you he hasn’t been fed. He has.",
     sender: "Aunt Bea",

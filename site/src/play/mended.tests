@@ -1,6 +1,6 @@
 import test_tabs { BrowserTab, css, wait }
 import /site/src/cases { par_moves }
-import /site/src/steps { board, message, open_page, play, score, start_over, verdict }
+import /site/src/steps { board, figures, message, open_page, play, start_over, verdict }
 
 with test_tabs
 
@@ -46,7 +46,7 @@ test "the par solution can be watched, stopped, and left for another try" {
   tab.click("Watch the par solution")
   tab.click("Try again")
   wait(5s)
-  expect score(tab) == "Pieces 8 Moves 0 Par 3" and message(tab).starts_with("Slide the scissors")
+  expect figures(tab) == "Pieces 8 Moves 0 Par 3" and message(tab).starts_with("Slide the scissors")
 }
 
 test "a par solution that's stopped while it's paused plays right through the next time" {

@@ -1,7 +1,7 @@
 import test_tabs { BrowserTab, css }
 import /site/src/cases { jos_code, jos_link, maxs_link, par_moves }
 import /site/src/steps {
-  answer, follow_hints, friends_letters, friends_standings, letter_from, open_page, play, score,
+  answer, figures, follow_hints, friends_letters, friends_standings, letter_from, open_page, play,
   standings, throw_away,
 }
 
@@ -66,7 +66,7 @@ test "older letters are shown 12 at a time, each with its game and its best fini
   expect friends_standings(tab).last() == "Under way, in 5 pieces"
 
   tab.click(css("[aria-label='From your friends'] li:last-child a"))
-  expect score(tab) == "Pieces 5 Moves 1 Par 3"
+  expect figures(tab) == "Pieces 5 Moves 1 Par 3"
   tab.click("Mailbag")
   expect friends_letters(tab) == counting_down(1, 1) + counting_down(25, 15)
 }

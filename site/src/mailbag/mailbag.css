@@ -1,4 +1,4 @@
-.shelf { display: grid; gap: 0.8rem; max-width: 72rem; margin-inline: auto; padding-block: 0.5rem 3rem }
+.mailbag { display: grid; gap: 0.8rem; max-width: 72rem; margin-inline: auto; padding-block: 0.5rem 3rem }
 
 h2 { margin-top: 1.5rem }
 p { margin: 0; color: var(--faded) }
