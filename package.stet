@@ -10,8 +10,8 @@ limits site
   // A game reaches storage only from the one var that holds it.
   only site/src/saving/saved may use storage.slot, storage.records, Storage
   only site/src/play/keeper may use site/src/saving/saved.record, site/src/saving/saved.record_hints, site/src/saving/saved.finish, site/src/saving/saved.try_again
-  only site/src/play/keeper, site/src/play/takeover may use site/src/saving/saved.start_over
-  only site/src/play/takeover may use site/src/saving/saved.take_over
+  only site/src/play/keeper, site/src/results/takeover may use site/src/saving/saved.start_over
+  only site/src/results/takeover may use site/src/saving/saved.take_over
   only site/src/results/scoreboard may use site/src/saving/saved.remove_result
 
 ui site/

@@ -6,9 +6,9 @@ import ./mailbag/mailbag { Mailbag }
 import ./places
 import ./play/game { Game }
 import ./play/play { Play }
-import ./play/takeover { TakeOverButton }
 import ./results/scoreboard { Arrival, Scoreboard }
 import ./results/scorecard { Scorecard }
+import ./results/takeover { TakeOverButton }
 import ./saving/journal { Journal }
 import ./saving/memory { Memory }
 import ./saving/receipts { Receipts }

@@ -6,11 +6,11 @@ import /site/src/art/sheet { sheet }
 import /site/src/desk/desk { Desk }
 import /site/src/desk/scene
 import /site/src/frame { Frame }
-import /site/src/letters/letter { Letter }
 import /site/src/letters/built_in as built_in_letters { built_in_letters }
+import /site/src/letters/letter { Letter }
 import /site/src/places
-import /site/src/play/words
 import /site/src/results/tally { Tally }
+import /site/src/rules/attempt { Attempt }
 import /site/src/saving/saved
 
 const letters_at_a_time = 12
@@ -88,8 +88,17 @@ view Envelope(letter: Letter, ...a) {
     <strong>{letter.title()}</strong>
     <small>"{letter.level.label}, {letter.level.strip_count} strips, par {@puzzle.par()}"</small>
     <span class="standing" class.mended={@entry.fewest_moves is not none}>
-      {words.standing(@attempt, @entry.fewest_moves)}
+      {standing(@attempt, @entry.fewest_moves)}
     </span>
   </a>
   <Tally class="stamp" letter={letter} puzzle={@puzzle}/>
+}
+
+fn standing(attempt: Attempt, fewest_moves: Int?) -> Text {
+  if fewest_moves is some(count) { return "Your best: {count.with_noun("move", "moves")}" }
+  if attempt.turns.is_empty() {
+    "Not started"
+  } else {
+    "Under way, in {attempt.row.pieces.size} pieces"
+  }
 }

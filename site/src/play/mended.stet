@@ -3,8 +3,8 @@ import icons { Icon }
 import /site/src/letters/built_in { built_in_letters }
 import /site/src/letters/letter { Letter }
 import /site/src/places
-import /site/src/rules/attempt { Attempt }
-import ./replay { PauseButton, replay }
+import /site/src/replay/replay { PauseButton, replay }
+import /site/src/replay/turns { Turns }
 import ./send { SendResult }
 import ./session { session }
 import ./words
@@ -72,18 +72,4 @@ pub view MendedTools(game: session, par_replay: replay) {
   >
     <Icon name={icons.rotate_ccw}/>"Try again"
   </button>
-}
-
-pub view Turns(title: Str, attempt: Attempt, current: Int? = none) {
-  <div>
-    <h3>{title}</h3>
-    <ol aria-label={title}>
-      for i, turn in attempt.turns key i {
-        <li aria-current={if current == i { "step" }}>
-          <span>"{turn.move.shuffle.label} " <small>"after piece {turn.move.gap}"</small></span>
-          if turn.join_count() > 0 { <span class="tape">"{turn.join_count()} taped"</span> }
-        </li>
-      }
-    </ol>
-  </div>
 }

@@ -3,12 +3,13 @@ import widgets/shortcuts
 import /site/src/desk/desk { Desk }
 import /site/src/frame { Frame }
 import /site/src/letters/letter { Letter }
+import /site/src/replay/captions
+import /site/src/replay/replay { replay }
 import /site/src/results/tally { Tally }
 import ./board { Board }
 import ./cards { MoveCards }
 import ./keys
 import ./mended { MendedPanel, MendedTools }
-import ./replay { replay }
 import ./session { session }
 import ./tools { Tools }
 import ./words
@@ -19,7 +20,7 @@ pub view Play(letter: Letter) {
   live game = session(letter)
   live par_replay = replay()
   live message = match @par_replay.position {
-    some(position) => words.replaying("Par", @game.puzzle.solution, position)
+    some(position) => captions.replaying("Par", @game.puzzle.solution, position)
     none => @game.message
   }
 

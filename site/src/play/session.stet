@@ -7,12 +7,12 @@ import /site/src/desk/layout
 import /site/src/desk/motion
 import /site/src/desk/scene
 import /site/src/letters/letter { Letter }
+import /site/src/results/takeover
 import /site/src/rules/attempt { Turn }
 import /site/src/rules/guide { Guide }
 import /site/src/rules/moves { Move, Shuffle }
 import /site/src/saving/saved
 import ./keeper { Outcome, keeper }
-import ./takeover
 import ./words
 
 pub helper session(letter: Letter) {

@@ -1,6 +1,6 @@
-// What the page says about the game.
+// What a letter's own screen says about the game.
+import /site/src/replay/captions { whole_again }
 import /site/src/results/finish { Finish }
-import /site/src/results/scorecard { Line, Player }
 import /site/src/rules/attempt { Attempt, Turn }
 import /site/src/rules/moves { Move, Shuffle }
 import /site/src/rules/piece { Piece }
@@ -9,16 +9,10 @@ import /site/src/rules/row { Row }
 pub const opening =
   "Slide the scissors to a gap, then choose a move that brings neighbors together."
 
-pub const whole_again = "The letter is whole again."
 pub const undone = "That move is taken back."
 pub const tape_is_for_good = "Tape is for good, so a move that taped something can’t be undone."
 pub const overtaken = "This letter had more tape in another tab, so here is that game instead."
 pub const starting_over = "You’ll get a fresh copy of the letter, shredded the same way."
-
-pub const giving_up =
-  "Your own game has tape that this row hasn’t. If you take over, that game and its tape are gone."
-
-pub const spoiler = "Watching gives the letter away, and ends your first try."
 
 pub table explanation(shuffle: Shuffle) -> Str {
   :riffle        => "Interleave the two parts"
@@ -72,36 +66,6 @@ pub fn sending(finish: Finish) -> Text {
   moves = finish.moves.size.with_noun("move", "moves")
   hints = finish.hint_count.with_noun("hint", "hints")
   "{moves} and {hints}, on {if finish.is_first_try { "a first try" } else { "a retry" }}."
-}
-
-pub fn replaying(owner: Str, solution: Attempt, position: Int) -> Text {
-  move = solution.turns[position].move
-  "{owner} move {position + 1} of {solution.turns.size}: {move.shuffle.label} after piece {move.gap}."
-}
-
-pub fn whose(player: Player) -> Text {
-  match player {
-    :you => "Your"
-    :friend(name) => "{name}’s"
-  }
-}
-
-pub fn watching(line: Line, position: Int?) -> Text {
-  replaying(whose(line.score.player), line.attempt, position else return whole_again)
-}
-
-pub fn taken_over(player: Player, move_count: Int) -> Text {
-  owner = if player == :you { "your own" } else { whose(player) }
-  "You took over {move_count.with_noun("move", "moves")} from {owner} result."
-}
-
-pub fn standing(attempt: Attempt, fewest_moves: Int?) -> Text {
-  if fewest_moves is some(count) { return "Your best: {count.with_noun("move", "moves")}" }
-  if attempt.turns.is_empty() {
-    "Not started"
-  } else {
-    "Under way, in {attempt.row.pieces.size} pieces"
-  }
 }
 
 expect verdict(3, 5) == "2 under par!"

@@ -1,7 +1,7 @@
 // The scoreboard's table.
 import icons { Icon }
-import /site/src/play/words
 import ./scorecard { Line, Player }
+import ./words
 
 pub view Ranking(lines: List<Line>, watched: Player?, on.watch: Line, on.remove: Text) {
   <section class="ranking" aria-label="Scoreboard" tabindex="-1">

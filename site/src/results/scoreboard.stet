@@ -4,13 +4,13 @@ import widgets/dialog
 import /site/src/frame { Frame }
 import /site/src/letters/letter { Letter }
 import /site/src/places
-import /site/src/play/replay { replay }
-import /site/src/play/words
+import /site/src/replay/replay { replay }
 import /site/src/saving/saved
 import ./ranking { Ranking }
 import ./report { CheckedReport }
 import ./scorecard { Line, Score }
 import ./stage { Stage }
+import ./words
 
 // The address is replaced, or a reload would bring the result back after it had been removed.
 pub view Arrival(checked: CheckedReport) {

@@ -5,12 +5,12 @@ import /site/src/art/sheet { sheet }
 import /site/src/desk/desk { Desk }
 import /site/src/desk/scene
 import /site/src/letters/letter { Letter }
-import /site/src/play/mended { Turns }
-import /site/src/play/replay { PauseButton, replay }
-import /site/src/play/takeover { TakeOverButton }
-import /site/src/play/words
+import /site/src/replay/replay { PauseButton, replay }
+import /site/src/replay/turns { Turns }
 import /site/src/rules/row { Row }
 import ./scorecard { Line }
+import ./takeover { TakeOverButton }
+import ./words
 
 // It shows neither the note nor any move unless a line is being watched.
 pub view Stage(letter: Letter, dealt: Row, watched: Line?, showing: replay, on.stop, ...section) {

@@ -4,9 +4,9 @@ import router
 import widgets/dialog
 import /site/src/letters/letter { Letter }
 import /site/src/places
-import /site/src/results/scorecard { Line }
+import /site/src/replay/replay { replay }
 import /site/src/saving/saved
-import ./replay { replay }
+import ./scorecard { Line }
 import ./words
 
 // What the game's screen says as it opens. It isn't saved, so it's only said once.

@@ -1,3 +1,4 @@
+// Both the par solution and a line of the scoreboard are watched in this way.
 import icons { Icon }
 import /site/src/desk/animator { animator }
 import /site/src/desk/scene { Scene }

@@ -5,12 +5,13 @@ import /site/src/cases {
 }
 import /site/src/desk/reading { Original, Picture, open_large }
 import /site/src/letters/built_in { built_in_letters }
-import /site/src/results/report { Report }
+import /site/src/play/words as play_words
 import /site/src/steps {
   answer, board, dialog_button, figures, friends_letters, friends_standings, idle_address, lines,
   link_to, message, open_page, open_result, play, question, report_at, scoreboard, send, standings,
   throw_away, verdict, wait_for_move, watch,
 }
+import ./report { Report }
 
 with test_tabs
 
@@ -58,7 +59,7 @@ test "a line's earlier moves become a saved game, whose finish is sent as a retr
   expect message(tab) == "Everything is where you left it."
   tab.reload()
   tab.press("u")
-  expect message(tab) == words.tape_is_for_good and figures(tab) == "Pieces 4 Moves 2 Par 3"
+  expect message(tab) == play_words.tape_is_for_good and figures(tab) == "Pieces 4 Moves 2 Par 3"
   play(tab, "Riffle 3, Cut 1")
   expect tab.texts(css("[aria-label='Your moves'] li")) == [
     "Cut after piece 1 1 taped",
@@ -218,7 +219,7 @@ test "a move that's in the air in another tab doesn't peel the tape that was tak
   wait(5s)
   tab.reload()
   expect figures(tab) == "Pieces 4 Moves 2 Par 3"
-  expect figures(behind) == figures(tab) and message(behind) == words.overtaken
+  expect figures(behind) == figures(tab) and message(behind) == play_words.overtaken
 }
 
 test "a yes gives the row that was pressed for, as a retry, though another tab threw it all away" {
