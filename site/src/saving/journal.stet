@@ -103,9 +103,11 @@ pub fn Journal.record(edit self, game: Game) -> Bool {
   true
 }
 
-// A tab may have fallen behind another, and a hint there mustn't replace the other's game.
-pub fn Journal.record_hints(edit self, game: Game) {
+// A tab may have fallen behind another, and a hint there mustn't replace the other's game. Gives
+// whether the hints were recorded.
+pub fn Journal.record_hints(edit self, game: Game) -> Bool {
   spec is_up_to_date = old @entry(game.letter).moves == game.attempt.moves()
+  claim result == is_up_to_date
   claim @entry(game.letter).moves == old @entry(game.letter).moves
   claim if is_up_to_date {
     @entry(game.letter).hint_count == game.hint_count
@@ -114,7 +116,7 @@ pub fn Journal.record_hints(edit self, game: Game) {
     self == old self
   }
 
-  if @entry(game.letter).moves == game.attempt.moves() { _ = @record(game) }
+  @entry(game.letter).moves == game.attempt.moves() and @record(game)
 }
 
 fn Entry.updated(self, game: Game) -> Entry {
@@ -154,8 +156,10 @@ pub fn Journal.start_over(edit self, letter: Letter) {
   }
 }
 
-// This needs no yes, so it's the saved game that has to be mended, and not just one tab's.
-pub fn Journal.try_again(edit self, letter: Letter) {
+// This needs no yes, so it's the saved game that has to be mended, and not just one tab's. Gives
+// whether a new try begins, which it also does if another tab has already cleared the moves away.
+pub fn Journal.try_again(edit self, letter: Letter) -> Bool {
+  claim result == @entry(letter).moves.is_empty()
   claim if (old self).game(letter) returns before {
     if before.attempt.row.is_whole() {
       @is_started_over(letter, old self)
@@ -164,7 +168,9 @@ pub fn Journal.try_again(edit self, letter: Letter) {
     }
   }
 
-  if @game(letter).attempt.row.is_whole() { @start_over(letter) }
+  if not @game(letter).attempt.row.is_whole() { return @entry(letter).moves.is_empty() }
+  @start_over(letter)
+  true
 }
 
 // Gives false if that would cost the saved game tape, unless it's mended and so needs no yes.
@@ -196,7 +202,7 @@ pub fn Journal.take_over(edit self, letter: Letter, line: Line, move_count: Int)
   claim if result { @entries == [@entry(letter)] + others }
 
   game = Game.taken_over(letter, line, move_count)
-  @try_again(letter)
+  _ = @try_again(letter)
 
   // A mended game has made way for the dealt row, which has no tape to lose.
   prove if (old self).game(letter) returns before and before.attempt.row.is_whole() {

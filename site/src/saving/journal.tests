@@ -28,7 +28,7 @@ test "the best finish is kept through a worse one and an unfinished one" {
 }
 
 fn latest_notes(journal: Journal, count: Size) -> Text {
-  Memory { journal }.latest_from_friends(count).map(letter => letter.note).join(" ")
+  Memory(journal: journal).latest_from_friends(count).map(letter => letter.note).join(" ")
 }
 
 test "every letter from a friend is kept, and they don't push out the built-in ones" {
@@ -100,7 +100,7 @@ test "a hint is counted once for each stay at a row, whenever the page is reload
     match step {
       :ask => {
         game.count_hint()
-        journal.record_hints(game)
+        expect journal.record_hints(game)
         hinted_stays.add(stay)
       }
       :play(shuffle, gap) => if game.play(Move { shuffle, gap: gap % 8 }) {

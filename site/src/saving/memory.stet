@@ -1,17 +1,28 @@
-// All that the browser remembers about letters.
+// All that the browser remembers about letters, and the rule for each change to it. The mailbag's
+// order and a letter's scorecard each draw on two of its parts, so they're read from here too.
 import /site/src/letters/built_in { built_in_letters }
 import /site/src/letters/letter { Letter }
 import /site/src/letters/link
+import /site/src/play/game { Game }
 import /site/src/results/report { Report }
-import /site/src/results/scorecard { Scorecard }
+import /site/src/results/scorecard { Line, Scorecard }
+import /site/src/rules/puzzle { Puzzle }
 import ./journal { Journal }
 import ./receipts { Receipts }
 import ./scorebook { Scorebook }
 
-pub data Memory {
-  journal: Journal = Journal(),
-  scores: Scorebook = Scorebook(),
-  receipts: Receipts = Receipts(),
+pub type Memory {
+  pub readonly journal: Journal,
+  pub readonly scores: Scorebook,
+  pub readonly receipts: Receipts,
+}
+
+pub fn Memory.new(
+  take journal: Journal = Journal(),
+  take scores: Scorebook = Scorebook(),
+  take receipts: Receipts = Receipts(),
+) -> Memory {
+  Memory { journal, scores, receipts }
 }
 
 // The letter that was opened or played last comes first. Those that were saved before there were
@@ -20,9 +31,12 @@ fn Memory.codes(self) -> List<Text> {
   @receipts.letter_codes() + @journal.codes().filter(code => not @receipts.has_letter(code))
 }
 
-fn Memory.card(self, letter: Letter) -> Scorecard {
+pub fn Memory.card(self, letter: Letter) -> Scorecard {
   @receipts.entered_on(@scores.card(letter), letter)
 }
+
+// This has every scorecard, and stays the same when a move is played.
+pub fn Memory.without_games(self) -> Memory { Memory(scores: @scores, receipts: @receipts) }
 
 // Puts the letter first, as opening it does.
 pub fn Memory.bring_forward(edit self, letter: Letter) {
@@ -62,8 +76,61 @@ spec fn Memory.only_adds_receipts_to(self, earlier: Memory) -> Bool {
     and every receipt, _ in earlier.receipts.turns { @receipts.turns.has(receipt) }
 }
 
+// Gives false if the saved game has tape that this one lacks.
+pub fn Memory.record(edit self, game: Game) -> Bool {
+  if not @journal.record(game) { return false }
+  @bring_forward(game.letter)
+  true
+}
+
+pub fn Memory.record_hints(edit self, game: Game) {
+  if @journal.record_hints(game) { @bring_forward(game.letter) }
+}
+
+// Gives whether it was a first try.
+pub fn Memory.finish(edit self, game: Game) -> Bool {
+  @change_your_line(game.letter, card => card.finish(game.attempt.moves(), game.hint_count))
+}
+
+pub fn Memory.start_over(edit self, letter: Letter) {
+  @journal.start_over(letter)
+  @scores.card_to_change(letter).start_over()
+}
+
+pub fn Memory.try_again(edit self, letter: Letter) {
+  if @journal.try_again(letter) { @scores.card_to_change(letter).start_over() }
+}
+
+// Gives false, and leaves the saved game alone, if that's under way and would lose tape.
+pub fn Memory.take_over(edit self, letter: Letter, line: Line, move_count: Int) -> Bool {
+  if not @journal.take_over(letter, line, move_count) { return false }
+  @scores.card_to_change(letter).start_over()
+  @bring_forward(letter)
+  true
+}
+
+pub fn Memory.give_away(edit self, letter: Letter) { @scores.card_to_change(letter).give_away() }
+
+pub fn Memory.remove_result(edit self, letter: Letter, name: Str) {
+  @scores.card_to_change(letter).remove(name)
+  @receipts.remove_result(letter, name)
+}
+
+pub fn Memory.forget(edit self, letter: Letter) {
+  @scores.forget(letter)
+  @journal.forget(letter)
+  @receipts.forget(letter)
+}
+
+pub fn Memory.catch_up(edit self, letter: Letter, puzzle: Puzzle) {
+  entry = @journal.entry(letter)
+  if entry.fewest_moves is none { return }
+  attempt = puzzle.resumed(entry.moves)
+  @change_your_line(letter, card => card.catch_up(attempt, entry.hint_count))
+}
+
 // A new line of your own takes its turn after the results that have come so far.
-pub fn Memory.change_your_line<R: Owned>(
+fn Memory.change_your_line<R: Owned>(
   edit self,
   letter: Letter,
   change: pure fn(edit Scorecard) -> R,

@@ -1,4 +1,4 @@
-import /site/src/cases { four_moves, other_par_moves, par_moves, result_by, signed_by }
+import /site/src/cases { four_moves, moves_in, other_par_moves, par_moves, result_by, signed_by }
 import /site/src/results/name { Name }
 import ./receipts { Receipt }
 
@@ -40,7 +40,7 @@ test "receipts give the mailbag and the scoreboards that a plain list and scoreb
   steps: List<Step>,
 ) {
   set_time_limit(120s)
-  var memory = Memory {}, letters = List<Letter>(), scores = Scorebook()
+  var memory = Memory(), letters = List<Letter>(), scores = Scorebook()
   for step in steps {
     match step {
       :open(writer) => {
@@ -54,17 +54,16 @@ test "receipts give the mailbag and the scoreboards that a plain list and scoreb
         scores.card_to_change(sent.letter).receive(sent.name, sent.finish)
       }
       :finish(writer, way) => {
-        moves = cases.moves_in(moves_of(way))
-        expect memory.change_your_line(letter_by(writer), card => card.finish(moves, 0))
+        moves = moves_in(moves_of(way))
+        expect memory.finish(Game.resumed(letter_by(writer), moves, 0, false))
           == scores.card_to_change(letter_by(writer)).finish(moves, 0)
       }
       :remove(writer, friend) => {
-        memory.receipts.remove_result(letter_by(writer), name_of(friend))
+        memory.remove_result(letter_by(writer), name_of(friend))
         scores.card_to_change(letter_by(writer)).remove(name_of(friend))
       }
       :throw_away(writer) => {
-        memory.receipts.forget(letter_by(writer))
-        memory.scores.forget(letter_by(writer))
+        memory.forget(letter_by(writer))
         letters.retain(other => other != letter_by(writer))
         scores.forget(letter_by(writer))
       }

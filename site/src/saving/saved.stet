@@ -24,8 +24,8 @@ live sound_slot = storage.slot("riffle.sound", false)
 live draft_slot = storage.slot<Draft?>("riffle.draft", none, area: :session)
 
 // What storage had when it was last read, and the same with any changes that couldn't be saved.
-var stored = read()
-var held = @stored
+var seen = read()
+var held = @seen
 
 var is_warning_dismissed = false
 
@@ -40,9 +40,11 @@ var other_visits = open_channel()
 live other_tabs = storage.watch("riffle.", on.outside_change: refresh())
 
 pub live journal = @held.journal
-live scores = @held.scores
-live receipts = @held.receipts
-pub live shows_warning = @held != @stored and not @is_warning_dismissed
+
+// A long result is slow to read and play through, so a move mustn't have that done again.
+live results = @held.without_games()
+
+pub live shows_warning = @held != @seen and not @is_warning_dismissed
 pub live name = @name_slot.value
 pub live shows_numbers = @numbers_slot.value
 pub live plays_sound = @sound_slot.value
@@ -63,7 +65,7 @@ task catch_up_on_waking {
   }
 }
 
-pub fn card(letter: Letter) -> Scorecard { @receipts.entered_on(@scores.card(letter), letter) }
+pub fn card(letter: Letter) -> Scorecard { @results.card(letter) }
 
 pub fn latest_from_friends(count: Size) -> List<Letter> { @held.latest_from_friends(count) }
 
@@ -107,73 +109,35 @@ pub fn open(letter: Letter) {
   change(it => it.bring_forward(letter))
 }
 
-pub fn record(game: Game) -> Bool {
-  change(it => {
-    if not it.journal.record(game) { return false }
-    it.bring_forward(game.letter)
-    true
-  })
-}
+pub fn record(game: Game) -> Bool { change(it => it.record(game)) }
 
-pub fn record_hints(game: Game) {
-  change(it => {
-    it.journal.record_hints(game)
-    if it.journal.entry(game.letter).moves == game.attempt.moves() { it.bring_forward(game.letter) }
-  })
-}
+pub fn record_hints(game: Game) { change(it => it.record_hints(game)) }
 
-// Gives whether it was a first try. Call it before the mended game is recorded, or that would count
-// as an earlier finish.
+// Call this before the mended game is recorded, or that would count as an earlier finish.
 pub fn finish(game: Game) -> Bool {
   @is_warning_dismissed = false
   catch_up(game.letter, game.puzzle)
-  change(
-    it => it.change_your_line(
-      game.letter,
-      card => card.finish(game.attempt.moves(), game.hint_count),
-    )
-  )
+  change(it => it.finish(game))
 }
 
 pub fn start_over(game: Game) {
   catch_up(game.letter, game.puzzle)
-  change(it => {
-    it.journal.start_over(game.letter)
-    it.scores.card_to_change(game.letter).start_over()
-  })
+  change(it => it.start_over(game.letter))
 }
 
 pub fn try_again(game: Game) {
   catch_up(game.letter, game.puzzle)
-  change(it => {
-    it.journal.try_again(game.letter)
-    if it.journal.entry(game.letter).moves.is_empty() {
-      it.scores.card_to_change(game.letter).start_over()
-    }
-  })
+  change(it => it.try_again(game.letter))
 }
 
-// Gives false, and leaves the saved game alone, if that's under way and would lose tape.
 pub fn take_over(letter: Letter, line: Line, move_count: Int) -> Bool {
   catch_up(letter, letter.shred())
-  change(it => {
-    if not it.journal.take_over(letter, line, move_count) { return false }
-    it.scores.card_to_change(letter).start_over()
-    it.bring_forward(letter)
-    true
-  })
+  change(it => it.take_over(letter, line, move_count))
 }
 
 // A page from before there were results saved its finishes only in the journal, and one may still
 // be open in another tab.
-pub fn catch_up(letter: Letter, puzzle: Puzzle) {
-  change(it => {
-    entry = it.journal.entry(letter)
-    if entry.fewest_moves is none { return }
-    attempt = puzzle.resumed(entry.moves)
-    it.change_your_line(letter, card => card.catch_up(attempt, entry.hint_count))
-  })
-}
+pub fn catch_up(letter: Letter, puzzle: Puzzle) { change(it => it.catch_up(letter, puzzle)) }
 
 pub fn receive(checked: CheckedReport) {
   @is_warning_dismissed = false
@@ -181,61 +145,50 @@ pub fn receive(checked: CheckedReport) {
   change(it => it.receive(checked.report))
 }
 
-pub fn give_away(letter: Letter) { change(it => it.scores.card_to_change(letter).give_away()) }
+pub fn give_away(letter: Letter) { change(it => it.give_away(letter)) }
 
-pub fn remove_result(letter: Letter, name: Str) {
-  change(it => {
-    it.scores.card_to_change(letter).remove(name)
-    it.receipts.remove_result(letter, name)
-  })
-}
+pub fn remove_result(letter: Letter, name: Str) { change(it => it.remove_result(letter, name)) }
 
-pub fn forget(letter: Letter) {
-  change(it => {
-    it.scores.forget(letter)
-    it.journal.forget(letter)
-    it.receipts.forget(letter)
-  })
-}
+pub fn forget(letter: Letter) { change(it => it.forget(letter)) }
 
 // Changes the newest of what's stored, and saves that with any earlier changes that weren't saved.
 fn change<R: Owned>(make_change: pure fn(edit Memory) -> R) -> R {
   refresh()
-  if @held == @stored { @is_warning_dismissed = false }
+  if @held == @seen { @is_warning_dismissed = false }
   answer = make_change(edit @held)
-  if @held != @stored { save() }
+  if @held != @seen { save() }
   answer
 }
 
 fn save() {
-  for receipt, _ in @stored.receipts.turns {
+  for receipt, _ in @seen.receipts.turns {
     if not @held.receipts.turns.has(receipt) { _ = Storage.set(:local, receipt.key(), none) }
   }
 
   // A finish that another tab found only in the journal would be taken for a retry.
-  if @held.scores != @stored.scores { @scores_slot.set(@held.scores) }
-  if @held.journal != @stored.journal { @journal_slot.set(@held.journal) }
+  if @held.scores != @seen.scores { @scores_slot.set(@held.scores) }
+  if @held.journal != @seen.journal { @journal_slot.set(@held.journal) }
   for receipt, turn in @held.receipts.turns {
-    if @stored.receipts.turns.get(receipt) != turn {
+    if @seen.receipts.turns.get(receipt) != turn {
       _ = Storage.set(:local, receipt.key(), "{turn}")
     }
   }
 
   // Whatever wasn't saved is what still differs.
-  @stored = read()
+  @seen = read()
 }
 
 fn refresh() {
   @journal_slot.read_again()
   @scores_slot.read_again()
-  latest = read()
-  @held = Memory.merged(@stored, @held, latest)
-  @stored = latest
+  stored = read()
+  @held = Memory.merged(@seen, @held, stored)
+  @seen = stored
 }
 
 // Once a slot has failed to save a value, it gives that value and not what's stored.
 fn read() -> Memory {
-  Memory {
+  Memory(
     journal: if @journal_slot.has_failed {
       stored_at(:local, "riffle.journal", Journal())
     } else {
@@ -247,7 +200,7 @@ fn read() -> Memory {
       @scores_slot.value
     },
     receipts: stored_receipts(),
-  }
+  )
 }
 
 fn stored_receipts() -> Receipts {
