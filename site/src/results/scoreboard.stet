@@ -33,7 +33,7 @@ pub view Scoreboard(letter: Letter) {
     none
   }
 
-  task arrive { saved.catch_up(letter, @puzzle) }
+  task arrive { saved.open_scoreboard(letter, @puzzle) }
 
   // The line may be removed or bettered while it's being watched, here or in another tab.
   task drop_if_gone {

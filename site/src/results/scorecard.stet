@@ -78,9 +78,9 @@ pub fn Scorecard.finish(edit self, moves: [Move], hint_count: Int) -> Bool {
   is_first_try
 }
 
-// The letter has been mended before, and this is its saved game. If that's mended and isn't known
-// here, it's from before there were results, and counts as a retry.
-pub fn Scorecard.catch_up(edit self, attempt: Attempt, hint_count: Int) {
+// This is only for saving/older.stet. The letter has been mended before, and this is its saved
+// game. If that's mended and isn't known here, it counts as a retry.
+pub fn Scorecard.adopt_older_finish(edit self, attempt: Attempt, hint_count: Int) {
   claim @is_revealed and not @is_on_first_try()
   claim if attempt.row.is_whole() {
     is_entered(your_score(attempt.moves(), hint_count, false), old @scores, @scores)

@@ -1,5 +1,5 @@
-// What this browser remembers about each letter. It keeps moves and not rows, so a saved game is
-// restored by playing it again, and can't break the rules.
+// The saved game and the best finish of each letter that has been played. It keeps moves and not
+// rows, so a saved game is restored by playing it again, and can't break the rules.
 import json { Json }
 import /site/src/letters/letter { Letter }
 import /site/src/letters/link
@@ -17,7 +17,7 @@ pub data Entry {
 
 Entry is Json { omits_defaults = true }
 
-// The letter that was played last comes first.
+// The letter that was played last comes first, but the mailbag's order comes from Memory.
 pub type Journal { entries: List<Entry> = [] }
   // No letter leaves unless it's thrown away, however many arrive.
   claim every method except [forget] { @keeps_letters_of(old self) }

@@ -11,6 +11,8 @@ import ./journal { Journal }
 import ./receipts { Receipts }
 import ./scorebook { Scorebook }
 
+part older
+
 pub type Memory {
   pub readonly journal: Journal,
   pub readonly scores: Scorebook,
@@ -25,18 +27,12 @@ pub fn Memory.new(
   Memory { journal, scores, receipts }
 }
 
-// The letter that was opened or played last comes first. Those that were saved before there were
-// receipts may be only in the journal.
-fn Memory.codes(self) -> List<Text> {
-  @receipts.letter_codes() + @journal.codes().filter(code => not @receipts.has_letter(code))
-}
+// The letter that was opened or played last comes first.
+fn Memory.codes(self) -> List<Text> { @receipts.letter_codes() + @older_codes() }
 
 pub fn Memory.card(self, letter: Letter) -> Scorecard {
-  @receipts.entered_on(@scores.card(letter), letter)
+  @receipts.entered_on(@scores.partial_card(letter), letter)
 }
-
-// This has every scorecard, and stays the same when a move is played.
-pub fn Memory.without_games(self) -> Memory { Memory(scores: @scores, receipts: @receipts) }
 
 // Puts the letter first, as opening it does.
 pub fn Memory.bring_forward(edit self, letter: Letter) {
@@ -112,7 +108,7 @@ pub fn Memory.take_over(edit self, letter: Letter, line: Line, move_count: Int) 
 pub fn Memory.give_away(edit self, letter: Letter) { @scores.card_to_change(letter).give_away() }
 
 pub fn Memory.remove_result(edit self, letter: Letter, name: Str) {
-  @scores.card_to_change(letter).remove(name)
+  @remove_older_result(letter, name)
   @receipts.remove_result(letter, name)
 }
 
@@ -122,22 +118,15 @@ pub fn Memory.forget(edit self, letter: Letter) {
   @receipts.forget(letter)
 }
 
-pub fn Memory.catch_up(edit self, letter: Letter, puzzle: Puzzle) {
-  entry = @journal.entry(letter)
-  if entry.fewest_moves is none { return }
-  attempt = puzzle.resumed(entry.moves)
-  @change_your_line(letter, card => card.catch_up(attempt, entry.hint_count))
-}
-
 // A new line of your own takes its turn after the results that have come so far.
 fn Memory.change_your_line<R: Owned>(
   edit self,
   letter: Letter,
   change: pure fn(edit Scorecard) -> R,
 ) -> R {
-  before = @scores.card(letter).scores
+  before = @scores.partial_card(letter).scores
   answer = change(edit @scores.card_to_change(letter))
-  if @scores.card(letter).scores != before { @receipts.add(letter, :your_finish) }
+  if @scores.partial_card(letter).scores != before { @receipts.add(letter, :your_finish) }
   answer
 }
 

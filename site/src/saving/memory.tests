@@ -72,5 +72,7 @@ test "receipts give the mailbag and the scoreboards that a plain list and scoreb
   }
 
   expect memory.latest_from_friends(9) == letters
-  for letter in Writer.all.map(letter_by) { expect memory.card(letter) == scores.card(letter) }
+  for letter in Writer.all.map(letter_by) {
+    expect memory.card(letter) == scores.partial_card(letter)
+  }
 }

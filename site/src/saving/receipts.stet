@@ -1,3 +1,5 @@
+// Which letters and results have been opened, and in what order.
+//
 // A browser has no lock on its storage, so of two tabs that write one key at once, only one is
 // heard. Opening a link therefore leaves the journal and the scorebook alone, and stores a receipt
 // under a key of its own. That stays until its result is removed or its letter is thrown away.
@@ -105,7 +107,7 @@ pub fn Receipts.has_letter(self, letter_code: Str) -> Bool {
   @turns.has(Receipt { letter_code, item: :letter })
 }
 
-// The letter's card from the scorebook, with the results that were opened for it.
+// The letter's partial card from the scorebook, with the results that were opened for it.
 pub fn Receipts.entered_on(self, take card: Scorecard, letter: Letter) -> Scorecard {
   // Every result is there, unless its name has one that's as good.
   claim result.keeps_scores_of(old card)

@@ -40,10 +40,6 @@ var other_visits = open_channel()
 live other_tabs = storage.watch("riffle.", on.outside_change: refresh())
 
 pub live journal = @held.journal
-
-// A long result is slow to read and play through, so a move mustn't have that done again.
-live results = @held.without_games()
-
 pub live shows_warning = @held != @seen and not @is_warning_dismissed
 pub live name = @name_slot.value
 pub live shows_numbers = @numbers_slot.value
@@ -51,7 +47,7 @@ pub live plays_sound = @sound_slot.value
 pub live draft = @draft_slot.value
 
 // The browser may keep a page asleep while later visits in its tab go on, and it hears nothing.
-task catch_up_on_waking {
+task follow_later_visits {
   loop {
     _ = await window.next_pagehide()
     draft_left = stored_draft()
@@ -65,7 +61,7 @@ task catch_up_on_waking {
   }
 }
 
-pub fn card(letter: Letter) -> Scorecard { @results.card(letter) }
+pub fn card(letter: Letter) -> Scorecard { @held.card(letter) }
 
 pub fn latest_from_friends(count: Size) -> List<Letter> { @held.latest_from_friends(count) }
 
@@ -116,33 +112,28 @@ pub fn record_hints(game: Game) { change(it => it.record_hints(game)) }
 // Call this before the mended game is recorded, or that would count as an earlier finish.
 pub fn finish(game: Game) -> Bool {
   @is_warning_dismissed = false
-  catch_up(game.letter, game.puzzle)
-  change(it => it.finish(game))
+  adopt_and_change(game.letter, game.puzzle, it => it.finish(game))
 }
 
 pub fn start_over(game: Game) {
-  catch_up(game.letter, game.puzzle)
-  change(it => it.start_over(game.letter))
+  adopt_and_change(game.letter, game.puzzle, it => it.start_over(game.letter))
 }
 
 pub fn try_again(game: Game) {
-  catch_up(game.letter, game.puzzle)
-  change(it => it.try_again(game.letter))
+  adopt_and_change(game.letter, game.puzzle, it => it.try_again(game.letter))
 }
 
 pub fn take_over(letter: Letter, line: Line, move_count: Int) -> Bool {
-  catch_up(letter, letter.shred())
-  change(it => it.take_over(letter, line, move_count))
+  adopt_and_change(letter, letter.shred(), it => it.take_over(letter, line, move_count))
 }
-
-// A page from before there were results saved its finishes only in the journal, and one may still
-// be open in another tab.
-pub fn catch_up(letter: Letter, puzzle: Puzzle) { change(it => it.catch_up(letter, puzzle)) }
 
 pub fn receive(checked: CheckedReport) {
   @is_warning_dismissed = false
-  catch_up(checked.report.letter, checked.puzzle)
-  change(it => it.receive(checked.report))
+  adopt_and_change(checked.report.letter, checked.puzzle, it => it.receive(checked.report))
+}
+
+pub fn open_scoreboard(letter: Letter, puzzle: Puzzle) {
+  change(it => it.adopt_older_finish(letter, puzzle))
 }
 
 pub fn give_away(letter: Letter) { change(it => it.give_away(letter)) }
@@ -150,6 +141,17 @@ pub fn give_away(letter: Letter) { change(it => it.give_away(letter)) }
 pub fn remove_result(letter: Letter, name: Str) { change(it => it.remove_result(letter, name)) }
 
 pub fn forget(letter: Letter) { change(it => it.forget(letter)) }
+
+// This is for a change that replaces the letter's game or adds to its scoreboard. An older finish
+// would be lost by the one, and has to come before the other.
+fn adopt_and_change<R: Owned>(
+  letter: Letter,
+  puzzle: Puzzle,
+  make_change: pure fn(edit Memory) -> R,
+) -> R {
+  change(it => it.adopt_older_finish(letter, puzzle))
+  change(make_change)
+}
 
 // Changes the newest of what's stored, and saves that with any earlier changes that weren't saved.
 fn change<R: Owned>(make_change: pure fn(edit Memory) -> R) -> R {

@@ -1,5 +1,6 @@
-// Each letter's scorecard. They're kept apart from the journal, so that no save of a game can drop
-// a result, even from a tab that still runs an older page, and no result can change a game.
+// This browser's own part of each scorecard: your result, and the marks that end a first try.
+// Friends' results are in receipts, apart from those in older saves. It's kept apart from the
+// journal, so that no save of a game can drop a result, and no result can change a game.
 import json { Json }
 import /site/src/letters/letter { Letter }
 import /site/src/letters/link
@@ -11,19 +12,26 @@ pub Scorebook is Json
 
 pub fn Scorebook.new() -> Scorebook { Scorebook {} }
 
-pub fn Scorebook.card(self, letter: Letter) -> Scorecard { @card_at(link.encode(letter)) }
+// Memory.card gives the whole card.
+internal fn Scorebook.partial_card(self, letter: Letter) -> Scorecard {
+  @card_at(link.encode(letter))
+}
 
 fn Scorebook.card_at(self, code: Str) -> Scorecard { @cards.get(code) else Scorecard() }
 
-pub fn Scorebook.card_to_change(edit self, letter: Letter) -> edit Scorecard {
+internal fn Scorebook.card_to_change(edit self, letter: Letter) -> edit Scorecard {
   @cards.get_or_insert(link.encode(letter), Scorecard())
 }
 
 pub fn Scorebook.forget(edit self, letter: Letter) {
   // The letter is then as new, and every other is as it was.
   claim every other: Letter {
-    @card(other)
-      == if link.encode(other) == link.encode(letter) { Scorecard() } else { old @card(other) }
+    @partial_card(other)
+      == if link.encode(other) == link.encode(letter) {
+        Scorecard()
+      } else {
+        old @partial_card(other)
+      }
   }
 
   _ = @cards.swap_remove(link.encode(letter))
