@@ -7,8 +7,11 @@ limits site
   // Friends' names are outside text, and the compiler checks that none becomes markup or code.
   nobody may use markup.attribute_text
 
+  // One module uses storage, and it's given letters, games and results only by the one that holds them.
+  only site/src/saving/store may use storage.slot, storage.records, Storage
+  only site/src/saving/saved may use site/src/saving/store.write_memory
+
   // A game reaches storage only from the one var that holds it.
-  only site/src/saving/saved may use storage.slot, storage.records, Storage
   only site/src/play/keeper may use site/src/saving/saved.record, site/src/saving/saved.record_hints, site/src/saving/saved.finish, site/src/saving/saved.try_again
   only site/src/play/keeper, site/src/results/takeover may use site/src/saving/saved.start_over
   only site/src/results/takeover may use site/src/saving/saved.take_over

@@ -3,7 +3,9 @@ import icons { Icon }
 import router
 import widgets/dialog
 import ./help { Help }
+import ./saving/preferences
 import ./saving/saved
+import ./saving/warning { UnsavedWarning }
 
 pub view Frame(children: view(), ...div) {
   var shows_help = false
@@ -26,21 +28,16 @@ pub view Frame(children: view(), ...div) {
       <button
         class="icon"
         aria-label="Sound"
-        aria-pressed={saved.plays_sound}
-        on.click={saved.toggle_sound()}
+        aria-pressed={preferences.plays_sound}
+        on.click={preferences.toggle_sound()}
       >
-        <Icon name={if saved.plays_sound { icons.volume_2 } else { icons.volume_x }}/>
+        <Icon name={if preferences.plays_sound { icons.volume_2 } else { icons.volume_x }}/>
       </button>
       <button class="icon" aria-label="How to play" on.click={@shows_help = true}>
         <Icon name={icons.circle_help}/>
       </button>
     </header>
-    if saved.shows_warning {
-      <p class="unsaved" role="alert">
-        <span>"Your changes couldn't be saved on this device."</span>
-        <button on.click={saved.dismiss_warning()}>"Dismiss"</button>
-      </p>
-    }
+    if saved.has_unsaved_changes { <UnsavedWarning/> }
     children()
     if @shows_help { <Help on.close={@shows_help = false}/> }
     <dialog.ConfirmDialog/>

@@ -2,13 +2,13 @@
 import browser
 import random
 import ./desk/motion { Motion }
-import ./saving/saved
+import ./saving/preferences
 
 // A browser allows sound only after a click or a key press, so this is made for the first one.
 var audio: AudioContext? = none
 
 pub fn accompany(motion: Motion) {
-  if not saved.plays_sound or motion is :deal(_, _) { return }
+  if not preferences.plays_sound or motion is :deal(_, _) { return }
   if @audio is none and window.supports("AudioContext") { @audio = AudioContext() }
   context = @audio else return
   match motion {

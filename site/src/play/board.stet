@@ -2,7 +2,7 @@
 import icons { Icon }
 import /site/src/desk/desk { Desk, desk_x }
 import /site/src/desk/layout
-import /site/src/saving/saved
+import /site/src/saving/preferences
 import ./session { session }
 import ./words
 
@@ -27,9 +27,9 @@ pub view Board(game: session) {
     aria-valuemin="1"
     aria-valuemax={game.last_gap}
     aria-valuenow={game.gap}
-    aria-valuetext={words.scissors_place(game.row, game.gap, saved.shows_numbers)}
+    aria-valuetext={words.scissors_place(game.row, game.gap, preferences.shows_numbers)}
     sheet={game.paper.picture}
-    scene={game.picture.numbered(saved.shows_numbers)}
+    scene={game.picture.numbered(preferences.shows_numbers)}
     on.pointerdown={grab(event)}
     on.pointermove={if @is_dragging { follow(event) }}
     on.pointerup={@is_dragging = false}

@@ -3,7 +3,7 @@ import widgets/shortcuts
 import /site/src/desk/desk { Desk }
 import /site/src/desk/scene
 import /site/src/rules/moves { Move, Shuffle }
-import /site/src/saving/saved
+import /site/src/saving/preferences
 import ./keys
 import ./session { session }
 import ./words
@@ -29,7 +29,7 @@ view MoveCard(game: session, shuffle: Shuffle) {
       class="preview"
       aria-hidden="true"
       sheet={game.paper.picture}
-      scene={scene.preview(game.row, @move).numbered(saved.shows_numbers)}
+      scene={scene.preview(game.row, @move).numbered(preferences.shows_numbers)}
     />
     <span class="caption">
       <strong>{shuffle.label}</strong>

@@ -1,7 +1,7 @@
 // The keyboard's way to play.
 import widgets/shortcuts { Command }
 import /site/src/rules/moves { Shuffle }
-import /site/src/saving/saved
+import /site/src/saving/preferences
 import ./session { session }
 
 pub type Order = slide(Int) | play(Shuffle) | undo | hint | toggle_numbers
@@ -36,6 +36,6 @@ pub fn obey(order: Order, game: session) {
     :play(shuffle) => game.play(shuffle)
     :undo => game.undo()
     :hint => game.ask_for_hint()
-    :toggle_numbers => saved.toggle_numbers()
+    :toggle_numbers => preferences.toggle_numbers()
   }
 }

@@ -5,7 +5,7 @@ import /site/src/places
 import /site/src/results/finish { Finish }
 import /site/src/results/name { Name, name_from, name_problem }
 import /site/src/results/report { Report, has_room_for }
-import /site/src/saving/saved
+import /site/src/saving/preferences
 import /site/src/share { ShareLink }
 import ./words
 
@@ -36,7 +36,7 @@ pub view SendResult(letter: Letter, finish: Finish, on.close) {
 }
 
 view NameForm(on.sign: Name, on.cancel) {
-  var typed = saved.name
+  var typed = preferences.name
   var has_tried = false
 
   live problem = if @has_tried { name_problem(@typed) } else { none }
@@ -44,7 +44,7 @@ view NameForm(on.sign: Name, on.cancel) {
   fn submit() {
     @has_tried = true
     name = name_from(@typed) else return Window.focus("name")
-    saved.keep_name(name)
+    preferences.keep_name(name)
     on.sign(name)
   }
 

@@ -1,6 +1,6 @@
 // The row of buttons under the board.
 import icons { Icon }
-import /site/src/saving/saved
+import /site/src/saving/preferences
 import ./board { ScissorsButtons }
 import ./session { session }
 
@@ -11,7 +11,11 @@ pub view Tools(game: session) {
     <Icon name={icons.undo_2}/>
   </Tool>
   <Tool label="Hint" on.click={game.ask_for_hint()}><Icon name={icons.lightbulb}/></Tool>
-  <Tool label="Numbers" aria-pressed={saved.shows_numbers} on.click={saved.toggle_numbers()}>
+  <Tool
+    label="Numbers"
+    aria-pressed={preferences.shows_numbers}
+    on.click={preferences.toggle_numbers()}
+  >
     <Icon name={icons.hash}/>
   </Tool>
   <Tool

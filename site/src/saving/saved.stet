@@ -1,33 +1,18 @@
 // The page's data in the browser's storage.
 import browser
-import json { Json }
-import page
-import storage
 import /site/src/letters/draft { Draft }
 import /site/src/letters/letter { Letter }
 import /site/src/play/game { Game }
 import /site/src/results/report { CheckedReport }
 import /site/src/results/scorecard { Line, Scorecard }
 import /site/src/rules/puzzle { Puzzle }
-import ./journal { Journal }
 import ./memory { Memory }
-import ./receipts { Receipt, Receipts }
-import ./scorebook { Scorebook }
-
-live journal_slot = storage.slot("riffle.journal", Journal(), shows_notice: false)
-live scores_slot = storage.slot("riffle.scores", Scorebook(), shows_notice: false)
-live name_slot = storage.slot<Text>("riffle.name", "")
-live numbers_slot = storage.slot("riffle.numbers", false)
-live sound_slot = storage.slot("riffle.sound", false)
-
-// A note may be private, so it stays in its own tab and goes when that's closed.
-live draft_slot = storage.slot<Draft?>("riffle.draft", none, area: :session)
+import ./store
+import ./warning
 
 // What storage had when it was last read, and the same with any changes that couldn't be saved.
-var seen = read()
+var seen = store.read_memory()
 var held = @seen
-
-var is_warning_dismissed = false
 
 // How often Back or Forward has woken this page. A var that starts from what's saved has to follow
 // it.
@@ -37,26 +22,21 @@ pub var wakings = 0
 // storage, even after a reload. But Chromium drops a sleeping page that's sent a message.
 var other_visits = open_channel()
 
-live other_tabs = storage.watch("riffle.", on.outside_change: refresh())
+live other_tabs = store.other_tabs(on.save: refresh())
 
 pub live journal = @held.journal
-pub live shows_warning = @held != @seen and not @is_warning_dismissed
-pub live name = @name_slot.value
-pub live shows_numbers = @numbers_slot.value
-pub live plays_sound = @sound_slot.value
-pub live draft = @draft_slot.value
+pub live has_unsaved_changes = @held != @seen
+pub live draft = store.known_draft()
 
 // The browser may keep a page asleep while later visits in its tab go on, and it hears nothing.
 task follow_later_visits {
   loop {
     _ = await window.next_pagehide()
-    draft_left = stored_draft()
+    draft_left = store.stored_draft()
     _ = await window.next_pageshow()
     refresh()
-    @name_slot.read_again()
-    @numbers_slot.read_again()
-    @sound_slot.read_again()
-    if stored_draft() != draft_left { @draft_slot.set(stored_draft()) }
+    store.read_preferences_again()
+    if store.stored_draft() != draft_left { store.write_draft(store.stored_draft()) }
     @wakings += 1
   }
 }
@@ -73,35 +53,25 @@ fn open_channel() -> BroadcastChannel? {
 pub fn keep_draft(draft: Draft) {
   if @draft is some(before) and before != draft {
     if @other_visits is some(channel) { channel.post_message(none) }
-    _ = Storage.set(:local, wiped_key(draft), none)
-    if before.seed != draft.seed { _ = Storage.set(:local, wiped_key(before), "") }
+    store.set_wiped(draft.seed, false)
+    if before.seed != draft.seed { store.set_wiped(before.seed, true) }
   }
 
-  @draft_slot.set(draft)
+  store.write_draft(draft)
 }
 
 // An old copy of session storage can outlive its page too, if other tabs share that process. So a
 // note that's wiped leaves its seed in local storage, of which every process hears.
-fn wiped_key(draft: Draft) -> Text { "riffle.wiped.{draft.seed}" }
-
 // A reload stays in its process. There the mark can only be from a duplicate of this tab.
 pub fn draft_to_resume() -> Draft? {
   found = try @draft
   loading = window.performance.get_entries_by_type("navigation").first()
   is_reload = loading?.as<PerformanceNavigationTiming>()?.type == :reload
-  if is_reload or Storage.get(:local, wiped_key(found)) is none { found } else { none }
+  if is_reload or not store.is_wiped(found.seed) { found } else { none }
 }
 
-pub fn keep_name(name: Str) { @name_slot.set(name) }
-
-pub fn toggle_numbers() { @numbers_slot.set(not @shows_numbers) }
-
-pub fn toggle_sound() { @sound_slot.set(not @plays_sound) }
-
-pub fn dismiss_warning() { @is_warning_dismissed = true }
-
 pub fn open(letter: Letter) {
-  @is_warning_dismissed = false
+  warning.renew()
   change(it => it.bring_forward(letter))
 }
 
@@ -111,7 +81,7 @@ pub fn record_hints(game: Game) { change(it => it.record_hints(game)) }
 
 // Call this before the mended game is recorded, or that would count as an earlier finish.
 pub fn finish(game: Game) -> Bool {
-  @is_warning_dismissed = false
+  warning.renew()
   adopt_and_change(game.letter, game.puzzle, it => it.finish(game))
 }
 
@@ -128,7 +98,7 @@ pub fn take_over(letter: Letter, line: Line, move_count: Int) -> Bool {
 }
 
 pub fn receive(checked: CheckedReport) {
-  @is_warning_dismissed = false
+  warning.renew()
   adopt_and_change(checked.report.letter, checked.puzzle, it => it.receive(checked.report))
 }
 
@@ -156,67 +126,20 @@ fn adopt_and_change<R: Owned>(
 // Changes the newest of what's stored, and saves that with any earlier changes that weren't saved.
 fn change<R: Owned>(make_change: pure fn(edit Memory) -> R) -> R {
   refresh()
-  if @held == @seen { @is_warning_dismissed = false }
+  if @held == @seen { warning.renew() }
   answer = make_change(edit @held)
-  if @held != @seen { save() }
+  if @held != @seen {
+    store.write_memory(@seen, @held)
+
+    // Whatever wasn't saved is what still differs.
+    @seen = store.read_memory()
+  }
+
   answer
 }
 
-fn save() {
-  for receipt, _ in @seen.receipts.turns {
-    if not @held.receipts.turns.has(receipt) { _ = Storage.set(:local, receipt.key(), none) }
-  }
-
-  // A finish that another tab found only in the journal would be taken for a retry.
-  if @held.scores != @seen.scores { @scores_slot.set(@held.scores) }
-  if @held.journal != @seen.journal { @journal_slot.set(@held.journal) }
-  for receipt, turn in @held.receipts.turns {
-    if @seen.receipts.turns.get(receipt) != turn {
-      _ = Storage.set(:local, receipt.key(), "{turn}")
-    }
-  }
-
-  // Whatever wasn't saved is what still differs.
-  @seen = read()
-}
-
 fn refresh() {
-  @journal_slot.read_again()
-  @scores_slot.read_again()
-  stored = read()
+  stored = store.read_memory_again()
   @held = Memory.merged(@seen, @held, stored)
   @seen = stored
-}
-
-// Once a slot has failed to save a value, it gives that value and not what's stored.
-fn read() -> Memory {
-  Memory(
-    journal: if @journal_slot.has_failed {
-      stored_at(:local, "riffle.journal", Journal())
-    } else {
-      @journal_slot.value
-    },
-    scores: if @scores_slot.has_failed {
-      stored_at(:local, "riffle.scores", Scorebook())
-    } else {
-      @scores_slot.value
-    },
-    receipts: stored_receipts(),
-  )
-}
-
-fn stored_receipts() -> Receipts {
-  var turns = Map<Receipt, Int>()
-  for key in Storage.keys(:local) {
-    receipt = Receipt.at(key) else continue
-    turns[receipt] = Storage.get(:local, key)?.to_int() else continue
-  }
-
-  Receipts(turns: turns)
-}
-
-fn stored_draft() -> Draft? { stored_at<Draft?>(:session, "riffle.draft", none) }
-
-fn stored_at<T: Json + Owned>(area: page.StorageArea, key: Str, take default: T) -> T {
-  json.try_decode<T>(Storage.get(area, key) else return default) else default
 }
