@@ -7,9 +7,10 @@ limits site
   // Friends' names are outside text, and the compiler checks that none becomes markup or code.
   nobody may use markup.attribute_text
 
-  // One module uses storage, and it's given letters, games and results only by the one that holds them.
+  // One module uses storage. It takes each thing only from the module that holds it.
   only site/src/saving/store may use storage.slot, storage.records, Storage
   only site/src/saving/saved may use site/src/saving/store.write_memory
+  only site/src/write/unsent may use site/src/saving/store.known_draft, site/src/saving/store.stored_draft, site/src/saving/store.write_draft, site/src/saving/store.set_wiped
 
   // A game reaches storage only from the one var that holds it.
   only site/src/play/keeper may use site/src/saving/saved.record, site/src/saving/saved.record_hints, site/src/saving/saved.finish, site/src/saving/saved.try_again

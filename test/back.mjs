@@ -99,13 +99,17 @@ const screen = tab => tab.run(() => [
   ...[...document.querySelectorAll("input, textarea, [aria-pressed]")].map(it => [it.value, it.checked, it.ariaPressed]),
 ])
 
+// Chromium drops a sleeping page that's sent a message, but another browser may keep it.
+async function open_keeping_pages(browser) {
+  const tab = await browser.open()
+  await tab.send("Page.enable")
+  await tab.send("Page.addScriptToEvaluateOnNewDocument", { source: "BroadcastChannel.prototype.postMessage = () => {}" })
+  return tab
+}
+
 for (const [name, steps, change] of screens) {
   await test(`a page that slept on ${name} wakes to what a reload shows`, [], async browser => {
-    const tab = await browser.open()
-
-    // Chromium drops a sleeping page that's sent a message, but another browser may keep it.
-    await tab.send("Page.enable")
-    await tab.send("Page.addScriptToEvaluateOnNewDocument", { source: "BroadcastChannel.prototype.postMessage = () => {}" })
+    const tab = await open_keeping_pages(browser)
     await steps(tab)
     await tab.run(() => (window.has_slept = true))
 
@@ -121,3 +125,30 @@ for (const [name, steps, change] of screens) {
     await expect(() => screen(tab), woken)
   })
 }
+
+await test("a shredded note is cleared away each time that it has been replaced, and only then", [], async browser => {
+  const tab = await open_keeping_pages(browser)
+  await write(tab)
+  await tab.run(() => (window.has_slept = true))
+  for (const [i, is_replaced] of [true, true, false].entries()) {
+    await tab.click("Shred it")
+    await tab.visit(`/?later${i}#write`)
+    if (is_replaced) await tab.type("!")
+    await tab.go(-1)
+    await tab.settled()
+    await expect(() => tab.run(() => window.has_slept), true, 0)
+    await expect(() => tab.texts("h1"), [is_replaced ? "Write a letter" : "Shredded!"], 0)
+  }
+})
+
+await test("a page takes up the latest game each time that it wakes", [], async browser => {
+  const tab = await browser.open("/")
+  await tab.run(() => (window.has_slept = true))
+  for (const [shuffle, gap, figures] of [["Riffle", 4, "Pieces 5 Moves 1 Par 3"], ["Cut", 3, "Pieces 4 Moves 2 Par 3"]]) {
+    await visit_afresh(tab, "/")
+    await tab.play(shuffle, gap)
+    await tab.go(-2)
+    await expect(() => tab.run(() => window.has_slept), true, 0)
+    await expect(() => tab.figures(), figures)
+  }
+})

@@ -11,7 +11,7 @@ import /site/src/results/takeover
 import /site/src/rules/attempt { Turn }
 import /site/src/rules/guide { Guide }
 import /site/src/rules/moves { Move, Shuffle }
-import /site/src/saving/saved
+import /site/src/saving/waking
 import ./keeper { Outcome, keeper }
 import ./words
 
@@ -41,11 +41,12 @@ pub helper session(letter: Letter) {
     @animation.start([:deal(@row, @gap)])
   }
 
-  // A move that was in the air was chosen for the game that's gone.
+  // This runs on arrival too, since opening the letter may have found a save that wasn't heard.
   task follow_later_visits {
-    restart on saved.wakings
+    run while waking.is_awake
 
     if @kept.take_up_saved() {
+      // A move that was in the air was chosen for the game that's gone.
       play.stop()
       deal(words.greeting(@attempt))
     }

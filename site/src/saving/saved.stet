@@ -1,6 +1,5 @@
-// The page's data in the browser's storage.
-import browser
-import /site/src/letters/draft { Draft }
+// This tab's Memory, kept in step with storage. Each change that the page can make to it has a
+// function here, so that package.stet and app.stet can say who may make it, and when.
 import /site/src/letters/letter { Letter }
 import /site/src/play/game { Game }
 import /site/src/results/report { CheckedReport }
@@ -14,61 +13,14 @@ import ./warning
 var seen = store.read_memory()
 var held = @seen
 
-// How often Back or Forward has woken this page. A var that starts from what's saved has to follow
-// it.
-pub var wakings = 0
-
-// In Chromium, a page that sleeps in another process goes on reading its own old copy of session
-// storage, even after a reload. But Chromium drops a sleeping page that's sent a message.
-var other_visits = open_channel()
-
 live other_tabs = store.other_tabs(on.save: refresh())
 
 pub live journal = @held.journal
 pub live has_unsaved_changes = @held != @seen
-pub live draft = store.known_draft()
-
-// The browser may keep a page asleep while later visits in its tab go on, and it hears nothing.
-task follow_later_visits {
-  loop {
-    _ = await window.next_pagehide()
-    draft_left = store.stored_draft()
-    _ = await window.next_pageshow()
-    refresh()
-    store.read_preferences_again()
-    if store.stored_draft() != draft_left { store.write_draft(store.stored_draft()) }
-    @wakings += 1
-  }
-}
 
 pub fn card(letter: Letter) -> Scorecard { @held.card(letter) }
 
 pub fn latest_from_friends(count: Size) -> List<Letter> { @held.latest_from_friends(count) }
-
-// A browser that blocks storage may refuse this too.
-fn open_channel() -> BroadcastChannel? {
-  BroadcastChannel("riffle.draft") catch _ { return none }
-}
-
-pub fn keep_draft(draft: Draft) {
-  if @draft is some(before) and before != draft {
-    if @other_visits is some(channel) { channel.post_message(none) }
-    store.set_wiped(draft.seed, false)
-    if before.seed != draft.seed { store.set_wiped(before.seed, true) }
-  }
-
-  store.write_draft(draft)
-}
-
-// An old copy of session storage can outlive its page too, if other tabs share that process. So a
-// note that's wiped leaves its seed in local storage, of which every process hears.
-// A reload stays in its process. There the mark can only be from a duplicate of this tab.
-pub fn draft_to_resume() -> Draft? {
-  found = try @draft
-  loading = window.performance.get_entries_by_type("navigation").first()
-  is_reload = loading?.as<PerformanceNavigationTiming>()?.type == :reload
-  if is_reload or not store.is_wiped(found.seed) { found } else { none }
-}
 
 pub fn open(letter: Letter) {
   warning.renew()
@@ -138,7 +90,8 @@ fn change<R: Owned>(make_change: pure fn(edit Memory) -> R) -> R {
   answer
 }
 
-fn refresh() {
+// Takes in what other tabs have saved, and keeps this one's unsaved changes.
+internal fn refresh() {
   stored = store.read_memory_again()
   @held = Memory.merged(@seen, @held, stored)
   @seen = stored

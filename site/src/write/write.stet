@@ -6,48 +6,19 @@ import /site/src/desk/animator { animator }
 import /site/src/desk/desk { Desk }
 import /site/src/desk/scene
 import /site/src/frame { Frame }
-import /site/src/letters/draft { Draft }
 import /site/src/letters/letter { Letter }
 import /site/src/places
 import /site/src/rules/puzzle { Puzzle }
-import /site/src/saving/saved
 import /site/src/share { ShareLink }
-import ./form { DraftForm }
+import ./unsent { UnsentForm }
 
 data Shredded { letter: Letter, puzzle: Puzzle }
-
-// A note is kept until its link has been taken. This is outside the view, so that a look at another
-// screen doesn't lose it.
-var unsent = saved.draft_to_resume() else blank_draft()
-
-// The letters whose links have been copied. They aren't stored, since they hold the notes.
-var copied: List<Letter> = []
-
-task keep_through_reloads {
-  restart on @unsent
-
-  saved.keep_draft(@unsent)
-}
-
-// How often a later visit in this tab has turned out to have changed the note, or wiped it.
-var replacements = 0
-
-task follow_later_visits {
-  restart on saved.wakings
-
-  if saved.wakings > 0 and saved.draft is some(latest) and latest != @unsent {
-    @unsent = latest
-    @replacements += 1
-  }
-}
-
-fn blank_draft() -> Draft { Draft { seed: u32(Random.below(1 << 32)) } }
 
 pub view Write() {
   var shredded: Shredded? = none
 
   live animation = animator()
-  live shown = @shredded?.letter else @unsent.preview()
+  live shown = @shredded?.letter else unsent.draft.preview()
   live paper = sheet(@shown)
   live at_rest = @shredded.map(it => scene.resting(it.puzzle.start())) else scene.uncut()
 
@@ -61,12 +32,10 @@ pub view Write() {
 
   // Nothing of a note that was replaced may stay on the screen, even for a moment.
   task clear_away {
-    restart on @replacements
+    run while unsent.was_replaced
 
-    if @replacements == 0 { return }
     write_another.stop()
-    @animation.stop()
-    @shredded = none
+    open_form()
     @paper.redraw()
   }
 
@@ -76,19 +45,23 @@ pub view Write() {
     @shredded = Shredded { letter, puzzle }
   }
 
-  fn open_form(take draft: Draft) {
+  fn open_form() {
     @animation.stop()
-    @unsent = draft
     @shredded = none
   }
 
-  // Whoever is handed the device next mustn't find the note in the form.
-  fn wipe() { @unsent = blank_draft() }
+  fn edit_note(letter: Letter) {
+    unsent.take_back(letter)
+    open_form()
+  }
 
   action write_another(letter: Letter) {
     skip if running
 
-    if @copied.has(letter) or await agrees_to_lose_note() { open_form(blank_draft()) }
+    if unsent.is_copied(letter) or await agrees_to_lose_note() {
+      unsent.wipe()
+      open_form()
+    }
   }
 
   <Frame>
@@ -104,17 +77,14 @@ pub view Write() {
         if @shredded is some(shredded) {
           <Send
             shredded={shredded}
-            on.copied={
-              @copied.push(shredded.letter)
-              wipe()
-            }
-            on.opened={wipe()}
-            on.edit={open_form(Draft.of(shredded.letter))}
+            on.copied={unsent.wipe_as_copied(shredded.letter)}
+            on.opened={unsent.wipe()}
+            on.edit={edit_note(shredded.letter)}
             on.restart={write_another(shredded.letter)}
           />
         } else {
           <h1>"Write a letter"</h1>
-          <DraftForm draft={edit @unsent} on.finish={shred(value)}/>
+          <UnsentForm on.finish={shred(value)}/>
         }
       </div>
     </main>
