@@ -8,7 +8,7 @@ import /site/src/results/report { Report }
 import /site/src/results/scorecard { Line, Scorecard }
 import /site/src/rules/puzzle { Puzzle }
 import ./journal { Journal }
-import ./receipts { Receipts }
+import ./receipts { Receipt, Receipts }
 import ./scorebook { Scorebook }
 
 part older
@@ -56,7 +56,7 @@ pub fn Memory.receive(edit self, sent: Report) {
   @bring_forward(sent.letter)
   if not @card(sent.letter).has_as_good(sent.name, sent.finish) {
     @receipts.add(sent.letter, :result(report.encode(sent)))
-    spec added = receipts.Receipt {
+    spec added = Receipt {
       letter_code: link.encode(sent.letter),
       item: :result(report.encode(sent)),
     }
@@ -147,6 +147,32 @@ pub fn Memory.latest_from_friends(self, count: Size) -> List<Letter> {
 fn friends_letter(code: Str) -> Letter? {
   letter = try link.decode(code)
   if built_in_letters.has(letter) { none } else { letter }
+}
+
+// Just the keys that have to be written, so that another tab's saves to the rest still stand.
+pub data Changes {
+  journal: Journal?,
+  scores: Scorebook?,
+  removed: List<Receipt>,
+  turns: List<(Receipt, Int)>,
+}
+
+pub fn Memory.changes_since(self, seen: Memory) -> Changes {
+  var removed = List<Receipt>(), turns = List<(Receipt, Int)>()
+  for receipt, _ in seen.receipts.turns {
+    if not @receipts.turns.has(receipt) { removed.push(receipt) }
+  }
+
+  for receipt, turn in @receipts.turns {
+    if seen.receipts.turns.get(receipt) != turn { turns.push((receipt, turn)) }
+  }
+
+  Changes {
+    journal: if @journal == seen.journal { none } else { @journal },
+    scores: if @scores == seen.scores { none } else { @scores },
+    removed,
+    turns,
+  }
 }
 
 // This tab had `seen` one memory in storage, and `held` is that with its unsaved changes. Storage

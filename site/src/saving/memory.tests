@@ -1,6 +1,5 @@
 import /site/src/cases { four_moves, moves_in, other_par_moves, par_moves, result_by, signed_by }
 import /site/src/results/name { Name }
-import ./receipts { Receipt }
 
 type Writer = al | di
 type Friend = bo | cy | dee

@@ -81,7 +81,7 @@ fn change<R: Owned>(make_change: pure fn(edit Memory) -> R) -> R {
   if @held == @seen { warning.renew() }
   answer = make_change(edit @held)
   if @held != @seen {
-    store.write_memory(@seen, @held)
+    store.write_memory(@held.changes_since(@seen))
 
     // Whatever wasn't saved is what still differs.
     @seen = store.read_memory()

@@ -19,7 +19,7 @@ import page
 import storage
 import /site/src/letters/draft { Draft }
 import ./journal { Journal }
-import ./memory { Memory }
+import ./memory { Changes, Memory }
 import ./receipts { Receipt, Receipts }
 import ./scorebook { Scorebook }
 
@@ -62,20 +62,14 @@ internal fn read_memory_again() -> Memory {
   read_memory()
 }
 
-// Writes just the keys that differ. If storage is full, any of them may stay as it was.
-internal fn write_memory(before: Memory, after: Memory) {
-  for receipt, _ in before.receipts.turns {
-    if not after.receipts.turns.has(receipt) { _ = Storage.set(:local, receipt.key(), none) }
-  }
+// If storage is full, any of these keys may stay as it was.
+internal fn write_memory(changes: Changes) {
+  for receipt in changes.removed { _ = Storage.set(:local, receipt.key(), none) }
 
   // A finish that another tab found only in the journal would be taken for a retry.
-  if after.scores != before.scores { @scores_slot.set(after.scores) }
-  if after.journal != before.journal { @journal_slot.set(after.journal) }
-  for receipt, turn in after.receipts.turns {
-    if before.receipts.turns.get(receipt) != turn {
-      _ = Storage.set(:local, receipt.key(), "{turn}")
-    }
-  }
+  if changes.scores is some(scores) { @scores_slot.set(scores) }
+  if changes.journal is some(journal) { @journal_slot.set(journal) }
+  for (receipt, turn) in changes.turns { _ = Storage.set(:local, receipt.key(), "{turn}") }
 }
 
 fn stored_receipts() -> Receipts {
