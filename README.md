@@ -30,7 +30,7 @@ The letter is inside the link, after the `#`, so it isn't sent to the page's hos
 
 ## What is proved
 
-`stet prove` proves these for every input. The names that they use are explained in [The rules](#the-rules).
+`stet prove` proves these for every input. [The rules](#the-rules) explain the words that they use.
 
 **Strips and moves**
 
@@ -51,11 +51,11 @@ The letter is inside the link, after the `#`, so it isn't sent to the page's hos
 
 - A game keeps its tape until it's started over, which takes a yes unless the letter is mended.
 - No save takes tape from a saved game, however far behind its tab is, and a save is refused only if it would. The exceptions are that Start over or taking over can replace any game after a yes, and Try again or taking over can replace a mended one.
-- A saved game comes back with its moves, its tape, its count of hints, and whether this row has had one. Saving it keeps the best finish, puts the letter first, and leaves every other letter as it was.
+- A saved game comes back with its moves, its tape, its count of hints, and whether this row has had one. Saving it keeps the best finish, puts the letter first, and leaves every other letter as it was, in the same order.
 - A tab counts a hint once until the row changes, and counts the next one after that. Saving a hint never changes the saved moves.
 - No letter leaves the mailbag except by Throw away, after a yes, and that takes just the one letter. Friends' letters are listed latest first, with none skipped.
 - Opening a letter or a result only adds receipts. The letter comes first, the others stay in order, and the result is kept unless its name has one as good.
-- A finish in an older save is looked for before a saved game is replaced, a finish is entered or a result is saved. That it's the right letter's is only tested.
+- A finish in an older save is looked for before a saved game is started over, a finish is entered or a result is saved. That it's the right letter's is only tested.
 
 **Results**
 
@@ -78,7 +78,7 @@ The proofs say nothing about a call that panics or never ends, so they assume th
 
 ## What is only tested
 
-Every other rule in this file is only tested, and [the known limits](#known-limits) and how the sounds sound aren't promised at all. In particular, the proofs leave these to the tests.
+Nothing else in this file is proved. The rest of what the page shows and does is left to the tests, apart from how the sounds sound, which isn't checked at all. These are the gaps that lie nearest to the proofs.
 
 - **The page's use of the proved code.** That it makes the right change to the right letter and no other, saves after each, counts each press of Hint, and makes each mark that ends a first try. That it takes up the saved game when it should, and sends the finish that's on the board as the right try, even after a reload. That Take over from here does nothing until it's pressed, passes the right line and move, and leaves the scoreboard alone.
 - **The shredder and the hints.** That the shredder always finds a puzzle with as many strips as were chosen, and that following the hints mends the letter. Their search is tried on every row of up to five pieces, and on a sample of longer ones.
@@ -188,7 +188,7 @@ The moves, the taping, the ranking and the receipts are also tested against plai
     stet test --scripts # also runs the scripts in test/
     stet release        # writes the site to site/dist
 
-The code is in site/src. There, app.stet picks the screen, and has the claims about what the page may do. The tests share the steps in steps.tests, and the letters and moves in cases.tests.
+The code is in site/src. There, app.stet picks the screen, and has the claims about what the page may do. The tests share the steps in steps.tests, and the letters and moves in cases.tests. Those in desk only run with the rest, since by themselves they load nothing that package.stet's line on storage names.
 
 | Folder | What it has |
 |-|-|

@@ -52,7 +52,7 @@ claim never uses Receipts.add except [Memory.receive, Memory.bring_forward, Memo
 claim never uses Scorecard.receive except [Receipts.entered_on]
 claim never uses Scorecard.finish except [Play]
 
-// A finish in an older save is adopted before its game is replaced or another result takes a turn.
+// A finish in an older save is adopted before its game is started over or a result takes a turn.
 claim before Journal.start_over(_, _) { Memory.adopt_older_finish called }
 claim before Scorecard.finish(_, _, _) { Memory.adopt_older_finish called }
 claim before Memory.receive(_, _) { Memory.adopt_older_finish called }
